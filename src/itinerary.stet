@@ -1,0 +1,80 @@
+// What makes an itinerary feasible, and the times for a given order of visits. Nothing here uses
+// the search's masks or packed times, so it also serves as the check on the search's answer.
+import ./day { Day, Place, SiteId, TimeOfDay, office }
+
+pub data Visit { site: SiteId, arrives: TimeOfDay, starts: TimeOfDay, finishes: TimeOfDay }
+
+// The inspector leaves the office as her hours begin, and gets back to it at `returns`.
+pub data Itinerary { visits: List<Visit>, returns: TimeOfDay }
+
+pub spec fn is_feasible(day: Day, itinerary: Itinerary) -> Bool {
+  visits = itinerary.visits
+  (every i in 0..visits.size { can_follow(day, visits[..i], visits[i]) })
+    and itinerary.returns == return_after(day, visits)
+    and itinerary.returns <= day.hours.closes
+}
+
+spec fn can_follow(day: Day, earlier: [Visit], visit: Visit) -> Bool {
+  if visit.site >= day.sites.size { return false }
+  site = day.sites[visit.site]
+  visit.arrives == arrival_after(day, earlier, visit.site)
+    and visit.arrives <= visit.starts
+    and site.window.opens <= visit.starts <= site.window.closes
+    and visit.finishes == visit.starts + site.duration
+    and not is_visited(earlier, visit.site)
+    and every first in site.prerequisites { is_visited(earlier, first) }
+}
+
+spec fn arrival_after(day: Day, visits: [Visit], place: Place) -> Int {
+  last = visits.last() else return day.hours.opens + day.travel[office][place]
+  last.finishes + day.travel[last.site][place]
+}
+
+spec fn return_after(day: Day, visits: [Visit]) -> Int {
+  if visits.is_empty() { day.hours.opens } else { arrival_after(day, visits, office) }
+}
+
+pub spec fn is_visited(visits: [Visit], site: Int) -> Bool {
+  any visit in visits { visit.site == site }
+}
+
+// Starts each visit as early as it can. Returns none if the order breaks one of the day's rules.
+pub fn schedule(day: Day, order: [SiteId]) -> Itinerary? {
+  claim if result is some(itinerary) {
+    is_feasible(day, itinerary) and itinerary.visits.map(visit => visit.site) == order
+  }
+
+  var visits = List<Visit>()
+  for site in order { visits.push(try next_visit(day, visits, site)) }
+
+  returns = if visits.is_empty() { day.hours.opens } else { arrival(day, visits, office) }
+  if returns > day.hours.closes { return none }
+  Itinerary { visits, returns }
+}
+
+fn next_visit(day: Day, earlier: [Visit], id: SiteId) -> Visit? {
+  claim if result is some(visit) { visit.site == id and can_follow(day, earlier, visit) }
+
+  site = try day.sites.get(id)
+  if includes(earlier, id) { return none }
+  if not site.prerequisites.all(first => includes(earlier, first)) { return none }
+
+  arrives = arrival(day, earlier, id)
+  starts = max(arrives, site.window.opens)
+  finishes = starts + site.duration
+  if starts > site.window.closes or finishes > day.hours.closes { return none }
+  Visit { site: id, arrives, starts, finishes }
+}
+
+fn arrival(day: Day, earlier: [Visit], place: Place) -> Int {
+  match earlier.last() {
+    some(last) => last.finishes + day.travel[last.site][place]
+    none => day.hours.opens + day.travel[office][place]
+  }
+}
+
+pub fn includes(visits: [Visit], site: SiteId) -> Bool {
+  claim result == is_visited(visits, site)
+
+  visits.any(visit => visit.site == site)
+}
