@@ -1,0 +1,89 @@
+// The search's table. A state is a set of visited sites along with the one that was visited last.
+// It holds the earliest time that a route to it can finish, and that route's previous stop.
+import ./day { Place, SiteId, max_sites }
+
+// Site i is bit i.
+pub type SiteSet = Int where 0 <= it < 1 << max_sites
+
+pub inline fn only(site: SiteId) -> SiteSet { 1 << site }
+
+pub inline fn each_site(sites: SiteSet, visit: fn(SiteId)) {
+  var left = sites
+  while left != 0 {
+    visit(left.trailing_zeros())
+    left &= left - 1  // This clears the lowest bit that's set.
+  }
+}
+
+// A time in the high bits and a stop in the low five, so the least of several has the earliest time
+// and says where that came from.
+pub type Packed = u32
+
+// The times have room to spare, so that a trip can be added even to `unreached`.
+pub type PackedTime = Int where 0 <= it < 1 << 16
+
+const stop_bits = 5
+
+// This is later than any day ends.
+pub const unreached: Packed = 1 << 20
+
+pub inline fn pack(time: PackedTime, stop: Place) -> Packed {
+  claim time_of(result) == time and stop_of(result) == stop
+
+  u32((time << stop_bits) | stop)
+}
+
+pub inline fn time_of(packed: Packed) -> Int { packed >> stop_bits }
+pub inline fn stop_of(packed: Packed) -> Int { packed & ((1 << stop_bits) - 1) }
+
+pub proof fn minimum_chooses_both(a: Packed, b: Packed) {
+  claim time_of(min(a, b)) == min(time_of(a), time_of(b))
+  claim if time_of(a) < time_of(b) { stop_of(min(a, b)) == stop_of(a) }
+  claim if time_of(a) == time_of(b) { stop_of(min(a, b)) == min(stop_of(a), stop_of(b)) }
+}
+
+// Each last site has a block, with a cell for every set of the other sites. That's half the size of
+// a cell for every set and site, and a search that counts up through the sets reads each block in
+// order.
+pub type States { block_bits: SiteId, cells: List<Packed> }
+
+pub fn States.new(site_count: Int) -> States {
+  require 0 <= site_count <= max_sites
+
+  block_bits = max(site_count - 1, 0)
+  States { block_bits, cells: List.filled(site_count << block_bits, unreached) }
+}
+
+pub inline fn States.get(self, visited: SiteSet, last: SiteId) -> Packed {
+  @cells[slot(@block_bits, visited, last)]
+}
+
+pub inline fn States.set(edit self, visited: SiteSet, last: SiteId, packed: Packed) {
+  @cells[slot(@block_bits, visited, last)] = packed
+}
+
+// The last site's bit is always set, so it's cut out, and the higher bits move down.
+inline fn slot(block_bits: SiteId, visited: SiteSet, last: SiteId) -> Int {
+  lower = only(last) - 1
+  (last << block_bits) | ((visited >> 1) & ~lower) | (visited & lower)
+}
+
+spec fn is_state(site_count: Int, visited: SiteSet, last: SiteId) -> Bool {
+  1 <= site_count <= max_sites and visited < 1 << site_count and visited & only(last) != 0
+}
+
+pub proof fn each_state_has_its_own_cell(
+  site_count: Int,
+  a: SiteSet,
+  a_last: SiteId,
+  b: SiteSet,
+  b_last: SiteId,
+) {
+  require is_state(site_count, a, a_last), is_state(site_count, b, b_last)
+
+  spec block_bits = site_count - 1
+  claim 0 <= slot(block_bits, a, a_last) < site_count << block_bits by bits
+  claim if slot(block_bits, a, a_last) == slot(block_bits, b, b_last) {
+    a == b and a_last == b_last
+  } by bits
+}

@@ -1,0 +1,30 @@
+import ./day { minutes_per_day, office }
+
+test "a set's sites are visited in order" {
+  var sites = List<Int>()
+  each_site(only(0) | only(7) | only(19), site => sites.push(site))
+  expect sites == [0, 7, 19]
+}
+
+test "an earlier time is less, whatever its stop" {
+  expect pack(600, office) < pack(601, 0)
+  expect pack(minutes_per_day, office) < unreached
+}
+
+test "the states fill the table, with no cell shared or left over" {
+  site_count = each(0..=8)
+  var states = States.new(site_count)
+  for visited in 0..1 << site_count {
+    each_site(visited, last => {
+      expect states.get(visited, last) == unreached
+      states.set(visited, last, pack(visited, last))
+      expect states.get(visited, last) == pack(visited, last)
+    })
+  }
+
+  expect not states.cells.has(unreached)
+}
+
+test "twenty sites have a cell for each of their 20 * 2^19 states" {
+  expect States.new(max_sites).cells.size == 10_485_760
+}
