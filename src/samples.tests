@@ -1,4 +1,5 @@
 // Days for the tests of several modules.
+import random
 import ./day { Day, Minutes, Site, Sites, Window, max_sites }
 
 // A day from 08:00 to 16:00, on which every trip takes the same time.
@@ -11,3 +12,36 @@ pub fn day_of(take sites: Sites, trip: Minutes = 10) -> Day {
 }
 
 pub fn site(priority: u32, duration: Minutes) -> Site { Site { name: "site", priority, duration } }
+
+// Times are multiples of `step`, so a large one makes many ties and exact fits. Trips differ by
+// direction, and some are impossible. Windows may lie outside the hours, and prerequisites may form
+// a cycle. No window is wider than `max_width`.
+pub fn random_day(seed: u64, site_count: Int, max_width: Int = 480) -> Day {
+  var rng = random.new(seed)
+  step = [1, 10, 30][rng.below(3)]
+  var day = day_of([])
+  day.hours.closes = 480 + multiple(edit rng, step, 600)
+  for id in 0..site_count {
+    opens = 360 + multiple(edit rng, step, 600)
+    day.sites.push(Site {
+      name: "site{id}",
+      priority: u32(rng.below(6)),
+      duration: u32(multiple(edit rng, step, 60)),
+      window: Window { opens, closes: opens + multiple(edit rng, step, max_width) },
+      prerequisites: List.filled_by([0, 0, 0, 0, 1, 2][rng.below(6)], _ => rng.below(site_count)),
+      is_mandatory: rng.chance(0.2),
+    })
+  }
+
+  for edit row in day.travel {
+    for edit trip in row {
+      trip = if rng.chance(0.1) { u32.max_value() } else { u32(multiple(edit rng, step, 60)) }
+    }
+  }
+
+  day
+}
+
+fn multiple(edit rng: random.Rng, step: Int, limit: Int) -> Int {
+  step * rng.between(0, limit / step)
+}
