@@ -1,0 +1,98 @@
+const sample = """
+  # A site can be named before its own line.
+  day 8:00-16:30
+  site unit#4 takes 20 after café priority 0 mandatory  # The owner has called twice.
+
+  site café priority 7 window 09:00-11:00 takes 45
+  to          café office
+  from office    1      0
+  from unit#4    2      3
+  from café      0      4
+  to unit#4
+  from office 5
+  from café 6
+  """
+
+test "every part of a day is read" {
+  var travel = [[Minutes(0); max_sites + 1]; max_sites + 1]
+  travel[office][1] = 1
+  travel[0][1] = 2
+  travel[0][office] = 3
+  travel[1][office] = 4
+  travel[office][0] = 5
+  travel[1][0] = 6
+  expect parse(sample) == Day {
+    hours: Window { opens: 480, closes: 990 },
+    sites: [
+      Site { name: "unit#4", priority: 0, duration: 20, prerequisites: [1], is_mandatory: true },
+      Site { name: "café", priority: 7, duration: 45, window: Window { opens: 540, closes: 660 } },
+    ],
+    travel,
+  }
+}
+
+test "a file from Windows reads the same" {
+  expect parse("\u{feff}" + sample.replace("\n", "\r\n")) == parse(sample)
+}
+
+test "a day with no sites needs no travel times" { expect parse("day 8:00-9:00").sites.is_empty() }
+
+// Returns what's wrong with the sample once `part` has been replaced.
+fn mistake_with(part: Str, replacement: Str) -> Text {
+  _ = parse(sample.replace(part, replacement)) catch e {
+    return if e.line_number is some(number) { "{number}: {e.message}" } else { e.message }
+  }
+
+  "nothing"
+}
+
+test "mistakes in the day's line" {
+  expect mistake_with("day 8:00-16:30", "") == "there's no 'day' line"
+  expect mistake_with("16:30", "16:30\nday 8:00-9:00") == "3: there's already a 'day' line"
+  expect mistake_with("16:30", "4:30")
+    == "2: expected two 24-hour times in order, such as 08:00-16:30, but found '8:00-4:30'"
+  expect mistake_with("day", "dya").starts_with("2: expected 'day HH:MM-HH:MM', ")
+}
+
+test "mistakes in a site's line" {
+  expect mistake_with("site café", "site office") == "5: a site can't be called 'office'"
+  expect mistake_with("site café", "site unit#4") == "5: there's already a site called 'unit#4'"
+  expect mistake_with("after café", "after cafe") == "3: there's no site called 'cafe'"
+  expect mistake_with("priority 7", "") == "5: the site needs 'priority NUMBER'"
+  expect mistake_with("takes 45", "") == "5: the site needs 'takes MINUTES'"
+  expect mistake_with("takes 45", "takes") == "5: 'takes' needs a value"
+  expect mistake_with("takes 45", "takes 45 takes 5") == "5: 'takes' is given twice"
+  expect mistake_with("mandatory", "mandatroy")
+    == "3: expected priority, takes, window, after or mandatory, but found 'mandatroy'"
+}
+
+test "a number has to be whole and in range" {
+  word = each("-1", "1.5", "4294967296", "99999999999999999999999")
+  expect mistake_with("45", word)
+    == "5: expected a whole number from 0 to 4294967295, but found '{word}'"
+}
+
+test "mistakes in the travel times" {
+  expect mistake_with("from café 6", "") == "the travel time from 'café' to 'unit#4' is missing"
+  expect mistake_with("café 6", "café 6 7") == "12: expected 1 travel time, but found 2"
+  expect mistake_with("café 6", "office 6")
+    == "12: the travel time from 'office' to 'unit#4' is given twice"
+  expect mistake_with("1      0", "0 1")
+    == "7: the travel time from 'office' to 'office' has to be 0"
+  expect mistake_with("to   ", "#") == "7: a 'to' line has to come before this one"
+}
+
+test "a twenty-first site is refused" {
+  sites = List.filled_by(21, i => "site s{i} priority 1 takes 1\n").join("")
+  expect parse(sites) fails Mistake {
+    line_number: some(21),
+    message: "a day can have at most 20 sites",
+  }
+}
+
+test "a damaged file is read or refused, with no panic" (position: u16, new_byte: u8?) {
+  var input = copy sample.bytes
+  index = Int(position) % input.size
+  if new_byte is some(byte) { input[index] = byte } else { input.truncate(index) }
+  _ = parse(input.utf8_lossy()) catch _ { return }
+}
