@@ -126,7 +126,7 @@ inline fn Search.rank(self, visited: SiteSet, returns: Int) -> Rank {
 // Follows the previous stops back to the office.
 fn Search.route_to(self, visited: SiteSet, last: Place) -> List<SiteId> {
   var order = List<SiteId>(), left = visited, stop = last
-  while stop != office {
+  for _ in 0..visited.count_ones() {
     order.push(stop)
     (left, stop) = (left & ~only(stop), stop_of(@states.get(left, stop)))
   }
