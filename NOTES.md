@@ -17,3 +17,16 @@ SPEC.md doesn't settle these. Each has the answer that the program gives today.
 5. My itinerary has every mandatory visit. I'm told that they can't all fit only when that's so.
 6. Every site that I asked for is either in the itinerary or listed as postponed.
 7. Twenty sites take seconds at most, and four bytes for each state.
+
+## Other rules
+- Among itineraries of equal priority, the one with the most visits wins, and then the one that gets
+  back first. So a site with priority 0 is visited if it costs no other its place.
+- Among equally few mandatory visits to give up, it names those that leave the best day.
+- A visit has to start within its window, but may finish after it.
+- Times are whole minutes from 00:00 to 24:00, so a day can't run past midnight.
+- Priorities, durations and travel times are whole numbers from 0 to 4,294,967,295.
+- Travel times are used as given. She doesn't pass through a site without visiting it, even if that
+  would be quicker. The time from a place to itself has to be 0, if it's given.
+- Sites whose prerequisites form a cycle aren't an error. They can't be visited, so they're
+  postponed, or reported as not fitting if they're mandatory.
+- Names are case-sensitive, and no site can be called `office`.
