@@ -1,6 +1,7 @@
 // Days for the tests of several modules.
 import random
 import ./day { Day, Minutes, Site, Sites, Window, max_sites }
+import ./states { SiteSet }
 
 // A day from 08:00 to 16:00, on which every trip takes the same time.
 pub fn day_of(take sites: Sites, trip: Minutes = 10) -> Day {
@@ -12,6 +13,8 @@ pub fn day_of(take sites: Sites, trip: Minutes = 10) -> Day {
 }
 
 pub fn site(priority: u32, duration: Minutes) -> Site { Site { name: "site", priority, duration } }
+
+pub fn set_of(sites: [Int]) -> SiteSet { sites.sum(id => 1 << id) }
 
 // Times are multiples of `step`, so a large one makes many ties and exact fits. Trips differ by
 // direction, and some are impossible. Windows may lie outside the hours, and prerequisites may form
