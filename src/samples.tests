@@ -1,5 +1,6 @@
 // Days for the tests of several modules.
 import random
+import ./budget { Budget }
 import ./day { Day, Minutes, Site, Sites, Window, max_sites }
 import ./states { SiteSet }
 
@@ -13,6 +14,8 @@ pub fn day_of(take sites: Sites, trip: Minutes = 10) -> Day {
 }
 
 pub fn site(priority: u32, duration: Minutes) -> Site { Site { name: "site", priority, duration } }
+
+pub const unlimited = Budget { steps_left: Int.max_value() }
 
 pub fn set_of(sites: [Int]) -> SiteSet { sites.sum(id => 1 << id) }
 
