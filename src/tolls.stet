@@ -1,0 +1,189 @@
+// Held and Karp's lower bound on the time that a set of sites takes.
+//
+// The legs between a route's visits join up its sites, so they cost at least as much as a minimum
+// spanning tree. A route also enters and leaves each site just once, so tolls for entering and
+// leaving add the same to every route, and can be refunded. They do change the tree, though. Any
+// tolls give a true bound, and those that make the tree look like a route give a close one.
+import ./day { SiteId, TimeOfDay, max_sites }
+import ./limits { Limits, too_long }
+import ./states { SiteSet, each_site }
+
+// Tolls, costs and bounds are in ticks, since whole minutes are too coarse for a close bound.
+pub const ticks_per_minute = 4
+pub const max_toll = 1024
+
+pub type Toll = i32 where -max_toll <= it <= max_toll
+pub type Ticks = i32 where 0 <= it <= too_long * ticks_per_minute
+
+// There's a lane for each site, rounded up to a whole number of vectors.
+pub const site_lanes = 24
+
+pub data Tolls { entering: [Toll; site_lanes], leaving: [Toll; site_lanes] }
+
+pub const no_tolls = Tolls { entering: [0; site_lanes], leaving: [0; site_lanes] }
+
+// The day's least legs and its durations, in ticks.
+pub data Legs {
+  first: [Ticks; site_lanes],
+  last: [Ticks; site_lanes],
+  from: [[Ticks; site_lanes]; max_sites],
+  into: [[Ticks; site_lanes]; max_sites],  // This is `from`, transposed.
+  durations: [Ticks; site_lanes],
+}
+
+pub fn Legs.new(limits: Limits) -> Legs {
+  row = [Ticks(0); site_lanes]
+  var legs = Legs {
+    first: row,
+    last: row,
+    from: [row; max_sites],
+    into: [row; max_sites],
+    durations: row,
+  }
+
+  each_site(limits.possible, site => {
+    legs.first[site] = i32(limits.first_leg(site)) * ticks_per_minute
+    legs.durations[site] = i32(limits.durations[site]) * ticks_per_minute
+    each_site(limits.possible, to => {
+      ticks = i32(limits.leg(site, to)) * ticks_per_minute
+      legs.from[site][to] = ticks
+      legs.into[to][site] = ticks
+    })
+  })
+
+  legs.set_deadline(limits, limits.closes)
+  legs
+}
+
+pub fn Legs.set_deadline(edit self, limits: Limits, deadline: TimeOfDay) {
+  each_site(limits.possible, site => {
+    @last[site] = i32(limits.last_leg(site, deadline)) * ticks_per_minute
+  })
+}
+
+// While they're adjusted, tolls have this many more bits.
+const fine_bits = 4
+
+// How far a toll moves in one round, in sixty-fourths of a minute.
+pub type Step = i32 where 0 <= it <= 1024
+
+const last_step: Step = 12
+
+// Adjusts the tolls to suit these sites, and returns the best bound that it saw. That's a number of
+// ticks that any route through them needs. It stops as soon as that's more than `available`.
+pub simd fn Tolls.adjust(
+  edit self,
+  legs: Legs,
+  sites: SiteSet,
+  available: Int,
+  rounds: Int,
+  first_step: Step,
+) -> Int {
+  require sites != 0, 1 <= rounds <= 1000
+
+  var trial = copy self, best_bound = Int.min_value()
+  var entering = Drift.new(@entering), leaving = Drift.new(@leaving)
+  for rounds_left in reverse 0..rounds {
+    tree = trial.least_tree(legs, sites)
+    if tree.bound > best_bound { (self, best_bound) = (trial, tree.bound) }
+    if tree.bound > available or tree.is_route() { break }
+
+    step = last_step + (first_step - last_step) * rounds_left * rounds_left / (rounds * rounds)
+    entering.follow(tree.extra_entries, i32(step), edit trial.entering)
+    leaving.follow(tree.extra_exits, i32(step), edit trial.leaving)
+  }
+
+  best_bound
+}
+
+// A tree with a first and a last leg. It counts how many more times than once it uses each site.
+type Tree { bound: Int, extra_entries: [i32; site_lanes], extra_exits: [i32; site_lanes] }
+
+inline fn Tree.is_route(self) -> Bool {
+  var extra: i32 = 0
+  for k in 0..site_lanes { extra |= @extra_entries[k] | @extra_exits[k] }
+  extra == 0
+}
+
+// A toll rises where the tree has too many legs, and keeps some of its speed to damp zigzags.
+type Drift { fine: [i32; site_lanes], speed: [i32; site_lanes] }
+
+inline fn Drift.new(tolls: [Toll; site_lanes]) -> Drift {
+  var drift = Drift { fine: [0; site_lanes], speed: [0; site_lanes] }
+  for k in 0..site_lanes {
+    drift.fine[k] = tolls[k] * (1 << fine_bits) + (1 << (fine_bits - 1))
+  }
+
+  drift
+}
+
+inline fn Drift.follow(
+  edit self,
+  extra: [i32; site_lanes],
+  step: Step,
+  edit tolls: [Toll; site_lanes],
+) {
+  for k in 0..site_lanes {
+    @speed[k] = (5 * @speed[k] + 3 * step * extra[k] + 4) >> 3
+    @fine[k] += @speed[k]
+    tolls[k] = (@fine[k] >> fine_bits).clamp(-max_toll, max_toll)
+  }
+}
+
+// A link is a leg's cost above its two ends and its direction, so one minimum chooses them all.
+const link_bits = 11
+const no_link = i32.max_value()
+
+inline fn link(cost: i32, inside: i32, outside: i32, is_inward: Bool) -> i32 {
+  cost * (1 << link_bits) + (outside << 6) + (inside << 1) + i32(is_inward)
+}
+
+inline fn least(links: [i32; site_lanes]) -> i32 {
+  var found = no_link
+  for k in 0..site_lanes { found = min(found, links[k]) }
+  found
+}
+
+inline fn has_lane(sites: SiteSet, k: Int) -> Bool { i32(sites) & (i32(1) << k) != 0 }
+
+// This is Prim's algorithm. Two sites are joined in whichever direction is cheaper.
+inline fn Tolls.least_tree(self, legs: Legs, sites: SiteSet) -> Tree {
+  var tree = Tree { bound: 0, extra_entries: [0; site_lanes], extra_exits: [0; site_lanes] }
+  var firsts = [no_link; site_lanes], lasts = [no_link; site_lanes], total: i32 = 0
+  for k in 0..site_lanes {
+    is_in = has_lane(sites, k)
+    tree.extra_entries[k] = if is_in { -1 } else { 0 }
+    tree.extra_exits[k] = if is_in { -1 } else { 0 }
+    firsts[k] = if is_in { link(legs.first[k] + @entering[k], 0, i32(k), true) } else { no_link }
+    lasts[k] = if is_in { link(legs.last[k] + @leaving[k], 0, i32(k), false) } else { no_link }
+    total += if is_in { legs.durations[k] - @entering[k] - @leaving[k] } else { 0 }
+  }
+
+  (first, last) = (least(firsts), least(lasts))
+  tree.bound = total + (first >> link_bits) + (last >> link_bits)
+  tree.extra_entries[(first >> 6) & 31] += 1
+  tree.extra_exits[(last >> 6) & 31] += 1
+
+  var newest: SiteId = sites.trailing_zeros(), outside: SiteSet = sites & (sites - 1)
+  var links = [no_link; site_lanes]
+  while outside != 0 {
+    for k in 0..site_lanes {
+      outward =
+        link(legs.from[newest][k] + @entering[k] + @leaving[newest], i32(newest), i32(k), false)
+      inward =
+        link(legs.into[newest][k] + @leaving[k] + @entering[newest], i32(newest), i32(k), true)
+      links[k] = if has_lane(outside, k) { min(links[k], min(outward, inward)) } else { no_link }
+    }
+
+    chosen = least(links)
+    newest = (chosen >> 6) & 31
+    inside: Int = (chosen >> 1) & 31
+    (from, to) = if chosen & 1 == 0 { (inside, newest) } else { (newest, inside) }
+    tree.bound += chosen >> link_bits
+    tree.extra_exits[from] += 1
+    tree.extra_entries[to] += 1
+    outside &= ~(1 << newest)
+  }
+
+  tree
+}
