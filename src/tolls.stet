@@ -144,7 +144,7 @@ inline fn least(links: [i32; site_lanes]) -> i32 {
   found
 }
 
-inline fn has_lane(sites: SiteSet, k: Int) -> Bool { i32(sites) & (i32(1) << k) != 0 }
+pub inline fn has_lane(sites: SiteSet, k: Int) -> Bool { i32(sites) & (i32(1) << k) != 0 }
 
 // This is Prim's algorithm. Two sites are joined in whichever direction is cheaper.
 inline fn Tolls.least_tree(self, legs: Legs, sites: SiteSet) -> Tree {
