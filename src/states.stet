@@ -22,7 +22,7 @@ pub type Packed = u32
 // The times have room to spare, so that a trip can be added even to `unreached`.
 pub type PackedTime = Int where 0 <= it < 1 << 16
 
-const stop_bits = 5
+pub const stop_bits = 5
 
 // This is later than any day ends.
 pub const unreached: Packed = 1 << 20
