@@ -13,6 +13,16 @@ import ./trees { Trees, batch_size }
 
 pub data Route { order: List<SiteId>, returns: TimeOfDay }
 
+// A hasty search keeps only the most promising states once a layer gets wide. It may then miss the
+// quickest route, or every route, but one that it finds gives a thorough search a close deadline.
+pub type Effort = hasty | thorough
+
+pub data Outcome { route: Route?, is_certain: Bool }
+
+// A layer is wide if it has more states than this. It and those after it are cut to `narrow_layer`.
+const wide_layer = 300
+const narrow_layer = 64
+
 // It takes four bytes. `packed` is the finishing time above the previous stop. The states that
 // extend one set are stored together, and the first of them is marked.
 type State { packed: u16, last: u8, is_first: Bool }
@@ -43,6 +53,10 @@ pub type Router {
   groups: List<Group> = [],
   links: List<u32> = [],
   slots: List<u16> = [],  // This is a hash table of positions in `groups`.
+
+  // In a hasty search, these are the ticks that each new state has to spare, going by its bound.
+  effort: Effort = :thorough,
+  slacks: List<i16> = [],
 }
 
 pub simd fn Router.new(limits: Limits) -> Router {
@@ -62,27 +76,37 @@ pub simd fn Router.new(limits: Limits) -> Router {
   Router { limits, trips, cutoffs }
 }
 
-// Returns none if no route through all of these sites is back by the deadline. `trees` has to be
-// prepared for these sites, tolls and deadline.
+// Looks for the quickest route through all of these sites that's back by the deadline. `trees` has
+// to be prepared for these sites, tolls and deadline.
 pub fn Router.quickest(
   edit self,
   sites: SiteSet,
   deadline: TimeOfDay,
   tolls: Tolls,
+  effort: Effort,
   edit trees: Trees,
   edit budget: Budget,
-) -> Route? {
+) -> Outcome {
   @start(sites)
+  @effort = effort
+  var is_certain = true
   for _ in 0..sites.count_ones() {
     (first_state, first_source) = (@states.size, @sources.size)
+    @slacks.clear()
     @extend_layer(deadline, tolls, edit trees, edit budget)
-    if @states.size == first_state { return none }
+    if @states.size == first_state { return Outcome { route: none, is_certain } }
+    if @slacks.size > (if is_certain { wide_layer } else { narrow_layer }) {
+      @narrow(first_state, first_source)
+      is_certain = false
+    }
+
     @group_layer(first_state, first_source)
   }
 
   back = @arrivals_after(@groups[1])[office]
-  if time_of(back) > deadline { return none }
-  Route { order: @order_ending_at(stop_of(back)), returns: time_of(back) }
+  if time_of(back) > deadline { return Outcome { route: none, is_certain } }
+  route = Route { order: @order_ending_at(stop_of(back)), returns: time_of(back) }
+  Outcome { route, is_certain }
 }
 
 // The first layer has one state, at the office. Group 0 is never used, so that 0 is an empty slot.
@@ -147,6 +171,7 @@ inline fn Router.extend(edit self, group: Group, latest: Int, entering: [i16; la
   each_site(nexts, next => {
     @states.push(State { packed: packed[next], last: u8(next), is_first })
     is_first = false
+    if @effort is :hasty { @slacks.push(slacks[next]) }
   })
 }
 
@@ -177,6 +202,44 @@ inline fn Router.cutoffs_with(self, left: SiteSet) -> Spans {
   }
 
   cutoffs
+}
+
+// Drops all but the `narrow_layer` newest states that have the most slack.
+fn Router.narrow(edit self, first_state: Size, first_source: Size) {
+  (least_slack, above) = slack_to_keep(@slacks)
+  var ties = narrow_layer - above, source = first_source - 1
+  var state_count = first_state, source_count = first_source, kept_source = source
+  for at, slack in @slacks {
+    state = copy @states[first_state + at]
+    source += Int(state.is_first)
+    if slack < least_slack { continue }
+    if slack == least_slack {
+      if ties == 0 { continue }
+      ties -= 1
+    }
+
+    is_first = source != kept_source
+    @states[state_count] = State { ..state, is_first }
+    state_count += 1
+    source_count += Int(is_first)
+    @sources[source_count - 1] = @sources[source]
+    kept_source = source
+  }
+
+  @states.truncate(state_count)
+  @sources.truncate(source_count)
+}
+
+// Returns the greatest slack that `narrow_layer` states reach, and the number that are above it.
+simd fn slack_to_keep(slacks: [i16]) -> (i16, Int) {
+  var reached: i16 = 0, not_reached = (slacks.max() else 0) + 1, above = 0
+  while not_reached - reached > 1 {
+    middle = reached + (not_reached - reached) / 2
+    count = slacks.count(slack => slack >= middle)
+    if count >= narrow_layer { reached = middle } else { (not_reached, above) = (middle, count) }
+  }
+
+  (reached, above)
 }
 
 // Makes the newest states the current layer.

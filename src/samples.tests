@@ -1,7 +1,7 @@
 // Days for the tests of several modules.
 import random
 import ./budget { Budget }
-import ./day { Day, Minutes, Site, Sites, Window, max_sites }
+import ./day { Day, Minutes, Site, Sites, Window, all_day, max_sites }
 import ./states { SiteSet }
 
 // A day from 08:00 to 16:00, on which every trip takes the same time.
@@ -42,6 +42,34 @@ pub fn random_day(seed: u64, site_count: Int, max_width: Int = 480) -> Day {
   for edit row in day.travel {
     for edit trip in row {
       trip = if rng.chance(0.1) { u32.max_value() } else { u32(multiple(edit rng, step, 60)) }
+    }
+  }
+
+  day
+}
+
+// The sites are points on a map, and from about half to all of them fit. Few priorities and a small
+// map make for many close calls.
+pub fn ordinary_day(seed: u64, site_count: Int) -> Day {
+  var rng = random.new(seed), day = day_of([])
+  span = site_count * rng.between(15, 40)
+  day.hours.closes = 480 + span
+  for id in 0..site_count {
+    opens = 480 + rng.below(span * 3 / 4)
+    day.sites.push(Site {
+      name: "site{id}",
+      priority: u32(rng.between(1, 4)),
+      duration: u32(rng.between(10, 30)),
+      window: if rng.chance(0.3) { Window { opens, closes: opens + span / 3 } } else { all_day },
+      prerequisites: if id > 0 and rng.chance(0.1) { [rng.below(id)] } else { [] },
+      is_mandatory: rng.chance(0.1),
+    })
+  }
+
+  points = List.filled_by(max_sites + 1, _ => (rng.below(15), rng.below(15)))
+  for from, (x, y) in points {
+    for to, (u, v) in points {
+      day.travel[from][to] = u32((x - u).abs() + (y - v).abs() + rng.between(3, 5))
     }
   }
 

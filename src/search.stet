@@ -1,135 +1,130 @@
-// Finds the best order of visits by dynamic programming over sets of sites.
+// Finds the best order of visits, and skips the states that can't lead to it.
 //
-// The inspector may wait, so of two routes that visit the same sites and end at the same one, the
-// one that finishes earlier can go on in every way that the other can. So only that one is kept.
-// Nothing is dropped for being too far from the office, since a detour can be the quicker way back.
-import ./day { Day, Place, Site, SiteId, max_sites, minutes_per_day, office }
-import ./states { Packed, SiteSet, States, each_site, only, pack, stop_of, time_of, unreached }
+// It takes the sets of sites from the most valuable down, until one has a route. Most are ruled out
+// by a bound, and the rest go to the dynamic program. The answer is exactly that of
+// full_search.stet, which takes over on a day where the bounds don't rule out enough.
+import ./budget { Budget }
+import ./candidates { Candidate, Candidates }
+import ./day { Day, SiteId, TimeOfDay }
+import ./full_search
+import ./limits { Limits }
+import ./routes { Effort, Outcome, Route, Router }
+import ./states { SiteSet }
+import ./tolls { Legs, Step, Tolls, no_tolls, ticks_per_minute }
+import ./trees { Trees, batch_size }
 
-// There's a lane for each place, rounded up to a whole number of vectors.
-const lanes = 24
-type ByPlace = [Packed; lanes]
+// Up to this many sites, filling the whole table is quicker than setting up the bounds.
+const few_sites = 7
 
-// Fields are compared in order, and more is better. Mandatory visits are counted, and not required,
-// so that a day that can't hold them all still shows how many it can.
-data Rank { mandatory_count: Int, priority: Int, visit_count: Int, spare_minutes: Int }
+pub fn best_order(day: Day) -> List<SiteId> {
+  tested claim same as full_search.best_order
 
-Rank is Ordered
+  if day.sites.size <= few_sites { return full_search.best_order(day) }
+
+  // That's about a quarter of the time that the full search takes.
+  budget = Budget { steps_left: 2000 + (2 << day.sites.size) }
+  pruned_order(day, budget) catch _ { full_search.best_order(day) }
+}
 
 type Search {
-  day: read Day,
-  trips: [ByPlace; max_sites + 1],
-  prerequisites: [SiteSet; max_sites],
-  states: States,
+  limits: read Limits,
+  legs: Legs,
+  trees: Trees,
+  router: Router,
+  budget: Budget,
+
+  // Sets that come together are alike, so each starts from the tolls of the one before.
+  tolls: Tolls = no_tolls,
+  has_tolls: Bool = false,
+
+  // It's the day's end until a route has been found, and then that route's return.
+  deadline: TimeOfDay,
 }
 
-// Returns the feasible order that has the highest Rank. There always is one, as it may be empty.
-pub fn best_order(day: Day) -> List<SiteId> {
-  var search = Search.new(day)
-  (visited, last) = search.run()
-  search.route_to(visited, last)
-}
-
-fn Search.new(day: Day) -> Search {
-  var prerequisites: [SiteSet; max_sites] = [0; max_sites]
-  for id, site in day.sites {
-    for first in site.prerequisites { prerequisites[id] |= only(first) }
+fn pruned_order(day: Day, budget: Budget) -> List<SiteId> {
+  limits = Limits.new(day)
+  var candidates = Candidates.new(day, limits), band = List<Candidate>()
+  var search = Search {
+    limits,
+    legs: Legs.new(limits),
+    trees: Trees.new(),
+    router: Router.new(limits),
+    budget,
+    deadline: limits.closes,
   }
 
-  Search { day, trips: packed_trips(day), prerequisites, states: States.new(day.sites.size) }
+  while not candidates.is_finished() {
+    candidates.next_band(edit band, edit search.budget)
+    search.screen(edit band)
+    band.sort_by(candidate => -candidate.value)
+    if search.best_of(band) is some(route) { return route.order }
+  }
+
+  []
 }
 
-// A trip is packed with a stop of 0, so adding it to a packed time leaves that one's stop alone.
-fn packed_trips(day: Day) -> [ByPlace; max_sites + 1] {
-  var trips = [[Packed(0); lanes]; max_sites + 1]
-  for from, row in day.travel {
-    for to, minutes in row {
-      // All trips of more than a day are equally impossible, and the longest wouldn't fit.
-      if from != to { trips[from][to] = pack(min(minutes, minutes_per_day + 1), 0) }
+// Drops the sets that the current tolls already rule out.
+fn Search.screen(edit self, edit band: List<Candidate>) {
+  if band.is_empty() { return }
+  @budget.spend(2 * band.size)
+  @trees.prepare(@legs, @tolls, @limits.possible)
+  var kept = 0
+  for first in 0..band.size by batch_size {
+    count = min(band.size - first, batch_size)
+    var batch = [u32(band[first].sites); batch_size]
+    for lane in 0..count { batch[lane] = u32(band[first + lane].sites) }
+
+    bounds = @trees.bounds_from_office(batch, @limits.possible)
+    for lane in 0..count {
+      band[kept] = band[first + lane]
+      kept += Int(bounds[lane] <= @available())
     }
   }
 
-  trips
+  band.truncate(kept)
 }
 
-// Fills the table, and returns the best set of sites with the stop to go back to the office from.
-// A set is a larger number than its subsets, so its states are final by the time that it's reached.
-simd fn Search.run(edit self) -> (SiteSet, Place) {
-  all_sites = (1 << @day.sites.size) - 1
-  var best: (SiteSet, Place) = (0, office), best_rank = @rank(0, @day.hours.opens)
-  for visited in 0..=all_sites {
-    arrivals = @arrivals_after(visited)
-    if arrivals[office] >= unreached { continue }
-
-    returns = time_of(arrivals[office])
-    if returns <= @day.hours.closes {
-      rank = @rank(visited, returns)
-      if rank > best_rank {
-        (best, best_rank) = ((visited, stop_of(arrivals[office])), rank)
-      }
+// The band is in order of value. Among equals, the earliest return wins, and then the lowest mask.
+fn Search.best_of(edit self, band: [Candidate]) -> Route? {
+  var best: (Candidate, Route)? = none
+  for candidate in band {
+    if best is some((leader, _)) and candidate.value < leader.value { break }
+    route = @quickest(candidate.sites) else continue
+    if best is some((leader, leading))
+        and (leading.returns, leader.sites) < (route.returns, candidate.sites) {
+      continue
     }
 
-    each_site(all_sites & ~visited, next => @extend(visited, next, arrivals[next]))
+    @set_deadline(route.returns)
+    best = (candidate, route)
   }
 
-  best
+  best?.1
 }
 
-// Returns the earliest arrival at each place after visiting just these sites, and where it's from.
-inline fn Search.arrivals_after(self, visited: SiteSet) -> ByPlace {
-  var arrivals = [unreached; lanes]
-  if visited == 0 {
-    keep_earlier(edit arrivals, pack(@day.hours.opens, office), @trips[office])
-  }
+fn Search.quickest(edit self, sites: SiteSet) -> Route? {
+  // A larger set has far more states to lose, so it's worth a closer bound.
+  usual_rounds = 5 + 3 * max(sites.count_ones() - 13, 0)
+  (rounds, first_step) = if @has_tolls { (usual_rounds, Step(52)) } else { (40, Step(192)) }
+  @has_tolls = true
+  @budget.spend(20 * rounds)
+  if @tolls.adjust(@legs, sites, @available(), rounds, first_step) > @available() { return none }
 
-  each_site(visited, last => {
-    finishes = time_of(@states.get(visited, last))
-    keep_earlier(edit arrivals, pack(finishes, last), @trips[last])
-  })
-
-  arrivals
+  guess = @route(sites, :hasty)
+  if guess.is_certain { return guess.route }
+  if guess.route is some(route) { @set_deadline(route.returns) }
+  @route(sites, :thorough).route
 }
 
-inline fn keep_earlier(edit arrivals: ByPlace, departure: Packed, trips: ByPlace) {
-  // Both terms are below 2^21, so this never wraps. A checked sum wouldn't be vectorized.
-  for place in 0..lanes {
-    arrivals[place] = min(arrivals[place], departure +% trips[place])
-  }
+fn Search.route(edit self, sites: SiteSet, effort: Effort) -> Outcome {
+  @trees.prepare(@legs, @tolls, sites)
+  @router.quickest(sites, @deadline, @tolls, effort, edit @trees, edit @budget)
 }
 
-// Records the visit to `next` after these sites, if the rules allow it.
-inline fn Search.extend(edit self, visited: SiteSet, next: SiteId, arrival: Packed) {
-  site = @day.sites[next]
-  starts = max(time_of(arrival), site.window.opens)
-  finishes = starts + site.duration
-  is_ready = @prerequisites[next] & ~visited == 0
-  if is_ready and starts <= site.window.closes and finishes <= @day.hours.closes {
-    @states.set(visited | only(next), next, pack(finishes, stop_of(arrival)))
-  }
+fn Search.set_deadline(edit self, deadline: TimeOfDay) {
+  @deadline = deadline
+  @legs.set_deadline(@limits, deadline)
 }
 
-inline fn Search.rank(self, visited: SiteSet, returns: Int) -> Rank {
-  var mandatory_count = 0, priority = 0
-  each_site(visited, id => {
-    mandatory_count += Int(@day.sites[id].is_mandatory)
-    priority += @day.sites[id].priority
-  })
-
-  Rank {
-    mandatory_count,
-    priority,
-    visit_count: visited.count_ones(),
-    spare_minutes: @day.hours.closes - returns,
-  }
-}
-
-// Follows the previous stops back to the office.
-fn Search.route_to(self, visited: SiteSet, last: Place) -> List<SiteId> {
-  var order = List<SiteId>(), left = visited, stop = last
-  for _ in 0..visited.count_ones() {
-    order.push(stop)
-    (left, stop) = (left & ~only(stop), stop_of(@states.get(left, stop)))
-  }
-
-  order.reversed()
-}
+// The ticks from the day's start to the deadline.
+inline fn Search.available(self) -> Int { (@deadline - @limits.opens) * ticks_per_minute }

@@ -1,15 +1,22 @@
-import ./day { Window }
+import ./day { Window, minutes_per_day, office }
 import ./itinerary
-import ./model { Route }
-import ./samples { day_of, random_day, site }
+import ./model
+import ./samples { day_of, ordinary_day, random_day, site, unlimited }
 
-fn merit(route: Route) -> (Int, Int, Int, Int) {
+fn merit(route: model.Route) -> (Int, Int, Int, Int) {
   (route.mandatory_count, route.priority, route.order.size, -route.returns)
+}
+
+// The program chooses between the two searches, so each of them has to be right on any day.
+fn order_from_both(day: Day) -> List<SiteId> {
+  order = full_search.best_order(day)
+  expect pruned_order(day, unlimited) == order
+  order
 }
 
 fn expect_best(day: Day) {
   routes = model.feasible_routes(day)
-  order = best_order(day)
+  order = order_from_both(day)
   found = routes.first_where(route => route.order == order) else panic("{order} isn't feasible")
   expect routes.all(route => merit(route) <= merit(found))
   expect itinerary.schedule(day, order)?.returns == found.returns
@@ -24,8 +31,22 @@ test "no order of twenty sites is better" {
   expect_best(random_day(u64(each(0..4)), 20, max_width: 60))
 }
 
+test "both searches choose the same order on an odd day" (seed: u64) {
+  _ = order_from_both(random_day(seed, 12))
+}
+
+test "both searches choose the same order on an ordinary day" (seed: u64) {
+  _ = order_from_both(ordinary_day(seed, 12))
+}
+
+test "the full search takes over on a day where every order ties" {
+  day = day_of(List.filled(12, site(1, 50)))
+  expect pruned_order(day, Budget { steps_left: 2000 + (2 << 12) }) fails _
+  expect best_order(day) == order_from_both(day)
+}
+
 test "two small visits can beat the one with the highest priority" {
-  expect best_order(day_of([site(5, 400), site(3, 200), site(3, 200)])).sorted() == [1, 2]
+  expect order_from_both(day_of([site(5, 400), site(3, 200), site(3, 200)])).sorted() == [1, 2]
 }
 
 test "a detour can be the only way there, or back" {
@@ -34,20 +55,20 @@ test "a detour can be the only way there, or back" {
   day.travel[2][1] = 5
   day.travel[1][0] = 5
   day.travel[0][office] = 5
-  expect best_order(day) == [2, 1, 0]
+  expect order_from_both(day) == [2, 1, 0]
 }
 
 test "a day can run from midnight to midnight, and no further" {
   var day = day_of([site(1, 0)], trip: 0)
   day.hours = Window { opens: 0, closes: minutes_per_day }
   day.travel[office][0] = 1440
-  expect best_order(day) == [0]
+  expect order_from_both(day) == [0]
   day.travel[office][0] = 1441
-  expect best_order(day).is_empty()
+  expect order_from_both(day).is_empty()
 }
 
 test "the largest priorities and durations don't overflow" {
   most = u32.max_value()
   day = day_of([site(most, 200), site(most - 1, 200), site(most, most), site(most, 200)])
-  expect best_order(day).sorted() == [0, 3]
+  expect order_from_both(day).sorted() == [0, 3]
 }
