@@ -30,10 +30,16 @@ type State { packed: u16, last: u8, is_first: Bool }
 // The states of the current layer that have the same sites left. They're chained through `links`.
 type Group { left: u32, head: u32 }
 
-const end_of_chain = u32.max_value()
+// No layer has this many states.
+const end_of_chain = 1 << 24
+
+const max_slot_bits = 18
 
 // A packed time and stop for each place.
 type Arrivals = [u16; lanes]
+
+// The ticks that a visit to each site has to spare, going by its bound.
+type Slacks = [i16; lanes]
 
 // A set's cutoffs are looked up four sites at a time.
 const nibbles = max_sites / 4
@@ -50,11 +56,12 @@ pub type Router {
 
   // These describe the current layer, whose states begin at `layer_start`.
   layer_start: Size = 0,
+  group_count: Size = 0,
   groups: List<Group> = [],
   links: List<u32> = [],
   slots: List<u16> = [],  // This is a hash table of positions in `groups`.
 
-  // In a hasty search, these are the ticks that each new state has to spare, going by its bound.
+  // In a hasty search, this has each new state's slack.
   effort: Effort = :thorough,
   slacks: List<i16> = [],
 }
@@ -84,7 +91,7 @@ pub fn Router.quickest(
   deadline: TimeOfDay,
   tolls: Tolls,
   effort: Effort,
-  edit trees: Trees,
+  trees: Trees,
   edit budget: Budget,
 ) -> Outcome {
   @start(sites)
@@ -93,7 +100,8 @@ pub fn Router.quickest(
   for _ in 0..sites.count_ones() {
     (first_state, first_source) = (@states.size, @sources.size)
     @slacks.clear()
-    @extend_layer(deadline, tolls, edit trees, edit budget)
+    @extend_layer(deadline, tolls, trees)
+    budget.spend(2 * @group_count + @states.size - first_state)
     if @states.size == first_state { return Outcome { route: none, is_certain } }
     if @slacks.size > (if is_certain { wide_layer } else { narrow_layer }) {
       @narrow(first_state, first_source)
@@ -103,7 +111,7 @@ pub fn Router.quickest(
     @group_layer(first_state, first_source)
   }
 
-  back = @arrivals_after(@groups[1])[office]
+  back = @earliest_return()
   if time_of(back) > deadline { return Outcome { route: none, is_certain } }
   route = Route { order: @order_ending_at(stop_of(back)), returns: time_of(back) }
   Outcome { route, is_certain }
@@ -115,82 +123,113 @@ fn Router.start(edit self, sites: SiteSet) {
   @sources.clear()
   @groups.clear()
   @links.clear()
-  @layer_start = 0
+  (@layer_start, @group_count) = (0, 2)
   @states.push(State { packed: u16(pack(@limits.opens, office)), last: office, is_first: false })
   @groups.grow_by(2, Group { left: u32(sites), head: 0 })
   @links.push(end_of_chain)
 }
 
 // Adds a state for each visit that can follow the current layer and might still meet the deadline.
-simd fn Router.extend_layer(
-  edit self,
-  deadline: TimeOfDay,
-  tolls: Tolls,
-  edit trees: Trees,
-  edit budget: Budget,
-) {
+simd fn Router.extend_layer(edit self, deadline: TimeOfDay, tolls: Tolls, trees: Trees) {
   var entering = [i16(0); lanes]
   for k in 0..site_lanes { entering[k] = i16(tolls.entering[k]) }
 
-  for first in 1..@groups.size by batch_size {
-    count = min(@groups.size - first, batch_size)
-    var batch = [@groups[first].left; batch_size]
-    for lane in 0..count { batch[lane] = @groups[first + lane].left }
+  size = @groups[1].left.count_ones()
+  var arrivals = [[u16(0); lanes]; batch_size], slacks = [[i16(0); lanes]; batch_size]
+  for first in 1..@group_count by batch_size {
+    groups = @groups[first..min(first + batch_size, @group_count)]
+    var batch = [u32(0); batch_size]
+    for lane, group in groups { batch[lane] = group.left }
 
-    bounds = trees.bounds_from_first_visit(batch)
-    before = @states.size
-    for lane in 0..count {
-      @extend(@groups[first + lane], deadline * ticks_per_minute - bounds[lane], entering)
+    extras = trees.extras(batch, size)
+    @find_arrivals(groups, edit arrivals)
+
+    // Nothing in this loop branches, so the processor can work on several groups at once.
+    var nexts = [u32(0); batch_size], live_lanes: u32 = 0
+    for lane in 0..groups.size {
+      latest = deadline * ticks_per_minute - trees.bound_from_first_visit(extras, lane, size)
+      nexts[lane] =
+        @try_visits(batch[lane], latest, entering, edit arrivals[lane], edit slacks[lane])
+      live_lanes |= u32(nexts[lane] != 0) << lane
     }
 
-    budget.spend(2 * count + @states.size - before)
+    while live_lanes != 0 {
+      lane = live_lanes.trailing_zeros()
+      @add_states(batch[lane], nexts[lane], arrivals[lane], slacks[lane])
+      live_lanes &= live_lanes - 1
+    }
   }
 }
 
-// The next visit's start, in ticks, and its toll for entering can't add up to more than `latest`.
-inline fn Router.extend(edit self, group: Group, latest: Int, entering: [i16; lanes]) {
-  left: SiteSet = group.left
-  arrivals = @arrivals_after(group)
-  cutoffs = @cutoffs_with(left)
+// Finds each group's earliest arrival at each place, and where it's from. The groups' chains take
+// turns in a ring, since a loop for each would end at a different point every time.
+inline fn Router.find_arrivals(self, groups: [Group], edit arrivals: [Arrivals; batch_size]) {
+  require groups.size <= batch_size
 
-  // Beyond this range, the test below has the same answer for every site.
-  room = i16(latest.clamp(-2 * max_toll, 1 << 14))
-  var starts = [u16(0); lanes], slacks = [i16(0); lanes], packed = [u16(0); lanes]
-  for k in 0..lanes {
-    starts[k] = min(max(arrivals[k] >> stop_bits, @limits.earliest[k]), too_long)
-    slacks[k] = room - i16(starts[k]) * ticks_per_minute - entering[k]
-    finishes = min(starts[k] + @limits.durations[k], too_long)
-    packed[k] = (finishes << stop_bits) | (arrivals[k] & ((1 << stop_bits) - 1))
+  var ring = [u32(0); batch_size], taken: Size = 0, added: Size = groups.size
+  for lane, group in groups {
+    arrivals[lane] = [u16.max_value(); lanes]
+    ring[lane] = group.head * batch_size + u32(lane)
   }
 
-  nexts = left & masks.bitmask_x32(k => (starts[k] < cutoffs[k]) & (slacks[k] >= 0))
-  if nexts == 0 { return }
-
-  @sources.push(group.left)
-  var is_first = true
-  each_site(nexts, next => {
-    @states.push(State { packed: packed[next], last: u8(next), is_first })
-    is_first = false
-    if @effort is :hasty { @slacks.push(slacks[next]) }
-  })
-}
-
-// Returns the earliest arrival at each place from any of the group's states, and where it's from.
-inline fn Router.arrivals_after(self, group: Group) -> Arrivals {
-  var arrivals = [u16.max_value(); lanes], at = group.head
-  while at != end_of_chain {
-    state = @states[@layer_start + at]
+  layer = @states[@layer_start..]
+  while taken < added {
+    entry: Int = ring[taken % batch_size]
+    (at, lane) = (entry / batch_size, entry % batch_size)
+    state = layer[at]
     departure = (state.packed >> stop_bits << stop_bits) | u16(state.last)
 
     // The greatest u16 is later than any day ends, so a sum that stops there is still too late.
     for k in 0..lanes {
-      arrivals[k] = min(arrivals[k], departure.saturating_add(@trips[state.last][k]))
+      arrivals[lane][k] = min(arrivals[lane][k], departure.saturating_add(@trips[state.last][k]))
     }
 
-    at = @links[at]
+    next: Int = @links[at]
+    ring[added % batch_size] = u32(next * batch_size + lane)
+    added += Int(next != end_of_chain)
+    taken += 1
+  }
+}
+
+// Returns the sites that can be visited next, and turns each arrival into that visit's finish. A
+// visit's start, in ticks, and its toll for entering can't add up to more than `latest`.
+inline fn Router.try_visits(
+  self,
+  left: u32,
+  latest: Int,
+  entering: Slacks,
+  edit times: Arrivals,
+  edit slacks: Slacks,
+) -> u32 {
+  cutoffs = @cutoffs_with(left)
+
+  // Beyond this range, the test below has the same answer for every site.
+  room = i16(latest.clamp(-2 * max_toll, 1 << 14))
+  var starts = [u16(0); lanes]
+  for k in 0..lanes {
+    starts[k] = min(max(times[k] >> stop_bits, @limits.earliest[k]), too_long)
+    slacks[k] = room - i16(starts[k]) * ticks_per_minute - entering[k]
+    finishes = min(starts[k] + @limits.durations[k], too_long)
+    times[k] = (finishes << stop_bits) | (times[k] & ((1 << stop_bits) - 1))
   }
 
-  arrivals
+  left & masks.bitmask_x32(k => (starts[k] < cutoffs[k]) & (slacks[k] >= 0))
+}
+
+inline fn Router.add_states(
+  edit self,
+  left: u32,
+  nexts: SiteSet,
+  finishes: Arrivals,
+  slacks: Slacks,
+) {
+  @sources.push(left)
+  var is_first = true
+  each_site(nexts, next => {
+    @states.push(State { packed: finishes[next], last: u8(next), is_first })
+    is_first = false
+    if @effort is :hasty { @slacks.push(slacks[next]) }
+  })
 }
 
 // Each visit has to start before its cutoff, or else one of the sites that are left is missed.
@@ -245,32 +284,59 @@ simd fn slack_to_keep(slacks: [i16]) -> (i16, Int) {
 // Makes the newest states the current layer.
 fn Router.group_layer(edit self, first_state: Size, first_source: Size) {
   layer = @states[first_state..]
-  slot_bits = min((2 * layer.size).bit_width(), 18)
   @layer_start = first_state
   @slots.clear()
-  @slots.grow_by(1 << slot_bits, 0)
-  @links.clear()
-  @groups.truncate(1)
+  @slots.grow_by(1 << min((2 * layer.size).bit_width(), max_slot_bits), 0)
+  @links.grow_to(layer.size, 0)
+  @group_count = 1
 
+  // Room for groups is made a piece at a time, since there are far fewer of them than states.
   var source = first_source - 1
-  for at, state in layer {
-    source += Int(state.is_first)
-    left = @sources[source] ^ (u32(1) << state.last)
-    var slot: Int = (left *% 0x9e37_79b1) >> (32 - slot_bits)
-    while (@slots[slot] != 0) & (@groups[@slots[slot]].left != left) {
-      slot = (slot + 1) & (@slots.size - 1)
+  for start in 0..layer.size by 128 {
+    end = min(start + 128, layer.size)
+
+    // A layer that outgrows the slots is better left to the full search.
+    if @group_count + 128 > u16.max_value() { fail OverBudget {} }
+    @groups.grow_to(@group_count + 128, Group { left: 0, head: 0 })
+    var count = @group_count
+    for at in start..end {
+      source += Int(layer[at].is_first)
+      left = @sources[source] ^ (u32(1) << layer[at].last)
+      @links[at] = join_group(edit @slots, edit @groups, edit count, left, u32(at))
     }
 
-    if @slots[slot] == 0 {
-      // A layer that outgrows the slots is better left to the full search.
-      @slots[slot] = u16.of(@groups.size) else fail OverBudget {}
-      @groups.push(Group { left, head: end_of_chain })
-    }
-
-    edit group = @groups[@slots[slot]]
-    @links.push(group.head)
-    group.head = u32(at)
+    @group_count = count
   }
+}
+
+// Puts a state at the head of its group's chain, and returns the old head. Whether the group is new
+// can't be predicted, so one is always written after the others, and only counted if it's needed.
+inline fn join_group(
+  edit slots: [u16],
+  edit groups: [Group],
+  edit count: Size,
+  left: u32,
+  at: u32,
+) -> u32 {
+  hash: Int = (left *% 0x9e37_79b1) >> (32 - max_slot_bits)
+  var slot = (hash * slots.size) >> max_slot_bits
+  while (slots[slot] != 0) & (groups[slots[slot]].left != left) {
+    slot = (slot + 1) & (slots.size - 1)
+  }
+
+  is_new = Int(slots[slot] == 0)
+  id = slots[slot] + is_new * count
+  groups[count] = Group { left, head: end_of_chain }
+  count += is_new
+  slots[slot] = u16(id)
+  replace(edit groups[id].head, at)
+}
+
+// The last layer has one group, with no sites left.
+simd fn Router.earliest_return(self) -> u16 {
+  var arrivals = [[u16(0); lanes]; batch_size]
+  @find_arrivals(@groups[1..2], edit arrivals)
+  arrivals[0][office]
 }
 
 // Follows the previous stops back to the office. Each state on the way is stored before the last.

@@ -12,11 +12,10 @@ fn outcome(
   take budget: Budget = unlimited,
 ) -> Outcome {
   limits = Limits.new(day)
-  var legs = Legs.new(limits), tolls = no_tolls, trees = Trees.new(), router = Router.new(limits)
+  var legs = Legs.new(limits), tolls = no_tolls, router = Router.new(limits)
   legs.set_deadline(limits, deadline)
   _ = tolls.adjust(legs, sites, Int.max_value(), 5, 100)
-  trees.prepare(legs, tolls, sites)
-  router.quickest(sites, deadline, tolls, effort, edit trees, edit budget)
+  router.quickest(sites, deadline, tolls, effort, Trees.new(legs, tolls, sites), edit budget)
 }
 
 fn quickest(day: Day, sites: SiteSet, deadline: TimeOfDay) -> Route? {

@@ -29,7 +29,6 @@ pub fn best_order(day: Day) -> List<SiteId> {
 type Search {
   limits: read Limits,
   legs: Legs,
-  trees: Trees,
   router: Router,
   budget: Budget,
 
@@ -47,7 +46,6 @@ fn pruned_order(day: Day, budget: Budget) -> List<SiteId> {
   var search = Search {
     limits,
     legs: Legs.new(limits),
-    trees: Trees.new(),
     router: Router.new(limits),
     budget,
     deadline: limits.closes,
@@ -67,17 +65,21 @@ fn pruned_order(day: Day, budget: Budget) -> List<SiteId> {
 fn Search.screen(edit self, edit band: List<Candidate>) {
   if band.is_empty() { return }
   @budget.spend(2 * band.size)
-  @trees.prepare(@legs, @tolls, @limits.possible)
+  trees = Trees.new(@legs, @tolls, @limits.possible)
   var kept = 0
   for first in 0..band.size by batch_size {
     count = min(band.size - first, batch_size)
-    var batch = [u32(band[first].sites); batch_size]
-    for lane in 0..count { batch[lane] = u32(band[first + lane].sites) }
+    var batch = [u32(0); batch_size], largest = 0
+    for lane in 0..count {
+      batch[lane] = u32(band[first + lane].sites)
+      largest = max(largest, batch[lane].count_ones())
+    }
 
-    bounds = @trees.bounds_from_office(batch, @limits.possible)
+    extras = trees.extras(batch, largest)
     for lane in 0..count {
       band[kept] = band[first + lane]
-      kept += Int(bounds[lane] <= @available())
+      bound = trees.bound_from_office(extras, lane, batch[lane].count_ones())
+      kept += Int(bound <= @available())
     }
   }
 
@@ -117,8 +119,8 @@ fn Search.quickest(edit self, sites: SiteSet) -> Route? {
 }
 
 fn Search.route(edit self, sites: SiteSet, effort: Effort) -> Outcome {
-  @trees.prepare(@legs, @tolls, sites)
-  @router.quickest(sites, @deadline, @tolls, effort, edit @trees, edit @budget)
+  trees = Trees.new(@legs, @tolls, sites)
+  @router.quickest(sites, @deadline, @tolls, effort, trees, edit @budget)
 }
 
 fn Search.set_deadline(edit self, deadline: TimeOfDay) {

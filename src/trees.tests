@@ -13,12 +13,12 @@ fn bound_pairs(limits: Limits, tolls: Tolls, seed: u64) -> List<(Int, Int)> {
   }
 
   legs = Legs.new(limits)
-  var trees = Trees.new()
-  trees.prepare(legs, tolls, limits.possible)
-  bounds = trees.bounds_from_office(batch, limits.possible)
+  trees = Trees.new(legs, tolls, limits.possible)
+  extras = trees.extras(batch, max_sites)
   List.filled_by(batch_size, lane => {
     var same_tolls = copy tolls
-    (Int(bounds[lane]), same_tolls.adjust(legs, batch[lane], 0, 1, 0))
+    bound = trees.bound_from_office(extras, lane, batch[lane].count_ones())
+    (bound, same_tolls.adjust(legs, batch[lane], 0, 1, 0))
   })
 }
 
