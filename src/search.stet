@@ -16,6 +16,10 @@ import ./trees { Trees, batch_size }
 // Up to this many sites, filling the whole table is quicker than setting up the bounds.
 const few_sites = 7
 
+// How far past its bound a set's route is first looked for, if the deadline is well past that.
+const hope_minutes = 4
+const distant_minutes = 45
+
 pub fn best_order(day: Day) -> List<SiteId> {
   tested claim same as full_search.best_order
 
@@ -110,8 +114,22 @@ fn Search.quickest(edit self, sites: SiteSet) -> Route? {
   (rounds, first_step) = if @has_tolls { (usual_rounds, Step(52)) } else { (40, Step(192)) }
   @has_tolls = true
   @budget.spend(20 * rounds)
-  if @tolls.adjust(@legs, sites, @available(), rounds, first_step) > @available() { return none }
+  bound = @tolls.adjust(@legs, sites, @available(), rounds, first_step)
+  if bound > @available() { return none }
 
+  // A distant deadline rules out no states. The quickest route is often near the bound, though.
+  deadline = @deadline
+  hope = @limits.opens + max(bound, 0) / ticks_per_minute + hope_minutes
+  if hope + distant_minutes < deadline {
+    @set_deadline(hope)
+    if @quickest_by_deadline(sites) is some(route) { return route }
+    @set_deadline(deadline)
+  }
+
+  @quickest_by_deadline(sites)
+}
+
+fn Search.quickest_by_deadline(edit self, sites: SiteSet) -> Route? {
   guess = @route(sites, :hasty)
   if guess.is_certain { return guess.route }
   if guess.route is some(route) { @set_deadline(route.returns) }
