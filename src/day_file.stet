@@ -2,7 +2,9 @@
 must only panic explicitly
 
 import ./clock
-import ./day { Day, Minutes, Place, Site, SiteId, Sites, Window, all_day, max_sites, office }
+import ./day {
+  Day, Minutes, Place, Site, SiteId, Sites, TravelTimes, Window, all_day, max_sites, office,
+}
 
 // A mistake such as a missing line has no line number.
 pub data Mistake { line_number: Int?, message: Text }
@@ -12,44 +14,48 @@ type BadLine { message: Text }
 
 // The parts of a day that have been read so far.
 type Draft {
-  names: List<Text>,
+  names: List<Str>,
   hours: Window? = none,
   sites: Sites = [],
   columns: List<Place>? = none,  // These come from the latest `to` line.
-  trips: Map<(Place, Place), Minutes> = Map(),
+  travel: TravelTimes = [[0; max_sites + 1]; max_sites + 1],
+  is_given: [[Bool; max_sites + 1]; max_sites + 1] = [[false; max_sites + 1]; max_sites + 1],
 }
 
 pub fn parse(text: Str) -> Day {
   lines = text.trim_prefix("\u{feff}").lines()
 
   // The names are collected first, so that a line can refer to a site that's further down.
-  var draft = Draft { names: [] }
+  var draft = Draft { names: [] }, words = List<Str>()
   for index, line in lines {
-    ["site", name, ..] = words_of(line) else continue
+    if not line.trim_start().starts_with("site") { continue }
+    split_words(line, edit words)
+    ["site", name, ..] = words else continue
     draft.add_name(name) catch e { fail Mistake { line_number: index + 1, message: e.message } }
   }
 
   for index, line in lines {
-    draft.add_line(words_of(line)) catch e {
-      fail Mistake { line_number: index + 1, message: e.message }
-    }
+    split_words(line, edit words)
+    draft.add_line(words) catch e { fail Mistake { line_number: index + 1, message: e.message } }
   }
 
   draft.finish()
 }
 
 // Leaves out the comment, which runs from a word that begins with #.
-fn words_of(line: Str) -> List<Str> {
-  var words = List<Str>()
+fn split_words(line: Str, edit words: List<Str>) {
+  from line
+
+  words.clear()
   for word in line.words() {
     if word.starts_with("#") { break }
     words.push(word)
   }
-
-  words
 }
 
 fn Draft.add_name(edit self, name: Str) {
+  from name
+
   if name == "office" { fail BadLine { message: "a site can't be called 'office'" } }
   if @names.has(name) {
     fail BadLine { message: "there's already a site called '{name}'" }
@@ -138,29 +144,29 @@ fn Draft.add_trips(edit self, from: Place, words: [Str]) {
       fail BadLine { message: "{@trip_name(from, to)} has to be 0" }
     }
 
-    if @trips.has((from, to)) {
+    if @is_given[from][to] {
       fail BadLine { message: "{@trip_name(from, to)} is given twice" }
     }
 
-    @trips[(from, to)] = minutes
+    @travel[from][to] = minutes
+    @is_given[from][to] = true
   }
 }
 
-fn Draft.finish(self) -> Day {
+fn Draft.finish(take self) -> Day {
   hours = @hours else fail Mistake { line_number: none, message: "there's no 'day' line" }
   var places: List<Place> = [office]
   for id in 0..@sites.size { places.push(id) }
 
-  var travel = [[Minutes(0); max_sites + 1]; max_sites + 1]
   for from in places {
     for to in places {
-      if from == to { continue }
-      travel[from][to] = @trips.get((from, to))
-        else fail Mistake { line_number: none, message: "{@trip_name(from, to)} is missing" }
+      if from != to and not @is_given[from][to] {
+        fail Mistake { line_number: none, message: "{@trip_name(from, to)} is missing" }
+      }
     }
   }
 
-  Day { hours, sites: @sites, travel }
+  Day { hours, sites: @sites, travel: @travel }
 }
 
 fn Draft.site_id(self, name: Str) -> SiteId {
