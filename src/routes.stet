@@ -41,6 +41,12 @@ type Arrivals = [u16; lanes]
 // The ticks that a visit to each site has to spare, going by its bound.
 type Slacks = [i16; lanes]
 
+// A row for each group in a batch. It's large, so one is used for all of a search's layers.
+type Scratch {
+  times: [Arrivals; batch_size] = [[0; lanes]; batch_size],
+  slacks: [Slacks; batch_size] = [[0; lanes]; batch_size],
+}
+
 // A set's cutoffs are looked up four sites at a time.
 const nibbles = max_sites / 4
 
@@ -96,11 +102,11 @@ pub fn Router.quickest(
 ) -> Outcome {
   @start(sites)
   @effort = effort
-  var is_certain = true
+  var is_certain = true, scratch = Scratch {}
   for _ in 0..sites.count_ones() {
     (first_state, first_source) = (@states.size, @sources.size)
     @slacks.clear()
-    @extend_layer(deadline, tolls, trees)
+    @extend_layer(deadline, tolls, trees, edit scratch)
     budget.spend(2 * @group_count + @states.size - first_state)
     if @states.size == first_state { return Outcome { route: none, is_certain } }
     if @slacks.size > (if is_certain { wide_layer } else { narrow_layer }) {
@@ -130,32 +136,42 @@ fn Router.start(edit self, sites: SiteSet) {
 }
 
 // Adds a state for each visit that can follow the current layer and might still meet the deadline.
-simd fn Router.extend_layer(edit self, deadline: TimeOfDay, tolls: Tolls, trees: Trees) {
+simd fn Router.extend_layer(
+  edit self,
+  deadline: TimeOfDay,
+  tolls: Tolls,
+  trees: Trees,
+  edit scratch: Scratch,
+) {
   var entering = [i16(0); lanes]
   for k in 0..site_lanes { entering[k] = i16(tolls.entering[k]) }
 
   size = @groups[1].left.count_ones()
-  var arrivals = [[u16(0); lanes]; batch_size], slacks = [[i16(0); lanes]; batch_size]
   for first in 1..@group_count by batch_size {
     groups = @groups[first..min(first + batch_size, @group_count)]
     var batch = [u32(0); batch_size]
     for lane, group in groups { batch[lane] = group.left }
 
     extras = trees.extras(batch, size)
-    @find_arrivals(groups, edit arrivals)
+    @find_arrivals(groups, edit scratch.times)
 
     // Nothing in this loop branches, so the processor can work on several groups at once.
     var nexts = [u32(0); batch_size], live_lanes: u32 = 0
     for lane in 0..groups.size {
       latest = deadline * ticks_per_minute - trees.bound_from_first_visit(extras, lane, size)
-      nexts[lane] =
-        @try_visits(batch[lane], latest, entering, edit arrivals[lane], edit slacks[lane])
+      nexts[lane] = @try_visits(
+        batch[lane],
+        latest,
+        entering,
+        edit scratch.times[lane],
+        edit scratch.slacks[lane],
+      )
       live_lanes |= u32(nexts[lane] != 0) << lane
     }
 
     while live_lanes != 0 {
       lane = live_lanes.trailing_zeros()
-      @add_states(batch[lane], nexts[lane], arrivals[lane], slacks[lane])
+      @add_states(batch[lane], nexts[lane], scratch.times[lane], scratch.slacks[lane])
       live_lanes &= live_lanes - 1
     }
   }

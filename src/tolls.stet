@@ -97,36 +97,35 @@ pub simd fn Tolls.adjust(
 }
 
 // A tree with a first and a last leg. It counts how many more times than once it uses each site.
-type Tree { bound: Int, extra_entries: [i32; site_lanes], extra_exits: [i32; site_lanes] }
+type Tree { bound: Int, extra_entries: [i8; site_lanes], extra_exits: [i8; site_lanes] }
 
 inline fn Tree.is_route(self) -> Bool {
-  var extra: i32 = 0
-  for k in 0..site_lanes { extra |= @extra_entries[k] | @extra_exits[k] }
-  extra == 0
+  @extra_entries == [0; site_lanes] and @extra_exits == [0; site_lanes]
 }
 
 // A toll rises where the tree has too many legs, and keeps some of its speed to damp zigzags.
-type Drift { fine: [i32; site_lanes], speed: [i32; site_lanes] }
+type Drift { fine: [FineToll; site_lanes], speed: [Speed; site_lanes] }
+
+const max_fine = max_toll << fine_bits
+type FineToll = i32 where -max_fine <= it <= max_fine
+type Speed = i32 where -(1 << 20) <= it <= 1 << 20
 
 inline fn Drift.new(tolls: [Toll; site_lanes]) -> Drift {
   var drift = Drift { fine: [0; site_lanes], speed: [0; site_lanes] }
-  for k in 0..site_lanes {
-    drift.fine[k] = tolls[k] * (1 << fine_bits) + (1 << (fine_bits - 1))
-  }
-
+  for k in 0..site_lanes { drift.fine[k] = tolls[k] * (1 << fine_bits) }
   drift
 }
 
 inline fn Drift.follow(
   edit self,
-  extra: [i32; site_lanes],
+  extra: [i8; site_lanes],
   step: Step,
   edit tolls: [Toll; site_lanes],
 ) {
   for k in 0..site_lanes {
-    @speed[k] = (5 * @speed[k] + 3 * step * extra[k] + 4) >> 3
-    @fine[k] += @speed[k]
-    tolls[k] = (@fine[k] >> fine_bits).clamp(-max_toll, max_toll)
+    @speed[k] = (5 * @speed[k] + 3 * step * i32(extra[k]) + 4) >> 3
+    @fine[k] = (@fine[k] + @speed[k]).clamp(-max_fine, max_fine)
+    tolls[k] = (@fine[k] + (1 << (fine_bits - 1))) >> fine_bits
   }
 }
 
