@@ -25,27 +25,34 @@ pub data Candidate { value: Value, sites: SiteSet }
 // In minutes.
 type Weight = Int where 0 <= it < 1 << 20
 
+type Position = Int where 0 <= it <= max_sites
+
 type Item {
-  site: SiteSet,
-  prerequisites: SiteSet,
-  conflicts: SiteSet,
-  value: Value,
-  weight: Weight,
-  value_per_minute: Value,  // This is rounded up.
+  site: SiteSet = 0,
+  prerequisites: SiteSet = 0,
+  conflicts: SiteSet = 0,
+  value: Value = 0,
+  weight: Weight = 0,
+  value_per_minute: Value = 0,  // This is rounded up.
+
+  // These sum up the items on either side of this one.
+  sites_before: SiteSet = 0,
+  value_before: Value = 0,
+  weight_before: Weight = 0,
+  lightest_after: Weight = 0,
 }
 
-// The sum of the items before some position.
-type Total { sites: SiteSet, value: Value, weight: Weight }
-
 pub type Candidates {
-  items: List<Item>,  // The most value for each minute comes first.
-  totals: List<Total>,
+  // The most value for each minute comes first. After the sites comes an item that's worth nothing.
+  items: [Item; max_sites + 1],
+  count: Position,
   room: Int,
   band_width: Value,
 
   // The band being listed has the values from `floor` up to `ceiling`, inclusive.
   floor: Int = 0,
   ceiling: Int = 0,
+  band: List<Candidate> = [],
 
   // No set below that band is worth more than this.
   best_left: Value,
@@ -69,23 +76,32 @@ pub fn Candidates.new(day: Day, limits: Limits) -> Candidates {
   })
 
   items.sort_with((a, b) => a.value * b.weight > b.value * a.weight)
-  var total = Total { sites: 0, value: 0, weight: 0 }, totals: List<Total> = [total]
-  for item in items {
-    total.sites |= item.site
-    total.value += item.value
-    total.weight += item.weight
-    totals.push(total)
+  var sorted = [Item {}; max_sites + 1]
+  for position, item in items { sorted[position] = item }
+
+  for position in 0..items.size {
+    item = copy sorted[position]
+    edit next = sorted[position + 1]
+    next.sites_before = item.sites_before | item.site
+    next.value_before = item.value_before + item.value
+    next.weight_before = item.weight_before + item.weight
+  }
+
+  var lightest: Weight = too_long
+  for position in reverse 0..items.size {
+    sorted[position].lightest_after = lightest
+    lightest = min(lightest, sorted[position].weight)
   }
 
   // A narrow band repeats more of the work above it, and a wide one lists more sets than are
   // needed.
   values.sort()
   Candidates {
-    items,
-    totals,
+    items: sorted,
+    count: items.size,
     room: limits.closes - limits.opens - into_office,
     band_width: (values.get(values.size / 2) else 0) / 2,
-    best_left: total.value,
+    best_left: sorted[items.size].value_before,
   }
 }
 
@@ -117,67 +133,69 @@ fn least_extra_out_of(
 // The empty set is never listed.
 pub fn Candidates.is_finished(self) -> Bool { @best_left == 0 }
 
-// Replaces `band` with the next sets, in no particular order. Sets of equal value come together.
-pub fn Candidates.next_band(edit self, edit band: List<Candidate>, edit budget: Budget) {
+// Returns the next sets, in no particular order. Sets of equal value come in the same band.
+pub fn Candidates.next_band(edit self, edit budget: Budget) -> List<Candidate> {
   (@floor, @ceiling, @best_left) = (max(@best_left - @band_width, 1), @best_left, 0)
-  band.clear()
-  @extend(Candidate { value: 0, sites: 0 }, 0, 0, 0, @room, edit band, edit budget)
-}
-
-// Lists `chosen`, and the sets that add items from position `first` on. `needed` has the
-// prerequisites of the chosen sites, and the items from `first` up to `fitting` are known to fit.
-fn Candidates.extend(
-  edit self,
-  chosen: Candidate,
-  needed: SiteSet,
-  first: Size,
-  fitting: Size,
-  room: Int,
-  edit band: List<Candidate>,
-  edit budget: Budget,
-) {
-  budget.spend(1)
-  if needed & ~chosen.sites == 0 {
-    if chosen.value < @floor {
-      @best_left = max(@best_left, chosen.value)
-    } else if chosen.value <= @ceiling {
-      band.push(chosen)
-    }
+  if @room >= 0 {
+    @extend(Choice { value: 0, sites: 0, needed: 0, room: @room }, 0, 0, edit budget)
   }
 
+  @band.take()
+}
+
+// A set that's being built. `needed` has the prerequisites of its sites.
+type Choice { value: Value, sites: SiteSet, needed: SiteSet, room: Weight }
+
+// Lists the sets that add items to `chosen`, from position `first` on. Those from `first` up to
+// `fitting` are known to fit together.
+fn Candidates.extend(
+  edit self,
+  chosen: Choice,
+  first: Position,
+  fitting: Position,
+  edit budget: Budget,
+) {
+  budget.spend(2)
   var end = fitting
-  for position in first..@items.size {
-    // No set from here on beats taking whole items in order, and then a part of the next.
-    passed = @totals[position]
-    full = passed.weight + room
-    end = max(end, position)
-    while end < @items.size and @totals[end + 1].weight <= full { end += 1 }
-    var most = chosen.value + @totals[end].value - passed.value
-    if end < @items.size {
-      most += @items[end].value_per_minute * (full - @totals[end].weight)
-    }
-
-    if most < @floor {
-      @best_left = max(@best_left, most)
-      return
-    }
-
+  for position in first..@count {
     item = @items[position]
-    left_out = passed.sites & ~chosen.sites
-    if item.weight <= room
-        and (item.conflicts & chosen.sites) | (item.prerequisites & left_out) == 0 {
-      larger = Candidate { value: chosen.value + item.value, sites: chosen.sites | item.site }
-      @extend(
-        larger,
-        needed | item.prerequisites,
-        position + 1,
-        end,
-        room - item.weight,
-        edit band,
-        edit budget,
-      )
+    if item.weight <= chosen.room {
+      // No set from here on beats taking whole items in order, and then a part of the next.
+      full = item.weight_before + chosen.room
+      end = max(end, position)
+      while end < @count and @items[end + 1].weight_before <= full { end += 1 }
+      partial = @items[end]
+      most = chosen.value
+        + partial.value_before
+        - item.value_before
+        + partial.value_per_minute * (full - partial.weight_before)
+      if most < @floor {
+        @best_left = max(@best_left, most)
+        return
+      }
+
+      left_out = item.sites_before & ~chosen.sites
+      if (item.conflicts & chosen.sites) | (item.prerequisites & left_out) == 0 {
+        larger = Choice {
+          value: chosen.value + item.value,
+          sites: chosen.sites | item.site,
+          needed: chosen.needed | item.prerequisites,
+          room: chosen.room - item.weight,
+        }
+
+        @offer(larger)
+        if larger.room >= item.lightest_after { @extend(larger, position + 1, end, edit budget) }
+      }
     }
 
-    if needed & item.site != 0 { return }
+    if chosen.needed & item.site != 0 { return }
+  }
+}
+
+inline fn Candidates.offer(edit self, chosen: Choice) {
+  is_complete = chosen.needed & ~chosen.sites == 0
+  @best_left = max(@best_left, chosen.value * Int(is_complete & (chosen.value < @floor)))
+  if is_complete & (@floor <= chosen.value) & (chosen.value <= @ceiling) {
+    @band.push(Candidate { value: chosen.value, sites: chosen.sites })
   }
 }

@@ -6,8 +6,7 @@ fn bands_of(day: Day, take budget: Budget = unlimited) -> List<List<Candidate>> 
   var candidates = Candidates.new(day, Limits.new(day))
   var bands = List<List<Candidate>>()
   while not candidates.is_finished() {
-    var band = List<Candidate>()
-    candidates.next_band(edit band, edit budget)
+    band = candidates.next_band(edit budget)
     if not band.is_empty() { bands.push(band) }
   }
 

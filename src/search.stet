@@ -46,7 +46,7 @@ type Search {
 
 fn pruned_order(day: Day, budget: Budget) -> List<SiteId> {
   limits = Limits.new(day)
-  var candidates = Candidates.new(day, limits), band = List<Candidate>()
+  var candidates = Candidates.new(day, limits)
   var search = Search {
     limits,
     legs: Legs.new(limits),
@@ -56,7 +56,7 @@ fn pruned_order(day: Day, budget: Budget) -> List<SiteId> {
   }
 
   while not candidates.is_finished() {
-    candidates.next_band(edit band, edit search.budget)
+    var band = candidates.next_band(edit search.budget)
     search.screen(edit band)
     band.sort_by(candidate => -candidate.value)
     if search.best_of(band) is some(route) { return route.order }
