@@ -20,7 +20,7 @@ pub type Effort = hasty | thorough
 pub data Outcome { route: Route?, is_certain: Bool }
 
 // A layer is wide if it has more states than this. It and those after it are cut to `narrow_layer`.
-const wide_layer = 300
+const wide_layer = 500
 const narrow_layer = 64
 
 // It takes four bytes. `packed` is the finishing time above the previous stop. The states that

@@ -110,7 +110,7 @@ fn Search.best_of(edit self, band: [Candidate]) -> Route? {
 
 fn Search.quickest(edit self, sites: SiteSet) -> Route? {
   // A larger set has far more states to lose, so it's worth a closer bound.
-  usual_rounds = 5 + 3 * max(sites.count_ones() - 13, 0)
+  usual_rounds = 3 + 3 * max(sites.count_ones() - 13, 0)
   (rounds, first_step) = if @has_tolls { (usual_rounds, Step(52)) } else { (40, Step(192)) }
   @has_tolls = true
   @budget.spend(20 * rounds)
