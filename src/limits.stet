@@ -46,7 +46,7 @@ pub fn Limits.new(day: Day) -> Limits {
   gaps = shortest_gaps(limits.trips, limits.durations)
 
   // A site is tried again whenever another is added, since that may be its prerequisite.
-  loop {
+  for _ in day.sites {
     before = limits.possible
     for id in 0..day.sites.size {
       if limits.possible & only(id) == 0 { limits.add_if_possible(day, gaps, id) }

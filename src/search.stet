@@ -24,11 +24,11 @@ pub fn best_order(day: Day) -> List<SiteId> {
   tested claim same as full_search.best_order
 
   if day.sites.size <= few_sites { return full_search.best_order(day) }
-
-  // That's about a quarter of the time that the full search takes.
-  budget = Budget { steps_left: 2000 + (2 << day.sites.size) }
-  pruned_order(day, budget) catch _ { full_search.best_order(day) }
+  pruned_order(day, budget_for(day)) catch _ { full_search.best_order(day) }
 }
+
+// It's about a quarter of the time that the full search takes.
+fn budget_for(day: Day) -> Budget { Budget { steps_left: 2000 + (2 << day.sites.size) } }
 
 type Search {
   limits: read Limits,

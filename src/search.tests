@@ -41,7 +41,7 @@ test "both searches choose the same order on an ordinary day" (seed: u64) {
 
 test "the full search takes over on a day where every order ties" {
   day = day_of(List.filled(12, site(1, 50)))
-  expect pruned_order(day, Budget { steps_left: 2000 + (2 << 12) }) fails _
+  expect pruned_order(day, budget_for(day)) fails _
   expect best_order(day) == order_from_both(day)
 }
 

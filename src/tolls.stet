@@ -165,7 +165,7 @@ inline fn Tolls.least_tree(self, legs: Legs, sites: SiteSet) -> Tree {
 
   var newest: SiteId = sites.trailing_zeros(), outside: SiteSet = sites & (sites - 1)
   var links = [no_link; site_lanes]
-  while outside != 0 {
+  for _ in 1..sites.count_ones() {
     for k in 0..site_lanes {
       outward =
         link(legs.from[newest][k] + @entering[k] + @leaving[newest], i32(newest), i32(k), false)

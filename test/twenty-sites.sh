@@ -28,7 +28,7 @@ expect_text() {
   grep -qF -- "$1" out || { echo "expected '$1', but got:"; cat out; exit 1; }
 }
 
-# Every order fits, so every state is reached. Only one tour has nothing but one-minute trips.
+# Every order fits. Only one tour has nothing but one-minute trips.
 {
   echo "day 00:00-24:00"
   for i in $(seq 20); do echo "site s$i priority 1 takes 30"; done
@@ -39,6 +39,17 @@ expect_text "Visits 20 of 20 sites"
 expect_text "Back at the office at 10:21."
 awk '$4 ~ /^s[0-9]+$/ { print $4 }' out > order
 for i in $(seq 20); do echo "s$((i * 8 % 21))"; done | diff - order
+
+# Every order ties, so no state can be skipped and the full search has to take over.
+{
+  echo "day 00:00-24:00"
+  for i in $(seq 20); do echo "site s$i priority 1 takes 30"; done
+  travel 10
+} > day
+plan 0
+expect_text "Back at the office at 13:30."
+awk '$4 ~ /^s[0-9]+$/ { print $4 }' out > order
+for i in $(seq 20); do echo "s$((21 - i))"; done | diff - order
 
 # When every trip takes 10 minutes, choosing the sites is a knapsack problem.
 {
