@@ -8,6 +8,9 @@ SPEC.md doesn't settle these. Each has the answer that the program gives today.
   mandatory visit needs its prerequisites that day, even those that aren't marked mandatory.
 - **Should there be an itinerary when the mandatory visits can't all fit?** None is printed. The
   inspector is told the fewest that she'd have to give up, and she decides.
+- **Does the dynamic program have to visit every subset?** No. Sets are tried in order of value, and
+  bounds skip the states that can't be in the best itinerary. Each state that's made takes four
+  bytes, but finding it again needs a mask for its set and an index of the newest layer as well.
 
 ## Rules that always hold
 1. Every visit starts within its window, and I have the time to get there and to do it.
@@ -17,6 +20,7 @@ SPEC.md doesn't settle these. Each has the answer that the program gives today.
 5. My itinerary has every mandatory visit. I'm told that they can't all fit only when that's so.
 6. Every site that I asked for is either in the itinerary or listed as postponed.
 7. Twenty sites take seconds at most, and four bytes for each state.
+8. Skipping states changes nothing that's printed, even among ties.
 
 ## Other rules
 - Among itineraries of equal priority, the one with the most visits wins, and then the one that gets

@@ -1,6 +1,7 @@
 # best-day
 Chooses and orders an inspector's site visits for one day, for the highest total priority, and lists
-those that have to be postponed. Twenty sites take about a tenth of a second and 42 MB.
+those that have to be postponed. An ordinary day of twenty sites takes about a millisecond and 1 to
+3 MB. The hardest, such as one on which every order ties, take about a tenth of a second and 42 MB.
 
     $ stet build
     $ tmp/main examples/tuesday.txt
@@ -50,8 +51,21 @@ mandatory visits can't all fit, 2 for bad input and 3 if the output couldn't be 
 ## How it works
 A state is a set of visited sites, kept as a mask, along with the last of them. Its four bytes hold
 the earliest finishing time above five bits for the previous stop, so one minimum picks the best
-time and records the way to it. src/states.stet has that table, and src/search.stet fills it.
-src/itinerary.stet states the rules without masks, and src/plan.stet holds the search to them.
+time and records the way to it. src/full_search.stet fills in all ten million states, in the table
+of src/states.stet. src/search.stet gets the same answer, usually from a few thousand of them:
+
+1. src/limits.stet works out when each visit can start, and the least time between two.
+2. src/candidates.stet lists the sets of sites that might fit, from the most valuable down.
+3. src/tolls.stet bounds the time that a set takes, which rules most of them out.
+4. src/routes.stet runs the dynamic program over the subsets of each set that's left. It drops the
+   states that can't be back in time, going by the same bound, which src/trees.stet computes for 32
+   sets at once. Beside the states, it keeps a mask for each set, and an index of the newest layer.
+
+The most valuable set that has a route wins. If that takes too much work (src/budget.stet), or there
+are only a few sites, the full search is used instead.
+
+src/itinerary.stet states the rules without masks, and src/plan.stet holds either search to them.
+bench/days.awk writes the days that the program was tuned on.
 
 ## What's proved, checked and tested
 **Checked on every run,** by code that's proved to let nothing else through: each visit starts
@@ -61,12 +75,15 @@ with a panic and print no itinerary.
 
 **Proved:**
 - An itinerary has every mandatory visit, and each site is either visited or postponed, never both.
-- A time and a stop come back unchanged from packing, and the lesser of two packed values has the
-  earlier time and the stop that goes with it.
-- The formula for a state's cell gives no two states the same one.
+- In the full search, a time and a stop come back unchanged from packing, and the lesser of two
+  packed values has the earlier time and the stop that goes with it.
+- The formula for a state's cell in the full search's table gives no two states the same one.
 
 **Only tested:**
 - That no feasible itinerary has a higher priority, and that the mandatory visits are refused only
   when they can't all fit. Both are compared with trying every order on small random days. The
   search is also run on days of twenty sites whose best answers are known another way.
+- That skipping states never changes the answer, even among ties. The two searches are compared on
+  random days, and test/busy-days.sh holds 300 days of twenty sites to the full search's plans. The
+  bounds, and the packing in src/routes.stet, are only tested too.
 - That the file is read, and the plan is printed, faithfully.
