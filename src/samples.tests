@@ -1,7 +1,7 @@
 // Days for the tests of several modules.
 import random
 import ./budget { Budget }
-import ./day { Day, Minutes, Site, Sites, Window, all_day, max_sites }
+import ./day { Day, Minutes, Site, Sites, Window, all_day, max_sites, minutes_per_day }
 import ./states { SiteSet }
 
 // A day from 08:00 to 16:00, on which every trip takes the same time.
@@ -74,6 +74,88 @@ pub fn ordinary_day(seed: u64, site_count: Int) -> Day {
   }
 
   day
+}
+
+// An open day, on which many orders are feasible. Its priorities, trips, mandatory visits and
+// prerequisites each follow a pattern that's chosen separately, so that the extremes meet.
+pub fn extreme_day(seed: u64, site_count: Int) -> Day {
+  var rng = random.new(seed), day = day_of([])
+
+  // At the largest scale, the day runs from midnight to midnight.
+  scale = [1, 1, 2, 5][rng.below(4)]
+  span = min(scale * site_count * rng.between(10, 40), minutes_per_day)
+  opens = rng.between(0, minutes_per_day - span)
+  day.hours = Window { opens, closes: opens + span }
+
+  priorities = Priorities.all[rng.below(Priorities.all.size)]
+  window_share = [0.0, 0.0, 0.2, 0.6][rng.below(4)]
+  mandatory_share = [0.0, 0.15, 0.6, 1.0][rng.below(4)]
+  for id in 0..site_count {
+    duration = if rng.chance(0.1) { 0 } else { scale * rng.between(1, 30) }
+    from = opens + rng.between(0, span / 2)
+    window = Window { opens: from, closes: from + rng.between(0, span / 2) }
+    day.sites.push(Site {
+      name: "site{id}",
+      priority: priority(edit rng, priorities, duration),
+      duration: u32(duration),
+      window: if rng.chance(window_share) { window } else { all_day },
+      is_mandatory: rng.chance(mandatory_share),
+    })
+  }
+
+  add_chains(edit rng, edit day)
+  set_trips(edit rng, edit day, scale)
+  day
+}
+
+type Priorities = small | any_size | nearly_largest | far_apart | by_duration
+
+fn priority(edit rng: random.Rng, priorities: Priorities, duration: Int) -> u32 {
+  u32(match priorities {
+    :small => rng.below(10)
+    :any_size => rng.below(1 << 32)
+    :nearly_largest => (1 << 32) - 1 - rng.below(4)
+    :far_apart => (1 << rng.between(0, 32)) - 1
+    :by_duration => duration * 1_000_000 + rng.below(3)
+  })
+}
+
+// The chains run through the sites in a random order, and some of them branch or join.
+fn add_chains(edit rng: random.Rng, edit day: Day) {
+  share = [0.0, 0.15, 0.5, 0.9][rng.below(4)]
+  var order = List.filled_by(day.sites.size, id => id)
+  rng.shuffle(edit order)
+  for at in 1..order.size {
+    edit prerequisites = day.sites[order[at]].prerequisites
+    if rng.chance(share) { prerequisites.push(order[at - 1]) }
+    if rng.chance(share / 4.0) { prerequisites.push_unique(order[rng.below(at)]) }
+  }
+}
+
+// These are on either side of a day, and of what fits in a packed time or in a u16.
+const long_trips: List<Minutes> = [700, 1440, 1441, 2047, 2048, 9999, 65_536, u32.max_value()]
+
+type Terrain = map | clusters | uneven
+
+fn set_trips(edit rng: random.Rng, edit day: Day, scale: Int) {
+  terrain = Terrain.all[rng.below(Terrain.all.size)]
+  long_share = [0.0, 0.05, 0.3, 0.7][rng.below(4)]
+  points = List.filled_by(max_sites + 1, _ => (rng.below(20), rng.below(20)))
+  for from, (x, y) in points {
+    for to, (u, v) in points {
+      minutes = match terrain {
+        :map => scale * ((x - u).abs() + (y - v).abs()) + rng.below(3)
+        :clusters => scale * (rng.below(8) + if x % 3 == u % 3 { 0 } else { 40 })
+        :uneven => rng.below(scale * 40)
+      }
+
+      day.travel[from][to] = if rng.chance(long_share) {
+        long_trips[rng.below(long_trips.size)]
+      } else {
+        u32(minutes)
+      }
+    }
+  }
 }
 
 fn multiple(edit rng: random.Rng, step: Int, limit: Int) -> Int {

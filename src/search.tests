@@ -1,7 +1,7 @@
 import ./day { Window, minutes_per_day, office }
 import ./itinerary
 import ./model
-import ./samples { day_of, ordinary_day, random_day, site, unlimited }
+import ./samples { day_of, extreme_day, ordinary_day, random_day, site, unlimited }
 
 fn merit(route: model.Route) -> (Int, Int, Int, Int) {
   (route.mandatory_count, route.priority, route.order.size, -route.returns)
@@ -37,6 +37,37 @@ test "both searches choose the same order on an odd day" (seed: u64) {
 
 test "both searches choose the same order on an ordinary day" (seed: u64) {
   _ = order_from_both(ordinary_day(seed, 12))
+}
+
+test "no order is better on a small, extreme day" (seed: u64) {
+  for site_count in 1..=6 { expect_best(extreme_day(seed, site_count)) }
+}
+
+test "both searches choose the same order on an extreme day" (seed: u64) {
+  _ = order_from_both(extreme_day(seed, 8 + Int(seed % 7)))
+}
+
+// The budget is far above the program's, so that a day isn't excused just for being hard.
+test "both searches choose the same order on a large, extreme day" (seed: u64) {
+  set_time_limit(120s)
+  day = extreme_day(seed, 15 + Int(seed % 6))
+  order = pruned_order(day, Budget { steps_left: 20_000_000 }) catch _ { return }
+  expect order == full_search.best_order(day)
+}
+
+// A search that always gave up would pass the test above.
+test "few extreme days of twenty sites need the full search" {
+  set_time_limit(120s)
+  var given_up = 0
+  for seed in 0..100 {
+    day = extreme_day(u64(seed), 20)
+    _ = pruned_order(day, budget_for(day)) catch _ {
+      given_up += 1
+      continue
+    }
+  }
+
+  expect given_up <= 10
 }
 
 test "the full search takes over on a day where every order ties" {
