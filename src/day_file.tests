@@ -1,3 +1,6 @@
+import ./samples { extreme_day, random_day }
+import ./written { as_in_a_file, file_of }
+
 const sample = """
   # A site can be named before its own line.
   day 8:00-16:30
@@ -28,6 +31,22 @@ test "every part of a day is read" {
       Site { name: "café", priority: 7, duration: 45, window: Window { opens: 540, closes: 660 } },
     ],
     travel,
+  }
+}
+
+test "any day reads back from its file, in any layout" (seed: u64, site_count: Place) {
+  for day in [random_day(seed, site_count), extreme_day(seed, site_count)] {
+    expected = as_in_a_file(day, seed)
+    expect parse(file_of(expected, seed)) == expected
+  }
+}
+
+test "a file that has lost a line is refused, or lost nothing" (seed: u64) {
+  day = as_in_a_file(extreme_day(seed, 4), seed)
+  lines = file_of(day, seed).lines()
+  for lost in 0..lines.size {
+    found = parse((lines[..lost] + lines[lost + 1..]).join("\n")) catch _ { continue }
+    expect found == day
   }
 }
 
