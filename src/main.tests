@@ -1,5 +1,9 @@
 // These tests run the real main on a simulated machine.
 import server/scenarios { CommandResult, run_command, write_file }
+import ./day { Place, office }
+import ./model
+import ./samples { extreme_day, ordinary_day, random_day }
+import ./written { as_in_a_file, file_of }
 
 const tuesday: [u8] = embed "../examples/tuesday.txt"
 
@@ -108,4 +112,130 @@ test "a name can't send control characters to the terminal" with scenarios {
     printed = result.stdout + result.stderr
     expect printed.size > 0 and not printed.has(0x1b)
   })
+}
+
+test "what's printed is true of the day in the file" (seed: u64, site_count: Place) with scenarios {
+  set_time_limit(120s)
+  with_tool(() => {
+    for day in [random_day(seed, site_count), extreme_day(seed, min(site_count, 14))] {
+      _ = printed_order(as_in_a_file(day, seed), seed)
+    }
+  })
+}
+
+test "no order is better than the one that's printed" (seed: u64) with scenarios {
+  with_tool(() => {
+    for drawn in [random_day(seed, 8), ordinary_day(seed, 6), extreme_day(seed, 6)] {
+      day = as_in_a_file(drawn, seed)
+      routes = model.feasible_routes(day)
+      mandatory_count = day.sites.count(site => site.is_mandatory)
+      match printed_order(day, seed) {
+        :visits(order) => {
+          found = routes.first_where(route => route.order == order) else panic("not feasible")
+          expect routes.all(route => {
+            route.mandatory_count < mandatory_count or route.priority <= found.priority
+          })
+        }
+        :leaves_out(sites) => {
+          most = mandatory_count - sites.size
+          expect routes.all(route => route.mandatory_count <= most)
+          expect routes.any(route => {
+            route.mandatory_count == most and sites.all(id => not route.order.has(id))
+          })
+        }
+      }
+    }
+  })
+}
+
+type Printed = visits(List<Int>) | leaves_out(List<Int>)
+
+// Runs the command, and takes only the names from its output. Every other word has to follow from
+// those and the day.
+fn printed_order(day: Day, seed: u64) -> Printed {
+  result = run_command("", input: file_of(day, seed))
+  lines = result.stdout.lines().map(line => line.words().list())
+  expect result.stderr == ""
+  expect result.exit_code is 0 | 1
+  if result.exit_code == 1 {
+    left_out = lines[2..].map(words => id_of(day, words[0]))
+    expect lines.map(words => words.join(" ")) == overbooked_lines(day, left_out)
+    return :leaves_out(left_out)
+  }
+
+  visit_rows = lines.filter(words => words.size >= 6 and words[1].contains(":"))
+  order = visit_rows.map(words => id_of(day, words[3]))
+  expect lines.map(words => words.join(" ")) == planned_lines(day, order)
+  :visits(order)
+}
+
+fn id_of(day: Day, name: Str) -> Int {
+  day.sites.find_where(site => site.name == name) else panic("no site is called {name}")
+}
+
+fn clock(time: Int) -> Text { "{(time / 60).zero_pad(2)}:{(time % 60).zero_pad(2)}" }
+
+fn overbooked_lines(day: Day, left_out: [Int]) -> List<Text> {
+  expect left_out.size > 0 and Set.of(left_out).size == left_out.size
+  expect left_out.all(id => day.sites[id].is_mandatory)
+  count = day.sites.count(site => site.is_mandatory)
+  heading: List<Text> = [
+    "The mandatory visits cannot all fit, so there is no itinerary.",
+    "At best, the day holds {count - left_out.size} of {count}, leaving out:",
+  ]
+  heading + left_out.map(id => day.sites[id].name)
+}
+
+fn planned_lines(day: Day, order: [Int]) -> List<Text> {
+  achieved = order.sum(id => Int(day.sites[id].priority))
+  requested = day.sites.sum(site => Int(site.priority))
+  sites = if day.sites.size == 1 { "1 site" } else { "{day.sites.size} sites" }
+  var lines: List<Text> = [
+    "Visits {order.size} of {sites}, for a priority of {achieved} out of {requested}.",
+    "",
+  ]
+  if order.is_empty() {
+    lines.push("Stay at the office.")
+  } else {
+    lines.append(timetable_lines(day, order))
+  }
+
+  lines.push("")
+  lines.push(if order.size == day.sites.size { "Nothing is postponed." } else { "Postponed:" })
+  for id, site in day.sites {
+    if order.has(id) { continue }
+    expect not site.is_mandatory
+    waits_for = site.prerequisites.filter(first => not order.has(first))
+    names = waits_for.map(first => day.sites[first].name).join(", ")
+    reason = if waits_for.is_empty() { "" } else { " has to follow {names}" }
+    lines.push("{site.name} priority {site.priority}{reason}")
+  }
+
+  lines
+}
+
+fn timetable_lines(day: Day, order: [Int]) -> List<Text> {
+  var now: Int = day.hours.opens, place = office
+  var lines: List<Text> = [
+    "Leave the office at {clock(now)}.",
+    "arrive start finish site priority window",
+  ]
+  for at, id in order {
+    site = day.sites[id]
+    (opens, closes) = (site.window.opens, site.window.closes)
+    arrives = now + day.travel[place][id]
+    starts = max(arrives, opens)
+    (now, place) = (starts + site.duration, id)
+    expect starts <= closes and not order[..at].has(id)
+    expect site.prerequisites.all(first => order[..at].has(first))
+
+    times = "{clock(arrives)} {clock(starts)} {clock(now)}"
+    window = if closes - opens == 24 * 60 { "any" } else { "{clock(opens)}-{clock(closes)}" }
+    mark = if site.is_mandatory { " mandatory" } else { "" }
+    lines.push("{times} {site.name} {site.priority} {window}{mark}")
+  }
+
+  returns = now + day.travel[place][office]
+  expect returns <= day.hours.closes
+  lines + ["Back at the office at {clock(returns)}."]
 }
