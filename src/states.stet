@@ -1,15 +1,21 @@
 // The search's table. A state is a set of visited sites along with the one that was visited last.
 // It holds the earliest time that a route to it can finish, and that route's previous stop.
 import ./day { Place, SiteId, max_sites }
+import ./sets { has }
 
 // Site i is bit i.
 pub type SiteSet = Int where 0 <= it < 1 << max_sites
 
 pub inline fn only(site: SiteId) -> SiteSet { 1 << site }
 
-pub inline fn each_site(sites: SiteSet, visit: fn(SiteId)) {
+// Goes up through the sites. `visit` takes an Int so that an invariant there can name the next one.
+pub inline fn each_site(sites: SiteSet, visit: fn(Int)) {
   var left = sites
+  proof sets.going_up_starts(sites)
   while left != 0 {
+    invariant sets.is_upper_part(left, sites)
+
+    proof sets.going_up(sites, left)
     visit(left.trailing_zeros())
     left &= left - 1  // This clears the lowest bit that's set.
   }
@@ -46,19 +52,53 @@ pub proof fn minimum_chooses_both(a: Packed, b: Packed) {
 // a cell for every set and site, and a search that counts up through the sets reads each block in
 // order.
 pub type States { block_bits: SiteId, cells: List<Packed> }
+  claim @cells.size == 0 or @cells.size == (@block_bits + 1) << @block_bits
+
+pub spec fn States.site_count(self) -> Int {
+  if @cells.size == 0 { 0 } else { @block_bits + 1 }
+}
+
+// What the table has for a state.
+pub spec fn States.at(self, visited: SiteSet, last: SiteId) -> Packed {
+  opaque
+  @cells.get(slot(@block_bits, visited, last)) else unreached
+}
+
+pub spec fn States.differs_only_at(self, before: States, visited: SiteSet, last: SiteId) -> Bool {
+  every other: SiteSet {
+    every other_last: SiteId {
+      if is_state(@site_count(), other, other_last) and (other, other_last) != (visited, last) {
+        @at(other, other_last) == before.at(other, other_last)
+      }
+    }
+  }
+}
 
 pub fn States.new(site_count: Int) -> States {
   require 0 <= site_count <= max_sites
+  claim result.site_count() == site_count
+  claim every visited: SiteSet {
+    every last: SiteId { result.at(visited, last) == unreached }
+  }
 
   block_bits = max(site_count - 1, 0)
   States { block_bits, cells: List.filled(site_count << block_bits, unreached) }
 }
 
 pub inline fn States.get(self, visited: SiteSet, last: SiteId) -> Packed {
+  claim result == @at(visited, last)
+
   @cells[slot(@block_bits, visited, last)]
 }
 
 pub inline fn States.set(edit self, visited: SiteSet, last: SiteId, packed: Packed) {
+  claim @site_count() == (old self).site_count() and @at(visited, last) == packed
+  claim if is_state(@site_count(), visited, last) { @differs_only_at(old self, visited, last) }
+
+  proof if is_state(@site_count(), visited, last) {
+    no_cell_is_shared(@site_count(), visited, last)
+  }
+
   @cells[slot(@block_bits, visited, last)] = packed
 }
 
@@ -68,8 +108,8 @@ inline fn slot(block_bits: SiteId, visited: SiteSet, last: SiteId) -> Int {
   (last << block_bits) | ((visited >> 1) & ~lower) | (visited & lower)
 }
 
-spec fn is_state(site_count: Int, visited: SiteSet, last: SiteId) -> Bool {
-  1 <= site_count <= max_sites and visited < 1 << site_count and visited & only(last) != 0
+pub spec fn is_state(site_count: Int, visited: SiteSet, last: SiteId) -> Bool {
+  1 <= site_count <= max_sites and visited < 1 << site_count and has(visited, last)
 }
 
 pub proof fn each_state_has_its_own_cell(
@@ -86,4 +126,17 @@ pub proof fn each_state_has_its_own_cell(
   claim if slot(block_bits, a, a_last) == slot(block_bits, b, b_last) {
     a == b and a_last == b_last
   } by bits
+}
+
+proof fn no_cell_is_shared(site_count: Int, a: SiteSet, a_last: SiteId) {
+  require is_state(site_count, a, a_last)
+  claim every b: SiteSet {
+    every b_last: SiteId {
+      if is_state(site_count, b, b_last) and (b, b_last) != (a, a_last) {
+        slot(site_count - 1, b, b_last) != slot(site_count - 1, a, a_last)
+      }
+    }
+  } by {
+    each_state_has_its_own_cell(site_count, a, a_last, b, b_last)
+  }
 }

@@ -43,7 +43,10 @@ pub fn file_of(day: Day, seed: u64) -> Text {
   while groups.any(group => not group.is_empty()) {
     edit group = groups[rng.below(3)]
     if group.is_empty() { continue }
-    if rng.chance(0.1) { text.add(["", "  ", "# site ghost priority 1"][rng.below(3)] + line_end) }
+    if rng.chance(0.1) {
+      text.add(["", "  ", "# site ghost priority 1"][rng.below(3)] + line_end)
+    }
+
     if rng.chance(0.2) { text.add(" \t") }
     for word in group.remove(0) { text.add(word + [" ", " ", "   ", "\t"][rng.below(4)]) }
     if rng.chance(0.2) { text.add("#mandatory takes 5") }

@@ -1,0 +1,84 @@
+// What it means for an order of visits to be the best. Both searches claim this of their answers.
+// None of it is compiled.
+import ./day { Day, Place, SiteId, max_sites, office }
+import ./itinerary { Itinerary, Visit, is_feasible }
+import ./sets { has, set_of, total, with_site }
+import ./states { SiteSet }
+
+pub spec fn is_unbeaten(day: Day, order: [SiteId]) -> Bool {
+  opaque
+  every rival: Itinerary {
+    if is_feasible(day, rival) {
+      merit(day, sites_of(rival), rival.returns) <= merit(day, set_of(order), return_of(day, order))
+    }
+  }
+}
+
+// The parts are compared in order, and more is better.
+pub spec fn merit(day: Day, sites: SiteSet, back_at: Int) -> (Int, Int, Int, Int) {
+  (total(sites, mandatory_marks(day)), total(sites, priorities(day)), sites.count_ones(), -back_at)
+}
+
+pub spec fn mandatory_marks(day: Day) -> [Int] { day.sites.map(site => Int(site.is_mandatory)) }
+pub spec fn priorities(day: Day) -> [Int] { day.sites.map(site => Int(site.priority)) }
+
+// When she's back at the office, if she starts each visit as early as she can.
+pub spec fn return_of(day: Day, order: [SiteId]) -> Int {
+  if order.is_empty() { day.hours.opens } else { arrival_of(day, order, office) }
+}
+
+pub spec fn arrival_of(day: Day, order: [SiteId], place: Place) -> Int {
+  last = order.last() else return day.hours.opens + day.travel[office][place]
+  site = day.sites.get(last) else return 0
+  starts = max(arrival_of(day, order[..order.size - 1], last), site.window.opens)
+  starts + site.duration + day.travel[last][place]
+}
+
+pub spec fn sites_of(itinerary: Itinerary) -> SiteSet { done_by(itinerary, itinerary.visits.size) }
+
+// The sites of the first `count` visits.
+pub spec fn done_by(itinerary: Itinerary, count: Int) -> SiteSet {
+  require 0 <= count <= itinerary.visits.size
+  claim every i in 0..count { has(result, itinerary.visits[i].site) }
+  claim every site in 0..max_sites {
+    if has(result, site) {
+      any i in 0..count { itinerary.visits[i].site == site }
+    }
+  }
+
+  if count == 0 { return 0 }
+  with_site(done_by(itinerary, count - 1), itinerary.visits[count - 1].site)
+}
+
+// Where she is after `count` visits.
+pub spec fn place_after(itinerary: Itinerary, count: Int) -> Place {
+  require 0 <= count <= itinerary.visits.size
+
+  if count == 0 { office } else { itinerary.visits[count - 1].site }
+}
+
+// When she leaves there.
+pub spec fn time_after(opens: Int, itinerary: Itinerary, count: Int) -> Int {
+  require 0 <= count <= itinerary.visits.size
+
+  if count == 0 { opens } else { itinerary.visits[count - 1].finishes }
+}
+
+// The rules for one visit, in the searches' terms.
+pub proof fn feasible_visit(day: Day, rival: Itinerary, i: Int) {
+  require is_feasible(day, rival), 0 <= i < rival.visits.size
+
+  spec visit = rival.visits[i]
+  spec site = day.sites[visit.site]
+  claim visit.site < day.sites.size and not has(done_by(rival, i), visit.site)
+  claim time_after(day.hours.opens, rival, i) + day.travel[place_after(rival, i)][visit.site]
+    <= visit.starts
+  claim site.window.opens <= visit.starts <= site.window.closes
+  claim visit.finishes == visit.starts + site.duration
+  claim every first in site.prerequisites { has(done_by(rival, i), first) }
+  claim visit.finishes <= rival.returns <= day.hours.closes
+
+  decreases rival.visits.size - i
+
+  if i + 1 < rival.visits.size { feasible_visit(day, rival, i + 1) }
+}
