@@ -1,5 +1,10 @@
 // What a day's rules imply for every feasible itinerary, worked out before any search.
+part proofs/limits
+
 import ./day { Day, Minutes, Place, SiteId, TimeOfDay, max_sites, minutes_per_day, office }
+import ./itinerary { Itinerary, is_feasible }
+import ./merit { done_by, place_after, time_after }
+import ./sets { has, is_subset }
 import ./states { SiteSet, each_site, only }
 
 // All spans of more than a day are equally impossible, so they're all stored as this.
@@ -30,7 +35,42 @@ pub data Limits {
   cutoffs: [Spans; max_sites] = [[0; lanes]; max_sites],
 }
 
+// The later stages of the search know nothing of a day's rules but this.
+pub spec fn Limits.allow(self, itinerary: Itinerary) -> Bool {
+  opaque
+  visits = itinerary.visits
+  (every i in 0..visits.size { @allow_visit(itinerary, i) })
+    and visits.size <= max_sites
+    and @opens <= itinerary.returns <= @closes
+    and if visits.last() is some(last) {
+      last.finishes + @trips[last.site][office] <= itinerary.returns
+    }
+}
+
+pub spec fn Limits.allow_visit(self, itinerary: Itinerary, i: Int) -> Bool {
+  opaque
+
+  require 0 <= i < itinerary.visits.size
+
+  visit = itinerary.visits[i]
+  site = visit.site
+  has(@possible, site)
+    and not has(done_by(itinerary, i), site)
+    and is_subset(@prerequisites[site], done_by(itinerary, i))
+    and time_after(@opens, itinerary, i) + @trips[place_after(itinerary, i)][site] <= visit.starts
+    and @earliest[site] <= visit.starts <= @latest[site]
+    and visit.finishes == visit.starts + @durations[site]
+    and every j in i..itinerary.visits.size {
+      visit.starts < @cutoffs[itinerary.visits[j].site][site]
+    }
+}
+
 pub fn Limits.new(day: Day) -> Limits {
+  claim result.opens == day.hours.opens and result.closes == day.hours.closes
+  claim every rival: Itinerary {
+    if is_feasible(day, rival) { result.allow(rival) }
+  }
+
   var limits = Limits {
     opens: day.hours.opens,
     closes: day.hours.closes,
@@ -44,19 +84,47 @@ pub fn Limits.new(day: Day) -> Limits {
   }
 
   gaps = shortest_gaps(limits.trips, limits.durations)
-
-  // A site is tried again whenever another is added, since that may be its prerequisite.
-  for _ in day.sites {
-    before = limits.possible
-    for id in 0..day.sites.size {
-      if limits.possible & only(id) == 0 { limits.add_if_possible(day, gaps, id) }
-    }
-
-    if limits.possible == before { break }
+  prove limits.has_times_of(day)
+  prove every rival: Itinerary {
+    if is_feasible(day, rival) { leaves_gaps(day, gaps, rival) }
+  } by {
+    gaps_are_left(limits, day, gaps, rival)
   }
 
+  limits.find_possible(day, gaps)
   limits.set_cutoffs(gaps)
+  prove every rival: Itinerary {
+    if is_feasible(day, rival) { limits.allow(rival) }
+  } by {
+    is_within_limits(limits, day, gaps, rival)
+  }
+
   limits
+}
+
+// A site is tried again whenever another is added, since that may be its prerequisite.
+fn Limits.find_possible(edit self, day: Day, gaps: Gaps) {
+  proved require @has_times_of(day) and @is_sound(day) and are_gaps_of(gaps, day)
+  claim @has_times_of(day) and @is_sound(day) and has_first_visits(@possible, day, day.sites.size)
+
+  for round in 0..day.sites.size {
+    invariant @has_times_of(day) and @is_sound(day) and has_first_visits(@possible, day, round)
+
+    before = @possible
+    for id in 0..day.sites.size {
+      invariant @has_times_of(day) and @is_sound(day)
+      invariant is_subset(before, @possible) and adds_next_visits(@possible, before, day, id)
+
+      proof sets.one_site(@possible, id)
+      if @possible & only(id) == 0 { @add_if_possible(day, gaps, id) }
+    }
+
+    proof one_more_visit(@possible, before, day, round)
+    if @possible == before {
+      proof settles(before, day, day.sites.size)
+      break
+    }
+  }
 }
 
 inline fn span(minutes: Minutes) -> Span { u16(min(minutes, too_long)) }
@@ -65,29 +133,78 @@ inline fn span(minutes: Minutes) -> Span { u16(min(minutes, too_long)) }
 type Gaps = [Spans; max_sites + 1]
 
 simd fn shortest_gaps(trips: [Spans; max_sites + 1], durations: Spans) -> Gaps {
+  claim are_shortest(result, trips, durations, max_sites)
+
   var gaps = trips
   for middle in 0..max_sites {
+    invariant are_shortest(gaps, trips, durations, middle)
+
+    spec before = gaps
     onward = copy gaps[middle]
-    for edit row in gaps {
+    for from, edit row in gaps {
+      invariant adds_detours(gaps, before, durations, middle, from)
+
       leaves = row[middle] + durations[middle]
       for to in 0..lanes { row[to] = min(row[to], leaves + onward[to]) }
     }
+
+    proof one_more_detour(gaps, before, trips, durations, middle)
   }
 
   gaps
 }
 
 fn Limits.add_if_possible(edit self, day: Day, gaps: Gaps, id: SiteId) {
+  proved require @has_times_of(day) and @is_sound(day) and are_gaps_of(gaps, day)
+  claim @has_times_of(day) and @is_sound(day) and is_subset(old @possible, @possible)
+  claim every rival: Itinerary {
+    every i, visit in rival.visits {
+      if is_feasible(day, rival)
+          and visit.site == id
+          and is_subset(done_by(rival, i), old @possible) {
+        has(@possible, id)
+      }
+    }
+  }
+
   site = day.sites[id]
   var earliest: Int = max(site.window.opens, @opens + gaps[office][id]), prerequisites: SiteSet = 0
+  latest = min(site.window.closes, @closes - @durations[id] - gaps[id][office])
+  prove every rival: Itinerary {
+    every i, visit in rival.visits {
+      if is_feasible(day, rival) and visit.site == id {
+        earliest <= visit.starts <= latest
+          and every first in site.prerequisites { has(done_by(rival, i), first) }
+      }
+    }
+  } by {
+    merit.feasible_visit(day, rival, i)
+    unfold leaves_gaps(day, gaps, rival)
+  }
+
   for first in site.prerequisites {
+    invariant is_needed_by(day, id, earliest, prerequisites)
+
+    proof sets.one_site(@possible, first)
     if @possible & only(first) == 0 { return }
-    prerequisites |= only(first) | @prerequisites[first]
+    proof sets.one_site(@prerequisites[first], first)
+    prove every rival: Itinerary {
+      every i, visit in rival.visits {
+        if is_feasible(day, rival) and visit.site == id {
+          @earliest[first] + @durations[first] + gaps[first][id] <= visit.starts
+            and is_subset(@prerequisites[first] | only(first), done_by(rival, i))
+        }
+      }
+    } by {
+      after_prerequisite(self, day, gaps, rival, i, first)
+    }
+
+    prerequisites |= @prerequisites[first] | only(first)
     earliest = max(earliest, Int(@earliest[first]) + @durations[first] + gaps[first][id])
   }
 
-  latest = min(site.window.closes, @closes - @durations[id] - gaps[id][office])
   if earliest > latest { return }
+  proof sets.one_site(@possible, id)
   @possible |= only(id)
   @prerequisites[id] = prerequisites
   @earliest[id] = u16(earliest)
@@ -95,7 +212,16 @@ fn Limits.add_if_possible(edit self, day: Day, gaps: Gaps, id: SiteId) {
 }
 
 fn Limits.set_cutoffs(edit self, gaps: Gaps) {
+  claim self == Limits { ..old self, cutoffs: @cutoffs }
+  claim every site in 0..max_sites {
+    if has(@possible, site) { @has_cutoffs(gaps, site) }
+  }
+
   each_site(@possible, site => {
+    invariant every done in 0..max_sites {
+      if has(@possible, done) and done < site { @has_cutoffs(gaps, done) }
+    }
+
     for later in 0..max_sites {
       last_start = Int(@latest[later]) - gaps[site][later] - @durations[site]
       @cutoffs[later][site] = u16(max(last_start + 1, 0))
@@ -108,12 +234,25 @@ fn Limits.set_cutoffs(edit self, gaps: Gaps) {
 
 // The sites that can't be in the same itinerary as this one, because neither can come first.
 pub fn Limits.conflicts(self, site: SiteId) -> SiteSet {
+  claim @are_conflicts(site, result)
+
   var conflicts: SiteSet = 0
   each_site(@possible, other => {
+    invariant @are_conflicts(site, conflicts)
+
+    proof sets.one_site(conflicts, other)
     if not (@can_precede(site, other) | @can_precede(other, site)) { conflicts |= only(other) }
   })
 
   conflicts
+}
+
+pub spec fn Limits.are_conflicts(self, site: SiteId, others: SiteSet) -> Bool {
+  every other in 0..max_sites {
+    if has(others, other) {
+      not @can_precede(site, other) and not @can_precede(other, site)
+    }
+  }
 }
 
 inline fn Limits.can_precede(self, first: SiteId, later: SiteId) -> Bool {
@@ -138,4 +277,27 @@ pub inline fn Limits.leg(self, from: SiteId, to: SiteId) -> Span {
 
 pub inline fn Limits.last_leg(self, from: SiteId, deadline: TimeOfDay) -> Span {
   u16(max(Int(@trips[from][office]), deadline - @latest[from] - @durations[from]))
+}
+
+// No leg of an itinerary is shorter than these functions say.
+pub proof fn legs_are_least(limits: Limits, rival: Itinerary, i: Int, deadline: TimeOfDay) {
+  require limits.allow(rival), 0 <= i < rival.visits.size, rival.returns <= deadline
+
+  spec visit = rival.visits[i]
+  claim has(limits.possible, visit.site) and not has(done_by(rival, i), visit.site)
+  claim visit.finishes == visit.starts + limits.durations[visit.site]
+  claim if i == 0 { limits.opens + limits.first_leg(visit.site) <= visit.starts }
+  claim if rival.visits.get(i + 1) is some(next) {
+    visit.finishes + limits.leg(visit.site, next.site) <= next.starts
+  } else {
+    visit.finishes + limits.last_leg(visit.site, deadline) <= deadline
+  }
+
+  unfold limits.allow(rival)
+  unfold limits.allow_visit(rival, i)
+  sets.same_members(limits.prerequisites[visit.site], 0)
+  if i + 1 < rival.visits.size {
+    unfold limits.allow_visit(rival, i + 1)
+    sets.one_site(limits.prerequisites[visit.site], rival.visits[i + 1].site)
+  }
 }

@@ -82,3 +82,31 @@ pub proof fn feasible_visit(day: Day, rival: Itinerary, i: Int) {
 
   if i + 1 < rival.visits.size { feasible_visit(day, rival, i + 1) }
 }
+
+pub proof fn feasible_sites(day: Day, rival: Itinerary, count: Int) {
+  require is_feasible(day, rival), 0 <= count <= rival.visits.size
+  decreases count
+  claim done_by(rival, count) < 1 << day.sites.size
+  claim done_by(rival, count).count_ones() == count and count <= day.sites.size
+
+  if count > 0 {
+    feasible_sites(day, rival, count - 1)
+    feasible_visit(day, rival, count - 1)
+    sets.adding(done_by(rival, count - 1), rival.visits[count - 1].site)
+    sets.first_sites(done_by(rival, count - 1), day.sites.size)
+  }
+
+  sets.first_sites(done_by(rival, count), day.sites.size)
+}
+
+// Which of the first `count` visits is to this site.
+pub spec fn position_of(itinerary: Itinerary, count: Int, site: Int) -> Int {
+  require 0 <= count <= itinerary.visits.size, has(done_by(itinerary, count), site)
+  claim 0 <= result < count and itinerary.visits[result].site == site
+
+  if itinerary.visits[count - 1].site == site {
+    count - 1
+  } else {
+    position_of(itinerary, count - 1, site)
+  }
+}

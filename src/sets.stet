@@ -155,6 +155,7 @@ pub proof fn comparing(a: SiteSet, b: SiteSet) {
 pub proof fn first_sites(sites: SiteSet, count: Int) {
   require 0 <= count <= max_sites
   claim (sites < 1 << count) == every k in count..max_sites { not has(sites, k) }
+  claim if sites < 1 << count { sites.count_ones() <= count }
 }
 
 pub proof fn other_sites(sites: SiteSet, count: Int) {
