@@ -301,3 +301,29 @@ pub proof fn legs_are_least(limits: Limits, rival: Itinerary, i: Int, deadline: 
     sets.one_site(limits.prerequisites[visit.site], rival.visits[i + 1].site)
   }
 }
+
+pub proof fn sites_are_possible(limits: Limits, rival: Itinerary) {
+  require limits.allow(rival)
+  claim is_subset(merit.sites_of(rival), limits.possible)
+
+  prove every i in 0..rival.visits.size { has(limits.possible, rival.visits[i].site) } by {
+    legs_are_least(limits, rival, i, rival.returns)
+  }
+}
+
+pub proof fn sites_go_together(limits: Limits, rival: Itinerary, site: SiteId, conflicts: SiteSet) {
+  spec sites = merit.sites_of(rival)
+
+  require limits.allow(rival), has(sites, site), limits.are_conflicts(site, conflicts)
+
+  claim conflicts & sites == 0 and is_subset(limits.prerequisites[site], sites)
+
+  i = merit.position_of(rival, rival.visits.size, site)
+  unfold limits.allow(rival)
+  unfold limits.allow_visit(rival, i)
+  prove every j in 0..rival.visits.size { not has(conflicts, rival.visits[j].site) } by {
+    unfold limits.allow_visit(rival, j)
+  }
+
+  sets.comparing(conflicts, sites)
+}

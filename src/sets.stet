@@ -54,6 +54,11 @@ proof fn members_of_union(a: SiteSet, b: SiteSet, k: Int) {
   claim has(a | b, k) == (has(a, k) or has(b, k))
 }
 
+proof fn members_of_intersection(a: SiteSet, b: SiteSet, k: Int) {
+  about has(a & b, k)
+  claim has(a & b, k) == (has(a, k) and has(b, k))
+}
+
 proof fn members_of_difference(a: SiteSet, b: SiteSet, k: Int) {
   about has(a & ~b, k)
   claim has(a & ~b, k) == (has(a, k) and not has(b, k))
