@@ -43,6 +43,7 @@ type Search {
   // It's the day's end until a route has been found, and then that route's return.
   deadline: TimeOfDay,
 }
+  claim @legs.are_for(@limits, @deadline)
 
 fn pruned_order(day: Day, budget: Budget) -> List<SiteId> {
   limits = Limits.new(day)

@@ -181,3 +181,16 @@ pub proof fn total_with(sites: SiteSet, site: SiteId, amounts: [Int]) {
     total(with_site(sites, site), amounts) == total(sites, amounts) + amounts[site]
   }
 }
+
+pub proof fn total_below(sites: SiteSet, end: Int, amounts: [Int]) {
+  require amounts.size == max_sites
+  claim total(below(sites, end + 1), amounts)
+    == total(below(sites, end), amounts) + if has(sites, end) { amounts[end] } else { 0 }
+
+  if has(sites, end) {
+    same_members(below(sites, end + 1), with_site(below(sites, end), end))
+    total_with(below(sites, end), end, amounts)
+  } else {
+    same_members(below(sites, end + 1), below(sites, end))
+  }
+}

@@ -4,8 +4,12 @@
 // spanning tree. A route also enters and leaves each site just once, so tolls for entering and
 // leaving add the same to every route, and can be refunded. They do change the tree, though. Any
 // tolls give a true bound, and those that make the tree look like a route give a close one.
+part proofs/tolls
+
 import ./day { SiteId, TimeOfDay, max_sites }
 import ./limits { Limits, too_long }
+import ./sets { has, is_subset, total, with_site }
+import ./spanning { Graph, is_path, ticks_of }
 import ./states { SiteSet, each_site }
 
 // Tolls, costs and bounds are in ticks, since whole minutes are too coarse for a close bound.
@@ -31,7 +35,43 @@ pub data Legs {
   durations: [Ticks; site_lanes],
 }
 
+pub spec fn Legs.is_mirrored(self) -> Bool {
+  every a in 0..max_sites {
+    every b in 0..max_sites { @into[a][b] == @from[b][a] }
+  }
+}
+
+pub spec fn Legs.are_for(self, limits: Limits, deadline: TimeOfDay) -> Bool {
+  @is_mirrored() and @have_sites(limits, max_sites) and @have_last(limits, deadline, max_sites)
+}
+
+spec fn Legs.have_sites(self, limits: Limits, end: Int) -> Bool {
+  every site in 0..max_sites {
+    if has(limits.possible, site) and site < end { @have_site(limits, site, max_sites) }
+  }
+}
+
+spec fn Legs.have_site(self, limits: Limits, site: SiteId, end: Int) -> Bool {
+  @first[site] == limits.first_leg(site) * ticks_per_minute
+    and @durations[site] == limits.durations[site] * ticks_per_minute
+    and every to in 0..max_sites {
+      if has(limits.possible, to) and to < end {
+        @from[site][to] == limits.leg(site, to) * ticks_per_minute
+      }
+    }
+}
+
+spec fn Legs.have_last(self, limits: Limits, deadline: TimeOfDay, end: Int) -> Bool {
+  every site in 0..max_sites {
+    if has(limits.possible, site) and site < end {
+      @last[site] == limits.last_leg(site, deadline) * ticks_per_minute
+    }
+  }
+}
+
 pub fn Legs.new(limits: Limits) -> Legs {
+  claim result.are_for(limits, limits.closes)
+
   row = [Ticks(0); site_lanes]
   var legs = Legs {
     first: row,
@@ -42,9 +82,15 @@ pub fn Legs.new(limits: Limits) -> Legs {
   }
 
   each_site(limits.possible, site => {
+    invariant legs.is_mirrored() and legs.have_sites(limits, site)
+
     legs.first[site] = i32(limits.first_leg(site)) * ticks_per_minute
     legs.durations[site] = i32(limits.durations[site]) * ticks_per_minute
     each_site(limits.possible, to => {
+      invariant legs.is_mirrored()
+        and legs.have_sites(limits, site)
+        and legs.have_site(limits, site, to)
+
       ticks = i32(limits.leg(site, to)) * ticks_per_minute
       legs.from[site][to] = ticks
       legs.into[to][site] = ticks
@@ -56,7 +102,11 @@ pub fn Legs.new(limits: Limits) -> Legs {
 }
 
 pub fn Legs.set_deadline(edit self, limits: Limits, deadline: TimeOfDay) {
+  claim self == Legs { ..old self, last: @last } and @have_last(limits, deadline, max_sites)
+
   each_site(limits.possible, site => {
+    invariant @have_last(limits, deadline, site)
+
     @last[site] = i32(limits.last_leg(site, deadline)) * ticks_per_minute
   })
 }
@@ -69,6 +119,13 @@ pub type Step = i32 where 0 <= it <= 1024
 
 const last_step: Step = 12
 
+// No path through these sites takes fewer ticks, from leaving the office to the deadline.
+pub spec fn is_bound(ticks: Int, legs: Legs, sites: SiteSet) -> Bool {
+  every path: List<SiteId> {
+    if is_path(path, sites) { ticks <= legs.first[path[0]] + ticks_of(legs, path) }
+  }
+}
+
 // Adjusts the tolls to suit these sites, and returns the best bound that it saw. That's a number of
 // ticks that any route through them needs. It stops as soon as that's more than `available`.
 pub simd fn Tolls.adjust(
@@ -80,10 +137,14 @@ pub simd fn Tolls.adjust(
   first_step: Step,
 ) -> Int {
   require sites != 0, 1 <= rounds <= 1000
+  proved require legs.is_mirrored()
+  claim is_bound(result, legs, sites)
 
   var trial = copy self, best_bound = Int.min_value()
   var entering = Drift.new(@entering), leaving = Drift.new(@leaving)
   for rounds_left in reverse 0..rounds {
+    invariant is_bound(best_bound, legs, sites)
+
     tree = trial.least_tree(legs, sites)
     if tree.bound > best_bound { (self, best_bound) = (trial, tree.bound) }
     if tree.bound > available or tree.is_route() { break }
@@ -134,47 +195,48 @@ const link_bits = 11
 const no_link = i32.max_value()
 
 inline fn link(cost: i32, inside: i32, outside: i32, is_inward: Bool) -> i32 {
+  require 0 <= inside < 32, 0 <= outside < 32
+  claim result >> link_bits == cost and (result >> 6) & 31 == outside
+
   cost * (1 << link_bits) + (outside << 6) + (inside << 1) + i32(is_inward)
 }
 
 inline fn least(links: [i32; site_lanes]) -> i32 {
+  claim links.has(result) and every k in 0..site_lanes { result <= links[k] }
+
   var found = no_link
   for k in 0..site_lanes { found = min(found, links[k]) }
   found
 }
 
-pub inline fn has_lane(sites: SiteSet, k: Int) -> Bool { i32(sites) & (i32(1) << k) != 0 }
+pub inline fn has_lane(sites: SiteSet, k: Int) -> Bool {
+  claim result == has(sites, k)
+
+  i32(sites) & (i32(1) << k) != 0
+}
 
 // This is Prim's algorithm. Two sites are joined in whichever direction is cheaper.
 inline fn Tolls.least_tree(self, legs: Legs, sites: SiteSet) -> Tree {
-  var tree = Tree { bound: 0, extra_entries: [0; site_lanes], extra_exits: [0; site_lanes] }
-  var firsts = [no_link; site_lanes], lasts = [no_link; site_lanes], total: i32 = 0
-  for k in 0..site_lanes {
-    is_in = has_lane(sites, k)
-    tree.extra_entries[k] = if is_in { -1 } else { 0 }
-    tree.extra_exits[k] = if is_in { -1 } else { 0 }
-    firsts[k] = if is_in { link(legs.first[k] + @entering[k], 0, i32(k), true) } else { no_link }
-    lasts[k] = if is_in { link(legs.last[k] + @leaving[k], 0, i32(k), false) } else { no_link }
-    total += if is_in { legs.durations[k] - @entering[k] - @leaving[k] } else { 0 }
-  }
+  require sites != 0
+  proved require legs.is_mirrored()
+  claim is_bound(result.bound, legs, sites)
 
-  (first, last) = (least(firsts), least(lasts))
-  tree.bound = total + (first >> link_bits) + (last >> link_bits)
-  tree.extra_entries[(first >> 6) & 31] += 1
-  tree.extra_exits[(last >> 6) & 31] += 1
-
+  spec graph = graph_of(legs, self)
+  var tree = @ends_and_visits(legs, sites)
+  spec start = tree.bound
   var newest: SiteId = sites.trailing_zeros(), outside: SiteSet = sites & (sites - 1)
   var links = [no_link; site_lanes]
-  for _ in 1..sites.count_ones() {
-    for k in 0..site_lanes {
-      outward =
-        link(legs.from[newest][k] + @entering[k] + @leaving[newest], i32(newest), i32(k), false)
-      inward =
-        link(legs.into[newest][k] + @leaving[k] + @entering[newest], i32(newest), i32(k), true)
-      links[k] = if has_lane(outside, k) { min(links[k], min(outward, inward)) } else { no_link }
-    }
+  proof first_site(graph, sites)
+  for joined in 1..sites.count_ones() {
+    spec paid = tree.bound - start - (joined - 1) * graph.least
 
+    invariant outside.count_ones() == sites.count_ones() - joined
+    invariant is_growing(graph, sites, outside, newest, links, paid)
+
+    spec before = links
+    @add_links(legs, newest, outside, edit links)
     chosen = least(links)
+    proof next_site(graph, sites, outside, newest, before, paid, links, chosen)
     newest = (chosen >> 6) & 31
     inside: Int = (chosen >> 1) & 31
     (from, to) = if chosen & 1 == 0 { (inside, newest) } else { (newest, inside) }
@@ -184,5 +246,67 @@ inline fn Tolls.least_tree(self, legs: Legs, sites: SiteSet) -> Tree {
     outside &= ~(1 << newest)
   }
 
+  proof last_site(graph, sites, outside, newest, links, start, tree.bound)
   tree
+}
+
+// A tree that has no links yet.
+inline fn Tolls.ends_and_visits(self, legs: Legs, sites: SiteSet) -> Tree {
+  claim is_without_links(result.bound, graph_of(legs, self), sites)
+
+  var tree = Tree { bound: 0, extra_entries: [0; site_lanes], extra_exits: [0; site_lanes] }
+  var firsts = [no_link; site_lanes], lasts = [no_link; site_lanes], visits: i32 = 0
+  spec amounts = graph_of(legs, self).visits()
+  proof sets.same_members(sets.below(sites, 0), 0)
+  for k in 0..site_lanes {
+    invariant visits == total(sets.below(sites, k), amounts)
+    invariant every site in 0..k {
+      if has(sites, site) {
+        firsts[site] >> link_bits == legs.first[site] + @entering[site]
+          and lasts[site] >> link_bits == legs.last[site] + @leaving[site]
+      }
+    }
+
+    is_in = has_lane(sites, k)
+    tree.extra_entries[k] = if is_in { -1 } else { 0 }
+    tree.extra_exits[k] = if is_in { -1 } else { 0 }
+    firsts[k] = if is_in { link(legs.first[k] + @entering[k], 0, i32(k), true) } else { no_link }
+    lasts[k] = if is_in { link(legs.last[k] + @leaving[k], 0, i32(k), false) } else { no_link }
+    visits += if is_in { legs.durations[k] - @entering[k] - @leaving[k] } else { 0 }
+    proof sets.total_below(sites, k, amounts)
+  }
+
+  proof sets.same_members(sets.below(sites, site_lanes), sites)
+  (first, last) = (least(firsts), least(lasts))
+  tree.bound = visits + (first >> link_bits) + (last >> link_bits)
+  tree.extra_entries[(first >> 6) & 31] += 1
+  tree.extra_exits[(last >> 6) & 31] += 1
+  tree
+}
+
+// Keeps each outside site's cheapest link to the tree, which now has `newest`.
+inline fn Tolls.add_links(
+  self,
+  legs: Legs,
+  newest: SiteId,
+  outside: SiteSet,
+  edit links: [i32; site_lanes],
+) {
+  proved require legs.is_mirrored()
+  claim every k in 0..site_lanes {
+    is_new_link(links[k], (old links)[k], graph_of(legs, self), newest, outside, k)
+  }
+
+  for k in 0..site_lanes {
+    invariant every done in 0..k {
+      is_new_link(links[done], (old links)[done], graph_of(legs, self), newest, outside, done)
+    }
+
+    invariant every later in k..site_lanes { links[later] == (old links)[later] }
+
+    outward =
+      link(legs.from[newest][k] + @entering[k] + @leaving[newest], i32(newest), i32(k), false)
+    inward = link(legs.into[newest][k] + @leaving[k] + @entering[newest], i32(newest), i32(k), true)
+    links[k] = if has_lane(outside, k) { min(links[k], min(outward, inward)) } else { no_link }
+  }
 }
