@@ -194,3 +194,23 @@ pub proof fn total_below(sites: SiteSet, end: Int, amounts: [Int]) {
     same_members(below(sites, end + 1), below(sites, end))
   }
 }
+
+pub proof fn total_is_more(sites: SiteSet, less: [Int], more: [Int], margin: Int) {
+  require every k in 0..max_sites {
+    if has(sites, k) {
+      k < less.size and k < more.size and less[k] + margin <= more[k]
+    }
+  }
+
+  decreases sites
+  claim total(sites, less) + sites.count_ones() * margin <= total(sites, more)
+
+  if sites != 0 {
+    lowest_member(sites)
+    site = sites.trailing_zeros()
+    removing(sites, site)
+    total_is_more(without_site(sites, site), less, more, margin)
+    total_with(without_site(sites, site), site, less)
+    total_with(without_site(sites, site), site, more)
+  }
+}
