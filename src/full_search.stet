@@ -7,9 +7,10 @@
 part proofs/full_search
 
 import ./day { Day, Place, Site, SiteId, max_sites, minutes_per_day, office }
-import ./itinerary { Itinerary, is_feasible }
-import ./merit {
-  arrival_of, done_by, is_unbeaten, mandatory_marks, place_after, priorities, time_after,
+import ./merit { mandatory_marks, priorities }
+import ./recurrence {
+  arrival, arrival_from, arrival_from_office, arrival_is_least, cell, is_best_below, is_reached,
+  is_the_answer, merit_of_set, route, step_back, trip, visit_after,
 }
 import ./sets { below, has, set_of, total, with_site, without_site }
 import ./states {
@@ -57,11 +58,11 @@ spec fn has_prerequisites(masks: [SiteSet; max_sites], day: Day, count: Int) -> 
 
 // Returns the feasible order that has the highest Rank. There always is one, as it may be empty.
 pub fn best_order(day: Day) -> List<SiteId> {
-  claim is_unbeaten(day, result)
+  claim is_the_answer(day, result)
 
   var search = Search.new(day)
   (visited, last) = search.run()
-  proof best_route_is_unbeaten(day, visited)
+  proof recurrence.best_route_is_the_answer(day, visited)
   search.route_to(visited, last)
 }
 
@@ -122,7 +123,7 @@ simd fn Search.run(edit self) -> (SiteSet, Place) {
   for visited in 0..all_sites + 1 {
     invariant @day == day and is_filled(@states, day, visited, 0)
     invariant is_best_below(day, best.0, visited) and best.1 == arrival(day, best.0, office) % 32
-    invariant best_rank.merit(day) == merit_of_set(day, best.0)
+    invariant best.0 <= visited and best_rank.merit(day) == merit_of_set(day, best.0)
 
     arrivals = @arrivals_after(visited)
     if arrivals[office] >= unreached {
