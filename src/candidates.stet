@@ -57,7 +57,8 @@ type Knapsack {
   count: Position,
   room: Int,
 
-  // These are by site.
+  // These are for proofs, and the lists are by site.
+  limits: ProofOnly<Limits>,
   values: ProofOnly<List<Int>>,
   weights: ProofOnly<Weights>,
 }
@@ -76,7 +77,9 @@ pub type Candidates {
 }
 
 pub fn Candidates.new(day: Day, limits: Limits) -> Candidates {
-  claim result.is_between_bands() and result.values() == values_of(day)
+  claim result.is_between_bands()
+    and result.values() == values_of(day)
+    and result.limits() == limits
   claim every rival: Itinerary {
     if limits.allow(rival) and rival.visits.size > 0 { result.has_left(sites_of(rival)) }
   }
@@ -91,6 +94,7 @@ pub fn Candidates.new(day: Day, limits: Limits) -> Candidates {
     items: with_sums(items),
     count: items.size,
     room,
+    limits: proof_only(limits),
     values: proof_only(values_of(day)),
     weights: proof_only(weights),
   }
@@ -117,6 +121,7 @@ pub fn Candidates.new(day: Day, limits: Limits) -> Candidates {
 }
 
 pub spec fn Candidates.is_between_bands(self) -> Bool { @sack.is_arranged() and @band.is_empty() }
+pub spec fn Candidates.limits(self) -> Limits { @sack.limits }
 pub spec fn Candidates.values(self) -> [Int] { @sack.values }
 
 fn items_of(day: Day, limits: Limits, weights: Weights) -> List<Item> {
@@ -293,6 +298,10 @@ pub spec fn are_valued(band: [Candidate], values: [Int], floor: Int) -> Bool {
   }
 }
 
+pub spec fn are_complete(band: [Candidate], limits: Limits) -> Bool {
+  every candidate in band { limits.are_met_by(candidate.sites) }
+}
+
 // The set fits, and no band so far has had its value.
 pub spec fn Candidates.has_left(self, sites: SiteSet) -> Bool {
   @sack.is_arranged()
@@ -304,8 +313,13 @@ pub spec fn Candidates.has_left(self, sites: SiteSet) -> Bool {
 // Returns the next sets, in no particular order. Sets of equal value come in the same band.
 pub fn Candidates.next_band(edit self, edit budget: Budget) -> List<Candidate> {
   proved require @is_between_bands()
-  claim if succeeds { @is_between_bands() and @values() == (old self).values() }
-  claim if succeeds { are_valued(result, @values(), 1) }
+  claim if succeeds {
+    @is_between_bands() and @values() == (old self).values() and @limits() == (old self).limits()
+  }
+
+  claim if succeeds {
+    are_valued(result, @values(), 1) and are_complete(result, @limits())
+  }
 
   // A set that's left is either in this band, or is worth less than all that are.
   claim if succeeds {
@@ -453,10 +467,11 @@ inline fn Item.goes_with(self, chosen: Choice) -> Bool {
 }
 
 inline fn Candidates.offer(edit self, chosen: Choice) {
-  proved require chosen.value == total(chosen.sites, @sack.values)
+  proved require chosen.value == total(chosen.sites, @sack.values) and @sack.knows_needs_of(chosen)
   claim @only_adds_to(old self)
   claim if chosen.needed & ~chosen.sites == 0 { @accounts_for(chosen.sites) }
 
+  proof needs_are_met(@sack, chosen)
   is_complete = chosen.needed & ~chosen.sites == 0
   @best_left = max(@best_left, chosen.value * Int(is_complete & (chosen.value < @floor)))
   if is_complete & (@floor <= chosen.value) & (chosen.value <= @ceiling) {

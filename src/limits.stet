@@ -16,6 +16,7 @@ pub const lanes = 32
 pub type Spans = [Span; lanes]
 
 pub data Limits {
+  day: ProofOnly<Day>,
   opens: TimeOfDay,
   closes: TimeOfDay,
   trips: [Spans; max_sites + 1],
@@ -65,13 +66,24 @@ pub spec fn Limits.allow_visit(self, itinerary: Itinerary, i: Int) -> Bool {
     }
 }
 
+// They rule out no feasible itinerary, and are at least as strict as the day's rules.
+pub spec fn Limits.are_right(self) -> Bool {
+  opaque
+  @has_times_of(@day)
+    and (every rival: Itinerary {
+      if is_feasible(@day, rival) { @allow(rival) }
+    })
+    and every site in 0..max_sites {
+      if has(@possible, site) { @has_rules_of(@day, site) and @has_strict_cutoffs(site) }
+    }
+}
+
 pub fn Limits.new(day: Day) -> Limits {
+  claim result.day == day and result.are_right()
   claim result.opens == day.hours.opens and result.closes == day.hours.closes
-  claim every rival: Itinerary {
-    if is_feasible(day, rival) { result.allow(rival) }
-  }
 
   var limits = Limits {
+    day: proof_only(day),
     opens: day.hours.opens,
     closes: day.hours.closes,
     trips: [[too_long; lanes]; max_sites + 1],
@@ -99,6 +111,7 @@ pub fn Limits.new(day: Day) -> Limits {
     is_within_limits(limits, day, gaps, rival)
   }
 
+  proof unfold limits.are_right()
   limits
 }
 
@@ -156,6 +169,7 @@ simd fn shortest_gaps(trips: [Spans; max_sites + 1], durations: Spans) -> Gaps {
 
 fn Limits.add_if_possible(edit self, day: Day, gaps: Gaps, id: SiteId) {
   proved require @has_times_of(day) and @is_sound(day) and are_gaps_of(gaps, day)
+  proved require not has(@possible, id)
   claim @has_times_of(day) and @is_sound(day) and is_subset(old @possible, @possible)
   claim every rival: Itinerary {
     every i, visit in rival.visits {
@@ -182,7 +196,8 @@ fn Limits.add_if_possible(edit self, day: Day, gaps: Gaps, id: SiteId) {
     unfold leaves_gaps(day, gaps, rival)
   }
 
-  for first in site.prerequisites {
+  for at, first in site.prerequisites {
+    invariant every other in site.prerequisites[..at] { other != id and has(prerequisites, other) }
     invariant is_needed_by(day, id, earliest, prerequisites)
 
     proof sets.one_site(@possible, first)
@@ -214,22 +229,46 @@ fn Limits.add_if_possible(edit self, day: Day, gaps: Gaps, id: SiteId) {
 fn Limits.set_cutoffs(edit self, gaps: Gaps) {
   claim self == Limits { ..old self, cutoffs: @cutoffs }
   claim every site in 0..max_sites {
-    if has(@possible, site) { @has_cutoffs(gaps, site) }
+    if has(@possible, site) { @has_cutoffs(gaps, site) and @has_strict_cutoffs(site) }
   }
 
   each_site(@possible, site => {
     invariant every done in 0..max_sites {
-      if has(@possible, done) and done < site { @has_cutoffs(gaps, done) }
+      every later in 0..max_sites {
+        if has(@possible, done) and done < site {
+          @cutoffs[later][done] == (old self).cutoff(gaps, done, later)
+        }
+      }
     }
 
-    for later in 0..max_sites {
-      last_start = Int(@latest[later]) - gaps[site][later] - @durations[site]
-      @cutoffs[later][site] = u16(max(last_start + 1, 0))
-    }
-
-    each_site(@prerequisites[site], first => { @cutoffs[first][site] = 0 })
-    @cutoffs[site][site] = @latest[site] + 1
+    column = @cutoffs_for(gaps, site)
+    for later in 0..max_sites { @cutoffs[later][site] = column[later] }
   })
+}
+
+inline fn Limits.cutoffs_for(self, gaps: Gaps, site: SiteId) -> [Span; max_sites] {
+  claim every later in 0..max_sites { result[later] == @cutoff(gaps, site, later) }
+
+  var cutoffs = [Span(0); max_sites]
+  for later in 0..max_sites {
+    last_start = Int(@latest[later]) - gaps[site][later] - @durations[site]
+    is_prerequisite = @prerequisites[site] & only(later) != 0
+    proof sets.one_site(@prerequisites[site], later)
+    cutoffs[later] = if is_prerequisite { 0 } else { u16(max(last_start + 1, 0)) }
+  }
+
+  cutoffs[site] = @latest[site] + 1
+  cutoffs
+}
+
+// An itinerary could be made up of these sites, as far as their own rules go.
+pub spec fn Limits.are_met_by(self, sites: SiteSet) -> Bool {
+  opaque
+  every site in 0..max_sites {
+    if has(sites, site) {
+      has(@possible, site) and is_subset(@prerequisites[site], sites)
+    }
+  }
 }
 
 // The sites that can't be in the same itinerary as this one, because neither can come first.
@@ -277,53 +316,4 @@ pub inline fn Limits.leg(self, from: SiteId, to: SiteId) -> Span {
 
 pub inline fn Limits.last_leg(self, from: SiteId, deadline: TimeOfDay) -> Span {
   u16(max(Int(@trips[from][office]), deadline - @latest[from] - @durations[from]))
-}
-
-// No leg of an itinerary is shorter than these functions say.
-pub proof fn legs_are_least(limits: Limits, rival: Itinerary, i: Int, deadline: TimeOfDay) {
-  require limits.allow(rival), 0 <= i < rival.visits.size, rival.returns <= deadline
-
-  spec visit = rival.visits[i]
-  claim has(limits.possible, visit.site) and not has(done_by(rival, i), visit.site)
-  claim visit.finishes == visit.starts + limits.durations[visit.site]
-  claim if i == 0 { limits.opens + limits.first_leg(visit.site) <= visit.starts }
-  claim if rival.visits.get(i + 1) is some(next) {
-    visit.finishes + limits.leg(visit.site, next.site) <= next.starts
-  } else {
-    visit.finishes + limits.last_leg(visit.site, deadline) <= deadline
-  }
-
-  unfold limits.allow(rival)
-  unfold limits.allow_visit(rival, i)
-  sets.same_members(limits.prerequisites[visit.site], 0)
-  if i + 1 < rival.visits.size {
-    unfold limits.allow_visit(rival, i + 1)
-    sets.one_site(limits.prerequisites[visit.site], rival.visits[i + 1].site)
-  }
-}
-
-pub proof fn sites_are_possible(limits: Limits, rival: Itinerary) {
-  require limits.allow(rival)
-  claim is_subset(merit.sites_of(rival), limits.possible)
-
-  prove every i in 0..rival.visits.size { has(limits.possible, rival.visits[i].site) } by {
-    legs_are_least(limits, rival, i, rival.returns)
-  }
-}
-
-pub proof fn sites_go_together(limits: Limits, rival: Itinerary, site: SiteId, conflicts: SiteSet) {
-  spec sites = merit.sites_of(rival)
-
-  require limits.allow(rival), has(sites, site), limits.are_conflicts(site, conflicts)
-
-  claim conflicts & sites == 0 and is_subset(limits.prerequisites[site], sites)
-
-  i = merit.position_of(rival, rival.visits.size, site)
-  unfold limits.allow(rival)
-  unfold limits.allow_visit(rival, i)
-  prove every j in 0..rival.visits.size { not has(conflicts, rival.visits[j].site) } by {
-    unfold limits.allow_visit(rival, j)
-  }
-
-  sets.comparing(conflicts, sites)
 }

@@ -7,9 +7,12 @@
 part proofs/tolls
 
 import ./day { SiteId, TimeOfDay, max_sites }
-import ./limits { Limits, too_long }
+import ./itinerary { Itinerary }
+import ./limits { Limits, legs_are_least, too_long }
+import ./merit { done_by }
+import ./quickest { order_of }
 import ./sets { has, is_subset, total, with_site }
-import ./spanning { Graph, is_path, ticks_of }
+import ./spanning { Graph, is_path, ticks_of, ticks_to_finish }
 import ./states { SiteSet, each_site }
 
 // Tolls, costs and bounds are in ticks, since whole minutes are too coarse for a close bound.

@@ -33,6 +33,8 @@ spec fn Knapsack.is_step(self, position: Int) -> Bool {
 
   (item, next) = (@items[position], @items[position + 1])
   item.is_for(@values, @weights)
+    and has(@limits.possible, item.id())
+    and item.prerequisites == @limits.prerequisites[item.id()]
     and not has(item.sites_before, item.id())
     and next.sites_before == with_site(item.sites_before, item.id())
     and next.value_before == item.value_before + item.value
@@ -84,10 +86,27 @@ spec fn Knapsack.weight_from(self, sites: SiteSet, position: Int) -> Int {
   total(sites, @weights) - total(@part_of(sites, position), @weights)
 }
 
+spec fn Knapsack.knows_needs_of(self, chosen: Choice) -> Bool {
+  every site in 0..max_sites {
+    if has(chosen.sites, site) {
+      has(@limits.possible, site) and is_subset(@limits.prerequisites[site], chosen.needed)
+    }
+  }
+}
+
+proof fn needs_are_met(sack: Knapsack, chosen: Choice) {
+  require sack.knows_needs_of(chosen)
+  claim if chosen.needed & ~chosen.sites == 0 { sack.limits.are_met_by(chosen.sites) }
+
+  sets.comparing(chosen.needed, chosen.sites)
+  unfold sack.limits.are_met_by(chosen.sites)
+}
+
 spec fn Knapsack.is_tallied(self, chosen: Choice, position: Int) -> Bool {
   require 0 <= position <= max_sites
 
   is_subset(chosen.sites, @items[position].sites_before)
+    and @knows_needs_of(chosen)
     and chosen.value == total(chosen.sites, @values)
     and chosen.room == @room - total(chosen.sites, @weights)
 }
@@ -338,5 +357,6 @@ spec fn Candidates.only_adds_to(self, before: Candidates) -> Bool {
     and (every sites: SiteSet {
       if is_listed(before.band, sites) { is_listed(@band, sites) }
     })
+    and (if are_complete(before.band, @sack.limits) { are_complete(@band, @sack.limits) })
     and if are_valued(before.band, @sack.values, @floor) { are_valued(@band, @sack.values, @floor) }
 }

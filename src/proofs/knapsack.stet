@@ -154,6 +154,7 @@ spec fn has_sums(items: [Item; max_sites + 1], count: Int) -> Bool {
 
 spec fn Knapsack.is_made_of(self, items: [Item], day: Day, limits: Limits) -> Bool {
   @count == items.size
+    and @limits == limits
     and @values == values_of(day)
     and describe(items, limits.possible, day, limits, @weights)
     and has_items(@items, items)

@@ -1,8 +1,9 @@
 // Why every feasible itinerary is within the limits.
 part of limits
 
-spec fn Limits.has_times_of(self, day: Day) -> Bool {
-  @opens == day.hours.opens
+pub spec fn Limits.has_times_of(self, day: Day) -> Bool {
+  @day == day
+    and @opens == day.hours.opens
     and @closes == day.hours.closes
     and (every id, site in day.sites { @durations[id] == min(site.duration, too_long) })
     and every from in 0..=max_sites {
@@ -116,16 +117,26 @@ proof fn gaps_are_left(limits: Limits, day: Day, gaps: Gaps, rival: Itinerary) {
   unfold leaves_gaps(day, gaps, rival)
 }
 
+spec fn Limits.has_rules_of(self, day: Day, id: SiteId) -> Bool {
+  site = day.sites.get(id) else return false
+  site.window.opens <= @earliest[id]
+    and @latest[id] <= min(site.window.closes, day.hours.closes - site.duration)
+    and every first in site.prerequisites { first != id and has(@prerequisites[id], first) }
+}
+
 // What has been worked out for the possible sites is true of every visit to one.
 spec fn Limits.is_sound(self, day: Day) -> Bool {
-  every rival: Itinerary {
-    every i, visit in rival.visits {
-      if is_feasible(day, rival) and has(@possible, visit.site) {
-        @earliest[visit.site] <= visit.starts <= @latest[visit.site]
-          and is_subset(@prerequisites[visit.site], done_by(rival, i))
+  (every site in 0..max_sites {
+    if has(@possible, site) { @has_rules_of(day, site) }
+  })
+    and every rival: Itinerary {
+      every i, visit in rival.visits {
+        if is_feasible(day, rival) and has(@possible, visit.site) {
+          @earliest[visit.site] <= visit.starts <= @latest[visit.site]
+            and is_subset(@prerequisites[visit.site], done_by(rival, i))
+        }
       }
     }
-  }
 }
 
 // Every visit to this site starts at `earliest` or later, and follows visits to these.
@@ -195,6 +206,12 @@ proof fn after_prerequisite(
   unfold leaves_gaps(day, gaps, rival)
 }
 
+spec fn Limits.cutoff(self, gaps: Gaps, site: SiteId, later: SiteId) -> Int {
+  if later == site { return @latest[site] + 1 }
+  if has(@prerequisites[site], later) { return 0 }
+  max(@latest[later] - gaps[site][later] - @durations[site] + 1, 0)
+}
+
 // These cutoffs are no tighter than the gaps, the latest starts and the prerequisites call for.
 spec fn Limits.has_cutoffs(self, gaps: Gaps, site: SiteId) -> Bool {
   every later in 0..max_sites {
@@ -205,6 +222,12 @@ spec fn Limits.has_cutoffs(self, gaps: Gaps, site: SiteId) -> Bool {
       has(@prerequisites[site], later)
         or cutoff > @latest[later] - gaps[site][later] - @durations[site]
     }
+  }
+}
+
+spec fn Limits.has_strict_cutoffs(self, site: SiteId) -> Bool {
+  @cutoffs[site][site] <= @latest[site] + 1 and every first in 0..max_sites {
+    if first != site and has(@prerequisites[site], first) { @cutoffs[first][site] == 0 }
   }
 }
 
@@ -237,4 +260,53 @@ proof fn is_within_limits(limits: Limits, day: Day, gaps: Gaps, rival: Itinerary
   }
 
   unfold limits.allow(rival)
+}
+
+// No leg of an itinerary is shorter than these functions say.
+pub proof fn legs_are_least(limits: Limits, rival: Itinerary, i: Int, deadline: TimeOfDay) {
+  require limits.allow(rival), 0 <= i < rival.visits.size, rival.returns <= deadline
+
+  spec visit = rival.visits[i]
+  claim has(limits.possible, visit.site) and not has(done_by(rival, i), visit.site)
+  claim visit.finishes == visit.starts + limits.durations[visit.site]
+  claim if i == 0 { limits.opens + limits.first_leg(visit.site) <= visit.starts }
+  claim if rival.visits.get(i + 1) is some(next) {
+    visit.finishes + limits.leg(visit.site, next.site) <= next.starts
+  } else {
+    visit.finishes + limits.last_leg(visit.site, deadline) <= deadline
+  }
+
+  unfold limits.allow(rival)
+  unfold limits.allow_visit(rival, i)
+  sets.same_members(limits.prerequisites[visit.site], 0)
+  if i + 1 < rival.visits.size {
+    unfold limits.allow_visit(rival, i + 1)
+    sets.one_site(limits.prerequisites[visit.site], rival.visits[i + 1].site)
+  }
+}
+
+pub proof fn sites_are_possible(limits: Limits, rival: Itinerary) {
+  require limits.allow(rival)
+  claim is_subset(merit.sites_of(rival), limits.possible)
+
+  prove every i in 0..rival.visits.size { has(limits.possible, rival.visits[i].site) } by {
+    legs_are_least(limits, rival, i, rival.returns)
+  }
+}
+
+pub proof fn sites_go_together(limits: Limits, rival: Itinerary, site: SiteId, conflicts: SiteSet) {
+  spec sites = merit.sites_of(rival)
+
+  require limits.allow(rival), has(sites, site), limits.are_conflicts(site, conflicts)
+
+  claim conflicts & sites == 0 and is_subset(limits.prerequisites[site], sites)
+
+  i = merit.position_of(rival, rival.visits.size, site)
+  unfold limits.allow(rival)
+  unfold limits.allow_visit(rival, i)
+  prove every j in 0..rival.visits.size { not has(conflicts, rival.visits[j].site) } by {
+    unfold limits.allow_visit(rival, j)
+  }
+
+  sets.comparing(conflicts, sites)
 }

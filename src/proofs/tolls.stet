@@ -124,3 +124,83 @@ proof fn last_site(
     spanning.tree_is_a_bound(graph, sites, sites & ~outside, paid, path)
   }
 }
+
+// The sites of the visits from `first` up to `end`.
+pub spec fn sites_between(itinerary: Itinerary, first: Int, end: Int) -> SiteSet {
+  require 0 <= first <= end <= itinerary.visits.size
+
+  done_by(itinerary, end) & ~done_by(itinerary, first)
+}
+
+proof fn one_more_between(rival: Itinerary, first: Int, end: Int) {
+  require 0 <= first < end <= rival.visits.size
+
+  spec site = rival.visits[end - 1].site
+  spec before = sites_between(rival, first, end - 1)
+
+  require not has(done_by(rival, end - 1), site)
+
+  claim sites_between(rival, first, end) == with_site(before, site) and not has(before, site)
+  claim if end - 1 == first { before == 0 }
+
+  prove done_by(rival, end) == with_site(done_by(rival, end - 1), site)
+  prove not has(done_by(rival, first), site)
+  sets.same_members(sites_between(rival, first, end), with_site(before, site))
+}
+
+proof fn ticks_so_far(
+  legs: Legs,
+  limits: Limits,
+  deadline: TimeOfDay,
+  rival: Itinerary,
+  first: Int,
+  end: Int,
+) {
+  require legs.are_for(limits, deadline), limits.allow(rival), rival.returns <= deadline
+  require 0 <= first < end <= rival.visits.size
+  decreases end
+
+  spec path = order_of(rival)[first..end]
+  claim is_path(path, sites_between(rival, first, end))
+  claim ticks_to_finish(legs, path)
+    <= (rival.visits[end - 1].finishes - rival.visits[first].starts) * ticks_per_minute
+
+  (site, before) = (rival.visits[end - 1].site, sites_between(rival, first, end - 1))
+  prove path[..path.size - 1] == order_of(rival)[first..end - 1] and path[path.size - 1] == site
+  legs_are_least(limits, rival, end - 1, deadline)
+  one_more_between(rival, first, end)
+  sets.adding(before, site)
+  if end - 1 > first {
+    ticks_so_far(legs, limits, deadline, rival, first, end - 1)
+    legs_are_least(limits, rival, end - 2, deadline)
+  }
+
+  prove sets.set_of(path[..path.size - 1]) == before
+  unfold sets.set_of(path)
+  unfold ticks_to_finish(legs, path)
+}
+
+// An itinerary that meets the deadline is a path that does, from any of its visits on.
+pub proof fn is_a_path_in_time(
+  legs: Legs,
+  limits: Limits,
+  deadline: TimeOfDay,
+  rival: Itinerary,
+  first: Int,
+) {
+  require legs.are_for(limits, deadline), limits.allow(rival), rival.returns <= deadline
+  require 0 <= first < rival.visits.size
+
+  spec path = order_of(rival)[first..]
+  spec visit = rival.visits[first]
+  claim is_path(path, sites_between(rival, first, rival.visits.size)) and path[0] == visit.site
+  claim ticks_of(legs, path) <= (deadline - visit.starts) * ticks_per_minute
+  claim if first == 0 {
+    legs.first[visit.site] <= (visit.starts - limits.opens) * ticks_per_minute
+  }
+
+  ticks_so_far(legs, limits, deadline, rival, first, rival.visits.size)
+  legs_are_least(limits, rival, first, deadline)
+  legs_are_least(limits, rival, rival.visits.size - 1, deadline)
+  unfold ticks_of(legs, path)
+}
