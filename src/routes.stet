@@ -3,13 +3,16 @@
 // The states are those of full_search.stet, but only the ones that might meet a deadline are made,
 // a layer at a time. No state on a route that does meet it is dropped, so the two find the same
 // route, even among ties. Here a state's set is kept as the sites that are left to visit.
+part proofs/entries, proofs/visits
+
 import masks
 import ./budget { Budget, OverBudget }
 import ./day { Place, SiteId, TimeOfDay, max_sites, office }
 import ./limits { Limits, Span, Spans, lanes, too_long }
-import ./states { SiteSet, each_site, only, pack, stop_bits, stop_of, time_of }
+import ./sets { below, has, is_subset, with_site, without_site }
+import ./states { SiteSet, each_site, only, stop_bits, stop_of, time_of }
 import ./tolls { Tolls, max_toll, site_lanes, ticks_per_minute }
-import ./trees { Trees, batch_size }
+import ./trees { Batch, Extras, Trees, batch_size }
 
 pub data Route { order: List<SiteId>, returns: TimeOfDay }
 
@@ -25,7 +28,37 @@ const narrow_layer = 64
 
 // It takes four bytes. `packed` is the finishing time above the previous stop. The states that
 // extend one set are stored together, and the first of them is marked.
-type State { packed: u16, last: u8, is_first: Bool }
+type State { packed: u16, last: Stop, is_first: Bool }
+type Stop = u8 where it <= office
+
+// It's the packing of states.stet in half the bits, which are enough for any time up to `too_long`.
+inline fn pack(time: Span, stop: u16) -> u16 {
+  require stop < 1 << stop_bits
+  claim time_of(result) == time and stop_of(result) == stop
+  claim result == 32 * time + stop
+
+  (time << stop_bits) | stop
+}
+
+// A state's finishing time, above its own site.
+inline fn State.departure(self) -> u16 {
+  claim time_of(result) == time_of(@packed) and stop_of(result) == @last
+  claim result == 32 * (@packed / 32) + @last
+
+  (@packed >> stop_bits << stop_bits) | u16(@last)
+}
+
+// A trip is packed with a stop of 0. A sum that doesn't fit is later than any day ends.
+inline fn after_trip(departure: u16, trip: u16) -> u16 {
+  spec arrives = time_of(departure) + time_of(trip)
+  claim if stop_of(trip) == 0 and arrives <= too_long {
+    time_of(result) == arrives and stop_of(result) == stop_of(departure)
+  }
+
+  claim if arrives > too_long { time_of(result) > too_long }
+
+  departure.saturating_add(trip)
+}
 
 // The states of the current layer that have the same sites left. They're chained through `links`.
 type Group { left: u32, head: u32 }
@@ -41,6 +74,8 @@ type Arrivals = [u16; lanes]
 // The ticks that a visit to each site has to spare, going by its bound.
 type Slacks = [i16; lanes]
 
+type ShortToll = i16 where -max_toll <= it <= max_toll
+
 // A row for each group in a batch. It's large, so one is used for all of a search's layers.
 type Scratch {
   times: [Arrivals; batch_size] = [[0; lanes]; batch_size],
@@ -52,13 +87,14 @@ const nibbles = max_sites / 4
 
 // It's reused from one set of sites to the next, for its tables and its lists' memory.
 pub type Router {
-  limits: read Limits,
+  pub readonly limits: read Limits,
   trips: [Arrivals; max_sites + 1],
   cutoffs: [[Spans; 16]; nibbles],
 
   // Every state so far, and for each run of them, the sites that were left before its visits.
   states: List<State> = [],
   sources: List<u32> = [],
+  entries: ProofOnly<List<Entry>> = proof_only([]),
 
   // These describe the current layer, whose states begin at `layer_start`.
   layer_start: Size = 0,
@@ -71,22 +107,43 @@ pub type Router {
   effort: Effort = :thorough,
   slacks: List<i16> = [],
 }
+  claim every from in 0..=max_sites {
+    every to in 0..lanes { @trips[from][to] == 32 * @limits.trips[from][to] }
+  }
+  claim every nibble in 0..nibbles { is_nibble_table(@cutoffs[nibble], @limits, nibble, 16) }
 
 pub simd fn Router.new(limits: Limits) -> Router {
+  claim result.limits == limits
+
   var trips = [[u16(0); lanes]; max_sites + 1], cutoffs = [[[Span(too_long); lanes]; 16]; nibbles]
-  for from in 0..=max_sites {
-    for to in 0..lanes { trips[from][to] = limits.trips[from][to] << stop_bits }
+  for from in 0..max_sites + 1 {
+    for to in 0..lanes { trips[from][to] = pack(limits.trips[from][to], 0) }
   }
 
-  for nibble, edit table in cutoffs {
-    for subset in 1..16 {
-      rest = copy table[subset & (subset - 1)]
-      lowest = limits.cutoffs[4 * nibble + subset.trailing_zeros()]
-      for k in 0..lanes { table[subset][k] = min(rest[k], lowest[k]) }
-    }
+  for nibble in 0..nibbles {
+    invariant every done in 0..nibble { is_nibble_table(cutoffs[done], limits, done, 16) }
+
+    cutoffs[nibble] = nibble_table(limits, nibble)
   }
 
   Router { limits, trips, cutoffs }
+}
+
+inline fn nibble_table(limits: Limits, nibble: Int) -> [Spans; 16] {
+  require 0 <= nibble < nibbles
+  claim is_nibble_table(result, limits, nibble, 16)
+
+  var table = [[Span(too_long); lanes]; 16]
+  for subset in 1..16 {
+    invariant is_nibble_table(table, limits, nibble, subset)
+
+    proof one_more_subset(limits, nibble, subset)
+    rest = copy table[subset & (subset - 1)]
+    lowest = limits.cutoffs[4 * nibble + subset.trailing_zeros()]
+    for k in 0..lanes { table[subset][k] = min(rest[k], lowest[k]) }
+  }
+
+  table
 }
 
 // Looks for the quickest route through all of these sites that's back by the deadline. `trees` has
@@ -104,6 +161,8 @@ pub fn Router.quickest(
   @effort = effort
   var is_certain = true, scratch = Scratch {}
   for _ in 0..sites.count_ones() {
+    invariant @is_stored()
+
     (first_state, first_source) = (@states.size, @sources.size)
     @slacks.clear()
     @extend_layer(deadline, tolls, trees, edit scratch)
@@ -125,14 +184,21 @@ pub fn Router.quickest(
 
 // The first layer has one state, at the office. Group 0 is never used, so that 0 is an empty slot.
 fn Router.start(edit self, sites: SiteSet) {
+  claim @is_stored()
+    and @entries
+      == [Entry { left: sites, last: office, packed: 32 * @limits.opens + office, source: -1 }]
+  claim identical(@limits, old @limits)
+
   @states.clear()
   @sources.clear()
   @groups.clear()
   @links.clear()
   (@layer_start, @group_count) = (0, 2)
-  @states.push(State { packed: u16(pack(@limits.opens, office)), last: office, is_first: false })
+  @states.push(State { packed: pack(u16(@limits.opens), office), last: office, is_first: false })
   @groups.grow_by(2, Group { left: u32(sites), head: 0 })
   @links.push(end_of_chain)
+  @entries = proof_only([entry_of(@states[0], sites, -1)])
+  proof unfold are_stored(@entries, @states, @sources)
 }
 
 // Adds a state for each visit that can follow the current layer and might still meet the deadline.
@@ -143,37 +209,84 @@ simd fn Router.extend_layer(
   trees: Trees,
   edit scratch: Scratch,
 ) {
-  var entering = [i16(0); lanes]
+  proved require @is_stored()
+  claim @only_adds_to(old self)
+
+  var entering = [ShortToll(0); lanes]
   for k in 0..site_lanes { entering[k] = i16(tolls.entering[k]) }
 
   size = @groups[1].left.count_ones()
   for first in 1..@group_count by batch_size {
+    invariant @only_adds_to(old self)
+
     groups = @groups[first..min(first + batch_size, @group_count)]
     var batch = [u32(0); batch_size]
     for lane, group in groups { batch[lane] = group.left }
 
     extras = trees.extras(batch, size)
     @find_arrivals(groups, edit scratch.times)
+    (nexts, live_lanes) =
+      @try_batch(batch, groups.size, size, deadline, entering, trees, extras, edit scratch)
+    @add_batch(batch, nexts, live_lanes, scratch)
+  }
+}
 
-    // Nothing in this loop branches, so the processor can work on several groups at once.
-    var nexts = [u32(0); batch_size], live_lanes: u32 = 0
-    for lane in 0..groups.size {
-      latest = deadline * ticks_per_minute - trees.bound_from_first_visit(extras, lane, size)
-      nexts[lane] = @try_visits(
-        batch[lane],
-        latest,
-        entering,
-        edit scratch.times[lane],
-        edit scratch.slacks[lane],
-      )
-      live_lanes |= u32(nexts[lane] != 0) << lane
+// Returns the sites that each of `count` groups can visit next, and a bit for each that has any.
+inline fn Router.try_batch(
+  self,
+  batch: Batch,
+  count: Size,
+  size: Int,
+  deadline: TimeOfDay,
+  entering: [ShortToll; lanes],
+  trees: Trees,
+  extras: Extras,
+  edit scratch: Scratch,
+) -> (Batch, u32) {
+  claim are_live(result.1, batch, result.0)
+
+  // Nothing in this loop branches, so the processor can work on several groups at once.
+  var nexts = [u32(0); batch_size], live_lanes: u32 = 0
+  for lane in 0..count {
+    invariant are_live(live_lanes, batch, nexts)
+      and every later in lane..batch_size { nexts[later] == 0 }
+
+    latest = deadline * ticks_per_minute - trees.bound_from_first_visit(extras, lane, size)
+    nexts[lane] = @try_visits(
+      batch[lane],
+      latest,
+      entering,
+      edit scratch.times[lane],
+      edit scratch.slacks[lane],
+    )
+    proof one_more_lane(live_lanes, lane, nexts[lane] != 0)
+    live_lanes |= u32(nexts[lane] != 0) << lane
+  }
+
+  (nexts, live_lanes)
+}
+
+inline fn Router.add_batch(
+  edit self,
+  batch: Batch,
+  nexts: Batch,
+  live_lanes: u32,
+  scratch: Scratch,
+) {
+  proved require @is_stored() and are_live(live_lanes, batch, nexts)
+  claim @only_adds_to(old self)
+
+  var lanes_left = live_lanes
+  while lanes_left != 0 {
+    invariant @only_adds_to(old self)
+    invariant every lane in 0..batch_size {
+      if has_bit32(lanes_left, lane) { nexts[lane] != 0 }
     }
 
-    while live_lanes != 0 {
-      lane = live_lanes.trailing_zeros()
-      @add_states(batch[lane], nexts[lane], scratch.times[lane], scratch.slacks[lane])
-      live_lanes &= live_lanes - 1
-    }
+    proof lowest_lane(lanes_left)
+    lane = lanes_left.trailing_zeros()
+    @add_states(batch[lane], nexts[lane], scratch.times[lane], scratch.slacks[lane])
+    lanes_left &= lanes_left - 1
   }
 }
 
@@ -193,11 +306,9 @@ inline fn Router.find_arrivals(self, groups: [Group], edit arrivals: [Arrivals; 
     entry: Int = ring[taken % batch_size]
     (at, lane) = (entry / batch_size, entry % batch_size)
     state = layer[at]
-    departure = (state.packed >> stop_bits << stop_bits) | u16(state.last)
-
-    // The greatest u16 is later than any day ends, so a sum that stops there is still too late.
     for k in 0..lanes {
-      arrivals[lane][k] = min(arrivals[lane][k], departure.saturating_add(@trips[state.last][k]))
+      arrivals[lane][k] =
+        min(arrivals[lane][k], after_trip(state.departure(), @trips[state.last][k]))
     }
 
     next: Int = @links[at]
@@ -211,38 +322,110 @@ inline fn Router.find_arrivals(self, groups: [Group], edit arrivals: [Arrivals; 
 // visit's start, in ticks, and its toll for entering can't add up to more than `latest`.
 inline fn Router.try_visits(
   self,
-  left: u32,
+  left: SiteSet,
   latest: Int,
-  entering: Slacks,
+  entering: [ShortToll; lanes],
   edit times: Arrivals,
   edit slacks: Slacks,
 ) -> u32 {
+  claim result < 1 << max_sites
+  claim every site in 0..max_sites {
+    times[site] == packed_finish(@limits, site, (old times)[site])
+  }
+
+  claim every site in 0..max_sites {
+    starts = start_of(@limits, site, (old times)[site])
+    is_allowed = has(left, site) and beats_cutoffs(@limits, left, site, starts)
+    if has(result, site) {
+      is_allowed
+    } else {
+      not is_allowed or starts * ticks_per_minute + entering[site] > latest
+    }
+  }
+
   cutoffs = @cutoffs_with(left)
 
   // Beyond this range, the test below has the same answer for every site.
   room = i16(latest.clamp(-2 * max_toll, 1 << 14))
-  var starts = [u16(0); lanes]
+  starts = @make_visits(room, entering, edit times, edit slacks)
+  prove every site in 0..max_sites {
+    (starts[site] < cutoffs[site]) == beats_cutoffs(@limits, left, site, starts[site])
+  } by {
+    is_least_cutoff(@limits, left, site, starts[site], nibbles)
+  }
+
+  allowed = masks.bitmask_x32(k => (starts[k] < cutoffs[k]) & (slacks[k] >= 0))
+  proof sets.masking(left, allowed)
+  prove every site in 0..max_sites {
+    has(u32(left) & allowed, site)
+      == (has(left, site) and starts[site] < cutoffs[site] and slacks[site] >= 0)
+  }
+
+  u32(left) & allowed
+}
+
+// Returns when each visit starts.
+inline fn Router.make_visits(
+  self,
+  room: i16,
+  entering: [ShortToll; lanes],
+  edit times: Arrivals,
+  edit slacks: Slacks,
+) -> Spans {
+  claim every site in 0..max_sites {
+    result[site] == start_of(@limits, site, (old times)[site])
+      and slacks[site] == room - result[site] * ticks_per_minute - entering[site]
+      and times[site] == packed_finish(@limits, site, (old times)[site])
+  }
+
+  var starts = [Span(0); lanes]
   for k in 0..lanes {
     starts[k] = min(max(times[k] >> stop_bits, @limits.earliest[k]), too_long)
     slacks[k] = room - i16(starts[k]) * ticks_per_minute - entering[k]
     finishes = min(starts[k] + @limits.durations[k], too_long)
-    times[k] = (finishes << stop_bits) | (times[k] & ((1 << stop_bits) - 1))
+    times[k] = pack(finishes, times[k] & ((1 << stop_bits) - 1))
   }
 
-  left & masks.bitmask_x32(k => (starts[k] < cutoffs[k]) & (slacks[k] >= 0))
+  starts
 }
 
 inline fn Router.add_states(
   edit self,
-  left: u32,
+  left: SiteSet,
   nexts: SiteSet,
   finishes: Arrivals,
   slacks: Slacks,
 ) {
-  @sources.push(left)
+  proved require @is_stored() and nexts != 0 and is_subset(nexts, left)
+  spec first = old @entries.size
+  claim @only_adds_to(old self) and are_run(@entries, first, left, nexts, finishes)
+
+  @sources.push(u32(left))
   var is_first = true
   each_site(nexts, next => {
-    @states.push(State { packed: finishes[next], last: u8(next), is_first })
+    invariant is_first == (below(nexts, next) == 0) and (old @entries).is_prefix_of(@entries)
+    invariant are_stored(@entries, @states, if is_first { old @sources } else { @sources })
+    invariant are_run(@entries, first, left, below(nexts, next), finishes)
+    invariant @effort is :hasty or @slacks == old @slacks
+
+    state = State { packed: finishes[next], last: u8(next), is_first }
+    spec entry = entry_of(state, left, @sources.size - 1)
+    proof {
+      sets.removing(left, next)
+      one_more_entry(
+        @entries,
+        @states,
+        if is_first { old @sources } else { @sources },
+        entry,
+        state,
+        u32(left),
+      )
+      run_grows(@entries, entry, first, left, below(nexts, next), finishes)
+      prove has(with_site(below(nexts, next), next), next)
+    }
+
+    @states.push(state)
+    @entries = with_entry(@entries, state, left, @sources.size - 1)
     is_first = false
     if @effort is :hasty { @slacks.push(slacks[next]) }
   })
@@ -250,8 +433,12 @@ inline fn Router.add_states(
 
 // Each visit has to start before its cutoff, or else one of the sites that are left is missed.
 inline fn Router.cutoffs_with(self, left: SiteSet) -> Spans {
+  claim every site in 0..lanes { result[site] == least_cutoff(@limits, left, site, nibbles) }
+
   var cutoffs = copy @cutoffs[0][left & 15]
   for nibble in 1..nibbles {
+    invariant every site in 0..lanes { cutoffs[site] == least_cutoff(@limits, left, site, nibble) }
+
     more = @cutoffs[nibble][(left >> (4 * nibble)) & 15]
     for k in 0..lanes { cutoffs[k] = min(cutoffs[k], more[k]) }
   }
@@ -261,11 +448,36 @@ inline fn Router.cutoffs_with(self, left: SiteSet) -> Spans {
 
 // Drops all but the `narrow_layer` newest states that have the most slack.
 fn Router.narrow(edit self, first_state: Size, first_source: Size) {
+  spec all = old @entries
+  proved require @is_stored()
+    and 1 <= first_state <= all.size
+    and all[first_state - 1].source == first_source - 1
+  claim @is_stored()
+    and all[..first_state].is_prefix_of(@entries)
+    and identical(@limits, old @limits)
+  claim every at in first_state..@entries.size { is_among(@entries[at], all[first_state..]) }
+
   (least_slack, above) = slack_to_keep(@slacks)
   var ties = narrow_layer - above, source = first_source - 1
   var state_count = first_state, source_count = first_source, kept_source = source
+  spec var kept = all[..first_state]
+  proof first_entries(all, @states, @sources, first_state)
   for at, slack in @slacks {
+    invariant @states.size == all.size and @sources.size == old @sources.size
+    invariant first_state <= state_count <= first_state + at <= all.size
+      and source == all[first_state + at - 1].source
+    invariant 0 <= source_count <= kept_source + 1 <= source + 1 <= @sources.size
+    invariant are_stored(kept, @states[..state_count], @sources[..source_count])
+      and all[..first_state].is_prefix_of(kept)
+    invariant every i in first_state..kept.size { is_among(kept[i], all[first_state..]) }
+    invariant every i in state_count..all.size { @states[i] == (old @states)[i] }
+    invariant every i in source_count..@sources.size { @sources[i] == (old @sources)[i] }
+    invariant if kept_source >= 0 {
+      source_count > 0 and @sources[source_count - 1] == (old @sources)[kept_source]
+    }
+
     state = copy @states[first_state + at]
+    proof stored_entry(all, old @states, old @sources, first_state + at)
     source += Int(state.is_first)
     if slack < least_slack { continue }
     if slack == least_slack {
@@ -274,15 +486,34 @@ fn Router.narrow(edit self, first_state: Size, first_source: Size) {
     }
 
     is_first = source != kept_source
+    spec entry = Entry { ..all[first_state + at], source: source_count - 1 + Int(is_first) }
+    spec (were_states, were_sources) = (@states[..state_count], @sources[..source_count])
+    proof one_more_entry(
+      kept,
+      were_states,
+      were_sources,
+      entry,
+      State { ..state, is_first },
+      @sources[source],
+    )
+    prove is_among(entry, all[first_state..]) by {
+      prove all[first_state..][at] == all[first_state + at]
+    }
+
+    spec kept = kept + [entry]
     @states[state_count] = State { ..state, is_first }
     state_count += 1
     source_count += Int(is_first)
     @sources[source_count - 1] = @sources[source]
     kept_source = source
+    prove @states[..state_count] == were_states + [State { ..state, is_first }]
+    prove @sources[..source_count]
+      == if is_first { were_sources + [@sources[source]] } else { were_sources }
   }
 
   @states.truncate(state_count)
   @sources.truncate(source_count)
+  @entries = proof_only(kept)
 }
 
 // Returns the greatest slack that `narrow_layer` states reach, and the number that are above it.

@@ -1,3 +1,4 @@
+import bytes
 import ./day { minutes_per_day, office }
 
 test "a set's sites are visited in order" {
@@ -27,4 +28,9 @@ test "the states fill the table, with no cell shared or left over" {
 
 test "twenty sites have a cell for each of their 20 * 2^19 states" {
   expect States.new(max_sites).cells.size == 10_485_760
+}
+
+test "the table takes four bytes for each state" {
+  size = bytes.memory_size(States.new(16)) else panic("a table can be measured")
+  expect size / (16 << 15) == 4 and size % (16 << 15) < 100
 }
