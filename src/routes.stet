@@ -3,7 +3,7 @@
 // The states are those of full_search.stet, but only the ones that might meet a deadline are made,
 // a layer at a time. No state on a route that does meet it is dropped, so the two find the same
 // route, even among ties. Here a state's set is kept as the sites that are left to visit.
-part proofs/entries, proofs/visits
+part proofs/entries, proofs/groups, proofs/visits
 
 import masks
 import ./budget { Budget, OverBudget }
@@ -67,6 +67,7 @@ type Group { left: u32, head: u32 }
 const end_of_chain = 1 << 24
 
 const max_slot_bits = 18
+const hash_factor: u32 = 0x9e37_79b1
 
 // A packed time and stop for each place.
 type Arrivals = [u16; lanes]
@@ -97,6 +98,7 @@ pub type Router {
   entries: ProofOnly<List<Entry>> = proof_only([]),
 
   // These describe the current layer, whose states begin at `layer_start`.
+  layer: ProofOnly<List<Entry>> = proof_only([]),
   layer_start: Size = 0,
   group_count: Size = 0,
   groups: List<Group> = [],
@@ -161,7 +163,7 @@ pub fn Router.quickest(
   @effort = effort
   var is_certain = true, scratch = Scratch {}
   for _ in 0..sites.count_ones() {
-    invariant @is_stored()
+    invariant @is_stored() and @has_layer()
 
     (first_state, first_source) = (@states.size, @sources.size)
     @slacks.clear()
@@ -187,7 +189,7 @@ fn Router.start(edit self, sites: SiteSet) {
   claim @is_stored()
     and @entries
       == [Entry { left: sites, last: office, packed: 32 * @limits.opens + office, source: -1 }]
-  claim identical(@limits, old @limits)
+  claim @has_layer() and @layer == @entries and identical(@limits, old @limits)
 
   @states.clear()
   @sources.clear()
@@ -198,7 +200,13 @@ fn Router.start(edit self, sites: SiteSet) {
   @groups.grow_by(2, Group { left: u32(sites), head: 0 })
   @links.push(end_of_chain)
   @entries = proof_only([entry_of(@states[0], sites, -1)])
-  proof unfold are_stored(@entries, @states, @sources)
+  @layer = proof_only(@entries)
+  proof {
+    unfold are_stored(@entries, @states, @sources)
+    prove @groups[..2][1].left == sites
+    unfold are_grouped(@layer, @groups[..2])
+    unfold are_linked(@layer, @links[..1])
+  }
 }
 
 // Adds a state for each visit that can follow the current layer and might still meet the deadline.
@@ -455,6 +463,7 @@ fn Router.narrow(edit self, first_state: Size, first_source: Size) {
   claim @is_stored()
     and all[..first_state].is_prefix_of(@entries)
     and identical(@limits, old @limits)
+  claim @groups == old @groups and @effort == old @effort
   claim every at in first_state..@entries.size { is_among(@entries[at], all[first_state..]) }
 
   (least_slack, above) = slack_to_keep(@slacks)
@@ -530,53 +539,126 @@ simd fn slack_to_keep(slacks: [i16]) -> (i16, Int) {
 
 // Makes the newest states the current layer.
 fn Router.group_layer(edit self, first_state: Size, first_source: Size) {
+  proved require @is_stored() and @groups.size > 0 and 1 <= first_state <= @entries.size
+  proved require @entries[first_state - 1].source == first_source - 1
+  claim if succeeds {
+    @is_stored() and @has_layer() and @layer == @entries[first_state..]
+  }
+
+  claim @entries == old @entries and @effort == old @effort and identical(@limits, old @limits)
+
   layer = @states[first_state..]
+  if layer.size >= end_of_chain { panic("each group leads to at most one state for each site") }
+  @layer = proof_only(@entries[first_state..])
   @layer_start = first_state
   @slots.clear()
-  @slots.grow_by(1 << min((2 * layer.size).bit_width(), max_slot_bits), 0)
+  @slots.grow_by(slot_count(layer.size), 0)
   @links.grow_to(layer.size, 0)
   @group_count = 1
+  proof none_grouped(@layer, @slots, @groups, @links)
 
   // Room for groups is made a piece at a time, since there are far fewer of them than states.
   var source = first_source - 1
   for start in 0..layer.size by 128 {
+    spec done = min(start, layer.size)
+
+    invariant is_grouped_up_to(done, @layer, @slots, @groups, @group_count, @links)
+    invariant source == @entries[first_state + done - 1].source
+
     end = min(start + 128, layer.size)
 
     // A layer that outgrows the slots is better left to the full search.
     if @group_count + 128 > u16.max_value() { fail OverBudget {} }
+    spec groups = @groups[..@group_count]
     @groups.grow_to(@group_count + 128, Group { left: 0, head: 0 })
+    prove @groups[..@group_count] == groups
     var count = @group_count
     for at in start..end {
+      invariant is_grouped_up_to(at, @layer, @slots, @groups, count, @links)
+      invariant source == @entries[first_state + at - 1].source
+
+      proof stored_entry(@entries, @states, @sources, first_state + at)
+      proof flipping(@layer[at].left, @layer[at].last)
       source += Int(layer[at].is_first)
       left = @sources[source] ^ (u32(1) << layer[at].last)
-      @links[at] = join_group(edit @slots, edit @groups, edit count, left, u32(at))
+      join_group(edit @slots, edit @groups, edit count, edit @links, left, at, @layer)
     }
 
     @group_count = count
   }
 }
 
-// Puts a state at the head of its group's chain, and returns the old head. Whether the group is new
-// can't be predicted, so one is always written after the others, and only counted if it's needed.
+inline fn slot_count(state_count: Size) -> Size {
+  claim is_table_size(result)
+
+  1 << min((2 * state_count).bit_width(), max_slot_bits)
+}
+
+// Puts a state at the head of its group's chain. Whether the group is new can't be predicted, so
+// one is always written after the others, and only counted if it's needed.
 inline fn join_group(
   edit slots: [u16],
   edit groups: [Group],
   edit count: Size,
+  edit links: [u32],
   left: u32,
-  at: u32,
-) -> u32 {
-  hash: Int = (left *% 0x9e37_79b1) >> (32 - max_slot_bits)
-  var slot = (hash * slots.size) >> max_slot_bits
-  while (slots[slot] != 0) & (groups[slots[slot]].left != left) {
-    slot = (slot + 1) & (slots.size - 1)
-  }
+  at: Size,
+  layer: ProofOnly<List<Entry>>,
+) {
+  proved require is_grouped_up_to(at, layer, slots, groups, count, links)
+  proved require at < layer.size <= end_of_chain and layer[at].left == left
+  claim is_grouped_up_to(at + 1, layer, slots, groups, count, links)
 
+  slot = slot_for(slots, groups, count, left)
+  spec (were_slots, were_groups, were_links) = (slots, groups[..count], links[..at])
   is_new = Int(slots[slot] == 0)
   id = slots[slot] + is_new * count
   groups[count] = Group { left, head: end_of_chain }
   count += is_new
   slots[slot] = u16(id)
-  replace(edit groups[id].head, at)
+  links[at] = replace(edit groups[id].head, u32(at))
+  proof {
+    prove groups[..count] == joined(were_groups, were_slots[slot], groups[id])
+    prove slots == were_slots.with_item_at(slot, u16(id))
+    prove links[..at + 1] == were_links + [links[at]]
+      and layer[..at + 1] == layer[..at] + [layer[at]]
+    stays_indexed(were_slots, were_groups, slot, groups[id], u16(id))
+    stays_grouped(
+      layer[..at],
+      were_groups,
+      were_links,
+      layer[at],
+      were_slots[slot],
+      groups[id],
+      links[at],
+    )
+  }
+}
+
+inline fn slot_for(slots: [u16], groups: [Group], count: Size, left: u32) -> Size {
+  proved require is_table_size(slots.size)
+    and count <= groups.size
+    and are_indexed(slots, groups[..count])
+  claim is_slot_for(slots, groups[..count], left, result)
+
+  hash: Int = (left *% hash_factor) >> (32 - max_slot_bits)
+  var slot = (hash * slots.size) >> max_slot_bits
+  spec home = home_of(left, slots.size)
+  prove slot == home and 0 <= home < slots.size by { unfold home_of(left, slots.size) }
+  proof unfold are_indexed(slots, groups[..count])
+  while (slots[slot] != 0) & (groups[slots[slot]].left != left) {
+    invariant 0 <= slot < slots.size and is_in_reach(slots, left, slot)
+    invariant every other, id in slots {
+      if id != 0 and groups[id].left == left {
+        distance(home, slot, slots.size) <= distance(home, other, slots.size)
+      }
+    }
+
+    proof next_slot(slot, slots.size)
+    slot = (slot + 1) & (slots.size - 1)
+  }
+
+  slot
 }
 
 // The last layer has one group, with no sites left.

@@ -174,6 +174,7 @@ spec fn Router.only_adds_to(self, before: Router) -> Bool {
     and identical(@limits, before.limits)
     and @effort == before.effort
     and (@effort is :hasty or @slacks == before.slacks)
+    and @layer == before.layer
     and @layer_start == before.layer_start
     and @group_count == before.group_count
     and @groups == before.groups
