@@ -3,16 +3,17 @@
 // The states are those of full_search.stet, but only the ones that might meet a deadline are made,
 // a layer at a time. No state on a route that does meet it is dropped, so the two find the same
 // route, even among ties. Here a state's set is kept as the sites that are left to visit.
-part proofs/entries, proofs/groups, proofs/visits
+part proofs/entries, proofs/groups, proofs/layers, proofs/visits
 
 import masks
 import ./budget { Budget, OverBudget }
 import ./day { Place, SiteId, TimeOfDay, max_sites, office }
 import ./limits { Limits, Span, Spans, lanes, too_long }
 import ./sets { below, has, is_subset, with_site, without_site }
+import ./spanning { is_path, ticks_of }
 import ./states { SiteSet, each_site, only, stop_bits, stop_of, time_of }
-import ./tolls { Tolls, max_toll, site_lanes, ticks_per_minute }
-import ./trees { Batch, Extras, Trees, batch_size }
+import ./tolls { Legs, Tolls, max_toll, site_lanes, ticks_per_minute }
+import ./trees { Batch, Extras, Trees, batch_size, sites_in }
 
 pub data Route { order: List<SiteId>, returns: TimeOfDay }
 
@@ -159,15 +160,21 @@ pub fn Router.quickest(
   trees: Trees,
   edit budget: Budget,
 ) -> Outcome {
+  proved require trees.graph.tolls == tolls and trees.sites == sites
+
   @start(sites)
   @effort = effort
   var is_certain = true, scratch = Scratch {}
-  for _ in 0..sites.count_ones() {
-    invariant @is_stored() and @has_layer()
+  for step in 0..sites.count_ones() {
+    invariant @is_stored() and @has_layer() and is_level(@layer, sites.count_ones() - step, sites)
 
     (first_state, first_source) = (@states.size, @sources.size)
     @slacks.clear()
-    @extend_layer(deadline, tolls, trees, edit scratch)
+    @extend_layer(sites.count_ones() - step, deadline, tolls, trees, edit scratch)
+    prove is_level(@entries[first_state..], sites.count_ones() - step - 1, sites) by {
+      next_level(self, first_state, sites.count_ones() - step, sites)
+    }
+
     budget.spend(2 * @group_count + @states.size - first_state)
     if @states.size == first_state { return Outcome { route: none, is_certain } }
     if @slacks.size > (if is_certain { wide_layer } else { narrow_layer }) {
@@ -210,22 +217,35 @@ fn Router.start(edit self, sites: SiteSet) {
 }
 
 // Adds a state for each visit that can follow the current layer and might still meet the deadline.
+// Each state of that layer has `size` sites left.
 simd fn Router.extend_layer(
   edit self,
+  size: Int,
   deadline: TimeOfDay,
   tolls: Tolls,
   trees: Trees,
   edit scratch: Scratch,
 ) {
-  proved require @is_stored()
-  claim @only_adds_to(old self)
+  spec first_new = old @entries.size
+  spec legs = trees.graph.legs
+  proved require @is_stored() and @has_layer() and trees.graph.tolls == tolls
+  proved require is_level(@layer, size, trees.sites)
+  claim @only_adds_to(old self) and @are_all_next(first_new)
+  claim every entry in @layer { @has_promising(first_new, legs, deadline, u32(entry.left)) }
 
   var entering = [ShortToll(0); lanes]
   for k in 0..site_lanes { entering[k] = i16(tolls.entering[k]) }
 
-  size = @groups[1].left.count_ones()
+  prove every id in 1..@group_count { has_head(@groups[id], @layer) } by {
+    unfold are_grouped(@layer, @groups[..@group_count])
+    prove @groups[..@group_count][id] == @groups[id]
+  }
+
   for first in 1..@group_count by batch_size {
-    invariant @only_adds_to(old self)
+    invariant @only_adds_to(old self) and @are_all_next(first_new)
+    invariant every id in 1..min(first, @group_count) {
+      @has_promising(first_new, legs, deadline, @groups[id].left)
+    }
 
     groups = @groups[first..min(first + batch_size, @group_count)]
     var batch = [u32(0); batch_size]
@@ -233,10 +253,21 @@ simd fn Router.extend_layer(
 
     extras = trees.extras(batch, size)
     @find_arrivals(groups, edit scratch.times)
+    count = groups.size
+    prove every lane in 0..count {
+      batch[lane] == @groups[first + lane].left and has_head(@groups[first + lane], @layer)
+    }
+
     (nexts, live_lanes) =
-      @try_batch(batch, groups.size, size, deadline, entering, trees, extras, edit scratch)
+      @try_batch(batch, count, size, deadline, entering, trees, extras, edit scratch)
+    spec entries = @entries
     @add_batch(batch, nexts, live_lanes, scratch)
+    proof runs_are_next(self, entries.size, batch, count, nexts, scratch, legs, deadline)
+    proof entries_stay(entries, @entries, first_new, entries.size)
+    prove every id in first..first + count { @groups[id].left == batch[id - first] }
   }
+
+  proof unfold are_grouped(@layer, @groups[..@group_count])
 }
 
 // Returns the sites that each of `count` groups can visit next, and a bit for each that has any.
@@ -251,13 +282,32 @@ inline fn Router.try_batch(
   extras: Extras,
   edit scratch: Scratch,
 ) -> (Batch, u32) {
+  spec legs = trees.graph.legs
+  proved require count <= batch_size and is_level(@layer, size, trees.sites)
+  proved require every site in 0..max_sites { entering[site] == trees.graph.tolls.entering[site] }
+  proved require every lane in 0..count {
+    (any entry in @layer { entry.left == batch[lane] })
+      and trees.are_bounds(extras, lane, sites_in(batch, lane))
+      and are_earliest(scratch.times[lane], @limits, @layer, batch[lane])
+  }
+
   claim are_live(result.1, batch, result.0)
+    and every lane in count..batch_size { result.0[lane] == 0 }
+  claim every lane in 0..count {
+    are_nexts(result.0[lane], scratch.times[lane], @limits, @layer, legs, deadline, batch[lane])
+  }
 
   // Nothing in this loop branches, so the processor can work on several groups at once.
   var nexts = [u32(0); batch_size], live_lanes: u32 = 0
   for lane in 0..count {
     invariant are_live(live_lanes, batch, nexts)
-      and every later in lane..batch_size { nexts[later] == 0 }
+    invariant every later in lane..batch_size {
+      nexts[later] == 0 and scratch.times[later] == (old scratch).times[later]
+    }
+
+    invariant every done in 0..lane {
+      are_nexts(nexts[done], scratch.times[done], @limits, @layer, legs, deadline, batch[done])
+    }
 
     latest = deadline * ticks_per_minute - trees.bound_from_first_visit(extras, lane, size)
     nexts[lane] = @try_visits(
@@ -267,7 +317,40 @@ inline fn Router.try_batch(
       edit scratch.times[lane],
       edit scratch.slacks[lane],
     )
-    proof one_more_lane(live_lanes, lane, nexts[lane] != 0)
+    proof {
+      left = sites_in(batch, lane)
+      prove left == batch[lane] and left.count_ones() == size and is_subset(left, trees.sites)
+      prove every next in 0..max_sites {
+        if has(nexts[lane], next) {
+          is_next(@limits, @layer, Entry {
+            left: without_site(left, next),
+            last: next,
+            packed: scratch.times[lane][next],
+            source: 0,
+          })
+        }
+      } by {
+        visit_is_next(@limits, @layer, left, next, scratch.times[lane][next])
+      }
+
+      prove every next in 0..max_sites {
+        if is_promising(@limits, @layer, legs, deadline, left, next) { has(nexts[lane], next) }
+      } by {
+        promising_is_in_time(@limits, @layer, trees, extras, lane, deadline, left, next)
+      }
+
+      unfold are_nexts(
+        nexts[lane],
+        scratch.times[lane],
+        @limits,
+        @layer,
+        legs,
+        deadline,
+        batch[lane],
+      )
+      one_more_lane(live_lanes, lane, nexts[lane] != 0)
+    }
+
     live_lanes |= u32(nexts[lane] != 0) << lane
   }
 
@@ -281,19 +364,23 @@ inline fn Router.add_batch(
   live_lanes: u32,
   scratch: Scratch,
 ) {
+  spec first = old @entries.size
   proved require @is_stored() and are_live(live_lanes, batch, nexts)
-  claim @only_adds_to(old self)
+  claim @only_adds_to(old self) and are_runs(@entries, first, batch, nexts, scratch, 0)
 
   var lanes_left = live_lanes
   while lanes_left != 0 {
     invariant @only_adds_to(old self)
+      and are_runs(@entries, first, batch, nexts, scratch, lanes_left)
     invariant every lane in 0..batch_size {
       if has_bit32(lanes_left, lane) { nexts[lane] != 0 }
     }
 
     proof lowest_lane(lanes_left)
     lane = lanes_left.trailing_zeros()
+    spec entries = @entries
     @add_states(batch[lane], nexts[lane], scratch.times[lane], scratch.slacks[lane])
+    proof entries_stay(entries, @entries, first, entries.size)
     lanes_left &= lanes_left - 1
   }
 }
@@ -302,27 +389,56 @@ inline fn Router.add_batch(
 // turns in a ring, since a loop for each would end at a different point every time.
 inline fn Router.find_arrivals(self, groups: [Group], edit arrivals: [Arrivals; batch_size]) {
   require groups.size <= batch_size
+  proved require @is_stored() and @has_layer() and every group in groups { has_head(group, @layer) }
+  claim every lane, group in groups { are_earliest(arrivals[lane], @limits, @layer, group.left) }
 
   var ring = [u32(0); batch_size], taken: Size = 0, added: Size = groups.size
   for lane, group in groups {
+    invariant every done in 0..lane {
+      arrivals[done] == [u16.max_value(); lanes]
+        and ring[done] == groups[done].head * batch_size + done
+    }
+
     arrivals[lane] = [u16.max_value(); lanes]
     ring[lane] = group.head * batch_size + u32(lane)
   }
 
+  spec var turns = range_list(0, groups.size)
+  prove every lane, group in groups {
+    takes_in(arrivals[lane], @limits, @layer, group.left, group.head)
+  } by {
+    chain_starts(@limits, @layer, group)
+  }
+
   layer = @states[@layer_start..]
   while taken < added {
+    invariant @is_turning(groups, arrivals, ring, taken, added, turns)
+
     entry: Int = ring[taken % batch_size]
     (at, lane) = (entry / batch_size, entry % batch_size)
-    state = layer[at]
-    for k in 0..lanes {
-      arrivals[lane][k] =
-        min(arrivals[lane][k], after_trip(state.departure(), @trips[state.last][k]))
-    }
+    spec (before, was_ring) = (arrivals, ring)
+    prove lane < groups.size and turns[lane] == taken and at < @layer.size
+    proof stored_entry(@entries, @states, @sources, @layer_start + at)
+    @keep_earlier(edit arrivals[lane], layer[at])
+    proof chain_goes_on(arrivals[lane], before[lane], @limits, @layer, @links[..@layer.size], at)
 
     next: Int = @links[at]
     ring[added % batch_size] = u32(next * batch_size + lane)
+    prove every turn in taken + 1..added { ring[turn % batch_size] == was_ring[turn % batch_size] }
+    spec turns = if next != end_of_chain { turns.with_item_at(lane, added) } else { turns }
     added += Int(next != end_of_chain)
     taken += 1
+  }
+}
+
+inline fn Router.keep_earlier(self, edit arrivals: Arrivals, state: State) {
+  claim every place in 0..=max_sites {
+    arrivals[place] == min((old arrivals)[place], arrival_by(@limits, entry_of(state, 0, 0), place))
+  }
+
+  departure = state.departure()
+  for k in 0..lanes {
+    arrivals[k] = min(arrivals[k], after_trip(departure, @trips[state.last][k]))
   }
 }
 
@@ -663,6 +779,16 @@ inline fn slot_for(slots: [u16], groups: [Group], count: Size, left: u32) -> Siz
 
 // The last layer has one group, with no sites left.
 simd fn Router.earliest_return(self) -> u16 {
+  require @group_count > 1
+  proved require @is_stored() and @has_layer() and every entry in @layer { entry.left == 0 }
+  claim result == earliest(@limits, @layer, 0, office)
+
+  prove has_head(@groups[1], @layer) by {
+    unfold are_grouped(@layer, @groups[..@group_count])
+    prove @groups[..@group_count][1] == @groups[1]
+  }
+
+  prove @groups[1..2][0] == @groups[1]
   var arrivals = [[u16(0); lanes]; batch_size]
   @find_arrivals(@groups[1..2], edit arrivals)
   arrivals[0][office]
