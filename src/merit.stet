@@ -2,7 +2,7 @@
 // None of it is compiled.
 import ./day { Day, Place, SiteId, max_sites, office }
 import ./itinerary { Itinerary, Visit, is_feasible }
-import ./sets { has, set_of, total, with_site }
+import ./sets { has, is_subset, set_of, total, with_site }
 import ./states { SiteSet }
 
 pub spec fn is_unbeaten(day: Day, order: [SiteId]) -> Bool {
@@ -108,5 +108,15 @@ pub spec fn position_of(itinerary: Itinerary, count: Int, site: Int) -> Int {
     count - 1
   } else {
     position_of(itinerary, count - 1, site)
+  }
+}
+
+pub proof fn done_by_is_first(rival: Itinerary, count: Int, end: Int) {
+  require 0 <= count <= end <= rival.visits.size
+  claim is_subset(done_by(rival, count), done_by(rival, end))
+  claim every site in 0..max_sites {
+    if has(done_by(rival, end), site) and not has(done_by(rival, count), site) {
+      any i in count..end { rival.visits[i].site == site }
+    }
   }
 }

@@ -3,19 +3,32 @@
 // The states are those of full_search.stet, but only the ones that might meet a deadline are made,
 // a layer at a time. No state on a route that does meet it is dropped, so the two find the same
 // route, even among ties. Here a state's set is kept as the sites that are left to visit.
-part proofs/entries, proofs/groups, proofs/layers, proofs/visits
+part proofs/entries, proofs/groups, proofs/layers, proofs/routes, proofs/visits
 
 import masks
 import ./budget { Budget, OverBudget }
-import ./day { Place, SiteId, TimeOfDay, max_sites, office }
+import ./day { Day, Place, SiteId, TimeOfDay, max_sites, office }
+import ./itinerary { Itinerary }
 import ./limits { Limits, Span, Spans, lanes, too_long }
+import ./merit { done_by, place_after, time_after }
+import ./best_route {
+  is_on_course, is_quickest, order_of, place_next, itinerary_through, quickest_is_feasible,
+}
+import ./recurrence { arrival, back_at, cell }
 import ./sets { below, has, is_subset, with_site, without_site }
 import ./spanning { is_path, ticks_of }
 import ./states { SiteSet, each_site, only, stop_bits, stop_of, time_of }
-import ./tolls { Legs, Tolls, max_toll, site_lanes, ticks_per_minute }
+import ./tolls {
+  Legs, Tolls, is_a_path_in_time, max_toll, site_lanes, sites_between, ticks_per_minute,
+}
 import ./trees { Batch, Extras, Trees, batch_size, sites_in }
 
 pub data Route { order: List<SiteId>, returns: TimeOfDay }
+
+// It's the recurrence's route through these sites.
+pub spec fn Route.is_through(self, day: Day, sites: SiteSet) -> Bool {
+  @order == recurrence.route(day, sites, office) and @returns == back_at(day, sites)
+}
 
 // A hasty search keeps only the most promising states once a layer gets wide. It may then miss the
 // quickest route, or every route, but one that it finds gives a thorough search a close deadline.
@@ -160,19 +173,50 @@ pub fn Router.quickest(
   trees: Trees,
   edit budget: Budget,
 ) -> Outcome {
-  proved require trees.graph.tolls == tolls and trees.sites == sites
+  spec limits = old @limits
+  spec back = back_at(limits.day, sites)
+  proved require limits.are_right()
+    and limits.are_met_by(sites)
+    and sites != 0
+    and deadline <= limits.closes
+  proved require trees.graph.legs.are_for(limits, deadline)
+    and trees.graph.tolls == tolls
+    and trees.sites == sites
+  claim identical(@limits, limits)
+  claim if succeeds and result.route is some(route) { back <= route.returns <= deadline }
+  claim if succeeds and effort is :thorough { result.is_certain }
+  claim if succeeds and result.is_certain and back <= deadline {
+    result.route is some(route) and route.is_through(limits.day, sites)
+  }
 
+  spec best = itinerary_through(limits.day, sites)
   @start(sites)
   @effort = effort
+  proof starts_sound(limits, sites)
+  proof if back <= deadline {
+    has_goal(limits, sites, deadline)
+    starts_on_track(self, sites, deadline, best)
+  }
+
   var is_certain = true, scratch = Scratch {}
   for step in 0..sites.count_ones() {
-    invariant @is_stored() and @has_layer() and is_level(@layer, sites.count_ones() - step, sites)
+    invariant @is_stored() and @has_layer() and identical(@limits, limits) and @effort == effort
+    invariant is_level(@layer, sites.count_ones() - step, sites)
+      and are_sound(limits.day, sites, @layer)
+    invariant if is_certain and back <= deadline { @is_on_track(best, step) }
+    invariant is_certain or effort is :hasty
 
+    size = sites.count_ones() - step
     (first_state, first_source) = (@states.size, @sources.size)
     @slacks.clear()
-    @extend_layer(sites.count_ones() - step, deadline, tolls, trees, edit scratch)
-    prove is_level(@entries[first_state..], sites.count_ones() - step - 1, sites) by {
-      next_level(self, first_state, sites.count_ones() - step, sites)
+    spec before = self
+    @extend_layer(size, deadline, tolls, trees, edit scratch)
+    proof {
+      next_level(self, first_state, size, sites)
+      stays_sound(self, first_state, size, sites)
+      if is_certain and back <= deadline {
+        stays_on_track(self, before, trees.graph.legs, sites, deadline, best, step)
+      }
     }
 
     budget.spend(2 * @group_count + @states.size - first_state)
@@ -185,17 +229,26 @@ pub fn Router.quickest(
     @group_layer(first_state, first_source)
   }
 
-  back = @earliest_return()
-  if time_of(back) > deadline { return Outcome { route: none, is_certain } }
-  route = Route { order: @order_ending_at(stop_of(back)), returns: time_of(back) }
-  Outcome { route, is_certain }
+  arrives = @earliest_return()
+  proof {
+    never_early(limits, sites, @layer, 0, office)
+    if is_certain and back <= deadline {
+      arrives_exactly(limits, sites, deadline, best, @layer, best.visits.size)
+      sets_at_step(limits, sites, deadline, best, best.visits.size)
+      unfold keeps_up(@layer, limits.opens, best, best.visits.size)
+      prove every i in 0..@layer.size { @entries[@layer_start + i] == @layer[i] }
+      prove @leads_back(stop_of(arrives), sites, deadline, best)
+    }
+  }
+
+  if time_of(arrives) > deadline { return Outcome { route: none, is_certain } }
+  order = @order_ending_at(stop_of(arrives), proof_only(Goal { sites, deadline, best }))
+  Outcome { route: Route { order, returns: time_of(arrives) }, is_certain }
 }
 
 // The first layer has one state, at the office. Group 0 is never used, so that 0 is an empty slot.
 fn Router.start(edit self, sites: SiteSet) {
-  claim @is_stored()
-    and @entries
-      == [Entry { left: sites, last: office, packed: 32 * @limits.opens + office, source: -1 }]
+  claim @is_stored() and @entries == [first_entry(@limits, sites)]
   claim @has_layer() and @layer == @entries and identical(@limits, old @limits)
 
   @states.clear()
@@ -795,10 +848,43 @@ simd fn Router.earliest_return(self) -> u16 {
 }
 
 // Follows the previous stops back to the office. Each state on the way is stored before the last.
-fn Router.order_ending_at(self, last: Place) -> List<SiteId> {
+fn Router.order_ending_at(self, last: Place, goal: ProofOnly<Goal>) -> List<SiteId> {
+  spec best = goal.best
+  spec is_exact = @leads_back(last, goal.sites, goal.deadline, best)
+  proved require @is_stored()
+  claim if is_exact { result == order_of(best) }
+
   var order = List<SiteId>(), left: SiteSet = 0, stop = last, source = @sources.size - 1
-  for state in reverse @states[1..] {
+  for at in reverse 1..@states.size {
+    spec count = best.visits.size - order.size
+
+    invariant source == @entries[at - 1].source
+    invariant if is_exact {
+      count >= 0
+        and order.reversed() == order_of(best)[count..]
+        and left == left_after(best, count)
+        and stop == place_after(best, count)
+        and any earlier in 0..at { is_step_of(@entries[earlier], best, count) }
+    }
+
     if stop == office { break }
+    state = @states[at]
+    proof {
+      stored_entry(@entries, @states, @sources, at)
+      if is_exact {
+        steps_back(
+          @limits,
+          goal.sites,
+          goal.deadline,
+          best,
+          @entries,
+          at,
+          best.visits.size - order.size,
+          left,
+        )
+      }
+    }
+
     if (@sources[source] == left | only(stop)) & (state.last == stop) {
       order.push(stop)
       (left, stop) = (left | only(stop), stop_of(state.packed))

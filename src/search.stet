@@ -43,7 +43,10 @@ type Search {
   // It's the day's end until a route has been found, and then that route's return.
   deadline: TimeOfDay,
 }
-  claim @legs.are_for(@limits, @deadline)
+  claim @limits.are_right() and identical(@router.limits, @limits)
+  claim @legs.are_for(@limits, @deadline) and @deadline <= @limits.closes
+
+spec fn Search.can_route(self, sites: SiteSet) -> Bool { sites != 0 and @limits.are_met_by(sites) }
 
 fn pruned_order(day: Day, budget: Budget) -> List<SiteId> {
   limits = Limits.new(day)
@@ -57,6 +60,10 @@ fn pruned_order(day: Day, budget: Budget) -> List<SiteId> {
   }
 
   while not candidates.is_finished() {
+    invariant candidates.is_between_bands()
+      and candidates.limits() == limits
+      and identical(search.limits, limits)
+
     var band = candidates.next_band(edit search.budget)
     search.screen(edit band)
     band.sort_by(candidate => -candidate.value)
@@ -68,11 +75,15 @@ fn pruned_order(day: Day, budget: Budget) -> List<SiteId> {
 
 // Drops the sets that the current tolls already rule out.
 fn Search.screen(edit self, edit band: List<Candidate>) {
+  claim identical(@limits, old @limits) and every candidate in band { (old band).has(candidate) }
+
   if band.is_empty() { return }
   @budget.spend(2 * band.size)
   trees = Trees.new(@legs, @tolls, @limits.possible)
   var kept = 0
   for first in 0..band.size by batch_size {
+    invariant band.size == old band.size and every candidate in band { (old band).has(candidate) }
+
     count = min(band.size - first, batch_size)
     var batch = [u32(0); batch_size], largest = 0
     for lane in 0..count {
@@ -82,6 +93,8 @@ fn Search.screen(edit self, edit band: List<Candidate>) {
 
     extras = trees.extras(batch, largest)
     for lane in 0..count {
+      invariant band.size == old band.size and every candidate in band { (old band).has(candidate) }
+
       band[kept] = band[first + lane]
       bound = trees.bound_from_office(extras, lane, batch[lane].count_ones())
       kept += Int(bound <= @available())
@@ -93,6 +106,9 @@ fn Search.screen(edit self, edit band: List<Candidate>) {
 
 // The band is in order of value. Among equals, the earliest return wins, and then the lowest mask.
 fn Search.best_of(edit self, band: [Candidate]) -> Route? {
+  proved require every candidate in band { @can_route(candidate.sites) }
+  claim identical(@limits, old @limits)
+
   var best: (Candidate, Route)? = none
   for candidate in band {
     if best is some((leader, _)) and candidate.value < leader.value { break }
@@ -110,6 +126,9 @@ fn Search.best_of(edit self, band: [Candidate]) -> Route? {
 }
 
 fn Search.quickest(edit self, sites: SiteSet) -> Route? {
+  proved require @can_route(sites)
+  claim identical(@limits, old @limits)
+
   // A larger set has far more states to lose, so it's worth a closer bound.
   usual_rounds = 3 + 3 * max(sites.count_ones() - 13, 0)
   (rounds, first_step) = if @has_tolls { (usual_rounds, Step(52)) } else { (40, Step(192)) }
@@ -131,6 +150,9 @@ fn Search.quickest(edit self, sites: SiteSet) -> Route? {
 }
 
 fn Search.quickest_by_deadline(edit self, sites: SiteSet) -> Route? {
+  proved require @can_route(sites)
+  claim identical(@limits, old @limits)
+
   guess = @route(sites, :hasty)
   if guess.is_certain { return guess.route }
   if guess.route is some(route) { @set_deadline(route.returns) }
@@ -138,11 +160,16 @@ fn Search.quickest_by_deadline(edit self, sites: SiteSet) -> Route? {
 }
 
 fn Search.route(edit self, sites: SiteSet, effort: Effort) -> Outcome {
+  proved require @can_route(sites)
+  claim identical(@limits, old @limits)
+
   trees = Trees.new(@legs, @tolls, sites)
   @router.quickest(sites, @deadline, @tolls, effort, trees, edit @budget)
 }
 
 fn Search.set_deadline(edit self, deadline: TimeOfDay) {
+  proved require deadline <= @limits.closes
+
   @deadline = deadline
   @legs.set_deadline(@limits, deadline)
 }

@@ -152,6 +152,25 @@ pub proof fn removing(sites: SiteSet, site: SiteId) {
   claim without_site(sites, site).count_ones() == sites.count_ones() - 1
 }
 
+pub proof fn one_less_left(sites: SiteSet, done: SiteSet, site: SiteId) {
+  require has(sites, site), not has(done, site)
+
+  spec before = sites & ~done
+  spec after = sites & ~with_site(done, site)
+  claim after == without_site(before, site) and before == with_site(after, site)
+  claim after.count_ones() == before.count_ones() - 1
+
+  same_members(after, without_site(before, site))
+  removing(before, site)
+}
+
+pub proof fn complement_twice(sites: SiteSet, part: SiteSet) {
+  require is_subset(part, sites)
+  claim sites & ~(sites & ~part) == part
+
+  comparing(part, sites)
+}
+
 pub proof fn comparing(a: SiteSet, b: SiteSet) {
   claim (a & ~b == 0) == is_subset(a, b)
   claim (a & b == 0) == every k in 0..max_sites { not (has(a, k) and has(b, k)) }

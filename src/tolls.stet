@@ -10,7 +10,7 @@ import ./day { SiteId, TimeOfDay, max_sites }
 import ./itinerary { Itinerary }
 import ./limits { Limits, legs_are_least, too_long }
 import ./merit { done_by }
-import ./quickest { order_of }
+import ./best_route { order_of }
 import ./sets { has, is_subset, total, with_site }
 import ./spanning { Graph, is_path, ticks_of, ticks_to_finish }
 import ./states { SiteSet, each_site }

@@ -34,6 +34,7 @@ spec fn are_stored(entries: [Entry], states: [State], sources: [u32]) -> Bool {
   entries.size == states.size
     and entries.size > 0
     and entries[0].source == -1
+    and entries[0].last == office
     and entries[0].packed == states[0].packed
     and entries[0].last == states[0].last
     and entries[entries.size - 1].source == sources.size - 1
@@ -49,6 +50,7 @@ proof fn stored_sizes(entries: [Entry], states: [State], sources: [u32]) {
   claim if are_stored(entries, states, sources) {
     entries.size == states.size
       and entries.size > 0
+      and entries[0].last == office
       and entries[entries.size - 1].source == sources.size - 1
   }
 

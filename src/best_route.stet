@@ -34,7 +34,7 @@ pub spec fn is_quickest(day: Day, sites: SiteSet, itinerary: Itinerary) -> Bool 
     and every count in 0..=itinerary.visits.size { is_on_course(day, itinerary, count) }
 }
 
-pub spec fn quickest(day: Day, sites: SiteSet) -> Itinerary {
+pub spec fn itinerary_through(day: Day, sites: SiteSet) -> Itinerary {
   opaque
   count = sites.count_ones()
   Itinerary {
@@ -114,7 +114,7 @@ proof fn so_far(day: Day, sites: SiteSet, count: Int) {
   require sites != 0, is_reached(day, sites, office), 0 <= count <= sites.count_ones()
   decreases count
 
-  spec best = quickest(day, sites)
+  spec best = itinerary_through(day, sites)
   spec point = rewound(day, sites, sites.count_ones() - count)
   claim best.visits.size == sites.count_ones()
   claim done_by(best, count) == point.0 and place_next(best, count) == point.1
@@ -122,7 +122,7 @@ proof fn so_far(day: Day, sites: SiteSet, count: Int) {
   claim is_on_course(day, best, count)
 
   steps = sites.count_ones() - count
-  unfold quickest(day, sites)
+  unfold itinerary_through(day, sites)
   rewinding(day, sites, steps)
   if steps > 0 { one_visit(day, sites, steps) }
   prove place_next(best, count) == point.1
@@ -143,13 +143,13 @@ proof fn so_far(day: Day, sites: SiteSet, count: Int) {
 pub proof fn quickest_is_feasible(day: Day, sites: SiteSet) {
   require sites != 0, is_reached(day, sites, office)
 
-  spec best = quickest(day, sites)
+  spec best = itinerary_through(day, sites)
   claim is_quickest(day, sites, best)
 
   count = sites.count_ones()
   so_far(day, sites, count)
   unfold rewound(day, sites, 0)
-  prove best.returns == back_at(day, sites) by { unfold quickest(day, sites) }
+  prove best.returns == back_at(day, sites) by { unfold itinerary_through(day, sites) }
   prove every i in 0..=count { is_on_course(day, best, i) } by { so_far(day, sites, i) }
   prove every i in 0..count {
     visit = best.visits[i]
@@ -160,7 +160,7 @@ pub proof fn quickest_is_feasible(day: Day, sites: SiteSet) {
     so_far(day, sites, i)
     one_visit(day, sites, count - i)
     prove best.visits[i] == visit_at(day, rewound(day, sites, count - i)) by {
-      unfold quickest(day, sites)
+      unfold itinerary_through(day, sites)
     }
 
     unfold is_on_course(day, best, i)
