@@ -232,10 +232,13 @@ pub proof fn answer_is_unbeaten(day: Day, order: [SiteId]) {
   best_route_is_unbeaten(day, set_of(order))
 }
 
-pub proof fn there_is_one_answer(day: Day, a: [SiteId], b: [SiteId]) {
-  require is_the_answer(day, a), is_the_answer(day, b)
-  claim a == b
-
-  unfold is_the_answer(day, a)
-  unfold is_the_answer(day, b)
+pub proof fn there_is_one_answer(day: Day) {
+  claim every a: List<SiteId> {
+    every b: List<SiteId> {
+      if is_the_answer(day, a) and is_the_answer(day, b) { a == b }
+    }
+  } by {
+    unfold is_the_answer(day, a)
+    unfold is_the_answer(day, b)
+  }
 }

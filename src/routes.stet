@@ -36,6 +36,21 @@ pub type Effort = hasty | thorough
 
 pub data Outcome { route: Route?, is_certain: Bool }
 
+pub spec fn Outcome.is_right(
+  self,
+  day: Day,
+  sites: SiteSet,
+  deadline: Int,
+  effort: Effort,
+) -> Bool {
+  back = back_at(day, sites)
+  (@is_certain or effort is :hasty) and match @route {
+    some(route) =>
+      back <= route.returns <= deadline and (not @is_certain or route.is_through(day, sites))
+    none => not @is_certain or back > deadline
+  }
+}
+
 // A layer is wide if it has more states than this. It and those after it are cut to `narrow_layer`.
 const wide_layer = 500
 const narrow_layer = 64
@@ -183,11 +198,7 @@ pub fn Router.quickest(
     and trees.graph.tolls == tolls
     and trees.sites == sites
   claim identical(@limits, limits)
-  claim if succeeds and result.route is some(route) { back <= route.returns <= deadline }
-  claim if succeeds and effort is :thorough { result.is_certain }
-  claim if succeeds and result.is_certain and back <= deadline {
-    result.route is some(route) and route.is_through(limits.day, sites)
-  }
+  claim if succeeds { result.is_right(limits.day, sites, deadline, effort) }
 
   spec best = itinerary_through(limits.day, sites)
   @start(sites)

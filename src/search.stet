@@ -3,15 +3,22 @@
 // It takes the sets of sites from the most valuable down, until one has a route. Most are ruled out
 // by a bound, and the rest go to the dynamic program. The answer is exactly that of
 // full_search.stet, which takes over on a day where the bounds don't rule out enough.
+part proofs/search
+
+import ./best_route
 import ./budget { Budget }
-import ./candidates { Candidate, Candidates }
-import ./day { Day, SiteId, TimeOfDay }
+import ./candidates { Candidate, Candidates, are_valued, is_listed, values_of }
+import ./day { Day, SiteId, TimeOfDay, max_sites, office }
 import ./full_search
-import ./limits { Limits }
+import ./limits { Limits, sites_are_possible }
+import ./merit { mandatory_marks, priorities, sites_of }
+import ./recurrence { back_at, is_reached, is_the_answer, merit_of_set }
 import ./routes { Effort, Outcome, Route, Router }
+import ./sets { is_subset, total, without_site }
+import ./spanning { is_path, ticks_of }
 import ./states { SiteSet }
-import ./tolls { Legs, Step, Tolls, no_tolls, ticks_per_minute }
-import ./trees { Trees, batch_size }
+import ./tolls { Legs, Step, Tolls, is_a_path_in_time, no_tolls, ticks_per_minute }
+import ./trees { Extras, Trees, batch_size, sites_in }
 
 // Up to this many sites, filling the whole table is quicker than setting up the bounds.
 const few_sites = 7
@@ -21,10 +28,22 @@ const hope_minutes = 4
 const distant_minutes = 45
 
 pub fn best_order(day: Day) -> List<SiteId> {
+  claim is_the_answer(day, result)
+
+  // The proofs are about calls that return, so this is what looks for a panic.
   tested claim same as full_search.best_order
 
   if day.sites.size <= few_sites { return full_search.best_order(day) }
   pruned_order(day, budget_for(day)) catch _ { full_search.best_order(day) }
+}
+
+// Skipping states changes nothing, even among ties.
+pub proof fn searches_agree(day: Day) {
+  claim if best_order(day) returns order and full_search.best_order(day) returns plain {
+    order == plain
+  }
+
+  recurrence.there_is_one_answer(day)
 }
 
 // It's about a quarter of the time that the full search takes.
@@ -46,9 +65,9 @@ type Search {
   claim @limits.are_right() and identical(@router.limits, @limits)
   claim @legs.are_for(@limits, @deadline) and @deadline <= @limits.closes
 
-spec fn Search.can_route(self, sites: SiteSet) -> Bool { sites != 0 and @limits.are_met_by(sites) }
-
 fn pruned_order(day: Day, budget: Budget) -> List<SiteId> {
+  claim if succeeds { is_the_answer(day, result) }
+
   limits = Limits.new(day)
   var candidates = Candidates.new(day, limits)
   var search = Search {
@@ -59,41 +78,79 @@ fn pruned_order(day: Day, budget: Budget) -> List<SiteId> {
     deadline: limits.closes,
   }
 
+  prove every sites: SiteSet {
+    if fits(day, sites) { candidates.has_left(sites) }
+  } by {
+    fits_is_an_itinerary(limits, sites)
+  }
+
   while not candidates.is_finished() {
     invariant candidates.is_between_bands()
       and candidates.limits() == limits
-      and identical(search.limits, limits)
+      and candidates.values() == values_of(day)
+    invariant identical(search.limits, limits) and search.deadline == day.hours.closes
+    invariant every sites: SiteSet {
+      if fits(day, sites) { candidates.has_left(sites) }
+    }
 
     var band = candidates.next_band(edit search.budget)
+    spec listed = band
     search.screen(edit band)
     band.sort_by(candidate => -candidate.value)
-    if search.best_of(band) is some(route) { return route.order }
+    prove every candidate in band { listed.has(candidate) }
+    prove every sites: SiteSet {
+      if fits(day, sites) and is_listed(listed, sites) { is_listed(band, sites) }
+    }
+
+    if search.best_of(band) is some((leader, route)) {
+      proof leader_is_the_answer(day, leader.sites)
+      return route.order
+    }
   }
 
+  proof leader_is_the_answer(day, 0)
   []
 }
 
 // Drops the sets that the current tolls already rule out.
 fn Search.screen(edit self, edit band: List<Candidate>) {
-  claim identical(@limits, old @limits) and every candidate in band { (old band).has(candidate) }
+  spec day = old @limits.day
+  claim identical(@limits, old @limits) and @deadline == old @deadline
+  claim if succeeds {
+    every candidate in band { (old band).has(candidate) }
+  }
+
+  claim if succeeds {
+    every candidate in old band {
+      if candidate.sites != 0 and back_at(day, candidate.sites) <= @deadline { band.has(candidate) }
+    }
+  }
 
   if band.is_empty() { return }
   @budget.spend(2 * band.size)
   trees = Trees.new(@legs, @tolls, @limits.possible)
   var kept = 0
   for first in 0..band.size by batch_size {
-    invariant band.size == old band.size and every candidate in band { (old band).has(candidate) }
+    invariant are_kept(band, kept, old band, min(first, band.size), day, @deadline)
 
     count = min(band.size - first, batch_size)
     var batch = [u32(0); batch_size], largest = 0
     for lane in 0..count {
+      invariant every done in 0..lane { batch[done] == (old band)[first + done].sites }
+
       batch[lane] = u32(band[first + lane].sites)
       largest = max(largest, batch[lane].count_ones())
     }
 
     extras = trees.extras(batch, largest)
     for lane in 0..count {
-      invariant band.size == old band.size and every candidate in band { (old band).has(candidate) }
+      invariant are_kept(band, kept, old band, first + lane, day, @deadline)
+
+      spec sites = band[first + lane].sites
+      prove sites == sites_in(batch, lane)
+      proof if sites != 0 and back_at(day, sites) <= @deadline {
+        passes_screen(self, trees, extras, lane, sites)
+      }
 
       band[kept] = band[first + lane]
       bound = trees.bound_from_office(extras, lane, batch[lane].count_ones())
@@ -105,12 +162,40 @@ fn Search.screen(edit self, edit band: List<Candidate>) {
 }
 
 // The band is in order of value. Among equals, the earliest return wins, and then the lowest mask.
-fn Search.best_of(edit self, band: [Candidate]) -> Route? {
+fn Search.best_of(edit self, band: [Candidate]) -> (Candidate, Route)? {
+  spec day = old @limits.day
+  spec deadline = old @deadline
   proved require every candidate in band { @can_route(candidate.sites) }
+  proved require are_valued(band, values_of(day), 1)
+  proved require every later in 0..band.size {
+    every earlier in 0..later { band[earlier].value >= band[later].value }
+  }
+
   claim identical(@limits, old @limits)
+  claim if succeeds {
+    if result is some((leader, route)) {
+      band.has(leader)
+        and route.is_through(day, leader.sites)
+        and route.returns <= deadline
+        and leads(day, leader.sites, band, deadline)
+    } else {
+      @deadline == deadline and every candidate in band { back_at(day, candidate.sites) > deadline }
+    }
+  }
 
   var best: (Candidate, Route)? = none
-  for candidate in band {
+  for at, candidate in band {
+    invariant identical(@limits, old @limits)
+    invariant if best is some((leader, route)) {
+      band[..at].has(leader)
+        and route.is_through(day, leader.sites)
+        and route.returns == @deadline
+        and @deadline <= deadline
+        and leads(day, leader.sites, band[..at], deadline)
+    } else {
+      @deadline == deadline and every other in band[..at] { back_at(day, other.sites) > deadline }
+    }
+
     if best is some((leader, _)) and candidate.value < leader.value { break }
     route = @quickest(candidate.sites) else continue
     if best is some((leader, leading))
@@ -122,12 +207,19 @@ fn Search.best_of(edit self, band: [Candidate]) -> Route? {
     best = (candidate, route)
   }
 
-  best?.1
+  best
 }
 
 fn Search.quickest(edit self, sites: SiteSet) -> Route? {
   proved require @can_route(sites)
   claim identical(@limits, old @limits)
+  claim if succeeds {
+    is_outcome(result, @limits.day, sites, old @deadline, @deadline)
+  }
+
+  proof if back_at(@limits.day, sites) <= @deadline {
+    has_a_path_in_time(@limits, @legs, @deadline, sites)
+  }
 
   // A larger set has far more states to lose, so it's worth a closer bound.
   usual_rounds = 3 + 3 * max(sites.count_ones() - 13, 0)
@@ -152,6 +244,9 @@ fn Search.quickest(edit self, sites: SiteSet) -> Route? {
 fn Search.quickest_by_deadline(edit self, sites: SiteSet) -> Route? {
   proved require @can_route(sites)
   claim identical(@limits, old @limits)
+  claim if succeeds {
+    is_outcome(result, @limits.day, sites, old @deadline, @deadline)
+  }
 
   guess = @route(sites, :hasty)
   if guess.is_certain { return guess.route }
@@ -161,7 +256,8 @@ fn Search.quickest_by_deadline(edit self, sites: SiteSet) -> Route? {
 
 fn Search.route(edit self, sites: SiteSet, effort: Effort) -> Outcome {
   proved require @can_route(sites)
-  claim identical(@limits, old @limits)
+  claim identical(@limits, old @limits) and @deadline == old @deadline
+  claim if succeeds { result.is_right(@limits.day, sites, @deadline, effort) }
 
   trees = Trees.new(@legs, @tolls, sites)
   @router.quickest(sites, @deadline, @tolls, effort, trees, edit @budget)
