@@ -3,8 +3,8 @@
 import ./day { Day, Place, SiteId, max_sites, minutes_per_day, office }
 import ./itinerary { Itinerary, Visit, is_feasible, is_visited }
 import ./merit { done_by, place_after, sites_of, time_after }
-import ./recurrence { arrival, back_at, cell, is_reached, route, step_back }
-import ./sets { has, with_site, without_site }
+import ./recurrence { arrival, back_at, cell, is_reached, is_the_answer, route, step_back }
+import ./sets { has, set_of, with_site, without_site }
 import ./states { SiteSet }
 
 pub spec fn order_of(itinerary: Itinerary) -> [SiteId] { itinerary.visits.map(visit => visit.site) }
@@ -174,4 +174,22 @@ pub proof fn quickest_is_feasible(day: Day, sites: SiteSet) {
 
   unfold is_on_course(day, best, count)
   prove is_feasible(day, best)
+}
+
+pub proof fn answer_is_feasible(day: Day, order: [SiteId]) {
+  require is_the_answer(day, order)
+
+  spec best = itinerary_through(day, set_of(order))
+  claim is_feasible(day, best)
+    and order_of(best) == order
+    and best.returns == back_at(day, set_of(order))
+
+  unfold is_the_answer(day, order)
+  if set_of(order) != 0 {
+    quickest_is_feasible(day, set_of(order))
+  } else {
+    unfold route(day, 0, office)
+    recurrence.arrival_is_least(day, 0, office)
+    unfold itinerary_through(day, set_of(order))
+  }
 }

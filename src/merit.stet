@@ -1,18 +1,8 @@
-// What it means for an order of visits to be the best. Both searches claim this of their answers.
-// None of it is compiled.
+// How itineraries are compared, and their rules in terms of sets. None of this is compiled.
 import ./day { Day, Place, SiteId, max_sites, office }
 import ./itinerary { Itinerary, Visit, is_feasible }
-import ./sets { has, is_subset, set_of, total, with_site }
+import ./sets { has, is_subset, total, with_site }
 import ./states { SiteSet }
-
-pub spec fn is_unbeaten(day: Day, order: [SiteId]) -> Bool {
-  opaque
-  every rival: Itinerary {
-    if is_feasible(day, rival) {
-      merit(day, sites_of(rival), rival.returns) <= merit(day, set_of(order), return_of(day, order))
-    }
-  }
-}
 
 // The parts are compared in order, and more is better.
 pub spec fn merit(day: Day, sites: SiteSet, back_at: Int) -> (Int, Int, Int, Int) {
@@ -21,18 +11,6 @@ pub spec fn merit(day: Day, sites: SiteSet, back_at: Int) -> (Int, Int, Int, Int
 
 pub spec fn mandatory_marks(day: Day) -> [Int] { day.sites.map(site => Int(site.is_mandatory)) }
 pub spec fn priorities(day: Day) -> [Int] { day.sites.map(site => Int(site.priority)) }
-
-// When she's back at the office, if she starts each visit as early as she can.
-pub spec fn return_of(day: Day, order: [SiteId]) -> Int {
-  if order.is_empty() { day.hours.opens } else { arrival_of(day, order, office) }
-}
-
-pub spec fn arrival_of(day: Day, order: [SiteId], place: Place) -> Int {
-  last = order.last() else return day.hours.opens + day.travel[office][place]
-  site = day.sites.get(last) else return 0
-  starts = max(arrival_of(day, order[..order.size - 1], last), site.window.opens)
-  starts + site.duration + day.travel[last][place]
-}
 
 pub spec fn sites_of(itinerary: Itinerary) -> SiteSet { done_by(itinerary, itinerary.visits.size) }
 

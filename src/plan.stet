@@ -1,12 +1,46 @@
 // Decides the day. The search proposes an order, and it's used only if the plain rules accept it.
+// The claims here are in the spec's own terms, and everything else that's proved leads up to them.
+part proofs/plan
+
+import ./best_route
 import ./day { Day, SiteId }
 import ./itinerary { Itinerary, Visit, includes, is_feasible, is_visited }
+import ./merit { mandatory_marks, priorities, sites_of }
+import ./recurrence { back_at, is_the_answer }
 import ./search
+import ./sets { has, set_of }
 
 pub type Plan =
   | planned(Itinerary, postponed: List<SiteId>)
   // The mandatory visits can't all fit. These are the fewest that would have to be given up.
   | overbooked(left_out: List<SiteId>)
+
+spec fn priority_of(day: Day, itinerary: Itinerary) -> Int {
+  range_list(0, day.sites.size)
+    .sum(id => if is_visited(itinerary.visits, id) { Int(day.sites[id].priority) } else { 0 })
+}
+
+// The mandatory visits that an itinerary doesn't make.
+spec fn missed_by(day: Day, itinerary: Itinerary) -> [Int] {
+  range_list(0, day.sites.size)
+    .filter(id => day.sites[id].is_mandatory and not is_visited(itinerary.visits, id))
+}
+
+// The parts are compared in order, and more is better.
+spec fn worth_of(day: Day, itinerary: Itinerary) -> (Int, Int, Int, Int) {
+  (
+    -missed_by(day, itinerary).size,
+    priority_of(day, itinerary),
+    itinerary.visits.size,
+    -itinerary.returns,
+  )
+}
+
+spec fn is_best(day: Day, best: Itinerary) -> Bool {
+  is_feasible(day, best) and every rival: Itinerary {
+    if is_feasible(day, rival) { worth_of(day, rival) <= worth_of(day, best) }
+  }
+}
 
 pub fn plan_day(day: Day) -> Plan {
   claim if result is :planned(itinerary, _) { is_feasible(day, itinerary) }
@@ -25,16 +59,51 @@ pub fn plan_day(day: Day) -> Plan {
       and every id in left_out { id < day.sites.size and day.sites[id].is_mandatory }
   }
 
-  best = itinerary.schedule(day, search.best_order(day))
-    else panic("the search chose an order that isn't feasible")
+  // No feasible itinerary that makes the mandatory visits has a higher total priority.
+  claim if result is :planned(itinerary, _) {
+    every rival: Itinerary {
+      if is_feasible(day, rival) and missed_by(day, rival).is_empty() {
+        priority_of(day, rival) <= priority_of(day, itinerary)
+      }
+    }
+  }
+
+  // She's never refused a day that can be done, or told to give up more visits than she has to.
+  claim if result is :overbooked(left_out) {
+    every rival: Itinerary {
+      if is_feasible(day, rival) { missed_by(day, rival).size >= left_out.size }
+    }
+  }
+
+  // Ties are settled as NOTES.md says, and giving up just the visits that are named is enough.
+  claim match result {
+    :planned(itinerary, _) => is_best(day, itinerary)
+    :overbooked(left_out) => any best: Itinerary {
+      is_best(day, best) and missed_by(day, best) == left_out
+    }
+  }
+
+  order = search.best_order(day)
+  scheduled = itinerary.schedule(day, order)
+  proof answer_keeps_order(day, order)
+
+  // The check below is a second line of defense, which this shows is never needed.
+  prove scheduled is not none
+  best = scheduled else panic("the search chose an order that isn't feasible")
+  proof answer_is_best(day, order, best)
   postponed = unvisited(day, best.visits)
   left_out = postponed.filter(id => day.sites[id].is_mandatory)
+  prove missed_by(day, best) == left_out by {
+    missed_are_postponed(day, best, postponed, day.sites.size)
+  }
+
   if left_out.is_empty() { :planned(best, postponed) } else { :overbooked(left_out) }
 }
 
 fn unvisited(day: Day, visits: [Visit]) -> List<SiteId> {
   claim every id in result { id < day.sites.size }
   claim every id in 0..day.sites.size { result.has(id) != is_visited(visits, id) }
+  claim result == range_list(0, day.sites.size).filter(id => not is_visited(visits, id))
 
   var sites = List<SiteId>()
   for id in 0..day.sites.size {

@@ -4,7 +4,7 @@
 // A time and a stop are packed here as `32 * time + stop`.
 import ./day { Day, Place, SiteId, max_sites, minutes_per_day, office }
 import ./itinerary { Itinerary, is_feasible }
-import ./merit { arrival_of, done_by, is_unbeaten, place_after, time_after }
+import ./merit { done_by, place_after, time_after }
 import ./sets { has, set_of, without_site }
 import ./states { SiteSet, unreached }
 
@@ -155,22 +155,18 @@ pub proof fn step_back(day: Day, visited: SiteSet, place: Place) {
   unfold route(day, visited, place)
 }
 
-// Each route in the table takes the time that the table says.
-pub proof fn route_is_real(day: Day, visited: SiteSet, place: Place) {
+pub proof fn route_has_its_sites(day: Day, visited: SiteSet, place: Place) {
   require is_reached(day, visited, place), not has(visited, place), visited != 0 or place != office
   decreases visited
 
-  spec order = route(day, visited, place)
-  claim set_of(order) == visited
-    and arrival_of(day, order, place) == arrival(day, visited, place) / 32
+  claim set_of(route(day, visited, place)) == visited
 
   unfold route(day, visited, place)
   if visited != 0 {
     last = arrival(day, visited, place) % 32
     step_back(day, visited, place)
     sets.removing(visited, last)
-    route_is_real(day, without_site(visited, last), last)
-    unfold cell(day, without_site(visited, last), last)
+    route_has_its_sites(day, without_site(visited, last), last)
   }
 }
 
@@ -195,41 +191,22 @@ proof fn keeps_up(day: Day, rival: Itinerary, count: Int, place: Place) {
   }
 }
 
-proof fn best_route_is_unbeaten(day: Day, best: SiteSet) {
-  require is_best_below(day, best, 1 << day.sites.size)
-
-  spec order = route(day, best, office)
-  claim is_unbeaten(day, order)
-
-  if best != 0 { route_is_real(day, best, office) } else { unfold route(day, best, office) }
-  prove merit.merit(day, set_of(order), merit.return_of(day, order)) == merit_of_set(day, best)
-  prove every rival: Itinerary {
-    if is_feasible(day, rival) {
-      merit.merit(day, merit.sites_of(rival), rival.returns) <= merit_of_set(day, best)
-    }
-  } by {
-    keeps_up(day, rival, rival.visits.size, office)
-    sets.first_sites(merit.sites_of(rival), day.sites.size)
-    prove merit_of_set(day, merit.sites_of(rival)) <= merit_of_set(day, best)
-  }
-
-  unfold is_unbeaten(day, order)
-}
-
 pub proof fn best_route_is_the_answer(day: Day, best: SiteSet) {
   require is_best_below(day, best, 1 << day.sites.size)
   claim is_the_answer(day, route(day, best, office))
 
-  if best != 0 { route_is_real(day, best, office) } else { unfold route(day, best, office) }
+  if best != 0 { route_has_its_sites(day, best, office) } else { unfold route(day, best, office) }
   unfold is_the_answer(day, route(day, best, office))
 }
 
-pub proof fn answer_is_unbeaten(day: Day, order: [SiteId]) {
-  require is_the_answer(day, order)
-  claim is_unbeaten(day, order)
+pub proof fn answer_is_unbeaten(day: Day, order: [SiteId], rival: Itinerary) {
+  require is_the_answer(day, order), is_feasible(day, rival)
+  claim merit.merit(day, merit.sites_of(rival), rival.returns) <= merit_of_set(day, set_of(order))
 
   unfold is_the_answer(day, order)
-  best_route_is_unbeaten(day, set_of(order))
+  keeps_up(day, rival, rival.visits.size, office)
+  sets.first_sites(merit.sites_of(rival), day.sites.size)
+  prove merit_of_set(day, merit.sites_of(rival)) <= merit_of_set(day, set_of(order))
 }
 
 pub proof fn there_is_one_answer(day: Day) {
