@@ -73,7 +73,6 @@ proof fn rewinding(day: Day, sites: SiteSet, steps: Int) {
   claim is_reached(day, point.0, point.1) and not has(point.0, point.1)
   claim point.0.count_ones() == sites.count_ones() - steps and (point.1 == office) == (steps == 0)
 
-  unfold rewound(day, sites, steps)
   if steps > 0 {
     rewinding(day, sites, steps - 1)
     step_back(day, rewound(day, sites, steps - 1).0, rewound(day, sites, steps - 1).1)
@@ -103,11 +102,7 @@ proof fn one_visit(day: Day, sites: SiteSet, steps: Int) {
 
   rewinding(day, sites, steps - 1)
   step_back(day, after.0, after.1)
-  unfold rewound(day, sites, steps)
-  sets.removing(after.0, before.1)
   recurrence.arrival_is_least(day, after.0, after.1)
-  unfold cell(day, before.0, before.1)
-  unfold visit_at(day, before)
 }
 
 proof fn so_far(day: Day, sites: SiteSet, count: Int) {
@@ -124,20 +119,14 @@ proof fn so_far(day: Day, sites: SiteSet, count: Int) {
   steps = sites.count_ones() - count
   unfold itinerary_through(day, sites)
   rewinding(day, sites, steps)
-  if steps > 0 { one_visit(day, sites, steps) }
-  prove place_next(best, count) == point.1
   if count == 0 {
     prove point.0 == 0
-    unfold route(day, point.0, point.1)
     recurrence.arrival_is_least(day, point.0, point.1)
   } else {
     so_far(day, sites, count - 1)
     one_visit(day, sites, steps + 1)
     prove best.visits[count - 1] == visit_at(day, rewound(day, sites, steps + 1))
-    prove order_of(best)[..count] == order_of(best)[..count - 1] + [best.visits[count - 1].site]
   }
-
-  unfold is_on_course(day, best, count)
 }
 
 pub proof fn quickest_is_feasible(day: Day, sites: SiteSet) {
@@ -159,11 +148,6 @@ pub proof fn quickest_is_feasible(day: Day, sites: SiteSet) {
   } by {
     so_far(day, sites, i)
     one_visit(day, sites, count - i)
-    prove best.visits[i] == visit_at(day, rewound(day, sites, count - i)) by {
-      unfold itinerary_through(day, sites)
-    }
-
-    unfold is_on_course(day, best, i)
   }
 
   prove every i in 0..count {
@@ -172,7 +156,6 @@ pub proof fn quickest_is_feasible(day: Day, sites: SiteSet) {
     }
   }
 
-  unfold is_on_course(day, best, count)
   prove is_feasible(day, best)
 }
 
@@ -184,12 +167,9 @@ pub proof fn answer_is_feasible(day: Day, order: [SiteId]) {
     and order_of(best) == order
     and best.returns == back_at(day, set_of(order))
 
-  unfold is_the_answer(day, order)
   if set_of(order) != 0 {
     quickest_is_feasible(day, set_of(order))
   } else {
-    unfold route(day, 0, office)
     recurrence.arrival_is_least(day, 0, office)
-    unfold itinerary_through(day, set_of(order))
   }
 }

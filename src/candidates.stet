@@ -184,7 +184,6 @@ fn with_sums(items: [Item]) -> [Item; max_sites + 1] {
 
   var lightest: Weight = too_long
   for position in reverse 0..items.size {
-    invariant has_items(summed, items) and has_sums(summed, items.size)
     invariant every later in position..items.size {
       lightest <= items[later].weight and every earlier in position..later {
         summed[earlier].lightest_after <= items[later].weight
@@ -341,8 +340,6 @@ pub fn Candidates.next_band(edit self, edit budget: Budget) -> List<Candidate> {
         }
       }
     }
-  } by {
-    from_the_start(@sack, sites)
   }
 
   (@floor, @ceiling, @best_left) = (max(@best_left - @band_width, 1), @best_left, 0)
@@ -475,9 +472,6 @@ inline fn Candidates.offer(edit self, chosen: Choice) {
   is_complete = chosen.needed & ~chosen.sites == 0
   @best_left = max(@best_left, chosen.value * Int(is_complete & (chosen.value < @floor)))
   if is_complete & (@floor <= chosen.value) & (chosen.value <= @ceiling) {
-    spec before = @band
     @band.push(Candidate { value: chosen.value, sites: chosen.sites })
-    prove @band[before.size].sites == chosen.sites
-      and every at in 0..before.size { @band[at] == before[at] }
   }
 }

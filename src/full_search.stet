@@ -70,11 +70,7 @@ fn Search.new(day: Day) -> Search {
   claim result.day == day and is_filled(result.states, day, 0, 0)
 
   var prerequisites: [SiteSet; max_sites] = [0; max_sites]
-  for id, site in day.sites {
-    invariant has_prerequisites(prerequisites, day, id)
-
-    prerequisites[id] = mask_of(site.prerequisites)
-  }
+  for id, site in day.sites { prerequisites[id] = mask_of(site.prerequisites) }
 
   Search { day, trips: packed_trips(day), prerequisites, states: States.new(day.sites.size) }
 }
@@ -83,12 +79,7 @@ fn mask_of(sites: [SiteId]) -> SiteSet {
   claim result == set_of(sites)
 
   var mask: SiteSet = 0
-  for at, site in sites {
-    invariant mask == set_of(sites[..at])
-
-    proof sets.one_site(mask, site)
-    mask |= only(site)
-  }
+  for site in sites { mask |= only(site) }
 
   mask
 }
@@ -119,10 +110,7 @@ simd fn Search.run(edit self) -> (SiteSet, Place) {
 
   all_sites = (1 << @day.sites.size) - 1
   var best: (SiteSet, Place) = (0, office), best_rank = @rank(0, @day.hours.opens)
-  proof arrival_is_least(day, 0, office)
   for visited in 0..all_sites + 1 {
-    invariant @day == day and is_filled(@states, day, visited, 0)
-    invariant is_best_below(day, best.0, visited) and best.1 == arrival(day, best.0, office) % 32
     invariant best.0 <= visited and best_rank.merit(day) == merit_of_set(day, best.0)
 
     arrivals = @arrivals_after(visited)
@@ -174,7 +162,6 @@ inline fn Search.arrivals_after(self, visited: SiteSet) -> ByPlace {
 
   prove every place in 0..=max_sites { arrivals[place] <= arrival(@day, visited, place) } by {
     arrival_is_least(@day, visited, place)
-    cases visited == 0
   }
 
   arrivals
@@ -203,12 +190,10 @@ inline fn Search.extend_all(edit self, visited: SiteSet, others: SiteSet, arriva
 
     spec before = @states
     proof {
-      prove next < @day.sites.size and not has(visited, next)
       sets.adding(visited, next)
       sets.first_sites(visited, @day.sites.size)
       sets.first_sites(with_site(visited, next), @day.sites.size)
       prove is_state(@day.sites.size, with_site(visited, next), next)
-      unfold cell(@day, visited, next)
     }
 
     @extend(visited, next, arrivals[next])

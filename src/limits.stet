@@ -111,7 +111,6 @@ pub fn Limits.new(day: Day) -> Limits {
     is_within_limits(limits, day, gaps, rival)
   }
 
-  proof unfold limits.are_right()
   limits
 }
 
@@ -125,14 +124,11 @@ fn Limits.find_possible(edit self, day: Day, gaps: Gaps) {
 
     before = @possible
     for id in 0..day.sites.size {
-      invariant @has_times_of(day) and @is_sound(day)
       invariant is_subset(before, @possible) and adds_next_visits(@possible, before, day, id)
 
-      proof sets.one_site(@possible, id)
       if @possible & only(id) == 0 { @add_if_possible(day, gaps, id) }
     }
 
-    proof one_more_visit(@possible, before, day, round)
     if @possible == before {
       proof settles(before, day, day.sites.size)
       break
@@ -150,8 +146,6 @@ simd fn shortest_gaps(trips: [Spans; max_sites + 1], durations: Spans) -> Gaps {
 
   var gaps = trips
   for middle in 0..max_sites {
-    invariant are_shortest(gaps, trips, durations, middle)
-
     spec before = gaps
     onward = copy gaps[middle]
     for from, edit row in gaps {
@@ -160,8 +154,6 @@ simd fn shortest_gaps(trips: [Spans; max_sites + 1], durations: Spans) -> Gaps {
       leaves = row[middle] + durations[middle]
       for to in 0..lanes { row[to] = min(row[to], leaves + onward[to]) }
     }
-
-    proof one_more_detour(gaps, before, trips, durations, middle)
   }
 
   gaps
@@ -193,16 +185,12 @@ fn Limits.add_if_possible(edit self, day: Day, gaps: Gaps, id: SiteId) {
     }
   } by {
     merit.feasible_visit(day, rival, i)
-    unfold leaves_gaps(day, gaps, rival)
   }
 
   for at, first in site.prerequisites {
     invariant every other in site.prerequisites[..at] { other != id and has(prerequisites, other) }
-    invariant is_needed_by(day, id, earliest, prerequisites)
 
-    proof sets.one_site(@possible, first)
     if @possible & only(first) == 0 { return }
-    proof sets.one_site(@prerequisites[first], first)
     prove every rival: Itinerary {
       every i, visit in rival.visits {
         if is_feasible(day, rival) and visit.site == id {
@@ -219,7 +207,6 @@ fn Limits.add_if_possible(edit self, day: Day, gaps: Gaps, id: SiteId) {
   }
 
   if earliest > latest { return }
-  proof sets.one_site(@possible, id)
   @possible |= only(id)
   @prerequisites[id] = prerequisites
   @earliest[id] = u16(earliest)
@@ -253,7 +240,6 @@ inline fn Limits.cutoffs_for(self, gaps: Gaps, site: SiteId) -> [Span; max_sites
   for later in 0..max_sites {
     last_start = Int(@latest[later]) - gaps[site][later] - @durations[site]
     is_prerequisite = @prerequisites[site] & only(later) != 0
-    proof sets.one_site(@prerequisites[site], later)
     cutoffs[later] = if is_prerequisite { 0 } else { u16(max(last_start + 1, 0)) }
   }
 
@@ -279,7 +265,6 @@ pub fn Limits.conflicts(self, site: SiteId) -> SiteSet {
   each_site(@possible, other => {
     invariant @are_conflicts(site, conflicts)
 
-    proof sets.one_site(conflicts, other)
     if not (@can_precede(site, other) | @can_precede(other, site)) { conflicts |= only(other) }
   })
 

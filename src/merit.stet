@@ -69,9 +69,7 @@ pub proof fn feasible_sites(day: Day, rival: Itinerary, count: Int) {
 
   if count > 0 {
     feasible_sites(day, rival, count - 1)
-    feasible_visit(day, rival, count - 1)
     sets.adding(done_by(rival, count - 1), rival.visits[count - 1].site)
-    sets.first_sites(done_by(rival, count - 1), day.sites.size)
   }
 
   sets.first_sites(done_by(rival, count), day.sites.size)

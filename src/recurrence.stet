@@ -102,7 +102,6 @@ pub proof fn arrival_is_least(day: Day, visited: SiteSet, place: Place) {
     has(visited, least % 32) and least == arrival_from(day, visited, least % 32, place)
   }
 
-  unfold arrival(day, visited, place)
   arrival_is_least_among(day, visited, place, max_sites)
 }
 
@@ -149,10 +148,6 @@ pub proof fn step_back(day: Day, visited: SiteSet, place: Place) {
   claim route(day, visited, place) == route(day, before, last) + [last]
 
   sets.removing(visited, last)
-  sets.one_site(visited, last)
-  sets.one_site(before, last)
-  unfold cell(day, before, last)
-  unfold route(day, visited, place)
 }
 
 pub proof fn route_has_its_sites(day: Day, visited: SiteSet, place: Place) {
@@ -161,11 +156,9 @@ pub proof fn route_has_its_sites(day: Day, visited: SiteSet, place: Place) {
 
   claim set_of(route(day, visited, place)) == visited
 
-  unfold route(day, visited, place)
   if visited != 0 {
     last = arrival(day, visited, place) % 32
     step_back(day, visited, place)
-    sets.removing(visited, last)
     route_has_its_sites(day, without_site(visited, last), last)
   }
 }
@@ -182,12 +175,7 @@ proof fn keeps_up(day: Day, rival: Itinerary, count: Int, place: Place) {
     merit.feasible_visit(day, rival, count - 1)
     keeps_up(day, rival, count - 1, last)
     sets.adding(before, last)
-    prove cell(day, before, last) / 32 <= rival.visits[count - 1].finishes by {
-      unfold cell(day, before, last)
-    }
-
-    prove arrival(day, done_by(rival, count), place)
-      <= arrival_from(day, done_by(rival, count), last, place)
+    prove cell(day, before, last) / 32 <= rival.visits[count - 1].finishes
   }
 }
 
@@ -196,7 +184,6 @@ pub proof fn best_route_is_the_answer(day: Day, best: SiteSet) {
   claim is_the_answer(day, route(day, best, office))
 
   if best != 0 { route_has_its_sites(day, best, office) } else { unfold route(day, best, office) }
-  unfold is_the_answer(day, route(day, best, office))
 }
 
 pub proof fn answer_is_unbeaten(day: Day, order: [SiteId], rival: Itinerary) {
@@ -206,7 +193,6 @@ pub proof fn answer_is_unbeaten(day: Day, order: [SiteId], rival: Itinerary) {
   unfold is_the_answer(day, order)
   keeps_up(day, rival, rival.visits.size, office)
   sets.first_sites(merit.sites_of(rival), day.sites.size)
-  prove merit_of_set(day, merit.sites_of(rival)) <= merit_of_set(day, set_of(order))
 }
 
 pub proof fn there_is_one_answer(day: Day) {
@@ -214,8 +200,5 @@ pub proof fn there_is_one_answer(day: Day) {
     every b: List<SiteId> {
       if is_the_answer(day, a) and is_the_answer(day, b) { a == b }
     }
-  } by {
-    unfold is_the_answer(day, a)
-    unfold is_the_answer(day, b)
   }
 }

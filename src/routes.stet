@@ -151,11 +151,7 @@ pub simd fn Router.new(limits: Limits) -> Router {
     for to in 0..lanes { trips[from][to] = pack(limits.trips[from][to], 0) }
   }
 
-  for nibble in 0..nibbles {
-    invariant every done in 0..nibble { is_nibble_table(cutoffs[done], limits, done, 16) }
-
-    cutoffs[nibble] = nibble_table(limits, nibble)
-  }
+  for nibble in 0..nibbles { cutoffs[nibble] = nibble_table(limits, nibble) }
 
   Router { limits, trips, cutoffs }
 }
@@ -166,8 +162,6 @@ inline fn nibble_table(limits: Limits, nibble: Int) -> [Spans; 16] {
 
   var table = [[Span(too_long); lanes]; 16]
   for subset in 1..16 {
-    invariant is_nibble_table(table, limits, nibble, subset)
-
     proof one_more_subset(limits, nibble, subset)
     rest = copy table[subset & (subset - 1)]
     lowest = limits.cutoffs[4 * nibble + subset.trailing_zeros()]
@@ -211,9 +205,6 @@ pub fn Router.quickest(
 
   var is_certain = true, scratch = Scratch {}
   for step in 0..sites.count_ones() {
-    invariant @is_stored() and @has_layer() and identical(@limits, limits) and @effort == effort
-    invariant is_level(@layer, sites.count_ones() - step, sites)
-      and are_sound(limits.day, sites, @layer)
     invariant if is_certain and back <= deadline { @is_on_track(best, step) }
     invariant is_certain or effort is :hasty
 
@@ -245,10 +236,6 @@ pub fn Router.quickest(
     never_early(limits, sites, @layer, 0, office)
     if is_certain and back <= deadline {
       arrives_exactly(limits, sites, deadline, best, @layer, best.visits.size)
-      sets_at_step(limits, sites, deadline, best, best.visits.size)
-      unfold keeps_up(@layer, limits.opens, best, best.visits.size)
-      prove every i in 0..@layer.size { @entries[@layer_start + i] == @layer[i] }
-      prove @leads_back(stop_of(arrives), sites, deadline, best)
     }
   }
 
@@ -272,12 +259,6 @@ fn Router.start(edit self, sites: SiteSet) {
   @links.push(end_of_chain)
   @entries = proof_only([entry_of(@states[0], sites, -1)])
   @layer = proof_only(@entries)
-  proof {
-    unfold are_stored(@entries, @states, @sources)
-    prove @groups[..2][1].left == sites
-    unfold are_grouped(@layer, @groups[..2])
-    unfold are_linked(@layer, @links[..1])
-  }
 }
 
 // Adds a state for each visit that can follow the current layer and might still meet the deadline.
@@ -300,13 +281,7 @@ simd fn Router.extend_layer(
   var entering = [ShortToll(0); lanes]
   for k in 0..site_lanes { entering[k] = i16(tolls.entering[k]) }
 
-  prove every id in 1..@group_count { has_head(@groups[id], @layer) } by {
-    unfold are_grouped(@layer, @groups[..@group_count])
-    prove @groups[..@group_count][id] == @groups[id]
-  }
-
   for first in 1..@group_count by batch_size {
-    invariant @only_adds_to(old self) and @are_all_next(first_new)
     invariant every id in 1..min(first, @group_count) {
       @has_promising(first_new, legs, deadline, @groups[id].left)
     }
@@ -318,9 +293,6 @@ simd fn Router.extend_layer(
     extras = trees.extras(batch, size)
     @find_arrivals(groups, edit scratch.times)
     count = groups.size
-    prove every lane in 0..count {
-      batch[lane] == @groups[first + lane].left and has_head(@groups[first + lane], @layer)
-    }
 
     (nexts, live_lanes) =
       @try_batch(batch, count, size, deadline, entering, trees, extras, edit scratch)
@@ -328,7 +300,6 @@ simd fn Router.extend_layer(
     @add_batch(batch, nexts, live_lanes, scratch)
     proof runs_are_next(self, entries.size, batch, count, nexts, scratch, legs, deadline)
     proof entries_stay(entries, @entries, first_new, entries.size)
-    prove every id in first..first + count { @groups[id].left == batch[id - first] }
   }
 
   proof unfold are_grouped(@layer, @groups[..@group_count])
@@ -364,15 +335,6 @@ inline fn Router.try_batch(
   // Nothing in this loop branches, so the processor can work on several groups at once.
   var nexts = [u32(0); batch_size], live_lanes: u32 = 0
   for lane in 0..count {
-    invariant are_live(live_lanes, batch, nexts)
-    invariant every later in lane..batch_size {
-      nexts[later] == 0 and scratch.times[later] == (old scratch).times[later]
-    }
-
-    invariant every done in 0..lane {
-      are_nexts(nexts[done], scratch.times[done], @limits, @layer, legs, deadline, batch[done])
-    }
-
     latest = deadline * ticks_per_minute - trees.bound_from_first_visit(extras, lane, size)
     nexts[lane] = @try_visits(
       batch[lane],
@@ -402,17 +364,6 @@ inline fn Router.try_batch(
       } by {
         promising_is_in_time(@limits, @layer, trees, extras, lane, deadline, left, next)
       }
-
-      unfold are_nexts(
-        nexts[lane],
-        scratch.times[lane],
-        @limits,
-        @layer,
-        legs,
-        deadline,
-        batch[lane],
-      )
-      one_more_lane(live_lanes, lane, nexts[lane] != 0)
     }
 
     live_lanes |= u32(nexts[lane] != 0) << lane
@@ -436,9 +387,6 @@ inline fn Router.add_batch(
   while lanes_left != 0 {
     invariant @only_adds_to(old self)
       and are_runs(@entries, first, batch, nexts, scratch, lanes_left)
-    invariant every lane in 0..batch_size {
-      if has_bit32(lanes_left, lane) { nexts[lane] != 0 }
-    }
 
     proof lowest_lane(lanes_left)
     lane = lanes_left.trailing_zeros()
@@ -458,21 +406,11 @@ inline fn Router.find_arrivals(self, groups: [Group], edit arrivals: [Arrivals; 
 
   var ring = [u32(0); batch_size], taken: Size = 0, added: Size = groups.size
   for lane, group in groups {
-    invariant every done in 0..lane {
-      arrivals[done] == [u16.max_value(); lanes]
-        and ring[done] == groups[done].head * batch_size + done
-    }
-
     arrivals[lane] = [u16.max_value(); lanes]
     ring[lane] = group.head * batch_size + u32(lane)
   }
 
   spec var turns = range_list(0, groups.size)
-  prove every lane, group in groups {
-    takes_in(arrivals[lane], @limits, @layer, group.left, group.head)
-  } by {
-    chain_starts(@limits, @layer, group)
-  }
 
   layer = @states[@layer_start..]
   while taken < added {
@@ -543,11 +481,6 @@ inline fn Router.try_visits(
   }
 
   allowed = masks.bitmask_x32(k => (starts[k] < cutoffs[k]) & (slacks[k] >= 0))
-  proof sets.masking(left, allowed)
-  prove every site in 0..max_sites {
-    has(u32(left) & allowed, site)
-      == (has(left, site) and starts[site] < cutoffs[site] and slacks[site] >= 0)
-  }
 
   u32(left) & allowed
 }
@@ -608,8 +541,6 @@ inline fn Router.add_states(
         state,
         u32(left),
       )
-      run_grows(@entries, entry, first, left, below(nexts, next), finishes)
-      prove has(with_site(below(nexts, next), next), next)
     }
 
     @states.push(state)
@@ -625,8 +556,6 @@ inline fn Router.cutoffs_with(self, left: SiteSet) -> Spans {
 
   var cutoffs = copy @cutoffs[0][left & 15]
   for nibble in 1..nibbles {
-    invariant every site in 0..lanes { cutoffs[site] == least_cutoff(@limits, left, site, nibble) }
-
     more = @cutoffs[nibble][(left >> (4 * nibble)) & 15]
     for k in 0..lanes { cutoffs[k] = min(cutoffs[k], more[k]) }
   }
@@ -650,15 +579,12 @@ fn Router.narrow(edit self, first_state: Size, first_source: Size) {
   var ties = narrow_layer - above, source = first_source - 1
   var state_count = first_state, source_count = first_source, kept_source = source
   spec var kept = all[..first_state]
-  proof first_entries(all, @states, @sources, first_state)
   for at, slack in @slacks {
-    invariant @states.size == all.size and @sources.size == old @sources.size
     invariant first_state <= state_count <= first_state + at <= all.size
       and source == all[first_state + at - 1].source
     invariant 0 <= source_count <= kept_source + 1 <= source + 1 <= @sources.size
     invariant are_stored(kept, @states[..state_count], @sources[..source_count])
       and all[..first_state].is_prefix_of(kept)
-    invariant every i in first_state..kept.size { is_among(kept[i], all[first_state..]) }
     invariant every i in state_count..all.size { @states[i] == (old @states)[i] }
     invariant every i in source_count..@sources.size { @sources[i] == (old @sources)[i] }
     invariant if kept_source >= 0 {
@@ -685,9 +611,6 @@ fn Router.narrow(edit self, first_state: Size, first_source: Size) {
       State { ..state, is_first },
       @sources[source],
     )
-    prove is_among(entry, all[first_state..]) by {
-      prove all[first_state..][at] == all[first_state + at]
-    }
 
     spec kept = kept + [entry]
     @states[state_count] = State { ..state, is_first }
@@ -695,9 +618,6 @@ fn Router.narrow(edit self, first_state: Size, first_source: Size) {
     source_count += Int(is_first)
     @sources[source_count - 1] = @sources[source]
     kept_source = source
-    prove @states[..state_count] == were_states + [State { ..state, is_first }]
-    prove @sources[..source_count]
-      == if is_first { were_sources + [@sources[source]] } else { were_sources }
   }
 
   @states.truncate(state_count)
@@ -735,7 +655,6 @@ fn Router.group_layer(edit self, first_state: Size, first_source: Size) {
   @slots.grow_by(slot_count(layer.size), 0)
   @links.grow_to(layer.size, 0)
   @group_count = 1
-  proof none_grouped(@layer, @slots, @groups, @links)
 
   // Room for groups is made a piece at a time, since there are far fewer of them than states.
   var source = first_source - 1
@@ -749,12 +668,9 @@ fn Router.group_layer(edit self, first_state: Size, first_source: Size) {
 
     // A layer that outgrows the slots is better left to the full search.
     if @group_count + 128 > u16.max_value() { fail OverBudget {} }
-    spec groups = @groups[..@group_count]
     @groups.grow_to(@group_count + 128, Group { left: 0, head: 0 })
-    prove @groups[..@group_count] == groups
     var count = @group_count
     for at in start..end {
-      invariant is_grouped_up_to(at, @layer, @slots, @groups, count, @links)
       invariant source == @entries[first_state + at - 1].source
 
       proof stored_entry(@entries, @states, @sources, first_state + at)
@@ -790,29 +706,12 @@ inline fn join_group(
   claim is_grouped_up_to(at + 1, layer, slots, groups, count, links)
 
   slot = slot_for(slots, groups, count, left)
-  spec (were_slots, were_groups, were_links) = (slots, groups[..count], links[..at])
   is_new = Int(slots[slot] == 0)
   id = slots[slot] + is_new * count
   groups[count] = Group { left, head: end_of_chain }
   count += is_new
   slots[slot] = u16(id)
   links[at] = replace(edit groups[id].head, u32(at))
-  proof {
-    prove groups[..count] == joined(were_groups, were_slots[slot], groups[id])
-    prove slots == were_slots.with_item_at(slot, u16(id))
-    prove links[..at + 1] == were_links + [links[at]]
-      and layer[..at + 1] == layer[..at] + [layer[at]]
-    stays_indexed(were_slots, were_groups, slot, groups[id], u16(id))
-    stays_grouped(
-      layer[..at],
-      were_groups,
-      were_links,
-      layer[at],
-      were_slots[slot],
-      groups[id],
-      links[at],
-    )
-  }
 }
 
 inline fn slot_for(slots: [u16], groups: [Group], count: Size, left: u32) -> Size {
@@ -824,8 +723,7 @@ inline fn slot_for(slots: [u16], groups: [Group], count: Size, left: u32) -> Siz
   hash: Int = (left *% hash_factor) >> (32 - max_slot_bits)
   var slot = (hash * slots.size) >> max_slot_bits
   spec home = home_of(left, slots.size)
-  prove slot == home and 0 <= home < slots.size by { unfold home_of(left, slots.size) }
-  proof unfold are_indexed(slots, groups[..count])
+  prove slot == home and 0 <= home < slots.size
   while (slots[slot] != 0) & (groups[slots[slot]].left != left) {
     invariant 0 <= slot < slots.size and is_in_reach(slots, left, slot)
     invariant every other, id in slots {
@@ -847,12 +745,6 @@ simd fn Router.earliest_return(self) -> u16 {
   proved require @is_stored() and @has_layer() and every entry in @layer { entry.left == 0 }
   claim result == earliest(@limits, @layer, 0, office)
 
-  prove has_head(@groups[1], @layer) by {
-    unfold are_grouped(@layer, @groups[..@group_count])
-    prove @groups[..@group_count][1] == @groups[1]
-  }
-
-  prove @groups[1..2][0] == @groups[1]
   var arrivals = [[u16(0); lanes]; batch_size]
   @find_arrivals(@groups[1..2], edit arrivals)
   arrivals[0][office]

@@ -98,9 +98,6 @@ fn pruned_order(day: Day, budget: Budget) -> List<SiteId> {
     search.screen(edit band)
     band.sort_by(candidate => -candidate.value)
     prove every candidate in band { listed.has(candidate) }
-    prove every sites: SiteSet {
-      if fits(day, sites) and is_listed(listed, sites) { is_listed(band, sites) }
-    }
 
     if search.best_of(band) is some((leader, route)) {
       proof leader_is_the_answer(day, leader.sites)
@@ -147,7 +144,6 @@ fn Search.screen(edit self, edit band: List<Candidate>) {
       invariant are_kept(band, kept, old band, first + lane, day, @deadline)
 
       spec sites = band[first + lane].sites
-      prove sites == sites_in(batch, lane)
       proof if sites != 0 and back_at(day, sites) <= @deadline {
         passes_screen(self, trees, extras, lane, sites)
       }
@@ -185,7 +181,6 @@ fn Search.best_of(edit self, band: [Candidate]) -> (Candidate, Route)? {
 
   var best: (Candidate, Route)? = none
   for at, candidate in band {
-    invariant identical(@limits, old @limits)
     invariant if best is some((leader, route)) {
       band[..at].has(leader)
         and route.is_through(day, leader.sites)

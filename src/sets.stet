@@ -45,8 +45,6 @@ pub spec fn total(sites: SiteSet, amounts: [Int]) -> Int {
 proof fn members_are_sites(sites: SiteSet, k: Int) {
   about has(sites, k)
   claim if has(sites, k) { 0 <= k < max_sites and sites != 0 }
-
-  unfold has(sites, k)
 }
 
 proof fn members_of_union(a: SiteSet, b: SiteSet, k: Int) {
@@ -108,10 +106,6 @@ pub proof fn going_up_starts(sites: SiteSet) {
   }
 
   claim below(sites, 64) == sites
-
-  lowest_member(sites)
-  same_members(below(sites, sites.trailing_zeros()), 0)
-  same_members(below(sites, 64), sites)
 }
 
 pub proof fn going_up(sites: SiteSet, left: SiteSet) {
@@ -127,9 +121,7 @@ pub proof fn going_up(sites: SiteSet, left: SiteSet) {
 
   claim below(sites, rest.trailing_zeros()) == with_site(below(sites, site), site)
 
-  unfold is_upper_part(left, sites)
   lowest_member(left)
-  lowest_member(rest)
   prove every k in 0..max_sites { has(rest, k) == (has(sites, k) and k > site) }
   same_members(below(sites, rest.trailing_zeros()), with_site(below(sites, site), site))
 }
@@ -159,16 +151,11 @@ pub proof fn one_less_left(sites: SiteSet, done: SiteSet, site: SiteId) {
   spec after = sites & ~with_site(done, site)
   claim after == without_site(before, site) and before == with_site(after, site)
   claim after.count_ones() == before.count_ones() - 1
-
-  same_members(after, without_site(before, site))
-  removing(before, site)
 }
 
 pub proof fn complement_twice(sites: SiteSet, part: SiteSet) {
   require is_subset(part, sites)
   claim sites & ~(sites & ~part) == part
-
-  comparing(part, sites)
 }
 
 pub proof fn comparing(a: SiteSet, b: SiteSet) {
@@ -216,8 +203,6 @@ pub proof fn total_below(sites: SiteSet, end: Int, amounts: [Int]) {
   if has(sites, end) {
     same_members(below(sites, end + 1), with_site(below(sites, end), end))
     total_with(below(sites, end), end, amounts)
-  } else {
-    same_members(below(sites, end + 1), below(sites, end))
   }
 }
 
@@ -232,7 +217,6 @@ pub proof fn total_is_more(sites: SiteSet, less: [Int], more: [Int], margin: Int
   claim total(sites, less) + sites.count_ones() * margin <= total(sites, more)
 
   if sites != 0 {
-    lowest_member(sites)
     site = sites.trailing_zeros()
     removing(sites, site)
     total_is_more(without_site(sites, site), less, more, margin)

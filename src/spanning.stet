@@ -91,16 +91,11 @@ pub spec fn Graph.is_least_crossing(self, sites: SiteSet, inside: SiteSet, cost:
 pub proof fn tree_starts(graph: Graph, sites: SiteSet, inside: SiteSet, paid: Int) {
   require inside != 0, is_subset(inside, sites), paid <= 0
   claim graph.is_cheap(sites, inside, paid)
-
-  unfold graph.is_cheap(sites, inside, paid)
 }
 
 pub proof fn tree_stays(graph: Graph, sites: SiteSet, inside: SiteSet, paid: Int, less: Int) {
   require graph.is_cheap(sites, inside, paid), less <= paid
   claim graph.is_cheap(sites, inside, less) and is_subset(inside, sites)
-
-  unfold graph.is_cheap(sites, inside, paid)
-  unfold graph.is_cheap(sites, inside, less)
 }
 
 pub proof fn tree_grows(
@@ -117,16 +112,12 @@ pub proof fn tree_grows(
   spec larger = with_site(inside, next)
   claim graph.is_cheap(sites, larger, paid + cost)
 
-  unfold graph.is_cheap(sites, inside, paid)
   sets.lowest_member(inside)
-  prove has(larger, next)
   prove every path: List<SiteId> {
     if set_of(path) == sites { paid + cost <= graph.stretches(path, larger).closed }
   } by {
     splits_a_stretch(graph, sites, inside, next, cost, path)
   }
-
-  unfold graph.is_cheap(sites, larger, paid + cost)
 }
 
 proof fn splits_a_stretch(
@@ -163,11 +154,10 @@ proof fn splits_a_stretch(
     if earlier.size > 0 {
       previous = earlier[earlier.size - 1]
       prove has(set_of(earlier), previous) and has(sites, previous) and has(sites, last)
+
+      // This is a link that Prim could have taken, and so it's no cheaper than the one that was.
       prove if has(inside, previous) != has(inside, last) { cost <= graph.cost(previous, last) }
     }
-
-    unfold graph.stretches(path, inside)
-    unfold graph.stretches(path, with_site(inside, next))
   }
 }
 
@@ -205,8 +195,6 @@ proof fn path_costs_more(graph: Graph, sites: SiteSet, inside: SiteSet, path: [S
     sets.total_with(set_of(earlier), last, graph.visits())
   }
 
-  unfold graph.stretches(path, inside)
-  unfold ticks_to_finish(graph.legs, path)
   if earlier.size > 0 {
     path_costs_more(graph, sites, inside, earlier)
     prove has(sites, earlier[earlier.size - 1]) and has(sites, last)
@@ -234,7 +222,5 @@ pub proof fn tree_is_a_bound(
       + graph.tolls.entering[first]
     <= ticks_of(graph.legs, path)
 
-  unfold graph.is_cheap(sites, inside, paid)
   path_costs_more(graph, sites, inside, path)
-  unfold ticks_of(graph.legs, path)
 }

@@ -85,8 +85,6 @@ pub fn Legs.new(limits: Limits) -> Legs {
   }
 
   each_site(limits.possible, site => {
-    invariant legs.is_mirrored() and legs.have_sites(limits, site)
-
     legs.first[site] = i32(limits.first_leg(site)) * ticks_per_minute
     legs.durations[site] = i32(limits.durations[site]) * ticks_per_minute
     each_site(limits.possible, to => {
@@ -260,7 +258,6 @@ inline fn Tolls.ends_and_visits(self, legs: Legs, sites: SiteSet) -> Tree {
   var tree = Tree { bound: 0, extra_entries: [0; site_lanes], extra_exits: [0; site_lanes] }
   var firsts = [no_link; site_lanes], lasts = [no_link; site_lanes], visits: i32 = 0
   spec amounts = graph_of(legs, self).visits()
-  proof sets.same_members(sets.below(sites, 0), 0)
   for k in 0..site_lanes {
     invariant visits == total(sets.below(sites, k), amounts)
     invariant every site in 0..k {
@@ -301,12 +298,6 @@ inline fn Tolls.add_links(
   }
 
   for k in 0..site_lanes {
-    invariant every done in 0..k {
-      is_new_link(links[done], (old links)[done], graph_of(legs, self), newest, outside, done)
-    }
-
-    invariant every later in k..site_lanes { links[later] == (old links)[later] }
-
     outward =
       link(legs.from[newest][k] + @entering[k] + @leaving[newest], i32(newest), i32(k), false)
     inward = link(legs.into[newest][k] + @leaving[k] + @entering[newest], i32(newest), i32(k), true)

@@ -286,12 +286,6 @@ inline fn union_of(batch: Batch) -> SiteSet {
     all_sites |= batch[lane]
   }
 
-  prove every lane in 0..batch_size {
-    if all_sites < 1 << max_sites { is_subset(sites_in(batch, lane), all_sites) }
-  } by {
-    if all_sites < 1 << max_sites { sets.comparing(sites_in(batch, lane), all_sites) }
-  }
-
   all_sites
 }
 
@@ -302,9 +296,6 @@ inline fn Trees.begin(self, batch: Batch, all_sites: SiteSet, edit forest: Fores
   claim every lane in 0..batch_size { @has_begun(forest, lane, sites_in(batch, lane)) }
 
   parts = bytes_of(batch)
-  prove every lane in 0..batch_size { @has_begun(forest, lane, sites_in(batch, lane) & 0) } by {
-    unfold @has_begun(forest, lane, 0)
-  }
 
   each_site(all_sites, site => {
     invariant every lane in 0..batch_size {
@@ -389,29 +380,9 @@ inline fn Trees.link_newest(
       )
     }
 
-    spec (was, was_cheapest, was_chosen) = (nearest, cheapest, chosen)
     link_site(site, copy @links[site], newest, edit nearest[site], edit cheapest, edit chosen)
     prove every lane in 0..batch_size {
       @has_linked(
-        nearest,
-        old nearest,
-        lane,
-        with_site(below(all_sites, site), site),
-        newest[lane],
-        cheapest[lane],
-        chosen[lane],
-      )
-    } by {
-      unfold @has_linked(
-        was,
-        old nearest,
-        lane,
-        below(all_sites, site),
-        newest[lane],
-        was_cheapest[lane],
-        was_chosen[lane],
-      )
-      unfold @has_linked(
         nearest,
         old nearest,
         lane,

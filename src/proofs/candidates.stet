@@ -99,7 +99,6 @@ proof fn needs_are_met(sack: Knapsack, chosen: Choice) {
   claim if chosen.needed & ~chosen.sites == 0 { sack.limits.are_met_by(chosen.sites) }
 
   sets.comparing(chosen.needed, chosen.sites)
-  unfold sack.limits.are_met_by(chosen.sites)
 }
 
 spec fn Knapsack.is_tallied(self, chosen: Choice, position: Int) -> Bool {
@@ -136,7 +135,6 @@ proof fn one_item(sack: Knapsack, sites: SiteSet, position: Int) {
     == sack.weight_from(sites, position + 1) + if is_in { item.weight } else { 0 }
 
   unfold sack.is_arranged()
-  unfold sack.is_step(position)
   sets.same_members(sack.part_of(sites, position + 1), part)
   sets.same_members(sack.part_of(sites, position + 1), with_site(part, item.id()))
   sets.total_with(part, item.id(), sack.values)
@@ -166,8 +164,6 @@ proof fn the_rest(sack: Knapsack, sites: SiteSet, position: Int) {
   } else {
     one_item(sack, sites, position)
     the_rest(sack, sites, position + 1)
-    unfold sack.is_step(position)
-    unfold sack.is_arranged()
   }
 }
 
@@ -190,12 +186,8 @@ proof fn best_gain(sack: Knapsack, sites: SiteSet, position: Int, end: Int) {
     item = sack.items[position]
     one_item(sack, sites, position)
     best_gain(sack, sites, position + 1, end)
-    unfold sack.is_step(position)
-    prove if position < end { is_as_dense(item, partial) } by { unfold sack.is_arranged() }
-    prove if position > end { is_as_dense(partial, item) } by { unfold sack.is_arranged() }
-    unfold is_as_dense(item, partial)
-    unfold is_as_dense(partial, item)
-    cases position < end, position == end, has(sites, item.id())
+    prove if position < end { is_as_dense(item, partial) }
+    prove if position > end { is_as_dense(partial, item) }
   }
 }
 
@@ -203,11 +195,6 @@ proof fn at_the_rate(partial: Item, value: Int, weight: Int, room: Int) {
   require partial.weight > 0, partial.is_rate_high_enough(), 0 <= room, weight <= room
   require partial.weight * value <= partial.value * weight
   claim value <= partial.value_per_minute * room
-
-  unfold partial.is_rate_high_enough()
-  prove partial.value * weight <= partial.value * room
-  prove partial.value * room <= partial.value_per_minute * partial.weight * room
-  prove partial.weight * value <= partial.weight * (partial.value_per_minute * room)
 }
 
 // This is Dantzig's bound.
@@ -227,11 +214,9 @@ proof fn is_at_most(sack: Knapsack, chosen: Choice, position: Int, end: Int, tar
     <= chosen.value + partial.value_before - item.value_before + partial.value_per_minute * spare
 
   unfold sack.leads_to(chosen, position, target)
-  unfold sack.holds(target)
   the_rest(sack, target, position)
   if end < sack.count {
     one_item(sack, target, end)
-    unfold sack.is_step(end)
     best_gain(sack, target, position, end)
     at_the_rate(
       partial,
@@ -245,7 +230,6 @@ proof fn is_at_most(sack: Knapsack, chosen: Choice, position: Int, end: Int, tar
 proof fn leads_nowhere(sack: Knapsack, chosen: Choice) {
   claim every target: SiteSet { not sack.leads_to(chosen, sack.count, target) } by {
     unfold sack.leads_to(chosen, sack.count, target)
-    unfold sack.holds(target)
     sets.same_members(sack.part_of(target, sack.count), target)
   }
 }
@@ -290,7 +274,6 @@ proof fn stays_tallied(sack: Knapsack, chosen: Choice, position: Int) {
   }
 
   one_item(sack, 0, position)
-  unfold sack.is_step(position)
   sets.one_site(chosen.sites, item.id())
   sets.total_with(chosen.sites, item.id(), sack.values)
   sets.total_with(chosen.sites, item.id(), sack.weights)
@@ -320,7 +303,6 @@ proof fn with_the_item(
   unfold sack.holds(target)
   stays_tallied(sack, chosen, position)
   one_item(sack, target, position)
-  unfold sack.is_step(position)
   the_rest(sack, target, position + 1)
   sets.one_site(chosen.sites, item.id())
   sets.comparing(larger.needed, larger.sites)
@@ -333,11 +315,6 @@ proof fn from_the_start(sack: Knapsack, target: SiteSet) {
     if chosen.value == 0 and chosen.sites == 0 and chosen.needed == 0 and chosen.room == sack.room {
       sack.leads_to(chosen, 0, target)
     }
-  }
-
-  unfold sack.holds(target)
-  prove sack.items[0].sites_before == 0 and sack.items[0].value_before == 0 by {
-    unfold sack.is_arranged()
   }
 
   the_rest(sack, target, 0)

@@ -53,8 +53,6 @@ proof fn stored_sizes(entries: [Entry], states: [State], sources: [u32]) {
       and entries[0].last == office
       and entries[entries.size - 1].source == sources.size - 1
   }
-
-  unfold are_stored(entries, states, sources)
 }
 
 proof fn stored_entry(entries: [Entry], states: [State], sources: [u32], at: Int) {
@@ -63,8 +61,6 @@ proof fn stored_entry(entries: [Entry], states: [State], sources: [u32], at: Int
   claim if at > 0 {
     is_entry_for(entries[at], states[at], entries[at - 1].source, sources)
   }
-
-  unfold are_stored(entries, states, sources)
 }
 
 proof fn one_more_entry(
@@ -81,40 +77,6 @@ proof fn one_more_entry(
     is_entry_for(entry, state, sources.size - 1, more_sources)
 
   claim are_stored(entries + [entry], states + [state], more_sources)
-
-  unfold are_stored(entries, states, sources)
-  unfold are_stored(entries + [entry], states + [state], more_sources)
-}
-
-proof fn first_entries(entries: [Entry], states: [State], sources: [u32], count: Int) {
-  require are_stored(entries, states, sources), 1 <= count <= entries.size
-  decreases entries.size - count
-
-  spec source_count = entries[count - 1].source + 1
-  claim 0 <= source_count <= sources.size
-  claim are_stored(entries[..count], states[..count], sources[..source_count])
-
-  if count < entries.size {
-    first_entries(entries, states, sources, count + 1)
-    stored_entry(entries, states, sources, count)
-    unfold are_stored(entries, states, sources)
-    prove every at in 0..count { entries[at].source < source_count } by {
-      sources_rise(entries, states, sources, at, count - 1)
-    }
-
-    unfold are_stored(entries[..count], states[..count], sources[..source_count])
-  }
-}
-
-proof fn sources_rise(entries: [Entry], states: [State], sources: [u32], from: Int, to: Int) {
-  require are_stored(entries, states, sources), 0 <= from <= to < entries.size
-  decreases to
-  claim entries[from].source <= entries[to].source
-
-  if from < to {
-    stored_entry(entries, states, sources, to)
-    sources_rise(entries, states, sources, from, to - 1)
-  }
 }
 
 spec fn is_among(entry: Entry, entries: [Entry]) -> Bool {
@@ -149,27 +111,6 @@ spec fn are_run(
     }
 }
 
-proof fn run_grows(
-  entries: [Entry],
-  entry: Entry,
-  first: Size,
-  before: SiteSet,
-  nexts: SiteSet,
-  finishes: Arrivals,
-) {
-  require first <= entries.size,
-    are_run(entries, first, before, nexts, finishes),
-    entry.last < max_sites
-  require entry.left == without_site(before, entry.last), entry.packed == finishes[entry.last]
-  claim are_run(entries + [entry], first, before, with_site(nexts, entry.last), finishes)
-
-  prove every at in 0..=entries.size {
-    (entries + [entry])[at] == if at < entries.size { entries[at] } else { entry }
-  }
-
-  prove (entries + [entry])[entries.size] == entry
-}
-
 spec fn Router.only_adds_to(self, before: Router) -> Bool {
   @is_stored()
     and before.entries.is_prefix_of(@entries)
@@ -202,13 +143,5 @@ proof fn lowest_lane(lanes_left: u32) {
   claim every lane in 0..batch_size {
     has_bit32(lanes_left & (lanes_left - 1), lane)
       == (has_bit32(lanes_left, lane) and lane != lanes_left.trailing_zeros())
-  }
-}
-
-proof fn one_more_lane(live_lanes: u32, lane: Int, is_live: Bool) {
-  require 0 <= lane < batch_size
-  claim every other in 0..batch_size {
-    has_bit32(live_lanes | (u32(is_live) << lane), other)
-      == (has_bit32(live_lanes, other) or (is_live and other == lane))
   }
 }

@@ -34,8 +34,6 @@ proof fn filling(
     if has(other, next) and without_site(other, next) == visited {
       other == with_site(visited, next)
     }
-  } by {
-    sets.removing(other, next)
   }
 }
 
@@ -43,9 +41,4 @@ proof fn filling(
 proof fn dead_end(states: States, day: Day, visited: SiteSet) {
   require arrival(day, visited, office) == unreached, is_filled(states, day, visited, 0)
   claim is_filled(states, day, visited + 1, 0)
-
-  prove every next in 0..max_sites { cell(day, visited, next) == unreached } by {
-    prove arrival(day, visited, next) == unreached
-    unfold cell(day, visited, next)
-  }
 }

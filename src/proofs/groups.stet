@@ -89,61 +89,6 @@ spec fn is_slot_for(slots: [u16], groups: [Group], left: u32, slot: Int) -> Bool
   is_in_reach(slots, left, slot) and every other in 1..groups.size { groups[other].left != left }
 }
 
-spec fn joined(groups: [Group], id: Int, group: Group) -> [Group] {
-  require 0 <= id < groups.size
-
-  if id == 0 { groups + [group] } else { groups.with_item_at(id, group) }
-}
-
-proof fn stays_indexed(slots: [u16], groups: [Group], slot: Int, group: Group, new_id: u16) {
-  require are_indexed(slots, groups), is_slot_for(slots, groups, group.left, slot), groups.size > 0
-  require 0 <= slot < slots.size, new_id == if slots[slot] == 0 { groups.size } else { slots[slot] }
-
-  spec more = slots.with_item_at(slot, new_id)
-  spec after = joined(groups, slots[slot], group)
-  claim are_indexed(more, after)
-
-  unfold are_indexed(slots, groups)
-  prove more[slot] == new_id
-  prove every id in 1..groups.size { after[id].left == groups[id].left }
-  prove every other in 0..slots.size {
-    if slots[other] != 0 { more[other] == slots[other] }
-  }
-
-  unfold are_indexed(more, after)
-}
-
-proof fn stays_grouped(
-  layer: [Entry],
-  groups: [Group],
-  links: [u32],
-  entry: Entry,
-  id: Int,
-  group: Group,
-  link: u32,
-) {
-  require are_grouped(layer, groups), are_linked(layer, links), layer.size < end_of_chain
-  require 0 <= id < groups.size, group.left == entry.left, group.head == layer.size
-  require if id == 0 {
-    link == end_of_chain and every other in 1..groups.size { groups[other].left != entry.left }
-  } else {
-    link == groups[id].head and groups[id].left == entry.left
-  }
-
-  spec longer = layer + [entry]
-  spec after = joined(groups, id, group)
-  claim are_grouped(longer, after) and are_linked(longer, links + [link])
-
-  unfold are_grouped(layer, groups)
-  prove every at in 0..layer.size { longer[at] == layer[at] }
-  prove every other in 1..groups.size { after[other].left == groups[other].left }
-  prove after[if id == 0 { groups.size } else { id }] == group
-  prove are_grouped(longer, after) by { unfold are_grouped(longer, after) }
-  prove is_link(longer, layer.size, link)
-  unfold are_linked(layer, links)
-  unfold are_linked(longer, links + [link])
-}
-
 // The first `count` states of the layer are in their groups.
 spec fn is_grouped_up_to(
   count: Int,
@@ -159,18 +104,6 @@ spec fn is_grouped_up_to(
     and are_indexed(slots, groups[..group_count])
     and are_grouped(layer[..count], groups[..group_count])
     and are_linked(layer[..count], links[..count])
-}
-
-proof fn none_grouped(layer: [Entry], slots: [u16], groups: [Group], links: [u32]) {
-  require layer.size <= links.size,
-    groups.size > 0,
-    is_table_size(slots.size),
-    every id in slots { id == 0 }
-  claim is_grouped_up_to(0, layer, slots, groups, 1, links)
-
-  unfold are_indexed(slots, groups[..1])
-  unfold are_grouped(layer[..0], groups[..1])
-  unfold are_linked(layer[..0], links[..0])
 }
 
 proof fn flipping(left: SiteSet, site: SiteId) {

@@ -53,7 +53,6 @@ proof fn weight_so_far(
     limits.opens + weight + into_office <= limits.closes
   }
 
-  prove rival.returns <= limits.closes by { unfold limits.allow(rival) }
   if count < rival.visits.size { legs_are_least(limits, rival, count, limits.closes) }
   if count > 0 {
     weight_so_far(weights, limits, into, into_office, rival, count - 1)
@@ -99,32 +98,11 @@ proof fn still_describe(
 ) {
   require describe(unsorted, limits.possible, day, limits, weights), is_permutation(items, unsorted)
   claim describe(items, limits.possible, day, limits, weights)
-
-  permutation_distinct(items, unsorted, item => item.id())
-}
-
-proof fn density_is_transitive(a: Item, b: Item, c: Item) {
-  require a.value > 0, b.value > 0, c.value > 0
-  claim not is_denser(a, c) or is_denser(a, b) or is_denser(b, c)
-
-  if not is_denser(a, b) and not is_denser(b, c) {
-    mul_monotonic(a.value * b.weight, b.value * a.weight, c.value)
-    mul_monotonic(b.value * c.weight, c.value * b.weight, a.value)
-    prove b.value * (a.value * c.weight) <= b.value * (c.value * a.weight)
-  }
 }
 
 proof fn density_is_an_order(items: [Item]) {
   require every item in items { item.value > 0 }
   claim is_strict_weak_order(items, is_denser)
-
-  prove every a in items {
-    every b in items {
-      every c in items { not is_denser(a, c) or is_denser(a, b) or is_denser(b, c) }
-    }
-  } by {
-    density_is_transitive(a, b, c)
-  }
 }
 
 spec fn has_items(summed: [Item; max_sites + 1], items: [Item]) -> Bool {
@@ -171,7 +149,6 @@ proof fn sites_so_far(sack: Knapsack, items: [Item], day: Day, limits: Limits, c
   if count > 0 {
     sites_so_far(sack, items, day, limits, count - 1)
     unfold items[count - 1].describes(day, limits, sack.weights)
-    sets.one_site(sack.items[count - 1].sites_before, items[count - 1].id())
   }
 }
 
@@ -186,20 +163,13 @@ proof fn arranging(sack: Knapsack, items: [Item], day: Day, limits: Limits) {
   prove every position in 0..sack.count { sack.is_step(position) } by {
     sites_so_far(sack, items, day, limits, position)
     unfold items[position].describes(day, limits, sack.weights)
-    unfold items[position].is_rate_high_enough()
-    unfold sack.items[position].is_rate_high_enough()
-    sets.one_site(sack.items[position].sites_before, items[position].id())
-    unfold sack.is_step(position)
   }
 
   prove every later in 0..sack.count {
     every earlier in 0..later { is_as_dense(sack.items[earlier], sack.items[later]) }
   } by {
     prove not is_denser(items[later], items[earlier])
-    unfold is_as_dense(sack.items[earlier], sack.items[later])
   }
-
-  unfold sack.is_arranged()
 }
 
 proof fn holds_itinerary(
@@ -215,20 +185,16 @@ proof fn holds_itinerary(
   spec sites = sites_of(rival)
   claim sack.holds(sites) and sites != 0
 
-  prove has(sites, rival.visits[0].site)
   sites_so_far(sack, items, day, limits, sack.count)
-  prove is_subset(sites, limits.possible) by { sites_are_possible(limits, rival) }
+  prove is_subset(sites, limits.possible)
   prove every position in 0..sack.count {
     item = sack.items[position]
     if has(sites, item.id()) {
       item.conflicts & sites == 0 and is_subset(item.prerequisites, sites)
     }
   } by {
-    unfold items[position].describes(day, limits, sack.weights)
     if has(sites, items[position].id()) {
       sites_go_together(limits, rival, items[position].id(), items[position].conflicts)
     }
   }
-
-  unfold sack.holds(sites)
 }

@@ -44,13 +44,6 @@ spec fn takes_in(
   }
 }
 
-proof fn chain_starts(limits: Limits, layer: [Entry], group: Group) {
-  require has_head(group, layer)
-  claim takes_in([u16.max_value(); lanes], limits, layer, group.left, group.head)
-
-  unfold takes_in([u16.max_value(); lanes], limits, layer, group.left, group.head)
-}
-
 proof fn chain_goes_on(
   after: Arrivals,
   before: Arrivals,
@@ -75,11 +68,6 @@ proof fn chain_goes_on(
         and layer[links[at]].left == left
         and takes_in(after, limits, layer, left, links[at])
     }
-
-  unfold are_linked(layer, links)
-  prove is_link(layer, at, links[at])
-  unfold takes_in(before, limits, layer, left, at)
-  unfold takes_in(after, limits, layer, left, links[at])
 }
 
 // Each lane that has a turn coming is partway through its chain, and the others have finished.
@@ -182,9 +170,6 @@ proof fn promising_is_in_time(
   claim has(left, next) and beats_cutoffs(limits, left, next, starts)
   claim starts * ticks_per_minute + trees.graph.tolls.entering[next]
     <= deadline * ticks_per_minute - trees.bound_from_first_visit(extras, lane, left.count_ones())
-
-  unfold is_promising(limits, layer, trees.graph.legs, deadline, left, next)
-  unfold trees.are_bounds(extras, lane, left)
 }
 
 proof fn visit_is_next(limits: Limits, layer: [Entry], left: SiteSet, next: SiteId, packed: Int) {
@@ -198,7 +183,6 @@ proof fn visit_is_next(limits: Limits, layer: [Entry], left: SiteSet, next: Site
   claim is_next(limits, layer, entry)
 
   sets.removing(left, next)
-  unfold is_next(limits, layer, entry)
 }
 
 // Each entry from `first` on can follow the layer.
@@ -226,8 +210,6 @@ proof fn entries_stay(entries: [Entry], more: [Entry], first: Size, later: Size)
       }
     }
   }
-
-  prove every at in 0..entries.size { more[at] == entries[at] }
 }
 
 // The entries from `first` on are the visits in `nexts`, apart from those of the lanes that are
@@ -297,15 +279,6 @@ proof fn runs_are_next(
       }
     }
   } by {
-    unfold are_nexts(
-      nexts[lane],
-      scratch.times[lane],
-      router.limits,
-      router.layer,
-      legs,
-      deadline,
-      batch[lane],
-    )
     prove sites_in(nexts, lane) == nexts[lane] and sites_in(batch, lane) == batch[lane]
   }
 }

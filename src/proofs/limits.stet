@@ -38,15 +38,6 @@ spec fn adds_detours(
   }
 }
 
-proof fn one_more_detour(after: Gaps, before: Gaps, trips: Gaps, durations: Spans, middle: SiteId) {
-  require are_shortest(before, trips, durations, middle)
-  require adds_detours(after, before, durations, middle, max_sites + 1)
-  claim are_shortest(after, trips, durations, middle + 1)
-
-  unfold are_shortest(before, trips, durations, middle)
-  unfold are_shortest(after, trips, durations, middle + 1)
-}
-
 spec fn Limits.is_set_up(self, day: Day, gaps: Gaps) -> Bool {
   @has_times_of(day) and are_shortest(gaps, @trips, @durations, max_sites)
 }
@@ -84,9 +75,7 @@ proof fn gap_to_any_place(
   claim time_after(day.hours.opens, rival, i) + gaps[place_after(rival, i)][to]
     <= time_after(day.hours.opens, rival, j) + day.travel[place_after(rival, j)][to]
 
-  unfold are_shortest(gaps, limits.trips, limits.durations, max_sites)
   if i < j {
-    merit.feasible_visit(day, rival, j - 1)
     gap_to_any_place(limits, day, gaps, rival, i, j - 1, rival.visits[j - 1].site)
   }
 }
@@ -101,7 +90,6 @@ proof fn gaps_are_left(limits: Limits, day: Day, gaps: Gaps, rival: Itinerary) {
       and visits[j].finishes + gaps[visits[j].site][office] <= day.hours.closes
   } by {
     merit.feasible_visit(day, rival, j)
-    gap_to_any_place(limits, day, gaps, rival, 0, j, visits[j].site)
     gap_to_any_place(limits, day, gaps, rival, j + 1, visits.size, office)
   }
 
@@ -110,11 +98,8 @@ proof fn gaps_are_left(limits: Limits, day: Day, gaps: Gaps, rival: Itinerary) {
       visits[i].finishes + gaps[visits[i].site][visits[j].site] <= visits[j].starts
     }
   } by {
-    merit.feasible_visit(day, rival, j)
     gap_to_any_place(limits, day, gaps, rival, i + 1, j, visits[j].site)
   }
-
-  unfold leaves_gaps(day, gaps, rival)
 }
 
 spec fn Limits.has_rules_of(self, day: Day, id: SiteId) -> Bool {
@@ -137,17 +122,6 @@ spec fn Limits.is_sound(self, day: Day) -> Bool {
         }
       }
     }
-}
-
-// Every visit to this site starts at `earliest` or later, and follows visits to these.
-spec fn is_needed_by(day: Day, id: SiteId, earliest: Int, prerequisites: SiteSet) -> Bool {
-  every rival: Itinerary {
-    every i, visit in rival.visits {
-      if is_feasible(day, rival) and visit.site == id {
-        earliest <= visit.starts and is_subset(prerequisites, done_by(rival, i))
-      }
-    }
-  }
 }
 
 // `after` has each site below `end` that can be visited next, after some of the sites in `before`.
@@ -174,15 +148,7 @@ proof fn settles(possible: SiteSet, day: Day, count: Int) {
   decreases max(count, 0)
   claim has_first_visits(possible, day, count)
 
-  if count > 0 {
-    settles(possible, day, count - 1)
-    one_more_visit(possible, possible, day, count - 1)
-  }
-}
-
-proof fn one_more_visit(after: SiteSet, before: SiteSet, day: Day, count: Int) {
-  require has_first_visits(before, day, count), adds_next_visits(after, before, day, max_sites)
-  claim has_first_visits(after, day, count + 1)
+  if count > 0 { settles(possible, day, count - 1) }
 }
 
 proof fn after_prerequisite(
@@ -200,10 +166,6 @@ proof fn after_prerequisite(
   spec visit = rival.visits[i]
   claim limits.earliest[first] + limits.durations[first] + gaps[first][visit.site] <= visit.starts
   claim is_subset(limits.prerequisites[first], done_by(rival, i))
-
-  at = merit.position_of(rival, i, first)
-  merit.feasible_visit(day, rival, at)
-  unfold leaves_gaps(day, gaps, rival)
 }
 
 spec fn Limits.cutoff(self, gaps: Gaps, site: SiteId, later: SiteId) -> Int {
@@ -254,12 +216,7 @@ proof fn is_within_limits(limits: Limits, day: Day, gaps: Gaps, rival: Itinerary
     unfold leaves_gaps(day, gaps, rival)
   }
 
-  prove every i in 0..visits.size { limits.allow_visit(rival, i) } by {
-    merit.feasible_visit(day, rival, i)
-    unfold limits.allow_visit(rival, i)
-  }
-
-  unfold limits.allow(rival)
+  prove every i in 0..visits.size { limits.allow_visit(rival, i) }
 }
 
 // No leg of an itinerary is shorter than these functions say.
@@ -278,9 +235,7 @@ pub proof fn legs_are_least(limits: Limits, rival: Itinerary, i: Int, deadline: 
 
   unfold limits.allow(rival)
   unfold limits.allow_visit(rival, i)
-  sets.same_members(limits.prerequisites[visit.site], 0)
   if i + 1 < rival.visits.size {
-    unfold limits.allow_visit(rival, i + 1)
     sets.one_site(limits.prerequisites[visit.site], rival.visits[i + 1].site)
   }
 }
@@ -289,9 +244,7 @@ pub proof fn sites_are_possible(limits: Limits, rival: Itinerary) {
   require limits.allow(rival)
   claim is_subset(merit.sites_of(rival), limits.possible)
 
-  prove every i in 0..rival.visits.size { has(limits.possible, rival.visits[i].site) } by {
-    legs_are_least(limits, rival, i, rival.returns)
-  }
+  prove every i in 0..rival.visits.size { has(limits.possible, rival.visits[i].site) }
 }
 
 pub proof fn sites_go_together(limits: Limits, rival: Itinerary, site: SiteId, conflicts: SiteSet) {
@@ -302,11 +255,8 @@ pub proof fn sites_go_together(limits: Limits, rival: Itinerary, site: SiteId, c
   claim conflicts & sites == 0 and is_subset(limits.prerequisites[site], sites)
 
   i = merit.position_of(rival, rival.visits.size, site)
-  unfold limits.allow(rival)
   unfold limits.allow_visit(rival, i)
-  prove every j in 0..rival.visits.size { not has(conflicts, rival.visits[j].site) } by {
-    unfold limits.allow_visit(rival, j)
-  }
+  prove every j in 0..rival.visits.size { not has(conflicts, rival.visits[j].site) }
 
   sets.comparing(conflicts, sites)
 }

@@ -32,8 +32,6 @@ proof fn answer_is_best(day: Day, order: [SiteId], best: Itinerary) {
   require best.returns <= back_at(day, set_of(order))
   claim is_best(day, best)
 
-  prove every i in 0..order.size { best.visits[i].site == order[i] }
-
   sets.same_members(sites_of(best), set_of(order))
   worth_is_merit(day, best)
   prove every rival: Itinerary {
@@ -56,7 +54,6 @@ proof fn missed_are_postponed(day: Day, best: Itinerary, postponed: [SiteId], en
     if is_visited(best.visits, end - 1) {
       missed_are_postponed(day, best, postponed, end - 1)
     } else {
-      prove postponed == postponed[..postponed.size - 1] + [end - 1]
       missed_are_postponed(day, best, postponed[..postponed.size - 1], end - 1)
     }
   }

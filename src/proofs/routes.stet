@@ -21,14 +21,10 @@ proof fn never_early(limits: Limits, sites: SiteSet, layer: [Entry], left: SiteS
   spec least = arrival(limits.day, sites & ~left, place)
   claim found == u16.max_value() or found >= least
 
-  prove limits.has_times_of(limits.day) by { unfold limits.are_right() }
-  recurrence.arrival_is_least(limits.day, sites & ~left, place)
   prove every entry in layer {
     if entry.left == left {
       arrival_by(limits, entry, place) >= min(least, u16.max_value())
     }
-  } by {
-    unfold is_sound(limits.day, sites, Entry { ..entry, source: 0 })
   }
 }
 
@@ -37,15 +33,11 @@ proof fn next_is_sound(limits: Limits, sites: SiteSet, layer: [Entry], entry: En
   require is_next(limits, layer, entry), every other in layer { is_subset(other.left, sites) }
   claim is_sound(limits.day, sites, entry)
 
-  unfold is_next(limits, layer, entry)
   left = with_site(entry.left, entry.last)
-  prove has(left, entry.last) and has(sites, entry.last)
   never_early(limits, sites, layer, left, entry.last)
   starts = start_of(limits, entry.last, earliest(limits, layer, left, entry.last))
   rules_are_kept(limits, sites, left, entry.last, starts)
   sets.same_members(without_site(sites & ~entry.left, entry.last), sites & ~left)
-  unfold cell(limits.day, sites & ~left, entry.last)
-  unfold is_sound(limits.day, sites, entry)
 }
 
 proof fn rules_are_kept(limits: Limits, sites: SiteSet, left: SiteSet, id: SiteId, starts: Int) {
@@ -57,9 +49,6 @@ proof fn rules_are_kept(limits: Limits, sites: SiteSet, left: SiteSet, id: SiteI
   claim site.window.opens <= limits.earliest[id] and starts <= site.window.closes
   claim starts + site.duration <= limits.day.hours.closes
   claim every first in site.prerequisites { has(sites & ~left, first) }
-
-  unfold limits.are_right()
-  unfold limits.are_met_by(sites)
 }
 
 spec fn left_after(best: Itinerary, count: Int) -> SiteSet {
@@ -110,7 +99,6 @@ proof fn has_goal(limits: Limits, sites: SiteSet, deadline: Int) {
   require limits.are_right(), sites != 0, back_at(limits.day, sites) <= deadline <= limits.closes
   claim is_goal(limits, sites, deadline, itinerary_through(limits.day, sites))
 
-  unfold limits.are_right()
   quickest_is_feasible(limits.day, sites)
 }
 
@@ -128,13 +116,11 @@ proof fn sets_at_step(limits: Limits, sites: SiteSet, deadline: Int, best: Itine
       and left_after(best, count - 1) == with_site(left, site)
   }
 
-  merit.done_by_is_first(best, count, best.visits.size)
   prove left == sites & ~done_by(best, count)
   sets.complement_twice(sites, done_by(best, count))
   if count > 0 {
     site = best.visits[count - 1].site
     sets_at_step(limits, sites, deadline, best, count - 1)
-    merit.feasible_visit(limits.day, best, count - 1)
     prove done_by(best, count) == with_site(done_by(best, count - 1), site) and has(sites, site)
     sets.one_less_left(sites, done_by(best, count - 1), site)
   }
@@ -157,7 +143,7 @@ proof fn arrives_exactly(
   claim earliest(limits, layer, left_after(best, count), to) == 32 * arrives + from
   claim if count == best.visits.size { arrives == best.returns }
 
-  prove limits.has_times_of(limits.day) by { unfold limits.are_right() }
+  prove limits.has_times_of(limits.day)
   sets_at_step(limits, sites, deadline, best, count)
   never_early(limits, sites, layer, left_after(best, count), to)
   if count < best.visits.size { merit.feasible_visit(limits.day, best, count) }
@@ -188,19 +174,14 @@ proof fn next_is_promising(
   claim packed / 32 <= visit.finishes and packed % 32 == place_after(best, count)
 
   arrives_exactly(limits, sites, deadline, best, layer, count)
-  unfold limits.allow(best)
-  unfold limits.allow_visit(best, count)
   starts = start_of(limits, visit.site, earliest(limits, layer, left, visit.site))
-  prove starts <= visit.starts and has(left, visit.site)
   prove every later in 0..max_sites {
     if has(left, later) { starts < limits.cutoffs[later][visit.site] }
   } by {
-    merit.done_by_is_first(best, count, best.visits.size)
     prove has(done_by(best, best.visits.size) & ~done_by(best, count), later)
   }
 
   is_a_path_in_time(legs, limits, deadline, best, count)
-  unfold is_promising(limits, layer, legs, deadline, left, visit.site)
 }
 
 // The search has made `count` layers, and has dropped nothing that it needs.
@@ -214,11 +195,6 @@ proof fn starts_on_track(router: Router, sites: SiteSet, deadline: TimeOfDay, be
   require is_goal(router.limits, sites, deadline, best), router.layer == router.entries
   require router.entries == [first_entry(router.limits, sites)]
   claim router.is_on_track(best, 0)
-
-  sets_at_step(router.limits, sites, deadline, best, 0)
-  prove is_step_of(router.layer[0], best, 0)
-  unfold keeps_up(router.layer, router.limits.opens, best, 0)
-  unfold are_traced(router.entries, best)
 }
 
 spec fn first_entry(limits: Limits, sites: SiteSet) -> Entry {
@@ -228,9 +204,6 @@ spec fn first_entry(limits: Limits, sites: SiteSet) -> Entry {
 proof fn starts_sound(limits: Limits, sites: SiteSet) {
   require limits.are_right()
   claim are_sound(limits.day, sites, [first_entry(limits, sites)])
-
-  unfold limits.are_right()
-  unfold is_sound(limits.day, sites, Entry { ..first_entry(limits, sites), source: 0 })
 }
 
 proof fn stays_sound(router: Router, first: Size, size: Int, sites: SiteSet) {
@@ -294,18 +267,9 @@ proof fn stays_on_track(
       }
     }
   } by {
-    prove entries[first..][at - first] == entries[at]
     sets_at_step(limits, sites, deadline, best, step)
     unfold is_next(limits, router.layer, Entry { ..entries[at], source: 0 })
   }
-
-  prove keeps_up(entries[first..], limits.opens, best, count + 1) by {
-    prove every at in first..entries.size { entries[first..][at - first] == entries[at] }
-    unfold keeps_up(entries[first..], limits.opens, best, count + 1)
-  }
-
-  unfold are_traced(before.entries, best)
-  unfold are_traced(entries, best)
 }
 
 spec data Goal { sites: SiteSet, deadline: Int, best: Itinerary }
@@ -348,7 +312,5 @@ proof fn steps_back(
   }
 
   sets_at_step(limits, sites, deadline, best, count)
-  sets.one_site(left, stop)
   sets.adding(entry.left, entry.last)
-  unfold are_traced(entries, best)
 }

@@ -43,7 +43,6 @@ proof fn has_a_path_in_time(limits: Limits, legs: Legs, deadline: TimeOfDay, sit
       and legs.first[path[0]] + ticks_of(legs, path) <= (deadline - limits.opens) * ticks_per_minute
   }
 
-  unfold limits.are_right()
   best = best_route.itinerary_through(limits.day, sites)
   best_route.quickest_is_feasible(limits.day, sites)
   sites_are_possible(limits, best)
@@ -59,7 +58,6 @@ proof fn passes_screen(search: Search, trees: Trees, extras: Extras, lane: Int, 
   claim trees.bound_from_office(extras, lane, sites.count_ones()) <= search.available()
 
   has_a_path_in_time(search.limits, search.legs, search.deadline, sites)
-  unfold trees.are_bounds(extras, lane, sites)
 }
 
 // The first `end` candidates that meet the deadline are among the first `kept` of the band.
@@ -88,7 +86,6 @@ proof fn fits_is_an_itinerary(limits: Limits, sites: SiteSet) {
   spec best = best_route.itinerary_through(limits.day, sites)
   claim limits.allow(best) and best.visits.size > 0 and sites_of(best) == sites
 
-  unfold limits.are_right()
   best_route.quickest_is_feasible(limits.day, sites)
 }
 
@@ -125,8 +122,6 @@ proof fn leader_is_the_answer(day: Day, best: SiteSet) {
   claim is_the_answer(day, recurrence.route(day, best, office))
   claim if best == 0 { recurrence.route(day, best, office) == [] }
 
-  recurrence.arrival_is_least(day, 0, office)
-  unfold recurrence.route(day, best, office)
   if best != 0 {
     best_route.quickest_is_feasible(day, best)
     rival = best_route.itinerary_through(day, best)
@@ -140,7 +135,6 @@ proof fn leader_is_the_answer(day: Day, best: SiteSet) {
     }
   } by {
     value_has_merit(day, other)
-    cases other == 0
   }
 
   recurrence.best_route_is_the_answer(day, best)

@@ -61,9 +61,6 @@ proof fn first_site(graph: Graph, sites: SiteSet) {
 
   sets.lowest_member(sites)
   sets.removing(sites, sites.trailing_zeros())
-  prove has(sites & ~outside, sites.trailing_zeros())
-  spanning.tree_starts(graph, sites, sites & ~outside, 0)
-  unfold is_growing(graph, sites, outside, sites.trailing_zeros(), [no_link; site_lanes], 0)
 }
 
 proof fn next_site(
@@ -86,16 +83,10 @@ proof fn next_site(
   claim next < max_sites and rest.count_ones() == outside.count_ones() - 1
   claim is_growing(graph, sites, rest, next, links, paid + cost)
 
-  unfold is_growing(graph, sites, outside, newest, before, paid)
-  sets.lowest_member(outside)
-  prove chosen <= links[outside.trailing_zeros()] < no_link
-  prove has(outside, next)
   sets.one_site(outside, next)
   sets.removing(outside, next)
-  prove graph.is_least_crossing(sites, sites & ~outside, cost)
   spanning.tree_grows(graph, sites, sites & ~outside, paid, next, cost)
   sets.same_members(sites & ~rest, with_site(sites & ~outside, next))
-  unfold is_growing(graph, sites, rest, next, links, paid + cost)
 }
 
 proof fn last_site(
@@ -114,8 +105,6 @@ proof fn last_site(
 
   claim is_bound(bound, graph.legs, sites)
 
-  unfold is_growing(graph, sites, outside, newest, links, paid)
-  sets.first_sites(sites, max_sites)
   prove every path: List<SiteId> {
     if is_path(path, sites) {
       bound <= graph.legs.first[path[0]] + ticks_of(graph.legs, path)
@@ -145,7 +134,6 @@ proof fn one_more_between(rival: Itinerary, first: Int, end: Int) {
 
   prove done_by(rival, end) == with_site(done_by(rival, end - 1), site)
   prove not has(done_by(rival, first), site)
-  sets.same_members(sites_between(rival, first, end), with_site(before, site))
 }
 
 proof fn ticks_so_far(
@@ -176,8 +164,6 @@ proof fn ticks_so_far(
   }
 
   prove sets.set_of(path[..path.size - 1]) == before
-  unfold sets.set_of(path)
-  unfold ticks_to_finish(legs, path)
 }
 
 // An itinerary that meets the deadline is a path that does, from any of its visits on.
@@ -202,5 +188,4 @@ pub proof fn is_a_path_in_time(
   ticks_so_far(legs, limits, deadline, rival, first, rival.visits.size)
   legs_are_least(limits, rival, first, deadline)
   legs_are_least(limits, rival, rival.visits.size - 1, deadline)
-  unfold ticks_of(legs, path)
 }

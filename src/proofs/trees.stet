@@ -99,11 +99,8 @@ proof fn one_more_site(
   spec now = sites & with_site(done, site)
   claim trees.has_begun(after, lane, now)
 
-  unfold trees.has_begun(before, lane, sites & done)
   sets.same_members(now, sites & done)
-  sets.same_members(now, with_site(sites & done, site))
   sets.total_with(sites & done, site, trees.visits)
-  unfold trees.has_begun(after, lane, now)
 }
 
 spec fn Trees.is_growing(
@@ -132,20 +129,6 @@ spec fn Trees.is_growing(
 proof fn first_site(trees: Trees, forest: Forest, lane: Lane, sites: SiteSet) {
   require trees.has_begun(forest, lane, sites)
   claim trees.is_growing(forest.nearest, lane, sites, forest.newest[lane], forest.totals[lane])
-
-  unfold trees.has_begun(forest, lane, sites)
-  inside = inside_of(sites, forest.nearest, lane, forest.newest[lane])
-  if sites != 0 {
-    prove has(inside, forest.newest[lane])
-    spanning.tree_starts(
-      trees.graph,
-      sites,
-      inside,
-      forest.totals[lane] - total(sites, trees.visits),
-    )
-  }
-
-  unfold trees.is_growing(forest.nearest, lane, sites, forest.newest[lane], forest.totals[lane])
 }
 
 // The `done` sites have been linked to the newest, and `chosen` is one of them that's still
@@ -192,8 +175,6 @@ proof fn next_site(
   require new_sum <= sum + (if cheapest == 255 { 0 } else { cheapest })
   claim trees.is_growing(after, lane, sites, chosen, new_sum)
 
-  unfold trees.is_growing(before, lane, sites, newest, sum)
-  unfold trees.has_linked(after, before, lane, all_sites, newest, cheapest, chosen)
   if sites != 0 and is_subset(sites, trees.sites) {
     (inside, larger) =
       (inside_of(sites, before, lane, newest), inside_of(sites, after, lane, chosen))
@@ -210,15 +191,11 @@ proof fn next_site(
 
     if cheapest == 255 {
       sets.same_members(larger, inside)
-      spanning.tree_stays(trees.graph, sites, inside, paid, now_paid)
     } else {
       sets.same_members(larger, with_site(inside, chosen))
       spanning.tree_grows(trees.graph, sites, inside, paid, chosen, cheapest)
-      spanning.tree_stays(trees.graph, sites, larger, paid + cheapest, now_paid)
     }
   }
-
-  unfold trees.is_growing(after, lane, sites, chosen, new_sum)
 }
 
 proof fn last_site(
@@ -235,9 +212,6 @@ proof fn last_site(
     extras.first[lane] == start.firsts[lane]
   claim trees.are_bounds(extras, lane, sites)
 
-  unfold trees.has_begun(start, lane, sites)
-  unfold trees.is_growing(forest.nearest, lane, sites, forest.newest[lane], forest.totals[lane])
-  sets.first_sites(sites, max_sites)
   if sites != 0 and is_subset(sites, trees.sites) {
     inside = inside_of(sites, forest.nearest, lane, forest.newest[lane])
     paid = forest.totals[lane] - total(sites, trees.visits)
@@ -248,6 +222,4 @@ proof fn last_site(
       spanning.tree_is_a_bound(trees.graph, sites, inside, paid, path)
     }
   }
-
-  unfold trees.are_bounds(extras, lane, sites)
 }

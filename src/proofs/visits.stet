@@ -81,7 +81,6 @@ proof fn is_least_cutoff(limits: Limits, left: SiteSet, site: SiteId, starts: In
   if end > 0 {
     is_least_cutoff(limits, left, site, starts, end - 1)
     sites_of_nibble(left, end - 1)
-    unfold nibble_cutoff(limits, end - 1, (left >> (4 * (end - 1))) & 15, site)
   }
 }
 
