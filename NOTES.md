@@ -25,6 +25,9 @@ SPEC.md doesn't settle these. Each has the answer that the program gives today.
 ## Other rules
 - Among itineraries of equal priority, the one with the most visits wins, and then the one that gets
   back first. So a site with priority 0 is visited if it costs no other its place.
+- A tie that's left goes by the order of the `site` lines. Of two sets of sites, the one without the
+  last site in which they differ wins. Then, going back from the day's end, each stop is reached from
+  the first-listed site that gets there soonest.
 - Among equally few mandatory visits to give up, it names those that leave the best day.
 - A visit has to start within its window, but may finish after it.
 - Times are whole minutes from 00:00 to 24:00, so a day can't run past midnight.

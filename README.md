@@ -65,25 +65,46 @@ The most valuable set that has a route wins. If that takes too much work (src/bu
 are only a few sites, the full search is used instead.
 
 src/itinerary.stet states the rules without masks, and src/plan.stet holds either search to them.
-bench/days.awk writes the days that the program was tuned on.
+bench/days.awk writes the days that the program was tuned on, and bench/extreme.awk writes odd ones.
 
 ## What's proved, checked and tested
-**Checked on every run,** by code that's proved to let nothing else through: each visit starts
-within its window, with time to travel to it and do it, no site is visited twice or before its
-prerequisites, and the day ends on time. If the search broke one of these, the program would stop
-with a panic and print no itinerary.
-
-**Proved:**
+**Proved,** for every day that has been read, and whichever search plans it (src/plan.stet):
+- Each visit starts within its window, with time to travel to it and do it. No site is visited twice
+  or before its prerequisites, and the day ends on time.
 - An itinerary has every mandatory visit, and each site is either visited or postponed, never both.
-- In the full search, a time and a stop come back unchanged from packing, and the lesser of two
-  packed values has the earlier time and the stop that goes with it.
-- The formula for a state's cell in the full search's table gives no two states the same one.
+- No feasible itinerary that has the mandatory visits has a higher total priority. None with the
+  same priority has more visits, and none with as many gets back sooner.
+- The mandatory visits are refused only when they can't all fit. No itinerary gives up fewer than
+  those that are named, and the best one gives up just those.
+- Skipping states never changes the answer, even among ties. That covers the limits, the candidates,
+  both bounds, and the hash table that groups the states.
+- In both searches, a time and a stop come back unchanged from packing, and a minimum chooses the
+  earliest time with the stop that goes with it. In the full search's table, a state reads back as it
+  was set, and setting it changes no other.
+
+**Where the proofs stop:**
+- They're about runs that give an answer. They don't say how long one takes, or that it ends, or that
+  it doesn't stop with a panic at an index or an overflow. Only reading the file's text is proved to
+  have no such panic.
+- They begin with the day that was read, and end with the plan, before it's put into words.
+- "Feasible" means `is_feasible` in src/itinerary.stet. The tests hold that to a separate model,
+  which is written from the spec and tries every order.
+
+**Checked on every run:** the order that a search chooses goes through the plain rules, which work
+out its times. If it broke one, the program would panic and print no itinerary. That's proved never
+to happen.
 
 **Only tested:**
-- That no feasible itinerary has a higher priority, and that the mandatory visits are refused only
-  when they can't all fit. Both are compared with trying every order on small random days. The
-  search is also run on days of twenty sites whose best answers are known another way.
-- That skipping states never changes the answer, even among ties. The two searches are compared on
-  random days, and test/busy-days.sh holds 300 days of twenty sites to the full search's plans. The
-  bounds, and the packing in src/routes.stet, are only tested too.
-- That the file is read, and the plan is printed, faithfully.
+- That the file is read, and the plan is printed, faithfully. Random days are written in random
+  layouts and read back, and every word that the command prints for one is compared with the day.
+- That both searches do give an answer, on random days of up to twenty sites. Some have the largest
+  priorities, impossible trips, many mandatory visits or chains of prerequisites.
+- That twenty sites take seconds at most, by the scripts in test/, and that a state takes four bytes
+  in both searches. The total memory that's given above was measured by hand.
+
+### Finding your way in the proofs
+src/recurrence.stet is the dynamic program as a formula, with the proof that no itinerary beats its
+answer. Each search claims to give that answer. For the one that skips states, src/best_route.stet
+shows that the answer is a feasible itinerary, and each stage claims to rule none of those out.
+src/spanning.stet has the argument for the bounds, and src/sets.stet and src/merit.stet define terms.
+A module's own lemmas are in src/proofs/. The top-level proofs/ folder is written by `stet prove`.

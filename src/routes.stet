@@ -6,14 +6,14 @@
 part proofs/entries, proofs/groups, proofs/layers, proofs/routes, proofs/visits
 
 import masks
+import ./best_route {
+  is_on_course, is_quickest, itinerary_through, order_of, place_next, quickest_is_feasible,
+}
 import ./budget { Budget, OverBudget }
 import ./day { Day, Place, SiteId, TimeOfDay, max_sites, office }
 import ./itinerary { Itinerary }
 import ./limits { Limits, Span, Spans, lanes, too_long }
 import ./merit { done_by, place_after, time_after }
-import ./best_route {
-  is_on_course, is_quickest, order_of, place_next, itinerary_through, quickest_is_feasible,
-}
 import ./recurrence { arrival, back_at, cell }
 import ./sets { below, has, is_subset, with_site, without_site }
 import ./spanning { is_path, ticks_of }
