@@ -84,8 +84,7 @@ bench/days.awk writes the days that the program was tuned on, and bench/extreme.
 
 **Where the proofs stop:**
 - They're about runs that give an answer. They don't say how long one takes, or that it ends, or that
-  it doesn't stop with a panic at an index or an overflow. Only reading the file's text is proved to
-  have no such panic.
+  it doesn't stop with a panic at an index or an overflow.
 - They begin with the day that was read, and end with the plan, before it's put into words.
 - "Feasible" means `is_feasible` in src/itinerary.stet. The tests hold that to a separate model,
   which is written from the spec and tries every order.
@@ -97,8 +96,9 @@ to happen.
 **Only tested:**
 - That the file is read, and the plan is printed, faithfully. Random days are written in random
   layouts and read back, and every word that the command prints for one is compared with the day.
-- That both searches do give an answer, on random days of up to twenty sites. Some have the largest
-  priorities, impossible trips, many mandatory visits or chains of prerequisites.
+- That neither search panics or runs forever. The two are compared on random days of up to twenty
+  sites, some with the largest priorities, impossible trips, many mandatory visits or chains of
+  prerequisites.
 - That twenty sites take seconds at most, by the scripts in test/, and that a state takes four bytes
   in both searches. The total memory that's given above was measured by hand.
 
