@@ -90,6 +90,13 @@ test "mandatory visits that can't all fit give no itinerary, and exit with 1" wi
   })
 }
 
+test "a comment doesn't hide the sites below it when lines end in CR" with scenarios {
+  input = tuesday.utf8_lossy().replace("13:00", "13:00  # A half day.").replace("\n", "\r")
+  with_tool(() => {
+    expect run_command("", input: input) == CommandResult { stdout: tuesday_plan }
+  })
+}
+
 fn refusal(message: Str) -> CommandResult {
   CommandResult { exit_code: 2, stderr: "best-day: {message}\n" }
 }
