@@ -1,5 +1,5 @@
 import ./samples { extreme_day, random_day }
-import ./written { as_in_a_file, file_of }
+import ./written { as_in_a_file, file_of, line_ends, lines_of }
 
 const sample = """
   # A site can be named before its own line.
@@ -43,10 +43,24 @@ test "any day reads back from its file, in any layout" (seed: u64, site_count: P
 
 test "a file that has lost a line is refused, or lost nothing" (seed: u64) {
   day = as_in_a_file(extreme_day(seed, 4), seed)
-  lines = file_of(day, seed).lines()
+  lines = lines_of(day, seed)
   for lost in 0..lines.size {
     found = parse((lines[..lost] + lines[lost + 1..]).join("\n")) catch _ { continue }
     expect found == day
+  }
+}
+
+test "no line goes unread, and each has its own number" (seed: u64) {
+  lines = lines_of(as_in_a_file(extreme_day(seed, 3), seed), seed)
+  for line_end in line_ends {
+    for at in 0..=lines.size {
+      _ = parse((lines[..at] + ["nonsense"] + lines[at..]).join(line_end)) catch e {
+        expect e.line_number == at + 1
+        continue
+      }
+
+      panic("line {at + 1} wasn't read")
+    }
   }
 }
 

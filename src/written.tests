@@ -28,7 +28,27 @@ pub fn as_in_a_file(take day: Day, seed: u64) -> Day {
   day
 }
 
+// These are all that Unicode has.
+pub const line_ends: List<Text> = [
+  "\n",
+  "\r\n",
+  "\r",
+  "\u{b}",
+  "\u{c}",
+  "\u{85}",
+  "\u{2028}",
+  "\u{2029}",
+]
+
+// A file that was pasted together may have several kinds of line end.
 pub fn file_of(day: Day, seed: u64) -> Text {
+  var rng = random.new(~seed)
+  ends = rng.sample(line_ends, rng.between(1, 3))
+  text = lines_of(day, seed).map(line => line + ends[rng.below(ends.size)]).join("")
+  if rng.chance(0.5) { text.trim_end() } else { text }
+}
+
+pub fn lines_of(day: Day, seed: u64) -> List<Text> {
   var rng = random.new(seed)
 
   // Only the sites have to stay in order among themselves, and likewise the table's lines.
@@ -38,22 +58,22 @@ pub fn file_of(day: Day, seed: u64) -> Text {
     table_lines(edit rng, day),
   ]
 
-  var text = ""
-  line_end = ["\n", "\r\n"][rng.below(2)]
+  var lines = List<Text>()
   while groups.any(group => not group.is_empty()) {
     edit group = groups[rng.below(3)]
     if group.is_empty() { continue }
     if rng.chance(0.1) {
-      text.add(["", "  ", "# site ghost priority 1"][rng.below(3)] + line_end)
+      lines.push(["", "  ", "# site ghost priority 1"][rng.below(3)])
     }
 
-    if rng.chance(0.2) { text.add(" \t") }
-    for word in group.remove(0) { text.add(word + [" ", " ", "   ", "\t"][rng.below(4)]) }
-    if rng.chance(0.2) { text.add("#mandatory takes 5") }
-    text.add(line_end)
+    var line = ""
+    if rng.chance(0.2) { line.add(" \t") }
+    for word in group.remove(0) { line.add(word + [" ", " ", "   ", "\t"][rng.below(4)]) }
+    if rng.chance(0.2) { line.add("#mandatory takes 5") }
+    lines.push(line)
   }
 
-  if rng.chance(0.5) { text.trim_end() } else { text }
+  lines
 }
 
 fn site_words(edit rng: random.Rng, day: Day, site: Site) -> List<Text> {
