@@ -37,3 +37,5 @@ SPEC.md doesn't settle these. Each has the answer that the program gives today.
 - Sites whose prerequisites form a cycle aren't an error. They can't be visited, so they're
   postponed, or reported as not fitting if they're mandatory.
 - Names are case-sensitive, and no site can be called `office`.
+- A line ends at LF, CR LF, CR or any of Unicode's other line ends: VT, FF, NEL, LS and PS.
+- A comment runs from a word that begins with `#` to the end of its line, so `unit#4` is a name.

@@ -1,6 +1,7 @@
 // Reads the file that describes a day. README.md has its format.
 must only panic explicitly
 
+import unicode
 import ./clock
 import ./day {
   Day, Minutes, Place, Site, SiteId, Sites, TravelTimes, Window, all_day, max_sites, office,
@@ -23,7 +24,8 @@ type Draft {
 }
 
 pub fn parse(text: Str) -> Day {
-  lines = text.trim_prefix("\u{feff}").lines()
+  contents = text.trim_prefix("\u{feff}").replace("\r\n", "\n")
+  lines = unicode.split_where(contents, is_line_end)
 
   // The names are collected first, so that a line can refer to a site that's further down.
   var draft = Draft { names: [] }, words = List<Str>()
@@ -40,6 +42,11 @@ pub fn parse(text: Str) -> Day {
   }
 
   draft.finish()
+}
+
+// An editor may start a new line at any of these. A comment that ran past one would hide that line.
+fn is_line_end(c: Char) -> Bool {
+  c is '\n' | '\r' | '\u{b}' | '\u{c}' | '\u{85}' | '\u{2028}' | '\u{2029}'
 }
 
 // Leaves out the comment, which runs from a word that begins with #.
