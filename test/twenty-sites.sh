@@ -84,4 +84,10 @@ if [ -c /dev/full ]; then
   echo "day 08:00-16:00" | "$PROGRAM" > /dev/full 2> out || code=$?
   [ "$code" = 3 ]
   expect_text "the output was lost"
+
+  # Nor is lost help.
+  code=0
+  "$PROGRAM" --help > /dev/full 2> out || code=$?
+  [ "$code" = 3 ] || { echo "expected exit code 3 for lost help, but got $code"; exit 1; }
+  expect_text "the output was lost"
 fi
