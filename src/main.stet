@@ -9,7 +9,7 @@ import ./day_file
 import ./plan
 import ./report
 
-const exit_planned: u8 = 0
+const exit_success: u8 = 0
 const exit_overbooked: u8 = 1
 const exit_bad_input: u8 = 2
 const exit_output_lost: u8 = 3
@@ -43,16 +43,23 @@ fn read_day(file: cli.FileOrDash?) -> Day {
 }
 
 fn main() -> u8 {
-  options = cli.read<Options>("best-day") catch e { return cli.report(e) }
+  options = cli.read<Options>("best-day", prints_help: false) catch e {
+    if e.reason is not :help { return cli.report(e) }
+    return print(e.help.map(line => "{line}\n").join(""), exit_success)
+  }
+
   day = read_day(options.file) catch e {
     return io.report(exit_bad_input, "best-day: {system.unquoted_line(e.message)}")
   }
 
-  (output, exit_code) = match plan.plan_day(day) {
-    :planned(best, postponed) => (report.planned(day, best, postponed), exit_planned)
-    :overbooked(left_out) => (report.overbooked(day, left_out), exit_overbooked)
+  match plan.plan_day(day) {
+    :planned(best, postponed) => print(report.planned(day, best, postponed), exit_success)
+    :overbooked(left_out) => print(report.overbooked(day, left_out), exit_overbooked)
   }
+}
 
+// Returns `exit_code`, unless the output is lost.
+fn print(output: Str, exit_code: u8) -> u8 {
   io.write_stdout(output) catch e {
     return io.report(exit_output_lost, "best-day: the output was lost: {e}")
   }

@@ -41,6 +41,17 @@ test "the day comes from a file or from standard input" with scenarios {
   })
 }
 
+test "the help has an example that can be planned" with scenarios {
+  with_tool(() => {
+    help = run_command(each("--help", "-h"))
+    expect help.exit_code == 0 and help.stderr == ""
+    expect help.stdout.starts_with("usage: best-day [FILE]\n")
+
+    example = help.stdout.lines().filter(line => line.cut(' ').0 is "day" | "site" | "to" | "from")
+    expect run_command("", input: example.join("\n")).stdout.starts_with("Visits 2 of 2 sites")
+  })
+}
+
 test "a wait shows as a start after the arrival" with scenarios {
   expected = """
     Visits 1 of 1 site, for a priority of 2 out of 2.
@@ -105,6 +116,7 @@ test "bad input exits with 2" with scenarios {
   with_tool(() => {
     write_file("binary", [u8(0xff)])
     expect run_command("binary") == refusal("the input isn't UTF-8 text")
+    expect run_command("--unknown").exit_code == 2
     expect run_command("missing") == refusal("\"missing\": no such file or folder")
     expect run_command("", input: "") == refusal("there's no 'day' line")
     expect run_command("", input: one_site("mill", "priority 2"))
