@@ -70,8 +70,9 @@ bench/days.awk writes the days that the program was tuned on, and bench/extreme.
 ## What's proved, checked and tested
 **Proved,** for every day that has been read, and whichever search plans it (src/plan.stet):
 - Each visit starts within its window, with time to travel to it and do it. No site is visited twice
-  or before its prerequisites, and the day ends on time.
+  or before its prerequisites, and the day ends on time. She only ever waits for a window to open.
 - An itinerary has every mandatory visit, and each site is either visited or postponed, never both.
+  Only the day's own sites are postponed, and none is listed twice.
 - No feasible itinerary that has the mandatory visits has a higher total priority. None with the
   same priority has more visits, and none with as many gets back sooner.
 - The mandatory visits are refused only when they can't all fit. No itinerary gives up fewer than

@@ -39,6 +39,11 @@ pub spec fn is_visited(visits: [Visit], site: Int) -> Bool {
   any visit in visits { visit.site == site }
 }
 
+pub spec fn is_prompt(day: Day, visit: Visit) -> Bool {
+  site = day.sites.get(visit.site) else return false
+  visit.starts == visit.arrives or visit.starts == site.window.opens
+}
+
 pub spec fn keeps_order(day: Day, itinerary: Itinerary, order: [SiteId]) -> Bool {
   is_feasible(day, itinerary)
     and itinerary.visits.size == order.size
@@ -62,6 +67,10 @@ pub fn schedule(day: Day, order: [SiteId]) -> Itinerary? {
     is_feasible(day, itinerary) and itinerary.visits.map(visit => visit.site) == order
   }
 
+  claim if result is some(itinerary) {
+    every visit in itinerary.visits { is_prompt(day, visit) }
+  }
+
   // No feasible order is refused, and none could be back any sooner.
   claim every other: Itinerary {
     if keeps_order(day, other, order) {
@@ -75,6 +84,7 @@ pub fn schedule(day: Day, order: [SiteId]) -> Itinerary? {
       visits[i].site == order[i] and can_follow(day, visits[..i], visits[i])
     }
 
+    invariant every visit in visits { is_prompt(day, visit) }
     invariant every other: Itinerary {
       if keeps_order(day, other, order) and at > 0 {
         visits[at - 1].finishes <= other.visits[at - 1].finishes
@@ -97,6 +107,7 @@ pub fn schedule(day: Day, order: [SiteId]) -> Itinerary? {
 
 fn next_visit(day: Day, earlier: [Visit], id: SiteId) -> Visit? {
   claim if result is some(visit) { visit.site == id and can_follow(day, earlier, visit) }
+  claim if result is some(visit) { is_prompt(day, visit) }
   claim every other: Visit {
     if other.site == id and is_open_after(day, earlier, other) {
       result is some(visit) and visit.finishes <= other.finishes

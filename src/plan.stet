@@ -4,7 +4,7 @@ part proofs/plan
 
 import ./best_route
 import ./day { Day, SiteId }
-import ./itinerary { Itinerary, Visit, includes, is_feasible, is_visited }
+import ./itinerary { Itinerary, Visit, includes, is_feasible, is_prompt, is_visited }
 import ./merit { mandatory_marks, priorities, sites_of }
 import ./recurrence { back_at, is_the_answer }
 import ./search
@@ -54,6 +54,16 @@ pub fn plan_day(day: Day) -> Plan {
     every id in 0..day.sites.size { postponed.has(id) != is_visited(itinerary.visits, id) }
   }
 
+  // Only her own sites are postponed, and none is listed twice.
+  claim if result is :planned(itinerary, postponed) {
+    postponed == range_list(0, day.sites.size).filter(id => not is_visited(itinerary.visits, id))
+  }
+
+  // She only ever waits for a window to open.
+  claim if result is :planned(itinerary, _) {
+    every visit in itinerary.visits { is_prompt(day, visit) }
+  }
+
   claim if result is :overbooked(left_out) {
     left_out.size > 0
       and every id in left_out { id < day.sites.size and day.sites[id].is_mandatory }
@@ -75,7 +85,8 @@ pub fn plan_day(day: Day) -> Plan {
     }
   }
 
-  // Ties are settled as NOTES.md says, and giving up just the visits that are named is enough.
+  // A tie goes to the most visits, and then the earliest return. Giving up just the visits that are
+  // named is enough.
   claim match result {
     :planned(itinerary, _) => is_best(day, itinerary)
     :overbooked(left_out) => any best: Itinerary {
