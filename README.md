@@ -97,6 +97,7 @@ to happen.
 **Only tested:**
 - That the file is read, and the plan is printed, faithfully. Random days are written in random
   layouts and read back, and every word that the command prints for one is compared with the day.
+- That the last ties, which both searches settle alike, go by the order of the sites as NOTES.md says.
 - That neither search panics or runs forever. The two are compared on random days of up to twenty
   sites, some with the largest priorities, impossible trips, many mandatory visits or chains of
   prerequisites.

@@ -14,16 +14,38 @@ fn order_from_both(day: Day) -> List<SiteId> {
   order
 }
 
+// NOTES.md's rule for the ties that are left, where less is better: the sites from the last listed
+// down, and then each stop and the arrival there, going back from the day's end.
+fn tie_break(day: Day, route: model.Route) -> (List<Int>, List<(Int, Int)>) {
+  timed = itinerary.schedule(day, route.order.map(id => SiteId(id))) else panic("it's feasible")
+  stops = timed.visits.map(visit => (Int(visit.site), Int(visit.arrives)))
+  (route.order.sorted().reversed(), stops.reversed())
+}
+
 fn expect_best(day: Day) {
   routes = model.feasible_routes(day)
   order = order_from_both(day)
   found = routes.first_where(route => route.order == order) else panic("{order} isn't feasible")
   expect routes.all(route => merit(route) <= merit(found))
   expect itinerary.schedule(day, order)?.returns == found.returns
+
+  tied = routes.filter(route => merit(route) == merit(found))
+  expect tied.all(route => tie_break(day, found) <= tie_break(day, route))
 }
 
 test "no order of a few sites is better" (seed: u64) {
   for site_count in 0..=8 { expect_best(random_day(seed, site_count)) }
+}
+
+test "the order of the sites settles a day with many ties" (seed: u64) {
+  var day = random_day(seed, 5)
+  for edit row in day.travel {
+    for edit trip in row {
+      trip = if trip < 40 { 10 } else { 20 }
+    }
+  }
+
+  expect_best(day)
 }
 
 // Narrow windows leave few enough orders to try them all.
