@@ -627,7 +627,8 @@ fn Router.narrow(edit self, first_state: Size, first_source: Size) {
 
 // Returns the greatest slack that `narrow_layer` states reach, and the number that are above it.
 simd fn slack_to_keep(slacks: [i16]) -> (i16, Int) {
-  var reached: i16 = 0, not_reached = (slacks.max() else 0) + 1, above = 0
+  greatest = slacks.max() else panic("only a wide layer is narrowed")
+  var reached: i16 = 0, not_reached = greatest + 1, above = 0
   while not_reached - reached > 1 {
     middle = reached + (not_reached - reached) / 2
     count = slacks.count(slack => slack >= middle)

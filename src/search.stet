@@ -6,7 +6,7 @@
 part proofs/search
 
 import ./best_route
-import ./budget { Budget }
+import ./budget { Budget, OverBudget }
 import ./candidates { Candidate, Candidates, are_valued, is_listed, values_of }
 import ./day { Day, SiteId, TimeOfDay, max_sites, office }
 import ./full_search
@@ -34,7 +34,7 @@ pub fn best_order(day: Day) -> List<SiteId> {
   tested claim same as full_search.best_order
 
   if day.sites.size <= few_sites { return full_search.best_order(day) }
-  pruned_order(day, budget_for(day)) catch _ { full_search.best_order(day) }
+  pruned_order(day, budget_for(day)) catch OverBudget(_) { full_search.best_order(day) }
 }
 
 // Skipping states changes nothing, even among ties.
