@@ -46,6 +46,9 @@ test "the order of the sites settles a day with many ties" (seed: u64) {
   }
 
   expect_best(day)
+
+  // Any three of these fit, so whole sets tie as well.
+  expect_best(Day { ..day_of(List.filled(5, site(1, 130))), travel: day.travel })
 }
 
 // Narrow windows leave few enough orders to try them all.
