@@ -11,6 +11,11 @@ SPEC.md doesn't settle these. Each has the answer that the program gives today.
 - **Does the dynamic program have to visit every subset?** No. Sets are tried in order of value, and
   bounds skip the states that can't be in the best itinerary. Each state that's made takes four
   bytes, but finding it again needs a mask for its set and an index of the newest layer as well.
+- **Should a name with invisible or control characters be refused?** It's accepted. A control
+  character prints as U+FFFD, and a mark of text direction is left out. So two names can print alike,
+  and one that has nothing but such marks prints as a blank.
+- **Should a refusal say why a mandatory visit doesn't fit?** It only names the visit, even when the
+  cause is a window outside the day, or a prerequisite that can't be made.
 
 ## Rules that always hold
 1. Every visit starts within its window, and I have the time to get there and to do it.
