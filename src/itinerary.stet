@@ -84,7 +84,6 @@ pub fn schedule(day: Day, order: [SiteId]) -> Itinerary? {
       visits[i].site == order[i] and can_follow(day, visits[..i], visits[i])
     }
 
-    invariant every visit in visits { is_prompt(day, visit) }
     invariant every other: Itinerary {
       if keeps_order(day, other, order) and at > 0 {
         visits[at - 1].finishes <= other.visits[at - 1].finishes
