@@ -1,21 +1,7 @@
 # Notes
 
 ## Open questions
-SPEC.md doesn't settle these. Each has the answer that the program gives today.
-- **Does the day end at the last site, or back at the office?** Back at the office, where it began.
-  To end at the last site, give 0 for each trip to the office.
-- **Can a visit go ahead if one that must come first is postponed?** No, it's postponed too. So a
-  mandatory visit needs its prerequisites that day, even those that aren't marked mandatory.
-- **Should there be an itinerary when the mandatory visits can't all fit?** None is printed. The
-  inspector is told the fewest that she'd have to give up, and she decides.
-- **Does the dynamic program have to visit every subset?** No. Sets are tried in order of value, and
-  bounds skip the states that can't be in the best itinerary. Each state that's made takes four
-  bytes, but finding it again needs a mask for its set and an index of the newest layer as well.
-- **Should a name with invisible or control characters be refused?** It's accepted. A control
-  character prints as U+FFFD, and a mark of text direction is left out. So two names can print alike,
-  and one that has nothing but such marks prints as a blank.
-- **Should a refusal say why a mandatory visit doesn't fit?** It only names the visit, even when the
-  cause is a window outside the day, or a prerequisite that can't be made.
+None.
 
 ## Rules that always hold
 1. Every visit starts within its window, and I have the time to get there and to do it.
@@ -24,23 +10,42 @@ SPEC.md doesn't settle these. Each has the answer that the program gives today.
 4. No itinerary that keeps these rules has a higher total priority than mine.
 5. My itinerary has every mandatory visit. I'm told that they can't all fit only when that's so.
 6. Every site that I asked for is either in the itinerary or listed as postponed.
-7. Twenty sites take seconds at most, and four bytes for each state.
+7. Twenty sites with three breaks take seconds at most, and four bytes for each state. A day without
+   breaks pays nothing for them, in time or in memory.
 8. Skipping states changes nothing that's printed, even among ties.
+9. I get every break, whole, in order and starting within its window, and never while I'm driving or
+   inspecting. Each is over by the end of the day, and none is given up for a visit.
+10. I only ever wait for a window to open, a visit's or a break's.
 
 ## Other rules
+- The day ends at the office, where it began. She's back when she reaches it, even if a break
+  follows. To end at the last site, give 0 for each trip to the office.
+- A postponed prerequisite postpones what follows it. So a mandatory visit needs its prerequisites
+  that day, even those that aren't marked mandatory.
+- An overbooked day has no itinerary. The refusal names the fewest visits to give up, and gives no
+  reason, except to say if they would all fit without the breaks.
+- The search may skip states, and keep masks and an index beside their four bytes.
 - Among itineraries of equal priority, the one with the most visits wins, and then the one that gets
   back first. So a site with priority 0 is visited if it costs no other its place.
 - A tie that's left goes by the order of the `site` lines. Of two sets of sites, the one without the
   last site in which they differ wins. Then, going back from the day's end, each stop is reached from
   the first-listed site that gets there soonest.
+- With breaks, that goes back from her return a step at a time, where a step is a drive, a visit or a
+  break. Each follows the step that leaves her free for it soonest. If a break does that as soon as a
+  drive or a visit does, the break is chosen. Of two equal returns from the same site, the one that
+  leaves more breaks for the office wins. So a tie puts a break later, and not sooner.
 - Among equally few mandatory visits to give up, it names those that leave the best day.
-- A visit has to start within its window, but may finish after it.
+- A visit or a break has to start within its window, but may finish after it.
 - Times are whole minutes from 00:00 to 24:00, so a day can't run past midnight.
 - Priorities, durations and travel times are whole numbers from 0 to 4,294,967,295.
 - Travel times are used as given. She doesn't pass through a site without visiting it, even if that
   would be quicker. The time from a place to itself has to be 0, if it's given.
 - Sites whose prerequisites form a cycle aren't an error. They can't be visited, so they're
   postponed, or reported as not fitting if they're mandatory.
-- Names are case-sensitive, and no site can be called `office`.
+- Names are case-sensitive, and no site can be called `office`. If a break and a site share a name,
+  the mistake is on the break's line, whichever comes first.
+- A name may have invisible or control characters. A control character prints as U+FFFD, and a mark
+  of text direction is left out, so two names can print alike.
+- A window of 00:00-24:00 prints as `any`, for a break as for a site.
 - A line ends at LF, CR LF, CR or any of Unicode's other line ends: VT, FF, NEL, LS and PS.
 - A comment runs from a word that begins with `#` to the end of its line, so `unit#4` is a name.
