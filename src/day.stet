@@ -1,6 +1,7 @@
-// What the inspector asks for: her working hours, the sites and the travel times between them.
+// What the inspector asks for: her hours and breaks, the sites and the travel times between them.
 
 pub const max_sites = 20
+pub const max_breaks = 3
 pub const minutes_per_day = 24 * 60
 
 // A position in a day's list of sites.
@@ -30,8 +31,17 @@ pub data Site {
 
 pub type Sites = List<Site> where it.size <= max_sites
 
+pub type BreakMinutes = Minutes where it >= 1
+
+// Like a visit, it has to start in its window, and may finish after it.
+pub data Break { name: Text, duration: BreakMinutes, window: Window }
+
+// They're taken in this order, so a count says which of them have been.
+pub type Breaks = List<Break> where it.size <= max_breaks
+pub type BreakCount = Int where 0 <= it <= max_breaks
+
 // Indexed by the place that's left, and then by the one that's reached. A trip may take longer than
 // its reverse, or than a detour.
 pub type TravelTimes = [[Minutes; max_sites + 1]; max_sites + 1]
 
-pub data Day { hours: Window, sites: Sites, travel: TravelTimes }
+pub data Day { hours: Window, sites: Sites, travel: TravelTimes, breaks: Breaks = [] }

@@ -1,7 +1,10 @@
 // Days for the tests of several modules.
 import random
 import ./budget { Budget }
-import ./day { Day, Minutes, Site, Sites, Window, all_day, max_sites, minutes_per_day }
+import ./day {
+  Break, BreakMinutes, Day, Minutes, Site, Sites, TimeOfDay, Window, all_day, max_sites,
+  minutes_per_day,
+}
 import ./states { SiteSet }
 
 // A day from 08:00 to 16:00, on which every trip takes the same time.
@@ -14,6 +17,10 @@ pub fn day_of(take sites: Sites, trip: Minutes = 10) -> Day {
 }
 
 pub fn site(priority: u32, duration: Minutes) -> Site { Site { name: "site", priority, duration } }
+
+pub fn break_of(duration: BreakMinutes, opens: TimeOfDay, closes: TimeOfDay) -> Break {
+  Break { name: "break", duration, window: Window { opens, closes } }
+}
 
 pub const unlimited = Budget { steps_left: Int.max_value() }
 

@@ -1,0 +1,72 @@
+// When the inspector takes her breaks, given which of them fall between two stops.
+import ./day { BreakCount, Day, Minutes, TimeOfDay }
+
+// A break as she takes it. A list of them is in the order of the day's breaks, from the first.
+pub data Rest { starts: TimeOfDay, finishes: TimeOfDay }
+
+// These are the day's first breaks: whole, in order, in their windows and within her hours.
+pub spec fn are_taken(day: Day, rests: [Rest]) -> Bool {
+  rests.size <= day.breaks.size and every id, rest in rests {
+    wanted = day.breaks[id]
+    wanted.window.opens <= rest.starts <= wanted.window.closes
+      and rest.finishes == rest.starts + wanted.duration
+      and day.hours.opens <= rest.starts
+      and rest.finishes <= day.hours.closes
+      and every earlier in 0..id { rests[earlier].finishes <= rest.starts }
+  }
+}
+
+// Returns the first break that she couldn't take even if she stayed at the office.
+pub fn first_misfit(day: Day) -> Size? {
+  var rests = List<Rest>()
+  if take_until(day, day.breaks.size, day.hours.opens, edit rests) is none {
+    rests.size
+  } else {
+    none
+  }
+}
+
+// When she reaches a stop, and when the breaks that she takes on arriving are over.
+pub data Journey { arrives: Int, ends: Int }
+
+// Makes a trip once she's `free`, and takes breaks around it until she has had `count`. As few as
+// their windows allow come before the drive. Returns none if they can't all be taken.
+pub fn journey(
+  day: Day,
+  count: BreakCount,
+  free: TimeOfDay,
+  trip: Minutes,
+  edit rests: List<Rest>,
+) -> Journey? {
+  had = rests.size
+  for before_drive in had..count + 1 {
+    rests.truncate(had)
+    leaves = try take_until(day, before_drive, free, edit rests)
+    arrives = leaves + trip
+    if take_until(day, count, arrives, edit rests) is some(ends) {
+      return Journey { arrives, ends }
+    }
+  }
+
+  none
+}
+
+// Takes breaks in a row until she has had `count`, and returns when she's free again. Stops with
+// none at one that doesn't fit.
+fn take_until(day: Day, count: BreakCount, free: Int, edit rests: List<Rest>) -> Int? {
+  var now = free
+  for id in rests.size..count {
+    rest = try next_rest(day, id, now)
+    now = rest.finishes
+    rests.push(rest)
+  }
+
+  now
+}
+
+fn next_rest(day: Day, id: Int, free: Int) -> Rest? {
+  wanted = try day.breaks.get(id)
+  starts = max(free, wanted.window.opens)
+  if starts > wanted.window.closes or starts + wanted.duration > day.hours.closes { return none }
+  Rest { starts, finishes: starts + wanted.duration }
+}
