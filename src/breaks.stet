@@ -16,6 +16,18 @@ pub spec fn are_taken(day: Day, rests: [Rest]) -> Bool {
   }
 }
 
+// No break interrupts something that lasts from one of these times to the other.
+pub spec fn is_clear(rests: [Rest], from: Int, until: Int) -> Bool {
+  every rest in rests { rest.finishes <= from or until <= rest.starts }
+}
+
+pub spec fn one_ends_at(rests: [Rest], time: Int) -> Bool {
+  any rest in rests { rest.finishes == time }
+}
+
+// How many breaks she has had by this time.
+pub spec fn taken_by(rests: [Rest], time: Int) -> Int { rests.count(rest => rest.finishes <= time) }
+
 // Returns the first break that she couldn't take even if she stayed at the office.
 pub fn first_misfit(day: Day) -> Size? {
   var rests = List<Rest>()

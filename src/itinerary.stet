@@ -1,25 +1,45 @@
 // What makes an itinerary feasible, and the times for a given order of visits. Nothing here uses
 // the search's masks or packed times, so it also serves as the check on the search's answer.
-import ./day { Day, Place, SiteId, TimeOfDay, office }
+import ./breaks { Journey, Rest, are_taken, is_clear, one_ends_at, taken_by }
+import ./day { BreakCount, Day, Minutes, Place, SiteId, TimeOfDay, office }
 import ./merit
+
+// A visit in an order, and how many of the day's breaks have been taken when it starts.
+pub data Stop { site: SiteId, breaks_before: BreakCount = 0 }
 
 pub data Visit { site: SiteId, arrives: TimeOfDay, starts: TimeOfDay, finishes: TimeOfDay }
 
-// The inspector leaves the office as her hours begin, and gets back to it at `returns`.
-pub data Itinerary { visits: List<Visit>, returns: TimeOfDay }
+// The inspector is at the office as her hours begin, and gets back to it at `returns`.
+pub data Itinerary { visits: List<Visit>, returns: TimeOfDay, rests: List<Rest> = [] }
 
 pub spec fn is_feasible(day: Day, itinerary: Itinerary) -> Bool {
   visits = itinerary.visits
   (every i in 0..visits.size { can_follow(day, visits[..i], visits[i]) })
-    and itinerary.returns == return_after(day, visits)
-    and itinerary.returns <= day.hours.closes
+    and return_after(day, visits) <= itinerary.returns <= day.hours.closes
+    and takes_breaks(day, itinerary)
+}
+
+// She gets every break, and none while she's driving or inspecting.
+pub spec fn takes_breaks(day: Day, itinerary: Itinerary) -> Bool {
+  opaque
+  (visits, rests, back) = (itinerary.visits, itinerary.rests, itinerary.returns)
+  rests.size == day.breaks.size
+    and are_taken(day, rests)
+    and are_undisturbed(day, visits, rests)
+    and is_clear(rests, back - trip_after(day, visits, office), back)
+}
+
+spec fn are_undisturbed(day: Day, visits: [Visit], rests: [Rest]) -> Bool {
+  every i, visit in visits {
+    is_clear(rests, visit.arrives - trip_after(day, visits[..i], visit.site), visit.arrives)
+      and is_clear(rests, visit.starts, visit.finishes)
+  }
 }
 
 spec fn can_follow(day: Day, earlier: [Visit], visit: Visit) -> Bool {
   if visit.site >= day.sites.size { return false }
   site = day.sites[visit.site]
-  visit.arrives == arrival_after(day, earlier, visit.site)
-    and visit.arrives <= visit.starts
+  arrival_after(day, earlier, visit.site) <= visit.arrives <= visit.starts
     and site.window.opens <= visit.starts <= site.window.closes
     and visit.finishes == visit.starts + site.duration
     and not is_visited(earlier, visit.site)
@@ -35,41 +55,75 @@ spec fn return_after(day: Day, visits: [Visit]) -> Int {
   if visits.is_empty() { day.hours.opens } else { arrival_after(day, visits, office) }
 }
 
+spec fn trip_after(day: Day, visits: [Visit], place: Place) -> Minutes {
+  from = visits.last()?.site else office
+  if from == office and place == office { 0 } else { day.travel[from][place] }
+}
+
 pub spec fn is_visited(visits: [Visit], site: Int) -> Bool {
   any visit in visits { visit.site == site }
 }
 
-pub spec fn is_prompt(day: Day, visit: Visit) -> Bool {
-  site = day.sites.get(visit.site) else return false
-  visit.starts == visit.arrives or visit.starts == site.window.opens
+spec fn free_after(day: Day, visits: [Visit]) -> TimeOfDay {
+  visits.last()?.finishes else day.hours.opens
 }
 
-pub spec fn keeps_order(day: Day, itinerary: Itinerary, order: [SiteId]) -> Bool {
+// Every drive, visit and break starts as its window opens, or as what comes before it ends.
+pub spec fn is_prompt(day: Day, itinerary: Itinerary) -> Bool {
+  (visits, rests, back) = (itinerary.visits, itinerary.rests, itinerary.returns)
+  are_visits_prompt(day, visits, rests)
+    and is_drive_prompt(day, visits, rests, office, back)
+    and every id, rest in rests {
+      rest.starts == back or is_rest_prompt(day, visits, rests, id)
+    }
+}
+
+spec fn are_visits_prompt(day: Day, visits: [Visit], rests: [Rest]) -> Bool {
+  every i, visit in visits {
+    is_drive_prompt(day, visits[..i], rests, visit.site, visit.arrives)
+      and (visit.starts == visit.arrives
+        or visit.starts == day.sites.get(visit.site)?.window.opens
+        or one_ends_at(rests, visit.starts))
+  }
+}
+
+spec fn is_drive_prompt(
+  day: Day,
+  earlier: [Visit],
+  rests: [Rest],
+  to: Place,
+  arrives: Int,
+) -> Bool {
+  leaves = arrives - trip_after(day, earlier, to)
+  leaves == free_after(day, earlier) or one_ends_at(rests, leaves)
+}
+
+spec fn is_rest_prompt(day: Day, visits: [Visit], rests: [Rest], id: Int) -> Bool {
+  starts = rests.get(id)?.starts else return false
+  starts == day.hours.opens
+    or starts == day.breaks.get(id)?.window.opens
+    or one_ends_at(rests, starts)
+    or any visit in visits { starts == visit.arrives or starts == visit.finishes }
+}
+
+pub spec fn keeps_order(day: Day, itinerary: Itinerary, order: [Stop]) -> Bool {
   is_feasible(day, itinerary)
     and itinerary.visits.size == order.size
-    and every i, visit in itinerary.visits { visit.site == order[i] }
+    and every i, visit in itinerary.visits {
+      visit.site == order[i].site
+        and taken_by(itinerary.rests, visit.starts) == order[i].breaks_before
+    }
 }
 
-// After the earlier visits, she could make this one at its time, though she might have to wait.
-spec fn is_open_after(day: Day, earlier: [Visit], visit: Visit) -> Bool {
-  site = day.sites.get(visit.site) else return false
-  max(arrival_after(day, earlier, visit.site), site.window.opens)
-      <= visit.starts
-      <= site.window.closes
-    and visit.starts + site.duration <= visit.finishes <= day.hours.closes
-    and not is_visited(earlier, visit.site)
-    and every first in site.prerequisites { is_visited(earlier, first) }
-}
-
-// Starts each visit as early as it can. Returns none if the order breaks one of the day's rules.
-pub fn schedule(day: Day, order: [SiteId]) -> Itinerary? {
+// Starts each visit and break as early as it can. Returns none if the order breaks one of the day's
+// rules.
+pub fn schedule(day: Day, order: [Stop]) -> Itinerary? {
   claim if result is some(itinerary) {
-    is_feasible(day, itinerary) and itinerary.visits.map(visit => visit.site) == order
+    is_feasible(day, itinerary)
+      and itinerary.visits.map(visit => visit.site) == order.map(stop => stop.site)
   }
 
-  claim if result is some(itinerary) {
-    every visit in itinerary.visits { is_prompt(day, visit) }
-  }
+  claim if result is some(itinerary) { is_prompt(day, itinerary) }
 
   // No feasible order is refused, and none could be back any sooner.
   claim every other: Itinerary {
@@ -78,58 +132,46 @@ pub fn schedule(day: Day, order: [SiteId]) -> Itinerary? {
     }
   }
 
-  var visits = List<Visit>()
-  for at, site in order {
-    invariant visits.size == at and every i in 0..at {
-      visits[i].site == order[i] and can_follow(day, visits[..i], visits[i])
-    }
-
-    invariant every other: Itinerary {
-      if keeps_order(day, other, order) and at > 0 {
-        visits[at - 1].finishes <= other.visits[at - 1].finishes
-      }
-    }
-
-    prove every other: Itinerary {
-      if keeps_order(day, other, order) { is_open_after(day, visits, other.visits[at]) }
-    } by {
-      merit.feasible_visit(day, other, at)
-    }
-
-    visits.push(try next_visit(day, visits, site))
+  var visits = List<Visit>(), rests = List<Rest>()
+  for stop in order {
+    journey = try journey_to(day, visits, stop.site, stop.breaks_before, edit rests)
+    visits.push(try next_visit(day, visits, stop.site, journey))
   }
 
-  returns = if visits.is_empty() { day.hours.opens } else { arrival(day, visits, office) }
-  if returns > day.hours.closes { return none }
-  Itinerary { visits, returns }
+  home = try journey_to(day, visits, office, day.breaks.size, edit rests)
+  if home.arrives > day.hours.closes { return none }
+  Itinerary { visits, returns: home.arrives, rests }
 }
 
-fn next_visit(day: Day, earlier: [Visit], id: SiteId) -> Visit? {
-  claim if result is some(visit) { visit.site == id and can_follow(day, earlier, visit) }
-  claim if result is some(visit) { is_prompt(day, visit) }
-  claim every other: Visit {
-    if other.site == id and is_open_after(day, earlier, other) {
-      result is some(visit) and visit.finishes <= other.finishes
-    }
+// She has had `count` breaks by the journey's end.
+fn journey_to(
+  day: Day,
+  earlier: [Visit],
+  place: Place,
+  count: BreakCount,
+  edit rests: List<Rest>,
+) -> Journey? {
+  (free, trip) = match earlier.last() {
+    some(last) => (last.finishes, day.travel[last.site][place])
+    none => (day.hours.opens, if place == office { 0 } else { day.travel[office][place] })
   }
 
+  breaks.journey(day, count, free, trip, edit rests)
+}
+
+fn next_visit(day: Day, earlier: [Visit], id: SiteId, journey: Journey) -> Visit? {
   site = try day.sites.get(id)
   if includes(earlier, id) { return none }
   if not site.prerequisites.all(first => includes(earlier, first)) { return none }
 
-  arrives = arrival(day, earlier, id)
-  starts = max(arrives, site.window.opens)
+  starts = max(journey.ends, site.window.opens)
   finishes = starts + site.duration
   if starts > site.window.closes or finishes > day.hours.closes { return none }
-  Visit { site: id, arrives, starts, finishes }
+  Visit { site: id, arrives: journey.arrives, starts, finishes }
 }
 
-fn arrival(day: Day, earlier: [Visit], place: Place) -> Int {
-  match earlier.last() {
-    some(last) => last.finishes + day.travel[last.site][place]
-    none => day.hours.opens + day.travel[office][place]
-  }
-}
+// The order that visits these sites before any break.
+pub fn stops_at(sites: [SiteId]) -> List<Stop> { sites.map(site => Stop { site }) }
 
 pub fn includes(visits: [Visit], site: SiteId) -> Bool {
   claim result == is_visited(visits, site)

@@ -1,12 +1,12 @@
 import ./day { Site, Window }
-import ./samples { day_of, site }
+import ./samples { break_of, day_of, site }
 
 test "she travels, waits for a window to open, and goes back to the office" {
   var day =
     day_of([site(1, 30), Site { ..site(1, 45), window: Window { opens: 600, closes: 610 } }])
   day.travel[0][1] = 25
   day.travel[1][office] = 5
-  expect schedule(day, [0, 1]) == Itinerary {
+  expect schedule(day, stops_at([0, 1])) == Itinerary {
     visits: [
       Visit { site: 0, arrives: 490, starts: 490, finishes: 520 },
       Visit { site: 1, arrives: 545, starts: 600, finishes: 645 },
@@ -16,29 +16,63 @@ test "she travels, waits for a window to open, and goes back to the office" {
 }
 
 test "with no visits she stays at the office" {
-  expect schedule(day_of([]), []) == Itinerary { visits: [], returns: 480 }
+  expect schedule(day_of([]), stops_at([])) == Itinerary { visits: [], returns: 480 }
 }
 
 test "a visit may start in its window's last minute, and no later" {
   early = Site { ..site(1, 30), window: Window { opens: 0, closes: 490 } }
-  expect schedule(day_of([early], trip: 10), [0]) is not none
-  expect schedule(day_of([early], trip: 11), [0]) is none
+  expect schedule(day_of([early], trip: 10), stops_at([0])) is not none
+  expect schedule(day_of([early], trip: 11), stops_at([0])) is none
 }
 
 test "she may get back in the day's last minute, and no later" {
-  expect schedule(day_of([site(1, 460)]), [0])?.returns == 960
-  expect schedule(day_of([site(1, 461)]), [0]) is none
-  expect schedule(day_of([site(1, u32.max_value())]), [0]) is none
+  expect schedule(day_of([site(1, 460)]), stops_at([0]))?.returns == 960
+  expect schedule(day_of([site(1, 461)]), stops_at([0])) is none
+  expect schedule(day_of([site(1, u32.max_value())]), stops_at([0])) is none
 }
 
 test "a visit needs its prerequisites before it" {
   day = day_of([site(1, 30), Site { ..site(1, 30), prerequisites: [0] }])
-  expect schedule(day, [0, 1]) is not none
-  expect schedule(day, [1, 0]) is none
-  expect schedule(day, [1]) is none
+  expect schedule(day, stops_at([0, 1])) is not none
+  expect schedule(day, stops_at([1, 0])) is none
+  expect schedule(day, stops_at([1])) is none
 }
 
 test "a site that's repeated or unknown is refused" {
-  expect schedule(day_of([site(1, 30)]), [0, 0]) is none
-  expect schedule(day_of([site(1, 30)]), [1]) is none
+  expect schedule(day_of([site(1, 30)]), stops_at([0, 0])) is none
+  expect schedule(day_of([site(1, 30)]), stops_at([1])) is none
+}
+
+test "breaks are taken before leaving, in a wait and after returning" {
+  var day = day_of([Site { ..site(1, 30), window: Window { opens: 600, closes: 600 } }])
+  day.breaks = [break_of(20, 480, 480), break_of(30, 540, 600), break_of(45, 0, 900)]
+  expect schedule(day, [Stop { site: 0, breaks_before: 2 }]) == Itinerary {
+    visits: [Visit { site: 0, arrives: 510, starts: 600, finishes: 630 }],
+    returns: 640,
+    rests: [
+      Rest { starts: 480, finishes: 500 },
+      Rest { starts: 540, finishes: 570 },
+      Rest { starts: 640, finishes: 685 },
+    ],
+  }
+}
+
+test "a break can't make a visit late, or a visit a break" {
+  var day = day_of([Site { ..site(1, 30), window: Window { opens: 0, closes: 519 } }])
+  day.breaks = [break_of(30, 0, 519)]
+  expect schedule(day, [Stop { site: 0, breaks_before: each(0, 1) }]) is none
+}
+
+test "a break after her return still has to end in time" {
+  var day = day_of([site(1, 430)])
+  day.breaks = [break_of(30, 0, 1440)]
+  expect schedule(day, stops_at([0]))?.returns == 930
+  day.breaks[0].duration = 31
+  expect schedule(day, stops_at([0])) is none
+}
+
+test "a break that's unknown or undone is refused" {
+  day = Day { ..day_of([site(1, 30), site(1, 30)]), breaks: [break_of(30, 0, 1440)] }
+  expect schedule(day, [Stop { site: 0, breaks_before: 2 }]) is none
+  expect schedule(day, [Stop { site: 0, breaks_before: 1 }, Stop { site: 1 }]) is none
 }

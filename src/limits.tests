@@ -7,8 +7,8 @@ test "every feasible itinerary is within the limits" (seed: u64) {
   day = random_day(seed, 6)
   limits = Limits.new(day)
   for route in model.feasible_routes(day) {
-    visits =
-      itinerary.schedule(day, route.order.map(id => SiteId(id)))?.visits else panic("feasible")
+    visits = itinerary.schedule(day, route.order.map(id => itinerary.Stop { site: id }))?.visits
+      else panic("feasible")
     sites = set_of(route.order)
     expect sites & ~limits.possible == 0
     for i, visit in visits {

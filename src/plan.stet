@@ -60,9 +60,7 @@ pub fn plan_day(day: Day) -> Plan {
   }
 
   // She only ever waits for a window to open.
-  claim if result is :planned(itinerary, _) {
-    every visit in itinerary.visits { is_prompt(day, visit) }
-  }
+  claim if result is :planned(itinerary, _) { is_prompt(day, itinerary) }
 
   claim if result is :overbooked(left_out) {
     left_out.size > 0
@@ -95,7 +93,7 @@ pub fn plan_day(day: Day) -> Plan {
   }
 
   order = search.best_order(day)
-  scheduled = itinerary.schedule(day, order)
+  scheduled = itinerary.schedule(day, itinerary.stops_at(order))
   proof answer_keeps_order(day, order)
 
   // The check below is a second line of defense, which this shows is never needed.

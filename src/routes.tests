@@ -48,7 +48,7 @@ test "a hasty search finds a real route, and says if it may have missed one" (se
   if guess.is_certain { expect guess.route == best }
   if guess.route is some(route) {
     expect set_of(route.order) == sites
-    expect itinerary.schedule(day, route.order)?.returns == route.returns
+    expect itinerary.schedule(day, itinerary.stops_at(route.order))?.returns == route.returns
   }
 }
 

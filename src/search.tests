@@ -17,7 +17,8 @@ fn order_from_both(day: Day) -> List<SiteId> {
 // NOTES.md's rule for the ties that are left, where less is better: the sites from the last listed
 // down, and then each stop and the arrival there, going back from the day's end.
 fn tie_break(day: Day, route: model.Route) -> (List<Int>, List<(Int, Int)>) {
-  timed = itinerary.schedule(day, route.order.map(id => SiteId(id))) else panic("it's feasible")
+  timed = itinerary.schedule(day, route.order.map(id => itinerary.Stop { site: id }))
+    else panic("it's feasible")
   stops = timed.visits.map(visit => (Int(visit.site), Int(visit.arrives)))
   (route.order.sorted().reversed(), stops.reversed())
 }
@@ -27,7 +28,7 @@ fn expect_best(day: Day) {
   order = order_from_both(day)
   found = routes.first_where(route => route.order == order) else panic("{order} isn't feasible")
   expect routes.all(route => merit(route) <= merit(found))
-  expect itinerary.schedule(day, order)?.returns == found.returns
+  expect itinerary.schedule(day, itinerary.stops_at(order))?.returns == found.returns
 
   tied = routes.filter(route => merit(route) == merit(found))
   expect tied.all(route => tie_break(day, found) <= tie_break(day, route))

@@ -5,7 +5,8 @@ proof fn answer_keeps_order(day: Day, order: [SiteId]) {
   require is_the_answer(day, order)
 
   spec best = best_route.itinerary_through(day, set_of(order))
-  claim itinerary.keeps_order(day, best, order) and best.returns == back_at(day, set_of(order))
+  claim itinerary.keeps_order(day, best, order.map(site => itinerary.Stop { site }))
+    and best.returns == back_at(day, set_of(order))
 
   best_route.answer_is_feasible(day, order)
 }
