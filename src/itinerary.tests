@@ -1,5 +1,6 @@
 import ./day { Site, Window }
-import ./samples { break_of, day_of, site }
+import ./model
+import ./samples { break_of, day_of, ordinary_day, random_day, site, with_breaks }
 
 test "she travels, waits for a window to open, and goes back to the office" {
   var day =
@@ -75,4 +76,25 @@ test "a break that's unknown or undone is refused" {
   day = Day { ..day_of([site(1, 30), site(1, 30)]), breaks: [break_of(30, 0, 1440)] }
   expect schedule(day, [Stop { site: 0, breaks_before: 2 }]) is none
   expect schedule(day, [Stop { site: 0, breaks_before: 1 }, Stop { site: 1 }]) is none
+}
+
+fn order_of(route: model.Route) -> List<Stop> {
+  route.steps_of(:visit).map(step => Stop { site: step.place, breaks_before: step.taken })
+}
+
+test "of all the ways to keep an order, she takes the one that drives first" (seed: u64) {
+  for drawn in [random_day(seed, 4), ordinary_day(seed, 3)] {
+    day = with_breaks(drawn, seed)
+    for order, routes in model.feasible_routes(day).group_by(order_of) {
+      expected = routes.min_by(route => route.steps_of(:drive).map(step => step.taken))
+        else panic("a group has a route")
+      found = schedule(day, order) else panic("{order} is feasible")
+      arrivals = found.visits.map(visit => Int(visit.arrives)) + [found.returns]
+      expect arrivals == expected.steps_of(:drive).map(step => step.ends)
+      expect found.visits.map(visit => Int(visit.starts))
+        == expected.steps_of(:visit).map(step => step.starts)
+      expect found.rests
+        == expected.steps_of(:rest).map(step => Rest { starts: step.starts, finishes: step.ends })
+    }
+  }
 }

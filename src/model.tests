@@ -1,32 +1,83 @@
-// The plain version, written from the spec. It tries every order of visits, and calls none of the
-// program's functions.
+// The plain version, written from the spec. It tries every order of visits, with the breaks in
+// every place, and calls none of the program's functions.
 import ./day { Day, office }
 
-// A feasible order, and what it achieves.
-pub data Route { order: List<Int>, mandatory_count: Int, priority: Int, returns: Int }
+pub type Activity = rest | drive | visit
+
+// She starts it at `place`, and has had `taken` breaks when it ends.
+pub data Step { activity: Activity, place: Int, starts: Int, ends: Int, taken: Int }
+
+// A feasible order, and what it achieves. A day at the office begins with a drive of no length.
+pub data Route {
+  order: List<Int>,
+  steps: List<Step>,
+  mandatory_count: Int,
+  priority: Int,
+  returns: Int,
+}
+
+pub fn Route.steps_of(self, activity: Activity) -> List<Step> {
+  @steps.filter(step => step.activity == activity)
+}
 
 pub fn feasible_routes(day: Day) -> List<Route> {
-  var routes: List<Route> = [
-    Route { order: [], mandatory_count: 0, priority: 0, returns: day.hours.opens },
-  ]
-  add_routes(day, [], day.hours.opens, edit routes)
+  var routes = List<Route>()
+  add_return(day, [], [], 0, edit routes)
+  add_routes(day, [], [], edit routes)
   routes
 }
 
-fn add_routes(day: Day, done: [Int], now: Int, edit routes: List<Route>) {
-  for id, site in day.sites {
-    if done.has(id) or site.prerequisites.any(first => not done.has(first)) { continue }
-    starts = max(now + day.travel[done.last() else office][id], site.window.opens)
-    if starts > site.window.closes { continue }
-
-    order = done + [id]
-    returns = starts + site.duration + day.travel[id][office]
-    if returns <= day.hours.closes {
-      mandatory_count = order.count(each_id => day.sites[each_id].is_mandatory)
-      priority = order.sum(each_id => Int(day.sites[each_id].priority))
-      routes.push(Route { order, mandatory_count, priority, returns })
+fn add_routes(day: Day, done: [Int], steps: [Step], edit routes: List<Route>) {
+  here = done.last() else office
+  for leaving in with_breaks(day, steps, here) {
+    if here != office {
+      add_return(day, done, leaving, day.travel[here][office], edit routes)
     }
 
-    add_routes(day, order, starts + site.duration, edit routes)
+    for id, site in day.sites {
+      if done.has(id) or site.prerequisites.any(first => not done.has(first)) { continue }
+      drive = next_step(day, leaving, :drive, here, day.travel[here][id])
+      if drive.ends > site.window.closes { continue }
+
+      for ready in with_breaks(day, leaving + [drive], id) {
+        visit = next_step(day, ready, :visit, id, site.duration, site.window.opens)
+        if visit.starts <= site.window.closes {
+          add_routes(day, done + [id], ready + [visit], edit routes)
+        }
+      }
+    }
   }
+}
+
+fn add_return(day: Day, order: [Int], earlier: [Step], trip: Int, edit routes: List<Route>) {
+  drive = next_step(day, earlier, :drive, order.last() else office, trip)
+  mandatory_count = order.count(id => day.sites[id].is_mandatory)
+  priority = order.sum(id => Int(day.sites[id].priority))
+  for steps in with_breaks(day, earlier + [drive], office) {
+    if drive.ends <= day.hours.closes and steps.last()?.taken == day.breaks.size {
+      routes.push(Route { order, steps, mandatory_count, priority, returns: drive.ends })
+    }
+  }
+}
+
+// Returns these steps alone, and then with each further break that she could take at this place.
+fn with_breaks(day: Day, steps: [Step], place: Int) -> List<List<Step>> {
+  alone: List<List<Step>> = [steps]
+  wanted = day.breaks.get(steps.last()?.taken else 0) else return alone
+  rest = next_step(day, steps, :rest, place, wanted.duration, wanted.window.opens)
+  if rest.starts > wanted.window.closes or rest.ends > day.hours.closes { return alone }
+  alone + with_breaks(day, steps + [rest], place)
+}
+
+fn next_step(
+  day: Day,
+  steps: [Step],
+  activity: Activity,
+  place: Int,
+  minutes: Int,
+  opens: Int = 0,
+) -> Step {
+  starts = max(steps.last()?.ends else day.hours.opens, opens)
+  taken = (steps.last()?.taken else 0) + Int(activity is :rest)
+  Step { activity, place, starts, ends: starts + minutes, taken }
 }

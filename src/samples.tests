@@ -165,6 +165,27 @@ fn set_trips(edit rng: random.Rng, edit day: Day, scale: Int) {
   }
 }
 
+// Adds up to three breaks that would fit if she made no visits. Their windows may overlap, be one
+// instant or lie partly outside her hours, and some are at the very start or end of the day.
+pub fn with_breaks(take day: Day, seed: u64) -> Day {
+  var rng = random.new(~seed), free: Int = day.hours.opens
+  step = [1, 10, 30][rng.below(3)]
+  for id in 0..[1, 2, 3, 3][rng.below(4)] {
+    room = day.hours.closes - free
+    if room == 0 { break }
+    duration = min(step + multiple(edit rng, step, 30), room)
+    spare = room - duration
+    starts = free + if rng.chance(0.1) { spare } else { multiple(edit rng, step, spare / 2) }
+    width = [0, 30, 90, minutes_per_day][rng.below(4)]
+    opens = max(starts - multiple(edit rng, step, width), 0)
+    closes = min(starts + multiple(edit rng, step, width), minutes_per_day)
+    day.breaks.push(Break { ..break_of(u32(duration), opens, closes), name: "break{id}" })
+    free = max(free, opens) + duration
+  }
+
+  day
+}
+
 fn multiple(edit rng: random.Rng, step: Int, limit: Int) -> Int {
   step * rng.between(0, limit / step)
 }
