@@ -3,9 +3,10 @@
 import ./day { Day, Place, SiteId, max_sites, minutes_per_day, office }
 import ./itinerary { Itinerary, Visit, is_feasible, is_visited }
 import ./merit { done_by, place_after, sites_of, time_after }
-import ./recurrence { arrival, back_at, cell, is_reached, is_the_answer, route, step_back }
-import ./sets { has, set_of, with_site, without_site }
+import ./recurrence { back_at }
+import ./sets { has, with_site, without_site }
 import ./states { SiteSet }
+import ./without_breaks { arrival, arrival_is_least, cell, is_reached, route, step_back }
 
 pub spec fn order_of(itinerary: Itinerary) -> [SiteId] { itinerary.visits.map(visit => visit.site) }
 
@@ -102,7 +103,7 @@ proof fn one_visit(day: Day, sites: SiteSet, steps: Int) {
 
   rewinding(day, sites, steps - 1)
   step_back(day, after.0, after.1)
-  recurrence.arrival_is_least(day, after.0, after.1)
+  arrival_is_least(day, after.0, after.1)
 }
 
 proof fn so_far(day: Day, sites: SiteSet, count: Int) {
@@ -121,7 +122,7 @@ proof fn so_far(day: Day, sites: SiteSet, count: Int) {
   rewinding(day, sites, steps)
   if count == 0 {
     prove point.0 == 0
-    recurrence.arrival_is_least(day, point.0, point.1)
+    arrival_is_least(day, point.0, point.1)
   } else {
     so_far(day, sites, count - 1)
     one_visit(day, sites, steps + 1)
@@ -157,19 +158,4 @@ pub proof fn quickest_is_feasible(day: Day, sites: SiteSet) {
   }
 
   prove is_feasible(day, best)
-}
-
-pub proof fn answer_is_feasible(day: Day, order: [SiteId]) {
-  require is_the_answer(day, order)
-
-  spec best = itinerary_through(day, set_of(order))
-  claim is_feasible(day, best)
-    and order_of(best) == order
-    and best.returns == back_at(day, set_of(order))
-
-  if set_of(order) != 0 {
-    quickest_is_feasible(day, set_of(order))
-  } else {
-    recurrence.arrival_is_least(day, 0, office)
-  }
 }

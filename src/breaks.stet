@@ -28,8 +28,37 @@ pub spec fn one_ends_at(rests: [Rest], time: Int) -> Bool {
 // How many breaks she has had by this time.
 pub spec fn taken_by(rests: [Rest], time: Int) -> Int { rests.count(rest => rest.finishes <= time) }
 
+// This is later than any day ends.
+pub const too_late = 1 << 13
+
+// When a break ends, if she takes it as soon as she can once she's `free`.
+pub spec fn after_break(day: Day, id: Int, free: Int) -> Int {
+  wanted = day.breaks.get(id) else return too_late
+  starts = max(free, wanted.window.opens)
+  finishes = starts + wanted.duration
+  if starts <= wanted.window.closes and finishes <= day.hours.closes { finishes } else { too_late }
+}
+
+// The same, for all of the breaks from `first` up to `end`.
+pub spec fn after_breaks(day: Day, first: Int, end: Int, free: Int) -> Int {
+  decreases max(end - first, 0)
+
+  if end <= first {
+    free
+  } else {
+    after_break(day, end - 1, after_breaks(day, first, end - 1, free))
+  }
+}
+
+// She could take them all if she stayed at the office.
+pub spec fn breaks_fit(day: Day) -> Bool {
+  after_breaks(day, 0, day.breaks.size, day.hours.opens) <= day.hours.closes
+}
+
 // Returns the first break that she couldn't take even if she stayed at the office.
 pub fn first_misfit(day: Day) -> Size? {
+  claim (result is none) == breaks_fit(day)
+
   var rests = List<Rest>()
   if take_until(day, day.breaks.size, day.hours.opens, edit rests) is none {
     rests.size

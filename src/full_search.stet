@@ -1,20 +1,26 @@
 // Finds the best order of visits by dynamic programming over sets of sites. This is the plain
 // version, which fills in every state, and so takes about the same time on any day.
 //
-// The inspector may wait, so of two routes that visit the same sites and end at the same one, the
-// one that finishes earlier can go on in every way that the other can. So only that one is kept.
-// Nothing is dropped for being too far from the office, since a detour can be the quicker way back.
+// The inspector may wait, so of two routes that visit the same sites, end at the same one and have
+// had the same breaks, the one that finishes earlier can go on in every way that the other can. So
+// only that one is kept. Nothing is dropped for being too far from the office, since a detour can
+// be the quicker way back.
 part proofs/full_search
 
-import ./day { Day, Place, Site, SiteId, max_sites, minutes_per_day, office }
+import ./breaks { after_breaks, breaks_fit, too_late }
+import ./day {
+  BreakCount, Day, Place, Site, SiteId, max_breaks, max_sites, minutes_per_day, office,
+}
+import ./itinerary { Stop }
 import ./merit { mandatory_marks, priorities }
 import ./recurrence {
-  arrival, arrival_from, arrival_from_office, arrival_is_least, cell, is_best_below, is_reached,
-  is_the_answer, merit_of_set, route, step_back, trip, visit_after,
+  arrival, arrival_from, cell, departure, homecoming, is_best_below, is_in_time, is_the_answer,
+  merit_of_set, rested, route, trip, visit_after,
 }
 import ./sets { below, has, set_of, total, with_site, without_site }
 import ./states {
-  Packed, SiteSet, States, each_site, is_state, only, pack, stop_of, time_of, unreached,
+  Packed, SiteSet, States, breaks_of, each_site, is_state, only, pack, stop_of, time_of, unreached,
+  with_origin, with_time,
 }
 
 // There's a lane for each place, rounded up to a whole number of vectors.
@@ -31,13 +37,17 @@ spec fn Rank.merit(self, day: Day) -> (Int, Int, Int, Int) {
   (@mandatory_count, @priority, @visit_count, @spare_minutes - day.hours.closes)
 }
 
+// A state is in the table for the number of breaks that came before its last visit. The tables for
+// more breaks than the day has are empty.
+type Tables = [States; max_breaks + 1]
+
 type Search {
   day: read Day,
   trips: [ByPlace; max_sites + 1],
   prerequisites: [SiteSet; max_sites],
-  states: States,
+  tables: Tables,
 }
-  claim @states.site_count() == @day.sites.size
+  claim every taken in 0..=@day.breaks.size { @tables[taken].site_count() == @day.sites.size }
   claim has_trips(@trips, @day) and has_prerequisites(@prerequisites, @day, @day.sites.size)
 
 spec fn has_trips(trips: [ByPlace; max_sites + 1], day: Day) -> Bool {
@@ -57,22 +67,26 @@ spec fn has_prerequisites(masks: [SiteSet; max_sites], day: Day, count: Int) -> 
 }
 
 // Returns the feasible order that has the highest Rank. There always is one, as it may be empty.
-pub fn best_order(day: Day) -> List<SiteId> {
+pub fn best_order(day: Day) -> List<Stop> {
+  require breaks.first_misfit(day) is none
   claim is_the_answer(day, result)
 
   var search = Search.new(day)
-  (visited, last) = search.run()
+  (visited, back) = if day.breaks.is_empty() { search.run<0>() } else { search.run<max_breaks>() }
   proof recurrence.best_route_is_the_answer(day, visited)
-  search.route_to(visited, last)
+  search.route_to(visited, back)
 }
 
 fn Search.new(day: Day) -> Search {
-  claim result.day == day and is_filled(result.states, day, 0, 0)
+  claim result.day == day and are_filled(result.tables, day, 0, 0)
 
   var prerequisites: [SiteSet; max_sites] = [0; max_sites]
   for id, site in day.sites { prerequisites[id] = mask_of(site.prerequisites) }
 
-  Search { day, trips: packed_trips(day), prerequisites, states: States.new(day.sites.size) }
+  var tables = [States.new(0); max_breaks + 1]
+  for taken in 0..day.breaks.size + 1 { tables[taken] = States.new(day.sites.size) }
+
+  Search { day, trips: packed_trips(day), prerequisites, tables }
 }
 
 fn mask_of(sites: [SiteId]) -> SiteSet {
@@ -99,96 +113,157 @@ fn packed_trips(day: Day) -> [ByPlace; max_sites + 1] {
   trips
 }
 
-// Fills the table, and returns the best set of sites with the stop to go back to the office from.
-// A set is a larger number than its subsets, so its states are final by the time that it's reached.
-simd fn Search.run(edit self) -> (SiteSet, Place) {
-  proved require is_filled(@states, @day, 0, 0)
+// Fills the tables, and returns the best set of sites with its return to the office. A set is a
+// larger number than its subsets, so its states are final by the time that it's reached.
+// With `most_breaks` at 0, all of the work for breaks is compiled out.
+simd fn Search.run<most_breaks>(edit self) -> (SiteSet, Packed) {
+  proved require @day.breaks.size <= most_breaks
+  proved require are_filled(@tables, @day, 0, 0) and breaks_fit(@day)
   spec day = old @day
-  claim @day == day and is_filled(@states, day, 1 << day.sites.size, 0)
+  claim @day == day and are_filled(@tables, day, 1 << day.sites.size, 0)
   claim is_best_below(day, result.0, 1 << day.sites.size)
-  claim result.1 == arrival(day, result.0, office) % 32
+  claim result.1 == homecoming(day, result.0)
 
+  break_count = min(@day.breaks.size, most_breaks)
   all_sites = (1 << @day.sites.size) - 1
-  var best: (SiteSet, Place) = (0, office), best_rank = @rank(0, @day.hours.opens)
+  var best: (SiteSet, Packed) = (0, pack(@day.hours.opens, office))
+  var best_rank = @rank(0, @day.hours.opens)
   for visited in 0..all_sites + 1 {
     invariant best.0 <= visited and best_rank.merit(day) == merit_of_set(day, best.0)
 
-    arrivals = @arrivals_after(visited)
-    if arrivals[office] >= unreached {
-      proof dead_end(@states, day, visited)
-      continue
+    back = @go_on_from(visited, all_sites & ~visited, break_count)
+    if time_of(back) <= @day.hours.closes {
+      rank = @rank(visited, time_of(back))
+      if rank > best_rank { (best, best_rank) = ((visited, back), rank) }
     }
-
-    returns = time_of(arrivals[office])
-    if returns <= @day.hours.closes {
-      rank = @rank(visited, returns)
-      if rank > best_rank {
-        (best, best_rank) = ((visited, stop_of(arrivals[office])), rank)
-      }
-    }
-
-    @extend_all(visited, all_sites & ~visited, arrivals)
   }
 
   best
 }
 
-// Returns the earliest arrival at each place after visiting just these sites, and where it's from.
-inline fn Search.arrivals_after(self, visited: SiteSet) -> ByPlace {
-  proved require visited < 1 << @day.sites.size and is_filled(@states, @day, visited, 0)
-  claim every place in 0..=max_sites { result[place] == arrival(@day, visited, place) }
+// Records each visit that can follow just these sites, and returns the earliest that she can be
+// back at the office instead.
+inline fn Search.go_on_from(
+  edit self,
+  visited: SiteSet,
+  others: SiteSet,
+  break_count: BreakCount,
+) -> Packed {
+  proved require break_count == @day.breaks.size
+  proved require visited < 1 << @day.sites.size and are_filled(@tables, @day, visited, 0)
+  proved require others == ((1 << @day.sites.size) - 1) & ~visited
+  claim @day == old @day and are_filled(@tables, @day, visited + 1, 0)
+  claim result == homecoming(@day, visited)
+
+  var ready = [unreached; lanes], back = unreached, has_route = false
+  for taken in 0..break_count + 1 {
+    arrivals = @arrivals_after(visited, taken)
+    if has_route {
+      @rest_on_arriving(edit ready, taken - 1, arrivals)
+    } else {
+      ready = copy arrivals
+    }
+
+    has_route = has_route or arrivals[office] < unreached
+    if not has_route { continue }
+    leaves_time_for_breaks = @after_breaks(taken, break_count, arrivals[office]) < unreached
+    if leaves_time_for_breaks { back = min(back, arrivals[office]) }
+    @extend_all(visited, taken, others, ready)
+  }
+
+  back
+}
+
+// Returns the earliest arrival at each place after just these sites and breaks, and where it's
+// from.
+inline fn Search.arrivals_after(self, visited: SiteSet, taken: BreakCount) -> ByPlace {
+  claim every place in 0..=max_sites { result[place] == arrival(@day, visited, taken, place) }
 
   var arrivals = [unreached; lanes]
-  proof sets.first_sites(visited, @day.sites.size)
   if visited == 0 {
-    keep_earlier(edit arrivals, pack(@day.hours.opens, office), @trips[office])
-    prove every place in 0..=max_sites { arrivals[place] == arrival_from_office(@day, place) }
+    leaves = @after_breaks(0, taken, pack(@day.hours.opens, office))
+    keep_earlier(edit arrivals, leaves, @trips[office])
   }
 
   each_site(visited, last => {
-    invariant every place in 0..=max_sites {
-      arrival(@day, visited, place) <= arrivals[place] <= unreached and every from in 0..max_sites {
-        if has(visited, from) and from < last {
-          arrivals[place] <= arrival_from(@day, visited, from, place)
-        }
-      }
-    }
-
-    proof sets.removing(visited, last)
-    finishes = time_of(@states.get(visited, last))
-    prove finishes == cell(@day, without_site(visited, last), last) / 32
-    keep_earlier(edit arrivals, pack(finishes, last), @trips[last])
+    keep_earlier(edit arrivals, @departure(visited, taken, last), @trips[last])
   })
-
-  prove every place in 0..=max_sites { arrivals[place] <= arrival(@day, visited, place) } by {
-    arrival_is_least(@day, visited, place)
-  }
 
   arrivals
 }
 
-inline fn keep_earlier(edit arrivals: ByPlace, departure: Packed, trips: ByPlace) {
+// Returns the earliest that she can leave `last`. Any of the breaks may come after its visit.
+inline fn Search.departure(self, visited: SiteSet, taken: BreakCount, last: SiteId) -> Packed {
+  claim result == departure(@day, visited, taken, last)
+
+  var leaves = @finish(visited, 0, last)
+  for id in 0..taken {
+    leaves = min(@after_break(id, leaves), @finish(visited, id + 1, last))
+  }
+
+  leaves
+}
+
+// A state's finishing time, above its own site and breaks.
+inline fn Search.finish(self, visited: SiteSet, taken: BreakCount, last: SiteId) -> Packed {
+  with_origin(@tables[taken].get(visited, last), last, taken)
+}
+
+inline fn Search.after_break(self, id: Int, free: Packed) -> Packed {
+  claim result == rested(@day, id, free)
+
+  wanted = @day.breaks[id]
+  starts = max(time_of(free), wanted.window.opens)
+  finishes = starts + wanted.duration
+  is_allowed = starts <= wanted.window.closes and finishes <= @day.hours.closes
+  if is_allowed { with_time(free, finishes) } else { unreached }
+}
+
+inline fn Search.after_breaks(self, first: Int, end: Int, free: Packed) -> Packed {
+  var now = free
+  for id in first..end { now = @after_break(id, now) }
+
+  now
+}
+
+// She either takes this break at the place that she has come to, or arrives there having had it. If
+// those tie, she drives first.
+inline fn Search.rest_on_arriving(self, edit ready: ByPlace, id: Int, arrivals: ByPlace) {
+  for place in 0..lanes {
+    after = @after_break(id, ready[place])
+    ready[place] = if time_of(after) <= time_of(arrivals[place]) { after } else { arrivals[place] }
+  }
+}
+
+inline fn keep_earlier(edit arrivals: ByPlace, leaves: Packed, trips: ByPlace) {
   claim every place in 0..lanes {
-    arrivals[place] == min((old arrivals)[place], departure +% trips[place])
+    arrivals[place] == min((old arrivals)[place], leaves +% trips[place])
   }
 
   // Both terms are below 2^21, so this never wraps. A checked sum wouldn't be vectorized.
   for place in 0..lanes {
-    arrivals[place] = min(arrivals[place], departure +% trips[place])
+    arrivals[place] = min(arrivals[place], leaves +% trips[place])
   }
 }
 
-inline fn Search.extend_all(edit self, visited: SiteSet, others: SiteSet, arrivals: ByPlace) {
-  proved require visited < 1 << @day.sites.size and is_filled(@states, @day, visited, 0)
-  proved require others == ((1 << @day.sites.size) - 1) & ~visited
-  proved require every place in 0..=max_sites { arrivals[place] == arrival(@day, visited, place) }
-  claim @day == old @day and is_filled(@states, @day, visited + 1, 0)
+inline fn Search.extend_all(
+  edit self,
+  visited: SiteSet,
+  taken: BreakCount,
+  others: SiteSet,
+  ready: ByPlace,
+) {
+  proved require visited < 1 << @day.sites.size and are_filled(@tables, @day, visited, taken)
+  proved require others == ((1 << @day.sites.size) - 1) & ~visited and taken <= @day.breaks.size
+  proved require are_ready(ready, @day, visited, taken)
+  claim @day == old @day and are_filled(@tables, @day, visited, taken + 1)
 
   proof sets.other_sites(visited, @day.sites.size)
   each_site(others, next => {
-    invariant @day == old @day and is_filled(@states, @day, visited, below(others, next))
+    invariant @day == old @day
+      and is_filled(@tables[taken], @day, taken, visited, below(others, next))
 
-    spec before = @states
+    spec before = @tables[taken]
     proof {
       sets.adding(visited, next)
       sets.first_sites(visited, @day.sites.size)
@@ -196,30 +271,37 @@ inline fn Search.extend_all(edit self, visited: SiteSet, others: SiteSet, arriva
       prove is_state(@day.sites.size, with_site(visited, next), next)
     }
 
-    @extend(visited, next, arrivals[next])
-    proof filling(before, @states, @day, visited, below(others, next), next)
+    @extend(visited, taken, next, ready[next])
+    proof filling(before, @tables[taken], @day, taken, visited, below(others, next), next)
   })
 }
 
-// Records the visit to `next` after these sites, if the rules allow it.
-inline fn Search.extend(edit self, visited: SiteSet, next: SiteId, arrival: Packed) {
+// Records the visit to `next` after these sites and breaks, if the rules allow it.
+inline fn Search.extend(
+  edit self,
+  visited: SiteSet,
+  taken: BreakCount,
+  next: SiteId,
+  free: Packed,
+) {
+  proved require taken <= @day.breaks.size
+  spec before = (old @tables)[taken]
   spec after = with_site(visited, next)
-  spec is_new =
-    is_state(old @day.sites.size, after, next) and (old @states).at(after, next) == unreached
+  spec is_new = is_state(old @day.sites.size, after, next) and before.at(after, next) == unreached
   claim @day == old @day
   claim if is_new {
-    @states.at(after, next) == visit_after(@day, visited, next, arrival)
-      and @states.differs_only_at(old @states, after, next)
+    @tables[taken].at(after, next) == visit_after(@day, visited, next, free)
+      and @tables[taken].differs_only_at(before, after, next)
   }
 
   proof sets.one_site(visited, next)
   proof sets.comparing(@prerequisites[next], visited)
   site = @day.sites[next]
-  starts = max(time_of(arrival), site.window.opens)
+  starts = max(time_of(free), site.window.opens)
   finishes = starts + site.duration
   is_ready = @prerequisites[next] & ~visited == 0
   if is_ready and starts <= site.window.closes and finishes <= @day.hours.closes {
-    @states.set(visited | only(next), next, pack(finishes, stop_of(arrival)))
+    @tables[taken].set(visited | only(next), next, with_time(free, finishes))
   }
 }
 
@@ -247,23 +329,20 @@ inline fn Search.rank(self, visited: SiteSet, returns: Int) -> Rank {
 }
 
 // Follows the previous stops back to the office.
-fn Search.route_to(self, visited: SiteSet, last: Place) -> List<SiteId> {
-  proved require is_filled(@states, @day, 1 << @day.sites.size, 0)
+fn Search.route_to(self, visited: SiteSet, back: Packed) -> List<Stop> {
+  proved require are_filled(@tables, @day, 1 << @day.sites.size, 0)
     and visited < 1 << @day.sites.size
-  proved require is_reached(@day, visited, office) and last == arrival(@day, visited, office) % 32
-  claim result == route(@day, visited, office)
+  proved require is_in_time(@day, visited) and back == homecoming(@day, visited)
+  claim result == route(@day, visited, back)
 
-  var order = List<SiteId>(), left = visited, stop = last
-  spec var place: Place = office
+  var order = List<Stop>(), left = visited, packed = back
   for steps in 0..visited.count_ones() {
     invariant left <= visited and left.count_ones() == visited.count_ones() - steps
-    invariant is_reached(@day, left, place) and stop == arrival(@day, left, place) % 32
-    invariant route(@day, visited, office) == route(@day, left, place) + order.reversed()
+    invariant route(@day, visited, back) == route(@day, left, packed) + order.reversed()
 
-    proof step_back(@day, left, place)
-    spec place = stop
+    stop = Stop { site: stop_of(packed), breaks_before: breaks_of(packed) }
     order.push(stop)
-    (left, stop) = (left & ~only(stop), stop_of(@states.get(left, stop)))
+    (left, packed) = (left & ~only(stop.site), @tables[stop.breaks_before].get(left, stop.site))
   }
 
   order.reversed()

@@ -2,13 +2,13 @@
 // The claims here are in the spec's own terms, and everything else that's proved leads up to them.
 part proofs/plan
 
-import ./best_route
+import ./breaks
 import ./day { Day, SiteId }
-import ./itinerary { Itinerary, Visit, includes, is_feasible, is_prompt, is_visited }
+import ./itinerary { Itinerary, Stop, Visit, includes, is_feasible, is_prompt, is_visited }
 import ./merit { mandatory_marks, priorities, sites_of }
-import ./recurrence { back_at, is_the_answer }
+import ./recurrence { back_at, is_the_answer, sites_in }
 import ./search
-import ./sets { has, set_of }
+import ./sets { has }
 
 pub type Plan =
   | planned(Itinerary, postponed: List<SiteId>)
@@ -43,6 +43,7 @@ spec fn is_best(day: Day, best: Itinerary) -> Bool {
 }
 
 pub fn plan_day(day: Day) -> Plan {
+  require breaks.first_misfit(day) is none
   claim if result is :planned(itinerary, _) { is_feasible(day, itinerary) }
   claim if result is :planned(itinerary, _) {
     every id, site in day.sites {
@@ -93,8 +94,7 @@ pub fn plan_day(day: Day) -> Plan {
   }
 
   order = search.best_order(day)
-  scheduled = itinerary.schedule(day, itinerary.stops_at(order))
-  proof answer_keeps_order(day, order)
+  scheduled = itinerary.schedule(day, order)
 
   // The check below is a second line of defense, which this shows is never needed.
   prove scheduled is not none

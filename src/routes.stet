@@ -14,20 +14,21 @@ import ./day { Day, Place, SiteId, TimeOfDay, max_sites, office }
 import ./itinerary { Itinerary }
 import ./limits { Limits, Span, Spans, lanes, too_long }
 import ./merit { done_by, place_after, time_after }
-import ./recurrence { arrival, back_at, cell }
+import ./recurrence { back_at }
 import ./sets { below, has, is_subset, with_site, without_site }
 import ./spanning { is_path, ticks_of }
-import ./states { SiteSet, each_site, only, stop_bits, stop_of, time_of }
+import ./states { SiteSet, each_site, only, stop_bits }
 import ./tolls {
   Legs, Tolls, is_a_path_in_time, max_toll, site_lanes, sites_between, ticks_per_minute,
 }
 import ./trees { Batch, Extras, Trees, batch_size, sites_in }
+import ./without_breaks { arrival, cell }
 
 pub data Route { order: List<SiteId>, returns: TimeOfDay }
 
 // It's the recurrence's route through these sites.
 pub spec fn Route.is_through(self, day: Day, sites: SiteSet) -> Bool {
-  @order == recurrence.route(day, sites, office) and @returns == back_at(day, sites)
+  @order == without_breaks.route(day, sites, office) and @returns == back_at(day, sites)
 }
 
 // A hasty search keeps only the most promising states once a layer gets wide. It may then miss the
@@ -60,7 +61,8 @@ const narrow_layer = 64
 type State { packed: u16, last: Stop, is_first: Bool }
 type Stop = u8 where it <= office
 
-// It's the packing of states.stet in half the bits, which are enough for any time up to `too_long`.
+// It's the packing of states.stet without the breaks. That fits in half the bits, for any time up
+// to `too_long`.
 inline fn pack(time: Span, stop: u16) -> u16 {
   require stop < 1 << stop_bits
   claim time_of(result) == time and stop_of(result) == stop
@@ -68,6 +70,9 @@ inline fn pack(time: Span, stop: u16) -> u16 {
 
   (time << stop_bits) | stop
 }
+
+inline fn time_of(packed: u16) -> Int { packed >> stop_bits }
+inline fn stop_of(packed: u16) -> Int { packed & ((1 << stop_bits) - 1) }
 
 // A state's finishing time, above its own site.
 inline fn State.departure(self) -> u16 {

@@ -2,23 +2,27 @@
 //
 // It takes the sets of sites from the most valuable down, until one has a route. Most are ruled out
 // by a bound, and the rest go to the dynamic program. The answer is exactly that of
-// full_search.stet, which takes over on a day where the bounds don't rule out enough.
+// full_search.stet, which takes over on a day where the bounds don't rule out enough. It also plans
+// every day that has breaks, since the states here don't count them.
 part proofs/search
 
 import ./best_route
+import ./breaks
 import ./budget { Budget, OverBudget }
 import ./candidates { Candidate, Candidates, are_valued, is_listed, values_of }
 import ./day { Day, SiteId, TimeOfDay, max_sites, office }
 import ./full_search
+import ./itinerary { Stop, stops_at }
 import ./limits { Limits, sites_are_possible }
 import ./merit { mandatory_marks, priorities, sites_of }
-import ./recurrence { back_at, is_reached, is_the_answer, merit_of_set }
+import ./recurrence { back_at, is_in_time, is_the_answer, merit_of_set }
 import ./routes { Effort, Outcome, Route, Router }
 import ./sets { is_subset, total, without_site }
 import ./spanning { is_path, ticks_of }
 import ./states { SiteSet }
 import ./tolls { Legs, Step, Tolls, is_a_path_in_time, no_tolls, ticks_per_minute }
 import ./trees { Extras, Trees, batch_size, sites_in }
+import ./without_breaks
 
 // Up to this many sites, filling the whole table is quicker than setting up the bounds.
 const few_sites = 7
@@ -27,13 +31,14 @@ const few_sites = 7
 const hope_minutes = 4
 const distant_minutes = 45
 
-pub fn best_order(day: Day) -> List<SiteId> {
+pub fn best_order(day: Day) -> List<Stop> {
+  require breaks.first_misfit(day) is none
   claim is_the_answer(day, result)
 
   // The proofs are about calls that return, so this is what looks for a panic.
   tested claim same as full_search.best_order
 
-  if day.sites.size <= few_sites { return full_search.best_order(day) }
+  if day.sites.size <= few_sites or not day.breaks.is_empty() { return full_search.best_order(day) }
   pruned_order(day, budget_for(day)) catch OverBudget(_) { full_search.best_order(day) }
 }
 
@@ -65,7 +70,8 @@ type Search {
   claim @limits.are_right() and identical(@router.limits, @limits)
   claim @legs.are_for(@limits, @deadline) and @deadline <= @limits.closes
 
-fn pruned_order(day: Day, budget: Budget) -> List<SiteId> {
+fn pruned_order(day: Day, budget: Budget) -> List<Stop> {
+  proved require day.breaks.is_empty()
   claim if succeeds { is_the_answer(day, result) }
 
   limits = Limits.new(day)
@@ -101,7 +107,7 @@ fn pruned_order(day: Day, budget: Budget) -> List<SiteId> {
 
     if search.best_of(band) is some((leader, route)) {
       proof leader_is_the_answer(day, leader.sites)
-      return route.order
+      return stops_at(route.order)
     }
   }
 

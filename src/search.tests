@@ -1,7 +1,8 @@
-import ./day { Window, minutes_per_day, office }
-import ./itinerary
+import ./day { Site, Window, minutes_per_day, office }
 import ./model
-import ./samples { day_of, extreme_day, ordinary_day, random_day, site, unlimited }
+import ./samples {
+  break_of, day_of, extreme_day, ordinary_day, random_day, site, unlimited, with_breaks,
+}
 
 fn merit(route: model.Route) -> (Int, Int, Int, Int) {
   (route.mandatory_count, route.priority, route.order.size, -route.returns)
@@ -11,14 +12,14 @@ fn merit(route: model.Route) -> (Int, Int, Int, Int) {
 fn order_from_both(day: Day) -> List<SiteId> {
   order = full_search.best_order(day)
   expect pruned_order(day, unlimited) == order
-  order
+  order.map(stop => stop.site)
 }
 
 // NOTES.md's rule for the ties that are left, where less is better: the sites from the last listed
 // down, and then each stop and the arrival there, going back from the day's end.
 fn tie_break(day: Day, route: model.Route) -> (List<Int>, List<(Int, Int)>) {
-  timed = itinerary.schedule(day, route.order.map(id => itinerary.Stop { site: id }))
-    else panic("it's feasible")
+  timed =
+    itinerary.schedule(day, route.order.map(id => Stop { site: id })) else panic("it's feasible")
   stops = timed.visits.map(visit => (Int(visit.site), Int(visit.arrives)))
   (route.order.sorted().reversed(), stops.reversed())
 }
@@ -28,7 +29,7 @@ fn expect_best(day: Day) {
   order = order_from_both(day)
   found = routes.first_where(route => route.order == order) else panic("{order} isn't feasible")
   expect routes.all(route => merit(route) <= merit(found))
-  expect itinerary.schedule(day, itinerary.stops_at(order))?.returns == found.returns
+  expect itinerary.schedule(day, stops_at(order))?.returns == found.returns
 
   tied = routes.filter(route => merit(route) == merit(found))
   expect tied.all(route => tie_break(day, found) <= tie_break(day, route))
@@ -99,7 +100,7 @@ test "few extreme days of twenty sites need the full search" {
 test "the full search takes over on a day where every order ties" {
   day = day_of(List.filled(12, site(1, 50)))
   expect pruned_order(day, budget_for(day)) fails _
-  expect best_order(day) == order_from_both(day)
+  expect best_order(day) == stops_at(order_from_both(day))
 }
 
 test "two small visits can beat the one with the highest priority" {
@@ -128,4 +129,72 @@ test "the largest priorities and durations don't overflow" {
   most = u32.max_value()
   day = day_of([site(most, 200), site(most - 1, 200), site(most, most), site(most, 200)])
   expect order_from_both(day).sorted() == [0, 3]
+}
+
+// NOTES.md's rule for the ties that are left on a day with breaks, where less is better.
+fn tie_break_by_steps(route: model.Route) -> (List<Int>, List<(Int, Bool, Int, Int)>) {
+  back = route.steps.find_last_where(step => step.activity is :drive) else panic("she gets back")
+  steps = route.steps[..back + 1].map(
+    step => (step.ends, step.activity is not :rest, step.place, step.taken)
+  )
+  (route.order.sorted().reversed(), steps.reversed())
+}
+
+fn expect_best_with_breaks(day: Day) {
+  routes = model.feasible_routes(day)
+  most = routes.map(merit).max()
+  best = routes.filter(route => merit(route) == most).min_by(tie_break_by_steps)
+    else panic("the breaks fit")
+
+  found = itinerary.schedule(day, best_order(day)) else panic("the order isn't feasible")
+  expect found.returns == best.returns
+  expect found.visits.map(visit => (Int(visit.site), Int(visit.starts)))
+    == best.steps_of(:visit).map(step => (step.place, step.starts))
+  expect found.rests.map(rest => Int(rest.starts)) == best.steps_of(:rest).map(step => step.starts)
+}
+
+test "no order is better, wherever its breaks are" (seed: u64) {
+  for site_count in 0..=6 {
+    expect_best_with_breaks(with_breaks(random_day(seed, site_count), seed))
+  }
+}
+
+test "no order is better on an open day with breaks" (seed: u64) {
+  for day in [ordinary_day(seed, 4), extreme_day(seed, 4)] {
+    expect_best_with_breaks(with_breaks(day, seed))
+  }
+}
+
+test "a day with breaks and many ties is settled as NOTES.md says" (seed: u64) {
+  var day = random_day(seed, 4)
+  for edit row in day.travel {
+    for edit trip in row {
+      trip = if trip < 30 { 0 } else { 10 }
+    }
+  }
+
+  expect_best_with_breaks(with_breaks(day, seed))
+  expect_best_with_breaks(with_breaks(day_of(List.filled(4, site(1, 120))), seed))
+}
+
+// Keeping only the route that finishes first at site 0 would lose site 1.
+test "a route that has had its break can beat one that finishes sooner" {
+  last = Site { ..site(1, 300), window: Window { opens: 620, closes: 620 } }
+  var day = day_of([Site { ..site(1, 100), window: Window { opens: 500, closes: 510 } }, last])
+  day.breaks = [break_of(20, 480, 700)]
+  expect best_order(day) == [Stop { site: 0, breaks_before: 1 }, Stop { site: 1, breaks_before: 1 }]
+}
+
+// This holds the full search's breaks to the other search, on days that are too large for the
+// model.
+test "breaks at the ends of the day only shorten it" (seed: u64) {
+  day = ordinary_day(seed, 12)
+  (opens, closes) = (day.hours.opens, day.hours.closes)
+  longer = Day {
+    ..day,
+    hours: Window { opens: opens - 30, closes: closes + 45 },
+    breaks: [break_of(10, 0, opens - 30), break_of(20, 0, opens - 20), break_of(45, closes, 1440)],
+  }
+
+  expect best_order(longer) == best_order(day).map(stop => Stop { ..stop, breaks_before: 2 })
 }

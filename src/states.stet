@@ -1,6 +1,7 @@
-// The search's table. A state is a set of visited sites along with the one that was visited last.
-// It holds the earliest time that a route to it can finish, and that route's previous stop.
-import ./day { Place, SiteId, max_sites }
+// The search's table, of which there's one for each count of breaks taken. A state is a set of
+// visited sites along with the one that was visited last. It holds the earliest time that a route
+// to it can finish, and that route's previous stop.
+import ./day { BreakCount, Place, SiteId, max_sites }
 import ./sets { has }
 
 // Site i is bit i.
@@ -21,30 +22,51 @@ pub inline fn each_site(sites: SiteSet, visit: fn(Int)) {
   }
 }
 
-// A time in the high bits and a stop in the low five, so the least of several has the earliest time
-// and says where that came from.
+// A time in the high bits, then a stop, and then how many breaks came before that stop's visit. So
+// the least of several has the earliest time, and says which state that came from.
 pub type Packed = u32
 
 // The times have room to spare, so that a trip can be added even to `unreached`.
-pub type PackedTime = Int where 0 <= it < 1 << 16
+pub type PackedTime = Int where 0 <= it < 1 << 14
 
 pub const stop_bits = 5
+const break_bits = 2
+const origin_bits = stop_bits + break_bits
 
 // This is later than any day ends.
 pub const unreached: Packed = 1 << 20
 
-pub inline fn pack(time: PackedTime, stop: Place) -> Packed {
-  claim time_of(result) == time and stop_of(result) == stop
+pub inline fn pack(time: PackedTime, stop: Place, taken: BreakCount = 0) -> Packed {
+  claim time_of(result) == time and stop_of(result) == stop and breaks_of(result) == taken
+  claim result == 128 * time + 4 * stop + taken
 
-  u32((time << stop_bits) | stop)
+  u32((time << origin_bits) | (stop << break_bits) | taken)
 }
 
-pub inline fn time_of(packed: Packed) -> Int { packed >> stop_bits }
-pub inline fn stop_of(packed: Packed) -> Int { packed & ((1 << stop_bits) - 1) }
+pub inline fn time_of(packed: Packed) -> Int { packed >> origin_bits }
+pub inline fn stop_of(packed: Packed) -> Int { (packed >> break_bits) & ((1 << stop_bits) - 1) }
+pub inline fn breaks_of(packed: Packed) -> BreakCount { packed & ((1 << break_bits) - 1) }
+
+// Another time, which comes from the same state.
+pub inline fn with_time(packed: Packed, time: PackedTime) -> Packed {
+  claim result == 128 * time + packed % 128
+
+  pack(time, 0) + packed % (1 << origin_bits)
+}
+
+// The same time, which comes from another state.
+pub inline fn with_origin(packed: Packed, stop: Place, taken: BreakCount) -> Packed {
+  claim result == 128 * (packed / 128) + 4 * stop + taken
+
+  (packed >> origin_bits << origin_bits) | pack(0, stop, taken)
+}
 
 pub proof fn minimum_chooses_both(a: Packed, b: Packed) {
   claim time_of(min(a, b)) == min(time_of(a), time_of(b))
-  claim if time_of(a) < time_of(b) { stop_of(min(a, b)) == stop_of(a) }
+  claim if time_of(a) < time_of(b) {
+    stop_of(min(a, b)) == stop_of(a) and breaks_of(min(a, b)) == breaks_of(a)
+  }
+
   claim if time_of(a) == time_of(b) { stop_of(min(a, b)) == min(stop_of(a), stop_of(b)) }
 }
 

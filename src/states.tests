@@ -8,8 +8,8 @@ test "a set's sites are visited in order" {
 }
 
 test "an earlier time is less, whatever its stop" {
-  expect pack(600, office) < pack(601, 0)
-  expect pack(minutes_per_day, office) < unreached
+  expect pack(600, office, 3) < pack(601, 0)
+  expect pack(minutes_per_day, office, 3) < unreached
 }
 
 test "the states fill the table, with no cell shared or left over" {

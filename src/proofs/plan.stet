@@ -1,16 +1,6 @@
 // Why the recurrence's answer is the best itinerary, in plain terms.
 part of plan
 
-proof fn answer_keeps_order(day: Day, order: [SiteId]) {
-  require is_the_answer(day, order)
-
-  spec best = best_route.itinerary_through(day, set_of(order))
-  claim itinerary.keeps_order(day, best, order.map(site => itinerary.Stop { site }))
-    and best.returns == back_at(day, set_of(order))
-
-  best_route.answer_is_feasible(day, order)
-}
-
 proof fn worth_is_merit(day: Day, rival: Itinerary) {
   require is_feasible(day, rival)
 
@@ -26,14 +16,14 @@ proof fn worth_is_merit(day: Day, rival: Itinerary) {
   unfold sets.total(sites, mandatory_marks(day))
 }
 
-proof fn answer_is_best(day: Day, order: [SiteId], best: Itinerary) {
+proof fn answer_is_best(day: Day, order: [Stop], best: Itinerary) {
   require is_the_answer(day, order),
     is_feasible(day, best),
-    best.visits.map(visit => visit.site) == order
-  require best.returns <= back_at(day, set_of(order))
+    best.visits.map(visit => visit.site) == order.map(stop => stop.site)
+  require best.returns <= back_at(day, sites_in(order))
   claim is_best(day, best)
 
-  sets.same_members(sites_of(best), set_of(order))
+  sets.same_members(sites_of(best), sites_in(order))
   worth_is_merit(day, best)
   prove every rival: Itinerary {
     if is_feasible(day, rival) { worth_of(day, rival) <= worth_of(day, best) }

@@ -10,7 +10,7 @@ spec fn standing(day: Day, sites: SiteSet) -> (Int, Int, Int) {
   (value_of_set(day, sites), -back_at(day, sites), -sites)
 }
 
-spec fn fits(day: Day, sites: SiteSet) -> Bool { sites != 0 and is_reached(day, sites, office) }
+spec fn fits(day: Day, sites: SiteSet) -> Bool { sites != 0 and is_in_time(day, sites) }
 
 // What a search for these sites has to return, and what it may do to the deadline.
 spec fn is_outcome(
@@ -119,8 +119,8 @@ proof fn leader_is_the_answer(day: Day, best: SiteSet) {
     if fits(day, other) { best != 0 and standing(day, other) <= standing(day, best) }
   }
 
-  claim is_the_answer(day, recurrence.route(day, best, office))
-  claim if best == 0 { recurrence.route(day, best, office) == [] }
+  claim is_the_answer(day, without_breaks.route(day, best, office).map(site => Stop { site }))
+  claim if best == 0 { without_breaks.route(day, best, office) == [] }
 
   if best != 0 {
     best_route.quickest_is_feasible(day, best)
@@ -130,7 +130,7 @@ proof fn leader_is_the_answer(day: Day, best: SiteSet) {
 
   value_has_merit(day, best)
   prove every other: SiteSet {
-    if other < 1 << day.sites.size and is_reached(day, other, office) {
+    if other < 1 << day.sites.size and is_in_time(day, other) {
       (merit_of_set(day, other), best) <= (merit_of_set(day, best), other)
     }
   } by {

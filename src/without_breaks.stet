@@ -1,0 +1,67 @@
+// The recurrence on a day that has no breaks, as the search that skips states sees it. A time and a
+// stop are packed here as `32 * time + stop`. None of this is compiled.
+import ./day { Day, Place, SiteId, max_sites, office }
+import ./itinerary { Stop }
+import ./recurrence { homecoming, is_best_below, is_the_answer, trip }
+import ./sets { has, without_site }
+import ./states { SiteSet, unreached }
+
+pub spec fn arrival(day: Day, visited: SiteSet, place: Place) -> Int {
+  opaque
+
+  claim 0 <= result <= unreached / 4
+
+  recurrence.arrival(day, visited, 0, place) / 4
+}
+
+pub spec fn cell(day: Day, before: SiteSet, next: SiteId) -> Int {
+  opaque
+
+  claim result == unreached / 4 or 0 <= result / 32 <= day.hours.closes
+  claim result >= 0
+
+  recurrence.cell(day, before, 0, next) / 4
+}
+
+spec fn arrival_from(day: Day, visited: SiteSet, last: SiteId, place: Place) -> Int {
+  32 * (cell(day, without_site(visited, last), last) / 32 + trip(day, last, place)) + last
+}
+
+pub proof fn arrival_is_least(day: Day, visited: SiteSet, place: Place) {
+  about arrival(day, visited, place)
+
+  spec least = arrival(day, visited, place)
+  claim every last in 0..max_sites {
+    if has(visited, last) { least <= arrival_from(day, visited, last, place) }
+  }
+
+  claim if visited == 0 {
+    least == 32 * (day.hours.opens + trip(day, office, place)) + office
+  }
+
+  claim if visited != 0 and least < unreached / 4 {
+    has(visited, least % 32) and least == arrival_from(day, visited, least % 32, place)
+  }
+}
+
+pub spec fn is_reached(day: Day, visited: SiteSet, place: Place) -> Bool {
+  arrival(day, visited, place) / 32 <= day.hours.closes
+}
+
+// The sites that the previous stops give.
+pub spec fn route(day: Day, visited: SiteSet, place: Place) -> [SiteId] {
+  opaque
+  recurrence.route(day, visited, recurrence.arrival(day, visited, 0, place)).map(stop => stop.site)
+}
+
+pub proof fn step_back(day: Day, visited: SiteSet, place: Place) {
+  require visited != 0, is_reached(day, visited, place)
+
+  spec last = arrival(day, visited, place) % 32
+  spec before = without_site(visited, last)
+  claim has(visited, last) and last < day.sites.size and is_reached(day, before, last)
+  claim before < visited and before.count_ones() == visited.count_ones() - 1
+  claim route(day, visited, place) == route(day, before, last) + [last]
+
+  sets.removing(visited, last)
+}
