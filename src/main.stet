@@ -54,7 +54,7 @@ fn main() -> u8 {
 
   match plan.plan_day(day) {
     :planned(best, postponed) => print(report.planned(day, best, postponed), exit_success)
-    :overbooked(left_out) => print(report.overbooked(day, left_out), exit_overbooked)
+    :overbooked(left_out, fits) => print(report.overbooked(day, left_out, fits), exit_overbooked)
   }
 }
 

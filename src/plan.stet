@@ -13,7 +13,7 @@ import ./sets { has }
 pub type Plan =
   | planned(Itinerary, postponed: List<SiteId>)
   // The mandatory visits can't all fit. These are the fewest that would have to be given up.
-  | overbooked(left_out: List<SiteId>)
+  | overbooked(left_out: List<SiteId>, fits_without_breaks: Bool)
 
 spec fn priority_of(day: Day, itinerary: Itinerary) -> Int {
   range_list(0, day.sites.size)
@@ -42,6 +42,12 @@ spec fn is_best(day: Day, best: Itinerary) -> Bool {
   }
 }
 
+spec fn can_be_done(day: Day) -> Bool {
+  any itinerary: Itinerary {
+    is_feasible(day, itinerary) and missed_by(day, itinerary).is_empty()
+  }
+}
+
 pub fn plan_day(day: Day) -> Plan {
   require breaks.first_misfit(day) is none
   claim if result is :planned(itinerary, _) { is_feasible(day, itinerary) }
@@ -63,7 +69,7 @@ pub fn plan_day(day: Day) -> Plan {
   // She only ever waits for a window to open.
   claim if result is :planned(itinerary, _) { is_prompt(day, itinerary) }
 
-  claim if result is :overbooked(left_out) {
+  claim if result is :overbooked(left_out, _) {
     left_out.size > 0
       and every id in left_out { id < day.sites.size and day.sites[id].is_mandatory }
   }
@@ -78,7 +84,7 @@ pub fn plan_day(day: Day) -> Plan {
   }
 
   // She's never refused a day that can be done, or told to give up more visits than she has to.
-  claim if result is :overbooked(left_out) {
+  claim if result is :overbooked(left_out, _) {
     every rival: Itinerary {
       if is_feasible(day, rival) { missed_by(day, rival).size >= left_out.size }
     }
@@ -88,10 +94,25 @@ pub fn plan_day(day: Day) -> Plan {
   // named is enough.
   claim match result {
     :planned(itinerary, _) => is_best(day, itinerary)
-    :overbooked(left_out) => any best: Itinerary {
+    :overbooked(left_out, _) => any best: Itinerary {
       is_best(day, best) and missed_by(day, best) == left_out
     }
   }
+
+  // The breaks are blamed exactly when the day could be done without them.
+  claim if result is :overbooked(_, fits) { fits == can_be_done(Day { ..day, breaks: [] }) }
+
+  best = best_itinerary(day)
+  left_out = missed(day, best)
+  if left_out.is_empty() { return :planned(best, unvisited(day, best.visits)) }
+  :overbooked(
+    left_out,
+    not day.breaks.is_empty() and mandatory_visits_fit(Day { ..day, breaks: [] }),
+  )
+}
+
+fn best_itinerary(day: Day) -> Itinerary {
+  claim is_best(day, result) and is_prompt(day, result)
 
   order = search.best_order(day)
   scheduled = itinerary.schedule(day, order)
@@ -100,13 +121,21 @@ pub fn plan_day(day: Day) -> Plan {
   prove scheduled is not none
   best = scheduled else panic("the search chose an order that isn't feasible")
   proof answer_is_best(day, order, best)
-  postponed = unvisited(day, best.visits)
-  left_out = postponed.filter(id => day.sites[id].is_mandatory)
-  prove missed_by(day, best) == left_out by {
-    missed_are_postponed(day, best, postponed, day.sites.size)
-  }
+  best
+}
 
-  if left_out.is_empty() { :planned(best, postponed) } else { :overbooked(left_out) }
+fn mandatory_visits_fit(day: Day) -> Bool {
+  claim result == can_be_done(day)
+
+  missed(day, best_itinerary(day)).is_empty()
+}
+
+fn missed(day: Day, best: Itinerary) -> List<SiteId> {
+  claim result == missed_by(day, best)
+
+  postponed = unvisited(day, best.visits)
+  proof missed_are_postponed(day, best, postponed, day.sites.size)
+  postponed.filter(id => day.sites[id].is_mandatory)
 }
 
 fn unvisited(day: Day, visits: [Visit]) -> List<SiteId> {

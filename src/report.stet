@@ -55,11 +55,12 @@ fn postponed_list(day: Day, postponed: [SiteId]) -> Text {
   "Postponed:\n" + indented_table(rows, [])
 }
 
-pub fn overbooked(day: Day, left_out: [SiteId]) -> Text {
+pub fn overbooked(day: Day, left_out: [SiteId], fits_without_breaks: Bool) -> Text {
   mandatory_count = day.sites.count(site => site.is_mandatory)
   "The mandatory visits cannot all fit, so there is no itinerary.\n"
     + "At best, the day holds {mandatory_count - left_out.size} of {mandatory_count}, leaving out:\n"
     + indented_table(left_out.map(id => [day.sites[id].name]), [])
+    + if fits_without_breaks { "They would all fit without the breaks.\n" } else { "" }
 }
 
 fn indented_table(rows: [List<Text>], alignments: [unicode.Align]) -> Text {
