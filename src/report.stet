@@ -1,8 +1,9 @@
 // Words a plan for the inspector. Names are only shown through format_table, which makes control
 // characters harmless.
 import unicode
+import ./breaks { Rest }
 import ./clock { format_time, format_window }
-import ./day { Day, Site, SiteId, all_day }
+import ./day { Break, Day, Site, SiteId, Window, all_day, office }
 import ./itinerary { Itinerary, Visit }
 
 pub fn planned(day: Day, best: Itinerary, postponed: [SiteId]) -> Text {
@@ -14,14 +15,35 @@ pub fn planned(day: Day, best: Itinerary, postponed: [SiteId]) -> Text {
 }
 
 fn timetable(day: Day, best: Itinerary) -> Text {
-  if best.visits.is_empty() { return "Stay at the office.\n" }
+  last_breaks = office_breaks(day, best.rests, best.returns, day.hours.closes)
+  first = best.visits.first() else return "Stay at the office.\n" + last_breaks
+  leaves = first.arrives - day.travel[office][first.site]
 
   var rows: List<List<Text>> = [["arrive", "start", "finish", "site", "priority", "window"]]
-  for visit in best.visits { rows.push(visit_row(day.sites[visit.site], visit)) }
+  for at, visit in best.visits {
+    next_arrival = best.visits.get(at + 1)?.arrives else best.returns
+    rows.append(rows_at_site(day, best.rests, visit, next_arrival))
+  }
 
-  "Leave the office at {format_time(day.hours.opens)}.\n"
+  office_breaks(day, best.rests, day.hours.opens, leaves)
+    + "Leave the office at {format_time(leaves)}.\n"
     + indented_table(rows, [:left, :left, :left, :left, :right])
     + "Back at the office at {format_time(best.returns)}.\n"
+    + last_breaks
+}
+
+// No break interrupts a trip, so one that starts between two arrivals is at the first of them.
+fn rows_at_site(day: Day, rests: [Rest], visit: Visit, next_arrival: Int) -> List<List<Text>> {
+  site = day.sites[visit.site]
+  var before = List<List<Text>>(), after = List<List<Text>>()
+  for id, rest in rests {
+    if visit.arrives <= rest.starts < next_arrival {
+      edit side = if rest.starts < visit.starts { before } else { after }
+      side.push(break_row(day.breaks[id], rest, site))
+    }
+  }
+
+  before + [visit_row(site, visit)] + after
 }
 
 fn visit_row(site: Site, visit: Visit) -> List<Text> {
@@ -31,10 +53,39 @@ fn visit_row(site: Site, visit: Visit) -> List<Text> {
     format_time(visit.finishes),
     site.name,
     "{site.priority}",
-    if site.window == all_day { "any" } else { format_window(site.window) },
+    window_text(site.window),
   ]
   if site.is_mandatory { row.push("mandatory") }
   row
+}
+
+fn break_row(wanted: Break, rest: Rest, site: Site) -> List<Text> {
+  [
+    "",
+    format_time(rest.starts),
+    format_time(rest.finishes),
+    wanted.name,
+    "",
+    window_text(wanted.window),
+    "break at {site.name}",
+  ]
+}
+
+fn window_text(window: Window) -> Text {
+  if window == all_day { "any" } else { format_window(window) }
+}
+
+// Returns a line for each break that starts at `from` or later, and before `until`.
+fn office_breaks(day: Day, rests: [Rest], from: Int, until: Int) -> Text {
+  var lines = List<List<Text>>()
+  for id, rest in rests {
+    if from <= rest.starts < until {
+      times = "{format_time(rest.starts)}-{format_time(rest.finishes)}"
+      lines.push(["Take {day.breaks[id].name} at the office, {times}."])
+    }
+  }
+
+  unicode.format_table(lines, [])
 }
 
 fn postponed_list(day: Day, postponed: [SiteId]) -> Text {
