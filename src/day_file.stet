@@ -2,9 +2,11 @@
 must only panic explicitly
 
 import unicode
+import ./breaks
 import ./clock
 import ./day {
-  Day, Minutes, Place, Site, SiteId, Sites, TravelTimes, Window, all_day, max_sites, office,
+  Break, BreakMinutes, Breaks, Day, Minutes, Place, Site, SiteId, Sites, TravelTimes, Window,
+  all_day, max_breaks, max_sites, office,
 }
 
 // A mistake such as a missing line has no line number.
@@ -18,6 +20,8 @@ type Draft {
   names: List<Str>,
   hours: Window? = none,
   sites: Sites = [],
+  breaks: Breaks = [],
+  break_lines: List<Int> = [],
   columns: List<Place>? = none,  // These come from the latest `to` line.
   travel: TravelTimes = [[0; max_sites + 1]; max_sites + 1],
   is_given: [[Bool; max_sites + 1]; max_sites + 1] = [[false; max_sites + 1]; max_sites + 1],
@@ -38,7 +42,9 @@ pub fn parse(text: Str) -> Day {
 
   for index, line in lines {
     split_words(line, edit words)
-    draft.add_line(words) catch e { fail Mistake { line_number: index + 1, message: e.message } }
+    draft.add_line(index + 1, words) catch e {
+      fail Mistake { line_number: index + 1, message: e.message }
+    }
   }
 
   draft.finish()
@@ -75,7 +81,7 @@ fn Draft.add_name(edit self, name: Str) {
   @names.push(name)
 }
 
-fn Draft.add_line(edit self, words: [Str]) {
+fn Draft.add_line(edit self, line_number: Int, words: [Str]) {
   match words {
     [] => {}
     ["day", hours] => {
@@ -87,10 +93,18 @@ fn Draft.add_line(edit self, words: [Str]) {
       if @sites.size == max_sites { panic("the sites were counted with their names") }
       @sites.push(site)
     }
+    ["break", name, ..] => {
+      if @breaks.size == max_breaks {
+        fail BadLine { message: "a day can have at most {max_breaks} breaks" }
+      }
+
+      @breaks.push(@parse_break(name, words[2..]))
+      @break_lines.push(line_number)
+    }
     ["to", _, ..] => @columns = words[1..].map(name => @place(name))
     ["from", name, ..] => @add_trips(@place(name), words[2..])
     else => fail BadLine {
-      message: "expected 'day HH:MM-HH:MM', 'site NAME ...', 'to PLACE...' or 'from PLACE MINUTES...'",
+      message: "expected 'day HH:MM-HH:MM', 'site NAME ...', 'break NAME ...', 'to PLACE...' or 'from PLACE MINUTES...'",
     }
   }
 }
@@ -128,6 +142,35 @@ fn Draft.parse_site(self, name: Str, words: [Str]) -> Site {
     window: window else all_day,
     prerequisites,
     is_mandatory,
+  }
+}
+
+fn Draft.parse_break(self, name: Str, words: [Str]) -> Break {
+  if name == "office" { fail BadLine { message: "a break can't be called 'office'" } }
+  if @names.has(name) {
+    fail BadLine { message: "a break and a site can't both be called '{name}'" }
+  }
+
+  if @breaks.any(other => other.name == name) {
+    fail BadLine { message: "there's already a break called '{name}'" }
+  }
+
+  var duration: Minutes? = none, window: Window? = none
+  for pair in words.chunks(2) {
+    match pair {
+      ["takes", value] => set_once(edit duration, "takes", parse_number(value))
+      ["window", value] => set_once(edit window, "window", parse_window(value))
+      ["takes" | "window"] => fail BadLine { message: "'{pair[0]}' needs a value" }
+      else => fail BadLine { message: "expected takes or window, but found '{pair[0]}'" }
+    }
+  }
+
+  minutes = duration else fail BadLine { message: "the break needs 'takes MINUTES'" }
+  Break {
+    name,
+    duration: BreakMinutes.of(minutes)
+      else fail BadLine { message: "a break takes at least a minute" },
+    window: window else fail BadLine { message: "the break needs 'window HH:MM-HH:MM'" },
   }
 }
 
@@ -173,7 +216,14 @@ fn Draft.finish(take self) -> Day {
     }
   }
 
-  Day { hours, sites: @sites, travel: @travel }
+  day = Day { hours, sites: @sites, travel: @travel, breaks: @breaks }
+  id = breaks.first_misfit(day) else return day
+  misfit = day.breaks.get(id) else panic("only one of the day's breaks can fail to fit")
+  after = if id > 0 { " after the breaks above it" } else { "" }
+  fail Mistake {
+    line_number: @break_lines.get(id),
+    message: "the break '{misfit.name}' doesn't fit in the day{after}, even with no visits",
+  }
 }
 
 fn Draft.site_id(self, name: Str) -> SiteId {

@@ -1,4 +1,4 @@
-import ./samples { extreme_day, random_day }
+import ./samples { extreme_day, random_day, with_breaks }
 import ./written { as_in_a_file, file_of, line_ends, lines_of }
 
 const sample = """
@@ -35,7 +35,8 @@ test "every part of a day is read" {
 }
 
 test "any day reads back from its file, in any layout" (seed: u64, site_count: Place) {
-  for day in [random_day(seed, site_count), extreme_day(seed, site_count)] {
+  odd = random_day(seed, site_count)
+  for day in [odd, with_breaks(odd, seed), extreme_day(seed, site_count)] {
     expected = as_in_a_file(day, seed)
     expect parse(file_of(expected, seed)) == expected
   }
@@ -115,6 +116,61 @@ test "mistakes in the travel times" {
   expect mistake_with("to   ", "#") == "7: a 'to' line has to come before this one"
 }
 
+const lunch = "break lunch takes 30 window 11:30-13:00"
+
+// Returns what's wrong with the sample once these lines have been put in, from line 2 on.
+fn mistake_in(lines: [Str]) -> Text { mistake_with("day 8", lines.join("\n") + "\nday 8") }
+
+fn mistake_in_lunch(part: Str, replacement: Str) -> Text {
+  mistake_in([lunch.replace(part, replacement)])
+}
+
+test "mistakes in a break's line" {
+  expect mistake_in([lunch]) == "nothing"
+  expect mistake_in(["break"]).starts_with("2: expected 'day HH:MM-HH:MM', 'site NAME ...', 'break")
+  expect mistake_in_lunch("takes 30", "") == "2: the break needs 'takes MINUTES'"
+  expect mistake_in_lunch("window 11:30-13:00", "") == "2: the break needs 'window HH:MM-HH:MM'"
+  expect mistake_in_lunch("11:30-13:00", "") == "2: 'window' needs a value"
+  expect mistake_in_lunch("takes 30", "takes 0") == "2: a break takes at least a minute"
+  expect mistake_in_lunch("takes", "takes 5 takes") == "2: 'takes' is given twice"
+  expect mistake_in_lunch("takes", "window 9:00-9:00 takes") == "2: 'window' is given twice"
+
+  word = each("mandatory", "priority", "after")
+  expect mistake_in_lunch("13:00", "13:00 {word}")
+    == "2: expected takes or window, but found '{word}'"
+}
+
+test "a break has a name of its own, which isn't a place" {
+  expect mistake_in_lunch("lunch", "office") == "2: a break can't be called 'office'"
+  expect mistake_in_lunch("lunch", "café") == "2: a break and a site can't both be called 'café'"
+  expect mistake_in([lunch, lunch]) == "3: there's already a break called 'lunch'"
+
+  line = each("site mill priority 1 takes 1 after lunch", "to lunch", "from lunch 5")
+  expect mistake_in([lunch, line]) == "3: there's no site called 'lunch'"
+}
+
+test "a fourth break is refused" {
+  lines = List.filled_by(4, i => lunch.replace("lunch", "b{i}")).join("\n")
+  expect mistake_in([lines]) == "5: a day can have at most 3 breaks"
+}
+
+test "the first break that doesn't fit is named" {
+  for details in [
+    "takes 301 window 11:30-13:00",
+    "takes 4294967295 window 8:00-9:00",
+    "takes 1 window 7:00-7:59",
+  ] {
+    expect mistake_in(["break nap {details}"])
+      == "2: the break 'nap' doesn't fit in the day, even with no visits"
+  }
+
+  expect mistake_in([
+    lunch,
+    "break tea takes 5 window 9:00-11:59",
+    "break nap takes 5 window 9:00-9:00",
+  ]) == "3: the break 'tea' doesn't fit in the day after the breaks above it, even with no visits"
+}
+
 test "a twenty-first site is refused" {
   sites = List.filled_by(21, i => "site s{i} priority 1 takes 1\n").join("")
   expect parse(sites) fails Mistake {
@@ -124,7 +180,7 @@ test "a twenty-first site is refused" {
 }
 
 test "a damaged file is read or refused, with no panic" (position: u16, new_byte: u8?) {
-  var input = copy sample.bytes
+  var input = concat([sample, each("", "\n{lunch}")])
   index = Int(position) % input.size
   if new_byte is some(byte) { input[index] = byte } else { input.truncate(index) }
   _ = parse(input.utf8_lossy()) catch _ { return }

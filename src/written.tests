@@ -1,19 +1,22 @@
 // Writes a day's file in any of the layouts that README.md allows. It calls none of the program's
 // functions.
 import random
-import ./day { Day, Site, Window, all_day, max_sites, office }
+import ./day { Break, Day, Site, Window, all_day, max_sites, office }
 
 // Some of these are the file's own keywords, or differ only in case.
 const names: List<Text> = [
   "day", "site", "to", "from", "priority", "takes", "window", "after", "mandatory", "Office",
   "offices", "mill", "Mill", "mill-2", "café", "学校", "unit#4", "0", "15", "08:00", "any", "a,b",
+  "break",
 ]
 
-// Gives the sites distinct names, and takes out what a file can't say: a repeated prerequisite, and
-// a trip that goes nowhere or to a site that isn't there.
+// Gives the sites and breaks distinct names, and takes out what a file can't say: a repeated
+// prerequisite, and a trip that goes nowhere or to a site that isn't there.
 pub fn as_in_a_file(take day: Day, seed: u64) -> Day {
   var rng = random.new(seed)
-  for id, name in rng.sample(names, day.sites.size) {
+  chosen = rng.sample(names, day.sites.size + day.breaks.size)
+  for id, name in chosen[day.sites.size..] { day.breaks[id].name = name }
+  for id, name in chosen[..day.sites.size] {
     day.sites[id].name = name
     day.sites[id].prerequisites = Set.of(day.sites[id].prerequisites).keys()
   }
@@ -51,16 +54,18 @@ pub fn file_of(day: Day, seed: u64) -> Text {
 pub fn lines_of(day: Day, seed: u64) -> List<Text> {
   var rng = random.new(seed)
 
-  // Only the sites have to stay in order among themselves, and likewise the table's lines.
+  // Only the sites have to stay in order among themselves, and likewise the breaks and the table's
+  // lines.
   var groups: List<List<List<Text>>> = [
     [["day", window_text(edit rng, day.hours)]],
     day.sites.map(site => site_words(edit rng, day, site)),
+    day.breaks.map(wanted => break_words(edit rng, wanted)),
     table_lines(edit rng, day),
   ]
 
   var lines = List<Text>()
   while groups.any(group => not group.is_empty()) {
-    edit group = groups[rng.below(3)]
+    edit group = groups[rng.below(groups.size)]
     if group.is_empty() { continue }
     if rng.chance(0.1) {
       lines.push(["", "  ", "# site ghost priority 1"][rng.below(3)])
@@ -92,6 +97,16 @@ fn site_words(edit rng: random.Rng, day: Day, site: Site) -> List<Text> {
   }
 
   details.insert(0, ["site", site.name])
+  details.flat_map(words => words)
+}
+
+fn break_words(edit rng: random.Rng, wanted: Break) -> List<Text> {
+  var details: List<List<Text>> = [
+    ["takes", "{wanted.duration}"],
+    ["window", window_text(edit rng, wanted.window)],
+  ]
+  rng.shuffle(edit details)
+  details.insert(0, ["break", wanted.name])
   details.flat_map(words => words)
 }
 
