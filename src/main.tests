@@ -1,8 +1,8 @@
 // These tests run the real main on a simulated machine.
 import server/scenarios { CommandResult, run_command, write_file }
-import ./day { Place, office }
+import ./day { Place, Site, Window, office }
 import ./model
-import ./samples { extreme_day, ordinary_day, random_day }
+import ./samples { extreme_day, ordinary_day, random_day, with_breaks }
 import ./written { as_in_a_file, file_of }
 
 const tuesday: [u8] = embed "../examples/tuesday.txt"
@@ -133,6 +133,213 @@ test "a name can't send control characters to the terminal" with scenarios {
   })
 }
 
+fn expect_result(input: Str, expected: CommandResult) {
+  with_tool(() => { expect run_command("", input: input) == expected })
+}
+
+test "lunch is taken on arriving, before the visit" with scenarios {
+  input = """
+    day 10:00-14:30
+    break lunch takes 30 window 11:30-12:30
+    site school priority 8 takes 80 window 10:00-10:30 mandatory
+    site hotel priority 7 takes 120
+    site sewer priority 2 takes 45
+    site duplex priority 4 takes 45 after sewer
+    to office school hotel sewer duplex
+    from office 0 15 20 25 25
+    from school 15 0 20 15 15
+    from hotel 20 20 0 40 40
+    from sewer 25 15 40 0 5
+    from duplex 25 15 40 5 0
+    """
+  expected = """
+    Visits 3 of 4 sites, for a priority of 14 out of 21.
+
+    Leave the office at 10:00.
+      arrive  start  finish  site    priority  window
+      10:15   10:15  11:35   school         8  10:00-10:30  mandatory
+              11:50  12:20   lunch             11:30-12:30  break at sewer
+      11:50   12:20  13:05   sewer          2  any
+      13:10   13:10  13:55   duplex         4  any
+    Back at the office at 14:20.
+
+    Postponed:
+      hotel  priority 7
+
+    """
+  expect_result(input, CommandResult { stdout: expected })
+}
+
+test "lunch comes before the drive if its window would close" with scenarios {
+  input = """
+    day 09:00-15:00
+    site mill priority 5 takes 140 window 09:00-10:00
+    site farm priority 4 takes 30
+    break lunch window 11:30-12:00 takes 45
+    to office mill farm
+    from office 0 40 50
+    from mill 40 0 25
+    from farm 50 25 0
+    """
+  expected = """
+    Visits 2 of 2 sites, for a priority of 9 out of 9.
+
+    Leave the office at 09:00.
+      arrive  start  finish  site   priority  window
+      09:40   09:40  12:00   mill          5  09:00-10:00
+              12:00  12:45   lunch            11:30-12:00  break at mill
+      13:10   13:10  13:40   farm          4  any
+    Back at the office at 14:30.
+
+    Nothing is postponed.
+
+    """
+  expect_result(input, CommandResult { stdout: expected })
+}
+
+test "breaks at the office come before leaving and after returning" with scenarios {
+  input = """
+    day 08:00-16:00
+    break briefing takes 20 window 08:00-08:00
+    break lunch takes 30 window 11:30-12:30
+    break reports takes 45 window 15:15-15:30
+    site school priority 8 takes 120 window 08:00-09:00
+    site bakery priority 5 takes 60 window 12:15-13:00
+    to office school bakery
+    from office 0 15 10
+    from school 15 0 20
+    from bakery 10 25 0
+    """
+  expected = """
+    Visits 2 of 2 sites, for a priority of 13 out of 13.
+
+    Take briefing at the office, 08:00-08:20.
+    Leave the office at 08:20.
+      arrive  start  finish  site    priority  window
+      08:35   08:35  10:35   school         8  08:00-09:00
+              11:30  12:00   lunch             11:30-12:30  break at bakery
+      10:55   12:15  13:15   bakery         5  12:15-13:00
+    Back at the office at 13:25.
+    Take reports at the office, 15:15-16:00.
+
+    Nothing is postponed.
+
+    """
+  expect_result(input, CommandResult { stdout: expected })
+}
+
+test "one break can come before a drive, and the next after it" with scenarios {
+  input = """
+    day 08:00-13:00
+    break call takes 10 window 09:00-09:20
+    break coffee takes 15 window 08:30-10:00
+    site pool priority 3 takes 60 window 08:00-08:30
+    site gym priority 3 takes 60
+    to office pool gym
+    from office 0 10 20
+    from pool 10 0 30
+    from gym 20 30 0
+    """
+  expected = """
+    Visits 2 of 2 sites, for a priority of 6 out of 6.
+
+    Leave the office at 08:00.
+      arrive  start  finish  site    priority  window
+      08:10   08:10  09:10   pool           3  08:00-08:30
+              09:10  09:20   call              09:00-09:20  break at pool
+              09:50  10:05   coffee            08:30-10:00  break at gym
+      09:50   10:05  11:05   gym            3  any
+    Back at the office at 11:25.
+
+    Nothing is postponed.
+
+    """
+  expect_result(input, CommandResult { stdout: expected })
+}
+
+test "she takes her breaks even if she stays at the office" with scenarios {
+  input = """
+    day 08:00-16:00
+    break lunch takes 30 window 11:30-12:30
+    site plant priority 9 takes 300
+    to office plant
+    from office 0 10
+    from plant 10 0
+    """
+  expected = """
+    Visits 0 of 1 site, for a priority of 0 out of 9.
+
+    Stay at the office.
+    Take lunch at the office, 11:30-12:00.
+
+    Postponed:
+      plant  priority 9
+
+    """
+  expect_result(input, CommandResult { stdout: expected })
+}
+
+test "a refusal says if the visits would fit without the breaks" with scenarios {
+  input = """
+    day 11:00-14:00
+    break lunch takes 30 window 12:00-13:00
+    site clinic priority 6 takes 70 mandatory
+    site diner priority 4 takes 70 mandatory
+    to office clinic diner
+    from office 0 10 10
+    from clinic 10 0 10
+    from diner 10 10 0
+    """
+  expected = """
+    The mandatory visits cannot all fit, so there is no itinerary.
+    At best, the day holds 1 of 2, leaving out:
+      diner
+    They would all fit without the breaks.
+
+    """
+  expect_result(input, CommandResult { exit_code: 1, stdout: expected })
+}
+
+test "a refusal doesn't blame the breaks if the visits wouldn't fit anyway" with scenarios {
+  input = """
+    day 11:00-14:00
+    break lunch takes 30 window 12:00-13:00
+    site clinic priority 6 takes 70 mandatory
+    site diner priority 4 takes 81 mandatory
+    to office clinic diner
+    from office 0 10 10
+    from clinic 10 0 10
+    from diner 10 10 0
+    """
+  expected = """
+    The mandatory visits cannot all fit, so there is no itinerary.
+    At best, the day holds 1 of 2, leaving out:
+      diner
+
+    """
+  expect_result(input, CommandResult { exit_code: 1, stdout: expected })
+}
+
+test "breaks that can't fit are bad input" with scenarios {
+  input = """
+    day 08:00-16:00
+    break lunch takes 60 window 12:00-13:00
+    break coffee takes 15 window 10:00-12:59
+    """
+  reason = "doesn't fit in the day after the breaks above it, even with no visits"
+  expect_result(input, refusal("line 3: the break 'coffee' {reason}"))
+}
+
+test "a break's name can't send control characters, wherever it's taken" with scenarios {
+  window = each("8:00-8:00", "8:10-8:10", "9:00-9:00", "7:00-7:00")
+  input = one_site("\u{1b}[2J", "priority 1 takes 5") + "break \u{1b}x takes 5 window {window}"
+  with_tool(() => {
+    result = run_command("", input: input)
+    printed = result.stdout + result.stderr
+    expect printed.size > 0 and not printed.has(0x1b)
+  })
+}
+
 test "what's printed is true of the day in the file" (seed: u64, site_count: Place) with scenarios {
   set_time_limit(120s)
   with_tool(() => {
@@ -247,14 +454,66 @@ fn timetable_lines(day: Day, order: [Int]) -> List<Text> {
     (now, place) = (starts + site.duration, id)
     expect starts <= closes and not order[..at].has(id)
     expect site.prerequisites.all(first => order[..at].has(first))
-
-    times = "{clock(arrives)} {clock(starts)} {clock(now)}"
-    window = if closes - opens == 24 * 60 { "any" } else { "{clock(opens)}-{clock(closes)}" }
-    mark = if site.is_mandatory { " mandatory" } else { "" }
-    lines.push("{times} {site.name} {site.priority} {window}{mark}")
+    lines.push(visit_line(site, arrives, starts))
   }
 
   returns = now + day.travel[place][office]
   expect returns <= day.hours.closes
   lines + ["Back at the office at {clock(returns)}."]
+}
+
+test "a timetable with breaks is one of the model's, word for word" (seed: u64) with scenarios {
+  with_tool(() => {
+    for drawn in [random_day(seed, 5), ordinary_day(seed, 3)] {
+      var day = as_in_a_file(with_breaks(drawn, seed), seed)
+      for edit site in day.sites { site.is_mandatory = false }
+
+      result = run_command("", input: file_of(day, seed))
+      timetable = result.stdout.split_text("\n\n").get(1) else panic("there's no timetable")
+      lines = timetable.lines().map(line => line.words().list().join(" "))
+      expect model.feasible_routes(day).any(route => route_lines(day, route) == lines)
+    }
+  })
+}
+
+fn route_lines(day: Day, route: model.Route) -> List<Text> {
+  back = route.steps.find_last_where(step => step.activity is :drive)
+  var lines = List<Text>(), arrives = 0
+  for at, step in route.steps {
+    (starts, ends) = (clock(step.starts), clock(step.ends))
+    match step.activity {
+      :drive if route.order.is_empty() => lines.push("Stay at the office.")
+      :drive => {
+        arrives = step.ends
+        if step.place == office {
+          lines.push("Leave the office at {starts}.")
+          lines.push("arrive start finish site priority window")
+        }
+
+        if back == at { lines.push("Back at the office at {ends}.") }
+      }
+      :visit => lines.push(visit_line(day.sites[step.place], arrives, step.starts))
+      :rest => {
+        wanted = day.breaks[step.taken - 1]
+        lines.push(match day.sites.get(step.place) {
+          some(site) =>
+            "{starts} {ends} {wanted.name} {window_words(wanted.window)} break at {site.name}"
+          none => "Take {wanted.name} at the office, {starts}-{ends}."
+        })
+      }
+    }
+  }
+
+  lines
+}
+
+fn visit_line(site: Site, arrives: Int, starts: Int) -> Text {
+  times = "{clock(arrives)} {clock(starts)} {clock(starts + site.duration)}"
+  mark = if site.is_mandatory { " mandatory" } else { "" }
+  "{times} {site.name} {site.priority} {window_words(site.window)}{mark}"
+}
+
+fn window_words(window: Window) -> Text {
+  (opens, closes) = (window.opens, window.closes)
+  if closes - opens == 24 * 60 { "any" } else { "{clock(opens)}-{clock(closes)}" }
 }
