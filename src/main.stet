@@ -19,7 +19,11 @@ const exit_output_lost: u8 = 3
 // FILE, or else standard input, has up to 20 sites in lines like these. Durations and travel times
 // are in minutes. A site's window, after and mandatory may be left out.
 //
+// There can also be up to 3 breaks. Each is taken whole, in the order of their lines, and starts
+// within its window. The visits are chosen around them, and none interrupts a trip or a visit.
+//
 //   day 08:00-16:00
+//   break lunch takes 30 window 11:30-13:00
 //   site school priority 5 takes 45 window 09:00-11:00 mandatory
 //   site bakery priority 3 takes 30 after school
 //   to          office school bakery

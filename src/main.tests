@@ -47,8 +47,10 @@ test "the help has an example that can be planned" with scenarios {
     expect help.exit_code == 0 and help.stderr == ""
     expect help.stdout.starts_with("usage: best-day [FILE]\n")
 
-    example = help.stdout.lines().filter(line => line.cut(' ').0 is "day" | "site" | "to" | "from")
-    expect run_command("", input: example.join("\n")).stdout.starts_with("Visits 2 of 2 sites")
+    example = help.stdout.lines()
+      .filter(line => line.cut(' ').0 is "day" | "break" | "site" | "to" | "from")
+    printed = run_command("", input: example.join("\n")).stdout
+    expect printed.starts_with("Visits 2 of 2 sites") and printed.contains("Take lunch")
   })
 }
 
