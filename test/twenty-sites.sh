@@ -78,6 +78,38 @@ expect_text "The mandatory visits cannot all fit"
 expect_text "holds 19 of 20"
 [ "$(tail -n 1 out)" = "  s1" ]
 
+# Each break can go anywhere, so every state of all four tables is reached. She's back soonest if she
+# leaves them until then.
+{
+  echo "day 00:00-24:00"
+  for i in 1 2 3; do echo "break b$i takes 20 window 00:00-24:00"; done
+  for i in $(seq 20); do echo "site s$i priority 1 takes 30"; done
+  travel 10
+} > day
+plan 0
+expect_text "Back at the office at 13:30."
+expect_text "Take b3 at the office, 14:10-14:30."
+awk '$4 ~ /^s[0-9]+$/ { print $4 }' out > order
+for i in $(seq 20); do echo "s$((21 - i))"; done | diff - order
+
+# Twenty mandatory visits and three breaks fit to the minute, and then miss by one.
+day_with_breaks() {
+  echo "day 08:00-$1"
+  echo "break coffee takes 15 window 10:00-10:00"
+  echo "break lunch takes 30 window 12:10-12:15"
+  echo "break tea takes 15 window 14:50-15:00"
+  for i in $(seq 20); do echo "site s$i priority $i takes 20 mandatory"; done
+  travel 10
+}
+day_with_breaks 19:10 > day
+plan 0
+expect_text "12:15  12:45   lunch"
+expect_text "Back at the office at 19:10."
+day_with_breaks 19:09 > day
+plan 1
+expect_text "holds 19 of 20"
+expect_text "They would all fit without the breaks."
+
 # A lost itinerary isn't reported as a success.
 if [ -c /dev/full ]; then
   code=0
