@@ -1,19 +1,15 @@
-// The recurrence's route through a set of sites, as an itinerary. It's feasible, so the limits and
-// the bounds apply to it, and a search that respects them never drops it. None of this is compiled.
+// The recurrence's route through a set of sites on a day with no breaks, as an itinerary. It's
+// feasible, so the limits and the bounds apply to it, and a search that respects them never drops
+// it. None of this is compiled.
 import ./day { Day, Place, SiteId, max_sites, minutes_per_day, office }
 import ./itinerary { Itinerary, Visit, is_feasible, is_visited }
-import ./merit { done_by, place_after, sites_of, time_after }
-import ./recurrence { back_at }
+import ./merit { done_by, place_after, place_next, sites_of, time_after }
+import ./recurrence { back_at, is_in_time }
 import ./sets { has, with_site, without_site }
 import ./states { SiteSet }
 import ./without_breaks { arrival, arrival_is_least, cell, is_reached, route, step_back }
 
 pub spec fn order_of(itinerary: Itinerary) -> [SiteId] { itinerary.visits.map(visit => visit.site) }
-
-// Where she goes after `count` visits.
-pub spec fn place_next(itinerary: Itinerary, count: Int) -> Place {
-  if itinerary.visits.get(count) is some(visit) { visit.site } else { office }
-}
 
 // After `count` visits, the itinerary has the recurrence's time and stop.
 pub spec fn is_on_course(day: Day, itinerary: Itinerary, count: Int) -> Bool {
@@ -103,7 +99,10 @@ proof fn one_visit(day: Day, sites: SiteSet, steps: Int) {
 
   rewinding(day, sites, steps - 1)
   step_back(day, after.0, after.1)
+  unfold rewound(day, sites, steps)
+  unfold visit_at(day, before)
   arrival_is_least(day, after.0, after.1)
+  without_breaks.cell_follows_arrival(day, before.0, before.1)
 }
 
 proof fn so_far(day: Day, sites: SiteSet, count: Int) {
@@ -131,12 +130,13 @@ proof fn so_far(day: Day, sites: SiteSet, count: Int) {
 }
 
 pub proof fn quickest_is_feasible(day: Day, sites: SiteSet) {
-  require sites != 0, is_reached(day, sites, office)
+  require day.breaks.is_empty(), sites != 0, is_in_time(day, sites)
 
   spec best = itinerary_through(day, sites)
   claim is_quickest(day, sites, best)
 
   count = sites.count_ones()
+  without_breaks.back_is_arrival(day, sites)
   so_far(day, sites, count)
   unfold rewound(day, sites, 0)
   prove best.returns == back_at(day, sites) by { unfold itinerary_through(day, sites) }
@@ -157,5 +157,6 @@ pub proof fn quickest_is_feasible(day: Day, sites: SiteSet) {
     }
   }
 
+  unfold itinerary.takes_breaks(day, best)
   prove is_feasible(day, best)
 }

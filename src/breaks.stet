@@ -1,4 +1,6 @@
 // When the inspector takes her breaks, given which of them fall between two stops.
+part proofs/breaks
+
 import ./day { BreakCount, Day, Minutes, TimeOfDay }
 
 // A break as she takes it. A list of them is in the order of the day's breaks, from the first.
@@ -21,8 +23,18 @@ pub spec fn is_clear(rests: [Rest], from: Int, until: Int) -> Bool {
   every rest in rests { rest.finishes <= from or until <= rest.starts }
 }
 
+pub spec fn are_over(rests: [Rest], time: Int) -> Bool {
+  every rest in rests { rest.finishes <= time }
+}
+
 pub spec fn one_ends_at(rests: [Rest], time: Int) -> Bool {
   any rest in rests { rest.finishes == time }
+}
+
+// It starts as its window opens, or as another break ends.
+pub spec fn is_held_up(day: Day, rests: [Rest], id: Int) -> Bool {
+  starts = rests.get(id)?.starts else return false
+  starts == day.breaks.get(id)?.window.opens or one_ends_at(rests, starts)
 }
 
 // How many breaks she has had by this time.
@@ -42,12 +54,18 @@ pub spec fn after_break(day: Day, id: Int, free: Int) -> Int {
 // The same, for all of the breaks from `first` up to `end`.
 pub spec fn after_breaks(day: Day, first: Int, end: Int, free: Int) -> Int {
   decreases max(end - first, 0)
+  claim result >= min(free, too_late)
+  claim if first < end { result == too_late or result <= day.hours.closes }
 
   if end <= first {
     free
   } else {
     after_break(day, end - 1, after_breaks(day, first, end - 1, free))
   }
+}
+
+pub spec fn can_take(day: Day, first: Int, end: Int, free: Int) -> Bool {
+  end <= first or after_breaks(day, first, end, free) != too_late
 }
 
 // She could take them all if she stayed at the office.
@@ -58,6 +76,11 @@ pub spec fn breaks_fit(day: Day) -> Bool {
 // Returns the first break that she couldn't take even if she stayed at the office.
 pub fn first_misfit(day: Day) -> Size? {
   claim (result is none) == breaks_fit(day)
+  claim if result is some(id) {
+    id < day.breaks.size
+      and can_take(day, 0, id, day.hours.opens)
+      and not can_take(day, 0, id + 1, day.hours.opens)
+  }
 
   var rests = List<Rest>()
   if take_until(day, day.breaks.size, day.hours.opens, edit rests) is none {
@@ -67,8 +90,75 @@ pub fn first_misfit(day: Day) -> Size? {
   }
 }
 
+// What has to be done between two stops, once she's `free`: a trip, and the breaks from `had` up to
+// `count`. Her only choice is how many she has had when she sets off, which is `before_drive`.
+pub spec data Leg { had: Int, count: Int, free: Int, trip: Minutes }
+
+pub spec fn Leg.arrives(self, day: Day, before_drive: Int) -> Int {
+  after_breaks(day, @had, before_drive, @free) + @trip
+}
+
+pub spec fn Leg.ends(self, day: Day, before_drive: Int) -> Int {
+  after_breaks(day, before_drive, @count, @arrives(day, before_drive))
+}
+
+pub spec fn Leg.allows(self, day: Day, before_drive: Int) -> Bool {
+  can_take(day, @had, before_drive, @free)
+    and can_take(day, before_drive, @count, @arrives(day, before_drive))
+}
+
+pub spec fn Leg.can_keep_to(self, day: Day, before_drive: Int, arrives: Int, ends: Int) -> Bool {
+  @had <= before_drive <= @count
+    and @arrives(day, before_drive) <= arrives
+    and after_breaks(day, before_drive, @count, arrives) <= ends
+}
+
+// The soonest that it can end, if she has had at most this many breaks when she sets off.
+pub spec fn Leg.soonest_end(self, day: Day, most: Int) -> Int {
+  opaque
+
+  decreases max(most - @had + 1, 0)
+  claim result >= min(@free, too_late)
+  claim every before_drive in @had..=most { result <= @ends(day, before_drive) }
+  claim result == too_late or any before_drive in @had..=most { result == @ends(day, before_drive) }
+
+  if most < @had { too_late } else { min(@soonest_end(day, most - 1), @ends(day, most)) }
+}
+
 // When she reaches a stop, and when the breaks that she takes on arriving are over.
 pub data Journey { arrives: Int, ends: Int }
+
+// It has the leg's trip, and the breaks that `rests` adds to `before`. None of those overlap, and
+// she only waits for a window.
+pub spec fn Journey.is_made(self, day: Day, leg: Leg, before: [Rest], rests: [Rest]) -> Bool {
+  leaves = @arrives - leg.trip
+  before.is_prefix_of(rests)
+    and rests.size == leg.count
+    and are_taken(day, rests)
+    and are_over(rests, @ends)
+    and leg.free <= leaves
+    and @arrives <= @ends
+    and is_clear(rests, leaves, @arrives)
+    and (leaves == leg.free or one_ends_at(rests, leaves))
+    and (@ends == @arrives or one_ends_at(rests, @ends))
+    and every id in before.size..rests.size {
+      starts = rests[id].starts
+      leg.free <= starts
+        and (starts == leg.free or starts == @arrives or is_held_up(day, rests, id))
+    }
+}
+
+// No choice that the windows allow has fewer breaks before the drive, or gets her on any sooner.
+pub spec fn drives_first(day: Day, leg: Leg, journey: Journey?, rests: [Rest]) -> Bool {
+  every before_drive in leg.had..=leg.count {
+    if leg.allows(day, before_drive) {
+      journey is some(made)
+        and made.arrives <= leg.arrives(day, before_drive)
+        and made.ends <= leg.ends(day, before_drive)
+        and every id in max(before_drive, 0)..rests.size { made.arrives <= rests[id].starts }
+    }
+  }
+}
 
 // Makes a trip once she's `free`, and takes breaks around it until she has had `count`. As few as
 // their windows allow come before the drive. Returns none if they can't all be taken.
@@ -79,12 +169,30 @@ pub fn journey(
   trip: Minutes,
   edit rests: List<Rest>,
 ) -> Journey? {
+  spec leg = Leg { had: old rests.size, count, free, trip }
+  proved require are_taken(day, rests) and are_over(rests, free) and day.hours.opens <= free
+  claim if result is some(made) { made.is_made(day, leg, old rests, rests) }
+  claim drives_first(day, leg, result, rests)
+  claim if result is some(made) { leg.soonest_end(day, count) <= made.ends }
+
   had = rests.size
   for before_drive in had..count + 1 {
+    invariant (old rests).is_prefix_of(rests)
+    invariant every fewer in had..before_drive { not leg.allows(day, fewer) }
+
     rests.truncate(had)
-    leaves = try take_until(day, before_drive, free, edit rests)
+    prove rests == old rests
+    leaves = take_until(day, before_drive, free, edit rests) else continue
+    spec early = rests
     arrives = leaves + trip
     if take_until(day, count, arrives, edit rests) is some(ends) {
+      prove every id in 0..early.size { rests[id] == early[id] }
+      prove every more in before_drive..=count {
+        arrives <= leg.arrives(day, more) and ends <= leg.ends(day, more)
+      } by {
+        driving_first_is_no_worse(day, leg, before_drive, more)
+      }
+
       return Journey { arrives, ends }
     }
   }
@@ -95,8 +203,26 @@ pub fn journey(
 // Takes breaks in a row until she has had `count`, and returns when she's free again. Stops with
 // none at one that doesn't fit.
 fn take_until(day: Day, count: BreakCount, free: Int, edit rests: List<Rest>) -> Int? {
+  spec had = old rests.size
+  proved require are_taken(day, rests) and are_over(rests, free) and day.hours.opens <= free
+  proved require rests.size <= count
+  claim (old rests).is_prefix_of(rests) and can_take(day, had, rests.size, free)
+  claim if result is some(ends) {
+    rests.size == count
+      and ends == after_breaks(day, had, count, free)
+      and adds_run(day, old rests, rests, free, ends)
+  } else {
+    rests.size < count
+      and not can_take(day, had, rests.size + 1, free)
+      and not can_take(day, had, count, free)
+  }
+
   var now = free
   for id in rests.size..count {
+    invariant rests.size == id and adds_run(day, old rests, rests, free, now)
+    invariant now == after_breaks(day, had, id, free) and can_take(day, had, id, free)
+
+    proof in_two_runs(day, had, id + 1, count, free)
     rest = try next_rest(day, id, now)
     now = rest.finishes
     rests.push(rest)

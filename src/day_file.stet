@@ -28,6 +28,8 @@ type Draft {
 }
 
 pub fn parse(text: Str) -> Day {
+  claim if succeeds { breaks.breaks_fit(result) }
+
   contents = text.trim_prefix("\u{feff}").replace("\r\n", "\n")
   lines = unicode.split_where(contents, is_line_end)
 

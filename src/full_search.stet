@@ -15,7 +15,7 @@ import ./itinerary { Stop }
 import ./merit { mandatory_marks, priorities }
 import ./recurrence {
   arrival, arrival_from, cell, departure, homecoming, is_best_below, is_in_time, is_the_answer,
-  merit_of_set, rested, route, trip, visit_after,
+  merit_of_set, rested, route, sooner, trip, visit_after,
 }
 import ./sets { below, has, set_of, total, with_site, without_site }
 import ./states {
@@ -52,7 +52,7 @@ type Search {
 
 spec fn has_trips(trips: [ByPlace; max_sites + 1], day: Day) -> Bool {
   every from in 0..=max_sites {
-    every to in 0..=max_sites { trips[from][to] == 32 * trip(day, from, to) }
+    every to in 0..=max_sites { trips[from][to] == 128 * trip(day, from, to) }
   }
 }
 
@@ -124,6 +124,7 @@ simd fn Search.run<most_breaks>(edit self) -> (SiteSet, Packed) {
   claim is_best_below(day, result.0, 1 << day.sites.size)
   claim result.1 == homecoming(day, result.0)
 
+  proof recurrence.staying_at_the_office(day)
   break_count = min(@day.breaks.size, most_breaks)
   all_sites = (1 << @day.sites.size) - 1
   var best: (SiteSet, Packed) = (0, pack(@day.hours.opens, office))
@@ -157,6 +158,12 @@ inline fn Search.go_on_from(
 
   var ready = [unreached; lanes], back = unreached, has_route = false
   for taken in 0..break_count + 1 {
+    invariant @day == old @day and are_filled(@tables, @day, visited, taken)
+    invariant back == recurrence.homecoming_among(@day, visited, taken)
+    invariant if taken == 0 { not has_route } else { are_ready(ready, @day, visited, taken - 1) }
+    invariant has_route or every place in 0..=max_sites { ready[place] == unreached }
+
+    spec was_ready = ready
     arrivals = @arrivals_after(visited, taken)
     if has_route {
       @rest_on_arriving(edit ready, taken - 1, arrivals)
@@ -164,8 +171,14 @@ inline fn Search.go_on_from(
       ready = copy arrivals
     }
 
+    proof readying(was_ready, arrivals, ready, @day, visited, taken)
+    proof unfold recurrence.homecoming_among(@day, visited, taken + 1)
     has_route = has_route or arrivals[office] < unreached
-    if not has_route { continue }
+    if not has_route {
+      proof dead_end(@tables[taken], ready, @day, visited, taken)
+      continue
+    }
+
     leaves_time_for_breaks = @after_breaks(taken, break_count, arrivals[office]) < unreached
     if leaves_time_for_breaks { back = min(back, arrivals[office]) }
     @extend_all(visited, taken, others, ready)
@@ -177,27 +190,49 @@ inline fn Search.go_on_from(
 // Returns the earliest arrival at each place after just these sites and breaks, and where it's
 // from.
 inline fn Search.arrivals_after(self, visited: SiteSet, taken: BreakCount) -> ByPlace {
+  proved require @knows(visited, taken)
   claim every place in 0..=max_sites { result[place] == arrival(@day, visited, taken, place) }
 
   var arrivals = [unreached; lanes]
   if visited == 0 {
     leaves = @after_breaks(0, taken, pack(@day.hours.opens, office))
+    proof leaving_the_office(@day, taken)
     keep_earlier(edit arrivals, leaves, @trips[office])
   }
 
   each_site(visited, last => {
+    invariant every place in 0..=max_sites {
+      arrival(@day, visited, taken, place) <= arrivals[place] <= unreached
+        and (if visited == 0 { arrivals[place] == arrival(@day, visited, taken, place) })
+        and every from in 0..max_sites {
+          if has(visited, from) and from < last {
+            arrivals[place] <= arrival_from(@day, visited, taken, from, place)
+          }
+        }
+    }
+
     keep_earlier(edit arrivals, @departure(visited, taken, last), @trips[last])
   })
+
+  prove every place in 0..=max_sites {
+    arrivals[place] <= arrival(@day, visited, taken, place)
+  } by {
+    recurrence.arrival_is_least(@day, visited, taken, place)
+  }
 
   arrivals
 }
 
 // Returns the earliest that she can leave `last`. Any of the breaks may come after its visit.
 inline fn Search.departure(self, visited: SiteSet, taken: BreakCount, last: SiteId) -> Packed {
-  claim result == departure(@day, visited, taken, last)
+  spec is_known = @knows(visited, taken) and has(visited, last)
+  claim if is_known { result == departure(@day, visited, taken, last) }
 
   var leaves = @finish(visited, 0, last)
   for id in 0..taken {
+    invariant if is_known { leaves == departure(@day, visited, id, last) }
+
+    proof unfold departure(@day, visited, id + 1, last)
     leaves = min(@after_break(id, leaves), @finish(visited, id + 1, last))
   }
 
@@ -206,6 +241,12 @@ inline fn Search.departure(self, visited: SiteSet, taken: BreakCount, last: Site
 
 // A state's finishing time, above its own site and breaks.
 inline fn Search.finish(self, visited: SiteSet, taken: BreakCount, last: SiteId) -> Packed {
+  claim if @knows(visited, taken) and has(visited, last) {
+    result == recurrence.finish(@day, visited, taken, last)
+  }
+
+  proof sets.first_sites(visited, @day.sites.size)
+  proof if has(visited, last) { sets.removing(visited, last) }
   with_origin(@tables[taken].get(visited, last), last, taken)
 }
 
@@ -220,8 +261,15 @@ inline fn Search.after_break(self, id: Int, free: Packed) -> Packed {
 }
 
 inline fn Search.after_breaks(self, first: Int, end: Int, free: Packed) -> Packed {
+  proved require first <= end and free <= unreached
+  claim result == after_run(@day, first, end, free)
+
   var now = free
-  for id in first..end { now = @after_break(id, now) }
+  for id in first..end {
+    invariant now == after_run(@day, first, id, free)
+
+    now = @after_break(id, now)
+  }
 
   now
 }
@@ -229,6 +277,10 @@ inline fn Search.after_breaks(self, first: Int, end: Int, free: Packed) -> Packe
 // She either takes this break at the place that she has come to, or arrives there having had it. If
 // those tie, she drives first.
 inline fn Search.rest_on_arriving(self, edit ready: ByPlace, id: Int, arrivals: ByPlace) {
+  claim every place in 0..lanes {
+    ready[place] == sooner(rested(@day, id, (old ready)[place]), arrivals[place])
+  }
+
   for place in 0..lanes {
     after = @after_break(id, ready[place])
     ready[place] = if time_of(after) <= time_of(arrivals[place]) { after } else { arrivals[place] }
@@ -262,6 +314,7 @@ inline fn Search.extend_all(
   each_site(others, next => {
     invariant @day == old @day
       and is_filled(@tables[taken], @day, taken, visited, below(others, next))
+    invariant are_others_alike(@tables, old @tables, taken)
 
     spec before = @tables[taken]
     proof {
@@ -284,11 +337,13 @@ inline fn Search.extend(
   next: SiteId,
   free: Packed,
 ) {
-  proved require taken <= @day.breaks.size
   spec before = (old @tables)[taken]
   spec after = with_site(visited, next)
-  spec is_new = is_state(old @day.sites.size, after, next) and before.at(after, next) == unreached
+  spec is_new = taken <= old @day.breaks.size
+    and is_state(old @day.sites.size, after, next)
+    and before.at(after, next) == unreached
   claim @day == old @day
+  claim are_others_alike(@tables, old @tables, taken)
   claim if is_new {
     @tables[taken].at(after, next) == visit_after(@day, visited, next, free)
       and @tables[taken].differs_only_at(before, after, next)
@@ -336,10 +391,13 @@ fn Search.route_to(self, visited: SiteSet, back: Packed) -> List<Stop> {
   claim result == route(@day, visited, back)
 
   var order = List<Stop>(), left = visited, packed = back
+  proof recurrence.homecoming_has_origin(@day, visited)
   for steps in 0..visited.count_ones() {
     invariant left <= visited and left.count_ones() == visited.count_ones() - steps
+    invariant recurrence.has_origin(@day, left, packed) and packed % 4 <= @day.breaks.size
     invariant route(@day, visited, back) == route(@day, left, packed) + order.reversed()
 
+    proof recurrence.step_back(@day, left, packed)
     stop = Stop { site: stop_of(packed), breaks_before: breaks_of(packed) }
     order.push(stop)
     (left, packed) = (left & ~only(stop.site), @tables[stop.breaks_before].get(left, stop.site))

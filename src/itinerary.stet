@@ -1,8 +1,13 @@
 // What makes an itinerary feasible, and the times for a given order of visits. Nothing here uses
 // the search's masks or packed times, so it also serves as the check on the search's answer.
-import ./breaks { Journey, Rest, are_taken, is_clear, one_ends_at, taken_by }
+part proofs/itinerary
+
+import ./breaks {
+  Journey, Leg, Rest, are_over, are_taken, drives_first, is_clear, is_held_up, one_ends_at,
+  taken_by, too_late,
+}
 import ./day { BreakCount, Day, Minutes, Place, SiteId, TimeOfDay, office }
-import ./merit
+import ./timing { breaks_had, can_be_back, finish_of }
 
 // A visit in an order, and how many of the day's breaks have been taken when it starts.
 pub data Stop { site: SiteId, breaks_before: BreakCount = 0 }
@@ -56,8 +61,11 @@ spec fn return_after(day: Day, visits: [Visit]) -> Int {
 }
 
 spec fn trip_after(day: Day, visits: [Visit], place: Place) -> Minutes {
-  from = visits.last()?.site else office
-  if from == office and place == office { 0 } else { day.travel[from][place] }
+  drive_time(day, visits.last()?.site else office, place)
+}
+
+pub spec fn drive_time(day: Day, from: Place, to: Place) -> Minutes {
+  if from == office and to == office { 0 } else { day.travel[from][to] }
 }
 
 pub spec fn is_visited(visits: [Visit], site: Int) -> Bool {
@@ -101,8 +109,7 @@ spec fn is_drive_prompt(
 spec fn is_rest_prompt(day: Day, visits: [Visit], rests: [Rest], id: Int) -> Bool {
   starts = rests.get(id)?.starts else return false
   starts == day.hours.opens
-    or starts == day.breaks.get(id)?.window.opens
-    or one_ends_at(rests, starts)
+    or is_held_up(day, rests, id)
     or any visit in visits { starts == visit.arrives or starts == visit.finishes }
 }
 
@@ -132,13 +139,37 @@ pub fn schedule(day: Day, order: [Stop]) -> Itinerary? {
     }
   }
 
-  var visits = List<Visit>(), rests = List<Rest>()
-  for stop in order {
-    journey = try journey_to(day, visits, stop.site, stop.breaks_before, edit rests)
-    visits.push(try next_visit(day, visits, stop.site, journey))
+  claim every back: TimeOfDay {
+    if can_be_back(day, order, back) { result is some(itinerary) and itinerary.returns <= back }
   }
 
+  prove every other: Itinerary {
+    if keeps_order(day, other, order) { can_be_back(day, order, other.returns) }
+  } by {
+    timing.is_unbeaten(day, other, order)
+  }
+
+  spec is_kept = finish_of(day, order) != too_late
+  var visits = List<Visit>(), rests = List<Rest>()
+  for at, stop in order {
+    invariant visits.size == at and every i in 0..at {
+      visits[i].site == order[i].site and can_follow(day, visits[..i], visits[i])
+    }
+
+    invariant is_under_way(day, visits, rests) and rests.size == breaks_had(order[..at])
+    invariant if is_kept { free_after(day, visits) == finish_of(day, order[..at]) }
+
+    spec before = rests
+    proof if is_kept { next_is_open(day, order, visits, rests) }
+    journey = try journey_to(day, visits, stop.site, stop.breaks_before, edit rests)
+    visit = try next_visit(day, visits, stop.site, journey)
+    proof one_more_visit(day, visits, before, rests, journey, visit)
+    visits.push(visit)
+  }
+
+  spec before_home = rests
   home = try journey_to(day, visits, office, day.breaks.size, edit rests)
+  proof one_more_journey(day, visits, before_home, rests, office, home)
   if home.arrives > day.hours.closes { return none }
   Itinerary { visits, returns: home.arrives, rests }
 }
@@ -151,6 +182,14 @@ fn journey_to(
   count: BreakCount,
   edit rests: List<Rest>,
 ) -> Journey? {
+  spec leg = leg_to(day, earlier, old rests, place, count)
+  proved require is_under_way(day, earlier, rests)
+  claim if result is some(made) { made.is_made(day, leg, old rests, rests) }
+  claim drives_first(day, leg, result, rests)
+  claim if leg.soonest_end(day, count) <= day.hours.closes {
+    result?.ends == leg.soonest_end(day, count)
+  }
+
   (free, trip) = match earlier.last() {
     some(last) => (last.finishes, day.travel[last.site][place])
     none => (day.hours.opens, if place == office { 0 } else { day.travel[office][place] })
@@ -160,6 +199,11 @@ fn journey_to(
 }
 
 fn next_visit(day: Day, earlier: [Visit], id: SiteId, journey: Journey) -> Visit? {
+  proved require arrival_after(day, earlier, id) <= journey.arrives <= journey.ends
+  claim if result is some(visit) { visit.site == id and can_follow(day, earlier, visit) }
+  claim if result is some(visit) { ends_journey(day, journey, visit) }
+  claim if is_open_after(day, earlier, id, journey.ends) { result is not none }
+
   site = try day.sites.get(id)
   if includes(earlier, id) { return none }
   if not site.prerequisites.all(first => includes(earlier, first)) { return none }

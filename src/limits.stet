@@ -66,10 +66,12 @@ pub spec fn Limits.allow_visit(self, itinerary: Itinerary, i: Int) -> Bool {
     }
 }
 
-// They rule out no feasible itinerary, and are at least as strict as the day's rules.
+// They rule out no feasible itinerary, and are at least as strict as the day's rules. They say
+// nothing of breaks, so that takes a day with none.
 pub spec fn Limits.are_right(self) -> Bool {
   opaque
-  @has_times_of(@day)
+  @day.breaks.is_empty()
+    and @has_times_of(@day)
     and (every rival: Itinerary {
       if is_feasible(@day, rival) { @allow(rival) }
     })
@@ -79,6 +81,7 @@ pub spec fn Limits.are_right(self) -> Bool {
 }
 
 pub fn Limits.new(day: Day) -> Limits {
+  proved require day.breaks.is_empty()
   claim result.day == day and result.are_right()
   claim result.opens == day.hours.opens and result.closes == day.hours.closes
 

@@ -1,6 +1,7 @@
 // How itineraries are compared, and their rules in terms of sets. None of this is compiled.
+import ./breaks { Leg, breaks_between, none_between, taken_by }
 import ./day { Day, Place, SiteId, max_sites, office }
-import ./itinerary { Itinerary, Visit, is_feasible }
+import ./itinerary { Itinerary, Visit, drive_time, is_feasible, takes_breaks }
 import ./sets { has, is_subset, total, with_site }
 import ./states { SiteSet }
 
@@ -35,11 +36,21 @@ pub spec fn place_after(itinerary: Itinerary, count: Int) -> Place {
   if count == 0 { office } else { itinerary.visits[count - 1].site }
 }
 
-// When she leaves there.
+// When she has finished there.
 pub spec fn time_after(opens: Int, itinerary: Itinerary, count: Int) -> Int {
   require 0 <= count <= itinerary.visits.size
 
   if count == 0 { opens } else { itinerary.visits[count - 1].finishes }
+}
+
+// Where she goes after `count` visits.
+pub spec fn place_next(itinerary: Itinerary, count: Int) -> Place {
+  if itinerary.visits.get(count) is some(visit) { visit.site } else { office }
+}
+
+// When she gets there.
+pub spec fn next_arrival(itinerary: Itinerary, count: Int) -> Int {
+  itinerary.visits.get(count)?.arrives else itinerary.returns
 }
 
 // The rules for one visit, in the searches' terms.
@@ -59,6 +70,45 @@ pub proof fn feasible_visit(day: Day, rival: Itinerary, i: Int) {
   decreases rival.visits.size - i
 
   if i + 1 < rival.visits.size { feasible_visit(day, rival, i + 1) }
+}
+
+// The rules for the trip and the breaks that come after `count` visits.
+pub proof fn feasible_journey(day: Day, rival: Itinerary, count: Int) {
+  require is_feasible(day, rival), 0 <= count <= rival.visits.size
+
+  spec rests = rival.rests
+  spec free = time_after(day.hours.opens, rival, count)
+  spec arrives = next_arrival(rival, count)
+  spec ends = rival.visits.get(count)?.starts else day.hours.closes
+  spec trip = drive_time(day, place_after(rival, count), place_next(rival, count))
+  spec leg = Leg { had: taken_by(rests, free), count: taken_by(rests, ends), free, trip }
+  claim leg.can_keep_to(day, taken_by(rests, arrives), arrives, ends)
+  claim 0 <= leg.had and leg.count <= day.breaks.size and if count == 0 { leg.had == 0 }
+  claim leg.count
+    == if rival.visits.get(count) is some(visit) {
+      taken_by(rests, visit.finishes)
+    } else {
+      day.breaks.size
+    }
+
+  unfold takes_breaks(day, rival)
+  prove every rest in rests {
+    day.hours.opens <= rest.starts < rest.finishes <= day.hours.closes
+  }
+
+  if count > 0 {
+    feasible_visit(day, rival, count - 1)
+    none_between(day, rests, rival.visits[count - 1].starts, free)
+  }
+
+  if rival.visits.get(count) is some(visit) {
+    feasible_visit(day, rival, count)
+    none_between(day, rests, visit.starts, visit.finishes)
+  }
+
+  breaks_between(day, rests, free, arrives - trip)
+  none_between(day, rests, arrives - trip, arrives)
+  breaks_between(day, rests, arrives, ends)
 }
 
 pub proof fn feasible_sites(day: Day, rival: Itinerary, count: Int) {

@@ -50,6 +50,8 @@ spec fn can_be_done(day: Day) -> Bool {
 
 pub fn plan_day(day: Day) -> Plan {
   require breaks.first_misfit(day) is none
+
+  // That includes getting every break, whole and in its window, and none during a trip or a visit.
   claim if result is :planned(itinerary, _) { is_feasible(day, itinerary) }
   claim if result is :planned(itinerary, _) {
     every id, site in day.sites {
@@ -116,6 +118,7 @@ fn best_itinerary(day: Day) -> Itinerary {
 
   order = search.best_order(day)
   scheduled = itinerary.schedule(day, order)
+  proof recurrence.answer_can_be_kept(day, order)
 
   // The check below is a second line of defense, which this shows is never needed.
   prove scheduled is not none

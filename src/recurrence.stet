@@ -3,12 +3,15 @@
 //
 // A time, a stop and the breaks before that stop's visit are packed here as
 // `128 * time + 4 * stop + breaks`. `taken` is how many breaks she has had so far.
-import ./breaks { after_break, after_breaks, breaks_fit, too_late }
+part proofs/recurrence
+
+import ./breaks { after_break, after_breaks, breaks_fit, taken_by, too_late }
 import ./day { BreakCount, Day, Place, SiteId, max_sites, minutes_per_day, office }
 import ./itinerary { Itinerary, Stop, is_feasible }
-import ./merit { done_by, place_after, time_after }
-import ./sets { has, set_of, without_site }
+import ./merit { done_by, place_after, place_next, time_after }
+import ./sets { has, set_of, with_site, without_site }
 import ./states { SiteSet, unreached }
+import ./timing
 
 pub spec fn is_the_answer(day: Day, order: [Stop]) -> Bool {
   opaque
@@ -23,6 +26,8 @@ pub spec fn trip(day: Day, from: Place, to: Place) -> Int {
   if from == to { 0 } else { min(day.travel[from][to], minutes_per_day + 1) }
 }
 
+pub spec fn stop_in(packed: Int) -> Int { packed / 4 % 32 }
+
 // A break changes the time, and not where that came from.
 pub spec fn rested(day: Day, id: Int, packed: Int) -> Int {
   min(128 * after_break(day, id, packed / 128) + packed % 128, unreached)
@@ -31,7 +36,10 @@ pub spec fn rested(day: Day, id: Int, packed: Int) -> Int {
 // When she has finished at `last`, with no break since. At the office, that's the day's start.
 pub spec fn finish(day: Day, visited: SiteSet, taken: BreakCount, last: Place) -> Int {
   decreases (visited, taken, 0)
-  claim result >= 0
+  claim 0 <= result < unreached + 128
+  claim if result < unreached {
+    stop_in(result) == last and result % 4 == taken and result / 128 <= day.hours.closes
+  }
 
   if last == office and taken == 0 { return 128 * day.hours.opens + 4 * office }
   if not has(visited, last) { return unreached }
@@ -44,7 +52,8 @@ pub spec fn departure(day: Day, visited: SiteSet, taken: BreakCount, last: Place
   opaque
 
   decreases (visited, taken, 1)
-  claim result >= 0
+  claim 0 <= result < unreached + 128
+  claim if result < unreached { stop_in(result) == last and result / 128 <= day.hours.closes }
 
   finished = finish(day, visited, taken, last)
   if taken == 0 { return finished }
@@ -93,6 +102,52 @@ pub spec fn arrival_from(
   departure(day, visited, taken, last) + 128 * trip(day, last, place)
 }
 
+proof fn arrival_is_least_among(
+  day: Day,
+  visited: SiteSet,
+  taken: BreakCount,
+  place: Place,
+  end: Int,
+) {
+  require 0 <= end <= max_sites
+
+  spec least = arrival_among(day, visited, taken, place, end)
+  claim every last in 0..end {
+    if has(visited, last) { least <= arrival_from(day, visited, taken, last, place) }
+  }
+
+  claim if visited == 0 {
+    least == min(arrival_from(day, visited, taken, office, place), unreached)
+  }
+
+  claim if least < unreached {
+    can_be_last(visited, stop_in(least))
+      and least == arrival_from(day, visited, taken, stop_in(least), place)
+  }
+
+  if end > 0 { arrival_is_least_among(day, visited, taken, place, end - 1) }
+}
+
+pub proof fn arrival_is_least(day: Day, visited: SiteSet, taken: BreakCount, place: Place) {
+  about arrival(day, visited, taken, place)
+
+  spec least = arrival(day, visited, taken, place)
+  claim every last in 0..max_sites {
+    if has(visited, last) { least <= arrival_from(day, visited, taken, last, place) }
+  }
+
+  claim if visited == 0 {
+    least == min(arrival_from(day, visited, taken, office, place), unreached)
+  }
+
+  claim if least < unreached {
+    can_be_last(visited, stop_in(least))
+      and least == arrival_from(day, visited, taken, stop_in(least), place)
+  }
+
+  arrival_is_least_among(day, visited, taken, place, max_sites)
+}
+
 // The earliest that she's ready to start at a place, perhaps after some breaks there.
 pub spec fn ready(day: Day, visited: SiteSet, taken: BreakCount, place: Place) -> Int {
   opaque
@@ -102,8 +157,12 @@ pub spec fn ready(day: Day, visited: SiteSet, taken: BreakCount, place: Place) -
 
   arrives = arrival(day, visited, taken, place)
   if taken == 0 { return arrives }
-  after = rested(day, taken - 1, ready(day, visited, taken - 1, place))
-  if after / 128 <= arrives / 128 { after } else { arrives }
+  sooner(rested(day, taken - 1, ready(day, visited, taken - 1, place)), arrives)
+}
+
+// If their times are the same, it's the first.
+pub spec fn sooner(first: Int, second: Int) -> Int {
+  if first / 128 <= second / 128 { first } else { second }
 }
 
 // The state that's reached by visiting `next` after these sites.
@@ -140,11 +199,11 @@ pub spec fn homecoming_among(day: Day, visited: SiteSet, end: Int) -> Int {
 
   if end == 0 { return unreached }
   (others, back) = (homecoming_among(day, visited, end - 1), arrival(day, visited, end - 1, office))
-  if after_breaks(day, end - 1, day.breaks.size, back / 128) < too_late {
-    min(others, back)
-  } else {
-    others
-  }
+  if can_end_day(day, visited, end - 1) { min(others, back) } else { others }
+}
+
+pub spec fn can_end_day(day: Day, visited: SiteSet, taken: BreakCount) -> Bool {
+  after_breaks(day, taken, day.breaks.size, arrival(day, visited, taken, office) / 128) < too_late
 }
 
 pub spec fn back_at(day: Day, visited: SiteSet) -> Int { homecoming(day, visited) / 128 }
@@ -173,7 +232,7 @@ pub spec fn route(day: Day, visited: SiteSet, packed: Int) -> [Stop] {
   require packed >= 0
   decreases visited
 
-  (last, taken) = (packed / 4 % 32, packed % 4)
+  (last, taken) = (stop_in(packed), packed % 4)
   if not has(visited, last) { return [] }
   proof sets.removing(visited, last)
   before = without_site(visited, last)
@@ -183,6 +242,31 @@ pub spec fn route(day: Day, visited: SiteSet, packed: Int) -> [Stop] {
 pub proof fn best_route_is_the_answer(day: Day, best: SiteSet) {
   require is_best_below(day, best, 1 << day.sites.size)
   claim is_the_answer(day, route(day, best, homecoming(day, best)))
+
+  homecoming_has_origin(day, best)
+  route_has_its_sites(day, best, homecoming(day, best))
+}
+
+pub proof fn answer_can_be_kept(day: Day, order: [Stop]) {
+  require is_the_answer(day, order)
+
+  spec sites = sites_in(order)
+  claim is_in_time(day, sites) and timing.can_be_back(day, order, back_at(day, sites))
+
+  back = homecoming(day, sites)
+  unfold is_the_answer(day, order)
+  homecoming_is_least(day, sites, day.breaks.size + 1)
+  homecoming_has_origin(day, sites)
+  route_has_its_sites(day, sites, back)
+  route_keeps_time(day, sites, back)
+  prove every taken in 0..=day.breaks.size {
+    if can_end_day(day, sites, taken) and back == arrival(day, sites, taken, office) {
+      timing.can_be_back(day, order, back / 128)
+    }
+  } by {
+    arrival_has_origin(day, sites, taken, office)
+    timing.going_back(day, order, origin_time(day, sites, back), taken, back / 128)
+  }
 }
 
 pub proof fn answer_is_unbeaten(day: Day, order: [Stop], rival: Itinerary) {
@@ -190,6 +274,14 @@ pub proof fn answer_is_unbeaten(day: Day, order: [Stop], rival: Itinerary) {
   claim merit.merit(day, merit.sites_of(rival), rival.returns) <= merit_of_set(day, sites_in(order))
 
   unfold is_the_answer(day, order)
+  keeps_up(day, rival, rival.visits.size)
+  merit.feasible_journey(day, rival, rival.visits.size)
+  homecoming_is_least(day, merit.sites_of(rival), day.breaks.size + 1)
+  taken = taken_by(rival.rests, rival.returns)
+  back = arrival(day, merit.sites_of(rival), taken, office) / 128
+  breaks.sooner_is_no_worse(day, taken, day.breaks.size, back, rival.returns)
+  prove back_at(day, merit.sites_of(rival)) <= rival.returns
+  merit.feasible_sites(day, rival, rival.visits.size)
   sets.first_sites(merit.sites_of(rival), day.sites.size)
 }
 

@@ -6,14 +6,12 @@
 part proofs/entries, proofs/groups, proofs/layers, proofs/routes, proofs/visits
 
 import masks
-import ./best_route {
-  is_on_course, is_quickest, itinerary_through, order_of, place_next, quickest_is_feasible,
-}
+import ./best_route { is_on_course, is_quickest, itinerary_through, order_of, quickest_is_feasible }
 import ./budget { Budget, OverBudget }
 import ./day { Day, Place, SiteId, TimeOfDay, max_sites, office }
 import ./itinerary { Itinerary }
 import ./limits { Limits, Span, Spans, lanes, too_long }
-import ./merit { done_by, place_after, time_after }
+import ./merit { done_by, place_after, place_next, time_after }
 import ./recurrence { back_at }
 import ./sets { below, has, is_subset, with_site, without_site }
 import ./spanning { is_path, ticks_of }
@@ -203,6 +201,7 @@ pub fn Router.quickest(
   @start(sites)
   @effort = effort
   proof starts_sound(limits, sites)
+  proof without_breaks.back_is_arrival(limits.day, sites)
   proof if back <= deadline {
     has_goal(limits, sites, deadline)
     starts_on_track(self, sites, deadline, best)

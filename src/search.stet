@@ -44,6 +44,7 @@ pub fn best_order(day: Day) -> List<Stop> {
 
 // Skipping states changes nothing, even among ties.
 pub proof fn searches_agree(day: Day) {
+  require breaks.breaks_fit(day)
   claim if best_order(day) returns order and full_search.best_order(day) returns plain {
     order == plain
   }

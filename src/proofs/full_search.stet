@@ -23,6 +23,19 @@ spec fn are_filled(tables: Tables, day: Day, end: Int, count: Int) -> Bool {
   }
 }
 
+spec fn are_others_alike(a: Tables, b: Tables, taken: Int) -> Bool {
+  every other in 0..=max_breaks {
+    if other != taken { a[other] == b[other] }
+  }
+}
+
+// The states of this set are final, with up to this many breaks.
+spec fn Search.knows(self, visited: SiteSet, taken: Int) -> Bool {
+  visited < 1 << @day.sites.size
+    and taken <= @day.breaks.size
+    and any count in 0..=max_breaks { are_filled(@tables, @day, visited, count) }
+}
+
 spec fn are_ready(ready: ByPlace, day: Day, visited: SiteSet, taken: BreakCount) -> Bool {
   every place in 0..=max_sites { ready[place] == recurrence.ready(day, visited, taken, place) }
 }
@@ -47,5 +60,66 @@ proof fn filling(
     if has(other, next) and without_site(other, next) == visited {
       other == with_site(visited, next)
     }
+  }
+}
+
+// A packed time, after the breaks from `first` up to `end`.
+spec fn after_run(day: Day, first: Int, end: Int, packed: Int) -> Int {
+  min(128 * after_breaks(day, first, end, packed / 128) + packed % 128, unreached)
+}
+
+proof fn leaving_the_office(day: Day, taken: BreakCount) {
+  decreases taken
+  claim departure(day, 0, taken, office)
+    == after_run(day, 0, taken, 128 * day.hours.opens + 4 * office)
+
+  unfold departure(day, 0, taken, office)
+  if taken > 0 { leaving_the_office(day, taken - 1) }
+}
+
+proof fn readying(
+  before: ByPlace,
+  arrivals: ByPlace,
+  after: ByPlace,
+  day: Day,
+  visited: SiteSet,
+  taken: BreakCount,
+) {
+  require if taken > 0 { are_ready(before, day, visited, taken - 1) }
+  require every place in 0..=max_sites {
+    arrivals[place] == arrival(day, visited, taken, place)
+      and after[place]
+        == if taken == 0 {
+          arrivals[place]
+        } else {
+          sooner(rested(day, taken - 1, before[place]), arrivals[place])
+        }
+  }
+
+  claim are_ready(after, day, visited, taken)
+
+  prove every place in 0..=max_sites {
+    after[place] == recurrence.ready(day, visited, taken, place)
+  } by {
+    unfold recurrence.ready(day, visited, taken, place)
+  }
+}
+
+// A set that no route gets through leads to no states.
+proof fn dead_end(states: States, ready: ByPlace, day: Day, visited: SiteSet, taken: BreakCount) {
+  require is_filled(states, day, taken, visited, 0), are_ready(ready, day, visited, taken)
+  require ready[office] == unreached
+  require every place in 0..=max_sites { ready[place] == arrival(day, visited, taken, place) }
+  claim every place in 0..=max_sites { ready[place] == unreached }
+  claim is_filled(states, day, taken, visited + 1, 0)
+
+  prove every place in 0..=max_sites { ready[place] == unreached } by {
+    recurrence.arrival_is_least(day, visited, taken, place)
+    recurrence.arrival_is_least(day, visited, taken, office)
+  }
+
+  prove every next in 0..max_sites { cell(day, visited, taken, next) == unreached } by {
+    unfold cell(day, visited, taken, next)
+    prove ready[next] == unreached
   }
 }

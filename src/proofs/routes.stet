@@ -38,6 +38,7 @@ proof fn next_is_sound(limits: Limits, sites: SiteSet, layer: [Entry], entry: En
   starts = start_of(limits, entry.last, earliest(limits, layer, left, entry.last))
   rules_are_kept(limits, sites, left, entry.last, starts)
   sets.same_members(without_site(sites & ~entry.left, entry.last), sites & ~left)
+  without_breaks.cell_follows_arrival(limits.day, sites & ~left, entry.last)
 }
 
 proof fn rules_are_kept(limits: Limits, sites: SiteSet, left: SiteSet, id: SiteId, starts: Int) {
@@ -147,6 +148,7 @@ proof fn arrives_exactly(
   sets_at_step(limits, sites, deadline, best, count)
   never_early(limits, sites, layer, left_after(best, count), to)
   if count < best.visits.size { merit.feasible_visit(limits.day, best, count) }
+  without_breaks.back_is_arrival(limits.day, sites)
   prove is_on_course(limits.day, best, count)
   unfold is_on_course(limits.day, best, count)
   prove arrives <= 1440 and limits.trips[from][to] == limits.day.travel[from][to]

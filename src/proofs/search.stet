@@ -114,7 +114,7 @@ proof fn value_has_merit(day: Day, sites: SiteSet) {
 
 // The empty set stands in for a day on which no other fits.
 proof fn leader_is_the_answer(day: Day, best: SiteSet) {
-  require best == 0 or fits(day, best)
+  require day.breaks.is_empty(), best == 0 or fits(day, best)
   require every other: SiteSet {
     if fits(day, other) { best != 0 and standing(day, other) <= standing(day, best) }
   }
@@ -128,6 +128,7 @@ proof fn leader_is_the_answer(day: Day, best: SiteSet) {
     merit.feasible_sites(day, rival, rival.visits.size)
   }
 
+  recurrence.staying_at_the_office(day)
   value_has_merit(day, best)
   prove every other: SiteSet {
     if other < 1 << day.sites.size and is_in_time(day, other) {
@@ -137,5 +138,5 @@ proof fn leader_is_the_answer(day: Day, best: SiteSet) {
     value_has_merit(day, other)
   }
 
-  recurrence.best_route_is_the_answer(day, best)
+  without_breaks.best_route_is_the_answer(day, best)
 }

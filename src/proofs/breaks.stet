@@ -1,0 +1,103 @@
+// Why a journey's breaks are in order, and why driving first never makes her later.
+part of breaks
+
+// `after` adds breaks in a row to `before`, between these times and with no needless wait.
+spec fn adds_run(day: Day, before: [Rest], after: [Rest], from: Int, until: Int) -> Bool {
+  before.is_prefix_of(after)
+    and are_taken(day, after)
+    and are_over(after, until)
+    and from <= until
+    and (until == from or one_ends_at(after, until))
+    and every id in before.size..after.size {
+      from <= after[id].starts and (after[id].starts == from or is_held_up(day, after, id))
+    }
+}
+
+pub proof fn sooner_is_no_worse(day: Day, first: Int, end: Int, sooner: Int, later: Int) {
+  require sooner <= later
+  decreases max(end - first, 0)
+  claim after_breaks(day, first, end, sooner) <= after_breaks(day, first, end, later)
+
+  if end > first { sooner_is_no_worse(day, first, end - 1, sooner, later) }
+}
+
+proof fn in_two_runs(day: Day, first: Int, middle: Int, end: Int, free: Int) {
+  require first <= middle <= end
+  decreases end - middle
+  claim after_breaks(day, first, end, free)
+    == after_breaks(day, middle, end, after_breaks(day, first, middle, free))
+
+  if end > middle { in_two_runs(day, first, middle, end - 1, free) }
+}
+
+// Breaks that can be put off at all are delayed by no more than that.
+proof fn putting_off(day: Day, first: Int, end: Int, free: Int, delay: Int) {
+  require delay >= 0, can_take(day, first, end, free + delay)
+  decreases max(end - first, 0)
+  claim after_breaks(day, first, end, free + delay) <= after_breaks(day, first, end, free) + delay
+
+  if end > first { putting_off(day, first, end - 1, free, delay) }
+}
+
+proof fn driving_first_is_no_worse(day: Day, leg: Leg, fewer: Int, more: Int) {
+  require leg.had <= fewer <= more <= leg.count, leg.allows(day, fewer), leg.free < too_late
+  claim leg.arrives(day, fewer) <= leg.arrives(day, more)
+  claim leg.ends(day, fewer) <= leg.ends(day, more)
+
+  leaves = after_breaks(day, leg.had, fewer, leg.free)
+  rested = after_breaks(day, fewer, more, leaves + leg.trip)
+  in_two_runs(day, leg.had, fewer, more, leg.free)
+  in_two_runs(day, fewer, more, leg.count, leaves + leg.trip)
+  putting_off(day, fewer, more, leaves, leg.trip)
+  sooner_is_no_worse(day, more, leg.count, rested, leg.arrives(day, more))
+}
+
+// The breaks that are over by some time are the first ones.
+pub proof fn first_are_taken(day: Day, rests: [Rest], time: Int) {
+  require are_taken(day, rests)
+  decreases rests.size
+  claim 0 <= taken_by(rests, time) <= rests.size
+  claim every id, rest in rests { (id < taken_by(rests, time)) == (rest.finishes <= time) }
+
+  if rests.size > 0 { first_are_taken(day, rests[..rests.size - 1], time) }
+}
+
+// However she times some breaks, taking each as soon as she can gets them over no later.
+pub proof fn promptly_is_no_worse(
+  day: Day,
+  rests: [Rest],
+  first: Int,
+  end: Int,
+  from: Int,
+  until: Int,
+) {
+  require are_taken(day, rests), 0 <= first <= end <= rests.size, from <= until
+  require every id in first..end { from <= rests[id].starts and rests[id].finishes <= until }
+  decreases end
+  claim after_breaks(day, first, end, from) <= until
+
+  if end > first {
+    promptly_is_no_worse(day, rests, first, end - 1, from, rests[end - 1].starts)
+  }
+}
+
+// The same, for all of the breaks between two times.
+pub proof fn breaks_between(day: Day, rests: [Rest], from: Int, until: Int) {
+  require are_taken(day, rests), is_clear(rests, from, from), from <= until
+
+  spec first = taken_by(rests, from)
+  spec end = taken_by(rests, until)
+  claim 0 <= first <= end <= rests.size and after_breaks(day, first, end, from) <= until
+
+  first_are_taken(day, rests, from)
+  first_are_taken(day, rests, until)
+  if first > 0 { prove rests[first - 1].finishes <= until }
+  promptly_is_no_worse(day, rests, first, end, from, until)
+}
+
+pub proof fn none_between(day: Day, rests: [Rest], from: Int, until: Int) {
+  require are_taken(day, rests), is_clear(rests, from, until), from <= until
+  claim taken_by(rests, from) == taken_by(rests, until) and is_clear(rests, until, until)
+
+  prove every rest in rests { (rest.finishes <= from) == (rest.finishes <= until) }
+}

@@ -1,0 +1,114 @@
+// Why a schedule stays feasible and prompt as each journey and visit is added.
+part of itinerary
+
+// These are the first visits of a schedule, and the breaks up to the last of them.
+spec fn is_under_way(day: Day, visits: [Visit], rests: [Rest]) -> Bool {
+  free = free_after(day, visits)
+  day.hours.opens <= free
+    and (every visit in visits { visit.arrives <= visit.finishes <= free })
+    and are_taken(day, rests)
+    and are_over(rests, free)
+    and are_undisturbed(day, visits, rests)
+    and are_visits_prompt(day, visits, rests)
+    and every id in 0..rests.size { is_rest_prompt(day, visits, rests, id) }
+}
+
+spec fn leg_to(day: Day, earlier: [Visit], rests: [Rest], place: Place, count: Int) -> Leg {
+  Leg {
+    had: rests.size,
+    count,
+    free: free_after(day, earlier),
+    trip: trip_after(day, earlier, place),
+  }
+}
+
+// A journey's breaks disturb nothing that came before it.
+proof fn one_more_journey(
+  day: Day,
+  visits: [Visit],
+  before: [Rest],
+  rests: [Rest],
+  place: Place,
+  journey: Journey,
+) {
+  require is_under_way(day, visits, before)
+  require journey.is_made(day, leg_to(day, visits, before, place, rests.size), before, rests)
+  claim are_undisturbed(day, visits, rests) and are_visits_prompt(day, visits, rests)
+  claim every id, rest in rests {
+    rest.starts == journey.arrives or is_rest_prompt(day, visits, rests, id)
+  }
+
+  prove every id in 0..before.size { rests[id] == before[id] }
+  prove every time: Int {
+    if one_ends_at(before, time) { one_ends_at(rests, time) }
+  }
+}
+
+proof fn one_more_visit(
+  day: Day,
+  visits: [Visit],
+  before: [Rest],
+  rests: [Rest],
+  journey: Journey,
+  visit: Visit,
+) {
+  require is_under_way(day, visits, before), ends_journey(day, journey, visit)
+  require journey.is_made(day, leg_to(day, visits, before, visit.site, rests.size), before, rests)
+  claim is_under_way(day, visits + [visit], rests)
+
+  more = visits + [visit]
+  one_more_journey(day, visits, before, rests, visit.site, journey)
+  prove every i in 0..=visits.size { more[..i] == visits[..i] }
+  prove more[visits.size] == visit and every i in 0..visits.size { more[i] == visits[i] }
+  prove are_undisturbed(day, more, rests)
+  prove are_visits_prompt(day, more, rests)
+}
+
+spec fn ends_journey(day: Day, journey: Journey, visit: Visit) -> Bool {
+  site = day.sites.get(visit.site) else return false
+  visit.arrives == journey.arrives
+    and visit.starts == max(journey.ends, site.window.opens)
+    and visit.finishes == visit.starts + site.duration
+}
+
+// After the earlier visits, she could make this one once she's `free`, though she might have to
+// wait.
+spec fn is_open_after(day: Day, earlier: [Visit], id: SiteId, free: Int) -> Bool {
+  site = day.sites.get(id) else return false
+  starts = max(free, site.window.opens)
+  starts <= site.window.closes
+    and starts + site.duration <= day.hours.closes
+    and not is_visited(earlier, id)
+    and every first in site.prerequisites { is_visited(earlier, first) }
+}
+
+proof fn next_is_open(day: Day, order: [Stop], visits: [Visit], rests: [Rest]) {
+  spec at = visits.size
+
+  require at < order.size, finish_of(day, order) != too_late
+  require every i in 0..at { visits[i].site == order[i].site }
+  require free_after(day, visits) == finish_of(day, order[..at]),
+    rests.size == breaks_had(order[..at])
+
+  spec stop = order[at]
+  spec ends =
+    leg_to(day, visits, rests, stop.site, stop.breaks_before).soonest_end(day, stop.breaks_before)
+  claim is_open_after(day, visits, stop.site, ends)
+  claim day.sites.get(stop.site) is some(site)
+    and finish_of(day, order[..at + 1]) == max(ends, site.window.opens) + site.duration
+
+  timing.every_start_is_kept(day, order, at + 1)
+  prove order[..at + 1][..at] == order[..at]
+  prove every site: SiteId {
+    timing.has_stop(order[..at], site) == is_visited(visits, site)
+  }
+
+  prove leg_to(day, visits, rests, stop.site, stop.breaks_before) == timing.leg_after(
+    day,
+    order[..at],
+    finish_of(day, order[..at]),
+    stop.site,
+    stop.breaks_before,
+  )
+  unfold finish_of(day, order[..at + 1])
+}
