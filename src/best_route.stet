@@ -99,8 +99,6 @@ proof fn one_visit(day: Day, sites: SiteSet, steps: Int) {
 
   rewinding(day, sites, steps - 1)
   step_back(day, after.0, after.1)
-  unfold rewound(day, sites, steps)
-  unfold visit_at(day, before)
   arrival_is_least(day, after.0, after.1)
   without_breaks.cell_follows_arrival(day, before.0, before.1)
 }
@@ -121,7 +119,6 @@ proof fn so_far(day: Day, sites: SiteSet, count: Int) {
   rewinding(day, sites, steps)
   if count == 0 {
     prove point.0 == 0
-    arrival_is_least(day, point.0, point.1)
   } else {
     so_far(day, sites, count - 1)
     one_visit(day, sites, steps + 1)

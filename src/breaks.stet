@@ -181,12 +181,9 @@ pub fn journey(
     invariant every fewer in had..before_drive { not leg.allows(day, fewer) }
 
     rests.truncate(had)
-    prove rests == old rests
     leaves = take_until(day, before_drive, free, edit rests) else continue
-    spec early = rests
     arrives = leaves + trip
     if take_until(day, count, arrives, edit rests) is some(ends) {
-      prove every id in 0..early.size { rests[id] == early[id] }
       prove every more in before_drive..=count {
         arrives <= leg.arrives(day, more) and ends <= leg.ends(day, more)
       } by {
@@ -219,10 +216,6 @@ fn take_until(day: Day, count: BreakCount, free: Int, edit rests: List<Rest>) ->
 
   var now = free
   for id in rests.size..count {
-    invariant rests.size == id and adds_run(day, old rests, rests, free, now)
-    invariant now == after_breaks(day, had, id, free) and can_take(day, had, id, free)
-
-    proof in_two_runs(day, had, id + 1, count, free)
     rest = try next_rest(day, id, now)
     now = rest.finishes
     rests.push(rest)

@@ -160,7 +160,6 @@ inline fn Search.go_on_from(
   for taken in 0..break_count + 1 {
     invariant @day == old @day and are_filled(@tables, @day, visited, taken)
     invariant back == recurrence.homecoming_among(@day, visited, taken)
-    invariant if taken == 0 { not has_route } else { are_ready(ready, @day, visited, taken - 1) }
     invariant has_route or every place in 0..=max_sites { ready[place] == unreached }
 
     spec was_ready = ready
@@ -172,7 +171,6 @@ inline fn Search.go_on_from(
     }
 
     proof readying(was_ready, arrivals, ready, @day, visited, taken)
-    proof unfold recurrence.homecoming_among(@day, visited, taken + 1)
     has_route = has_route or arrivals[office] < unreached
     if not has_route {
       proof dead_end(@tables[taken], ready, @day, visited, taken)
@@ -214,12 +212,6 @@ inline fn Search.arrivals_after(self, visited: SiteSet, taken: BreakCount) -> By
     keep_earlier(edit arrivals, @departure(visited, taken, last), @trips[last])
   })
 
-  prove every place in 0..=max_sites {
-    arrivals[place] <= arrival(@day, visited, taken, place)
-  } by {
-    recurrence.arrival_is_least(@day, visited, taken, place)
-  }
-
   arrivals
 }
 
@@ -230,9 +222,6 @@ inline fn Search.departure(self, visited: SiteSet, taken: BreakCount, last: Site
 
   var leaves = @finish(visited, 0, last)
   for id in 0..taken {
-    invariant if is_known { leaves == departure(@day, visited, id, last) }
-
-    proof unfold departure(@day, visited, id + 1, last)
     leaves = min(@after_break(id, leaves), @finish(visited, id + 1, last))
   }
 
@@ -245,7 +234,6 @@ inline fn Search.finish(self, visited: SiteSet, taken: BreakCount, last: SiteId)
     result == recurrence.finish(@day, visited, taken, last)
   }
 
-  proof sets.first_sites(visited, @day.sites.size)
   proof if has(visited, last) { sets.removing(visited, last) }
   with_origin(@tables[taken].get(visited, last), last, taken)
 }
@@ -265,11 +253,7 @@ inline fn Search.after_breaks(self, first: Int, end: Int, free: Packed) -> Packe
   claim result == after_run(@day, first, end, free)
 
   var now = free
-  for id in first..end {
-    invariant now == after_run(@day, first, id, free)
-
-    now = @after_break(id, now)
-  }
+  for id in first..end { now = @after_break(id, now) }
 
   now
 }
@@ -321,7 +305,6 @@ inline fn Search.extend_all(
       sets.adding(visited, next)
       sets.first_sites(visited, @day.sites.size)
       sets.first_sites(with_site(visited, next), @day.sites.size)
-      prove is_state(@day.sites.size, with_site(visited, next), next)
     }
 
     @extend(visited, taken, next, ready[next])

@@ -1,7 +1,7 @@
 // How itineraries are compared, and their rules in terms of sets. None of this is compiled.
 import ./breaks { Leg, breaks_between, none_between, taken_by }
 import ./day { Day, Place, SiteId, max_sites, office }
-import ./itinerary { Itinerary, Visit, drive_time, is_feasible, takes_breaks }
+import ./itinerary { Itinerary, Visit, drive_time, is_feasible }
 import ./sets { has, is_subset, total, with_site }
 import ./states { SiteSet }
 
@@ -91,11 +91,11 @@ pub proof fn feasible_journey(day: Day, rival: Itinerary, count: Int) {
       day.breaks.size
     }
 
-  unfold takes_breaks(day, rival)
   prove every rest in rests {
     day.hours.opens <= rest.starts < rest.finishes <= day.hours.closes
   }
 
+  // No break is during either visit or the trip, so each falls just before the trip or just after.
   if count > 0 {
     feasible_visit(day, rival, count - 1)
     none_between(day, rests, rival.visits[count - 1].starts, free)

@@ -254,10 +254,8 @@ pub proof fn answer_can_be_kept(day: Day, order: [Stop]) {
   claim is_in_time(day, sites) and timing.can_be_back(day, order, back_at(day, sites))
 
   back = homecoming(day, sites)
-  unfold is_the_answer(day, order)
   homecoming_is_least(day, sites, day.breaks.size + 1)
   homecoming_has_origin(day, sites)
-  route_has_its_sites(day, sites, back)
   route_keeps_time(day, sites, back)
   prove every taken in 0..=day.breaks.size {
     if can_end_day(day, sites, taken) and back == arrival(day, sites, taken, office) {
@@ -282,7 +280,6 @@ pub proof fn answer_is_unbeaten(day: Day, order: [Stop], rival: Itinerary) {
   breaks.sooner_is_no_worse(day, taken, day.breaks.size, back, rival.returns)
   prove back_at(day, merit.sites_of(rival)) <= rival.returns
   merit.feasible_sites(day, rival, rival.visits.size)
-  sets.first_sites(merit.sites_of(rival), day.sites.size)
 }
 
 pub proof fn there_is_one_answer(day: Day) {

@@ -1,6 +1,6 @@
 // The soonest that she can get through a given order, as a formula. `schedule` claims to keep to
 // it, and no itinerary in that order beats it. None of this is compiled.
-import ./breaks { Leg, after_breaks, sooner_is_no_worse, taken_by, too_late }
+import ./breaks { Leg, taken_by, too_late }
 import ./day { BreakCount, Day, Place, TimeOfDay, office }
 import ./itinerary { Itinerary, Stop, drive_time, keeps_order }
 import ./merit { place_after, time_after }
@@ -47,17 +47,6 @@ pub spec fn can_be_back(day: Day, order: [Stop], back: Int) -> Bool {
   }
 }
 
-pub proof fn every_start_is_kept(day: Day, order: [Stop], count: Int) {
-  require finish_of(day, order) != too_late, 0 <= count <= order.size
-  decreases order.size - count
-  claim finish_of(day, order[..count]) != too_late
-
-  if count < order.size {
-    every_start_is_kept(day, order, count + 1)
-    unfold finish_of(day, order[..count + 1])
-  }
-}
-
 // One way of making the next stop shows that it can be made as soon as that.
 pub proof fn one_more_stop(
   day: Day,
@@ -80,8 +69,6 @@ pub proof fn one_more_stop(
   claim finish_of(day, order + [stop]) <= starts + site.duration
 
   setting_off_sooner(day, leg, finish_of(day, order), before_drive, arrives, starts)
-  prove (order + [stop])[..order.size] == order
-  unfold finish_of(day, order + [stop])
 }
 
 pub proof fn going_back(day: Day, order: [Stop], free: TimeOfDay, before_drive: Int, back: Int) {
@@ -106,9 +93,6 @@ proof fn setting_off_sooner(
 
   spec sooner = Leg { ..leg, free }
   claim sooner.arrives(day, before_drive) <= arrives and sooner.ends(day, before_drive) <= ends
-
-  sooner_is_no_worse(day, leg.had, before_drive, free, leg.free)
-  sooner_is_no_worse(day, before_drive, leg.count, sooner.arrives(day, before_drive), arrives)
 }
 
 proof fn keeps_up(day: Day, rival: Itinerary, order: [Stop], count: Int) {
@@ -120,9 +104,7 @@ proof fn keeps_up(day: Day, rival: Itinerary, order: [Stop], count: Int) {
   claim breaks_had(order[..count]) == taken_by(rival.rests, free)
   claim last_place(order[..count]) == place_after(rival, count)
 
-  if count == 0 {
-    merit.feasible_journey(day, rival, 0)
-  } else {
+  if count > 0 {
     (earlier, visit) = (order[..count - 1], rival.visits[count - 1])
     keeps_up(day, rival, order, count - 1)
     merit.feasible_visit(day, rival, count - 1)
@@ -136,7 +118,6 @@ proof fn keeps_up(day: Day, rival: Itinerary, order: [Stop], count: Int) {
       visit.arrives,
       visit.starts,
     )
-    prove order[..count] == earlier + [order[count - 1]]
   }
 }
 

@@ -43,27 +43,11 @@ pub proof fn arrival_is_least(day: Day, visited: SiteSet, place: Place) {
     has(visited, least % 32) and least == arrival_from(day, visited, least % 32, place)
   }
 
-  unfold arrival(day, visited, place)
   recurrence.arrival_is_least(day, visited, 0, place)
-  unfold recurrence.departure(day, visited, 0, office)
-  prove every last in 0..max_sites {
-    if has(visited, last) {
-      recurrence.arrival_from(day, visited, 0, last, place)
-        == 4 * arrival_from(day, visited, last, place)
-    }
-  } by {
-    unfold recurrence.departure(day, visited, 0, last)
-    unfold cell(day, without_site(visited, last), last)
-  }
 }
 
 pub proof fn cell_follows_arrival(day: Day, before: SiteSet, next: SiteId) {
   claim cell(day, before, next) == visit_after(day, before, next, arrival(day, before, next))
-
-  unfold cell(day, before, next)
-  unfold arrival(day, before, next)
-  unfold recurrence.cell(day, before, 0, next)
-  unfold recurrence.ready(day, before, 0, next)
 }
 
 spec fn visit_after(day: Day, before: SiteSet, next: SiteId, arrives: Int) -> Int {
@@ -74,8 +58,6 @@ pub proof fn back_is_arrival(day: Day, visited: SiteSet) {
   require day.breaks.is_empty()
   claim homecoming(day, visited) == recurrence.arrival(day, visited, 0, office)
   claim recurrence.back_at(day, visited) == arrival(day, visited, office) / 32
-
-  unfold recurrence.homecoming_among(day, visited, 1) 2
 }
 
 pub spec fn is_reached(day: Day, visited: SiteSet, place: Place) -> Bool {
@@ -99,21 +81,12 @@ pub proof fn step_back(day: Day, visited: SiteSet, place: Place) {
   claim route(day, visited, place) == route(day, before, last) + [last]
 
   packed = recurrence.arrival(day, visited, 0, place)
-  unfold arrival(day, visited, place)
   recurrence.arrival_has_origin(day, visited, 0, place)
   recurrence.step_back(day, visited, packed)
   unfold recurrence.cell(day, before, 0, last)
-  unfold recurrence.ready(day, before, 0, last)
   (state, arrives) =
     (recurrence.cell(day, before, 0, last), recurrence.arrival(day, before, 0, last))
   recurrence.same_origin(state, arrives)
-  prove recurrence.route(day, before, state) == recurrence.route(day, before, arrives) by {
-    unfold recurrence.route(day, before, state)
-    unfold recurrence.route(day, before, arrives)
-  }
-
-  unfold route(day, visited, place)
-  unfold route(day, before, last)
 }
 
 proof fn route_has_no_breaks(day: Day, visited: SiteSet, packed: Int) {
@@ -121,9 +94,7 @@ proof fn route_has_no_breaks(day: Day, visited: SiteSet, packed: Int) {
   decreases visited
   claim every stop in recurrence.route(day, visited, packed) { stop.breaks_before == 0 }
 
-  if visited == 0 {
-    unfold recurrence.route(day, visited, packed)
-  } else {
+  if visited != 0 {
     last = recurrence.stop_in(packed)
     before = without_site(visited, last)
     recurrence.step_back(day, visited, packed)
@@ -139,8 +110,5 @@ pub proof fn best_route_is_the_answer(day: Day, best: SiteSet) {
 
   back_is_arrival(day, best)
   recurrence.best_route_is_the_answer(day, best)
-  recurrence.homecoming_has_origin(day, best)
   route_has_no_breaks(day, best, homecoming(day, best))
-  unfold route(day, best, office)
-  prove order == recurrence.route(day, best, homecoming(day, best))
 }

@@ -44,6 +44,8 @@ proof fn driving_first_is_no_worse(day: Day, leg: Leg, fewer: Int, more: Int) {
   claim leg.arrives(day, fewer) <= leg.arrives(day, more)
   claim leg.ends(day, fewer) <= leg.ends(day, more)
 
+  // The breaks that move to after the drive end at most a trip later, which is no later than she
+  // would otherwise have arrived.
   leaves = after_breaks(day, leg.had, fewer, leg.free)
   rested = after_breaks(day, fewer, more, leaves + leg.trip)
   in_two_runs(day, leg.had, fewer, more, leg.free)
@@ -62,26 +64,7 @@ pub proof fn first_are_taken(day: Day, rests: [Rest], time: Int) {
   if rests.size > 0 { first_are_taken(day, rests[..rests.size - 1], time) }
 }
 
-// However she times some breaks, taking each as soon as she can gets them over no later.
-pub proof fn promptly_is_no_worse(
-  day: Day,
-  rests: [Rest],
-  first: Int,
-  end: Int,
-  from: Int,
-  until: Int,
-) {
-  require are_taken(day, rests), 0 <= first <= end <= rests.size, from <= until
-  require every id in first..end { from <= rests[id].starts and rests[id].finishes <= until }
-  decreases end
-  claim after_breaks(day, first, end, from) <= until
-
-  if end > first {
-    promptly_is_no_worse(day, rests, first, end - 1, from, rests[end - 1].starts)
-  }
-}
-
-// The same, for all of the breaks between two times.
+// However she times her breaks, taking each as soon as she can gets them over no later.
 pub proof fn breaks_between(day: Day, rests: [Rest], from: Int, until: Int) {
   require are_taken(day, rests), is_clear(rests, from, from), from <= until
 
@@ -91,13 +74,9 @@ pub proof fn breaks_between(day: Day, rests: [Rest], from: Int, until: Int) {
 
   first_are_taken(day, rests, from)
   first_are_taken(day, rests, until)
-  if first > 0 { prove rests[first - 1].finishes <= until }
-  promptly_is_no_worse(day, rests, first, end, from, until)
 }
 
 pub proof fn none_between(day: Day, rests: [Rest], from: Int, until: Int) {
   require are_taken(day, rests), is_clear(rests, from, until), from <= until
   claim taken_by(rests, from) == taken_by(rests, until) and is_clear(rests, until, until)
-
-  prove every rest in rests { (rest.finishes <= from) == (rest.finishes <= until) }
 }

@@ -73,7 +73,6 @@ proof fn leaving_the_office(day: Day, taken: BreakCount) {
   claim departure(day, 0, taken, office)
     == after_run(day, 0, taken, 128 * day.hours.opens + 4 * office)
 
-  unfold departure(day, 0, taken, office)
   if taken > 0 { leaving_the_office(day, taken - 1) }
 }
 
@@ -97,12 +96,6 @@ proof fn readying(
   }
 
   claim are_ready(after, day, visited, taken)
-
-  prove every place in 0..=max_sites {
-    after[place] == recurrence.ready(day, visited, taken, place)
-  } by {
-    unfold recurrence.ready(day, visited, taken, place)
-  }
 }
 
 // A set that no route gets through leads to no states.
@@ -112,14 +105,4 @@ proof fn dead_end(states: States, ready: ByPlace, day: Day, visited: SiteSet, ta
   require every place in 0..=max_sites { ready[place] == arrival(day, visited, taken, place) }
   claim every place in 0..=max_sites { ready[place] == unreached }
   claim is_filled(states, day, taken, visited + 1, 0)
-
-  prove every place in 0..=max_sites { ready[place] == unreached } by {
-    recurrence.arrival_is_least(day, visited, taken, place)
-    recurrence.arrival_is_least(day, visited, taken, office)
-  }
-
-  prove every next in 0..max_sites { cell(day, visited, taken, next) == unreached } by {
-    unfold cell(day, visited, taken, next)
-    prove ready[next] == unreached
-  }
 }

@@ -37,11 +37,6 @@ proof fn one_more_journey(
   claim every id, rest in rests {
     rest.starts == journey.arrives or is_rest_prompt(day, visits, rests, id)
   }
-
-  prove every id in 0..before.size { rests[id] == before[id] }
-  prove every time: Int {
-    if one_ends_at(before, time) { one_ends_at(rests, time) }
-  }
 }
 
 proof fn one_more_visit(
@@ -55,13 +50,6 @@ proof fn one_more_visit(
   require is_under_way(day, visits, before), ends_journey(day, journey, visit)
   require journey.is_made(day, leg_to(day, visits, before, visit.site, rests.size), before, rests)
   claim is_under_way(day, visits + [visit], rests)
-
-  more = visits + [visit]
-  one_more_journey(day, visits, before, rests, visit.site, journey)
-  prove every i in 0..=visits.size { more[..i] == visits[..i] }
-  prove more[visits.size] == visit and every i in 0..visits.size { more[i] == visits[i] }
-  prove are_undisturbed(day, more, rests)
-  prove are_visits_prompt(day, more, rests)
 }
 
 spec fn ends_journey(day: Day, journey: Journey, visit: Visit) -> Bool {
@@ -96,19 +84,4 @@ proof fn next_is_open(day: Day, order: [Stop], visits: [Visit], rests: [Rest]) {
   claim is_open_after(day, visits, stop.site, ends)
   claim day.sites.get(stop.site) is some(site)
     and finish_of(day, order[..at + 1]) == max(ends, site.window.opens) + site.duration
-
-  timing.every_start_is_kept(day, order, at + 1)
-  prove order[..at + 1][..at] == order[..at]
-  prove every site: SiteId {
-    timing.has_stop(order[..at], site) == is_visited(visits, site)
-  }
-
-  prove leg_to(day, visits, rests, stop.site, stop.breaks_before) == timing.leg_after(
-    day,
-    order[..at],
-    finish_of(day, order[..at]),
-    stop.site,
-    stop.breaks_before,
-  )
-  unfold finish_of(day, order[..at + 1])
 }

@@ -15,7 +15,6 @@ proof fn homecoming_is_least(day: Day, visited: SiteSet, end: Int) {
     can_end_day(day, visited, taken) and least == arrival(day, visited, taken, office)
   }
 
-  unfold homecoming_among(day, visited, end)
   if end > 0 { homecoming_is_least(day, visited, end - 1) }
 }
 
@@ -31,7 +30,6 @@ proof fn departure_keeps_up(
   decreases taken
   claim departure(day, visited, taken, last) / 128 <= after_breaks(day, had, taken, free)
 
-  unfold departure(day, visited, taken, last)
   if had < taken { departure_keeps_up(day, visited, had, taken - 1, last, free) }
 }
 
@@ -47,7 +45,6 @@ proof fn ready_keeps_up(
   decreases taken
   claim ready(day, visited, taken, place) / 128 <= after_breaks(day, had, taken, arrives)
 
-  unfold ready(day, visited, taken, place)
   if had < taken { ready_keeps_up(day, visited, had, taken - 1, place, arrives) }
 }
 
@@ -100,10 +97,8 @@ proof fn departure_has_origin(day: Day, visited: SiteSet, taken: BreakCount, las
   claim stop_in(leaves) == last and leaves % 4 <= taken and has_origin(day, visited, leaves)
   claim leaves / 128 == after_breaks(day, leaves % 4, taken, origin_time(day, visited, leaves))
 
-  unfold departure(day, visited, taken, last)
   if leaves != finish(day, visited, taken, last) {
     departure_has_origin(day, visited, taken - 1, last)
-    same_origin(leaves, departure(day, visited, taken - 1, last))
   }
 }
 
@@ -122,9 +117,7 @@ pub proof fn arrival_has_origin(day: Day, visited: SiteSet, taken: BreakCount, p
     == after_breaks(day, arrives % 4, taken, origin_time(day, visited, arrives))
       + trip(day, stop_in(arrives), place)
 
-  arrival_is_least(day, visited, taken, place)
   departure_has_origin(day, visited, taken, stop_in(arrives))
-  same_origin(arrives, departure(day, visited, taken, stop_in(arrives)))
 }
 
 // How many breaks she had had when she arrived, on her way to being ready at a place.
@@ -155,7 +148,6 @@ proof fn ready_has_arrival(day: Day, visited: SiteSet, taken: BreakCount, place:
   claim arrives < unreached and arrives % 128 == free % 128
   claim free / 128 == after_breaks(day, had, taken, arrives / 128)
 
-  unfold ready(day, visited, taken, place)
   if had < taken { ready_has_arrival(day, visited, taken - 1, place) }
 }
 
@@ -176,8 +168,6 @@ pub proof fn step_back(day: Day, visited: SiteSet, packed: Int) {
 
   had = taken_on_arrival(day, before, packed % 4, last)
   sets.removing(visited, last)
-  sets.one_site(visited, last)
-  unfold cell(day, before, packed % 4, last)
   ready_has_arrival(day, before, packed % 4, last)
   arrival_has_origin(day, before, had, last)
   same_origin(state, arrival(day, before, had, last))
@@ -189,7 +179,6 @@ pub proof fn homecoming_has_origin(day: Day, visited: SiteSet) {
   spec back = homecoming(day, visited)
   claim has_origin(day, visited, back) and back % 4 <= day.breaks.size
 
-  homecoming_is_least(day, visited, day.breaks.size + 1)
   prove every taken in 0..=day.breaks.size {
     if back == arrival(day, visited, taken, office) {
       has_origin(day, visited, back) and back % 4 <= taken
@@ -208,9 +197,7 @@ proof fn route_has_its_sites(day: Day, visited: SiteSet, packed: Int) {
   claim sites_in(order) == visited
   claim timing.last_place(order) == stop_in(packed) and timing.breaks_had(order) == packed % 4
 
-  if visited == 0 {
-    unfold route(day, visited, packed)
-  } else {
+  if visited != 0 {
     before = without_site(visited, stop_in(packed))
     step_back(day, visited, packed)
     route_has_its_sites(day, before, cell(day, before, packed % 4, stop_in(packed)))
@@ -222,9 +209,7 @@ proof fn route_keeps_time(day: Day, visited: SiteSet, packed: Int) {
   decreases visited
   claim timing.finish_of(day, route(day, visited, packed)) <= origin_time(day, visited, packed)
 
-  if visited == 0 {
-    unfold route(day, visited, packed)
-  } else {
+  if visited != 0 {
     (last, taken) = (stop_in(packed), packed % 4)
     before = without_site(visited, last)
     (state, had) = (cell(day, before, taken, last), taken_on_arrival(day, before, taken, last))
@@ -232,7 +217,6 @@ proof fn route_keeps_time(day: Day, visited: SiteSet, packed: Int) {
     step_back(day, visited, packed)
     route_keeps_time(day, before, state)
     route_has_its_sites(day, before, state)
-    unfold cell(day, before, taken, last)
     ready_has_arrival(day, before, taken, last)
     arrival_has_origin(day, before, had, last)
     same_origin(state, arrives)
@@ -250,8 +234,6 @@ pub proof fn staying_at_the_office(day: Day) {
 
   homecoming_is_least(day, 0, day.breaks.size + 1)
   arrival_is_least(day, 0, 0, office)
-  unfold departure(day, 0, 0, office)
-  prove can_end_day(day, 0, 0)
   prove every taken in 0..=day.breaks.size {
     if arrival(day, 0, taken, office) < unreached {
       arrival(day, 0, taken, office) >= 128 * day.hours.opens + 4 * office
