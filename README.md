@@ -1,7 +1,9 @@
 # best-day
-Chooses and orders an inspector's site visits for one day, for the highest total priority, and lists
-those that have to be postponed. An ordinary day of twenty sites takes about a millisecond and 1 to
-3 MB. The hardest, such as one on which every order ties, take about a tenth of a second and 42 MB.
+Chooses and orders an inspector's site visits for one day, around her breaks, for the highest total
+priority, and lists those that have to be postponed. An ordinary day of twenty sites and no breaks
+takes about a millisecond and 1 to 3 MB. The hardest, such as one on which every order ties, take
+about a tenth of a second and 42 MB. With breaks, twenty sites take 42 MB and as much again for each
+break, so up to 170 MB, and under a second.
 
     $ stet build
     $ tmp/main examples/tuesday.txt
@@ -25,6 +27,7 @@ mandatory visits can't all fit, 2 for bad input and 3 if the output couldn't be 
 ## Describing a day
 
     day 08:00-16:00
+    break lunch takes 30 window 11:30-13:00
     site school priority 5 takes 45 window 09:00-11:00 mandatory
     site bakery priority 3 takes 30 after school  # This is a comment.
 
@@ -33,7 +36,7 @@ mandatory visits can't all fit, 2 for bad input and 3 if the output couldn't be 
     from school     15      0     20
     from bakery     10     25      0
 
-- `day` says when the inspector leaves the office, and when she has to be back.
+- `day` says when the inspector starts at the office, and when she has to be back.
 - `site` gives a one-word name, and then these in any order. There can be up to twenty sites.
 
   | Words | Meaning |
@@ -47,6 +50,35 @@ mandatory visits can't all fit, 2 for bad input and 3 if the output couldn't be 
 - `to` names columns, and each `from` line below it gives the minutes from one place to each of
   them. Every trip is needed, in both directions. Another `to` line starts more columns, so a wide
   table can be split. For a trip that can't be made, give more than a day, such as 9999.
+
+### Breaks
+A day can have up to three `break` lines, anywhere in the file. Each gives a one-word name, and then
+both `takes N` and `window HH:MM-HH:MM`, in either order. A break takes at least a minute. Its name
+can't be `office`, a site's or another break's, and `after`, `to` and `from` can't name it. Breaks
+that don't fit even with no visits are bad input.
+
+- She takes every break once, whole, in the order of their lines. Each starts within its window,
+  including both ends, and finishes by the day's end.
+- She takes it where she is: at the office before leaving or after returning, or at a site before or
+  after its visit. It never interrupts a trip or a visit, but may fill a wait.
+- She drives first if she can: of the breaks between two stops, as few as their windows allow come
+  before the drive.
+- The best day is judged as it is without breaks, among the itineraries that take them all. She's
+  back when she reaches the office, even if a break follows. NOTES.md says how ties are settled.
+- A break is never given up for a visit. If the mandatory visits would only fit with no breaks, the
+  refusal ends with `They would all fit without the breaks.`
+
+A break at a site is a row in the timetable, and one at the office has a line of its own. A visit's
+`arrive` is when she reaches the site, even if she takes a break there first.
+
+    Take briefing at the office, 08:00-08:20.
+    Leave the office at 08:20.
+      arrive  start  finish  site    priority  window
+      08:35   08:35  10:35   school         8  08:00-09:00
+              11:30  12:00   lunch             11:30-12:30  break at bakery
+      10:55   12:15  13:15   bakery         5  12:15-13:00
+    Back at the office at 13:25.
+    Take reports at the office, 15:15-16:00.
 
 ## How it works
 A state is a set of visited sites, kept as a mask, along with the last of them. Its four bytes hold
@@ -64,19 +96,26 @@ of src/states.stet. src/search.stet gets the same answer, usually from a few tho
 The most valuable set that has a route wins. If that takes too much work (src/budget.stet), or there
 are only a few sites, the full search is used instead.
 
-src/itinerary.stet states the rules without masks, and src/plan.stet holds either search to them.
+The full search also plans every day that has breaks. It fills a table for each count of breaks taken,
+and two more of a state's bits say which table its previous stop is in.
+
+src/itinerary.stet and src/breaks.stet state the rules without masks, and src/plan.stet holds either
+search to them.
 bench/days.awk writes the days that the program was tuned on, and bench/extreme.awk writes odd ones.
 
 ## What's proved, checked and tested
 **Proved,** for every day that has been read, and whichever search plans it (src/plan.stet):
 - Each visit starts within its window, with time to travel to it and do it. No site is visited twice
   or before its prerequisites, and the day ends on time. She only ever waits for a window to open.
+- She gets every break, whole, in order, starting within its window and within her hours, and never
+  during a trip or a visit.
 - An itinerary has every mandatory visit, and each site is either visited or postponed, never both.
   Only the day's own sites are postponed, and none is listed twice.
-- No feasible itinerary that has the mandatory visits has a higher total priority. None with the
-  same priority has more visits, and none with as many gets back sooner.
+- No feasible itinerary that has the mandatory visits and the breaks has a higher total priority.
+  None with the same priority has more visits, and none with as many gets back sooner.
 - The mandatory visits are refused only when they can't all fit. No itinerary gives up fewer than
-  those that are named, and the best one gives up just those.
+  those that are named, and the best one gives up just those. The refusal says that they would fit
+  without the breaks exactly when that's so.
 - Skipping states never changes the answer, even among ties. That covers the limits, the candidates,
   both bounds, and the hash table that groups the states.
 - In both searches, a time and a stop come back unchanged from packing, and a minimum chooses the
@@ -87,8 +126,10 @@ bench/days.awk writes the days that the program was tuned on, and bench/extreme.
 - They're about runs that give an answer. They don't say how long one takes, or that it ends, or that
   it doesn't stop with a panic at an index or an overflow.
 - They begin with the day that was read, and end with the plan, before it's put into words.
+- That she drives first if she can is proved of the function that times each trip, `journey` in
+  src/breaks.stet. For a whole itinerary, it's tested against the model below.
 - "Feasible" means `is_feasible` in src/itinerary.stet. The tests hold that to a separate model,
-  which is written from the spec and tries every order.
+  which is written from the spec and tries every order, with the breaks in every place.
 
 **Checked on every run:** the order that a search chooses goes through the plain rules, which work
 out its times. If it broke one, the program would panic and print no itinerary. That's proved never
@@ -97,16 +138,19 @@ to happen.
 **Only tested:**
 - That the file is read, and the plan is printed, faithfully. Random days are written in random
   layouts and read back, and every word that the command prints for one is compared with the day.
+  That includes the place where each break is said to be, which is worked out from its time.
 - That the last ties, which both searches settle alike, go by the order of the sites as NOTES.md says.
+  So is its rule for ties on a day with breaks.
 - That neither search panics or runs forever. The two are compared on random days of up to twenty
   sites, some with the largest priorities, impossible trips, many mandatory visits or chains of
-  prerequisites.
-- That twenty sites take seconds at most, by the scripts in test/, and that a state takes four bytes
-  in both searches. The total memory that's given above was measured by hand.
+  prerequisites. Days with breaks are compared with the model, up to six sites.
+- That twenty sites take seconds at most, even with three breaks, by the scripts in test/, and that a
+  state takes four bytes in both searches. The total memory that's given above was measured by hand.
 
 ### Finding your way in the proofs
 src/recurrence.stet is the dynamic program as a formula, with the proof that no itinerary beats its
-answer. Each search claims to give that answer. For the one that skips states, src/best_route.stet
-shows that the answer is a feasible itinerary, and each stage claims to rule none of those out.
+answer, and src/timing.stet links that answer to its schedule. Each search claims to give it. For the
+one that skips states, src/without_breaks.stet and src/best_route.stet show that the answer is a
+feasible itinerary, and each stage claims to rule none of those out.
 src/spanning.stet has the argument for the bounds, and src/sets.stet and src/merit.stet define terms.
 A module's own lemmas are in src/proofs/. The top-level proofs/ folder is written by `stet prove`.
