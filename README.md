@@ -3,7 +3,7 @@ Chooses and orders an inspector's site visits for one day, around her breaks, fo
 priority, and lists those that have to be postponed. An ordinary day of twenty sites and no breaks
 takes about a millisecond and 1 to 3 MB. The hardest, such as one on which every order ties, take
 about a tenth of a second and 42 MB. With breaks, twenty sites take 42 MB and as much again for each
-break, so up to 170 MB, and under a second.
+break, so up to 170 MB, and up to about a second.
 
     $ stet build
     $ tmp/main examples/tuesday.txt
