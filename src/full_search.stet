@@ -7,10 +7,8 @@
 // be the quicker way back.
 part proofs/full_search
 
-import ./breaks { after_breaks, breaks_fit, too_late }
-import ./day {
-  BreakCount, Day, Place, Site, SiteId, max_breaks, max_sites, minutes_per_day, office,
-}
+import ./breaks { after_breaks, breaks_fit }
+import ./day { BreakCount, Day, Site, SiteId, max_breaks, max_sites, minutes_per_day, office }
 import ./itinerary { Stop }
 import ./merit { mandatory_marks, priorities }
 import ./recurrence {
