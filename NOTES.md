@@ -1,7 +1,10 @@
 # Notes
 
 ## Open questions
-None.
+- **Should skipping a mandatory site excuse it?** The ticket doesn't say so, and rule 5 stands. So
+  skipping one, or a site that it has to follow, gives no itinerary. She gets the usual refusal, with
+  exit code 1, which names the mandatory visit and doesn't mention the skip. To plan the rest of the
+  day, she has to take `mandatory` off its line.
 
 ## Rules that always hold
 1. Every visit starts within its window, and I have the time to get there and to do it.
@@ -16,12 +19,17 @@ None.
 9. I get every break, whole, in order and starting within its window, and never while I'm driving or
    inspecting. Each is over by the end of the day, and none is given up for a visit.
 10. I only ever wait for a window to open, a visit's or a break's.
+11. I'm never sent to a site that I skipped.
+12. Skipping a site never costs me more than it has to: I get the best day that's left.
+13. A day without `--skip` pays nothing for it, in time or in memory.
 
 ## Other rules
 - The day ends at the office, where it began. She's back when she reaches it, even if a break
   follows. To end at the last site, give 0 for each trip to the office.
 - A postponed prerequisite postpones what follows it. So a mandatory visit needs its prerequisites
-  that day, even those that aren't marked mandatory.
+  that day, even those that aren't marked mandatory. That goes for a skipped prerequisite too.
+- A mistake in the file is reported before a wrong name after `--skip`. Of several wrong names, only
+  the first is reported.
 - An overbooked day has no itinerary. The refusal names the fewest visits to give up, and gives no
   reason, except to say if they would all fit without the breaks.
 - The search may skip states, and keep masks and an index beside their four bytes.
