@@ -27,6 +27,7 @@ pub data Site {
   window: Window = all_day,  // The visit has to start in this, and may finish after it.
   prerequisites: List<SiteId> = [],
   is_mandatory: Bool = false,
+  is_skipped: Bool = false,  // It can't be visited, even if it's mandatory or a prerequisite.
 }
 
 pub type Sites = List<Site> where it.size <= max_sites

@@ -64,6 +64,14 @@ spec fn has_prerequisites(masks: [SiteSet; max_sites], day: Day, count: Int) -> 
   }
 }
 
+// These are the sites that are neither visited nor skipped.
+spec fn are_left(sites: SiteSet, day: Day, visited: SiteSet) -> Bool {
+  every id in 0..max_sites {
+    has(sites, id)
+      == (id < day.sites.size and not day.sites[id].is_skipped and not has(visited, id))
+  }
+}
+
 // Returns the feasible order that has the highest Rank. There always is one, as it may be empty.
 pub fn best_order(day: Day) -> List<Stop> {
   require breaks.first_misfit(day) is none
@@ -92,6 +100,17 @@ fn mask_of(sites: [SiteId]) -> SiteSet {
 
   var mask: SiteSet = 0
   for site in sites { mask |= only(site) }
+
+  mask
+}
+
+fn unskipped_sites(day: Day) -> SiteSet {
+  claim are_left(result, day, 0)
+
+  var mask: SiteSet = 0
+  for id, site in day.sites {
+    if not site.is_skipped { mask |= only(id) }
+  }
 
   mask
 }
@@ -125,12 +144,13 @@ simd fn Search.run<most_breaks>(edit self) -> (SiteSet, Packed) {
   proof recurrence.staying_at_the_office(day)
   break_count = min(@day.breaks.size, most_breaks)
   all_sites = (1 << @day.sites.size) - 1
+  unskipped = unskipped_sites(@day)
   var best: (SiteSet, Packed) = (0, pack(@day.hours.opens, office))
   var best_rank = @rank(0, @day.hours.opens)
   for visited in 0..all_sites + 1 {
     invariant best.0 <= visited and best_rank.merit(day) == merit_of_set(day, best.0)
 
-    back = @go_on_from(visited, all_sites & ~visited, break_count)
+    back = @go_on_from(visited, unskipped & ~visited, break_count)
     if time_of(back) <= @day.hours.closes {
       rank = @rank(visited, time_of(back))
       if rank > best_rank { (best, best_rank) = ((visited, back), rank) }
@@ -150,7 +170,7 @@ inline fn Search.go_on_from(
 ) -> Packed {
   proved require break_count == @day.breaks.size
   proved require visited < 1 << @day.sites.size and are_filled(@tables, @day, visited, 0)
-  proved require others == ((1 << @day.sites.size) - 1) & ~visited
+  proved require are_left(others, @day, visited)
   claim @day == old @day and are_filled(@tables, @day, visited + 1, 0)
   claim result == homecoming(@day, visited)
 
@@ -288,7 +308,7 @@ inline fn Search.extend_all(
   ready: ByPlace,
 ) {
   proved require visited < 1 << @day.sites.size and are_filled(@tables, @day, visited, taken)
-  proved require others == ((1 << @day.sites.size) - 1) & ~visited and taken <= @day.breaks.size
+  proved require are_left(others, @day, visited) and taken <= @day.breaks.size
   proved require are_ready(ready, @day, visited, taken)
   claim @day == old @day and are_filled(@tables, @day, visited, taken + 1)
 
@@ -323,6 +343,7 @@ inline fn Search.extend(
   spec is_new = taken <= old @day.breaks.size
     and is_state(old @day.sites.size, after, next)
     and before.at(after, next) == unreached
+    and not (old @day).sites[next].is_skipped
   claim @day == old @day
   claim are_others_alike(@tables, old @tables, taken)
   claim if is_new {

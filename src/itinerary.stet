@@ -47,6 +47,7 @@ spec fn can_follow(day: Day, earlier: [Visit], visit: Visit) -> Bool {
   arrival_after(day, earlier, visit.site) <= visit.arrives <= visit.starts
     and site.window.opens <= visit.starts <= site.window.closes
     and visit.finishes == visit.starts + site.duration
+    and not site.is_skipped
     and not is_visited(earlier, visit.site)
     and every first in site.prerequisites { is_visited(earlier, first) }
 }
@@ -205,7 +206,7 @@ fn next_visit(day: Day, earlier: [Visit], id: SiteId, journey: Journey) -> Visit
   claim if is_open_after(day, earlier, id, journey.ends) { result is not none }
 
   site = try day.sites.get(id)
-  if includes(earlier, id) { return none }
+  if site.is_skipped or includes(earlier, id) { return none }
   if not site.prerequisites.all(first => includes(earlier, first)) { return none }
 
   starts = max(journey.ends, site.window.opens)

@@ -44,6 +44,10 @@ test "a site that's repeated or unknown is refused" {
   expect schedule(day_of([site(1, 30)]), stops_at([1])) is none
 }
 
+test "a site that's skipped is refused" {
+  expect schedule(day_of([Site { ..site(1, 30), is_skipped: true }]), stops_at([0])) is none
+}
+
 test "breaks are taken before leaving, in a wait and after returning" {
   var day = day_of([Site { ..site(1, 30), window: Window { opens: 600, closes: 600 } }])
   day.breaks = [break_of(20, 480, 480), break_of(30, 540, 600), break_of(45, 0, 900)]

@@ -209,7 +209,7 @@ fn Limits.add_if_possible(edit self, day: Day, gaps: Gaps, id: SiteId) {
     earliest = max(earliest, Int(@earliest[first]) + @durations[first] + gaps[first][id])
   }
 
-  if earliest > latest { return }
+  if site.is_skipped or earliest > latest { return }
   @possible |= only(id)
   @prerequisites[id] = prerequisites
   @earliest[id] = u16(earliest)

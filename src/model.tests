@@ -35,6 +35,7 @@ fn add_routes(day: Day, done: [Int], steps: [Step], edit routes: List<Route>) {
     }
 
     for id, site in day.sites {
+      if site.is_skipped { continue }
       if done.has(id) or site.prerequisites.any(first => not done.has(first)) { continue }
       drive = next_step(day, leaving, :drive, here, day.travel[here][id])
       if drive.ends > site.window.closes { continue }

@@ -1,6 +1,6 @@
 import ./day { Minutes, Site }
 import ./model
-import ./samples { break_of, day_of, random_day, site, with_breaks }
+import ./samples { break_of, day_of, random_day, site, with_breaks, with_skips }
 
 fn mandatory(duration: Minutes) -> Site { Site { ..site(1, duration), is_mandatory: true } }
 
@@ -57,4 +57,26 @@ test "sites that wait for each other are never visited" {
   second = Site { ..site(1, 10), prerequisites: [0] }
   expect plan_day(day_of([first, second])) is :planned(_, [0, 1])
   expect plan_day(day_of([first, Site { ..second, is_mandatory: true }])) == :overbooked([1], false)
+}
+
+test "with sites skipped, the plan is the best that's left, or there's none" (seed: u64) {
+  for site_count in 0..=7 { expect_best(with_skips(random_day(seed, site_count), seed)) }
+  expect_best(with_skips(with_breaks(random_day(seed, 5), seed), seed))
+}
+
+test "a skipped site postpones all that has to follow it" {
+  day = day_of([
+    Site { ..site(1, 10), is_skipped: true },
+    Site { ..site(1, 10), prerequisites: [0] },
+    Site { ..site(1, 10), prerequisites: [1] },
+    site(1, 10),
+  ])
+  expect plan_day(day) is :planned(_, [0, 1, 2])
+}
+
+test "a skip that costs a mandatory visit is refused, and the breaks aren't blamed" {
+  var day = day_of([site(1, 10), Site { ..mandatory(10), prerequisites: [0] }, mandatory(10)])
+  day.breaks = [break_of(30, 0, 1440)]
+  day.sites[each(0, 1)].is_skipped = true
+  expect plan_day(day) == :overbooked([1], false)
 }

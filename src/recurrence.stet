@@ -180,7 +180,7 @@ pub spec fn visit_after(day: Day, before: SiteSet, next: SiteId, free: Int) -> I
   site = day.sites.get(next) else return unreached
   starts = max(free / 128, site.window.opens)
   finishes = starts + site.duration
-  is_ready = every first in site.prerequisites { has(before, first) }
+  is_ready = not site.is_skipped and every first in site.prerequisites { has(before, first) }
   is_allowed = is_ready and starts <= site.window.closes and finishes <= day.hours.closes
   if is_allowed { 128 * finishes + free % 128 } else { unreached }
 }

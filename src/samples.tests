@@ -186,6 +186,14 @@ pub fn with_breaks(take day: Day, seed: u64) -> Day {
   day
 }
 
+// Any site may be skipped, including one that's mandatory or a prerequisite.
+pub fn with_skips(take day: Day, seed: u64) -> Day {
+  var rng = random.new(seed +% 1)
+  share = [0.1, 0.25, 0.7][rng.below(3)]
+  for edit each_site in day.sites { each_site.is_skipped = rng.chance(share) }
+  day
+}
+
 fn multiple(edit rng: random.Rng, step: Int, limit: Int) -> Int {
   step * rng.between(0, limit / step)
 }

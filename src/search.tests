@@ -1,7 +1,7 @@
 import ./day { Site, Window, minutes_per_day, office }
 import ./model
 import ./samples {
-  break_of, day_of, extreme_day, ordinary_day, random_day, site, unlimited, with_breaks,
+  break_of, day_of, extreme_day, ordinary_day, random_day, site, unlimited, with_breaks, with_skips,
 }
 
 fn merit(route: model.Route) -> (Int, Int, Int, Int) {
@@ -197,4 +197,25 @@ test "breaks at the ends of the day only shorten it" (seed: u64) {
   }
 
   expect best_order(longer) == best_order(day).map(stop => Stop { ..stop, breaks_before: 2 })
+}
+
+test "no order of the sites that aren't skipped is better" (seed: u64) {
+  expect_best(with_skips(random_day(seed, 8), seed))
+  expect_best(with_skips(extreme_day(seed, 6), seed))
+  expect_best(with_skips(day_of(List.filled(5, site(1, 130))), seed))
+  expect_best_with_breaks(with_skips(with_breaks(random_day(seed, 5), seed), seed))
+}
+
+test "both searches choose the same order when sites are skipped" (seed: u64) {
+  for day in [ordinary_day(seed, 12), extreme_day(seed, 12)] {
+    _ = order_from_both(with_skips(day, seed))
+  }
+}
+
+test "a skipped site can't be used as a detour" {
+  var day = day_of([site(0, 0), site(9, 10)])
+  day.travel[office][1] = 9999
+  expect order_from_both(day) == [0, 1]
+  day.sites[0].is_skipped = true
+  expect order_from_both(day).is_empty()
 }
