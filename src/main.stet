@@ -1,4 +1,4 @@
-// best-day [FILE]
+// best-day [--skip NAME]... [FILE]
 //
 // Reads a day's requested visits, and prints the best itinerary and the visits that are postponed.
 import cli
@@ -30,9 +30,15 @@ const exit_output_lost: u8 = 3
 //   from office      0     15     10
 //   from school     15      0     20
 //   from bakery     10     25      0
-data Options { file: cli.FileOrDash? }
+//
+// A skipped site is postponed, along with any that has to follow it, and the day is planned without
+// them. If one of those is mandatory, there is no itinerary.
+data Options {
+  file: cli.FileOrDash?,
+  skip: List<cli.AnyText>,  // don't visit this site
+}
 
-Options is cli.Cli { file as "FILE" }
+Options is cli.Cli { file as "FILE", skip as "--skip NAME" }
 
 type BadInput { message: Text }
 
@@ -46,13 +52,25 @@ fn read_day(file: cli.FileOrDash?) -> Day {
   }
 }
 
+fn skip_sites(take day: Day, names: [List<u8>]) -> Day {
+  for name in names {
+    if not day.sites.any(site => site.name.bytes == name) {
+      fail BadInput { message: "there's no site called '{name.utf8_lossy()}' to skip" }
+    }
+  }
+
+  for edit site in day.sites { site.is_skipped = names.any(name => site.name.bytes == name) }
+  day
+}
+
 fn main() -> u8 {
   options = cli.read<Options>("best-day", prints_help: false) catch e {
     if e.reason is not :help { return cli.report(e) }
     return print(e.help.map(line => "{line}\n").join(""), exit_success)
   }
 
-  day = read_day(options.file) catch e {
+  names = options.skip.map(name => system.raw_name_bytes(name.text()))
+  day = skip_sites(read_day(options.file), names) catch e {
     return io.report(exit_bad_input, "best-day: {system.unquoted_line(e.message)}")
   }
 

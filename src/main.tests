@@ -45,7 +45,8 @@ test "the help has an example that can be planned" with scenarios {
   with_tool(() => {
     help = run_command(each("--help", "-h"))
     expect help.exit_code == 0 and help.stderr == ""
-    expect help.stdout.starts_with("usage: best-day [FILE]\n")
+    expect help.stdout.starts_with("usage: best-day [options] [FILE]\n")
+    expect help.stdout.contains("--skip NAME")
 
     example = help.stdout.lines()
       .filter(line => line.cut(' ').0 is "day" | "break" | "site" | "to" | "from")
@@ -135,8 +136,8 @@ test "a name can't send control characters to the terminal" with scenarios {
   })
 }
 
-fn expect_result(input: Str, expected: CommandResult) {
-  with_tool(() => { expect run_command("", input: input) == expected })
+fn expect_result(input: [u8], expected: CommandResult, arguments: Str = "") {
+  with_tool(() => { expect run_command(arguments, input: input) == expected })
 }
 
 test "lunch is taken on arriving, before the visit" with scenarios {
@@ -340,6 +341,140 @@ test "a break's name can't send control characters, wherever it's taken" with sc
     printed = result.stdout + result.stderr
     expect printed.size > 0 and not printed.has(0x1b)
   })
+}
+
+test "a skipped site's time goes to other visits" with scenarios {
+  expected = """
+    Visits 3 of 6 sites, for a priority of 18 out of 34.
+
+    Leave the office at 08:00.
+      arrive  start  finish  site       priority  window
+      08:15   08:15  09:15   school            8  08:00-09:00  mandatory
+      09:50   09:50  11:50   hotel             7  09:00-12:00
+      11:50   11:50  12:10   hotel-spa         3  any
+    Back at the office at 12:45.
+
+    Postponed:
+      bakery  priority 5
+      sewer   priority 2
+      duplex  priority 9  skipped
+
+    """
+  with_tool(() => {
+    write_file("tuesday.txt", tuesday)
+    expect run_command("tuesday.txt --skip duplex") == CommandResult { stdout: expected }
+    expect run_command("--skip duplex -", input: tuesday) == CommandResult { stdout: expected }
+    expect run_command("--skip duplex tuesday.txt --skip bakery --skip duplex")
+      == CommandResult { stdout: expected.replace("priority 5\n", "priority 5  skipped\n") }
+  })
+}
+
+test "'skipped' takes the place of any other remark" with scenarios {
+  expected = tuesday_plan.replace("has to follow hotel", "skipped")
+  expect_result(tuesday, CommandResult { stdout: expected }, "--skip hotel-spa")
+}
+
+test "a site that has to follow a skipped one is postponed, and says so" with scenarios {
+  expected = """
+    Postponed:
+      bakery  priority 5
+      sewer   priority 2  skipped
+      duplex  priority 9  has to follow sewer
+
+    """
+  with_tool(() => {
+    expect run_command("--skip sewer", input: tuesday).stdout.ends_with(expected)
+  })
+}
+
+fn tuesday_with_lunch() -> Text {
+  tuesday.utf8_lossy().replace("13:00", "13:30\nbreak lunch takes 30 window 11:30-12:00")
+}
+
+test "the breaks are planned afresh too" with scenarios {
+  expected = """
+    Visits 3 of 6 sites, for a priority of 18 out of 34.
+
+    Leave the office at 08:00.
+      arrive  start  finish  site       priority  window
+      08:15   08:15  09:15   school            8  08:00-09:00  mandatory
+      09:50   09:50  11:50   hotel             7  09:00-12:00
+              11:50  12:20   lunch                11:30-12:00  break at hotel-spa
+      11:50   12:20  12:40   hotel-spa         3  any
+    Back at the office at 13:15.
+
+    Postponed:
+      bakery  priority 5
+      sewer   priority 2
+      duplex  priority 9  skipped
+
+    """
+  expect_result(tuesday_with_lunch(), CommandResult { stdout: expected }, "--skip duplex")
+}
+
+test "every site can be skipped, even one that takes no time" with scenarios {
+  input = """
+    day 08:00-16:00
+    break lunch takes 30 window 11:30-13:00
+    site cafe priority 4 takes 30
+    site depot priority 0 takes 0
+    to office cafe depot
+    from office 0 10 0
+    from cafe 10 0 10
+    from depot 0 10 0
+    """
+  expected = """
+    Visits 0 of 2 sites, for a priority of 0 out of 4.
+
+    Stay at the office.
+    Take lunch at the office, 11:30-12:00.
+
+    Postponed:
+      cafe   priority 4  skipped
+      depot  priority 0  skipped
+
+    """
+  expect_result(input, CommandResult { stdout: expected }, "--skip depot --skip cafe")
+}
+
+test "skipping a mandatory site gives no itinerary" with scenarios {
+  expected = """
+    The mandatory visits cannot all fit, so there is no itinerary.
+    At best, the day holds 0 of 1, leaving out:
+      school
+
+    """
+  input = each(tuesday.utf8_lossy(), tuesday_with_lunch())
+  expect_result(input, CommandResult { exit_code: 1, stdout: expected }, "--skip school")
+}
+
+test "only a site's exact name can be skipped" with scenarios {
+  name = each("Duplex", "office", "lunch", "hot", "")
+  expected = refusal("there's no site called '{name}' to skip")
+  input = each(tuesday.utf8_lossy(), tuesday_with_lunch())
+  expect_result(input, expected, "{each("", "--skip sewer")} --skip '{name}'")
+}
+
+test "a wrong name can't send control characters to the terminal" with scenarios {
+  with_tool(() => {
+    result = run_command("--skip '\u{1b}[2J'", input: tuesday)
+    expect result.exit_code == 2 and result.stderr.contains("[2J") and not result.stderr.has(0x1b)
+  })
+}
+
+// The last is one of the characters that stand for an argument's invalid bytes.
+test "a site can be skipped whatever it's called" with scenarios {
+  name = each("-annex", "--help", "a,b", "café", "\u{10fe80}")
+  with_tool(() => {
+    arguments = "--skip {system.decode_file_name(name)}"
+    result = run_command(arguments, input: one_site(name, "priority 1 takes 5"))
+    expect result.exit_code == 0 and result.stdout.ends_with("  priority 1  skipped\n")
+  })
+}
+
+test "a skipped site still needs its travel times" with scenarios {
+  expected = refusal("the travel time from 'office' to 'mill' is missing")
+  expect_result("day 8:00-10:00\nsite mill priority 1 takes 5", expected, "--skip mill")
 }
 
 test "what's printed is true of the day in the file" (seed: u64, site_count: Place) with scenarios {

@@ -96,7 +96,9 @@ fn postponed_list(day: Day, postponed: [SiteId]) -> Text {
     site = day.sites[id]
     var row: List<Text> = [site.name, "priority {site.priority}"]
     blockers = site.prerequisites.filter(first => postponed.has(first))
-    if not blockers.is_empty() {
+    if site.is_skipped {
+      row.push("skipped")
+    } else if not blockers.is_empty() {
       row.push("has to follow {blockers.map(first => day.sites[first].name).join(", ")}")
     }
 
