@@ -1,8 +1,8 @@
 // These tests run the real main on a simulated machine.
 import server/scenarios { CommandResult, run_command, write_file }
-import ./day { Place, Site, Window, office }
+import ./day { Place, Site, SiteId, Window, office }
 import ./model
-import ./samples { extreme_day, ordinary_day, random_day, with_breaks }
+import ./samples { extreme_day, ordinary_day, random_day, with_breaks, with_skips }
 import ./written { as_in_a_file, file_of }
 
 const tuesday: [u8] = embed "../examples/tuesday.txt"
@@ -511,12 +511,58 @@ test "no order is better than the one that's printed" (seed: u64) with scenarios
   })
 }
 
+test "skipping sites gives the same order as cutting them out of the file" (seed: u64)
+    with scenarios {
+  set_time_limit(120s)
+  with_tool(() => {
+    for drawn in [random_day(seed, 8), ordinary_day(seed, 10), extreme_day(seed, 9)] {
+      day = as_in_a_file(with_skips(drawn, seed), seed)
+      kept = sites_left(day)
+      printed = printed_order(day, seed)
+      lost = List
+        .filled_by(day.sites.size, id => id)
+        .filter(id => day.sites[id].is_mandatory and not kept.has(id))
+      match printed_order(as_in_a_file(with_only(day, kept), seed), seed) {
+        :visits(order) if lost.is_empty() => expect printed == :visits(order.map(id => kept[id]))
+        :visits(_) => expect printed == :leaves_out(lost)
+        :leaves_out(sites) =>
+          expect printed == :leaves_out((lost + sites.map(id => kept[id])).sorted())
+      }
+    }
+  })
+}
+
+// These aren't skipped, and don't have to follow one that is.
+fn sites_left(day: Day) -> List<Int> {
+  var left = List.filled_by(day.sites.size, id => id).filter(id => not day.sites[id].is_skipped)
+  for _ in day.sites {
+    left = left.filter(id => day.sites[id].prerequisites.all(first => left.has(first)))
+  }
+
+  left
+}
+
+fn with_only(day: Day, kept: [Int]) -> Day {
+  var cut = Day { ..day, sites: [] }
+  for at, id in kept {
+    prerequisites =
+      day.sites[id].prerequisites.map(first => SiteId(kept.find(first) else panic("it's kept")))
+    cut.sites.push(Site { ..day.sites[id], prerequisites })
+    cut.travel[office][at] = day.travel[office][id]
+    cut.travel[at][office] = day.travel[id][office]
+    for to, other in kept { cut.travel[at][to] = day.travel[id][other] }
+  }
+
+  cut
+}
+
 type Printed = visits(List<Int>) | leaves_out(List<Int>)
 
 // Runs the command, and takes only the names from its output. Every other word has to follow from
 // those and the day.
 fn printed_order(day: Day, seed: u64) -> Printed {
-  result = run_command("", input: file_of(day, seed))
+  skips = day.sites.filter(site => site.is_skipped).map(site => "--skip '{site.name}'")
+  result = run_command(skips.join(" "), input: file_of(day, seed))
   lines = result.stdout.lines().map(line => line.words().list())
   expect result.stderr == ""
   expect result.exit_code is 0 | 1
@@ -571,7 +617,8 @@ fn planned_lines(day: Day, order: [Int]) -> List<Text> {
     waits_for = site.prerequisites.filter(first => not order.has(first))
     names = waits_for.map(first => day.sites[first].name).join(", ")
     reason = if waits_for.is_empty() { "" } else { " has to follow {names}" }
-    lines.push("{site.name} priority {site.priority}{reason}")
+    remark = if site.is_skipped { " skipped" } else { reason }
+    lines.push("{site.name} priority {site.priority}{remark}")
   }
 
   lines

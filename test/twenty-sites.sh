@@ -17,11 +17,13 @@ travel() {
     }'
 }
 
-# Plans the day in the file `day`, within seconds, and checks the exit code.
+# Plans the day in the file `day`, within seconds, and checks the exit code. Options follow that.
 plan() {
+  expected=$1
+  shift
   code=0
-  timeout 10 "$PROGRAM" day > out || code=$?
-  [ "$code" = "$1" ] || { echo "expected exit code $1, but got $code"; exit 1; }
+  timeout 10 "$PROGRAM" day "$@" > out || code=$?
+  [ "$code" = "$expected" ] || { echo "expected exit code $expected, but got $code"; exit 1; }
 }
 
 expect_text() {
@@ -91,6 +93,16 @@ expect_text "Back at the office at 13:30."
 expect_text "Take b3 at the office, 14:10-14:30."
 awk '$4 ~ /^s[0-9]+$/ { print $4 }' out > order
 for i in $(seq 20); do echo "s$((21 - i))"; done | diff - order
+
+# The same day with its first and last sites skipped, and then with all of them.
+plan 0 --skip s1 --skip s20
+expect_text "Visits 18 of 20 sites"
+expect_text "s20  priority 1  skipped"
+awk '$4 ~ /^s[0-9]+$/ { print $4 }' out > order
+for i in $(seq 2 19); do echo "s$((21 - i))"; done | diff - order
+plan 0 $(for i in $(seq 20); do echo "--skip s$i"; done)
+expect_text "Stay at the office."
+[ "$(grep -c 'skipped$' out)" = 20 ]
 
 # Twenty mandatory visits and three breaks fit to the minute, and then miss by one.
 day_with_breaks() {
