@@ -81,6 +81,7 @@ spec fn keeps_rules(day: Day, before: SiteSet, visit: Visit) -> Bool {
   visit.arrives <= visit.starts
     and site.window.opens <= visit.starts <= site.window.closes
     and visit.finishes == visit.starts + site.duration
+    and not site.is_skipped
     and not has(before, visit.site)
     and every first in site.prerequisites { has(before, first) }
 }

@@ -312,7 +312,6 @@ inline fn Search.extend_all(
   proved require are_ready(ready, @day, visited, taken)
   claim @day == old @day and are_filled(@tables, @day, visited, taken + 1)
 
-  proof sets.other_sites(visited, @day.sites.size)
   each_site(others, next => {
     invariant @day == old @day
       and is_filled(@tables[taken], @day, taken, visited, below(others, next))

@@ -183,6 +183,7 @@ fn Limits.add_if_possible(edit self, day: Day, gaps: Gaps, id: SiteId) {
     every i, visit in rival.visits {
       if is_feasible(day, rival) and visit.site == id {
         earliest <= visit.starts <= latest
+          and not site.is_skipped
           and every first in site.prerequisites { has(done_by(rival, i), first) }
       }
     }

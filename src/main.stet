@@ -4,7 +4,7 @@
 import cli
 import io
 import system
-import ./day { Day }
+import ./day { Day, Site }
 import ./day_file
 import ./plan
 import ./report
@@ -53,6 +53,20 @@ fn read_day(file: cli.FileOrDash?) -> Day {
 }
 
 fn skip_sites(take day: Day, names: [List<u8>]) -> Day {
+  claim succeeds == every name in names {
+    any site in (old day).sites { site.name.bytes == name }
+  }
+
+  // Just the sites that are named are skipped, and nothing else changes.
+  claim if succeeds {
+    result == Day { ..old day, sites: result.sites }
+      and result.sites.size == (old day).sites.size
+      and every id, site in (old day).sites {
+        result.sites[id]
+          == Site { ..site, is_skipped: any name in names { site.name.bytes == name } }
+      }
+  }
+
   for name in names {
     if not day.sites.any(site => site.name.bytes == name) {
       fail BadInput { message: "there's no site called '{name.utf8_lossy()}' to skip" }

@@ -1,6 +1,6 @@
 // These tests run the real main on a simulated machine.
 import server/scenarios { CommandResult, run_command, write_file }
-import ./day { Place, Site, SiteId, Window, office }
+import ./day { Place, SiteId, Window, office }
 import ./model
 import ./samples { extreme_day, ordinary_day, random_day, with_breaks, with_skips }
 import ./written { as_in_a_file, file_of }

@@ -64,6 +64,7 @@ pub proof fn feasible_visit(day: Day, rival: Itinerary, i: Int) {
     <= visit.starts
   claim site.window.opens <= visit.starts <= site.window.closes
   claim visit.finishes == visit.starts + site.duration
+  claim not site.is_skipped
   claim every first in site.prerequisites { has(done_by(rival, i), first) }
   claim visit.finishes <= rival.returns <= day.hours.closes
 

@@ -3,7 +3,7 @@
 part proofs/plan
 
 import ./breaks
-import ./day { Day, SiteId }
+import ./day { Day, Site, SiteId }
 import ./itinerary { Itinerary, Stop, Visit, includes, is_feasible, is_prompt, is_visited }
 import ./merit { mandatory_marks, priorities, sites_of }
 import ./recurrence { back_at, is_the_answer, sites_in }
@@ -45,6 +45,16 @@ spec fn is_best(day: Day, best: Itinerary) -> Bool {
 spec fn can_be_done(day: Day) -> Bool {
   any itinerary: Itinerary {
     is_feasible(day, itinerary) and missed_by(day, itinerary).is_empty()
+  }
+}
+
+spec fn without_skips(day: Day) -> Day {
+  Day { ..day, sites: day.sites.map(site => Site { ..site, is_skipped: false }) }
+}
+
+spec fn avoids_skipped(day: Day, itinerary: Itinerary) -> Bool {
+  every id, site in day.sites {
+    if site.is_skipped { not is_visited(itinerary.visits, id) }
   }
 }
 
@@ -103,6 +113,21 @@ pub fn plan_day(day: Day) -> Plan {
 
   // The breaks are blamed exactly when the day could be done without them.
   claim if result is :overbooked(_, fits) { fits == can_be_done(Day { ..day, breaks: [] }) }
+
+  // She's never sent to a site that she skipped.
+  claim if result is :planned(itinerary, _) { avoids_skipped(day, itinerary) }
+
+  // Skipping costs her nothing else. If the day as it was had an itinerary that made the mandatory
+  // visits and left the skipped sites alone, she gets one that's at least as good.
+  claim every rival: Itinerary {
+    if is_feasible(without_skips(day), rival)
+        and avoids_skipped(day, rival)
+        and missed_by(day, rival).is_empty() {
+      result is :planned(itinerary, _) and worth_of(day, rival) <= worth_of(day, itinerary)
+    }
+  } by {
+    stays_feasible(day, rival)
+  }
 
   best = best_itinerary(day)
   left_out = missed(day, best)

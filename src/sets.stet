@@ -176,13 +176,6 @@ pub proof fn first_sites(sites: SiteSet, count: Int) {
   claim if sites < 1 << count { sites.count_ones() <= count }
 }
 
-pub proof fn other_sites(sites: SiteSet, count: Int) {
-  require 0 <= count <= max_sites
-  claim every k in 0..max_sites {
-    has(((1 << count) - 1) & ~sites, k) == (k < count and not has(sites, k))
-  }
-}
-
 proof fn total_of_none(amounts: [Int]) {
   about total(0, amounts)
   claim total(0, amounts) == 0

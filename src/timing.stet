@@ -14,7 +14,9 @@ pub spec fn has_stop(order: [Stop], site: Int) -> Bool {
 
 pub spec fn may_follow(day: Day, order: [Stop], id: Int) -> Bool {
   site = day.sites.get(id) else return false
-  not has_stop(order, id) and every first in site.prerequisites { has_stop(order, first) }
+  not site.is_skipped
+    and not has_stop(order, id)
+    and every first in site.prerequisites { has_stop(order, first) }
 }
 
 pub spec fn leg_after(day: Day, order: [Stop], free: Int, place: Place, count: Int) -> Leg {

@@ -66,6 +66,7 @@ spec fn is_open_after(day: Day, earlier: [Visit], id: SiteId, free: Int) -> Bool
   starts = max(free, site.window.opens)
   starts <= site.window.closes
     and starts + site.duration <= day.hours.closes
+    and not site.is_skipped
     and not is_visited(earlier, id)
     and every first in site.prerequisites { is_visited(earlier, first) }
 }

@@ -106,6 +106,7 @@ spec fn Limits.has_rules_of(self, day: Day, id: SiteId) -> Bool {
   site = day.sites.get(id) else return false
   site.window.opens <= @earliest[id]
     and @latest[id] <= min(site.window.closes, day.hours.closes - site.duration)
+    and not site.is_skipped
     and every first in site.prerequisites { first != id and has(@prerequisites[id], first) }
 }
 

@@ -49,6 +49,7 @@ proof fn rules_are_kept(limits: Limits, sites: SiteSet, left: SiteSet, id: SiteI
   claim id < limits.day.sites.size and limits.durations[id] == site.duration
   claim site.window.opens <= limits.earliest[id] and starts <= site.window.closes
   claim starts + site.duration <= limits.day.hours.closes
+  claim not site.is_skipped
   claim every first in site.prerequisites { has(sites & ~left, first) }
 }
 
