@@ -24,6 +24,25 @@ break, so up to 170 MB, and up to about a second.
 With no file, or `-`, it reads standard input. It exits with 0 if it prints an itinerary, 1 if the
 mandatory visits can't all fit, 2 for bad input and 3 if the output couldn't be written.
 
+## Skipping a site
+If a site isn't ready, name it with `--skip NAME`, before or after the file. Repeat that for several.
+The day is planned afresh without them, and the first line's totals still count every site.
+
+    $ tmp/main examples/tuesday.txt --skip duplex
+    Visits 3 of 6 sites, for a priority of 18 out of 34.
+    ...
+    Postponed:
+      bakery  priority 5
+      sewer   priority 2
+      duplex  priority 9  skipped
+
+- NAME has to be a site in the file, spelled exactly. Anything else is bad input. A skipped site is
+  still one of the twenty, and still needs its travel times.
+- A site that has to follow a skipped one is postponed too.
+- Skipping doesn't excuse a mandatory visit. If one is skipped, or has to follow a site that is, the
+  mandatory visits can't all fit, and the refusal names it. To plan the rest of the day, take
+  `mandatory` off its line.
+
 ## Describing a day
 
     day 08:00-16:00
@@ -116,6 +135,11 @@ bench/days.awk writes the days that the program was tuned on, and bench/extreme.
 - The mandatory visits are refused only when they can't all fit. No itinerary gives up fewer than
   those that are named, and the best one gives up just those. The refusal says that they would fit
   without the breaks exactly when that's so.
+- She's never sent to a site that she skipped, and skipping costs her nothing else. If any itinerary
+  of the day without skips has the mandatory visits and none of the skipped sites, she gets one that's
+  at least as good.
+- Just the sites that she names are skipped, and nothing else about the day changes. The names are
+  refused exactly when one isn't a site's (`skip_sites` in src/main.stet).
 - Skipping states never changes the answer, even among ties. That covers the limits, the candidates,
   both bounds, and the hash table that groups the states.
 - In both searches, a time and a stop come back unchanged from packing, and a minimum chooses the
@@ -125,7 +149,8 @@ bench/days.awk writes the days that the program was tuned on, and bench/extreme.
 **Where the proofs stop:**
 - They're about runs that give an answer. They don't say how long one takes, or that it ends, or that
   it doesn't stop with a panic at an index or an overflow.
-- They begin with the day that was read, and end with the plan, before it's put into words.
+- They begin with the day and the names that were read, and end with the plan, before it's put into
+  words.
 - That she drives first if she can is proved of the function that times each trip, `journey` in
   src/breaks.stet. For a whole itinerary, it's tested against the model below.
 - "Feasible" means `is_feasible` in src/itinerary.stet. The tests hold that to a separate model,
@@ -139,6 +164,8 @@ to happen.
 - That the file is read, and the plan is printed, faithfully. Random days are written in random
   layouts and read back, and every word that the command prints for one is compared with the day.
   That includes the place where each break is said to be, which is worked out from its time.
+- That `--skip` is read from the command line and its remark is printed, and that it gives the same
+  order, even among ties, as cutting those sites and what follows them out of the file.
 - That the last ties, which both searches settle alike, go by the order of the sites as NOTES.md says.
   So is its rule for ties on a day with breaks.
 - That neither search panics or runs forever. The two are compared on random days of up to twenty
