@@ -128,20 +128,20 @@ bench/days.awk writes the days that the program was tuned on, and bench/extreme.
   or before its prerequisites, and the day ends on time. She only ever waits for a window to open.
 - She gets every break, whole, in order, starting within its window and within her hours, and never
   during a trip or a visit.
+- She's never sent to a site that she skipped.
 - An itinerary has every mandatory visit, and each site is either visited or postponed, never both.
   Only the day's own sites are postponed, and none is listed twice.
-- No feasible itinerary that has the mandatory visits and the breaks has a higher total priority.
-  None with the same priority has more visits, and none with as many gets back sooner.
-- The mandatory visits are refused only when they can't all fit. No itinerary gives up fewer than
-  those that are named, and the best one gives up just those. The refusal says that they would fit
-  without the breaks exactly when that's so.
-- She's never sent to a site that she skipped, and skipping costs her nothing else. If any itinerary
-  of the day without skips has the mandatory visits and none of the skipped sites, she gets one that's
-  at least as good.
+- No itinerary that keeps the rules above has a higher total priority. None with the same priority
+  has more visits, and none with as many gets back sooner. So after a skip, she gets the best day
+  that's left.
+- She's refused an itinerary only when the mandatory visits can't all fit. One that she skipped, or
+  that has to follow a skipped site, counts as not fitting, however much time there is.
+- A refusal names the fewest mandatory visits to give up, choosing those that leave the best day. It
+  says that they would all fit without the breaks exactly when that's so.
 - Just the sites that she names are skipped, and nothing else about the day changes. The names are
   refused exactly when one isn't a site's (`skip_sites` in src/main.stet).
-- Skipping states never changes the answer, even among ties. That covers the limits, the candidates,
-  both bounds, and the hash table that groups the states.
+- The quicker search in src/search.stet gives the same answer as the full one, even among ties. That
+  covers the limits, the candidates, both bounds, and the hash table that groups the states.
 - In both searches, a time and a stop come back unchanged from packing, and a minimum chooses the
   earliest time with the stop that goes with it. In the full search's table, a state reads back as it
   was set, and setting it changes no other.
@@ -153,8 +153,9 @@ bench/days.awk writes the days that the program was tuned on, and bench/extreme.
   words.
 - That she drives first if she can is proved of the function that times each trip, `journey` in
   src/breaks.stet. For a whole itinerary, it's tested against the model below.
-- "Feasible" means `is_feasible` in src/itinerary.stet. The tests hold that to a separate model,
-  which is written from the spec and tries every order, with the breaks in every place.
+- The rules for visits, breaks and skips are those of `is_feasible` in src/itinerary.stet. The tests
+  hold that to a separate model, which is written from the spec and tries every order, with the
+  breaks in every place.
 
 **Checked on every run:** the order that a search chooses goes through the plain rules, which work
 out its times. If it broke one, the program would panic and print no itinerary. That's proved never
@@ -164,10 +165,11 @@ to happen.
 - That the file is read, and the plan is printed, faithfully. Random days are written in random
   layouts and read back, and every word that the command prints for one is compared with the day.
   That includes the place where each break is said to be, which is worked out from its time.
-- That `--skip` is read from the command line and its remark is printed, and that it gives the same
-  order, even among ties, as cutting those sites and what follows them out of the file.
+- That the names after `--skip` get from the command line to the planner, and `skipped` is printed.
+- That skipping sites gives the same order, even among ties, as cutting them and what follows them
+  out of the file, unless one of those is mandatory.
 - That the last ties, which both searches settle alike, go by the order of the sites as NOTES.md says.
-  So is its rule for ties on a day with breaks.
+  That includes its rule for ties on a day with breaks.
 - That neither search panics or runs forever. The two are compared on random days of up to twenty
   sites, some with the largest priorities, impossible trips, many mandatory visits or chains of
   prerequisites. Days with breaks are compared with the model, up to six sites.
