@@ -441,11 +441,67 @@ test "skipping a mandatory site gives no itinerary" with scenarios {
   expected = """
     The mandatory visits cannot all fit, so there is no itinerary.
     At best, the day holds 0 of 1, leaving out:
-      school
+      school  skipped
 
     """
   input = each(tuesday.utf8_lossy(), tuesday_with_lunch())
   expect_result(input, CommandResult { exit_code: 1, stdout: expected }, "--skip school")
+}
+
+test "a refusal names the skipped site that a visit has to follow" with scenarios {
+  input = """
+    day 08:00-16:00
+    site school priority 8 takes 30
+    site sewer priority 2 takes 30
+    site duplex priority 9 takes 45 after sewer mandatory
+    to office school sewer duplex
+    from office 0 15 25 25
+    from school 15 0 15 15
+    from sewer 25 15 0 5
+    from duplex 25 15 5 0
+    """
+  expected = """
+    The mandatory visits cannot all fit, so there is no itinerary.
+    At best, the day holds 0 of 1, leaving out:
+      duplex  has to follow sewer (skipped)
+
+    """
+  expect_result(input, CommandResult { exit_code: 1, stdout: expected }, "--skip sewer")
+}
+
+test "a refusal names every skip behind a visit, in the order of the sites" with scenarios {
+  input = """
+    day 08:00-16:00
+    site trench priority 1 takes 15
+    site meter priority 1 takes 15
+    site sewer priority 2 takes 30 after trench
+    site duplex priority 9 takes 45 after meter after sewer mandatory
+    site school priority 8 takes 30 after meter mandatory
+    site clinic priority 6 takes 30 mandatory
+    site plant priority 7 takes 500 mandatory
+    to office trench meter sewer duplex school clinic plant
+    from office 0 10 10 10 10 10 10 10
+    from trench 10 0 10 10 10 10 10 10
+    from meter 10 10 0 10 10 10 10 10
+    from sewer 10 10 10 0 10 10 10 10
+    from duplex 10 10 10 10 0 10 10 10
+    from school 10 10 10 10 10 0 10 10
+    from clinic 10 10 10 10 10 10 0 10
+    from plant 10 10 10 10 10 10 10 0
+    """
+  expected = """
+    The mandatory visits cannot all fit, so there is no itinerary.
+    At best, the day holds 1 of 4, leaving out:
+      duplex  has to follow trench (skipped), meter (skipped)
+      school  skipped
+      plant
+
+    """
+  expect_result(
+    input,
+    CommandResult { exit_code: 1, stdout: expected },
+    "--skip school --skip meter --skip trench",
+  )
 }
 
 test "only a site's exact name can be skipped" with scenarios {
