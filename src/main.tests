@@ -588,6 +588,20 @@ test "skipping sites gives the same order as cutting them out of the file" (seed
   })
 }
 
+// A day lists the most rows when all of its visits are mandatory, or none is.
+test "every remark is true, and none is missing" (seed: u64) with scenarios {
+  set_time_limit(120s)
+  with_tool(() => {
+    for drawn in [random_day(seed, 10), extreme_day(seed, 7)] {
+      var day = as_in_a_file(with_skips(drawn, seed), seed)
+      for is_mandatory in [true, false] {
+        for edit site in day.sites { site.is_mandatory = is_mandatory }
+        _ = printed_order(day, seed)
+      }
+    }
+  })
+}
+
 // These aren't skipped, and don't have to follow one that is.
 fn sites_left(day: Day) -> List<Int> {
   var left = List.filled_by(day.sites.size, id => id).filter(id => not day.sites[id].is_skipped)
@@ -648,7 +662,23 @@ fn overbooked_lines(day: Day, left_out: [Int]) -> List<Text> {
     "The mandatory visits cannot all fit, so there is no itinerary.",
     "At best, the day holds {count - left_out.size} of {count}, leaving out:",
   ]
-  heading + left_out.map(id => day.sites[id].name)
+  heading + left_out.map(id => day.sites[id].name + refusal_remark(day, id))
+}
+
+fn refusal_remark(day: Day, id: Int) -> Text {
+  if day.sites[id].is_skipped { return " skipped" }
+  var causes = List<Text>()
+  for other, site in day.sites {
+    if site.is_skipped and is_lost_with(day, id, other) { causes.push("{site.name} (skipped)") }
+  }
+
+  if causes.is_empty() { "" } else { " has to follow {causes.join(", ")}" }
+}
+
+// Skipping the other site, and nothing else, would rule this one out.
+fn is_lost_with(take day: Day, id: Int, other: Int) -> Bool {
+  for at in 0..day.sites.size { day.sites[at].is_skipped = at == other }
+  not sites_left(day).has(id)
 }
 
 fn planned_lines(day: Day, order: [Int]) -> List<Text> {
