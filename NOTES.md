@@ -1,10 +1,7 @@
 # Notes
 
 ## Open questions
-- **Should skipping a mandatory site excuse it?** The ticket doesn't say so, and rule 5 stands. So
-  skipping one, or a site that it has to follow, gives no itinerary. She gets the usual refusal, with
-  exit code 1, which names the mandatory visit and doesn't mention the skip. To plan the rest of the
-  day, she has to take `mandatory` off its line.
+None.
 
 ## Rules that always hold
 1. Every visit starts within its window, and I have the time to get there and to do it.
@@ -22,6 +19,7 @@
 11. I'm never sent to a site that I skipped.
 12. Skipping a site never costs me more than it has to: I get the best day that's left.
 13. A day without `--skip` pays nothing for it, in time or in memory.
+14. A remark is always true, and is never missing where README.md's rules call for one.
 
 ## Other rules
 - The day ends at the office, where it began. She's back when she reaches it, even if a break
@@ -30,8 +28,7 @@
   that day, even those that aren't marked mandatory. That goes for a skipped prerequisite too.
 - A mistake in the file is reported before a wrong name after `--skip`. Of several wrong names, only
   the first is reported.
-- An overbooked day has no itinerary. The refusal names the fewest visits to give up, and gives no
-  reason, except to say if they would all fit without the breaks.
+- An overbooked day has no itinerary. The refusal names the fewest visits to give up.
 - The search may skip states, and keep masks and an index beside their four bytes.
 - Among itineraries of equal priority, the one with the most visits wins, and then the one that gets
   back first. So a site with priority 0 is visited if it costs no other its place.

@@ -40,8 +40,18 @@ The day is planned afresh without them, and the first line's totals still count 
   still one of the twenty, and still needs its travel times.
 - A site that has to follow a skipped one is postponed too.
 - Skipping doesn't excuse a mandatory visit. If one is skipped, or has to follow a site that is, the
-  mandatory visits can't all fit, and the refusal names it. To plan the rest of the day, take
-  `mandatory` off its line.
+  mandatory visits can't all fit, and the refusal names it and the skip. To plan the rest of the
+  day, take `mandatory` off its line.
+
+## Remarks
+A site that's postponed, or left out in a refusal, has the first of these remarks that applies, or
+none.
+
+| Remark | When |
+|-|-|
+| `skipped` | She skipped it. |
+| `has to follow hotel` | Under `Postponed:`, it names each of the site's own `after` sites that's postponed too. |
+| `has to follow trench (skipped), meter (skipped)` | In a refusal, it names each skipped site that this one has to follow, directly or through others, once and in the order of the `site` lines. |
 
 ## Describing a day
 

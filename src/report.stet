@@ -5,6 +5,7 @@ import ./breaks { Rest }
 import ./clock { format_time, format_window }
 import ./day { Break, Day, Site, SiteId, Window, all_day, office }
 import ./itinerary { Itinerary, Visit }
+import ./remarks { Remark }
 
 pub fn planned(day: Day, best: Itinerary, postponed: [SiteId]) -> Text {
   achieved = best.visits.sum(visit => Int(day.sites[visit.site].priority))
@@ -91,29 +92,36 @@ fn office_breaks(day: Day, rests: [Rest], from: Int, until: Int) -> Text {
 fn postponed_list(day: Day, postponed: [SiteId]) -> Text {
   if postponed.is_empty() { return "Nothing is postponed.\n" }
 
-  var rows = List<List<Text>>()
-  for id in postponed {
+  rows = postponed.map(id => {
     site = day.sites[id]
-    var row: List<Text> = [site.name, "priority {site.priority}"]
-    blockers = site.prerequisites.filter(first => postponed.has(first))
-    if site.is_skipped {
-      row.push("skipped")
-    } else if not blockers.is_empty() {
-      row.push("has to follow {blockers.map(first => day.sites[first].name).join(", ")}")
-    }
-
-    rows.push(row)
-  }
+    remark = remarks.on_postponed(day, id, postponed)
+    with_remark(day, [site.name, "priority {site.priority}"], remark)
+  })
 
   "Postponed:\n" + indented_table(rows, [])
 }
 
 pub fn overbooked(day: Day, left_out: [SiteId], fits_without_breaks: Bool) -> Text {
   mandatory_count = day.sites.count(site => site.is_mandatory)
+  rows = left_out.map(id => with_remark(day, [day.sites[id].name], remarks.on_left_out(day, id)))
   "The mandatory visits cannot all fit, so there is no itinerary.\n"
     + "At best, the day holds {mandatory_count - left_out.size} of {mandatory_count}, leaving out:\n"
-    + indented_table(left_out.map(id => [day.sites[id].name]), [])
+    + indented_table(rows, [])
     + if fits_without_breaks { "They would all fit without the breaks.\n" } else { "" }
+}
+
+fn with_remark(day: Day, take row: List<Text>, remark: Remark?) -> List<Text> {
+  if remark is some(reason) { row.push(remark_text(day, reason)) }
+  row
+}
+
+fn remark_text(day: Day, remark: Remark) -> Text {
+  match remark {
+    :skipped => "skipped"
+    :follows_postponed(ids) => "has to follow " + ids.map(id => day.sites[id].name).join(", ")
+    :follows_skipped(ids) =>
+      "has to follow " + ids.map(id => "{day.sites[id].name} (skipped)").join(", ")
+  }
 }
 
 fn indented_table(rows: [List<Text>], alignments: [unicode.Align]) -> Text {

@@ -1,0 +1,34 @@
+// Why a site isn't visited, when there's a reason besides a lack of time.
+import ./day { Day, SiteId }
+
+pub type Remark = skipped | follows_postponed(List<SiteId>) | follows_skipped(List<SiteId>)
+
+pub fn on_postponed(day: Day, id: SiteId, postponed: [SiteId]) -> Remark? {
+  site = day.sites[id]
+  if site.is_skipped { return :skipped }
+  blockers = site.prerequisites.filter(first => postponed.has(first))
+  if blockers.is_empty() { none } else { :follows_postponed(blockers) }
+}
+
+// A refusal doesn't list the sites in between, so this looks past them for the skips.
+pub fn on_left_out(day: Day, id: SiteId) -> Remark? {
+  if day.sites[id].is_skipped { return :skipped }
+  earlier = all_prerequisites(day, id)
+  var skipped = List<SiteId>()
+  for other, site in day.sites {
+    if site.is_skipped and earlier.has(other) { skipped.push(other) }
+  }
+
+  if skipped.is_empty() { none } else { :follows_skipped(skipped) }
+}
+
+// The sites that this one has to follow, directly or through others. They may form a cycle.
+fn all_prerequisites(day: Day, id: SiteId) -> List<SiteId> {
+  var found = day.sites[id].prerequisites, done = 0
+  while done < found.size {
+    for first in day.sites[found[done]].prerequisites { found.push_unique(first) }
+    done += 1
+  }
+
+  found
+}
