@@ -533,6 +533,65 @@ test "a skipped site still needs its travel times" with scenarios {
   expect_result("day 8:00-10:00\nsite mill priority 1 takes 5", expected, "--skip mill")
 }
 
+test "a window outside the day gets a remark, unless it touches either end" with scenarios {
+  input = """
+    day 8:00-16:00
+    site school priority 9 takes 30 window 1:00-3:00
+    site bakery priority 5 takes 30 window 07:00-08:00
+    site diner priority 4 takes 30 window 16:00-17:00
+    site bar priority 3 takes 30 window 16:01-17:00 after school
+    site club priority 2 takes 30 window 22:00-23:00
+    site gym priority 1 takes 30 after school
+    site hotel priority 7 takes 60
+    to office school bakery diner bar club gym hotel
+    from office 0 10 10 10 10 10 10 10
+    from school 10 0 10 10 10 10 10 10
+    from bakery 10 10 0 10 10 10 10 10
+    from diner 10 10 10 0 10 10 10 10
+    from bar 10 10 10 10 0 10 10 10
+    from club 10 10 10 10 10 0 10 10
+    from gym 10 10 10 10 10 10 0 10
+    from hotel 10 10 10 10 10 10 10 0
+    """
+  expected = """
+    Visits 1 of 7 sites, for a priority of 7 out of 31.
+
+    Leave the office at 08:00.
+      arrive  start  finish  site   priority  window
+      08:10   08:10  09:10   hotel         7  any
+    Back at the office at 09:20.
+
+    Postponed:
+      school  priority 9  window 01:00-03:00 is outside the day
+      bakery  priority 5
+      diner   priority 4
+      bar     priority 3  window 16:01-17:00 is outside the day
+      club    priority 2  skipped
+      gym     priority 1  has to follow school
+
+    """
+  expect_result(input, CommandResult { stdout: expected }, "--skip club")
+}
+
+test "in a refusal, a window outside the day comes before another site's skip" with scenarios {
+  input = """
+    day 08:00-16:00
+    site sewer priority 2 takes 30
+    site school priority 9 takes 30 window 06:00-07:59 after sewer mandatory
+    to office sewer school
+    from office 0 10 10
+    from sewer 10 0 10
+    from school 10 10 0
+    """
+  expected = """
+    The mandatory visits cannot all fit, so there is no itinerary.
+    At best, the day holds 0 of 1, leaving out:
+      school  window 06:00-07:59 is outside the day
+
+    """
+  expect_result(input, CommandResult { exit_code: 1, stdout: expected }, "--skip sewer")
+}
+
 test "what's printed is true of the day in the file" (seed: u64, site_count: Place) with scenarios {
   set_time_limit(120s)
   with_tool(() => {
