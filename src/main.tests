@@ -724,8 +724,18 @@ fn overbooked_lines(day: Day, left_out: [Int]) -> List<Text> {
   heading + left_out.map(id => day.sites[id].name + refusal_remark(day, id))
 }
 
+// A window is outside the day if they have no minute in common.
+fn own_remark(day: Day, site: Site) -> Text? {
+  if site.is_skipped { return " skipped" }
+  if max(site.window.opens, day.hours.opens) <= min(site.window.closes, day.hours.closes) {
+    return none
+  }
+
+  " window {window_words(site.window)} is outside the day"
+}
+
 fn refusal_remark(day: Day, id: Int) -> Text {
-  if day.sites[id].is_skipped { return " skipped" }
+  if own_remark(day, day.sites[id]) is some(remark) { return remark }
   var causes = List<Text>()
   for other, site in day.sites {
     if site.is_skipped and is_lost_with(day, id, other) { causes.push("{site.name} (skipped)") }
@@ -762,7 +772,7 @@ fn planned_lines(day: Day, order: [Int]) -> List<Text> {
     waits_for = site.prerequisites.filter(first => not order.has(first))
     names = waits_for.map(first => day.sites[first].name).join(", ")
     reason = if waits_for.is_empty() { "" } else { " has to follow {names}" }
-    remark = if site.is_skipped { " skipped" } else { reason }
+    remark = own_remark(day, site) else reason
     lines.push("{site.name} priority {site.priority}{remark}")
   }
 
