@@ -50,6 +50,7 @@ none.
 | Remark | When |
 |-|-|
 | `skipped` | She skipped it. |
+| `window 01:00-03:00 is outside the day` | Its window closes before the day starts, or opens after it ends. One that touches either end doesn't count. Times are on the 24-hour clock, so `1:00` is at night. |
 | `has to follow hotel` | Under `Postponed:`, it names each of the site's own `after` sites that's postponed too. |
 | `has to follow trench (skipped), meter (skipped)` | In a refusal, it names each skipped site that this one has to follow, directly or through others, once and in the order of the `site` lines. |
 

@@ -17,7 +17,8 @@ const exit_output_lost: u8 = 3
 // Chooses and orders a day's site visits, for the highest total priority.
 //
 // FILE, or else standard input, has up to 20 sites in lines like these. Durations and travel times
-// are in minutes. A site's window, after and mandatory may be left out.
+// are in minutes, and times of day are on the 24-hour clock. A site's window, after and mandatory
+// may be left out.
 //
 // There can also be up to 3 breaks. Each is taken whole, in the order of their lines, and starts
 // within its window. The visits are chosen around them, and none interrupts a trip or a visit.
@@ -33,6 +34,9 @@ const exit_output_lost: u8 = 3
 //
 // A skipped site is postponed, along with any that has to follow it, and the day is planned without
 // them. If one of those is mandatory, there is no itinerary.
+//
+// A site that isn't visited gets a remark if it's skipped, if its window is outside the day, or if
+// it has to follow a postponed site. A refusal names the skipped sites that a visit has to follow.
 data Options {
   file: cli.FileOrDash?,
   skip: List<cli.AnyText>,  // don't visit this site

@@ -118,6 +118,7 @@ fn with_remark(day: Day, take row: List<Text>, remark: Remark?) -> List<Text> {
 fn remark_text(day: Day, remark: Remark) -> Text {
   match remark {
     :skipped => "skipped"
+    :outside_the_day(window) => "window {format_window(window)} is outside the day"
     :follows_postponed(ids) => "has to follow " + ids.map(id => day.sites[id].name).join(", ")
     :follows_skipped(ids) =>
       "has to follow " + ids.map(id => "{day.sites[id].name} (skipped)").join(", ")
