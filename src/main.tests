@@ -592,6 +592,83 @@ test "in a refusal, a window outside the day comes before another site's skip" w
   expect_result(input, CommandResult { exit_code: 1, stdout: expected }, "--skip sewer")
 }
 
+test "she leaves just in time for her first visit" with scenarios {
+  input = """
+    day 08:00-16:00
+    site school priority 9 takes 30 window 15:00-15:10
+    to office school
+    from office 0 10
+    from school 10 0
+    """
+  expected = """
+    Visits 1 of 1 site, for a priority of 9 out of 9.
+
+    Leave the office at 14:50.
+      arrive  start  finish  site    priority  window
+      15:00   15:00  15:30   school         9  15:00-15:10
+    Back at the office at 15:40.
+
+    Nothing is postponed.
+
+    """
+  expect_result(input, CommandResult { stdout: expected })
+}
+
+test "she takes her first breaks at the office, and still waits at later sites" with scenarios {
+  input = """
+    day 08:00-16:00
+    break briefing takes 20 window 08:00-09:00
+    break lunch takes 30 window 11:30-13:00
+    site school priority 9 takes 30 window 13:00-13:30
+    site bakery priority 5 takes 30 window 15:00-15:10
+    to office school bakery
+    from office 0 10 15
+    from school 10 0 20
+    from bakery 15 20 0
+    """
+  expected = """
+    Visits 2 of 2 sites, for a priority of 14 out of 14.
+
+    Take briefing at the office, 08:00-08:20.
+    Take lunch at the office, 11:30-12:00.
+    Leave the office at 12:50.
+      arrive  start  finish  site    priority  window
+      13:00   13:00  13:30   school         9  13:00-13:30
+      13:50   15:00  15:30   bakery         5  15:00-15:10
+    Back at the office at 15:45.
+
+    Nothing is postponed.
+
+    """
+  expect_result(input, CommandResult { stdout: expected })
+}
+
+test "she leaves just in time for a break that has to be at the site" with scenarios {
+  input = """
+    day 08:00-16:00
+    break coffee takes 15 window 09:30-10:30
+    break lunch takes 30 window 11:30-11:45
+    site mill priority 5 takes 60 window 12:10-12:30
+    to office mill
+    from office 0 20
+    from mill 20 0
+    """
+  expected = """
+    Visits 1 of 1 site, for a priority of 5 out of 5.
+
+    Take coffee at the office, 09:30-09:45.
+    Leave the office at 11:10.
+      arrive  start  finish  site   priority  window
+              11:30  12:00   lunch            11:30-11:45  break at mill
+      11:30   12:10  13:10   mill          5  12:10-12:30
+    Back at the office at 13:30.
+
+    Nothing is postponed.
+
+    """
+  expect_result(input, CommandResult { stdout: expected })
+}
+
 test "what's printed is true of the day in the file" (seed: u64, site_count: Place) with scenarios {
   set_time_limit(120s)
   with_tool(() => {
