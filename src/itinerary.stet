@@ -114,6 +114,12 @@ spec fn is_rest_prompt(day: Day, visits: [Visit], rests: [Rest], id: Int) -> Boo
     or any visit in visits { starts == visit.arrives or starts == visit.finishes }
 }
 
+// When she reaches her first site, its visit or a break starts at once.
+pub spec fn starts_on_arrival(visits: [Visit], rests: [Rest]) -> Bool {
+  first = visits.first() else return true
+  first.starts == first.arrives or any rest in rests { rest.starts == first.arrives }
+}
+
 pub spec fn keeps_order(day: Day, itinerary: Itinerary, order: [Stop]) -> Bool {
   is_feasible(day, itinerary)
     and itinerary.visits.size == order.size

@@ -86,12 +86,13 @@ fn order_of(route: model.Route) -> List<Stop> {
   route.steps_of(:visit).map(step => Stop { site: step.place, breaks_before: step.taken })
 }
 
-test "of all the ways to keep an order, she takes the one that drives first" (seed: u64) {
+test "she leaves just in time, and from then on keeps an order by driving first" (seed: u64) {
   for drawn in [random_day(seed, 4), ordinary_day(seed, 3)] {
     day = with_breaks(drawn, seed)
     for order, routes in model.feasible_routes(day).group_by(order_of) {
-      expected = routes.min_by(route => route.steps_of(:drive).map(step => step.taken))
+      soonest = routes.min_by(route => route.steps_of(:drive).map(step => step.taken))
         else panic("a group has a route")
+      expected = model.leaving_in_time(day, soonest)
       found = schedule(day, order) else panic("{order} is feasible")
       arrivals = found.visits.map(visit => Int(visit.arrives)) + [found.returns]
       expect arrivals == expected.steps_of(:drive).map(step => step.ends)

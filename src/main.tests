@@ -857,7 +857,8 @@ fn planned_lines(day: Day, order: [Int]) -> List<Text> {
 }
 
 fn timetable_lines(day: Day, order: [Int]) -> List<Text> {
-  var now: Int = day.hours.opens, place = office
+  just_in_time = day.sites[order[0]].window.opens - Int(day.travel[office][order[0]])
+  var now = max(day.hours.opens, just_in_time), place = office
   var lines: List<Text> = [
     "Leave the office at {clock(now)}.",
     "arrive start finish site priority window",
@@ -887,7 +888,8 @@ test "a timetable with breaks is one of the model's, word for word" (seed: u64) 
       result = run_command("", input: file_of(day, seed))
       timetable = result.stdout.split_text("\n\n").get(1) else panic("there's no timetable")
       lines = timetable.lines().map(line => line.words().list().join(" "))
-      expect model.feasible_routes(day).any(route => route_lines(day, route) == lines)
+      routes = model.feasible_routes(day)
+      expect routes.any(route => route_lines(day, model.leaving_in_time(day, route)) == lines)
     }
   })
 }

@@ -27,6 +27,27 @@ pub fn feasible_routes(day: Day) -> List<Route> {
   routes
 }
 
+// Plans the way to the first visit afresh, with the same breaks before it and as many of them at
+// the office as don't delay it. The drive ends as the next step starts.
+pub fn leaving_in_time(day: Day, route: Route) -> Route {
+  at = route.steps.find_where(step => step.activity is :visit) else return route
+  visit = route.steps[at]
+  var chosen = List<Step>()
+  for leaving in with_breaks(day, [], office) {
+    trip = day.travel[office][visit.place]
+    drive = next_step(day, leaving, :drive, office, trip)
+    for ready in with_breaks(day, leaving + [drive], visit.place) {
+      last = ready[ready.size - 1]
+      if last.taken != visit.taken or last.ends > visit.starts { continue }
+      chosen = ready + route.steps[at..]
+      arrives = chosen[leaving.size + 1].starts
+      chosen[leaving.size] = Step { ..drive, starts: arrives - trip, ends: arrives }
+    }
+  }
+
+  Route { ..route, steps: chosen }
+}
+
 fn add_routes(day: Day, done: [Int], steps: [Step], edit routes: List<Route>) {
   here = done.last() else office
   for leaving in with_breaks(day, steps, here) {

@@ -4,7 +4,9 @@ part proofs/plan
 
 import ./breaks
 import ./day { Day, Site, SiteId }
-import ./itinerary { Itinerary, Stop, Visit, includes, is_feasible, is_prompt, is_visited }
+import ./itinerary {
+  Itinerary, Stop, Visit, includes, is_feasible, is_prompt, is_visited, starts_on_arrival,
+}
 import ./merit { mandatory_marks, priorities, sites_of }
 import ./recurrence { back_at, is_the_answer, sites_in }
 import ./search
@@ -80,6 +82,9 @@ pub fn plan_day(day: Day) -> Plan {
 
   // She only ever waits for a window to open.
   claim if result is :planned(itinerary, _) { is_prompt(day, itinerary) }
+
+  // She's never sent to her first site just to wait there.
+  claim if result is :planned(itinerary, _) { starts_on_arrival(itinerary.visits, itinerary.rests) }
 
   claim if result is :overbooked(left_out, _) {
     left_out.size > 0
