@@ -20,6 +20,8 @@ None.
 12. Skipping a site never costs me more than it has to: I get the best day that's left.
 13. A day without `--skip` pays nothing for it, in time or in memory.
 14. A remark is always true, and is never missing where README.md's rules call for one.
+15. When I reach my first site, a visit or a break starts at once.
+16. Leaving just in time moves no visit, no later trip or break, and not my return.
 
 ## Other rules
 - The day ends at the office, where it began. She's back when she reaches it, even if a break
@@ -39,6 +41,7 @@ None.
   break. Each follows the step that leaves her free for it soonest. If a break does that as soon as a
   drive or a visit does, the break is chosen. Of two equal returns from the same site, the one that
   leaves more breaks for the office wins. So a tie puts a break later, and not sooner.
+- Ties are settled as if she drove first to her first site too. That trip is timed afterwards.
 - Among equally few mandatory visits to give up, it names those that leave the best day.
 - A visit or a break has to start within its window, but may finish after it.
 - Times are whole minutes from 00:00 to 24:00, so a day can't run past midnight.

@@ -73,7 +73,7 @@ none.
   |-|-|
   | `priority N` | What the visit is worth. Higher is better. Required. |
   | `takes N` | Its length in minutes. Required. |
-  | `window HH:MM-HH:MM` | When it may start, including both ends. She waits if she's early. |
+  | `window HH:MM-HH:MM` | When it may start, including both ends. She leaves the office just in time for her first site, and waits at a later one if she's early. |
   | `after NAME` | A visit that has to come earlier the same day. Repeat it for several. |
   | `mandatory` | It can't be postponed. |
 
@@ -91,8 +91,11 @@ that don't fit even with no visits are bad input.
   including both ends, and finishes by the day's end.
 - She takes it where she is: at the office before leaving or after returning, or at a site before or
   after its visit. It never interrupts a trip or a visit, but may fill a wait.
-- She drives first if she can: of the breaks between two stops, as few as their windows allow come
-  before the drive.
+- Of the breaks before her first visit, she takes as many at the office as she can without delaying
+  that visit, and the rest at its site. Each starts as soon as it can. She leaves just in time for
+  what comes first at the site, a break or the visit.
+- On every later trip she drives first if she can: of the breaks between two stops, as few as their
+  windows allow come before the drive.
 - The best day is judged as it is without breaks, among the itineraries that take them all. She's
   back when she reaches the office, even if a break follows. NOTES.md says how ties are settled.
 - A break is never given up for a visit. If the mandatory visits would only fit with no breaks, the

@@ -197,6 +197,28 @@ pub fn journey(
   none
 }
 
+// Makes the day's first trip as late as it can be, for a visit that starts at `due` after the
+// breaks in `rests`. As many of those as possible move to the office. Returns when she arrives,
+// which is as the next break or the visit starts, or none if she can't be ready by then.
+pub fn leave_just_in_time(
+  day: Day,
+  trip: Minutes,
+  due: TimeOfDay,
+  edit rests: List<Rest>,
+) -> TimeOfDay? {
+  count = rests.size
+
+  // One more break at the office may not fit when two more do, so this starts from the most.
+  for at_office in reverse 0..count + 1 {
+    rests.clear()
+    free = take_until(day, at_office, day.hours.opens, edit rests) else continue
+    ready = take_until(day, count, free + trip, edit rests) else continue
+    if ready <= due { return rests.get(at_office)?.starts else due }
+  }
+
+  none
+}
+
 // Takes breaks in a row until she has had `count`, and returns when she's free again. Stops with
 // none at one that doesn't fit.
 fn take_until(day: Day, count: BreakCount, free: Int, edit rests: List<Rest>) -> Int? {

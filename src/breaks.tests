@@ -48,3 +48,28 @@ test "a break has to fit in her hours, after those before it" {
   late = break_of(15, 600, 779)
   expect first_misfit(day_with([break_of(60, 720, 780), late, late])) == 1
 }
+
+// Her day starts at 08:00, with half an hour to drive. Returns her arrival, and each break's start.
+fn times_before_visit(take breaks: Breaks, due: TimeOfDay) -> (Int, List<Int>)? {
+  day = day_with(breaks)
+  var rests = List<Rest>()
+  _ = try journey(day, day.breaks.size, day.hours.opens, 30, edit rests)
+  arrives = try leave_just_in_time(day, 30, due, edit rests)
+  (arrives, rests.map(rest => Int(rest.starts)))
+}
+
+test "a break is at the office unless that would delay her first visit by a minute" {
+  expect times_before_visit([break_of(20, 600, 700)], 650) is some((650, [600]))
+  expect times_before_visit([break_of(20, 600, 700)], 649) is some((600, [600]))
+}
+
+test "a break stays at the site if the drive wouldn't fit before the next one" {
+  breaks: Breaks = [break_of(10, 660, 660), break_of(10, 670, 670)]
+  expect times_before_visit(breaks, 709) is some((660, [660, 670]))
+  expect times_before_visit(breaks, 710) is some((710, [660, 670]))
+}
+
+test "a break at her first site waits for the drive there" {
+  breaks: Breaks = [break_of(10, 480, 700), break_of(10, 510, 700)]
+  expect times_before_visit(breaks, 530) is some((520, [480, 520]))
+}

@@ -129,8 +129,8 @@ pub spec fn keeps_order(day: Day, itinerary: Itinerary, order: [Stop]) -> Bool {
     }
 }
 
-// Starts each visit and break as early as it can. Returns none if the order breaks one of the day's
-// rules.
+// Starts each visit as early as it can. She leaves just in time for the first, and drives first
+// from then on. Returns none if the order breaks one of the day's rules.
 pub fn schedule(day: Day, order: [Stop]) -> Itinerary? {
   claim if result is some(itinerary) {
     is_feasible(day, itinerary)
@@ -169,8 +169,13 @@ pub fn schedule(day: Day, order: [Stop]) -> Itinerary? {
     spec before = rests
     proof if is_kept { next_is_open(day, order, visits, rests) }
     journey = try journey_to(day, visits, stop.site, stop.breaks_before, edit rests)
-    visit = try next_visit(day, visits, stop.site, journey)
+    var visit = try next_visit(day, visits, stop.site, journey)
     proof one_more_visit(day, visits, before, rests, journey, visit)
+    if at == 0 {
+      trip = day.travel[office][stop.site]
+      visit.arrives = try breaks.leave_just_in_time(day, trip, visit.starts, edit rests)
+    }
+
     visits.push(visit)
   }
 

@@ -52,7 +52,7 @@ test "breaks are taken before leaving, in a wait and after returning" {
   var day = day_of([Site { ..site(1, 30), window: Window { opens: 600, closes: 600 } }])
   day.breaks = [break_of(20, 480, 480), break_of(30, 540, 600), break_of(45, 0, 900)]
   expect schedule(day, [Stop { site: 0, breaks_before: 2 }]) == Itinerary {
-    visits: [Visit { site: 0, arrives: 510, starts: 600, finishes: 630 }],
+    visits: [Visit { site: 0, arrives: 600, starts: 600, finishes: 630 }],
     returns: 640,
     rests: [
       Rest { starts: 480, finishes: 500 },

@@ -32,6 +32,9 @@ const exit_output_lost: u8 = 3
 //   from school     15      0     20
 //   from bakery     10     25      0
 //
+// The itinerary leaves the office just in time for the first site, after as many of the breaks
+// before that visit as can be taken at the office without delaying it.
+//
 // A skipped site is postponed, along with any that has to follow it, and the day is planned without
 // them. If one of those is mandatory, there is no itinerary.
 //

@@ -55,13 +55,13 @@ test "the help has an example that can be planned" with scenarios {
   })
 }
 
-test "a wait shows as a start after the arrival" with scenarios {
+test "a wait for her first visit is spent at the office" with scenarios {
   expected = """
     Visits 1 of 1 site, for a priority of 2 out of 2.
 
-    Leave the office at 08:00.
+    Leave the office at 08:50.
       arrive  start  finish  site  priority  window
-      08:10   09:00  09:30   café         2  09:00-09:15
+      09:00   09:00  09:30   café         2  09:00-09:15
     Back at the office at 09:40.
 
     Nothing is postponed.

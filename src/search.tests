@@ -143,8 +143,9 @@ fn tie_break_by_steps(route: model.Route) -> (List<Int>, List<(Int, Bool, Int, I
 fn expect_best_with_breaks(day: Day) {
   routes = model.feasible_routes(day)
   most = routes.map(merit).max()
-  best = routes.filter(route => merit(route) == most).min_by(tie_break_by_steps)
+  chosen = routes.filter(route => merit(route) == most).min_by(tie_break_by_steps)
     else panic("the breaks fit")
+  best = model.leaving_in_time(day, chosen)
 
   found = itinerary.schedule(day, best_order(day)) else panic("the order isn't feasible")
   expect found.returns == best.returns

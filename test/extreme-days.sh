@@ -1,6 +1,6 @@
 #!/bin/sh
 # Plans 200 days of twenty sites that have extreme values, each within seconds. The proofs say nothing
-# of time or panics. The checksum is of what the program printed when it filled the whole table.
+# of time or panics. The checksum is of the plans that come from filling the whole table.
 set -eu
 
 awk -v count=200 -f "$(dirname "$0")/../bench/extreme.awk"
@@ -11,4 +11,4 @@ for i in $(seq 200); do
   echo "exit $code"
 done > out
 
-[ "$(cksum < out)" = "1534143919 184782" ] || { echo "some day's plan has changed"; exit 1; }
+[ "$(cksum < out)" = "4202496047 184782" ] || { echo "some day's plan has changed"; exit 1; }
