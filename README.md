@@ -140,6 +140,7 @@ bench/days.awk writes the days that the program was tuned on, and bench/extreme.
 **Proved,** for every day that has been read, and whichever search plans it (src/plan.stet):
 - Each visit starts within its window, with time to travel to it and do it. No site is visited twice
   or before its prerequisites, and the day ends on time. She only ever waits for a window to open.
+- When she reaches her first site, a visit or a break starts at once.
 - She gets every break, whole, in order, starting within its window and within her hours, and never
   during a trip or a visit.
 - She's never sent to a site that she skipped.
@@ -165,8 +166,10 @@ bench/days.awk writes the days that the program was tuned on, and bench/extreme.
   it doesn't stop with a panic at an index or an overflow.
 - They begin with the day and the names that were read, and end with the plan, before it's put into
   words.
-- That she drives first if she can is proved of the function that times each trip, `journey` in
-  src/breaks.stet. For a whole itinerary, it's tested against the model below.
+- That she takes as many breaks at the office as she can before her first visit, and drives first on
+  later trips, is proved of the functions that time one trip, `leave_just_in_time` and `journey` in
+  src/breaks.stet. For a whole itinerary, it's tested against the model below. So is the rule that
+  leaving later moves no visit, and no later trip or break.
 - The rules for visits, breaks and skips are those of `is_feasible` in src/itinerary.stet. The tests
   hold that to a separate model, which is written from the spec and tries every order, with the
   breaks in every place.

@@ -197,6 +197,36 @@ pub fn journey(
   none
 }
 
+// A break starts at this time, just as its window opens.
+pub spec fn one_opens_at(day: Day, rests: [Rest], time: Int) -> Bool {
+  any id, rest in rests {
+    rest.starts == time and day.breaks.get(id)?.window.opens == time
+  }
+}
+
+// The day's first trip and its breaks are over by `due`, and none of them overlap. A break or the
+// visit starts as she arrives. She only waits for a break's window, or for a visit that she could
+// have been ready for sooner.
+pub spec fn is_just_in_time(day: Day, leg: Leg, due: Int, rests: [Rest], arrives: Int) -> Bool {
+  leaves = arrives - leg.trip
+  has_slack = any at_office in 0..=leg.count { leg.ends(day, at_office) < due }
+  rests.size == leg.count
+    and are_taken(day, rests)
+    and are_over(rests, due)
+    and leg.free <= leaves
+    and arrives <= due
+    and is_clear(rests, leaves, arrives)
+    and (arrives == due or any rest in rests { rest.starts == arrives })
+    and (leaves == leg.free
+      or one_ends_at(rests, leaves)
+      or one_opens_at(day, rests, arrives)
+      or (arrives == due and has_slack))
+    and (arrives == due or one_ends_at(rests, due) or has_slack)
+    and every id, rest in rests {
+      rest.starts == leg.free or rest.starts == arrives or is_held_up(day, rests, id)
+    }
+}
+
 // Makes the day's first trip as late as it can be, for a visit that starts at `due` after the
 // breaks in `rests`. As many of those as possible move to the office. Returns when she arrives,
 // which is as the next break or the visit starts, or none if she can't be ready by then.
@@ -206,10 +236,23 @@ pub fn leave_just_in_time(
   due: TimeOfDay,
   edit rests: List<Rest>,
 ) -> TimeOfDay? {
+  spec leg = Leg { had: 0, count: old rests.size, free: day.hours.opens, trip }
+  proved require rests.size <= day.breaks.size
+  claim if result is some(arrives) { is_just_in_time(day, leg, due, rests, arrives) }
+
+  // No choice that has her ready in time has more breaks at the office.
+  claim every at_office in 0..=leg.count {
+    if leg.ends(day, at_office) <= due {
+      result is some(arrives) and every id in 0..at_office { rests[id].finishes <= arrives - trip }
+    }
+  }
+
   count = rests.size
 
   // One more break at the office may not fit when two more do, so this starts from the most.
   for at_office in reverse 0..count + 1 {
+    invariant every more in at_office..=count { leg.ends(day, more) > due }
+
     rests.clear()
     free = take_until(day, at_office, day.hours.opens, edit rests) else continue
     ready = take_until(day, count, free + trip, edit rests) else continue

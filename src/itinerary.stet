@@ -77,7 +77,8 @@ spec fn free_after(day: Day, visits: [Visit]) -> TimeOfDay {
   visits.last()?.finishes else day.hours.opens
 }
 
-// Every drive, visit and break starts as its window opens, or as what comes before it ends.
+// Every drive, visit and break starts as its window opens, or as what comes before it ends. The
+// first drive may instead end as the window opens for what comes next.
 pub spec fn is_prompt(day: Day, itinerary: Itinerary) -> Bool {
   (visits, rests, back) = (itinerary.visits, itinerary.rests, itinerary.returns)
   are_visits_prompt(day, visits, rests)
@@ -89,11 +90,17 @@ pub spec fn is_prompt(day: Day, itinerary: Itinerary) -> Bool {
 
 spec fn are_visits_prompt(day: Day, visits: [Visit], rests: [Rest]) -> Bool {
   every i, visit in visits {
-    is_drive_prompt(day, visits[..i], rests, visit.site, visit.arrives)
+    (is_drive_prompt(day, visits[..i], rests, visit.site, visit.arrives)
+        or (i == 0 and arrives_as_window_opens(day, visit, rests)))
       and (visit.starts == visit.arrives
         or visit.starts == day.sites.get(visit.site)?.window.opens
         or one_ends_at(rests, visit.starts))
   }
+}
+
+spec fn arrives_as_window_opens(day: Day, visit: Visit, rests: [Rest]) -> Bool {
+  visit.arrives == visit.starts == day.sites.get(visit.site)?.window.opens
+    or breaks.one_opens_at(day, rests, visit.arrives)
 }
 
 spec fn is_drive_prompt(
@@ -138,6 +145,7 @@ pub fn schedule(day: Day, order: [Stop]) -> Itinerary? {
   }
 
   claim if result is some(itinerary) { is_prompt(day, itinerary) }
+  claim if result is some(itinerary) { starts_on_arrival(itinerary.visits, itinerary.rests) }
 
   // No feasible order is refused, and none could be back any sooner.
   claim every other: Itinerary {
@@ -164,6 +172,7 @@ pub fn schedule(day: Day, order: [Stop]) -> Itinerary? {
     }
 
     invariant is_under_way(day, visits, rests) and rests.size == breaks_had(order[..at])
+    invariant starts_on_arrival(visits, rests)
     invariant if is_kept { free_after(day, visits) == finish_of(day, order[..at]) }
 
     spec before = rests

@@ -145,6 +145,7 @@ pub fn plan_day(day: Day) -> Plan {
 
 fn best_itinerary(day: Day) -> Itinerary {
   claim is_best(day, result) and is_prompt(day, result)
+  claim starts_on_arrival(result.visits, result.rests)
 
   order = search.best_order(day)
   scheduled = itinerary.schedule(day, order)
