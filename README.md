@@ -161,6 +161,9 @@ bench/days.awk writes the days that the program was tuned on, and bench/extreme.
   earliest time with the stop that goes with it. In the full search's table, a state reads back as it
   was set, and setting it changes no other.
 
+**Proved** of the remark that's chosen for a site (src/remarks.stet): it's the first in the table above
+that applies, with just the sites that it should name, and there's none only when none applies.
+
 **Where the proofs stop:**
 - They're about runs that give an answer. They don't say how long one takes, or that it ends, or that
   it doesn't stop with a panic at an index or an overflow.
@@ -182,7 +185,8 @@ to happen.
 - That the file is read, and the plan is printed, faithfully. Random days are written in random
   layouts and read back, and every word that the command prints for one is compared with the day.
   That includes the place where each break is said to be, which is worked out from its time.
-- That the names after `--skip` get from the command line to the planner, and `skipped` is printed.
+- That the names after `--skip` get from the command line to the planner, and that each row is
+  printed with its own remark.
 - That skipping sites gives the same order, even among ties, as cutting them and what follows them
   out of the file, unless one of those is mandatory.
 - That the last ties, which both searches settle alike, go by the order of the sites as NOTES.md says.
