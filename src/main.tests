@@ -669,6 +669,24 @@ test "she leaves just in time for a break that has to be at the site" with scena
   expect_result(input, CommandResult { stdout: expected })
 }
 
+test "a trip past the office is only made if its time is given, as the help says" with scenarios {
+  input = """
+    day 08:00-16:00
+    site north priority 5 takes 30 mandatory
+    site south priority 5 takes 30 mandatory
+    to office north south
+    from office 0 10 10
+    from north 10 0 9999
+    from south 10 9999 0
+    """
+  with_tool(() => {
+    expect run_command("", input: input).exit_code == 1
+    expect run_command("", input: input.replace("9999", "20")).stdout
+      .contains("Back at the office at 09:40.")
+    expect run_command("--help").stdout.words().list().join(" ").contains("the quickest way round")
+  })
+}
+
 test "what's printed is true of the day in the file" (seed: u64, site_count: Place) with scenarios {
   set_time_limit(120s)
   with_tool(() => {
