@@ -46,8 +46,7 @@ None.
 - A visit or a break has to start within its window, but may finish after it.
 - Times are whole minutes from 00:00 to 24:00, so a day can't run past midnight.
 - Priorities, durations and travel times are whole numbers from 0 to 4,294,967,295.
-- Travel times are used as given. She doesn't pass through a site without visiting it, even if that
-  would be quicker. The time from a place to itself has to be 0, if it's given.
+- The time from a place to itself has to be 0, if it's given.
 - Sites whose prerequisites form a cycle aren't an error. They can't be visited, so they're
   postponed, or reported as not fitting if they're mandatory.
 - Names are case-sensitive, and no site can be called `office`. If a break and a site share a name,

@@ -79,7 +79,10 @@ none.
 
 - `to` names columns, and each `from` line below it gives the minutes from one place to each of
   them. Every trip is needed, in both directions. Another `to` line starts more columns, so a wide
-  table can be split. For a trip that can't be made, give more than a day, such as 9999.
+  table can be split.
+- Travel times are used as given. She's never routed by way of another place, so each time has to be
+  for the quickest way round, even if that goes past the office or another site. Give more than a
+  day, such as 9999, only for a trip with no way at all.
 
 ### Breaks
 A day can have up to three `break` lines, anywhere in the file. Each gives a one-word name, and then

@@ -32,6 +32,9 @@ const exit_output_lost: u8 = 3
 //   from school     15      0     20
 //   from bakery     10     25      0
 //
+// A trip is never routed by way of another place, so each travel time has to be for the quickest
+// way round. Give 9999 only for a trip with no way at all.
+//
 // The itinerary leaves the office just in time for the first site, after as many of the breaks
 // before that visit as can be taken at the office without delaying it.
 //
