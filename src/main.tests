@@ -511,6 +511,12 @@ test "only a site's exact name can be skipped" with scenarios {
   expect_result(input, expected, "{each("", "--skip sewer")} --skip '{name}'")
 }
 
+test "a name that only lacks an invisible mark is refused, and spelled out" with scenarios {
+  hint = "'deli' and the site 'deli<U+200E>' differ only by invisible characters"
+  expected = refusal("there's no site called 'deli' to skip: {hint}")
+  expect_result(one_site("deli\u{200e}", "priority 1 takes 30"), expected, "--skip deli")
+}
+
 test "a wrong name can't send control characters to the terminal" with scenarios {
   with_tool(() => {
     result = run_command("--skip '\u{1b}[2J'", input: tuesday)
