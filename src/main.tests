@@ -1,4 +1,5 @@
 // These tests run the real main on a simulated machine.
+import random
 import server/scenarios { CommandResult, run_command, write_file }
 import ./day { Place, SiteId, Window, office }
 import ./model
@@ -515,6 +516,67 @@ test "a name that only lacks an invisible mark is refused, and spelled out" with
   hint = "'deli' and the site 'deli<U+200E>' differ only by invisible characters"
   expected = refusal("there's no site called 'deli' to skip: {hint}")
   expect_result(one_site("deli\u{200e}", "priority 1 takes 30"), expected, "--skip deli")
+}
+
+// Each is a name's part as it's typed, and as it's spelled out.
+const invisible_parts: List<(Text, Text)> = [
+  ("", ""),
+  ("\u{ad}", "<U+00AD>"),
+  ("\u{200b}\u{200b}", "<U+200B><U+200B>"),
+  ("\u{200e}", "<U+200E>"),
+  ("\u{202e}\u{feff}", "<U+202E><U+FEFF>"),
+  ("\u{3164}", "<U+3164>"),
+  ("\u{fe0f}", "<U+FE0F>"),
+  ("\u{e0001}", "<U+E0001>"),
+]
+
+// Returns a name that looks like "café", and how it's spelled out.
+fn pasted_name(edit rng: random.Rng) -> (Text, Text) {
+  [a, b, c] = List.filled_by(3, _ => invisible_parts[rng.below(invisible_parts.size)])
+    else panic("there are three")
+  ("{a.0}ca{b.0}fé{c.0}", "{a.1}ca{b.1}fé{c.1}")
+}
+
+fn sites_called(names: [Text]) -> Text {
+  var text = "day 8:00-16:00\nto office {names.join(" ")}\n"
+  for name in names { text.add("site {name} priority 1 takes 5\n") }
+  for name in ["office"] + names { text.add("from {name}{" 0".repeat(names.size + 1)}\n") }
+  text
+}
+
+test "wherever a site is named, the first that looks the same is spelled out" (seed: u64)
+    with scenarios {
+  var rng = random.new(seed)
+  [typed, first, second] =
+    List.filled_by(3, _ => pasted_name(edit rng)) else panic("there are three")
+  if Set.of([typed.0, first.0, second.0]).size < 3 { return }
+
+  input = sites_called(["cafe", first.0, second.0])
+  hint = ": '{typed.1}' and the site '{first.1}' differ only by invisible characters\n"
+  with_tool(() => {
+    for result in [
+      run_command("--skip '{typed.0}'", input: input),
+      run_command("", input: input + "site mill priority 1 takes 5 after {typed.0}"),
+      run_command("", input: input + "to {typed.0}"),
+      run_command("", input: input + "from {typed.0} 0"),
+    ] {
+      expect result.exit_code == 2 and result.stdout == "" and result.stderr.ends_with(hint)
+    }
+
+    expect run_command("--skip '{second.0}'", input: input).exit_code == 0
+  })
+}
+
+test "a name that differs in any other way isn't said to look the same" with scenarios {
+  name = each("Deli", "del", "deli\u{a0}", "deli\u{fffd}x")
+  input = sites_called(["deli\u{200e}"])
+  expect_result(input, refusal("there's no site called '{name}' to skip"), "--skip '{name}'")
+}
+
+test "a name that isn't UTF-8 looks like no site's" with scenarios {
+  input = sites_called(["\u{fffd}\u{200e}"])
+  arguments = "--skip {system.decode_file_name([u8(0xff)])}"
+  expect_result(input, refusal("there's no site called '\u{fffd}' to skip"), arguments)
 }
 
 test "a wrong name can't send control characters to the terminal" with scenarios {
