@@ -38,6 +38,9 @@ The day is planned afresh without them, and the first line's totals still count 
 
 - NAME has to be a site in the file, spelled exactly. Anything else is bad input. A skipped site is
   still one of the twenty, and still needs its travel times.
+- If NAME differs from a site's name only by invisible characters (Unicode's default ignorable ones),
+  the message spells out both, as in `deli<U+200E>`. Of several such sites, it gives the first. So
+  does the message for an unknown site after `after`, `to` or `from` in the file.
 - A site that has to follow a skipped one is postponed too.
 - Skipping doesn't excuse a mandatory visit. If one is skipped, or has to follow a site that is, the
   mandatory visits can't all fit, and the refusal names it and the skip. To plan the rest of the
@@ -190,6 +193,7 @@ to happen.
   That includes the place where each break is said to be, which is worked out from its time.
 - That the names after `--skip` get from the command line to the planner, and that each row is
   printed with its own remark.
+- That a name which only looks like a site's is spelled out, along with that site's.
 - That skipping sites gives the same order, even among ties, as cutting them and what follows them
   out of the file, unless one of those is mandatory.
 - That the last ties, which both searches settle alike, go by the order of the sites as NOTES.md says.

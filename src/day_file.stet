@@ -8,6 +8,7 @@ import ./day {
   Break, BreakMinutes, Breaks, Day, Minutes, Place, Site, SiteId, Sites, TravelTimes, Window,
   all_day, max_breaks, max_sites, office,
 }
+import ./lookalikes
 
 // A mistake such as a missing line has no line number.
 pub data Mistake { line_number: Int?, message: Text }
@@ -229,7 +230,8 @@ fn Draft.finish(take self) -> Day {
 }
 
 fn Draft.site_id(self, name: Str) -> SiteId {
-  position = @names.find(name) else fail BadLine { message: "there's no site called '{name}'" }
+  position = @names.find(name)
+    else fail BadLine { message: "there's no site called '{name}'{lookalikes.hint(name, @names)}" }
   SiteId.of(position) else panic("add_name limits the number of names")
 }
 

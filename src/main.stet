@@ -6,6 +6,7 @@ import io
 import system
 import ./day { Day, Site }
 import ./day_file
+import ./lookalikes
 import ./plan
 import ./report
 
@@ -39,7 +40,8 @@ const exit_output_lost: u8 = 3
 // before that visit as can be taken at the office without delaying it.
 //
 // A skipped site is postponed, along with any that has to follow it, and the day is planned without
-// them. If one of those is mandatory, there is no itinerary.
+// them. If one of those is mandatory, there is no itinerary. NAME has to be spelled exactly. If it
+// differs from a site's name only by invisible characters, the error spells out both.
 //
 // A site that isn't visited gets a remark if it's skipped, if its window is outside the day, or if
 // it has to follow a postponed site. A refusal names the skipped sites that a visit has to follow.
@@ -79,7 +81,9 @@ fn skip_sites(take day: Day, names: [List<u8>]) -> Day {
 
   for name in names {
     if not day.sites.any(site => site.name.bytes == name) {
-      fail BadInput { message: "there's no site called '{name.utf8_lossy()}' to skip" }
+      site_names = day.sites.map(site => site.name[..])
+      hint = name.utf8().map(text => lookalikes.hint(text, site_names)) else ""
+      fail BadInput { message: "there's no site called '{name.utf8_lossy()}' to skip{hint}" }
     }
   }
 
