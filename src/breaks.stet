@@ -251,8 +251,6 @@ pub fn leave_just_in_time(
 
   // One more break at the office may not fit when two more do, so this starts from the most.
   for at_office in reverse 0..count + 1 {
-    invariant every more in at_office..=count { leg.ends(day, more) > due }
-
     rests.clear()
     free = take_until(day, at_office, day.hours.opens, edit rests) else continue
     ready = take_until(day, count, free + trip, edit rests) else continue

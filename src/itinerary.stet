@@ -172,7 +172,6 @@ pub fn schedule(day: Day, order: [Stop]) -> Itinerary? {
     }
 
     invariant is_under_way(day, visits, rests) and rests.size == breaks_had(order[..at])
-    invariant starts_on_arrival(visits, rests)
     invariant if is_kept { free_after(day, visits) == finish_of(day, order[..at]) }
 
     spec before = rests

@@ -105,19 +105,14 @@ fn all_prerequisites(day: Day, id: SiteId) -> List<SiteId> {
   claim every first: SiteId { result.has(first) == has_to_follow(day, id, first) }
 
   var found = day.sites[id].prerequisites, done = 0
-  prove every first in found { has_to_follow(day, id, first) } by {
-    ends_a_chain(day, id, first, Chain { between: 0 })
-  }
-
   while done < found.size {
     invariant every first in found { has_to_follow(day, id, first) }
-    invariant includes_prerequisites(day, found, id)
+
+    // When every site that's found is done, no chain can lead out of them.
     invariant every at in 0..done { includes_prerequisites(day, found, found[at]) }
 
     next = found[done]
-    spec before = found
     for at, first in day.sites[next].prerequisites {
-      invariant before.is_prefix_of(found)
       invariant every earlier in day.sites[next].prerequisites[..at] { found.has(earlier) }
 
       proof one_more_link(day, id, next, first)
