@@ -167,14 +167,14 @@ bench/days.awk writes the days that the program was tuned on, and bench/extreme.
   earliest time with the stop that goes with it. In the full search's table, a state reads back as it
   was set, and setting it changes no other.
 
-**Proved** of the remark that's chosen for a site (src/remarks.stet): it's the first in the table above
+**Proved** of the remark that's chosen for a site (src/remarks.stet): it's the first under "Remarks"
 that applies, with just the sites that it should name, and there's none only when none applies.
 
 **Where the proofs stop:**
 - They're about runs that give an answer. They don't say how long one takes, or that it ends, or that
   it doesn't stop with a panic at an index or an overflow.
-- They begin with the day and the names that were read, and end with the plan, before it's put into
-  words.
+- They begin with the day and the names that were read, and end with the plan and its remarks,
+  before they're put into words.
 - That she takes as many breaks at the office as she can before her first visit, and drives first on
   later trips, is proved of the functions that time one trip, `leave_just_in_time` and `journey` in
   src/breaks.stet. For a whole itinerary, it's tested against the model below. So is the rule that
