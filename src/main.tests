@@ -6,6 +6,8 @@ import ./model
 import ./samples { extreme_day, ordinary_day, random_day, with_breaks, with_skips }
 import ./written { as_in_a_file, file_of }
 
+with scenarios
+
 const tuesday: [u8] = embed "../examples/tuesday.txt"
 
 const tuesday_plan = """
@@ -25,24 +27,40 @@ const tuesday_plan = """
 
   """
 
-fn with_tool(scene: fn()) { scenarios.run(main, autostart: false, scene) }
+fn tuesday_with_lunch() -> Text {
+  tuesday.utf8_lossy().replace("13:00", "13:30\nbreak lunch takes 30 window 11:30-12:00")
+}
 
 // A day with one site, which is ten minutes from the office.
 fn one_site(name: Str, details: Str) -> Text {
   "day 8:00-10:00\nsite {name} {details}\nto office {name}\nfrom office 0 10\nfrom {name} 10 0\n"
 }
 
-test "the day comes from a file or from standard input" with scenarios {
+fn with_tool(scene: fn()) { scenarios.run(main, autostart: false, scene) }
+
+fn expect_result(input: [u8], expected: CommandResult, arguments: Str = "") {
+  with_tool(() => { expect run_command(arguments, input: input) == expected })
+}
+
+fn planned(output: Str) -> CommandResult { CommandResult { stdout: output } }
+
+fn refused(output: Str) -> CommandResult { CommandResult { exit_code: 1, stdout: output } }
+
+fn bad_input(message: Str) -> CommandResult {
+  CommandResult { exit_code: 2, stderr: "best-day: {message}\n" }
+}
+
+test "the day comes from a file or from standard input" {
   with_tool(() => {
     write_file("tuesday.txt", tuesday)
-    expected = CommandResult { stdout: tuesday_plan }
+    expected = planned(tuesday_plan)
     expect run_command("tuesday.txt") == expected
     expect run_command("", input: tuesday.utf8_lossy()) == expected
     expect run_command("-", input: tuesday.utf8_lossy()) == expected
   })
 }
 
-test "the help has an example that can be planned" with scenarios {
+test "the help has an example that can be planned" {
   with_tool(() => {
     help = run_command(each("--help", "-h"))
     expect help.exit_code == 0 and help.stderr == ""
@@ -56,25 +74,7 @@ test "the help has an example that can be planned" with scenarios {
   })
 }
 
-test "a wait for her first visit is spent at the office" with scenarios {
-  expected = """
-    Visits 1 of 1 site, for a priority of 2 out of 2.
-
-    Leave the office at 08:50.
-      arrive  start  finish  site  priority  window
-      09:00   09:00  09:30   café         2  09:00-09:15
-    Back at the office at 09:40.
-
-    Nothing is postponed.
-
-    """
-  input = one_site("café", "priority 2 takes 30 window 9:00-9:15")
-  with_tool(() => {
-    expect run_command("", input: input) == CommandResult { stdout: expected }
-  })
-}
-
-test "if nothing fits, everything is postponed" with scenarios {
+test "if nothing fits, everything is postponed" {
   expected = """
     Visits 0 of 1 site, for a priority of 0 out of 2.
 
@@ -85,12 +85,10 @@ test "if nothing fits, everything is postponed" with scenarios {
 
     """
   input = one_site("mill", "priority 2 takes 101")
-  with_tool(() => {
-    expect run_command("", input: input) == CommandResult { stdout: expected }
-  })
+  expect_result(input, planned(expected))
 }
 
-test "mandatory visits that can't all fit give no itinerary, and exit with 1" with scenarios {
+test "mandatory visits that can't all fit give no itinerary, and exit with 1" {
   expected = """
     The mandatory visits cannot all fit, so there is no itinerary.
     At best, the day holds 2 of 3, leaving out:
@@ -100,35 +98,27 @@ test "mandatory visits that can't all fit give no itinerary, and exit with 1" wi
   input = tuesday.utf8_lossy()
     .replace("takes 120", "takes 120 mandatory")
     .replace("takes 45", "takes 45 mandatory")
-  with_tool(() => {
-    expect run_command("", input: input) == CommandResult { exit_code: 1, stdout: expected }
-  })
+  expect_result(input, refused(expected))
 }
 
-test "a comment doesn't hide the sites below it when lines end in CR" with scenarios {
+test "a comment doesn't hide the sites below it when lines end in CR" {
   input = tuesday.utf8_lossy().replace("13:00", "13:00  # A half day.").replace("\n", "\r")
-  with_tool(() => {
-    expect run_command("", input: input) == CommandResult { stdout: tuesday_plan }
-  })
+  expect_result(input, planned(tuesday_plan))
 }
 
-fn refusal(message: Str) -> CommandResult {
-  CommandResult { exit_code: 2, stderr: "best-day: {message}\n" }
-}
-
-test "bad input exits with 2" with scenarios {
+test "bad input exits with 2" {
   with_tool(() => {
     write_file("binary", [u8(0xff)])
-    expect run_command("binary") == refusal("the input isn't UTF-8 text")
+    expect run_command("binary") == bad_input("the input isn't UTF-8 text")
     expect run_command("--unknown").exit_code == 2
-    expect run_command("missing") == refusal("\"missing\": no such file or folder")
-    expect run_command("", input: "") == refusal("there's no 'day' line")
+    expect run_command("missing") == bad_input("\"missing\": no such file or folder")
+    expect run_command("", input: "") == bad_input("there's no 'day' line")
     expect run_command("", input: one_site("mill", "priority 2"))
-      == refusal("line 2: the site needs 'takes MINUTES'")
+      == bad_input("line 2: the site needs 'takes MINUTES'")
   })
 }
 
-test "a name can't send control characters to the terminal" with scenarios {
+test "a name can't send control characters to the terminal" {
   details = each("takes 5", "takes 500", "takes 500 mandatory", "takes 5 after \u{1b}x")
   with_tool(() => {
     result = run_command("", input: one_site("\u{1b}[2J", "priority 1 {details}"))
@@ -137,11 +127,7 @@ test "a name can't send control characters to the terminal" with scenarios {
   })
 }
 
-fn expect_result(input: [u8], expected: CommandResult, arguments: Str = "") {
-  with_tool(() => { expect run_command(arguments, input: input) == expected })
-}
-
-test "lunch is taken on arriving, before the visit" with scenarios {
+test "lunch is taken on arriving, before the visit" {
   input = """
     day 10:00-14:30
     break lunch takes 30 window 11:30-12:30
@@ -171,10 +157,10 @@ test "lunch is taken on arriving, before the visit" with scenarios {
       hotel  priority 7
 
     """
-  expect_result(input, CommandResult { stdout: expected })
+  expect_result(input, planned(expected))
 }
 
-test "lunch comes before the drive if its window would close" with scenarios {
+test "lunch comes before the drive if its window would close" {
   input = """
     day 09:00-15:00
     site mill priority 5 takes 140 window 09:00-10:00
@@ -198,10 +184,10 @@ test "lunch comes before the drive if its window would close" with scenarios {
     Nothing is postponed.
 
     """
-  expect_result(input, CommandResult { stdout: expected })
+  expect_result(input, planned(expected))
 }
 
-test "breaks at the office come before leaving and after returning" with scenarios {
+test "breaks at the office come before leaving and after returning" {
   input = """
     day 08:00-16:00
     break briefing takes 20 window 08:00-08:00
@@ -229,10 +215,10 @@ test "breaks at the office come before leaving and after returning" with scenari
     Nothing is postponed.
 
     """
-  expect_result(input, CommandResult { stdout: expected })
+  expect_result(input, planned(expected))
 }
 
-test "one break can come before a drive, and the next after it" with scenarios {
+test "one break can come before a drive, and the next after it" {
   input = """
     day 08:00-13:00
     break call takes 10 window 09:00-09:20
@@ -258,10 +244,10 @@ test "one break can come before a drive, and the next after it" with scenarios {
     Nothing is postponed.
 
     """
-  expect_result(input, CommandResult { stdout: expected })
+  expect_result(input, planned(expected))
 }
 
-test "she takes her breaks even if she stays at the office" with scenarios {
+test "she takes her breaks even if she stays at the office" {
   input = """
     day 08:00-16:00
     break lunch takes 30 window 11:30-12:30
@@ -280,10 +266,10 @@ test "she takes her breaks even if she stays at the office" with scenarios {
       plant  priority 9
 
     """
-  expect_result(input, CommandResult { stdout: expected })
+  expect_result(input, planned(expected))
 }
 
-test "a refusal says if the visits would fit without the breaks" with scenarios {
+test "a refusal says if the visits would fit without the breaks" {
   input = """
     day 11:00-14:00
     break lunch takes 30 window 12:00-13:00
@@ -301,10 +287,10 @@ test "a refusal says if the visits would fit without the breaks" with scenarios 
     They would all fit without the breaks.
 
     """
-  expect_result(input, CommandResult { exit_code: 1, stdout: expected })
+  expect_result(input, refused(expected))
 }
 
-test "a refusal doesn't blame the breaks if the visits wouldn't fit anyway" with scenarios {
+test "a refusal doesn't blame the breaks if the visits wouldn't fit anyway" {
   input = """
     day 11:00-14:00
     break lunch takes 30 window 12:00-13:00
@@ -321,20 +307,20 @@ test "a refusal doesn't blame the breaks if the visits wouldn't fit anyway" with
       diner
 
     """
-  expect_result(input, CommandResult { exit_code: 1, stdout: expected })
+  expect_result(input, refused(expected))
 }
 
-test "breaks that can't fit are bad input" with scenarios {
+test "breaks that can't fit are bad input" {
   input = """
     day 08:00-16:00
     break lunch takes 60 window 12:00-13:00
     break coffee takes 15 window 10:00-12:59
     """
   reason = "doesn't fit in the day after the breaks above it, even with no visits"
-  expect_result(input, refusal("line 3: the break 'coffee' {reason}"))
+  expect_result(input, bad_input("line 3: the break 'coffee' {reason}"))
 }
 
-test "a break's name can't send control characters, wherever it's taken" with scenarios {
+test "a break's name can't send control characters, wherever it's taken" {
   window = each("8:00-8:00", "8:10-8:10", "9:00-9:00", "7:00-7:00")
   input = one_site("\u{1b}[2J", "priority 1 takes 5") + "break \u{1b}x takes 5 window {window}"
   with_tool(() => {
@@ -344,7 +330,7 @@ test "a break's name can't send control characters, wherever it's taken" with sc
   })
 }
 
-test "a skipped site's time goes to other visits" with scenarios {
+test "a skipped site's time goes to other visits" {
   expected = """
     Visits 3 of 6 sites, for a priority of 18 out of 34.
 
@@ -363,19 +349,19 @@ test "a skipped site's time goes to other visits" with scenarios {
     """
   with_tool(() => {
     write_file("tuesday.txt", tuesday)
-    expect run_command("tuesday.txt --skip duplex") == CommandResult { stdout: expected }
-    expect run_command("--skip duplex -", input: tuesday) == CommandResult { stdout: expected }
+    expect run_command("tuesday.txt --skip duplex") == planned(expected)
+    expect run_command("--skip duplex -", input: tuesday) == planned(expected)
     expect run_command("--skip duplex tuesday.txt --skip bakery --skip duplex")
-      == CommandResult { stdout: expected.replace("priority 5\n", "priority 5  skipped\n") }
+      == planned(expected.replace("priority 5\n", "priority 5  skipped\n"))
   })
 }
 
-test "'skipped' takes the place of any other remark" with scenarios {
+test "'skipped' takes the place of any other remark" {
   expected = tuesday_plan.replace("has to follow hotel", "skipped")
-  expect_result(tuesday, CommandResult { stdout: expected }, "--skip hotel-spa")
+  expect_result(tuesday, planned(expected), "--skip hotel-spa")
 }
 
-test "a site that has to follow a skipped one is postponed, and says so" with scenarios {
+test "a site that has to follow a skipped one is postponed, and says so" {
   expected = """
     Postponed:
       bakery  priority 5
@@ -388,11 +374,7 @@ test "a site that has to follow a skipped one is postponed, and says so" with sc
   })
 }
 
-fn tuesday_with_lunch() -> Text {
-  tuesday.utf8_lossy().replace("13:00", "13:30\nbreak lunch takes 30 window 11:30-12:00")
-}
-
-test "the breaks are planned afresh too" with scenarios {
+test "the breaks are planned afresh too" {
   expected = """
     Visits 3 of 6 sites, for a priority of 18 out of 34.
 
@@ -410,10 +392,10 @@ test "the breaks are planned afresh too" with scenarios {
       duplex  priority 9  skipped
 
     """
-  expect_result(tuesday_with_lunch(), CommandResult { stdout: expected }, "--skip duplex")
+  expect_result(tuesday_with_lunch(), planned(expected), "--skip duplex")
 }
 
-test "every site can be skipped, even one that takes no time" with scenarios {
+test "every site can be skipped, even one that takes no time" {
   input = """
     day 08:00-16:00
     break lunch takes 30 window 11:30-13:00
@@ -435,10 +417,10 @@ test "every site can be skipped, even one that takes no time" with scenarios {
       depot  priority 0  skipped
 
     """
-  expect_result(input, CommandResult { stdout: expected }, "--skip depot --skip cafe")
+  expect_result(input, planned(expected), "--skip depot --skip cafe")
 }
 
-test "skipping a mandatory site gives no itinerary" with scenarios {
+test "skipping a mandatory site gives no itinerary" {
   expected = """
     The mandatory visits cannot all fit, so there is no itinerary.
     At best, the day holds 0 of 1, leaving out:
@@ -446,10 +428,10 @@ test "skipping a mandatory site gives no itinerary" with scenarios {
 
     """
   input = each(tuesday.utf8_lossy(), tuesday_with_lunch())
-  expect_result(input, CommandResult { exit_code: 1, stdout: expected }, "--skip school")
+  expect_result(input, refused(expected), "--skip school")
 }
 
-test "a refusal names the skipped site that a visit has to follow" with scenarios {
+test "a refusal names the skipped site that a visit has to follow" {
   input = """
     day 08:00-16:00
     site school priority 8 takes 30
@@ -467,10 +449,10 @@ test "a refusal names the skipped site that a visit has to follow" with scenario
       duplex  has to follow sewer (skipped)
 
     """
-  expect_result(input, CommandResult { exit_code: 1, stdout: expected }, "--skip sewer")
+  expect_result(input, refused(expected), "--skip sewer")
 }
 
-test "a refusal names every skip behind a visit, in the order of the sites" with scenarios {
+test "a refusal names every skip behind a visit, in the order of the sites" {
   input = """
     day 08:00-16:00
     site trench priority 1 takes 15
@@ -498,23 +480,19 @@ test "a refusal names every skip behind a visit, in the order of the sites" with
       plant
 
     """
-  expect_result(
-    input,
-    CommandResult { exit_code: 1, stdout: expected },
-    "--skip school --skip meter --skip trench",
-  )
+  expect_result(input, refused(expected), "--skip school --skip meter --skip trench")
 }
 
-test "only a site's exact name can be skipped" with scenarios {
+test "only a site's exact name can be skipped" {
   name = each("Duplex", "office", "lunch", "hot", "")
-  expected = refusal("there's no site called '{name}' to skip")
+  expected = bad_input("there's no site called '{name}' to skip")
   input = each(tuesday.utf8_lossy(), tuesday_with_lunch())
   expect_result(input, expected, "{each("", "--skip sewer")} --skip '{name}'")
 }
 
-test "a name that only lacks an invisible mark is refused, and spelled out" with scenarios {
+test "a name that only lacks an invisible mark is refused, and spelled out" {
   hint = "'deli' and the site 'deli<U+200E>' differ only by invisible characters"
-  expected = refusal("there's no site called 'deli' to skip: {hint}")
+  expected = bad_input("there's no site called 'deli' to skip: {hint}")
   expect_result(one_site("deli\u{200e}", "priority 1 takes 30"), expected, "--skip deli")
 }
 
@@ -544,8 +522,7 @@ fn sites_called(names: [Text]) -> Text {
   text
 }
 
-test "wherever a site is named, the first that looks the same is spelled out" (seed: u64)
-    with scenarios {
+test "wherever a site is named, the first that looks the same is spelled out" (seed: u64) {
   var rng = random.new(seed)
   [typed, first, second] =
     List.filled_by(3, _ => pasted_name(edit rng)) else panic("there are three")
@@ -567,19 +544,19 @@ test "wherever a site is named, the first that looks the same is spelled out" (s
   })
 }
 
-test "a name that differs in any other way isn't said to look the same" with scenarios {
+test "a name that differs in any other way isn't said to look the same" {
   name = each("Deli", "del", "deli\u{a0}", "deli\u{fffd}x")
   input = sites_called(["deli\u{200e}"])
-  expect_result(input, refusal("there's no site called '{name}' to skip"), "--skip '{name}'")
+  expect_result(input, bad_input("there's no site called '{name}' to skip"), "--skip '{name}'")
 }
 
-test "a name that isn't UTF-8 looks like no site's" with scenarios {
+test "a name that isn't UTF-8 looks like no site's" {
   input = sites_called(["\u{fffd}\u{200e}"])
   arguments = "--skip {system.decode_file_name([u8(0xff)])}"
-  expect_result(input, refusal("there's no site called '\u{fffd}' to skip"), arguments)
+  expect_result(input, bad_input("there's no site called '\u{fffd}' to skip"), arguments)
 }
 
-test "a wrong name can't send control characters to the terminal" with scenarios {
+test "a wrong name can't send control characters to the terminal" {
   with_tool(() => {
     result = run_command("--skip '\u{1b}[2J'", input: tuesday)
     expect result.exit_code == 2 and result.stderr.contains("[2J") and not result.stderr.has(0x1b)
@@ -587,7 +564,7 @@ test "a wrong name can't send control characters to the terminal" with scenarios
 }
 
 // The last is one of the characters that stand for an argument's invalid bytes.
-test "a site can be skipped whatever it's called" with scenarios {
+test "a site can be skipped whatever it's called" {
   name = each("-annex", "--help", "a,b", "café", "\u{10fe80}")
   with_tool(() => {
     arguments = "--skip {system.decode_file_name(name)}"
@@ -596,12 +573,12 @@ test "a site can be skipped whatever it's called" with scenarios {
   })
 }
 
-test "a skipped site still needs its travel times" with scenarios {
-  expected = refusal("the travel time from 'office' to 'mill' is missing")
+test "a skipped site still needs its travel times" {
+  expected = bad_input("the travel time from 'office' to 'mill' is missing")
   expect_result("day 8:00-10:00\nsite mill priority 1 takes 5", expected, "--skip mill")
 }
 
-test "a window outside the day gets a remark, unless it touches either end" with scenarios {
+test "a window outside the day gets a remark, unless it touches either end" {
   input = """
     day 8:00-16:00
     site school priority 9 takes 30 window 1:00-3:00
@@ -638,10 +615,10 @@ test "a window outside the day gets a remark, unless it touches either end" with
       gym     priority 1  has to follow school
 
     """
-  expect_result(input, CommandResult { stdout: expected }, "--skip club")
+  expect_result(input, planned(expected), "--skip club")
 }
 
-test "in a refusal, a window outside the day comes before another site's skip" with scenarios {
+test "in a refusal, a window outside the day comes before another site's skip" {
   input = """
     day 08:00-16:00
     site sewer priority 2 takes 30
@@ -657,32 +634,26 @@ test "in a refusal, a window outside the day comes before another site's skip" w
       school  window 06:00-07:59 is outside the day
 
     """
-  expect_result(input, CommandResult { exit_code: 1, stdout: expected }, "--skip sewer")
+  expect_result(input, refused(expected), "--skip sewer")
 }
 
-test "she leaves just in time for her first visit" with scenarios {
-  input = """
-    day 08:00-16:00
-    site school priority 9 takes 30 window 15:00-15:10
-    to office school
-    from office 0 10
-    from school 10 0
-    """
+// The name has more bytes than letters, and its column still has to line up.
+test "she leaves just in time for her first visit" {
   expected = """
-    Visits 1 of 1 site, for a priority of 9 out of 9.
+    Visits 1 of 1 site, for a priority of 2 out of 2.
 
-    Leave the office at 14:50.
-      arrive  start  finish  site    priority  window
-      15:00   15:00  15:30   school         9  15:00-15:10
-    Back at the office at 15:40.
+    Leave the office at 08:50.
+      arrive  start  finish  site  priority  window
+      09:00   09:00  09:30   café         2  09:00-09:15
+    Back at the office at 09:40.
 
     Nothing is postponed.
 
     """
-  expect_result(input, CommandResult { stdout: expected })
+  expect_result(one_site("café", "priority 2 takes 30 window 9:00-9:15"), planned(expected))
 }
 
-test "she takes her first breaks at the office, and still waits at later sites" with scenarios {
+test "she takes her first breaks at the office, and still waits at later sites" {
   input = """
     day 08:00-16:00
     break briefing takes 20 window 08:00-09:00
@@ -708,10 +679,10 @@ test "she takes her first breaks at the office, and still waits at later sites" 
     Nothing is postponed.
 
     """
-  expect_result(input, CommandResult { stdout: expected })
+  expect_result(input, planned(expected))
 }
 
-test "she leaves just in time for a break that has to be at the site" with scenarios {
+test "she leaves just in time for a break that has to be at the site" {
   input = """
     day 08:00-16:00
     break coffee takes 15 window 09:30-10:30
@@ -734,10 +705,10 @@ test "she leaves just in time for a break that has to be at the site" with scena
     Nothing is postponed.
 
     """
-  expect_result(input, CommandResult { stdout: expected })
+  expect_result(input, planned(expected))
 }
 
-test "a trip past the office is only made if its time is given, as the help says" with scenarios {
+test "a trip past the office is only made if its time is given, as the help says" {
   input = """
     day 08:00-16:00
     site north priority 5 takes 30 mandatory
@@ -755,7 +726,7 @@ test "a trip past the office is only made if its time is given, as the help says
   })
 }
 
-test "what's printed is true of the day in the file" (seed: u64, site_count: Place) with scenarios {
+test "what's printed is true of the day in the file" (seed: u64, site_count: Place) {
   set_time_limit(120s)
   with_tool(() => {
     for day in [random_day(seed, site_count), extreme_day(seed, min(site_count, 14))] {
@@ -764,7 +735,7 @@ test "what's printed is true of the day in the file" (seed: u64, site_count: Pla
   })
 }
 
-test "no order is better than the one that's printed" (seed: u64) with scenarios {
+test "no order is better than the one that's printed" (seed: u64) {
   with_tool(() => {
     for drawn in [random_day(seed, 8), ordinary_day(seed, 6), extreme_day(seed, 6)] {
       day = as_in_a_file(drawn, seed)
@@ -789,8 +760,7 @@ test "no order is better than the one that's printed" (seed: u64) with scenarios
   })
 }
 
-test "skipping sites gives the same order as cutting them out of the file" (seed: u64)
-    with scenarios {
+test "skipping sites gives the same order as cutting them out of the file" (seed: u64) {
   set_time_limit(120s)
   with_tool(() => {
     for drawn in [random_day(seed, 8), ordinary_day(seed, 10), extreme_day(seed, 9)] {
@@ -811,7 +781,7 @@ test "skipping sites gives the same order as cutting them out of the file" (seed
 }
 
 // A day lists the most rows when all of its visits are mandatory, or none is.
-test "every remark is true, and none is missing" (seed: u64) with scenarios {
+test "every remark is true, and none is missing" (seed: u64) {
   set_time_limit(120s)
   with_tool(() => {
     for drawn in [random_day(seed, 10), extreme_day(seed, 7)] {
@@ -965,7 +935,7 @@ fn timetable_lines(day: Day, order: [Int]) -> List<Text> {
   lines + ["Back at the office at {clock(returns)}."]
 }
 
-test "a timetable with breaks is one of the model's, word for word" (seed: u64) with scenarios {
+test "a timetable with breaks is one of the model's, word for word" (seed: u64) {
   with_tool(() => {
     for drawn in [random_day(seed, 5), ordinary_day(seed, 3)] {
       var day = as_in_a_file(with_breaks(drawn, seed), seed)
