@@ -3,6 +3,7 @@ import random
 import server/scenarios { CommandResult, run_command, write_file }
 import ./day { Place, SiteId, Window, office }
 import ./model
+import ./printed { Printed, read_itinerary, read_refusal, sites_left }
 import ./samples { extreme_day, ordinary_day, random_day, with_breaks, with_skips }
 import ./written { as_in_a_file, file_of }
 
@@ -726,6 +727,16 @@ test "a trip past the office is only made if its time is given, as the help says
   })
 }
 
+// Runs the command on the day's file, and checks every word that it prints.
+fn printed_order(day: Day, seed: u64) -> Printed {
+  skips = day.sites.filter(site => site.is_skipped).map(site => "--skip '{site.name}'")
+  result = run_command(skips.join(" "), input: file_of(day, seed))
+  expect result.stderr == ""
+  expect result.exit_code is 0 | 1
+  if result.exit_code == 1 { return read_refusal(day, result.stdout) }
+  read_itinerary(day, result.stdout)
+}
+
 test "what's printed is true of the day in the file" (seed: u64, site_count: Place) {
   set_time_limit(120s)
   with_tool(() => {
@@ -794,16 +805,6 @@ test "every remark is true, and none is missing" (seed: u64) {
   })
 }
 
-// These aren't skipped, and don't have to follow one that is.
-fn sites_left(day: Day) -> List<Int> {
-  var left = List.filled_by(day.sites.size, id => id).filter(id => not day.sites[id].is_skipped)
-  for _ in day.sites {
-    left = left.filter(id => day.sites[id].prerequisites.all(first => left.has(first)))
-  }
-
-  left
-}
-
 fn with_only(day: Day, kept: [Int]) -> Day {
   var cut = Day { ..day, sites: [] }
   for at, id in kept {
@@ -818,176 +819,12 @@ fn with_only(day: Day, kept: [Int]) -> Day {
   cut
 }
 
-type Printed = visits(List<Int>) | leaves_out(List<Int>)
-
-// Runs the command, and takes only the names from its output. Every other word has to follow from
-// those and the day.
-fn printed_order(day: Day, seed: u64) -> Printed {
-  skips = day.sites.filter(site => site.is_skipped).map(site => "--skip '{site.name}'")
-  result = run_command(skips.join(" "), input: file_of(day, seed))
-  lines = result.stdout.lines().map(line => line.words().list())
-  expect result.stderr == ""
-  expect result.exit_code is 0 | 1
-  if result.exit_code == 1 {
-    left_out = lines[2..].map(words => id_of(day, words[0]))
-    expect lines.map(words => words.join(" ")) == overbooked_lines(day, left_out)
-    return :leaves_out(left_out)
-  }
-
-  visit_rows = lines.filter(words => words.size >= 6 and words[1].contains(":"))
-  order = visit_rows.map(words => id_of(day, words[3]))
-  expect lines.map(words => words.join(" ")) == planned_lines(day, order)
-  :visits(order)
-}
-
-fn id_of(day: Day, name: Str) -> Int {
-  day.sites.find_where(site => site.name == name) else panic("no site is called {name}")
-}
-
-fn clock(time: Int) -> Text { "{(time / 60).zero_pad(2)}:{(time % 60).zero_pad(2)}" }
-
-fn overbooked_lines(day: Day, left_out: [Int]) -> List<Text> {
-  expect left_out.size > 0 and Set.of(left_out).size == left_out.size
-  expect left_out.all(id => day.sites[id].is_mandatory)
-  count = day.sites.count(site => site.is_mandatory)
-  heading: List<Text> = [
-    "The mandatory visits cannot all fit, so there is no itinerary.",
-    "At best, the day holds {count - left_out.size} of {count}, leaving out:",
-  ]
-  heading + left_out.map(id => day.sites[id].name + refusal_remark(day, id))
-}
-
-// A window is outside the day if they have no minute in common.
-fn own_remark(day: Day, site: Site) -> Text? {
-  if site.is_skipped { return " skipped" }
-  if max(site.window.opens, day.hours.opens) <= min(site.window.closes, day.hours.closes) {
-    return none
-  }
-
-  " window {window_words(site.window)} is outside the day"
-}
-
-fn refusal_remark(day: Day, id: Int) -> Text {
-  if own_remark(day, day.sites[id]) is some(remark) { return remark }
-  var causes = List<Text>()
-  for other, site in day.sites {
-    if site.is_skipped and is_lost_with(day, id, other) { causes.push("{site.name} (skipped)") }
-  }
-
-  if causes.is_empty() { "" } else { " has to follow {causes.join(", ")}" }
-}
-
-// Skipping the other site, and nothing else, would rule this one out.
-fn is_lost_with(take day: Day, id: Int, other: Int) -> Bool {
-  for at in 0..day.sites.size { day.sites[at].is_skipped = at == other }
-  not sites_left(day).has(id)
-}
-
-fn planned_lines(day: Day, order: [Int]) -> List<Text> {
-  achieved = order.sum(id => Int(day.sites[id].priority))
-  requested = day.sites.sum(site => Int(site.priority))
-  sites = if day.sites.size == 1 { "1 site" } else { "{day.sites.size} sites" }
-  var lines: List<Text> = [
-    "Visits {order.size} of {sites}, for a priority of {achieved} out of {requested}.",
-    "",
-  ]
-  if order.is_empty() {
-    lines.push("Stay at the office.")
-  } else {
-    lines.append(timetable_lines(day, order))
-  }
-
-  lines.push("")
-  lines.push(if order.size == day.sites.size { "Nothing is postponed." } else { "Postponed:" })
-  for id, site in day.sites {
-    if order.has(id) { continue }
-    expect not site.is_mandatory
-    waits_for = site.prerequisites.filter(first => not order.has(first))
-    names = waits_for.map(first => day.sites[first].name).join(", ")
-    reason = if waits_for.is_empty() { "" } else { " has to follow {names}" }
-    remark = own_remark(day, site) else reason
-    lines.push("{site.name} priority {site.priority}{remark}")
-  }
-
-  lines
-}
-
-fn timetable_lines(day: Day, order: [Int]) -> List<Text> {
-  just_in_time = day.sites[order[0]].window.opens - Int(day.travel[office][order[0]])
-  var now = max(day.hours.opens, just_in_time), place = office
-  var lines: List<Text> = [
-    "Leave the office at {clock(now)}.",
-    "arrive start finish site priority window",
-  ]
-  for at, id in order {
-    site = day.sites[id]
-    (opens, closes) = (site.window.opens, site.window.closes)
-    arrives = now + day.travel[place][id]
-    starts = max(arrives, opens)
-    (now, place) = (starts + site.duration, id)
-    expect starts <= closes and not order[..at].has(id)
-    expect site.prerequisites.all(first => order[..at].has(first))
-    lines.push(visit_line(site, arrives, starts))
-  }
-
-  returns = now + day.travel[place][office]
-  expect returns <= day.hours.closes
-  lines + ["Back at the office at {clock(returns)}."]
-}
-
 test "a timetable with breaks is one of the model's, word for word" (seed: u64) {
   with_tool(() => {
     for drawn in [random_day(seed, 5), ordinary_day(seed, 3)] {
       var day = as_in_a_file(with_breaks(drawn, seed), seed)
       for edit site in day.sites { site.is_mandatory = false }
-
-      result = run_command("", input: file_of(day, seed))
-      timetable = result.stdout.split_text("\n\n").get(1) else panic("there's no timetable")
-      lines = timetable.lines().map(line => line.words().list().join(" "))
-      routes = model.feasible_routes(day)
-      expect routes.any(route => route_lines(day, model.leaving_in_time(day, route)) == lines)
+      expect printed_order(day, seed) is :visits(_)
     }
   })
-}
-
-fn route_lines(day: Day, route: model.Route) -> List<Text> {
-  back = route.steps.find_last_where(step => step.activity is :drive)
-  var lines = List<Text>(), arrives = 0
-  for at, step in route.steps {
-    (starts, ends) = (clock(step.starts), clock(step.ends))
-    match step.activity {
-      :drive if route.order.is_empty() => lines.push("Stay at the office.")
-      :drive => {
-        arrives = step.ends
-        if step.place == office {
-          lines.push("Leave the office at {starts}.")
-          lines.push("arrive start finish site priority window")
-        }
-
-        if back == at { lines.push("Back at the office at {ends}.") }
-      }
-      :visit => lines.push(visit_line(day.sites[step.place], arrives, step.starts))
-      :rest => {
-        wanted = day.breaks[step.taken - 1]
-        lines.push(match day.sites.get(step.place) {
-          some(site) =>
-            "{starts} {ends} {wanted.name} {window_words(wanted.window)} break at {site.name}"
-          none => "Take {wanted.name} at the office, {starts}-{ends}."
-        })
-      }
-    }
-  }
-
-  lines
-}
-
-fn visit_line(site: Site, arrives: Int, starts: Int) -> Text {
-  times = "{clock(arrives)} {clock(starts)} {clock(starts + site.duration)}"
-  mark = if site.is_mandatory { " mandatory" } else { "" }
-  "{times} {site.name} {site.priority} {window_words(site.window)}{mark}"
-}
-
-fn window_words(window: Window) -> Text {
-  (opens, closes) = (window.opens, window.closes)
-  if closes - opens == 24 * 60 { "any" } else { "{clock(opens)}-{clock(closes)}" }
 }

@@ -20,10 +20,18 @@ pub fn Route.steps_of(self, activity: Activity) -> List<Step> {
   @steps.filter(step => step.activity == activity)
 }
 
-pub fn feasible_routes(day: Day) -> List<Route> {
+pub fn feasible_routes(day: Day) -> List<Route> { routes_along(day, none) }
+
+// This tries no other order, so it's quick enough for twenty sites.
+pub fn routes_in_order(day: Day, order: [Int]) -> List<Route> {
+  routes_along(day, order).filter(route => route.order == order)
+}
+
+// If there's a `course`, each route's visits are its first ones.
+fn routes_along(day: Day, course: [Int]?) -> List<Route> {
   var routes = List<Route>()
   add_return(day, [], [], 0, edit routes)
-  add_routes(day, [], [], edit routes)
+  add_routes(day, course, [], [], edit routes)
   routes
 }
 
@@ -48,7 +56,7 @@ pub fn leaving_in_time(day: Day, route: Route) -> Route {
   Route { ..route, steps: chosen }
 }
 
-fn add_routes(day: Day, done: [Int], steps: [Step], edit routes: List<Route>) {
+fn add_routes(day: Day, course: [Int]?, done: [Int], steps: [Step], edit routes: List<Route>) {
   here = done.last() else office
   for leaving in with_breaks(day, steps, here) {
     if here != office {
@@ -56,6 +64,7 @@ fn add_routes(day: Day, done: [Int], steps: [Step], edit routes: List<Route>) {
     }
 
     for id, site in day.sites {
+      if course is some(order) and order.get(done.size) != id { continue }
       if site.is_skipped { continue }
       if done.has(id) or site.prerequisites.any(first => not done.has(first)) { continue }
       drive = next_step(day, leaving, :drive, here, day.travel[here][id])
@@ -64,7 +73,7 @@ fn add_routes(day: Day, done: [Int], steps: [Step], edit routes: List<Route>) {
       for ready in with_breaks(day, leaving + [drive], id) {
         visit = next_step(day, ready, :visit, id, site.duration, site.window.opens)
         if visit.starts <= site.window.closes {
-          add_routes(day, done + [id], ready + [visit], edit routes)
+          add_routes(day, course, done + [id], ready + [visit], edit routes)
         }
       }
     }
