@@ -15,24 +15,30 @@ fn order_from_both(day: Day) -> List<SiteId> {
   order.map(stop => stop.site)
 }
 
-// NOTES.md's rule for the ties that are left, where less is better: the sites from the last listed
-// down, and then each stop and the arrival there, going back from the day's end.
-fn tie_break(day: Day, route: model.Route) -> (List<Int>, List<(Int, Int)>) {
-  timed =
-    itinerary.schedule(day, route.order.map(id => Stop { site: id })) else panic("it's feasible")
-  stops = timed.visits.map(visit => (Int(visit.site), Int(visit.arrives)))
-  (route.order.sorted().reversed(), stops.reversed())
+// NOTES.md's rule for the ties that are left, where less is better.
+fn tie_break(route: model.Route) -> (List<Int>, List<(Int, Bool, Int, Int)>) {
+  back = route.steps.find_last_where(step => step.activity is :drive) else panic("she gets back")
+  steps = route.steps[..back + 1].map(
+    step => (step.ends, step.activity is not :rest, step.place, step.taken)
+  )
+  (route.order.sorted().reversed(), steps.reversed())
 }
 
+// The search has to choose the model's best route, with the same times.
 fn expect_best(day: Day) {
   routes = model.feasible_routes(day)
-  order = order_from_both(day)
-  found = routes.first_where(route => route.order == order) else panic("{order} isn't feasible")
-  expect routes.all(route => merit(route) <= merit(found))
-  expect itinerary.schedule(day, stops_at(order))?.returns == found.returns
+  most = routes.map(merit).max()
+  chosen = routes.filter(route => merit(route) == most).min_by(tie_break)
+    else panic("she can always stay at the office")
+  best = model.leaving_in_time(day, chosen)
 
-  tied = routes.filter(route => merit(route) == merit(found))
-  expect tied.all(route => tie_break(day, found) <= tie_break(day, route))
+  // Only the full search takes a day with breaks.
+  order = if day.breaks.is_empty() { stops_at(order_from_both(day)) } else { best_order(day) }
+  found = itinerary.schedule(day, order) else panic("{order} isn't feasible")
+  expect found.returns == best.returns
+  expect found.visits.map(visit => (Int(visit.site), Int(visit.starts)))
+    == best.steps_of(:visit).map(step => (step.place, step.starts))
+  expect found.rests.map(rest => Int(rest.starts)) == best.steps_of(:rest).map(step => step.starts)
 }
 
 test "no order of a few sites is better" (seed: u64) {
@@ -131,39 +137,12 @@ test "the largest priorities and durations don't overflow" {
   expect order_from_both(day).sorted() == [0, 3]
 }
 
-// NOTES.md's rule for the ties that are left on a day with breaks, where less is better.
-fn tie_break_by_steps(route: model.Route) -> (List<Int>, List<(Int, Bool, Int, Int)>) {
-  back = route.steps.find_last_where(step => step.activity is :drive) else panic("she gets back")
-  steps = route.steps[..back + 1].map(
-    step => (step.ends, step.activity is not :rest, step.place, step.taken)
-  )
-  (route.order.sorted().reversed(), steps.reversed())
-}
-
-fn expect_best_with_breaks(day: Day) {
-  routes = model.feasible_routes(day)
-  most = routes.map(merit).max()
-  chosen = routes.filter(route => merit(route) == most).min_by(tie_break_by_steps)
-    else panic("the breaks fit")
-  best = model.leaving_in_time(day, chosen)
-
-  found = itinerary.schedule(day, best_order(day)) else panic("the order isn't feasible")
-  expect found.returns == best.returns
-  expect found.visits.map(visit => (Int(visit.site), Int(visit.starts)))
-    == best.steps_of(:visit).map(step => (step.place, step.starts))
-  expect found.rests.map(rest => Int(rest.starts)) == best.steps_of(:rest).map(step => step.starts)
-}
-
 test "no order is better, wherever its breaks are" (seed: u64) {
-  for site_count in 0..=6 {
-    expect_best_with_breaks(with_breaks(random_day(seed, site_count), seed))
-  }
+  for site_count in 0..=6 { expect_best(with_breaks(random_day(seed, site_count), seed)) }
 }
 
 test "no order is better on an open day with breaks" (seed: u64) {
-  for day in [ordinary_day(seed, 4), extreme_day(seed, 4)] {
-    expect_best_with_breaks(with_breaks(day, seed))
-  }
+  for day in [ordinary_day(seed, 4), extreme_day(seed, 4)] { expect_best(with_breaks(day, seed)) }
 }
 
 test "a day with breaks and many ties is settled as NOTES.md says" (seed: u64) {
@@ -174,8 +153,8 @@ test "a day with breaks and many ties is settled as NOTES.md says" (seed: u64) {
     }
   }
 
-  expect_best_with_breaks(with_breaks(day, seed))
-  expect_best_with_breaks(with_breaks(day_of(List.filled(4, site(1, 120))), seed))
+  expect_best(with_breaks(day, seed))
+  expect_best(with_breaks(day_of(List.filled(4, site(1, 120))), seed))
 }
 
 // Keeping only the route that finishes first at site 0 would lose site 1.
@@ -204,7 +183,7 @@ test "no order of the sites that aren't skipped is better" (seed: u64) {
   expect_best(with_skips(random_day(seed, 8), seed))
   expect_best(with_skips(extreme_day(seed, 6), seed))
   expect_best(with_skips(day_of(List.filled(5, site(1, 130))), seed))
-  expect_best_with_breaks(with_skips(with_breaks(random_day(seed, 5), seed), seed))
+  expect_best(with_skips(with_breaks(random_day(seed, 5), seed), seed))
 }
 
 test "both searches choose the same order when sites are skipped" (seed: u64) {
