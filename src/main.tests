@@ -75,6 +75,35 @@ test "a comment doesn't hide the sites below it when lines end in CR" {
   expect_result(input, planned(tuesday_plan))
 }
 
+test "a file from Windows can have a split table, and a # in a name" {
+  input = """
+    # A split table, from Windows.
+    day 8:00-12:00
+    site unit#4 takes 20 after main priority 3  # mandatory
+    site main priority 1 takes 30
+    to main office
+    from office 10 0
+    from unit#4 35 25
+    from main 0 15
+    to unit#4
+    from office 40
+    from main 5
+    """
+  expected = """
+    Visits 2 of 2 sites, for a priority of 4 out of 4.
+
+    Leave the office at 08:00.
+      arrive  start  finish  site    priority  window
+      08:10   08:10  08:40   main           1  any
+      08:45   08:45  09:05   unit#4         3  any
+    Back at the office at 09:30.
+
+    Nothing is postponed.
+
+    """
+  expect_result((input + "\n").replace("\n", "\r\n"), planned(expected))
+}
+
 test "bad input exits with 2" {
   with_tool(() => {
     write_file("binary", [u8(0xff)])

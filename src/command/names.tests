@@ -49,10 +49,25 @@ test "a site can be skipped whatever it's called" {
   })
 }
 
-test "a name that only lacks an invisible mark is refused, and spelled out" {
+test "a name that only lacks an invisible mark is bad input, and spelled out" {
   hint = "'deli' and the site 'deli<U+200E>' differ only by invisible characters"
   expected = bad_input("there's no site called 'deli' to skip: {hint}")
   expect_result(one_site("deli\u{200e}", "priority 1 takes 30"), expected, "--skip deli")
+}
+
+test "a prerequisite that only lacks an invisible mark is spelled out" {
+  input = """
+    day 08:00-16:00
+    site deli\u{200e} priority 1 takes 30
+    site bar priority 1 takes 30 after deli
+    to office deli\u{200e} bar
+    from office 0 10 10
+    from deli\u{200e} 10 0 10
+    from bar 10 10 0
+    """
+  hint = "'deli' and the site 'deli<U+200E>' differ only by invisible characters"
+  expected = bad_input("line 3: there's no site called 'deli': {hint}")
+  expect_result(input, expected)
 }
 
 test "wherever a site is named, the first that looks the same is spelled out" (seed: u64) {

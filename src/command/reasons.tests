@@ -132,3 +132,22 @@ test "in a refusal, a window outside the day comes before another site's skip" {
     """
   expect_result(input, refused(expected), "--skip sewer")
 }
+
+test "a refusal has no remark for an optional prerequisite's window" {
+  input = """
+    day 8:00-16:00
+    site sewer priority 2 takes 30 window 1:00-3:00
+    site duplex priority 9 takes 45 after sewer mandatory
+    to office sewer duplex
+    from office 0 10 10
+    from sewer 10 0 10
+    from duplex 10 10 0
+    """
+  expected = """
+    The mandatory visits cannot all fit, so there is no itinerary.
+    At best, the day holds 0 of 1, leaving out:
+      duplex
+
+    """
+  expect_result(input, refused(expected))
+}

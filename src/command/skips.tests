@@ -80,3 +80,14 @@ test "a skipped site still needs its travel times" {
   expected = bad_input("the travel time from 'office' to 'mill' is missing")
   expect_result("day 8:00-10:00\nsite mill priority 1 takes 5", expected, "--skip mill")
 }
+
+test "a mistake in the file is reported before a wrong name to skip" {
+  input = """
+    day 08:00-16:00
+    site mill priority 1 takes 30
+    to office mill
+    from office 0 10
+    """
+  expected = bad_input("the travel time from 'mill' to 'office' is missing")
+  expect_result(input, expected, "--skip nowhere")
+}
