@@ -4,41 +4,43 @@ part proofs/breaks
 import ./day { BreakCount, Day, Minutes, TimeOfDay }
 
 // A break as she takes it. A list of them is in the order of the day's breaks, from the first.
-pub data Rest { starts: TimeOfDay, finishes: TimeOfDay }
+pub data TakenBreak { starts: TimeOfDay, finishes: TimeOfDay }
 
 // These are the day's first breaks: whole, in order, in their windows and within her hours.
-pub spec fn are_taken(day: Day, rests: [Rest]) -> Bool {
-  rests.size <= day.breaks.size and every id, rest in rests {
+pub spec fn are_taken(day: Day, taken_breaks: [TakenBreak]) -> Bool {
+  taken_breaks.size <= day.breaks.size and every id, taken in taken_breaks {
     wanted = day.breaks[id]
-    wanted.window.opens <= rest.starts <= wanted.window.closes
-      and rest.finishes == rest.starts + wanted.duration
-      and day.hours.opens <= rest.starts
-      and rest.finishes <= day.hours.closes
-      and every earlier in 0..id { rests[earlier].finishes <= rest.starts }
+    wanted.window.opens <= taken.starts <= wanted.window.closes
+      and taken.finishes == taken.starts + wanted.duration
+      and day.hours.opens <= taken.starts
+      and taken.finishes <= day.hours.closes
+      and every earlier in 0..id { taken_breaks[earlier].finishes <= taken.starts }
   }
 }
 
 // No break interrupts something that lasts from one of these times to the other.
-pub spec fn is_clear(rests: [Rest], from: Int, until: Int) -> Bool {
-  every rest in rests { rest.finishes <= from or until <= rest.starts }
+pub spec fn is_clear(taken_breaks: [TakenBreak], from: Int, until: Int) -> Bool {
+  every taken in taken_breaks { taken.finishes <= from or until <= taken.starts }
 }
 
-pub spec fn are_over(rests: [Rest], time: Int) -> Bool {
-  every rest in rests { rest.finishes <= time }
+pub spec fn are_over(taken_breaks: [TakenBreak], time: Int) -> Bool {
+  every taken in taken_breaks { taken.finishes <= time }
 }
 
-pub spec fn one_ends_at(rests: [Rest], time: Int) -> Bool {
-  any rest in rests { rest.finishes == time }
+pub spec fn one_ends_at(taken_breaks: [TakenBreak], time: Int) -> Bool {
+  any taken in taken_breaks { taken.finishes == time }
 }
 
 // It starts as its window opens, or as another break ends.
-pub spec fn is_held_up(day: Day, rests: [Rest], id: Int) -> Bool {
-  starts = rests.get(id)?.starts else return false
-  starts == day.breaks.get(id)?.window.opens or one_ends_at(rests, starts)
+pub spec fn is_held_up(day: Day, taken_breaks: [TakenBreak], id: Int) -> Bool {
+  starts = taken_breaks.get(id)?.starts else return false
+  starts == day.breaks.get(id)?.window.opens or one_ends_at(taken_breaks, starts)
 }
 
 // How many breaks she has had by this time.
-pub spec fn taken_by(rests: [Rest], time: Int) -> Int { rests.count(rest => rest.finishes <= time) }
+pub spec fn taken_by(taken_breaks: [TakenBreak], time: Int) -> Int {
+  taken_breaks.count(taken => taken.finishes <= time)
+}
 
 // This is later than any day ends.
 pub const too_late = 1 << 13
@@ -82,9 +84,9 @@ pub fn first_misfit(day: Day) -> Size? {
       and not can_take(day, 0, id + 1, day.hours.opens)
   }
 
-  var rests = List<Rest>()
-  if take_until(day, day.breaks.size, day.hours.opens, edit rests) is none {
-    rests.size
+  var taken_breaks = List<TakenBreak>()
+  if take_until(day, day.breaks.size, day.hours.opens, edit taken_breaks) is none {
+    taken_breaks.size
   } else {
     none
   }
@@ -128,34 +130,47 @@ pub spec fn Leg.soonest_end(self, day: Day, most: Int) -> Int {
 // When she reaches a stop, and when the breaks that she takes on arriving are over.
 pub data Journey { arrives: Int, ends: Int }
 
-// It has the leg's trip, and the breaks that `rests` adds to `before`. None of those overlap, and
-// she only waits for a window.
-pub spec fn Journey.is_made(self, day: Day, leg: Leg, before: [Rest], rests: [Rest]) -> Bool {
+// It has the leg's trip, and the breaks that `taken_breaks` adds to `before`. None of those
+// overlap, and she only waits for a window.
+pub spec fn Journey.is_made(
+  self,
+  day: Day,
+  leg: Leg,
+  before: [TakenBreak],
+  taken_breaks: [TakenBreak],
+) -> Bool {
   leaves = @arrives - leg.trip
-  before.is_prefix_of(rests)
-    and rests.size == leg.count
-    and are_taken(day, rests)
-    and are_over(rests, @ends)
+  before.is_prefix_of(taken_breaks)
+    and taken_breaks.size == leg.count
+    and are_taken(day, taken_breaks)
+    and are_over(taken_breaks, @ends)
     and leg.free <= leaves
     and @arrives <= @ends
-    and is_clear(rests, leaves, @arrives)
-    and (leaves == leg.free or one_ends_at(rests, leaves))
-    and (@ends == @arrives or one_ends_at(rests, @ends))
-    and every id in before.size..rests.size {
-      starts = rests[id].starts
+    and is_clear(taken_breaks, leaves, @arrives)
+    and (leaves == leg.free or one_ends_at(taken_breaks, leaves))
+    and (@ends == @arrives or one_ends_at(taken_breaks, @ends))
+    and every id in before.size..taken_breaks.size {
+      starts = taken_breaks[id].starts
       leg.free <= starts
-        and (starts == leg.free or starts == @arrives or is_held_up(day, rests, id))
+        and (starts == leg.free or starts == @arrives or is_held_up(day, taken_breaks, id))
     }
 }
 
 // No choice that the windows allow has fewer breaks before the drive, or gets her on any sooner.
-pub spec fn drives_first(day: Day, leg: Leg, journey: Journey?, rests: [Rest]) -> Bool {
+pub spec fn drives_first(
+  day: Day,
+  leg: Leg,
+  journey: Journey?,
+  taken_breaks: [TakenBreak],
+) -> Bool {
   every before_drive in leg.had..=leg.count {
     if leg.allows(day, before_drive) {
       journey is some(made)
         and made.arrives <= leg.arrives(day, before_drive)
         and made.ends <= leg.ends(day, before_drive)
-        and every id in max(before_drive, 0)..rests.size { made.arrives <= rests[id].starts }
+        and every id in max(before_drive, 0)..taken_breaks.size {
+          made.arrives <= taken_breaks[id].starts
+        }
     }
   }
 }
@@ -167,23 +182,25 @@ pub fn journey(
   count: BreakCount,
   free: TimeOfDay,
   trip: Minutes,
-  edit rests: List<Rest>,
+  edit taken_breaks: List<TakenBreak>,
 ) -> Journey? {
-  spec leg = Leg { had: old rests.size, count, free, trip }
-  proved require are_taken(day, rests) and are_over(rests, free) and day.hours.opens <= free
-  claim if result is some(made) { made.is_made(day, leg, old rests, rests) }
-  claim drives_first(day, leg, result, rests)
+  spec leg = Leg { had: old taken_breaks.size, count, free, trip }
+  proved require are_taken(day, taken_breaks)
+    and are_over(taken_breaks, free)
+    and day.hours.opens <= free
+  claim if result is some(made) { made.is_made(day, leg, old taken_breaks, taken_breaks) }
+  claim drives_first(day, leg, result, taken_breaks)
   claim if result is some(made) { leg.soonest_end(day, count) <= made.ends }
 
-  had = rests.size
+  had = taken_breaks.size
   for before_drive in had..count + 1 {
-    invariant (old rests).is_prefix_of(rests)
+    invariant (old taken_breaks).is_prefix_of(taken_breaks)
     invariant every fewer in had..before_drive { not leg.allows(day, fewer) }
 
-    rests.truncate(had)
-    leaves = take_until(day, before_drive, free, edit rests) else continue
+    taken_breaks.truncate(had)
+    leaves = take_until(day, before_drive, free, edit taken_breaks) else continue
     arrives = leaves + trip
-    if take_until(day, count, arrives, edit rests) is some(ends) {
+    if take_until(day, count, arrives, edit taken_breaks) is some(ends) {
       prove every more in before_drive..=count {
         arrives <= leg.arrives(day, more) and ends <= leg.ends(day, more)
       } by {
@@ -198,63 +215,70 @@ pub fn journey(
 }
 
 // A break starts at this time, just as its window opens.
-pub spec fn one_opens_at(day: Day, rests: [Rest], time: Int) -> Bool {
-  any id, rest in rests {
-    rest.starts == time and day.breaks.get(id)?.window.opens == time
+pub spec fn one_opens_at(day: Day, taken_breaks: [TakenBreak], time: Int) -> Bool {
+  any id, taken in taken_breaks {
+    taken.starts == time and day.breaks.get(id)?.window.opens == time
   }
 }
 
 // The day's first trip and its breaks are over by `due`, and none of them overlap. A break or the
 // visit starts as she arrives. She only waits for a break's window, or for a visit that she could
 // have been ready for sooner.
-pub spec fn is_just_in_time(day: Day, leg: Leg, due: Int, rests: [Rest], arrives: Int) -> Bool {
+pub spec fn is_just_in_time(
+  day: Day,
+  leg: Leg,
+  due: Int,
+  taken_breaks: [TakenBreak],
+  arrives: Int,
+) -> Bool {
   leaves = arrives - leg.trip
   has_slack = any at_office in 0..=leg.count { leg.ends(day, at_office) < due }
-  rests.size == leg.count
-    and are_taken(day, rests)
-    and are_over(rests, due)
+  taken_breaks.size == leg.count
+    and are_taken(day, taken_breaks)
+    and are_over(taken_breaks, due)
     and leg.free <= leaves
     and arrives <= due
-    and is_clear(rests, leaves, arrives)
-    and (arrives == due or any rest in rests { rest.starts == arrives })
+    and is_clear(taken_breaks, leaves, arrives)
+    and (arrives == due or any taken in taken_breaks { taken.starts == arrives })
     and (leaves == leg.free
-      or one_ends_at(rests, leaves)
-      or one_opens_at(day, rests, arrives)
+      or one_ends_at(taken_breaks, leaves)
+      or one_opens_at(day, taken_breaks, arrives)
       or (arrives == due and has_slack))
-    and (arrives == due or one_ends_at(rests, due) or has_slack)
-    and every id, rest in rests {
-      rest.starts == leg.free or rest.starts == arrives or is_held_up(day, rests, id)
+    and (arrives == due or one_ends_at(taken_breaks, due) or has_slack)
+    and every id, taken in taken_breaks {
+      taken.starts == leg.free or taken.starts == arrives or is_held_up(day, taken_breaks, id)
     }
 }
 
 // Makes the day's first trip as late as it can be, for a visit that starts at `due` after the
-// breaks in `rests`. As many of those as possible move to the office. Returns when she arrives,
-// which is as the next break or the visit starts, or none if she can't be ready by then.
+// breaks in `taken_breaks`. As many of those as possible move to the office. Returns when she
+// arrives, which is as the next break or the visit starts, or none if she can't be ready by then.
 pub fn leave_just_in_time(
   day: Day,
   trip: Minutes,
   due: TimeOfDay,
-  edit rests: List<Rest>,
+  edit taken_breaks: List<TakenBreak>,
 ) -> TimeOfDay? {
-  spec leg = Leg { had: 0, count: old rests.size, free: day.hours.opens, trip }
-  proved require rests.size <= day.breaks.size
-  claim if result is some(arrives) { is_just_in_time(day, leg, due, rests, arrives) }
+  spec leg = Leg { had: 0, count: old taken_breaks.size, free: day.hours.opens, trip }
+  proved require taken_breaks.size <= day.breaks.size
+  claim if result is some(arrives) { is_just_in_time(day, leg, due, taken_breaks, arrives) }
 
   // No choice that has her ready in time has more breaks at the office.
   claim every at_office in 0..=leg.count {
     if leg.ends(day, at_office) <= due {
-      result is some(arrives) and every id in 0..at_office { rests[id].finishes <= arrives - trip }
+      result is some(arrives)
+        and every id in 0..at_office { taken_breaks[id].finishes <= arrives - trip }
     }
   }
 
-  count = rests.size
+  count = taken_breaks.size
 
   // One more break at the office may not fit when two more do, so this starts from the most.
   for at_office in reverse 0..count + 1 {
-    rests.clear()
-    free = take_until(day, at_office, day.hours.opens, edit rests) else continue
-    ready = take_until(day, count, free + trip, edit rests) else continue
-    if ready <= due { return rests.get(at_office)?.starts else due }
+    taken_breaks.clear()
+    free = take_until(day, at_office, day.hours.opens, edit taken_breaks) else continue
+    ready = take_until(day, count, free + trip, edit taken_breaks) else continue
+    if ready <= due { return taken_breaks.get(at_office)?.starts else due }
   }
 
   none
@@ -262,34 +286,37 @@ pub fn leave_just_in_time(
 
 // Takes breaks in a row until she has had `count`, and returns when she's free again. Stops with
 // none at one that doesn't fit.
-fn take_until(day: Day, count: BreakCount, free: Int, edit rests: List<Rest>) -> Int? {
-  spec had = old rests.size
-  proved require are_taken(day, rests) and are_over(rests, free) and day.hours.opens <= free
-  proved require rests.size <= count
-  claim (old rests).is_prefix_of(rests) and can_take(day, had, rests.size, free)
+fn take_until(day: Day, count: BreakCount, free: Int, edit taken_breaks: List<TakenBreak>) -> Int? {
+  spec had = old taken_breaks.size
+  proved require are_taken(day, taken_breaks)
+    and are_over(taken_breaks, free)
+    and day.hours.opens <= free
+  proved require taken_breaks.size <= count
+  claim (old taken_breaks).is_prefix_of(taken_breaks)
+    and can_take(day, had, taken_breaks.size, free)
   claim if result is some(ends) {
-    rests.size == count
+    taken_breaks.size == count
       and ends == after_breaks(day, had, count, free)
-      and adds_run(day, old rests, rests, free, ends)
+      and adds_run(day, old taken_breaks, taken_breaks, free, ends)
   } else {
-    rests.size < count
-      and not can_take(day, had, rests.size + 1, free)
+    taken_breaks.size < count
+      and not can_take(day, had, taken_breaks.size + 1, free)
       and not can_take(day, had, count, free)
   }
 
   var now = free
-  for id in rests.size..count {
-    rest = try next_rest(day, id, now)
-    now = rest.finishes
-    rests.push(rest)
+  for id in taken_breaks.size..count {
+    taken = try next_break(day, id, now)
+    now = taken.finishes
+    taken_breaks.push(taken)
   }
 
   now
 }
 
-fn next_rest(day: Day, id: Int, free: Int) -> Rest? {
+fn next_break(day: Day, id: Int, free: Int) -> TakenBreak? {
   wanted = try day.breaks.get(id)
   starts = max(free, wanted.window.opens)
   if starts > wanted.window.closes or starts + wanted.duration > day.hours.closes { return none }
-  Rest { starts, finishes: starts + wanted.duration }
+  TakenBreak { starts, finishes: starts + wanted.duration }
 }

@@ -5,9 +5,9 @@ fn day_with(take breaks: Breaks) -> Day { Day { ..day_of([]), breaks } }
 
 // She's free at 10:00, with half an hour to drive. Returns her arrival, and each break's start.
 fn times_around_trip(take breaks: Breaks) -> (Int, List<Int>)? {
-  var rests = List<Rest>()
-  made = try journey(day_with(breaks), breaks.size, 600, 30, edit rests)
-  (made.arrives, rests.map(rest => Int(rest.starts)))
+  var taken_breaks = List<TakenBreak>()
+  made = try journey(day_with(breaks), breaks.size, 600, 30, edit taken_breaks)
+  (made.arrives, taken_breaks.map(taken => Int(taken.starts)))
 }
 
 test "she drives first if the break can still start in its window's last minute" {
@@ -52,10 +52,10 @@ test "a break has to fit in her hours, after those before it" {
 // Her day starts at 08:00, with half an hour to drive. Returns her arrival, and each break's start.
 fn times_before_visit(take breaks: Breaks, due: TimeOfDay) -> (Int, List<Int>)? {
   day = day_with(breaks)
-  var rests = List<Rest>()
-  _ = try journey(day, day.breaks.size, day.hours.opens, 30, edit rests)
-  arrives = try leave_just_in_time(day, 30, due, edit rests)
-  (arrives, rests.map(rest => Int(rest.starts)))
+  var taken_breaks = List<TakenBreak>()
+  _ = try journey(day, day.breaks.size, day.hours.opens, 30, edit taken_breaks)
+  arrives = try leave_just_in_time(day, 30, due, edit taken_breaks)
+  (arrives, taken_breaks.map(taken => Int(taken.starts)))
 }
 
 test "a break is at the office unless that would delay her first visit by a minute" {

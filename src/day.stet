@@ -34,11 +34,11 @@ pub type Sites = List<Site> where it.size <= max_sites
 
 pub type BreakMinutes = Minutes where it >= 1
 
-// Like a visit, it has to start in its window, and may finish after it.
-pub data Break { name: Text, duration: BreakMinutes, window: Window }
+// A break as she asks for it. Like a visit, it has to start in its window, and may finish after it.
+pub data WantedBreak { name: Text, duration: BreakMinutes, window: Window }
 
 // They're taken in this order, so a count says which of them have been.
-pub type Breaks = List<Break> where it.size <= max_breaks
+pub type Breaks = List<WantedBreak> where it.size <= max_breaks
 pub type BreakCount = Int where 0 <= it <= max_breaks
 
 // Indexed by the place that's left, and then by the one that's reached. A trip may take longer than

@@ -5,7 +5,7 @@ import unicode
 import ./breaks
 import ./clock
 import ./day {
-  Break, BreakMinutes, Breaks, Day, Minutes, Place, Site, SiteId, Sites, TravelTimes, Window,
+  WantedBreak, BreakMinutes, Breaks, Day, Minutes, Place, Site, SiteId, Sites, TravelTimes, Window,
   all_day, max_breaks, max_sites, office,
 }
 import ./lookalikes
@@ -148,7 +148,7 @@ fn Draft.parse_site(self, name: Str, words: [Str]) -> Site {
   }
 }
 
-fn Draft.parse_break(self, name: Str, words: [Str]) -> Break {
+fn Draft.parse_break(self, name: Str, words: [Str]) -> WantedBreak {
   if name == "office" { fail BadLine { message: "a break can't be called 'office'" } }
   if @names.has(name) {
     fail BadLine { message: "a break and a site can't both be called '{name}'" }
@@ -169,7 +169,7 @@ fn Draft.parse_break(self, name: Str, words: [Str]) -> Break {
   }
 
   minutes = duration else fail BadLine { message: "the break needs 'takes MINUTES'" }
-  Break {
+  WantedBreak {
     name,
     duration: BreakMinutes.of(minutes)
       else fail BadLine { message: "a break takes at least a minute" },

@@ -1,4 +1,4 @@
-import ./samples { extreme_day, random_day, with_breaks }
+import ./samples { extreme_day, random_day, with_random_breaks }
 import ./written { as_in_a_file, file_of, line_ends, lines_of }
 
 const sample = """
@@ -36,7 +36,7 @@ test "every part of a day is read" {
 
 test "any day reads back from its file, in any layout" (seed: u64, site_count: Place) {
   odd = random_day(seed, site_count)
-  for day in [odd, with_breaks(odd, seed), extreme_day(seed, site_count)] {
+  for day in [odd, with_random_breaks(odd, seed), extreme_day(seed, site_count)] {
     expected = as_in_a_file(day, seed)
     expect parse(file_of(expected, seed)) == expected
   }

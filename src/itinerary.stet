@@ -3,7 +3,7 @@
 part proofs/itinerary
 
 import ./breaks {
-  Journey, Leg, Rest, are_over, are_taken, drives_first, is_clear, is_held_up, one_ends_at,
+  Journey, Leg, TakenBreak, are_over, are_taken, drives_first, is_clear, is_held_up, one_ends_at,
   taken_by, too_late,
 }
 import ./day { BreakCount, Day, Minutes, Place, SiteId, TimeOfDay, office }
@@ -15,7 +15,7 @@ pub data Stop { site: SiteId, breaks_before: BreakCount = 0 }
 pub data Visit { site: SiteId, arrives: TimeOfDay, starts: TimeOfDay, finishes: TimeOfDay }
 
 // The inspector is at the office as her hours begin, and gets back to it at `returns`.
-pub data Itinerary { visits: List<Visit>, returns: TimeOfDay, rests: List<Rest> = [] }
+pub data Itinerary { visits: List<Visit>, returns: TimeOfDay, breaks: List<TakenBreak> = [] }
 
 pub spec fn is_feasible(day: Day, itinerary: Itinerary) -> Bool {
   visits = itinerary.visits
@@ -27,17 +27,17 @@ pub spec fn is_feasible(day: Day, itinerary: Itinerary) -> Bool {
 // She gets every break, and none while she's driving or inspecting.
 pub spec fn takes_breaks(day: Day, itinerary: Itinerary) -> Bool {
   opaque
-  (visits, rests, back) = (itinerary.visits, itinerary.rests, itinerary.returns)
-  rests.size == day.breaks.size
-    and are_taken(day, rests)
-    and are_undisturbed(day, visits, rests)
-    and is_clear(rests, back - trip_after(day, visits, office), back)
+  (visits, taken_breaks, back) = (itinerary.visits, itinerary.breaks, itinerary.returns)
+  taken_breaks.size == day.breaks.size
+    and are_taken(day, taken_breaks)
+    and are_undisturbed(day, visits, taken_breaks)
+    and is_clear(taken_breaks, back - trip_after(day, visits, office), back)
 }
 
-spec fn are_undisturbed(day: Day, visits: [Visit], rests: [Rest]) -> Bool {
+spec fn are_undisturbed(day: Day, visits: [Visit], taken_breaks: [TakenBreak]) -> Bool {
   every i, visit in visits {
-    is_clear(rests, visit.arrives - trip_after(day, visits[..i], visit.site), visit.arrives)
-      and is_clear(rests, visit.starts, visit.finishes)
+    is_clear(taken_breaks, visit.arrives - trip_after(day, visits[..i], visit.site), visit.arrives)
+      and is_clear(taken_breaks, visit.starts, visit.finishes)
   }
 }
 
@@ -80,51 +80,51 @@ spec fn free_after(day: Day, visits: [Visit]) -> TimeOfDay {
 // Every drive, visit and break starts as its window opens, or as what comes before it ends. The
 // first drive may instead end as the window opens for what comes next.
 pub spec fn is_prompt(day: Day, itinerary: Itinerary) -> Bool {
-  (visits, rests, back) = (itinerary.visits, itinerary.rests, itinerary.returns)
-  are_visits_prompt(day, visits, rests)
-    and is_drive_prompt(day, visits, rests, office, back)
-    and every id, rest in rests {
-      rest.starts == back or is_rest_prompt(day, visits, rests, id)
+  (visits, taken_breaks, back) = (itinerary.visits, itinerary.breaks, itinerary.returns)
+  are_visits_prompt(day, visits, taken_breaks)
+    and is_drive_prompt(day, visits, taken_breaks, office, back)
+    and every id, taken in taken_breaks {
+      taken.starts == back or is_break_prompt(day, visits, taken_breaks, id)
     }
 }
 
-spec fn are_visits_prompt(day: Day, visits: [Visit], rests: [Rest]) -> Bool {
+spec fn are_visits_prompt(day: Day, visits: [Visit], taken_breaks: [TakenBreak]) -> Bool {
   every i, visit in visits {
-    (is_drive_prompt(day, visits[..i], rests, visit.site, visit.arrives)
-        or (i == 0 and arrives_as_window_opens(day, visit, rests)))
+    (is_drive_prompt(day, visits[..i], taken_breaks, visit.site, visit.arrives)
+        or (i == 0 and arrives_as_window_opens(day, visit, taken_breaks)))
       and (visit.starts == visit.arrives
         or visit.starts == day.sites.get(visit.site)?.window.opens
-        or one_ends_at(rests, visit.starts))
+        or one_ends_at(taken_breaks, visit.starts))
   }
 }
 
-spec fn arrives_as_window_opens(day: Day, visit: Visit, rests: [Rest]) -> Bool {
+spec fn arrives_as_window_opens(day: Day, visit: Visit, taken_breaks: [TakenBreak]) -> Bool {
   visit.arrives == visit.starts == day.sites.get(visit.site)?.window.opens
-    or breaks.one_opens_at(day, rests, visit.arrives)
+    or breaks.one_opens_at(day, taken_breaks, visit.arrives)
 }
 
 spec fn is_drive_prompt(
   day: Day,
   earlier: [Visit],
-  rests: [Rest],
+  taken_breaks: [TakenBreak],
   to: Place,
   arrives: Int,
 ) -> Bool {
   leaves = arrives - trip_after(day, earlier, to)
-  leaves == free_after(day, earlier) or one_ends_at(rests, leaves)
+  leaves == free_after(day, earlier) or one_ends_at(taken_breaks, leaves)
 }
 
-spec fn is_rest_prompt(day: Day, visits: [Visit], rests: [Rest], id: Int) -> Bool {
-  starts = rests.get(id)?.starts else return false
+spec fn is_break_prompt(day: Day, visits: [Visit], taken_breaks: [TakenBreak], id: Int) -> Bool {
+  starts = taken_breaks.get(id)?.starts else return false
   starts == day.hours.opens
-    or is_held_up(day, rests, id)
+    or is_held_up(day, taken_breaks, id)
     or any visit in visits { starts == visit.arrives or starts == visit.finishes }
 }
 
 // When she reaches her first site, its visit or a break starts at once.
-pub spec fn starts_on_arrival(visits: [Visit], rests: [Rest]) -> Bool {
+pub spec fn starts_on_arrival(visits: [Visit], taken_breaks: [TakenBreak]) -> Bool {
   first = visits.first() else return true
-  first.starts == first.arrives or any rest in rests { rest.starts == first.arrives }
+  first.starts == first.arrives or any taken in taken_breaks { taken.starts == first.arrives }
 }
 
 pub spec fn keeps_order(day: Day, itinerary: Itinerary, order: [Stop]) -> Bool {
@@ -132,7 +132,7 @@ pub spec fn keeps_order(day: Day, itinerary: Itinerary, order: [Stop]) -> Bool {
     and itinerary.visits.size == order.size
     and every i, visit in itinerary.visits {
       visit.site == order[i].site
-        and taken_by(itinerary.rests, visit.starts) == order[i].breaks_before
+        and taken_by(itinerary.breaks, visit.starts) == order[i].breaks_before
     }
 }
 
@@ -145,7 +145,7 @@ pub fn schedule(day: Day, order: [Stop]) -> Itinerary? {
   }
 
   claim if result is some(itinerary) { is_prompt(day, itinerary) }
-  claim if result is some(itinerary) { starts_on_arrival(itinerary.visits, itinerary.rests) }
+  claim if result is some(itinerary) { starts_on_arrival(itinerary.visits, itinerary.breaks) }
 
   // No feasible order is refused, and none could be back any sooner.
   claim every other: Itinerary {
@@ -165,33 +165,34 @@ pub fn schedule(day: Day, order: [Stop]) -> Itinerary? {
   }
 
   spec is_kept = finish_of(day, order) != too_late
-  var visits = List<Visit>(), rests = List<Rest>()
+  var visits = List<Visit>(), taken_breaks = List<TakenBreak>()
   for at, stop in order {
     invariant visits.size == at and every i in 0..at {
       visits[i].site == order[i].site and can_follow(day, visits[..i], visits[i])
     }
 
-    invariant is_under_way(day, visits, rests) and rests.size == breaks_had(order[..at])
+    invariant is_under_way(day, visits, taken_breaks)
+      and taken_breaks.size == breaks_had(order[..at])
     invariant if is_kept { free_after(day, visits) == finish_of(day, order[..at]) }
 
-    spec before = rests
-    proof if is_kept { next_is_open(day, order, visits, rests) }
-    journey = try journey_to(day, visits, stop.site, stop.breaks_before, edit rests)
+    spec before = taken_breaks
+    proof if is_kept { next_is_open(day, order, visits, taken_breaks) }
+    journey = try journey_to(day, visits, stop.site, stop.breaks_before, edit taken_breaks)
     var visit = try next_visit(day, visits, stop.site, journey)
-    proof one_more_visit(day, visits, before, rests, journey, visit)
+    proof one_more_visit(day, visits, before, taken_breaks, journey, visit)
     if at == 0 {
       trip = day.travel[office][stop.site]
-      visit.arrives = try breaks.leave_just_in_time(day, trip, visit.starts, edit rests)
+      visit.arrives = try breaks.leave_just_in_time(day, trip, visit.starts, edit taken_breaks)
     }
 
     visits.push(visit)
   }
 
-  spec before_home = rests
-  home = try journey_to(day, visits, office, day.breaks.size, edit rests)
-  proof one_more_journey(day, visits, before_home, rests, office, home)
+  spec before_home = taken_breaks
+  home = try journey_to(day, visits, office, day.breaks.size, edit taken_breaks)
+  proof one_more_journey(day, visits, before_home, taken_breaks, office, home)
   if home.arrives > day.hours.closes { return none }
-  Itinerary { visits, returns: home.arrives, rests }
+  Itinerary { visits, returns: home.arrives, breaks: taken_breaks }
 }
 
 // She has had `count` breaks by the journey's end.
@@ -200,12 +201,12 @@ fn journey_to(
   earlier: [Visit],
   place: Place,
   count: BreakCount,
-  edit rests: List<Rest>,
+  edit taken_breaks: List<TakenBreak>,
 ) -> Journey? {
-  spec leg = leg_to(day, earlier, old rests, place, count)
-  proved require is_under_way(day, earlier, rests)
-  claim if result is some(made) { made.is_made(day, leg, old rests, rests) }
-  claim drives_first(day, leg, result, rests)
+  spec leg = leg_to(day, earlier, old taken_breaks, place, count)
+  proved require is_under_way(day, earlier, taken_breaks)
+  claim if result is some(made) { made.is_made(day, leg, old taken_breaks, taken_breaks) }
+  claim drives_first(day, leg, result, taken_breaks)
   claim if leg.soonest_end(day, count) <= day.hours.closes {
     result?.ends == leg.soonest_end(day, count)
   }
@@ -215,7 +216,7 @@ fn journey_to(
     none => (day.hours.opens, if place == office { 0 } else { day.travel[office][place] })
   }
 
-  breaks.journey(day, count, free, trip, edit rests)
+  breaks.journey(day, count, free, trip, edit taken_breaks)
 }
 
 fn next_visit(day: Day, earlier: [Visit], id: SiteId, journey: Journey) -> Visit? {

@@ -1,6 +1,6 @@
 import ./day { Site, Window }
 import ./model
-import ./samples { break_of, day_of, ordinary_day, random_day, site, with_breaks }
+import ./samples { break_of, day_of, ordinary_day, random_day, site, with_random_breaks }
 
 test "she travels, waits for a window to open, and goes back to the office" {
   var day =
@@ -54,10 +54,10 @@ test "breaks are taken before leaving, in a wait and after returning" {
   expect schedule(day, [Stop { site: 0, breaks_before: 2 }]) == Itinerary {
     visits: [Visit { site: 0, arrives: 600, starts: 600, finishes: 630 }],
     returns: 640,
-    rests: [
-      Rest { starts: 480, finishes: 500 },
-      Rest { starts: 540, finishes: 570 },
-      Rest { starts: 640, finishes: 685 },
+    breaks: [
+      TakenBreak { starts: 480, finishes: 500 },
+      TakenBreak { starts: 540, finishes: 570 },
+      TakenBreak { starts: 640, finishes: 685 },
     ],
   }
 }
@@ -88,7 +88,7 @@ fn order_of(route: model.Route) -> List<Stop> {
 
 test "she leaves just in time, and from then on keeps an order by driving first" (seed: u64) {
   for drawn in [random_day(seed, 4), ordinary_day(seed, 3)] {
-    day = with_breaks(drawn, seed)
+    day = with_random_breaks(drawn, seed)
     for order, routes in model.feasible_routes(day).group_by(order_of) {
       soonest = routes.min_by(route => route.steps_of(:drive).map(step => step.taken))
         else panic("a group has a route")
@@ -98,8 +98,8 @@ test "she leaves just in time, and from then on keeps an order by driving first"
       expect arrivals == expected.steps_of(:drive).map(step => step.ends)
       expect found.visits.map(visit => Int(visit.starts))
         == expected.steps_of(:visit).map(step => step.starts)
-      expect found.rests
-        == expected.steps_of(:rest).map(step => Rest { starts: step.starts, finishes: step.ends })
+      expect found.breaks == expected.steps_of(:rest)
+        .map(step => TakenBreak { starts: step.starts, finishes: step.ends })
     }
   }
 }

@@ -12,8 +12,8 @@ pub const too_long = minutes_per_day + 1
 pub type Span = u16 where it <= too_long
 
 // There's a lane for each place, rounded up to a whole number of vectors.
-pub const lanes = 32
-pub type Spans = [Span; lanes]
+pub const span_lanes = 32
+pub type Spans = [Span; span_lanes]
 
 pub data Limits {
   day: ProofOnly<Day>,
@@ -29,11 +29,11 @@ pub data Limits {
   prerequisites: [SiteSet; max_sites] = [0; max_sites],
 
   // A visit starts between these, inclusive.
-  earliest: Spans = [0; lanes],
-  latest: Spans = [0; lanes],
+  earliest: Spans = [0; span_lanes],
+  latest: Spans = [0; span_lanes],
 
   // If a visit to `b` is still to come, one to `a` has to start before `cutoffs[b][a]`.
-  cutoffs: [Spans; max_sites] = [[0; lanes]; max_sites],
+  cutoffs: [Spans; max_sites] = [[0; span_lanes]; max_sites],
 }
 
 // The later stages of the search know nothing of a day's rules but this.
@@ -89,8 +89,8 @@ pub fn Limits.new(day: Day) -> Limits {
     day: proof_only(day),
     opens: day.hours.opens,
     closes: day.hours.closes,
-    trips: [[too_long; lanes]; max_sites + 1],
-    durations: [too_long; lanes],
+    trips: [[too_long; span_lanes]; max_sites + 1],
+    durations: [too_long; span_lanes],
   }
 
   for id, site in day.sites { limits.durations[id] = span(site.duration) }
@@ -155,7 +155,7 @@ simd fn shortest_gaps(trips: [Spans; max_sites + 1], durations: Spans) -> Gaps {
       invariant adds_detours(gaps, before, durations, middle, from)
 
       leaves = row[middle] + durations[middle]
-      for to in 0..lanes { row[to] = min(row[to], leaves + onward[to]) }
+      for to in 0..span_lanes { row[to] = min(row[to], leaves + onward[to]) }
     }
   }
 

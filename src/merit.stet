@@ -77,39 +77,45 @@ pub proof fn feasible_visit(day: Day, rival: Itinerary, i: Int) {
 pub proof fn feasible_journey(day: Day, rival: Itinerary, count: Int) {
   require is_feasible(day, rival), 0 <= count <= rival.visits.size
 
-  spec rests = rival.rests
+  spec taken_breaks = rival.breaks
   spec free = time_after(day.hours.opens, rival, count)
   spec arrives = next_arrival(rival, count)
   spec ends = rival.visits.get(count)?.starts else day.hours.closes
   spec trip = drive_time(day, place_after(rival, count), place_next(rival, count))
-  spec leg = Leg { had: taken_by(rests, free), count: taken_by(rests, ends), free, trip }
-  claim leg.can_keep_to(day, taken_by(rests, arrives), arrives, ends)
+  spec leg = Leg {
+    had: taken_by(taken_breaks, free),
+    count: taken_by(taken_breaks, ends),
+    free,
+    trip,
+  }
+
+  claim leg.can_keep_to(day, taken_by(taken_breaks, arrives), arrives, ends)
   claim 0 <= leg.had and leg.count <= day.breaks.size and if count == 0 { leg.had == 0 }
   claim leg.count
     == if rival.visits.get(count) is some(visit) {
-      taken_by(rests, visit.finishes)
+      taken_by(taken_breaks, visit.finishes)
     } else {
       day.breaks.size
     }
 
-  prove every rest in rests {
-    day.hours.opens <= rest.starts < rest.finishes <= day.hours.closes
+  prove every taken in taken_breaks {
+    day.hours.opens <= taken.starts < taken.finishes <= day.hours.closes
   }
 
   // No break is during either visit or the trip, so each falls just before the trip or just after.
   if count > 0 {
     feasible_visit(day, rival, count - 1)
-    none_between(day, rests, rival.visits[count - 1].starts, free)
+    none_between(day, taken_breaks, rival.visits[count - 1].starts, free)
   }
 
   if rival.visits.get(count) is some(visit) {
     feasible_visit(day, rival, count)
-    none_between(day, rests, visit.starts, visit.finishes)
+    none_between(day, taken_breaks, visit.starts, visit.finishes)
   }
 
-  breaks_between(day, rests, free, arrives - trip)
-  none_between(day, rests, arrives - trip, arrives)
-  breaks_between(day, rests, arrives, ends)
+  breaks_between(day, taken_breaks, free, arrives - trip)
+  none_between(day, taken_breaks, arrives - trip, arrives)
+  breaks_between(day, taken_breaks, arrives, ends)
 }
 
 pub proof fn feasible_sites(day: Day, rival: Itinerary, count: Int) {

@@ -8,7 +8,7 @@ import ./itinerary {
   Itinerary, Stop, Visit, includes, is_feasible, is_prompt, is_visited, starts_on_arrival,
 }
 import ./merit { mandatory_marks, priorities, sites_of }
-import ./recurrence { back_at, is_the_answer, sites_in }
+import ./recurrence { back_at, is_the_answer, sites_of_order }
 import ./search
 import ./sets { has }
 
@@ -84,7 +84,9 @@ pub fn plan_day(day: Day) -> Plan {
   claim if result is :planned(itinerary, _) { is_prompt(day, itinerary) }
 
   // She's never sent to her first site just to wait there.
-  claim if result is :planned(itinerary, _) { starts_on_arrival(itinerary.visits, itinerary.rests) }
+  claim if result is :planned(itinerary, _) {
+    starts_on_arrival(itinerary.visits, itinerary.breaks)
+  }
 
   claim if result is :overbooked(left_out, _) {
     left_out.size > 0
@@ -145,7 +147,7 @@ pub fn plan_day(day: Day) -> Plan {
 
 fn best_itinerary(day: Day) -> Itinerary {
   claim is_best(day, result) and is_prompt(day, result)
-  claim starts_on_arrival(result.visits, result.rests)
+  claim starts_on_arrival(result.visits, result.breaks)
 
   order = search.best_order(day)
   scheduled = itinerary.schedule(day, order)

@@ -1,6 +1,6 @@
 import ./day { Minutes, Site }
 import ./model
-import ./samples { break_of, day_of, random_day, site, with_breaks, with_skips }
+import ./samples { break_of, day_of, random_day, site, with_random_breaks, with_random_skips }
 
 fn mandatory(duration: Minutes) -> Site { Site { ..site(1, duration), is_mandatory: true } }
 
@@ -28,7 +28,9 @@ fn expect_best(day: Day) {
 
 test "the plan is the best with every mandatory visit, or there's no such itinerary" (seed: u64) {
   for site_count in 0..=7 { expect_best(random_day(seed, site_count)) }
-  for site_count in 0..=5 { expect_best(with_breaks(random_day(seed, site_count), seed)) }
+  for site_count in 0..=5 {
+    expect_best(with_random_breaks(random_day(seed, site_count), seed))
+  }
 }
 
 test "a break isn't given up for a mandatory visit" {
@@ -60,8 +62,11 @@ test "sites that wait for each other are never visited" {
 }
 
 test "with sites skipped, the plan is the best that's left, or there's none" (seed: u64) {
-  for site_count in 0..=7 { expect_best(with_skips(random_day(seed, site_count), seed)) }
-  expect_best(with_skips(with_breaks(random_day(seed, 5), seed), seed))
+  for site_count in 0..=7 {
+    expect_best(with_random_skips(random_day(seed, site_count), seed))
+  }
+
+  expect_best(with_random_skips(with_random_breaks(random_day(seed, 5), seed), seed))
 }
 
 test "a skipped site postpones all that has to follow it" {

@@ -15,12 +15,12 @@ import ./timing
 
 pub spec fn is_the_answer(day: Day, order: [Stop]) -> Bool {
   opaque
-  sites = sites_in(order)
+  sites = sites_of_order(order)
   is_best_below(day, sites, 1 << day.sites.size)
     and order == route(day, sites, homecoming(day, sites))
 }
 
-pub spec fn sites_in(order: [Stop]) -> SiteSet { set_of(order.map(stop => stop.site)) }
+pub spec fn sites_of_order(order: [Stop]) -> SiteSet { set_of(order.map(stop => stop.site)) }
 
 pub spec fn trip(day: Day, from: Place, to: Place) -> Int {
   if from == to { 0 } else { min(day.travel[from][to], minutes_per_day + 1) }
@@ -250,7 +250,7 @@ pub proof fn best_route_is_the_answer(day: Day, best: SiteSet) {
 pub proof fn answer_can_be_kept(day: Day, order: [Stop]) {
   require is_the_answer(day, order)
 
-  spec sites = sites_in(order)
+  spec sites = sites_of_order(order)
   claim is_in_time(day, sites) and timing.can_be_back(day, order, back_at(day, sites))
 
   back = homecoming(day, sites)
@@ -269,13 +269,14 @@ pub proof fn answer_can_be_kept(day: Day, order: [Stop]) {
 
 pub proof fn answer_is_unbeaten(day: Day, order: [Stop], rival: Itinerary) {
   require is_the_answer(day, order), is_feasible(day, rival)
-  claim merit.merit(day, merit.sites_of(rival), rival.returns) <= merit_of_set(day, sites_in(order))
+  claim merit.merit(day, merit.sites_of(rival), rival.returns)
+    <= merit_of_set(day, sites_of_order(order))
 
   unfold is_the_answer(day, order)
   keeps_up(day, rival, rival.visits.size)
   merit.feasible_journey(day, rival, rival.visits.size)
   homecoming_is_least(day, merit.sites_of(rival), day.breaks.size + 1)
-  taken = taken_by(rival.rests, rival.returns)
+  taken = taken_by(rival.breaks, rival.returns)
   back = arrival(day, merit.sites_of(rival), taken, office) / 128
   breaks.sooner_is_no_worse(day, taken, day.breaks.size, back, rival.returns)
   prove back_at(day, merit.sites_of(rival)) <= rival.returns

@@ -1,9 +1,9 @@
 // Words a plan for the inspector. Names are only shown through format_table, which makes control
 // characters harmless.
 import unicode
-import ./breaks { Rest }
+import ./breaks { TakenBreak }
 import ./clock { format_time, format_window }
-import ./day { Break, Day, Site, SiteId, Window, all_day, office }
+import ./day { WantedBreak, Day, Site, SiteId, Window, all_day, office }
 import ./itinerary { Itinerary, Visit }
 import ./remarks { Remark }
 
@@ -16,17 +16,17 @@ pub fn planned(day: Day, best: Itinerary, postponed: [SiteId]) -> Text {
 }
 
 fn timetable(day: Day, best: Itinerary) -> Text {
-  last_breaks = office_breaks(day, best.rests, best.returns, day.hours.closes)
+  last_breaks = office_breaks(day, best.breaks, best.returns, day.hours.closes)
   first = best.visits.first() else return "Stay at the office.\n" + last_breaks
   leaves = first.arrives - day.travel[office][first.site]
 
   var rows: List<List<Text>> = [["arrive", "start", "finish", "site", "priority", "window"]]
   for at, visit in best.visits {
     next_arrival = best.visits.get(at + 1)?.arrives else best.returns
-    rows.append(rows_at_site(day, best.rests, visit, next_arrival))
+    rows.append(rows_at_site(day, best.breaks, visit, next_arrival))
   }
 
-  office_breaks(day, best.rests, day.hours.opens, leaves)
+  office_breaks(day, best.breaks, day.hours.opens, leaves)
     + "Leave the office at {format_time(leaves)}.\n"
     + indented_table(rows, [:left, :left, :left, :left, :right])
     + "Back at the office at {format_time(best.returns)}.\n"
@@ -34,13 +34,18 @@ fn timetable(day: Day, best: Itinerary) -> Text {
 }
 
 // No break interrupts a trip, so one that starts between two arrivals is at the first of them.
-fn rows_at_site(day: Day, rests: [Rest], visit: Visit, next_arrival: Int) -> List<List<Text>> {
+fn rows_at_site(
+  day: Day,
+  taken_breaks: [TakenBreak],
+  visit: Visit,
+  next_arrival: Int,
+) -> List<List<Text>> {
   site = day.sites[visit.site]
   var before = List<List<Text>>(), after = List<List<Text>>()
-  for id, rest in rests {
-    if visit.arrives <= rest.starts < next_arrival {
-      edit side = if rest.starts < visit.starts { before } else { after }
-      side.push(break_row(day.breaks[id], rest, site))
+  for id, taken in taken_breaks {
+    if visit.arrives <= taken.starts < next_arrival {
+      edit side = if taken.starts < visit.starts { before } else { after }
+      side.push(break_row(day.breaks[id], taken, site))
     }
   }
 
@@ -60,11 +65,11 @@ fn visit_row(site: Site, visit: Visit) -> List<Text> {
   row
 }
 
-fn break_row(wanted: Break, rest: Rest, site: Site) -> List<Text> {
+fn break_row(wanted: WantedBreak, taken: TakenBreak, site: Site) -> List<Text> {
   [
     "",
-    format_time(rest.starts),
-    format_time(rest.finishes),
+    format_time(taken.starts),
+    format_time(taken.finishes),
     wanted.name,
     "",
     window_text(wanted.window),
@@ -77,11 +82,11 @@ fn window_text(window: Window) -> Text {
 }
 
 // Returns a line for each break that starts at `from` or later, and before `until`.
-fn office_breaks(day: Day, rests: [Rest], from: Int, until: Int) -> Text {
+fn office_breaks(day: Day, taken_breaks: [TakenBreak], from: Int, until: Int) -> Text {
   var lines = List<List<Text>>()
-  for id, rest in rests {
-    if from <= rest.starts < until {
-      times = "{format_time(rest.starts)}-{format_time(rest.finishes)}"
+  for id, taken in taken_breaks {
+    if from <= taken.starts < until {
+      times = "{format_time(taken.starts)}-{format_time(taken.finishes)}"
       lines.push(["Take {day.breaks[id].name} at the office, {times}."])
     }
   }

@@ -10,7 +10,7 @@ import ./best_route { is_on_course, is_quickest, itinerary_through, order_of, qu
 import ./budget { Budget, OverBudget }
 import ./day { Day, Place, SiteId, TimeOfDay, max_sites, office }
 import ./itinerary { Itinerary }
-import ./limits { Limits, Span, Spans, lanes, too_long }
+import ./limits { Limits, Span, Spans, span_lanes, too_long }
 import ./merit { done_by, place_after, place_next, time_after }
 import ./recurrence { back_at }
 import ./sets { below, has, is_subset, with_site, without_site }
@@ -19,7 +19,7 @@ import ./states { SiteSet, each_site, only, stop_bits }
 import ./tolls {
   Legs, Tolls, is_a_path_in_time, max_toll, site_lanes, sites_between, ticks_per_minute,
 }
-import ./trees { Batch, Extras, Trees, batch_size, sites_in }
+import ./trees { Batch, Extras, Trees, batch_size, set_in_lane }
 import ./without_breaks { arrival, cell }
 
 pub data Route { order: List<SiteId>, returns: TimeOfDay }
@@ -102,17 +102,17 @@ const max_slot_bits = 18
 const hash_factor: u32 = 0x9e37_79b1
 
 // A packed time and stop for each place.
-type Arrivals = [u16; lanes]
+type Arrivals = [u16; span_lanes]
 
 // The ticks that a visit to each site has to spare, going by its bound.
-type Slacks = [i16; lanes]
+type Slacks = [i16; span_lanes]
 
 type ShortToll = i16 where -max_toll <= it <= max_toll
 
 // A row for each group in a batch. It's large, so one is used for all of a search's layers.
 type Scratch {
-  times: [Arrivals; batch_size] = [[0; lanes]; batch_size],
-  slacks: [Slacks; batch_size] = [[0; lanes]; batch_size],
+  times: [Arrivals; batch_size] = [[0; span_lanes]; batch_size],
+  slacks: [Slacks; batch_size] = [[0; span_lanes]; batch_size],
 }
 
 // A set's cutoffs are looked up four sites at a time.
@@ -142,16 +142,17 @@ pub type Router {
   slacks: List<i16> = [],
 }
   claim every from in 0..=max_sites {
-    every to in 0..lanes { @trips[from][to] == 32 * @limits.trips[from][to] }
+    every to in 0..span_lanes { @trips[from][to] == 32 * @limits.trips[from][to] }
   }
   claim every nibble in 0..nibbles { is_nibble_table(@cutoffs[nibble], @limits, nibble, 16) }
 
 pub simd fn Router.new(limits: Limits) -> Router {
   claim result.limits == limits
 
-  var trips = [[u16(0); lanes]; max_sites + 1], cutoffs = [[[Span(too_long); lanes]; 16]; nibbles]
+  var trips = [[u16(0); span_lanes]; max_sites + 1]
+  var cutoffs = [[[Span(too_long); span_lanes]; 16]; nibbles]
   for from in 0..max_sites + 1 {
-    for to in 0..lanes { trips[from][to] = pack(limits.trips[from][to], 0) }
+    for to in 0..span_lanes { trips[from][to] = pack(limits.trips[from][to], 0) }
   }
 
   for nibble in 0..nibbles { cutoffs[nibble] = nibble_table(limits, nibble) }
@@ -163,12 +164,12 @@ inline fn nibble_table(limits: Limits, nibble: Int) -> [Spans; 16] {
   require 0 <= nibble < nibbles
   claim is_nibble_table(result, limits, nibble, 16)
 
-  var table = [[Span(too_long); lanes]; 16]
+  var table = [[Span(too_long); span_lanes]; 16]
   for subset in 1..16 {
     proof one_more_subset(limits, nibble, subset)
     rest = copy table[subset & (subset - 1)]
     lowest = limits.cutoffs[4 * nibble + subset.trailing_zeros()]
-    for k in 0..lanes { table[subset][k] = min(rest[k], lowest[k]) }
+    for k in 0..span_lanes { table[subset][k] = min(rest[k], lowest[k]) }
   }
 
   table
@@ -282,7 +283,7 @@ simd fn Router.extend_layer(
   claim @only_adds_to(old self) and @are_all_next(first_new)
   claim every entry in @layer { @has_promising(first_new, legs, deadline, u32(entry.left)) }
 
-  var entering = [ShortToll(0); lanes]
+  var entering = [ShortToll(0); span_lanes]
   for k in 0..site_lanes { entering[k] = i16(tolls.entering[k]) }
 
   for first in 1..@group_count by batch_size {
@@ -316,7 +317,7 @@ inline fn Router.try_batch(
   count: Size,
   size: Int,
   deadline: TimeOfDay,
-  entering: [ShortToll; lanes],
+  entering: [ShortToll; span_lanes],
   trees: Trees,
   extras: Extras,
   edit scratch: Scratch,
@@ -326,7 +327,7 @@ inline fn Router.try_batch(
   proved require every site in 0..max_sites { entering[site] == trees.graph.tolls.entering[site] }
   proved require every lane in 0..count {
     (any entry in @layer { entry.left == batch[lane] })
-      and trees.are_bounds(extras, lane, sites_in(batch, lane))
+      and trees.are_bounds(extras, lane, set_in_lane(batch, lane))
       and are_earliest(scratch.times[lane], @limits, @layer, batch[lane])
   }
 
@@ -348,7 +349,7 @@ inline fn Router.try_batch(
       edit scratch.slacks[lane],
     )
     proof {
-      left = sites_in(batch, lane)
+      left = set_in_lane(batch, lane)
       prove left == batch[lane] and left.count_ones() == size and is_subset(left, trees.sites)
       prove every next in 0..max_sites {
         if has(nexts[lane], next) {
@@ -410,7 +411,7 @@ inline fn Router.find_arrivals(self, groups: [Group], edit arrivals: [Arrivals; 
 
   var ring = [u32(0); batch_size], taken: Size = 0, added: Size = groups.size
   for lane, group in groups {
-    arrivals[lane] = [u16.max_value(); lanes]
+    arrivals[lane] = [u16.max_value(); span_lanes]
     ring[lane] = group.head * batch_size + u32(lane)
   }
 
@@ -443,7 +444,7 @@ inline fn Router.keep_earlier(self, edit arrivals: Arrivals, state: State) {
   }
 
   departure = state.departure()
-  for k in 0..lanes {
+  for k in 0..span_lanes {
     arrivals[k] = min(arrivals[k], after_trip(departure, @trips[state.last][k]))
   }
 }
@@ -454,7 +455,7 @@ inline fn Router.try_visits(
   self,
   left: SiteSet,
   latest: Int,
-  entering: [ShortToll; lanes],
+  entering: [ShortToll; span_lanes],
   edit times: Arrivals,
   edit slacks: Slacks,
 ) -> u32 {
@@ -493,7 +494,7 @@ inline fn Router.try_visits(
 inline fn Router.make_visits(
   self,
   room: i16,
-  entering: [ShortToll; lanes],
+  entering: [ShortToll; span_lanes],
   edit times: Arrivals,
   edit slacks: Slacks,
 ) -> Spans {
@@ -503,8 +504,8 @@ inline fn Router.make_visits(
       and times[site] == packed_finish(@limits, site, (old times)[site])
   }
 
-  var starts = [Span(0); lanes]
-  for k in 0..lanes {
+  var starts = [Span(0); span_lanes]
+  for k in 0..span_lanes {
     starts[k] = min(max(times[k] >> stop_bits, @limits.earliest[k]), too_long)
     slacks[k] = room - i16(starts[k]) * ticks_per_minute - entering[k]
     finishes = min(starts[k] + @limits.durations[k], too_long)
@@ -556,12 +557,12 @@ inline fn Router.add_states(
 
 // Each visit has to start before its cutoff, or else one of the sites that are left is missed.
 inline fn Router.cutoffs_with(self, left: SiteSet) -> Spans {
-  claim every site in 0..lanes { result[site] == least_cutoff(@limits, left, site, nibbles) }
+  claim every site in 0..span_lanes { result[site] == least_cutoff(@limits, left, site, nibbles) }
 
   var cutoffs = copy @cutoffs[0][left & 15]
   for nibble in 1..nibbles {
     more = @cutoffs[nibble][(left >> (4 * nibble)) & 15]
-    for k in 0..lanes { cutoffs[k] = min(cutoffs[k], more[k]) }
+    for k in 0..span_lanes { cutoffs[k] = min(cutoffs[k], more[k]) }
   }
 
   cutoffs
@@ -750,7 +751,7 @@ simd fn Router.earliest_return(self) -> u16 {
   proved require @is_stored() and @has_layer() and every entry in @layer { entry.left == 0 }
   claim result == earliest(@limits, @layer, 0, office)
 
-  var arrivals = [[u16(0); lanes]; batch_size]
+  var arrivals = [[u16(0); span_lanes]; batch_size]
   @find_arrivals(@groups[1..2], edit arrivals)
   arrivals[0][office]
 }

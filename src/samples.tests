@@ -2,7 +2,7 @@
 import random
 import ./budget { Budget }
 import ./day {
-  Break, BreakMinutes, Day, Minutes, Site, Sites, TimeOfDay, Window, all_day, max_sites,
+  WantedBreak, BreakMinutes, Day, Minutes, Site, Sites, TimeOfDay, Window, all_day, max_sites,
   minutes_per_day,
 }
 import ./states { SiteSet }
@@ -18,8 +18,8 @@ pub fn day_of(take sites: Sites, trip: Minutes = 10) -> Day {
 
 pub fn site(priority: u32, duration: Minutes) -> Site { Site { name: "site", priority, duration } }
 
-pub fn break_of(duration: BreakMinutes, opens: TimeOfDay, closes: TimeOfDay) -> Break {
-  Break { name: "break", duration, window: Window { opens, closes } }
+pub fn break_of(duration: BreakMinutes, opens: TimeOfDay, closes: TimeOfDay) -> WantedBreak {
+  WantedBreak { name: "break", duration, window: Window { opens, closes } }
 }
 
 pub const unlimited = Budget { steps_left: Int.max_value() }
@@ -167,7 +167,7 @@ fn set_trips(edit rng: random.Rng, edit day: Day, scale: Int) {
 
 // Adds up to three breaks that would fit if she made no visits. Their windows may overlap, be one
 // instant or lie partly outside her hours, and some are at the very start or end of the day.
-pub fn with_breaks(take day: Day, seed: u64) -> Day {
+pub fn with_random_breaks(take day: Day, seed: u64) -> Day {
   var rng = random.new(~seed), free: Int = day.hours.opens
   step = [1, 10, 30][rng.below(3)]
   for id in 0..[1, 2, 3, 3][rng.below(4)] {
@@ -179,7 +179,7 @@ pub fn with_breaks(take day: Day, seed: u64) -> Day {
     width = [0, 30, 90, minutes_per_day][rng.below(4)]
     opens = max(starts - multiple(edit rng, step, width), 0)
     closes = min(starts + multiple(edit rng, step, width), minutes_per_day)
-    day.breaks.push(Break { ..break_of(u32(duration), opens, closes), name: "break{id}" })
+    day.breaks.push(WantedBreak { ..break_of(u32(duration), opens, closes), name: "break{id}" })
     free = max(free, opens) + duration
   }
 
@@ -187,7 +187,7 @@ pub fn with_breaks(take day: Day, seed: u64) -> Day {
 }
 
 // Any site may be skipped, including one that's mandatory or a prerequisite.
-pub fn with_skips(take day: Day, seed: u64) -> Day {
+pub fn with_random_skips(take day: Day, seed: u64) -> Day {
   var rng = random.new(seed +% 1)
   share = [0.1, 0.25, 0.7][rng.below(3)]
   for edit each_site in day.sites { each_site.is_skipped = rng.chance(share) }

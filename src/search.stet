@@ -21,7 +21,7 @@ import ./sets { is_subset, total, without_site }
 import ./spanning { is_path, ticks_of }
 import ./states { SiteSet }
 import ./tolls { Legs, Step, Tolls, is_a_path_in_time, no_tolls, ticks_per_minute }
-import ./trees { Extras, Trees, batch_size, sites_in }
+import ./trees { Extras, Trees, batch_size, set_in_lane }
 import ./without_breaks
 
 // Up to this many sites, filling the whole table is quicker than setting up the bounds.

@@ -1,7 +1,8 @@
 import ./day { Site, Window, minutes_per_day, office }
 import ./model
 import ./samples {
-  break_of, day_of, extreme_day, ordinary_day, random_day, site, unlimited, with_breaks, with_skips,
+  break_of, day_of, extreme_day, ordinary_day, random_day, site, unlimited, with_random_breaks,
+  with_random_skips,
 }
 
 fn merit(route: model.Route) -> (Int, Int, Int, Int) {
@@ -38,7 +39,8 @@ fn expect_best(day: Day) {
   expect found.returns == best.returns
   expect found.visits.map(visit => (Int(visit.site), Int(visit.starts)))
     == best.steps_of(:visit).map(step => (step.place, step.starts))
-  expect found.rests.map(rest => Int(rest.starts)) == best.steps_of(:rest).map(step => step.starts)
+  expect found.breaks.map(taken => Int(taken.starts))
+    == best.steps_of(:rest).map(step => step.starts)
 }
 
 test "no order of a few sites is better" (seed: u64) {
@@ -138,11 +140,15 @@ test "the largest priorities and durations don't overflow" {
 }
 
 test "no order is better, wherever its breaks are" (seed: u64) {
-  for site_count in 0..=6 { expect_best(with_breaks(random_day(seed, site_count), seed)) }
+  for site_count in 0..=6 {
+    expect_best(with_random_breaks(random_day(seed, site_count), seed))
+  }
 }
 
 test "no order is better on an open day with breaks" (seed: u64) {
-  for day in [ordinary_day(seed, 4), extreme_day(seed, 4)] { expect_best(with_breaks(day, seed)) }
+  for day in [ordinary_day(seed, 4), extreme_day(seed, 4)] {
+    expect_best(with_random_breaks(day, seed))
+  }
 }
 
 test "a day with breaks and many ties is settled as NOTES.md says" (seed: u64) {
@@ -153,8 +159,8 @@ test "a day with breaks and many ties is settled as NOTES.md says" (seed: u64) {
     }
   }
 
-  expect_best(with_breaks(day, seed))
-  expect_best(with_breaks(day_of(List.filled(4, site(1, 120))), seed))
+  expect_best(with_random_breaks(day, seed))
+  expect_best(with_random_breaks(day_of(List.filled(4, site(1, 120))), seed))
 }
 
 // Keeping only the route that finishes first at site 0 would lose site 1.
@@ -180,15 +186,15 @@ test "breaks at the ends of the day only shorten it" (seed: u64) {
 }
 
 test "no order of the sites that aren't skipped is better" (seed: u64) {
-  expect_best(with_skips(random_day(seed, 8), seed))
-  expect_best(with_skips(extreme_day(seed, 6), seed))
-  expect_best(with_skips(day_of(List.filled(5, site(1, 130))), seed))
-  expect_best(with_skips(with_breaks(random_day(seed, 5), seed), seed))
+  expect_best(with_random_skips(random_day(seed, 8), seed))
+  expect_best(with_random_skips(extreme_day(seed, 6), seed))
+  expect_best(with_random_skips(day_of(List.filled(5, site(1, 130))), seed))
+  expect_best(with_random_skips(with_random_breaks(random_day(seed, 5), seed), seed))
 }
 
 test "both searches choose the same order when sites are skipped" (seed: u64) {
   for day in [ordinary_day(seed, 12), extreme_day(seed, 12)] {
-    _ = order_from_both(with_skips(day, seed))
+    _ = order_from_both(with_random_skips(day, seed))
   }
 }
 

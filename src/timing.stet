@@ -103,7 +103,7 @@ proof fn keeps_up(day: Day, rival: Itinerary, order: [Stop], count: Int) {
 
   spec free = time_after(day.hours.opens, rival, count)
   claim finish_of(day, order[..count]) <= free
-  claim breaks_had(order[..count]) == taken_by(rival.rests, free)
+  claim breaks_had(order[..count]) == taken_by(rival.breaks, free)
   claim last_place(order[..count]) == place_after(rival, count)
 
   if count > 0 {
@@ -116,7 +116,7 @@ proof fn keeps_up(day: Day, rival: Itinerary, order: [Stop], count: Int) {
       earlier,
       order[count - 1],
       time_after(day.hours.opens, rival, count - 1),
-      taken_by(rival.rests, visit.arrives),
+      taken_by(rival.breaks, visit.arrives),
       visit.arrives,
       visit.starts,
     )
@@ -133,7 +133,7 @@ pub proof fn is_unbeaten(day: Day, rival: Itinerary, order: [Stop]) {
     day,
     order,
     time_after(day.hours.opens, rival, order.size),
-    taken_by(rival.rests, rival.returns),
+    taken_by(rival.breaks, rival.returns),
     rival.returns,
   )
 }

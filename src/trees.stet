@@ -17,7 +17,9 @@ pub const batch_size = 32
 pub type Batch = [u32; batch_size]
 pub type Lane = Int where 0 <= it < batch_size
 
-pub spec fn sites_in(batch: Batch, lane: Lane) -> SiteSet { batch[lane] & ((1 << max_sites) - 1) }
+pub spec fn set_in_lane(batch: Batch, lane: Lane) -> SiteSet {
+  batch[lane] & ((1 << max_sites) - 1)
+}
 
 type Cost = i32 where -(1 << 14) <= it <= 1 << 14
 type BySite = [Cost; site_lanes]
@@ -208,7 +210,7 @@ type Forest {
 // This is Prim's algorithm. The bounds are close if no set in the batch has more than `largest`
 // sites. A sum that saturates is less than it should be, which again leaves the bound true.
 pub simd fn Trees.extras(self, batch: Batch, largest: Int) -> Extras {
-  claim every lane in 0..batch_size { @are_bounds(result, lane, sites_in(batch, lane)) }
+  claim every lane in 0..batch_size { @are_bounds(result, lane, set_in_lane(batch, lane)) }
 
   all_sites = union_of(batch)
   var forest = Forest {}
@@ -218,12 +220,12 @@ pub simd fn Trees.extras(self, batch: Batch, largest: Int) -> Extras {
     @is_growing(
       forest.nearest,
       lane,
-      sites_in(batch, lane),
+      set_in_lane(batch, lane),
       forest.newest[lane],
       forest.totals[lane],
     )
   } by {
-    first_site(self, forest, lane, sites_in(batch, lane))
+    first_site(self, forest, lane, set_in_lane(batch, lane))
   }
 
   for _ in 1..largest {
@@ -231,7 +233,7 @@ pub simd fn Trees.extras(self, batch: Batch, largest: Int) -> Extras {
       @is_growing(
         forest.nearest,
         lane,
-        sites_in(batch, lane),
+        set_in_lane(batch, lane),
         forest.newest[lane],
         forest.totals[lane],
       )
@@ -246,14 +248,14 @@ pub simd fn Trees.extras(self, batch: Batch, largest: Int) -> Extras {
 
     forest.newest = chosen
     prove every lane in 0..batch_size {
-      @is_growing(forest.nearest, lane, sites_in(batch, lane), chosen[lane], forest.totals[lane])
+      @is_growing(forest.nearest, lane, set_in_lane(batch, lane), chosen[lane], forest.totals[lane])
     } by {
       next_site(
         self,
         forest.nearest,
         was.nearest,
         lane,
-        sites_in(batch, lane),
+        set_in_lane(batch, lane),
         all_sites,
         was.newest[lane],
         cheapest[lane],
@@ -269,15 +271,15 @@ pub simd fn Trees.extras(self, batch: Batch, largest: Int) -> Extras {
     extras.rest[lane] = extras.rest[lane].saturating_add(u16(forest.lasts[lane]))
   }
 
-  prove every lane in 0..batch_size { @are_bounds(extras, lane, sites_in(batch, lane)) } by {
-    last_site(self, start, forest, extras, lane, sites_in(batch, lane))
+  prove every lane in 0..batch_size { @are_bounds(extras, lane, set_in_lane(batch, lane)) } by {
+    last_site(self, start, forest, extras, lane, set_in_lane(batch, lane))
   }
 
   extras
 }
 
 inline fn union_of(batch: Batch) -> SiteSet {
-  claim every lane in 0..batch_size { is_subset(sites_in(batch, lane), result) }
+  claim every lane in 0..batch_size { is_subset(set_in_lane(batch, lane), result) }
 
   var all_sites: u32 = 0
   for lane in 0..batch_size {
@@ -292,30 +294,30 @@ inline fn union_of(batch: Batch) -> SiteSet {
 // Counts each lane's visits and ends, and starts its tree from one of its sites.
 inline fn Trees.begin(self, batch: Batch, all_sites: SiteSet, edit forest: Forest) {
   proved require forest == Forest {}
-  proved require every lane in 0..batch_size { is_subset(sites_in(batch, lane), all_sites) }
-  claim every lane in 0..batch_size { @has_begun(forest, lane, sites_in(batch, lane)) }
+  proved require every lane in 0..batch_size { is_subset(set_in_lane(batch, lane), all_sites) }
+  claim every lane in 0..batch_size { @has_begun(forest, lane, set_in_lane(batch, lane)) }
 
   parts = bytes_of(batch)
 
   each_site(all_sites, site => {
     invariant every lane in 0..batch_size {
-      @has_begun(forest, lane, sites_in(batch, lane) & below(all_sites, site))
+      @has_begun(forest, lane, set_in_lane(batch, lane) & below(all_sites, site))
     }
 
     spec was = forest
     @take_in(site, parts[site / 8], edit forest)
     prove every lane in 0..batch_size {
-      @has_begun(forest, lane, sites_in(batch, lane) & with_site(below(all_sites, site), site))
+      @has_begun(forest, lane, set_in_lane(batch, lane) & with_site(below(all_sites, site), site))
     } by {
       bit_of_byte(batch, lane, site)
-      one_more_site(self, forest, was, lane, sites_in(batch, lane), below(all_sites, site), site)
+      one_more_site(self, forest, was, lane, set_in_lane(batch, lane), below(all_sites, site), site)
     }
   })
 
   prove every lane in 0..batch_size {
-    sites_in(batch, lane) & all_sites == sites_in(batch, lane)
+    set_in_lane(batch, lane) & all_sites == set_in_lane(batch, lane)
   } by {
-    sets.same_members(sites_in(batch, lane) & all_sites, sites_in(batch, lane))
+    sets.same_members(set_in_lane(batch, lane) & all_sites, set_in_lane(batch, lane))
   }
 }
 

@@ -1,7 +1,7 @@
 // Writes a day's file in any of the layouts that README.md allows. It calls none of the program's
 // functions.
 import random
-import ./day { Break, Day, Site, Window, all_day, max_sites, office }
+import ./day { WantedBreak, Day, Site, Window, all_day, max_sites, office }
 
 // Some of these are the file's own keywords, or differ only in case.
 const names: List<Text> = [
@@ -100,7 +100,7 @@ fn site_words(edit rng: random.Rng, day: Day, site: Site) -> List<Text> {
   details.flat_map(words => words)
 }
 
-fn break_words(edit rng: random.Rng, wanted: Break) -> List<Text> {
+fn break_words(edit rng: random.Rng, wanted: WantedBreak) -> List<Text> {
   var details: List<List<Text>> = [
     ["takes", "{wanted.duration}"],
     ["window", window_text(edit rng, wanted.window)],

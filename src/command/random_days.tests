@@ -4,7 +4,7 @@ import /src/day { Day, Place, Site, SiteId, office }
 import /src/main { with_tool }
 import /src/model
 import /src/printed { Printed, read_itinerary, read_refusal, sites_left }
-import /src/samples { extreme_day, ordinary_day, random_day, with_breaks, with_skips }
+import /src/samples { extreme_day, ordinary_day, random_day, with_random_breaks, with_random_skips }
 import /src/written { as_in_a_file, file_of }
 
 with scenarios
@@ -45,7 +45,7 @@ test "what's printed is true of the day in the file" (seed: u64, site_count: Pla
 test "a timetable with breaks is one of the model's, word for word" (seed: u64) {
   with_tool(() => {
     for drawn in [random_day(seed, 5), ordinary_day(seed, 3)] {
-      var day = as_in_a_file(with_breaks(drawn, seed), seed)
+      var day = as_in_a_file(with_random_breaks(drawn, seed), seed)
       for edit site in day.sites { site.is_mandatory = false }
       expect printed_order(day, seed) is :visits(_)
     }
@@ -57,7 +57,7 @@ test "every remark is true, and none is missing" (seed: u64) {
   set_time_limit(120s)
   with_tool(() => {
     for drawn in [random_day(seed, 10), extreme_day(seed, 7)] {
-      var day = as_in_a_file(with_skips(drawn, seed), seed)
+      var day = as_in_a_file(with_random_skips(drawn, seed), seed)
       for is_mandatory in [true, false] {
         for edit site in day.sites { site.is_mandatory = is_mandatory }
         _ = printed_order(day, seed)
@@ -95,7 +95,7 @@ test "skipping sites gives the same order as cutting them out of the file" (seed
   set_time_limit(120s)
   with_tool(() => {
     for drawn in [random_day(seed, 8), ordinary_day(seed, 10), extreme_day(seed, 9)] {
-      day = as_in_a_file(with_skips(drawn, seed), seed)
+      day = as_in_a_file(with_random_skips(drawn, seed), seed)
       kept = sites_left(day)
       printed = printed_order(day, seed)
       lost = List

@@ -2,7 +2,13 @@
 part of breaks
 
 // `after` adds breaks in a row to `before`, between these times and with no needless wait.
-spec fn adds_run(day: Day, before: [Rest], after: [Rest], from: Int, until: Int) -> Bool {
+spec fn adds_run(
+  day: Day,
+  before: [TakenBreak],
+  after: [TakenBreak],
+  from: Int,
+  until: Int,
+) -> Bool {
   before.is_prefix_of(after)
     and are_taken(day, after)
     and are_over(after, until)
@@ -55,28 +61,33 @@ proof fn driving_first_is_no_worse(day: Day, leg: Leg, fewer: Int, more: Int) {
 }
 
 // The breaks that are over by some time are the first ones.
-pub proof fn first_are_taken(day: Day, rests: [Rest], time: Int) {
-  require are_taken(day, rests)
-  decreases rests.size
-  claim 0 <= taken_by(rests, time) <= rests.size
-  claim every id, rest in rests { (id < taken_by(rests, time)) == (rest.finishes <= time) }
+pub proof fn first_are_taken(day: Day, taken_breaks: [TakenBreak], time: Int) {
+  require are_taken(day, taken_breaks)
+  decreases taken_breaks.size
+  claim 0 <= taken_by(taken_breaks, time) <= taken_breaks.size
+  claim every id, taken in taken_breaks {
+    (id < taken_by(taken_breaks, time)) == (taken.finishes <= time)
+  }
 
-  if rests.size > 0 { first_are_taken(day, rests[..rests.size - 1], time) }
+  if taken_breaks.size > 0 {
+    first_are_taken(day, taken_breaks[..taken_breaks.size - 1], time)
+  }
 }
 
 // However she times her breaks, taking each as soon as she can gets them over no later.
-pub proof fn breaks_between(day: Day, rests: [Rest], from: Int, until: Int) {
-  require are_taken(day, rests), is_clear(rests, from, from), from <= until
+pub proof fn breaks_between(day: Day, taken_breaks: [TakenBreak], from: Int, until: Int) {
+  require are_taken(day, taken_breaks), is_clear(taken_breaks, from, from), from <= until
 
-  spec first = taken_by(rests, from)
-  spec end = taken_by(rests, until)
-  claim 0 <= first <= end <= rests.size and after_breaks(day, first, end, from) <= until
+  spec first = taken_by(taken_breaks, from)
+  spec end = taken_by(taken_breaks, until)
+  claim 0 <= first <= end <= taken_breaks.size and after_breaks(day, first, end, from) <= until
 
-  first_are_taken(day, rests, from)
-  first_are_taken(day, rests, until)
+  first_are_taken(day, taken_breaks, from)
+  first_are_taken(day, taken_breaks, until)
 }
 
-pub proof fn none_between(day: Day, rests: [Rest], from: Int, until: Int) {
-  require are_taken(day, rests), is_clear(rests, from, until), from <= until
-  claim taken_by(rests, from) == taken_by(rests, until) and is_clear(rests, until, until)
+pub proof fn none_between(day: Day, taken_breaks: [TakenBreak], from: Int, until: Int) {
+  require are_taken(day, taken_breaks), is_clear(taken_breaks, from, until), from <= until
+  claim taken_by(taken_breaks, from) == taken_by(taken_breaks, until)
+    and is_clear(taken_breaks, until, until)
 }

@@ -2,20 +2,26 @@
 part of itinerary
 
 // These are the first visits of a schedule, and the breaks up to the last of them.
-spec fn is_under_way(day: Day, visits: [Visit], rests: [Rest]) -> Bool {
+spec fn is_under_way(day: Day, visits: [Visit], taken_breaks: [TakenBreak]) -> Bool {
   free = free_after(day, visits)
   day.hours.opens <= free
     and (every visit in visits { visit.arrives <= visit.finishes <= free })
-    and are_taken(day, rests)
-    and are_over(rests, free)
-    and are_undisturbed(day, visits, rests)
-    and are_visits_prompt(day, visits, rests)
-    and every id in 0..rests.size { is_rest_prompt(day, visits, rests, id) }
+    and are_taken(day, taken_breaks)
+    and are_over(taken_breaks, free)
+    and are_undisturbed(day, visits, taken_breaks)
+    and are_visits_prompt(day, visits, taken_breaks)
+    and every id in 0..taken_breaks.size { is_break_prompt(day, visits, taken_breaks, id) }
 }
 
-spec fn leg_to(day: Day, earlier: [Visit], rests: [Rest], place: Place, count: Int) -> Leg {
+spec fn leg_to(
+  day: Day,
+  earlier: [Visit],
+  taken_breaks: [TakenBreak],
+  place: Place,
+  count: Int,
+) -> Leg {
   Leg {
-    had: rests.size,
+    had: taken_breaks.size,
     count,
     free: free_after(day, earlier),
     trip: trip_after(day, earlier, place),
@@ -26,30 +32,40 @@ spec fn leg_to(day: Day, earlier: [Visit], rests: [Rest], place: Place, count: I
 proof fn one_more_journey(
   day: Day,
   visits: [Visit],
-  before: [Rest],
-  rests: [Rest],
+  before: [TakenBreak],
+  taken_breaks: [TakenBreak],
   place: Place,
   journey: Journey,
 ) {
   require is_under_way(day, visits, before)
-  require journey.is_made(day, leg_to(day, visits, before, place, rests.size), before, rests)
-  claim are_undisturbed(day, visits, rests) and are_visits_prompt(day, visits, rests)
-  claim every id, rest in rests {
-    rest.starts == journey.arrives or is_rest_prompt(day, visits, rests, id)
+  require journey.is_made(
+    day,
+    leg_to(day, visits, before, place, taken_breaks.size),
+    before,
+    taken_breaks,
+  )
+  claim are_undisturbed(day, visits, taken_breaks) and are_visits_prompt(day, visits, taken_breaks)
+  claim every id, taken in taken_breaks {
+    taken.starts == journey.arrives or is_break_prompt(day, visits, taken_breaks, id)
   }
 }
 
 proof fn one_more_visit(
   day: Day,
   visits: [Visit],
-  before: [Rest],
-  rests: [Rest],
+  before: [TakenBreak],
+  taken_breaks: [TakenBreak],
   journey: Journey,
   visit: Visit,
 ) {
   require is_under_way(day, visits, before), ends_journey(day, journey, visit)
-  require journey.is_made(day, leg_to(day, visits, before, visit.site, rests.size), before, rests)
-  claim is_under_way(day, visits + [visit], rests)
+  require journey.is_made(
+    day,
+    leg_to(day, visits, before, visit.site, taken_breaks.size),
+    before,
+    taken_breaks,
+  )
+  claim is_under_way(day, visits + [visit], taken_breaks)
 }
 
 spec fn ends_journey(day: Day, journey: Journey, visit: Visit) -> Bool {
@@ -71,17 +87,17 @@ spec fn is_open_after(day: Day, earlier: [Visit], id: SiteId, free: Int) -> Bool
     and every first in site.prerequisites { is_visited(earlier, first) }
 }
 
-proof fn next_is_open(day: Day, order: [Stop], visits: [Visit], rests: [Rest]) {
+proof fn next_is_open(day: Day, order: [Stop], visits: [Visit], taken_breaks: [TakenBreak]) {
   spec at = visits.size
 
   require at < order.size, finish_of(day, order) != too_late
   require every i in 0..at { visits[i].site == order[i].site }
   require free_after(day, visits) == finish_of(day, order[..at]),
-    rests.size == breaks_had(order[..at])
+    taken_breaks.size == breaks_had(order[..at])
 
   spec stop = order[at]
-  spec ends =
-    leg_to(day, visits, rests, stop.site, stop.breaks_before).soonest_end(day, stop.breaks_before)
+  spec ends = leg_to(day, visits, taken_breaks, stop.site, stop.breaks_before)
+    .soonest_end(day, stop.breaks_before)
   claim is_open_after(day, visits, stop.site, ends)
   claim day.sites.get(stop.site) is some(site)
     and finish_of(day, order[..at + 1]) == max(ends, site.window.opens) + site.duration

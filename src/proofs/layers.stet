@@ -225,15 +225,15 @@ spec fn are_runs(
   (every at in first..entries.size {
     entry = entries[at]
     any lane in 0..batch_size {
-      has(sites_in(nexts, lane), entry.last)
-        and entry.left == without_site(sites_in(batch, lane), entry.last)
+      has(set_in_lane(nexts, lane), entry.last)
+        and entry.left == without_site(set_in_lane(batch, lane), entry.last)
         and entry.packed == scratch.times[lane][entry.last]
     }
   })
     and every lane in 0..batch_size {
       every next in 0..max_sites {
-        if has(sites_in(nexts, lane), next) and not has_bit32(lanes_left, lane) {
-          has_entry(entries, first, sites_in(batch, lane), next)
+        if has(set_in_lane(nexts, lane), next) and not has_bit32(lanes_left, lane) {
+          has_entry(entries, first, set_in_lane(batch, lane), next)
         }
       }
     }
@@ -268,8 +268,8 @@ proof fn runs_are_next(
 
   prove every lane in 0..count {
     router.has_promising(first, legs, deadline, batch[lane]) and every next in 0..max_sites {
-      if has(sites_in(nexts, lane), next) {
-        left = without_site(sites_in(batch, lane), next)
+      if has(set_in_lane(nexts, lane), next) {
+        left = without_site(set_in_lane(batch, lane), next)
         is_next(router.limits, router.layer, Entry {
           left,
           last: next,
@@ -279,7 +279,7 @@ proof fn runs_are_next(
       }
     }
   } by {
-    prove sites_in(nexts, lane) == nexts[lane] and sites_in(batch, lane) == batch[lane]
+    prove set_in_lane(nexts, lane) == nexts[lane] and set_in_lane(batch, lane) == batch[lane]
   }
 }
 

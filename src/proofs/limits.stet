@@ -31,7 +31,7 @@ spec fn adds_detours(
   end: Int,
 ) -> Bool {
   every from in 0..=max_sites {
-    every to in 0..lanes {
+    every to in 0..span_lanes {
       detour = before[from][middle] + durations[middle] + before[middle][to]
       after[from][to] == if from < end { min(before[from][to], detour) } else { before[from][to] }
     }

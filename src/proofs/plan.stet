@@ -20,10 +20,10 @@ proof fn answer_is_best(day: Day, order: [Stop], best: Itinerary) {
   require is_the_answer(day, order),
     is_feasible(day, best),
     best.visits.map(visit => visit.site) == order.map(stop => stop.site)
-  require best.returns <= back_at(day, sites_in(order))
+  require best.returns <= back_at(day, sites_of_order(order))
   claim is_best(day, best)
 
-  sets.same_members(sites_of(best), sites_in(order))
+  sets.same_members(sites_of(best), sites_of_order(order))
   worth_is_merit(day, best)
   prove every rival: Itinerary {
     if is_feasible(day, rival) { worth_of(day, rival) <= worth_of(day, best) }

@@ -54,19 +54,19 @@ proof fn keeps_up(day: Day, rival: Itinerary, count: Int) {
   decreases count
 
   spec arrives = merit.next_arrival(rival, count)
-  spec taken = taken_by(rival.rests, arrives)
+  spec taken = taken_by(rival.breaks, arrives)
   claim 0 <= taken <= day.breaks.size
     and arrival(day, done_by(rival, count), taken, place_next(rival, count)) / 128 <= arrives
 
   free = time_after(day.hours.opens, rival, count)
-  (had, last) = (taken_by(rival.rests, free), place_after(rival, count))
+  (had, last) = (taken_by(rival.breaks, free), place_after(rival, count))
   merit.feasible_journey(day, rival, count)
   if count > 0 {
     (before, visit) = (done_by(rival, count - 1), rival.visits[count - 1])
     merit.feasible_visit(day, rival, count - 1)
     merit.feasible_journey(day, rival, count - 1)
     keeps_up(day, rival, count - 1)
-    ready_keeps_up(day, before, taken_by(rival.rests, visit.arrives), had, last, visit.arrives)
+    ready_keeps_up(day, before, taken_by(rival.breaks, visit.arrives), had, last, visit.arrives)
     sets.adding(before, last)
     prove cell(day, before, had, last) / 128 <= visit.finishes
   }
@@ -194,7 +194,7 @@ proof fn route_has_its_sites(day: Day, visited: SiteSet, packed: Int) {
 
   spec order = route(day, visited, packed)
   claim every site in 0..max_sites { timing.has_stop(order, site) == has(visited, site) }
-  claim sites_in(order) == visited
+  claim sites_of_order(order) == visited
   claim timing.last_place(order) == stop_in(packed) and timing.breaks_had(order) == packed % 4
 
   if visited != 0 {

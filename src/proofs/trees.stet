@@ -78,7 +78,7 @@ spec fn Trees.takes_in(
 
 proof fn bit_of_byte(batch: Batch, lane: Lane, site: SiteId) {
   claim (u8((batch[lane] >> (8 * (site / 8))) & 255) & u8(1 << (site % 8)) != 0)
-    == has(sites_in(batch, lane), site)
+    == has(set_in_lane(batch, lane), site)
 }
 
 proof fn one_more_site(

@@ -5,7 +5,7 @@ part of routes
 spec fn nibble_cutoff(limits: Limits, nibble: Int, subset: Int, site: Int) -> Int {
   opaque
 
-  require 0 <= nibble < nibbles, 0 <= site < lanes
+  require 0 <= nibble < nibbles, 0 <= site < span_lanes
 
   first = 4 * nibble
   min(
@@ -24,7 +24,7 @@ spec fn is_nibble_table(table: [Spans; 16], limits: Limits, nibble: Int, end: In
   require 0 <= nibble < nibbles, end <= 16
 
   every subset in 0..end {
-    every site in 0..lanes {
+    every site in 0..span_lanes {
       table[subset][site] == nibble_cutoff(limits, nibble, subset, site)
     }
   }
@@ -33,7 +33,7 @@ spec fn is_nibble_table(table: [Spans; 16], limits: Limits, nibble: Int, end: In
 proof fn one_more_subset(limits: Limits, nibble: Int, subset: Int) {
   require 0 <= nibble < nibbles, 1 <= subset < 16
   claim subset.trailing_zeros() < 4 and 0 <= subset & (subset - 1) < subset
-  claim every site in 0..lanes {
+  claim every site in 0..span_lanes {
     nibble_cutoff(limits, nibble, subset, site) == min(
       nibble_cutoff(limits, nibble, subset & (subset - 1), site),
       limits.cutoffs[4 * nibble + subset.trailing_zeros()][site],
@@ -51,7 +51,7 @@ spec fn beats_cutoffs(limits: Limits, left: SiteSet, site: SiteId, starts: Int) 
 }
 
 spec fn least_cutoff(limits: Limits, left: SiteSet, site: Int, end: Int) -> Int {
-  require 0 <= site < lanes, 0 <= end <= nibbles
+  require 0 <= site < span_lanes, 0 <= end <= nibbles
 
   if end == 0 { return too_long }
   min(
