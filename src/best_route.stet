@@ -5,8 +5,7 @@ import ./day { Day, Place, SiteId, max_sites, minutes_per_day, office }
 import ./itinerary { Itinerary, Visit, is_feasible, is_visited }
 import ./merit { done_by, place_after, place_next, sites_of, time_after }
 import ./recurrence { back_at, is_in_time }
-import ./sets { has, with_site, without_site }
-import ./states { SiteSet }
+import ./sets { SiteSet, has, with_site, without_site }
 import ./without_breaks { arrival, arrival_is_least, cell, is_reached, route, step_back }
 
 pub spec fn order_of(itinerary: Itinerary) -> [SiteId] { itinerary.visits.map(visit => visit.site) }

@@ -9,8 +9,7 @@ import ./day { Day, Site, SiteId, max_sites }
 import ./limits { Limits, Span, legs_are_least, sites_are_possible, sites_go_together, too_long }
 import ./itinerary { Itinerary, is_feasible }
 import ./merit { done_by, sites_of }
-import ./sets { has, is_subset, total, with_site }
-import ./states { SiteSet, each_site, only }
+import ./sets { SiteSet, each_site, has, is_subset, only, total, with_site }
 
 // A count of mandatory visits, above a total priority, above a count of visits. So values add up,
 // and the greater value is the better set.

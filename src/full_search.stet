@@ -15,10 +15,9 @@ import ./recurrence {
   arrival, arrival_from, cell, departure, homecoming, is_best_below, is_in_time, is_the_answer,
   merit_of_set, rested, route, sooner, trip, visit_after,
 }
-import ./sets { below, has, set_of, total, with_site, without_site }
+import ./sets { SiteSet, below, each_site, has, only, set_of, total, with_site, without_site }
 import ./states {
-  Packed, SiteSet, States, breaks_of, each_site, is_state, only, pack, stop_of, time_of, unreached,
-  with_origin, with_time,
+  Packed, States, breaks_of, is_state, pack, stop_of, time_of, unreached, with_origin, with_time,
 }
 
 // There's a lane for each place, rounded up to a whole number of vectors.

@@ -4,8 +4,7 @@ part proofs/limits
 import ./day { Day, Minutes, Place, SiteId, TimeOfDay, max_sites, minutes_per_day, office }
 import ./itinerary { Itinerary, is_feasible }
 import ./merit { done_by, place_after, time_after }
-import ./sets { has, is_subset }
-import ./states { SiteSet, each_site, only }
+import ./sets { SiteSet, each_site, has, is_subset, only }
 
 // All spans of more than a day are equally impossible, so they're all stored as this.
 pub const too_long = minutes_per_day + 1

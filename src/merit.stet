@@ -2,8 +2,7 @@
 import ./breaks { Leg, breaks_between, none_between, taken_by }
 import ./day { Day, Place, SiteId, max_sites, office }
 import ./itinerary { Itinerary, Visit, drive_time, is_feasible }
-import ./sets { has, is_subset, total, with_site }
-import ./states { SiteSet }
+import ./sets { SiteSet, has, is_subset, total, with_site }
 
 // The parts are compared in order, and more is better.
 pub spec fn merit(day: Day, sites: SiteSet, back_at: Int) -> (Int, Int, Int, Int) {

@@ -9,8 +9,8 @@ import ./breaks { after_break, after_breaks, breaks_fit, taken_by, too_late }
 import ./day { BreakCount, Day, Place, SiteId, max_sites, minutes_per_day, office }
 import ./itinerary { Itinerary, Stop, is_feasible }
 import ./merit { done_by, place_after, place_next, time_after }
-import ./sets { has, set_of, with_site, without_site }
-import ./states { SiteSet, unreached }
+import ./sets { SiteSet, has, set_of, with_site, without_site }
+import ./states { unreached }
 import ./timing
 
 pub spec fn is_the_answer(day: Day, order: [Stop]) -> Bool {

@@ -13,9 +13,9 @@ import ./itinerary { Itinerary }
 import ./limits { Limits, Span, Spans, span_lanes, too_long }
 import ./merit { done_by, place_after, place_next, time_after }
 import ./recurrence { back_at }
-import ./sets { below, has, is_subset, with_site, without_site }
+import ./sets { SiteSet, below, each_site, has, is_subset, only, with_site, without_site }
 import ./spanning { is_path, ticks_of }
-import ./states { SiteSet, each_site, only, stop_bits }
+import ./states { stop_bits }
 import ./tolls {
   Legs, Tolls, is_a_path_in_time, max_toll, site_lanes, sites_between, ticks_per_minute,
 }

@@ -5,7 +5,7 @@ import ./day {
   WantedBreak, BreakMinutes, Day, Minutes, Site, Sites, TimeOfDay, Window, all_day, max_sites,
   minutes_per_day,
 }
-import ./states { SiteSet }
+import ./sets { SiteSet }
 
 // A day from 08:00 to 16:00, on which every trip takes the same time.
 pub fn day_of(take sites: Sites, trip: Minutes = 10) -> Day {

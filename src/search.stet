@@ -17,9 +17,8 @@ import ./limits { Limits, sites_are_possible }
 import ./merit { mandatory_marks, priorities, sites_of }
 import ./recurrence { back_at, is_in_time, is_the_answer, merit_of_set }
 import ./routes { Effort, Outcome, Route, Router }
-import ./sets { is_subset, total, without_site }
+import ./sets { SiteSet, is_subset, total, without_site }
 import ./spanning { is_path, ticks_of }
-import ./states { SiteSet }
 import ./tolls { Legs, Step, Tolls, is_a_path_in_time, no_tolls, ticks_per_minute }
 import ./trees { Extras, Trees, batch_size, set_in_lane }
 import ./without_breaks

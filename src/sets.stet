@@ -1,6 +1,23 @@
-// What a mask means as a set of sites, for claims to use. None of this is compiled.
+// Sets of sites as masks, which both searches use, and what a mask means for claims.
 import ./day { SiteId, max_sites }
-import ./states { SiteSet }
+
+// Site i is bit i.
+pub type SiteSet = Int where 0 <= it < 1 << max_sites
+
+pub inline fn only(site: SiteId) -> SiteSet { 1 << site }
+
+// Goes up through the sites. `visit` takes an Int so that an invariant there can name the next one.
+pub inline fn each_site(sites: SiteSet, visit: fn(Int)) {
+  var left = sites
+  proof going_up_starts(sites)
+  while left != 0 {
+    invariant is_upper_part(left, sites)
+
+    proof going_up(sites, left)
+    visit(left.trailing_zeros())
+    left &= left - 1  // This clears the lowest bit that's set.
+  }
+}
 
 pub spec fn has(sites: SiteSet, site: Int) -> Bool {
   opaque

@@ -5,8 +5,7 @@
 // than the dearest link of each stretch, and that stays true as it grows: a new site splits a
 // stretch in two, and each half has a link that crosses into the tree, which Prim could have taken.
 import ./day { SiteId, max_sites }
-import ./sets { has, is_subset, set_of, total, with_site }
-import ./states { SiteSet }
+import ./sets { SiteSet, has, is_subset, set_of, total, with_site }
 import ./tolls { Legs, Tolls }
 
 // It visits each of these sites once.

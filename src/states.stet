@@ -2,25 +2,7 @@
 // visited sites along with the one that was visited last. It holds the earliest time that a route
 // to it can finish, and that route's previous stop.
 import ./day { BreakCount, Place, SiteId, max_sites }
-import ./sets { has }
-
-// Site i is bit i.
-pub type SiteSet = Int where 0 <= it < 1 << max_sites
-
-pub inline fn only(site: SiteId) -> SiteSet { 1 << site }
-
-// Goes up through the sites. `visit` takes an Int so that an invariant there can name the next one.
-pub inline fn each_site(sites: SiteSet, visit: fn(Int)) {
-  var left = sites
-  proof sets.going_up_starts(sites)
-  while left != 0 {
-    invariant sets.is_upper_part(left, sites)
-
-    proof sets.going_up(sites, left)
-    visit(left.trailing_zeros())
-    left &= left - 1  // This clears the lowest bit that's set.
-  }
-}
+import ./sets { SiteSet, has, only }
 
 // A time in the high bits, then a stop, and then how many breaks came before that stop's visit. So
 // the least of several has the earliest time, and says which state that came from.

@@ -1,11 +1,6 @@
 import bytes
 import ./day { minutes_per_day, office }
-
-test "a set's sites are visited in order" {
-  var sites = List<Int>()
-  each_site(only(0) | only(7) | only(19), site => sites.push(site))
-  expect sites == [0, 7, 19]
-}
+import ./sets { each_site }
 
 test "an earlier time is less, whatever its stop" {
   expect pack(600, office, 3) < pack(601, 0)

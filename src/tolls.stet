@@ -11,9 +11,8 @@ import ./itinerary { Itinerary }
 import ./limits { Limits, legs_are_least, too_long }
 import ./merit { done_by }
 import ./best_route { order_of }
-import ./sets { has, is_subset, total, with_site }
+import ./sets { SiteSet, each_site, has, is_subset, total, with_site }
 import ./spanning { Graph, is_path, ticks_of, ticks_to_finish }
-import ./states { SiteSet, each_site }
 
 // Tolls, costs and bounds are in ticks, since whole minutes are too coarse for a close bound.
 pub const ticks_per_minute = 4

@@ -6,9 +6,8 @@
 part proofs/trees
 
 import ./day { SiteId, max_sites }
-import ./sets { below, has, is_subset, total, with_site, without_site }
+import ./sets { SiteSet, below, each_site, has, is_subset, total, with_site, without_site }
 import ./spanning { Graph, is_path, ticks_of }
-import ./states { SiteSet, each_site }
 import ./tolls { Legs, Tolls, has_lane, site_lanes }
 
 pub const batch_size = 32

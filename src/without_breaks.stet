@@ -3,8 +3,8 @@
 import ./day { Day, Place, SiteId, max_sites, office }
 import ./itinerary { Stop }
 import ./recurrence { homecoming, is_best_below, is_the_answer, trip }
-import ./sets { has, without_site }
-import ./states { SiteSet, unreached }
+import ./sets { SiteSet, has, without_site }
+import ./states { unreached }
 
 pub spec fn arrival(day: Day, visited: SiteSet, place: Place) -> Int {
   opaque
