@@ -2,7 +2,7 @@
 import ./breaks { Leg, breaks_between, none_between, taken_by }
 import ./day { Day, Place, SiteId, max_sites, office }
 import ./itinerary { Itinerary, Visit, drive_time, is_feasible }
-import ./sets { SiteSet, has, is_subset, total, with_site }
+import ./sets { SiteSet, has, total, with_site }
 
 // The parts are compared in order, and more is better.
 pub spec fn merit(day: Day, sites: SiteSet, back_at: Int) -> (Int, Int, Int, Int) {
@@ -140,15 +140,5 @@ pub spec fn position_of(itinerary: Itinerary, count: Int, site: Int) -> Int {
     count - 1
   } else {
     position_of(itinerary, count - 1, site)
-  }
-}
-
-pub proof fn done_by_is_first(rival: Itinerary, count: Int, end: Int) {
-  require 0 <= count <= end <= rival.visits.size
-  claim is_subset(done_by(rival, count), done_by(rival, end))
-  claim every site in 0..max_sites {
-    if has(done_by(rival, end), site) and not has(done_by(rival, count), site) {
-      any i in count..end { rival.visits[i].site == site }
-    }
   }
 }

@@ -180,13 +180,6 @@ pub proof fn comparing(a: SiteSet, b: SiteSet) {
   claim (a & b == 0) == every k in 0..max_sites { not (has(a, k) and has(b, k)) }
 }
 
-pub proof fn masking(sites: SiteSet, mask: u32) {
-  claim u32(sites) & mask < 1 << max_sites
-  claim every k in 0..max_sites {
-    has(u32(sites) & mask, k) == (has(sites, k) and (u64(mask) >> k) & 1 == 1)
-  }
-}
-
 pub proof fn first_sites(sites: SiteSet, count: Int) {
   require 0 <= count <= max_sites
   claim (sites < 1 << count) == every k in count..max_sites { not has(sites, k) }

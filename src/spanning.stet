@@ -87,16 +87,6 @@ pub spec fn Graph.is_least_crossing(self, sites: SiteSet, inside: SiteSet, cost:
   }
 }
 
-pub proof fn tree_starts(graph: Graph, sites: SiteSet, inside: SiteSet, paid: Int) {
-  require inside != 0, is_subset(inside, sites), paid <= 0
-  claim graph.is_cheap(sites, inside, paid)
-}
-
-pub proof fn tree_stays(graph: Graph, sites: SiteSet, inside: SiteSet, paid: Int, less: Int) {
-  require graph.is_cheap(sites, inside, paid), less <= paid
-  claim graph.is_cheap(sites, inside, less) and is_subset(inside, sites)
-}
-
 pub proof fn tree_grows(
   graph: Graph,
   sites: SiteSet,
