@@ -11,18 +11,17 @@ import ./breaks { after_breaks, breaks_fit }
 import ./day { BreakCount, Day, Site, SiteId, max_breaks, max_sites, minutes_per_day, office }
 import ./itinerary { Stop }
 import ./merit { mandatory_marks, priorities }
+import ./packed32 { Packed32, unreached }
 import ./recurrence {
   arrival, arrival_from, cell, departure, homecoming, is_best_below, is_in_time, is_the_answer,
   merit_of_set, rested, route, sooner, trip, visit_after,
 }
 import ./sets { SiteSet, below, each_site, has, only, set_of, total, with_site, without_site }
-import ./states {
-  Packed, States, breaks_of, is_state, pack, stop_of, time_of, unreached, with_origin, with_time,
-}
+import ./states { States, is_state }
 
 // There's a lane for each place, rounded up to a whole number of vectors.
 const lanes = 24
-type ByPlace = [Packed; lanes]
+type ByPlace = [Packed32; lanes]
 
 // Fields are compared in order, and more is better. Mandatory visits are counted, and not required,
 // so that a day that can't hold them all still shows how many it can.
@@ -49,7 +48,7 @@ type Search {
 
 spec fn has_trips(trips: [ByPlace; max_sites + 1], day: Day) -> Bool {
   every from in 0..=max_sites {
-    every to in 0..=max_sites { trips[from][to] == 128 * trip(day, from, to) }
+    every to in 0..=max_sites { trips[from][to] == packed32.delay(trip(day, from, to)) }
   }
 }
 
@@ -114,15 +113,17 @@ fn unskipped_sites(day: Day) -> SiteSet {
   mask
 }
 
-// A trip is packed with a stop of 0, so adding it to a packed time leaves that one's stop alone.
+// A trip is packed with no origin, so adding it to a packed time leaves that one's origin alone.
 fn packed_trips(day: Day) -> [ByPlace; max_sites + 1] {
   claim has_trips(result, day)
 
-  var trips = [[Packed(0); lanes]; max_sites + 1]
+  var trips = [[Packed32(0); lanes]; max_sites + 1]
   for from, row in day.travel {
     for to, minutes in row {
       // All trips of more than a day are equally impossible, and the longest wouldn't fit.
-      if from != to { trips[from][to] = pack(min(minutes, minutes_per_day + 1), 0) }
+      if from != to {
+        trips[from][to] = packed32.pack(min(minutes, minutes_per_day + 1), 0)
+      }
     }
   }
 
@@ -132,7 +133,7 @@ fn packed_trips(day: Day) -> [ByPlace; max_sites + 1] {
 // Fills the tables, and returns the best set of sites with its return to the office. A set is a
 // larger number than its subsets, so its states are final by the time that it's reached.
 // With `most_breaks` at 0, all of the work for breaks is compiled out.
-simd fn Search.run<most_breaks>(edit self) -> (SiteSet, Packed) {
+simd fn Search.run<most_breaks>(edit self) -> (SiteSet, Packed32) {
   proved require @day.breaks.size <= most_breaks
   proved require are_filled(@tables, @day, 0, 0) and breaks_fit(@day)
   spec day = old @day
@@ -144,14 +145,14 @@ simd fn Search.run<most_breaks>(edit self) -> (SiteSet, Packed) {
   break_count = min(@day.breaks.size, most_breaks)
   all_sites = (1 << @day.sites.size) - 1
   unskipped = unskipped_sites(@day)
-  var best: (SiteSet, Packed) = (0, pack(@day.hours.opens, office))
+  var best: (SiteSet, Packed32) = (0, packed32.pack(@day.hours.opens, office))
   var best_rank = @rank(0, @day.hours.opens)
   for visited in 0..all_sites + 1 {
     invariant best.0 <= visited and best_rank.merit(day) == merit_of_set(day, best.0)
 
     back = @go_on_from(visited, unskipped & ~visited, break_count)
-    if time_of(back) <= @day.hours.closes {
-      rank = @rank(visited, time_of(back))
+    if packed32.time_of(back) <= @day.hours.closes {
+      rank = @rank(visited, packed32.time_of(back))
       if rank > best_rank { (best, best_rank) = ((visited, back), rank) }
     }
   }
@@ -166,7 +167,7 @@ inline fn Search.go_on_from(
   visited: SiteSet,
   others: SiteSet,
   break_count: BreakCount,
-) -> Packed {
+) -> Packed32 {
   proved require break_count == @day.breaks.size
   proved require visited < 1 << @day.sites.size and are_filled(@tables, @day, visited, 0)
   proved require are_left(others, @day, visited)
@@ -210,7 +211,7 @@ inline fn Search.arrivals_after(self, visited: SiteSet, taken: BreakCount) -> By
 
   var arrivals = [unreached; lanes]
   if visited == 0 {
-    leaves = @after_breaks(0, taken, pack(@day.hours.opens, office))
+    leaves = @after_breaks(0, taken, packed32.pack(@day.hours.opens, office))
     proof leaving_the_office(@day, taken)
     keep_earlier(edit arrivals, leaves, @trips[office])
   }
@@ -233,7 +234,7 @@ inline fn Search.arrivals_after(self, visited: SiteSet, taken: BreakCount) -> By
 }
 
 // Returns the earliest that she can leave `last`. Any of the breaks may come after its visit.
-inline fn Search.departure(self, visited: SiteSet, taken: BreakCount, last: SiteId) -> Packed {
+inline fn Search.departure(self, visited: SiteSet, taken: BreakCount, last: SiteId) -> Packed32 {
   spec is_known = @knows(visited, taken) and has(visited, last)
   claim if is_known { result == departure(@day, visited, taken, last) }
 
@@ -246,26 +247,26 @@ inline fn Search.departure(self, visited: SiteSet, taken: BreakCount, last: Site
 }
 
 // A state's finishing time, above its own site and breaks.
-inline fn Search.finish(self, visited: SiteSet, taken: BreakCount, last: SiteId) -> Packed {
+inline fn Search.finish(self, visited: SiteSet, taken: BreakCount, last: SiteId) -> Packed32 {
   claim if @knows(visited, taken) and has(visited, last) {
     result == recurrence.finish(@day, visited, taken, last)
   }
 
   proof if has(visited, last) { sets.removing(visited, last) }
-  with_origin(@tables[taken].get(visited, last), last, taken)
+  packed32.with_origin(@tables[taken].get(visited, last), last, taken)
 }
 
-inline fn Search.after_break(self, id: Int, free: Packed) -> Packed {
+inline fn Search.after_break(self, id: Int, free: Packed32) -> Packed32 {
   claim result == rested(@day, id, free)
 
   wanted = @day.breaks[id]
-  starts = max(time_of(free), wanted.window.opens)
+  starts = max(packed32.time_of(free), wanted.window.opens)
   finishes = starts + wanted.duration
   is_allowed = starts <= wanted.window.closes and finishes <= @day.hours.closes
-  if is_allowed { with_time(free, finishes) } else { unreached }
+  if is_allowed { packed32.with_time(free, finishes) } else { unreached }
 }
 
-inline fn Search.after_breaks(self, first: Int, end: Int, free: Packed) -> Packed {
+inline fn Search.after_breaks(self, first: Int, end: Int, free: Packed32) -> Packed32 {
   proved require first <= end and free <= unreached
   claim result == after_run(@day, first, end, free)
 
@@ -284,11 +285,15 @@ inline fn Search.rest_on_arriving(self, edit ready: ByPlace, id: Int, arrivals: 
 
   for place in 0..lanes {
     after = @after_break(id, ready[place])
-    ready[place] = if time_of(after) <= time_of(arrivals[place]) { after } else { arrivals[place] }
+    ready[place] = if packed32.time_of(after) <= packed32.time_of(arrivals[place]) {
+      after
+    } else {
+      arrivals[place]
+    }
   }
 }
 
-inline fn keep_earlier(edit arrivals: ByPlace, leaves: Packed, trips: ByPlace) {
+inline fn keep_earlier(edit arrivals: ByPlace, leaves: Packed32, trips: ByPlace) {
   claim every place in 0..lanes {
     arrivals[place] == min((old arrivals)[place], leaves +% trips[place])
   }
@@ -334,7 +339,7 @@ inline fn Search.extend(
   visited: SiteSet,
   taken: BreakCount,
   next: SiteId,
-  free: Packed,
+  free: Packed32,
 ) {
   spec before = (old @tables)[taken]
   spec after = with_site(visited, next)
@@ -352,11 +357,11 @@ inline fn Search.extend(
   proof sets.one_site(visited, next)
   proof sets.comparing(@prerequisites[next], visited)
   site = @day.sites[next]
-  starts = max(time_of(free), site.window.opens)
+  starts = max(packed32.time_of(free), site.window.opens)
   finishes = starts + site.duration
   is_ready = @prerequisites[next] & ~visited == 0
   if is_ready and starts <= site.window.closes and finishes <= @day.hours.closes {
-    @tables[taken].set(visited | only(next), next, with_time(free, finishes))
+    @tables[taken].set(visited | only(next), next, packed32.with_time(free, finishes))
   }
 }
 
@@ -384,7 +389,7 @@ inline fn Search.rank(self, visited: SiteSet, returns: Int) -> Rank {
 }
 
 // Follows the previous stops back to the office.
-fn Search.route_to(self, visited: SiteSet, back: Packed) -> List<Stop> {
+fn Search.route_to(self, visited: SiteSet, back: Packed32) -> List<Stop> {
   proved require are_filled(@tables, @day, 1 << @day.sites.size, 0)
     and visited < 1 << @day.sites.size
   proved require is_in_time(@day, visited) and back == homecoming(@day, visited)
@@ -394,11 +399,12 @@ fn Search.route_to(self, visited: SiteSet, back: Packed) -> List<Stop> {
   proof recurrence.homecoming_has_origin(@day, visited)
   for steps in 0..visited.count_ones() {
     invariant left <= visited and left.count_ones() == visited.count_ones() - steps
-    invariant recurrence.has_origin(@day, left, packed) and packed % 4 <= @day.breaks.size
+    invariant recurrence.has_origin(@day, left, packed)
+      and packed32.breaks_in(packed) <= @day.breaks.size
     invariant route(@day, visited, back) == route(@day, left, packed) + order.reversed()
 
     proof recurrence.step_back(@day, left, packed)
-    stop = Stop { site: stop_of(packed), breaks_before: breaks_of(packed) }
+    stop = Stop { site: packed32.place_of(packed), breaks_before: packed32.breaks_of(packed) }
     order.push(stop)
     (left, packed) = (left & ~only(stop.site), @tables[stop.breaks_before].get(left, stop.site))
   }

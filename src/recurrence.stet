@@ -1,16 +1,16 @@
 // The dynamic program, as a formula that settles every tie. Both searches claim to give its answer,
 // which is proved here to beat every itinerary. None of it is compiled.
 //
-// A time, a stop and the breaks before that stop's visit are packed here as
-// `128 * time + 4 * stop + breaks`. `taken` is how many breaks she has had so far.
+// Each time here is packed with the stop that it comes from, as packed32.stet says. `taken` is how
+// many breaks she has had so far.
 part proofs/recurrence
 
 import ./breaks { after_break, after_breaks, breaks_fit, taken_by, too_late }
 import ./day { BreakCount, Day, Place, SiteId, max_sites, minutes_per_day, office }
 import ./itinerary { Itinerary, Stop, is_feasible }
 import ./merit { done_by, place_after, place_next, time_after }
+import ./packed32 { unreached }
 import ./sets { SiteSet, has, set_of, with_site, without_site }
-import ./states { unreached }
 import ./timing
 
 pub spec fn is_the_answer(day: Day, order: [Stop]) -> Bool {
@@ -26,25 +26,25 @@ pub spec fn trip(day: Day, from: Place, to: Place) -> Int {
   if from == to { 0 } else { min(day.travel[from][to], minutes_per_day + 1) }
 }
 
-pub spec fn stop_in(packed: Int) -> Int { packed / 4 % 32 }
-
 // A break changes the time, and not where that came from.
 pub spec fn rested(day: Day, id: Int, packed: Int) -> Int {
-  min(128 * after_break(day, id, packed / 128) + packed % 128, unreached)
+  min(packed32.retimed(packed, after_break(day, id, packed32.time_in(packed))), unreached)
 }
 
 // When she has finished at `last`, with no break since. At the office, that's the day's start.
 pub spec fn finish(day: Day, visited: SiteSet, taken: BreakCount, last: Place) -> Int {
   decreases (visited, taken, 0)
-  claim 0 <= result < unreached + 128
+  claim result >= 0 and packed32.time_in(result) <= packed32.time_in(unreached)
   claim if result < unreached {
-    stop_in(result) == last and result % 4 == taken and result / 128 <= day.hours.closes
+    packed32.place_in(result) == last
+      and packed32.breaks_in(result) == taken
+      and packed32.time_in(result) <= day.hours.closes
   }
 
-  if last == office and taken == 0 { return 128 * day.hours.opens + 4 * office }
+  if last == office and taken == 0 { return packed32.of(day.hours.opens, office, 0) }
   if not has(visited, last) { return unreached }
   proof sets.removing(visited, last)
-  128 * (cell(day, without_site(visited, last), taken, last) / 128) + 4 * last + taken
+  packed32.of(packed32.time_in(cell(day, without_site(visited, last), taken, last)), last, taken)
 }
 
 // The earliest that she can leave `last`, perhaps after some breaks there.
@@ -52,8 +52,10 @@ pub spec fn departure(day: Day, visited: SiteSet, taken: BreakCount, last: Place
   opaque
 
   decreases (visited, taken, 1)
-  claim 0 <= result < unreached + 128
-  claim if result < unreached { stop_in(result) == last and result / 128 <= day.hours.closes }
+  claim result >= 0 and packed32.time_in(result) <= packed32.time_in(unreached)
+  claim if result < unreached {
+    packed32.place_in(result) == last and packed32.time_in(result) <= day.hours.closes
+  }
 
   finished = finish(day, visited, taken, last)
   if taken == 0 { return finished }
@@ -85,7 +87,7 @@ spec fn arrival_among(
   last = if end == 0 { office } else { end - 1 }
   others = if end == 0 { unreached } else { arrival_among(day, visited, taken, place, end - 1) }
   if not can_be_last(visited, last) { return others }
-  min(others, departure(day, visited, taken, last) + 128 * trip(day, last, place))
+  min(others, departure(day, visited, taken, last) + packed32.delay(trip(day, last, place)))
 }
 
 pub spec fn can_be_last(visited: SiteSet, last: Int) -> Bool {
@@ -99,7 +101,7 @@ pub spec fn arrival_from(
   last: Place,
   place: Place,
 ) -> Int {
-  departure(day, visited, taken, last) + 128 * trip(day, last, place)
+  departure(day, visited, taken, last) + packed32.delay(trip(day, last, place))
 }
 
 proof fn arrival_is_least_among(
@@ -121,8 +123,8 @@ proof fn arrival_is_least_among(
   }
 
   claim if least < unreached {
-    can_be_last(visited, stop_in(least))
-      and least == arrival_from(day, visited, taken, stop_in(least), place)
+    can_be_last(visited, packed32.place_in(least))
+      and least == arrival_from(day, visited, taken, packed32.place_in(least), place)
   }
 
   if end > 0 { arrival_is_least_among(day, visited, taken, place, end - 1) }
@@ -141,8 +143,8 @@ pub proof fn arrival_is_least(day: Day, visited: SiteSet, taken: BreakCount, pla
   }
 
   claim if least < unreached {
-    can_be_last(visited, stop_in(least))
-      and least == arrival_from(day, visited, taken, stop_in(least), place)
+    can_be_last(visited, packed32.place_in(least))
+      and least == arrival_from(day, visited, taken, packed32.place_in(least), place)
   }
 
   arrival_is_least_among(day, visited, taken, place, max_sites)
@@ -162,7 +164,7 @@ pub spec fn ready(day: Day, visited: SiteSet, taken: BreakCount, place: Place) -
 
 // If their times are the same, it's the first.
 pub spec fn sooner(first: Int, second: Int) -> Int {
-  if first / 128 <= second / 128 { first } else { second }
+  if packed32.time_in(first) <= packed32.time_in(second) { first } else { second }
 }
 
 // The state that's reached by visiting `next` after these sites.
@@ -170,7 +172,7 @@ pub spec fn cell(day: Day, before: SiteSet, taken: BreakCount, next: SiteId) -> 
   opaque
 
   decreases (before, taken, max_sites + 5)
-  claim result == unreached or 0 <= result / 128 <= day.hours.closes
+  claim result == unreached or 0 <= packed32.time_in(result) <= day.hours.closes
   claim result >= 0
 
   visit_after(day, before, next, ready(day, before, taken, next))
@@ -178,11 +180,11 @@ pub spec fn cell(day: Day, before: SiteSet, taken: BreakCount, next: SiteId) -> 
 
 pub spec fn visit_after(day: Day, before: SiteSet, next: SiteId, free: Int) -> Int {
   site = day.sites.get(next) else return unreached
-  starts = max(free / 128, site.window.opens)
+  starts = max(packed32.time_in(free), site.window.opens)
   finishes = starts + site.duration
   is_ready = not site.is_skipped and every first in site.prerequisites { has(before, first) }
   is_allowed = is_ready and starts <= site.window.closes and finishes <= day.hours.closes
-  if is_allowed { 128 * finishes + free % 128 } else { unreached }
+  if is_allowed { packed32.retimed(free, finishes) } else { unreached }
 }
 
 // The earliest return to the office that leaves time for the rest of her breaks.
@@ -203,10 +205,13 @@ pub spec fn homecoming_among(day: Day, visited: SiteSet, end: Int) -> Int {
 }
 
 pub spec fn can_end_day(day: Day, visited: SiteSet, taken: BreakCount) -> Bool {
-  after_breaks(day, taken, day.breaks.size, arrival(day, visited, taken, office) / 128) < too_late
+  back = packed32.time_in(arrival(day, visited, taken, office))
+  after_breaks(day, taken, day.breaks.size, back) < too_late
 }
 
-pub spec fn back_at(day: Day, visited: SiteSet) -> Int { homecoming(day, visited) / 128 }
+pub spec fn back_at(day: Day, visited: SiteSet) -> Int {
+  packed32.time_in(homecoming(day, visited))
+}
 
 pub spec fn is_in_time(day: Day, visited: SiteSet) -> Bool {
   back_at(day, visited) <= day.hours.closes
@@ -232,7 +237,7 @@ pub spec fn route(day: Day, visited: SiteSet, packed: Int) -> [Stop] {
   require packed >= 0
   decreases visited
 
-  (last, taken) = (stop_in(packed), packed % 4)
+  (last, taken) = (packed32.place_in(packed), packed32.breaks_in(packed))
   if not has(visited, last) { return [] }
   proof sets.removing(visited, last)
   before = without_site(visited, last)
@@ -259,11 +264,11 @@ pub proof fn answer_can_be_kept(day: Day, order: [Stop]) {
   route_keeps_time(day, sites, back)
   prove every taken in 0..=day.breaks.size {
     if can_end_day(day, sites, taken) and back == arrival(day, sites, taken, office) {
-      timing.can_be_back(day, order, back / 128)
+      timing.can_be_back(day, order, packed32.time_in(back))
     }
   } by {
     arrival_has_origin(day, sites, taken, office)
-    timing.going_back(day, order, origin_time(day, sites, back), taken, back / 128)
+    timing.going_back(day, order, origin_time(day, sites, back), taken, packed32.time_in(back))
   }
 }
 
@@ -277,7 +282,7 @@ pub proof fn answer_is_unbeaten(day: Day, order: [Stop], rival: Itinerary) {
   merit.feasible_journey(day, rival, rival.visits.size)
   homecoming_is_least(day, merit.sites_of(rival), day.breaks.size + 1)
   taken = taken_by(rival.breaks, rival.returns)
-  back = arrival(day, merit.sites_of(rival), taken, office) / 128
+  back = packed32.time_in(arrival(day, merit.sites_of(rival), taken, office))
   breaks.sooner_is_no_worse(day, taken, day.breaks.size, back, rival.returns)
   prove back_at(day, merit.sites_of(rival)) <= rival.returns
   merit.feasible_sites(day, rival, rival.visits.size)

@@ -12,10 +12,10 @@ import ./day { Day, Place, SiteId, TimeOfDay, max_sites, office }
 import ./itinerary { Itinerary }
 import ./limits { Limits, Span, Spans, span_lanes, too_long }
 import ./merit { done_by, place_after, place_next, time_after }
+import ./packed32 { place_bits }
 import ./recurrence { back_at }
 import ./sets { SiteSet, below, each_site, has, is_subset, only, with_site, without_site }
 import ./spanning { is_path, ticks_of }
-import ./states { stop_bits }
 import ./tolls {
   Legs, Tolls, is_a_path_in_time, max_toll, site_lanes, sites_between, ticks_per_minute,
 }
@@ -59,25 +59,25 @@ const narrow_layer = 64
 type State { packed: u16, last: Stop, is_first: Bool }
 type Stop = u8 where it <= office
 
-// It's the packing of states.stet without the breaks. That fits in half the bits, for any time up
+// It's the packing of packed32.stet without the breaks. That fits in half the bits, for any time up
 // to `too_long`.
 inline fn pack(time: Span, stop: u16) -> u16 {
-  require stop < 1 << stop_bits
+  require stop < 1 << place_bits
   claim time_of(result) == time and stop_of(result) == stop
   claim result == 32 * time + stop
 
-  (time << stop_bits) | stop
+  (time << place_bits) | stop
 }
 
-inline fn time_of(packed: u16) -> Int { packed >> stop_bits }
-inline fn stop_of(packed: u16) -> Int { packed & ((1 << stop_bits) - 1) }
+inline fn time_of(packed: u16) -> Int { packed >> place_bits }
+inline fn stop_of(packed: u16) -> Int { packed & ((1 << place_bits) - 1) }
 
 // A state's finishing time, above its own site.
 inline fn State.departure(self) -> u16 {
   claim time_of(result) == time_of(@packed) and stop_of(result) == @last
   claim result == 32 * (@packed / 32) + @last
 
-  (@packed >> stop_bits << stop_bits) | u16(@last)
+  (@packed >> place_bits << place_bits) | u16(@last)
 }
 
 // A trip is packed with a stop of 0. A sum that doesn't fit is later than any day ends.
@@ -506,10 +506,10 @@ inline fn Router.make_visits(
 
   var starts = [Span(0); span_lanes]
   for k in 0..span_lanes {
-    starts[k] = min(max(times[k] >> stop_bits, @limits.earliest[k]), too_long)
+    starts[k] = min(max(times[k] >> place_bits, @limits.earliest[k]), too_long)
     slacks[k] = room - i16(starts[k]) * ticks_per_minute - entering[k]
     finishes = min(starts[k] + @limits.durations[k], too_long)
-    times[k] = pack(finishes, times[k] & ((1 << stop_bits) - 1))
+    times[k] = pack(finishes, times[k] & ((1 << place_bits) - 1))
   }
 
   starts

@@ -1,61 +1,14 @@
-// The search's table, of which there's one for each count of breaks taken. A state is a set of
+// The full search's table, of which there's one for each count of breaks taken. A state is a set of
 // visited sites along with the one that was visited last. It holds the earliest time that a route
 // to it can finish, and that route's previous stop.
-import ./day { BreakCount, Place, SiteId, max_sites }
+import ./day { SiteId, max_sites }
+import ./packed32 { Packed32, unreached }
 import ./sets { SiteSet, has, only }
-
-// A time in the high bits, then a stop, and then how many breaks came before that stop's visit. So
-// the least of several has the earliest time, and says which state that came from.
-pub type Packed = u32
-
-// The times have room to spare, so that a trip can be added even to `unreached`.
-pub type PackedTime = Int where 0 <= it < 1 << 14
-
-pub const stop_bits = 5
-const break_bits = 2
-const origin_bits = stop_bits + break_bits
-
-// This is later than any day ends.
-pub const unreached: Packed = 1 << 20
-
-pub inline fn pack(time: PackedTime, stop: Place, taken: BreakCount = 0) -> Packed {
-  claim time_of(result) == time and stop_of(result) == stop and breaks_of(result) == taken
-  claim result == 128 * time + 4 * stop + taken
-
-  u32((time << origin_bits) | (stop << break_bits) | taken)
-}
-
-pub inline fn time_of(packed: Packed) -> Int { packed >> origin_bits }
-pub inline fn stop_of(packed: Packed) -> Int { (packed >> break_bits) & ((1 << stop_bits) - 1) }
-pub inline fn breaks_of(packed: Packed) -> BreakCount { packed & ((1 << break_bits) - 1) }
-
-// Another time, which comes from the same state.
-pub inline fn with_time(packed: Packed, time: PackedTime) -> Packed {
-  claim result == 128 * time + packed % 128
-
-  pack(time, 0) + packed % (1 << origin_bits)
-}
-
-// The same time, which comes from another state.
-pub inline fn with_origin(packed: Packed, stop: Place, taken: BreakCount) -> Packed {
-  claim result == 128 * (packed / 128) + 4 * stop + taken
-
-  (packed >> origin_bits << origin_bits) | pack(0, stop, taken)
-}
-
-pub proof fn minimum_chooses_both(a: Packed, b: Packed) {
-  claim time_of(min(a, b)) == min(time_of(a), time_of(b))
-  claim if time_of(a) < time_of(b) {
-    stop_of(min(a, b)) == stop_of(a) and breaks_of(min(a, b)) == breaks_of(a)
-  }
-
-  claim if time_of(a) == time_of(b) { stop_of(min(a, b)) == min(stop_of(a), stop_of(b)) }
-}
 
 // Each last site has a block, with a cell for every set of the other sites. That's half the size of
 // a cell for every set and site, and a search that counts up through the sets reads each block in
 // order.
-pub type States { block_bits: SiteId, cells: List<Packed> }
+pub type States { block_bits: SiteId, cells: List<Packed32> }
   claim @cells.size == 0 or @cells.size == (@block_bits + 1) << @block_bits
 
 pub spec fn States.site_count(self) -> Int {
@@ -63,7 +16,7 @@ pub spec fn States.site_count(self) -> Int {
 }
 
 // What the table has for a state.
-pub spec fn States.at(self, visited: SiteSet, last: SiteId) -> Packed {
+pub spec fn States.at(self, visited: SiteSet, last: SiteId) -> Packed32 {
   opaque
   @cells.get(slot(@block_bits, visited, last)) else unreached
 }
@@ -89,13 +42,13 @@ pub fn States.new(site_count: Int) -> States {
   States { block_bits, cells: List.filled(site_count << block_bits, unreached) }
 }
 
-pub inline fn States.get(self, visited: SiteSet, last: SiteId) -> Packed {
+pub inline fn States.get(self, visited: SiteSet, last: SiteId) -> Packed32 {
   claim result == @at(visited, last)
 
   @cells[slot(@block_bits, visited, last)]
 }
 
-pub inline fn States.set(edit self, visited: SiteSet, last: SiteId, packed: Packed) {
+pub inline fn States.set(edit self, visited: SiteSet, last: SiteId, packed: Packed32) {
   claim @site_count() == (old self).site_count() and @at(visited, last) == packed
   claim if is_state(@site_count(), visited, last) { @differs_only_at(old self, visited, last) }
 

@@ -1,11 +1,5 @@
 import bytes
-import ./day { minutes_per_day, office }
 import ./sets { each_site }
-
-test "an earlier time is less, whatever its stop" {
-  expect pack(600, office, 3) < pack(601, 0)
-  expect pack(minutes_per_day, office, 3) < unreached
-}
 
 test "the states fill the table, with no cell shared or left over" {
   site_count = each(0..=8)
@@ -13,8 +7,8 @@ test "the states fill the table, with no cell shared or left over" {
   for visited in 0..1 << site_count {
     each_site(visited, last => {
       expect states.get(visited, last) == unreached
-      states.set(visited, last, pack(visited, last))
-      expect states.get(visited, last) == pack(visited, last)
+      states.set(visited, last, packed32.pack(visited, last))
+      expect states.get(visited, last) == packed32.pack(visited, last)
     })
   }
 

@@ -2,9 +2,9 @@
 // stop are packed here as `32 * time + stop`. None of this is compiled.
 import ./day { Day, Place, SiteId, max_sites, office }
 import ./itinerary { Stop }
+import ./packed32 { unreached }
 import ./recurrence { homecoming, is_best_below, is_the_answer, trip }
 import ./sets { SiteSet, has, without_site }
-import ./states { unreached }
 
 pub spec fn arrival(day: Day, visited: SiteSet, place: Place) -> Int {
   opaque
@@ -90,12 +90,12 @@ pub proof fn step_back(day: Day, visited: SiteSet, place: Place) {
 }
 
 proof fn route_has_no_breaks(day: Day, visited: SiteSet, packed: Int) {
-  require recurrence.has_origin(day, visited, packed), packed % 4 == 0
+  require recurrence.has_origin(day, visited, packed), packed32.breaks_in(packed) == 0
   decreases visited
   claim every stop in recurrence.route(day, visited, packed) { stop.breaks_before == 0 }
 
   if visited != 0 {
-    last = recurrence.stop_in(packed)
+    last = packed32.place_in(packed)
     before = without_site(visited, last)
     recurrence.step_back(day, visited, packed)
     route_has_no_breaks(day, before, recurrence.cell(day, before, 0, last))

@@ -65,13 +65,13 @@ proof fn filling(
 
 // A packed time, after the breaks from `first` up to `end`.
 spec fn after_run(day: Day, first: Int, end: Int, packed: Int) -> Int {
-  min(128 * after_breaks(day, first, end, packed / 128) + packed % 128, unreached)
+  min(packed32.retimed(packed, after_breaks(day, first, end, packed32.time_in(packed))), unreached)
 }
 
 proof fn leaving_the_office(day: Day, taken: BreakCount) {
   decreases taken
   claim departure(day, 0, taken, office)
-    == after_run(day, 0, taken, 128 * day.hours.opens + 4 * office)
+    == after_run(day, 0, taken, packed32.of(day.hours.opens, office, 0))
 
   if taken > 0 { leaving_the_office(day, taken - 1) }
 }

@@ -26,9 +26,10 @@ proof fn departure_keeps_up(
   last: Place,
   free: Int,
 ) {
-  require had <= taken, finish(day, visited, had, last) / 128 <= free
+  require had <= taken, packed32.time_in(finish(day, visited, had, last)) <= free
   decreases taken
-  claim departure(day, visited, taken, last) / 128 <= after_breaks(day, had, taken, free)
+  claim packed32.time_in(departure(day, visited, taken, last))
+    <= after_breaks(day, had, taken, free)
 
   if had < taken { departure_keeps_up(day, visited, had, taken - 1, last, free) }
 }
@@ -41,9 +42,10 @@ proof fn ready_keeps_up(
   place: Place,
   arrives: Int,
 ) {
-  require had <= taken, arrival(day, visited, had, place) / 128 <= arrives
+  require had <= taken, packed32.time_in(arrival(day, visited, had, place)) <= arrives
   decreases taken
-  claim ready(day, visited, taken, place) / 128 <= after_breaks(day, had, taken, arrives)
+  claim packed32.time_in(ready(day, visited, taken, place))
+    <= after_breaks(day, had, taken, arrives)
 
   if had < taken { ready_keeps_up(day, visited, had, taken - 1, place, arrives) }
 }
@@ -56,7 +58,8 @@ proof fn keeps_up(day: Day, rival: Itinerary, count: Int) {
   spec arrives = merit.next_arrival(rival, count)
   spec taken = taken_by(rival.breaks, arrives)
   claim 0 <= taken <= day.breaks.size
-    and arrival(day, done_by(rival, count), taken, place_next(rival, count)) / 128 <= arrives
+    and packed32.time_in(arrival(day, done_by(rival, count), taken, place_next(rival, count)))
+      <= arrives
 
   free = time_after(day.hours.opens, rival, count)
   (had, last) = (taken_by(rival.breaks, free), place_after(rival, count))
@@ -68,7 +71,7 @@ proof fn keeps_up(day: Day, rival: Itinerary, count: Int) {
     keeps_up(day, rival, count - 1)
     ready_keeps_up(day, before, taken_by(rival.breaks, visit.arrives), had, last, visit.arrives)
     sets.adding(before, last)
-    prove cell(day, before, had, last) / 128 <= visit.finishes
+    prove packed32.time_in(cell(day, before, had, last)) <= visit.finishes
   }
 
   departure_keeps_up(day, done_by(rival, count), had, taken, last, free)
@@ -78,14 +81,14 @@ proof fn keeps_up(day: Day, rival: Itinerary, count: Int) {
 // The stop and the breaks in `packed` are those of a state that's reached, or of the day's start.
 pub spec fn has_origin(day: Day, visited: SiteSet, packed: Int) -> Bool {
   packed >= 0
-    and can_be_last(visited, stop_in(packed))
+    and can_be_last(visited, packed32.place_in(packed))
     and origin_time(day, visited, packed) <= day.hours.closes
 }
 
 spec fn origin_time(day: Day, visited: SiteSet, packed: Int) -> Int {
-  require packed >= 0, stop_in(packed) <= office
+  require packed >= 0, packed32.place_in(packed) <= office
 
-  finish(day, visited, packed % 4, stop_in(packed)) / 128
+  packed32.time_in(finish(day, visited, packed32.breaks_in(packed), packed32.place_in(packed)))
 }
 
 proof fn departure_has_origin(day: Day, visited: SiteSet, taken: BreakCount, last: Place) {
@@ -94,8 +97,11 @@ proof fn departure_has_origin(day: Day, visited: SiteSet, taken: BreakCount, las
   require can_be_last(visited, last), leaves < unreached
   decreases taken
 
-  claim stop_in(leaves) == last and leaves % 4 <= taken and has_origin(day, visited, leaves)
-  claim leaves / 128 == after_breaks(day, leaves % 4, taken, origin_time(day, visited, leaves))
+  claim packed32.place_in(leaves) == last
+    and packed32.breaks_in(leaves) <= taken
+    and has_origin(day, visited, leaves)
+  claim packed32.time_in(leaves)
+    == after_breaks(day, packed32.breaks_in(leaves), taken, origin_time(day, visited, leaves))
 
   if leaves != finish(day, visited, taken, last) {
     departure_has_origin(day, visited, taken - 1, last)
@@ -103,8 +109,9 @@ proof fn departure_has_origin(day: Day, visited: SiteSet, taken: BreakCount, las
 }
 
 pub proof fn same_origin(a: Int, b: Int) {
-  require a >= 0, b >= 0, a % 128 == b % 128
-  claim stop_in(a) == stop_in(b) and a % 4 == b % 4
+  require a >= 0, b >= 0, packed32.origin_in(a) == packed32.origin_in(b)
+  claim packed32.place_in(a) == packed32.place_in(b)
+    and packed32.breaks_in(a) == packed32.breaks_in(b)
 }
 
 pub proof fn arrival_has_origin(day: Day, visited: SiteSet, taken: BreakCount, place: Place) {
@@ -112,12 +119,12 @@ pub proof fn arrival_has_origin(day: Day, visited: SiteSet, taken: BreakCount, p
 
   require arrives < unreached
 
-  claim arrives % 4 <= taken and has_origin(day, visited, arrives)
-  claim arrives / 128
-    == after_breaks(day, arrives % 4, taken, origin_time(day, visited, arrives))
-      + trip(day, stop_in(arrives), place)
+  claim packed32.breaks_in(arrives) <= taken and has_origin(day, visited, arrives)
+  claim packed32.time_in(arrives)
+    == after_breaks(day, packed32.breaks_in(arrives), taken, origin_time(day, visited, arrives))
+      + trip(day, packed32.place_in(arrives), place)
 
-  departure_has_origin(day, visited, taken, stop_in(arrives))
+  departure_has_origin(day, visited, taken, packed32.place_in(arrives))
 }
 
 // How many breaks she had had when she arrived, on her way to being ready at a place.
@@ -145,8 +152,8 @@ proof fn ready_has_arrival(day: Day, visited: SiteSet, taken: BreakCount, place:
 
   spec had = taken_on_arrival(day, visited, taken, place)
   spec arrives = arrival(day, visited, had, place)
-  claim arrives < unreached and arrives % 128 == free % 128
-  claim free / 128 == after_breaks(day, had, taken, arrives / 128)
+  claim arrives < unreached and packed32.origin_in(arrives) == packed32.origin_in(free)
+  claim packed32.time_in(free) == after_breaks(day, had, taken, packed32.time_in(arrives))
 
   if had < taken { ready_has_arrival(day, visited, taken - 1, place) }
 }
@@ -154,21 +161,22 @@ proof fn ready_has_arrival(day: Day, visited: SiteSet, taken: BreakCount, place:
 pub proof fn step_back(day: Day, visited: SiteSet, packed: Int) {
   require visited != 0, has_origin(day, visited, packed)
 
-  spec last = stop_in(packed)
+  spec last = packed32.place_in(packed)
+  spec taken = packed32.breaks_in(packed)
   spec before = without_site(visited, last)
-  spec state = cell(day, before, packed % 4, last)
+  spec state = cell(day, before, taken, last)
   claim has(visited, last)
     and last < day.sites.size
     and has_origin(day, before, state)
-    and state % 4 <= packed % 4
+    and packed32.breaks_in(state) <= taken
   claim before < visited and before.count_ones() == visited.count_ones() - 1
   claim with_site(before, last) == visited and visited & ~(1 << last) == before
   claim route(day, visited, packed)
-    == route(day, before, state) + [Stop { site: last, breaks_before: packed % 4 }]
+    == route(day, before, state) + [Stop { site: last, breaks_before: taken }]
 
-  had = taken_on_arrival(day, before, packed % 4, last)
+  had = taken_on_arrival(day, before, taken, last)
   sets.removing(visited, last)
-  ready_has_arrival(day, before, packed % 4, last)
+  ready_has_arrival(day, before, taken, last)
   arrival_has_origin(day, before, had, last)
   same_origin(state, arrival(day, before, had, last))
 }
@@ -177,11 +185,11 @@ pub proof fn homecoming_has_origin(day: Day, visited: SiteSet) {
   require is_in_time(day, visited)
 
   spec back = homecoming(day, visited)
-  claim has_origin(day, visited, back) and back % 4 <= day.breaks.size
+  claim has_origin(day, visited, back) and packed32.breaks_in(back) <= day.breaks.size
 
   prove every taken in 0..=day.breaks.size {
     if back == arrival(day, visited, taken, office) {
-      has_origin(day, visited, back) and back % 4 <= taken
+      has_origin(day, visited, back) and packed32.breaks_in(back) <= taken
     }
   } by {
     arrival_has_origin(day, visited, taken, office)
@@ -195,12 +203,14 @@ proof fn route_has_its_sites(day: Day, visited: SiteSet, packed: Int) {
   spec order = route(day, visited, packed)
   claim every site in 0..max_sites { timing.has_stop(order, site) == has(visited, site) }
   claim sites_of_order(order) == visited
-  claim timing.last_place(order) == stop_in(packed) and timing.breaks_had(order) == packed % 4
+  claim timing.last_place(order) == packed32.place_in(packed)
+    and timing.breaks_had(order) == packed32.breaks_in(packed)
 
   if visited != 0 {
-    before = without_site(visited, stop_in(packed))
+    (last, taken) = (packed32.place_in(packed), packed32.breaks_in(packed))
+    before = without_site(visited, last)
     step_back(day, visited, packed)
-    route_has_its_sites(day, before, cell(day, before, packed % 4, stop_in(packed)))
+    route_has_its_sites(day, before, cell(day, before, taken, last))
   }
 }
 
@@ -210,7 +220,7 @@ proof fn route_keeps_time(day: Day, visited: SiteSet, packed: Int) {
   claim timing.finish_of(day, route(day, visited, packed)) <= origin_time(day, visited, packed)
 
   if visited != 0 {
-    (last, taken) = (stop_in(packed), packed % 4)
+    (last, taken) = (packed32.place_in(packed), packed32.breaks_in(packed))
     before = without_site(visited, last)
     (state, had) = (cell(day, before, taken, last), taken_on_arrival(day, before, taken, last))
     arrives = arrival(day, before, had, last)
@@ -220,23 +230,31 @@ proof fn route_keeps_time(day: Day, visited: SiteSet, packed: Int) {
     ready_has_arrival(day, before, taken, last)
     arrival_has_origin(day, before, had, last)
     same_origin(state, arrives)
-    starts = max(ready(day, before, taken, last) / 128, day.sites[last].window.opens)
+    starts = max(packed32.time_in(ready(day, before, taken, last)), day.sites[last].window.opens)
     stop = Stop { site: last, breaks_before: taken }
     free = origin_time(day, before, state)
-    timing.one_more_stop(day, route(day, before, state), stop, free, had, arrives / 128, starts)
+    timing.one_more_stop(
+      day,
+      route(day, before, state),
+      stop,
+      free,
+      had,
+      packed32.time_in(arrives),
+      starts,
+    )
   }
 }
 
 // If she makes no visits, she's back as the day begins.
 pub proof fn staying_at_the_office(day: Day) {
   require breaks_fit(day)
-  claim homecoming(day, 0) == 128 * day.hours.opens + 4 * office
+  claim homecoming(day, 0) == packed32.of(day.hours.opens, office, 0)
 
   homecoming_is_least(day, 0, day.breaks.size + 1)
   arrival_is_least(day, 0, 0, office)
   prove every taken in 0..=day.breaks.size {
     if arrival(day, 0, taken, office) < unreached {
-      arrival(day, 0, taken, office) >= 128 * day.hours.opens + 4 * office
+      arrival(day, 0, taken, office) >= packed32.of(day.hours.opens, office, 0)
     }
   } by {
     arrival_has_origin(day, 0, taken, office)
