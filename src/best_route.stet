@@ -4,9 +4,10 @@
 import ./day { Day, Place, SiteId, max_sites, minutes_per_day, office }
 import ./itinerary { Itinerary, Visit, is_feasible, is_visited }
 import ./merit { done_by, place_after, place_next, sites_of, time_after }
+import ./packed16
 import ./recurrence { back_at, is_in_time }
 import ./sets { SiteSet, has, with_site, without_site }
-import ./without_breaks { arrival, arrival_is_least, cell, is_reached, route, step_back }
+import ./without_breaks { arrival16, arrival16_is_least, cell16, is_reached, route, step_back }
 
 pub spec fn order_of(itinerary: Itinerary) -> [SiteId] { itinerary.visits.map(visit => visit.site) }
 
@@ -18,7 +19,7 @@ pub spec fn is_on_course(day: Day, itinerary: Itinerary, count: Int) -> Bool {
 
   (from, to) = (place_after(itinerary, count), place_next(itinerary, count))
   arrives = time_after(day.hours.opens, itinerary, count) + day.travel[from][to]
-  arrival(day, done_by(itinerary, count), to) == 32 * arrives + from
+  arrival16(day, done_by(itinerary, count), to) == packed16.of(arrives, from)
 }
 
 pub spec fn is_quickest(day: Day, sites: SiteSet, itinerary: Itinerary) -> Bool {
@@ -47,7 +48,7 @@ spec fn rewound(day: Day, sites: SiteSet, steps: Int) -> (SiteSet, Place) {
 
   if steps <= 0 { return (sites, office) }
   (visited, place) = rewound(day, sites, steps - 1)
-  last = arrival(day, visited, place) % 32
+  last = packed16.place_in(arrival16(day, visited, place))
   if has(visited, last) { (without_site(visited, last), last) } else { (0, office) }
 }
 
@@ -55,9 +56,9 @@ spec fn rewound(day: Day, sites: SiteSet, steps: Int) -> (SiteSet, Place) {
 spec fn visit_at(day: Day, point: (SiteSet, Place)) -> Visit {
   opaque
   site = min(point.1, max_sites - 1)
-  finishes = min(cell(day, point.0, site) / 32, minutes_per_day)
+  finishes = min(packed16.time_in(cell16(day, point.0, site)), minutes_per_day)
   duration = day.sites.get(site)?.duration else 0
-  arrives = min(arrival(day, point.0, site) / 32, minutes_per_day)
+  arrives = min(packed16.time_in(arrival16(day, point.0, site)), minutes_per_day)
   Visit { site, arrives, starts: max(finishes - duration, 0), finishes }
 }
 
@@ -92,14 +93,15 @@ proof fn one_visit(day: Day, sites: SiteSet, steps: Int) {
   spec after = rewound(day, sites, steps - 1)
   spec visit = visit_at(day, before)
   claim visit.site == before.1 and after.0 == with_site(before.0, visit.site)
-  claim keeps_rules(day, before.0, visit) and visit.arrives == arrival(day, before.0, before.1) / 32
-  claim arrival(day, after.0, after.1)
-    == 32 * (visit.finishes + day.travel[visit.site][after.1]) + visit.site
+  claim keeps_rules(day, before.0, visit)
+    and visit.arrives == packed16.time_in(arrival16(day, before.0, before.1))
+  claim arrival16(day, after.0, after.1)
+    == packed16.of(visit.finishes + day.travel[visit.site][after.1], visit.site)
   claim route(day, after.0, after.1) == route(day, before.0, before.1) + [visit.site]
 
   rewinding(day, sites, steps - 1)
   step_back(day, after.0, after.1)
-  arrival_is_least(day, after.0, after.1)
+  arrival16_is_least(day, after.0, after.1)
   without_breaks.cell_follows_arrival(day, before.0, before.1)
 }
 

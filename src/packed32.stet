@@ -10,7 +10,7 @@ pub type Packed32 = u32
 // The times have room to spare, so that a trip can be added even to `unreached`.
 pub type PackedTime = Int where 0 <= it < 1 << 14
 
-pub const place_bits = 5
+const place_bits = 5
 const break_bits = 2
 const origin_bits = place_bits + break_bits
 

@@ -12,7 +12,7 @@ import ./day { Day, Place, SiteId, TimeOfDay, max_sites, office }
 import ./itinerary { Itinerary }
 import ./limits { Limits, Span, Spans, span_lanes, too_long }
 import ./merit { done_by, place_after, place_next, time_after }
-import ./packed32 { place_bits }
+import ./packed16 { Packed16 }
 import ./recurrence { back_at }
 import ./sets { SiteSet, below, each_site, has, is_subset, only, with_site, without_site }
 import ./spanning { is_path, ticks_of }
@@ -20,7 +20,7 @@ import ./tolls {
   Legs, Tolls, is_a_path_in_time, max_toll, site_lanes, sites_between, ticks_per_minute,
 }
 import ./trees { Batch, Extras, Trees, batch_size, set_in_lane }
-import ./without_breaks { arrival, cell }
+import ./without_breaks { arrival16, cell16 }
 
 pub data Route { order: List<SiteId>, returns: TimeOfDay }
 
@@ -56,41 +56,8 @@ const narrow_layer = 64
 
 // It takes four bytes. `packed` is the finishing time above the previous stop. The states that
 // extend one set are stored together, and the first of them is marked.
-type State { packed: u16, last: Stop, is_first: Bool }
+type State { packed: Packed16, last: Stop, is_first: Bool }
 type Stop = u8 where it <= office
-
-// It's the packing of packed32.stet without the breaks. That fits in half the bits, for any time up
-// to `too_long`.
-inline fn pack(time: Span, stop: u16) -> u16 {
-  require stop < 1 << place_bits
-  claim time_of(result) == time and stop_of(result) == stop
-  claim result == 32 * time + stop
-
-  (time << place_bits) | stop
-}
-
-inline fn time_of(packed: u16) -> Int { packed >> place_bits }
-inline fn stop_of(packed: u16) -> Int { packed & ((1 << place_bits) - 1) }
-
-// A state's finishing time, above its own site.
-inline fn State.departure(self) -> u16 {
-  claim time_of(result) == time_of(@packed) and stop_of(result) == @last
-  claim result == 32 * (@packed / 32) + @last
-
-  (@packed >> place_bits << place_bits) | u16(@last)
-}
-
-// A trip is packed with a stop of 0. A sum that doesn't fit is later than any day ends.
-inline fn after_trip(departure: u16, trip: u16) -> u16 {
-  spec arrives = time_of(departure) + time_of(trip)
-  claim if stop_of(trip) == 0 and arrives <= too_long {
-    time_of(result) == arrives and stop_of(result) == stop_of(departure)
-  }
-
-  claim if arrives > too_long { time_of(result) > too_long }
-
-  departure.saturating_add(trip)
-}
 
 // The states of the current layer that have the same sites left. They're chained through `links`.
 type Group { left: u32, head: u32 }
@@ -102,7 +69,7 @@ const max_slot_bits = 18
 const hash_factor: u32 = 0x9e37_79b1
 
 // A packed time and stop for each place.
-type Arrivals = [u16; span_lanes]
+type Arrivals = [Packed16; span_lanes]
 
 // The ticks that a visit to each site has to spare, going by its bound.
 type Slacks = [i16; span_lanes]
@@ -142,7 +109,7 @@ pub type Router {
   slacks: List<i16> = [],
 }
   claim every from in 0..=max_sites {
-    every to in 0..span_lanes { @trips[from][to] == 32 * @limits.trips[from][to] }
+    every to in 0..span_lanes { @trips[from][to] == packed16.delay(@limits.trips[from][to]) }
   }
   claim every nibble in 0..nibbles { is_nibble_table(@cutoffs[nibble], @limits, nibble, 16) }
 
@@ -152,7 +119,7 @@ pub simd fn Router.new(limits: Limits) -> Router {
   var trips = [[u16(0); span_lanes]; max_sites + 1]
   var cutoffs = [[[Span(too_long); span_lanes]; 16]; nibbles]
   for from in 0..max_sites + 1 {
-    for to in 0..span_lanes { trips[from][to] = pack(limits.trips[from][to], 0) }
+    for to in 0..span_lanes { trips[from][to] = packed16.pack(limits.trips[from][to], 0) }
   }
 
   for nibble in 0..nibbles { cutoffs[nibble] = nibble_table(limits, nibble) }
@@ -244,9 +211,9 @@ pub fn Router.quickest(
     }
   }
 
-  if time_of(arrives) > deadline { return Outcome { route: none, is_certain } }
-  order = @order_ending_at(stop_of(arrives), proof_only(Goal { sites, deadline, best }))
-  Outcome { route: Route { order, returns: time_of(arrives) }, is_certain }
+  if packed16.time_of(arrives) > deadline { return Outcome { route: none, is_certain } }
+  order = @order_ending_at(packed16.place_of(arrives), proof_only(Goal { sites, deadline, best }))
+  Outcome { route: Route { order, returns: packed16.time_of(arrives) }, is_certain }
 }
 
 // The first layer has one state, at the office. Group 0 is never used, so that 0 is an empty slot.
@@ -259,7 +226,12 @@ fn Router.start(edit self, sites: SiteSet) {
   @groups.clear()
   @links.clear()
   (@layer_start, @group_count) = (0, 2)
-  @states.push(State { packed: pack(u16(@limits.opens), office), last: office, is_first: false })
+  @states.push(State {
+    packed: packed16.pack(u16(@limits.opens), office),
+    last: office,
+    is_first: false,
+  })
+
   @groups.grow_by(2, Group { left: u32(sites), head: 0 })
   @links.push(end_of_chain)
   @entries = proof_only([entry_of(@states[0], sites, -1)])
@@ -443,9 +415,9 @@ inline fn Router.keep_earlier(self, edit arrivals: Arrivals, state: State) {
     arrivals[place] == min((old arrivals)[place], arrival_by(@limits, entry_of(state, 0, 0), place))
   }
 
-  departure = state.departure()
+  departure = packed16.with_place(state.packed, state.last)
   for k in 0..span_lanes {
-    arrivals[k] = min(arrivals[k], after_trip(departure, @trips[state.last][k]))
+    arrivals[k] = min(arrivals[k], packed16.after_trip(departure, @trips[state.last][k]))
   }
 }
 
@@ -506,10 +478,10 @@ inline fn Router.make_visits(
 
   var starts = [Span(0); span_lanes]
   for k in 0..span_lanes {
-    starts[k] = min(max(times[k] >> place_bits, @limits.earliest[k]), too_long)
+    starts[k] = min(max(packed16.time_of(times[k]), @limits.earliest[k]), too_long)
     slacks[k] = room - i16(starts[k]) * ticks_per_minute - entering[k]
     finishes = min(starts[k] + @limits.durations[k], too_long)
-    times[k] = pack(finishes, times[k] & ((1 << place_bits) - 1))
+    times[k] = packed16.pack(finishes, packed16.place_of(times[k]))
   }
 
   starts
@@ -746,7 +718,7 @@ inline fn slot_for(slots: [u16], groups: [Group], count: Size, left: u32) -> Siz
 }
 
 // The last layer has one group, with no sites left.
-simd fn Router.earliest_return(self) -> u16 {
+simd fn Router.earliest_return(self) -> Packed16 {
   require @group_count > 1
   proved require @is_stored() and @has_layer() and every entry in @layer { entry.left == 0 }
   claim result == earliest(@limits, @layer, 0, office)
@@ -796,7 +768,7 @@ fn Router.order_ending_at(self, last: Place, goal: ProofOnly<Goal>) -> List<Site
 
     if (@sources[source] == left | only(stop)) & (state.last == stop) {
       order.push(stop)
-      (left, stop) = (left | only(stop), stop_of(state.packed))
+      (left, stop) = (left | only(stop), packed16.place_of(state.packed))
     }
 
     source -= Int(state.is_first)

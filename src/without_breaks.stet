@@ -1,67 +1,70 @@
-// The recurrence on a day that has no breaks, as the search that skips states sees it. A time and a
-// stop are packed here as `32 * time + stop`. None of this is compiled.
+// The recurrence on a day that has no breaks, as the search that skips states sees it. A name that
+// ends in 16 is the recurrence's own, repacked as packed16.stet says. None of this is compiled.
 import ./day { Day, Place, SiteId, max_sites, office }
 import ./itinerary { Stop }
-import ./packed32 { unreached }
+import ./packed16
+import ./packed32
 import ./recurrence { homecoming, is_best_below, is_the_answer, trip }
 import ./sets { SiteSet, has, without_site }
 
-pub spec fn arrival(day: Day, visited: SiteSet, place: Place) -> Int {
+pub spec fn arrival16(day: Day, visited: SiteSet, place: Place) -> Int {
   opaque
 
-  claim 0 <= result <= unreached / 4
+  claim 0 <= result <= packed16.unreached()
 
-  recurrence.arrival(day, visited, 0, place) / 4
+  packed16.from_packed32(recurrence.arrival(day, visited, 0, place))
 }
 
-pub spec fn cell(day: Day, before: SiteSet, next: SiteId) -> Int {
+pub spec fn cell16(day: Day, before: SiteSet, next: SiteId) -> Int {
   opaque
 
-  claim result == unreached / 4 or 0 <= result / 32 <= day.hours.closes
+  claim result == packed16.unreached() or 0 <= packed16.time_in(result) <= day.hours.closes
   claim result >= 0
 
-  recurrence.cell(day, before, 0, next) / 4
+  packed16.from_packed32(recurrence.cell(day, before, 0, next))
 }
 
-spec fn arrival_from(day: Day, visited: SiteSet, last: SiteId, place: Place) -> Int {
-  32 * (cell(day, without_site(visited, last), last) / 32 + trip(day, last, place)) + last
+spec fn arrival_from16(day: Day, visited: SiteSet, last: SiteId, place: Place) -> Int {
+  leaves = packed16.time_in(cell16(day, without_site(visited, last), last))
+  packed16.of(leaves + trip(day, last, place), last)
 }
 
-pub proof fn arrival_is_least(day: Day, visited: SiteSet, place: Place) {
-  about arrival(day, visited, place)
+pub proof fn arrival16_is_least(day: Day, visited: SiteSet, place: Place) {
+  about arrival16(day, visited, place)
 
-  spec least = arrival(day, visited, place)
+  spec least = arrival16(day, visited, place)
   claim every last in 0..max_sites {
-    if has(visited, last) { least <= arrival_from(day, visited, last, place) }
+    if has(visited, last) { least <= arrival_from16(day, visited, last, place) }
   }
 
   claim if visited == 0 {
-    least == 32 * (day.hours.opens + trip(day, office, place)) + office
+    least == packed16.of(day.hours.opens + trip(day, office, place), office)
   }
 
-  claim if visited != 0 and least < unreached / 4 {
-    has(visited, least % 32) and least == arrival_from(day, visited, least % 32, place)
+  claim if visited != 0 and least < packed16.unreached() {
+    has(visited, packed16.place_in(least))
+      and least == arrival_from16(day, visited, packed16.place_in(least), place)
   }
 
   recurrence.arrival_is_least(day, visited, 0, place)
 }
 
 pub proof fn cell_follows_arrival(day: Day, before: SiteSet, next: SiteId) {
-  claim cell(day, before, next) == visit_after(day, before, next, arrival(day, before, next))
+  claim cell16(day, before, next) == visit_after16(day, before, next, arrival16(day, before, next))
 }
 
-spec fn visit_after(day: Day, before: SiteSet, next: SiteId, arrives: Int) -> Int {
-  recurrence.visit_after(day, before, next, 4 * arrives) / 4
+spec fn visit_after16(day: Day, before: SiteSet, next: SiteId, arrives: Int) -> Int {
+  packed16.from_packed32(recurrence.visit_after(day, before, next, packed16.to_packed32(arrives)))
 }
 
 pub proof fn back_is_arrival(day: Day, visited: SiteSet) {
   require day.breaks.is_empty()
   claim homecoming(day, visited) == recurrence.arrival(day, visited, 0, office)
-  claim recurrence.back_at(day, visited) == arrival(day, visited, office) / 32
+  claim recurrence.back_at(day, visited) == packed16.time_in(arrival16(day, visited, office))
 }
 
 pub spec fn is_reached(day: Day, visited: SiteSet, place: Place) -> Bool {
-  arrival(day, visited, place) / 32 <= day.hours.closes
+  packed16.time_in(arrival16(day, visited, place)) <= day.hours.closes
 }
 
 // The sites that the previous stops give.
@@ -73,7 +76,7 @@ pub spec fn route(day: Day, visited: SiteSet, place: Place) -> [SiteId] {
 pub proof fn step_back(day: Day, visited: SiteSet, place: Place) {
   require visited != 0, is_reached(day, visited, place)
 
-  spec last = arrival(day, visited, place) % 32
+  spec last = packed16.place_in(arrival16(day, visited, place))
   spec before = without_site(visited, last)
   claim has(visited, last) and last < day.sites.size and is_reached(day, before, last)
   claim before < visited and before.count_ones() == visited.count_ones() - 1

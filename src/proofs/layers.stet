@@ -3,7 +3,8 @@
 part of routes
 
 spec fn arrival_by(limits: Limits, entry: Entry, place: Place) -> Int {
-  min(32 * (entry.packed / 32 + limits.trips[entry.last][place]) + entry.last, u16.max_value())
+  arrives = packed16.time_in(entry.packed) + limits.trips[entry.last][place]
+  min(packed16.of(arrives, entry.last), u16.max_value())
 }
 
 // The earliest arrival at a place, from the states of a layer that have these sites left.

@@ -5,9 +5,13 @@ part of routes
 spec fn is_sound(day: Day, sites: SiteSet, entry: Entry) -> Bool {
   opaque
   visited = sites & ~entry.left
-  if entry.last == office { return visited == 0 and entry.packed / 32 == day.hours.opens }
+  if entry.last == office {
+    return visited == 0 and packed16.time_in(entry.packed) == day.hours.opens
+  }
+
   has(visited, entry.last)
-    and cell(day, without_site(visited, entry.last), entry.last) / 32 <= entry.packed / 32
+    and packed16.time_in(cell16(day, without_site(visited, entry.last), entry.last))
+      <= packed16.time_in(entry.packed)
 }
 
 spec fn are_sound(day: Day, sites: SiteSet, layer: [Entry]) -> Bool {
@@ -18,7 +22,7 @@ proof fn never_early(limits: Limits, sites: SiteSet, layer: [Entry], left: SiteS
   require limits.are_right(), are_sound(limits.day, sites, layer)
 
   spec found = earliest(limits, layer, left, place)
-  spec least = arrival(limits.day, sites & ~left, place)
+  spec least = arrival16(limits.day, sites & ~left, place)
   claim found == u16.max_value() or found >= least
 
   prove every entry in layer {
@@ -72,7 +76,8 @@ spec fn keeps_up(layer: [Entry], opens: Int, best: Itinerary, count: Int) -> Boo
   require 0 <= count <= best.visits.size
 
   any entry in layer {
-    is_step_of(entry, best, count) and entry.packed / 32 <= time_after(opens, best, count)
+    is_step_of(entry, best, count)
+      and packed16.time_in(entry.packed) <= time_after(opens, best, count)
   }
 }
 
@@ -82,7 +87,7 @@ spec fn are_traced(entries: [Entry], best: Itinerary) -> Bool {
   every at, entry in entries {
     every count in 1..=best.visits.size {
       if is_step_of(entry, best, count) {
-        entry.packed % 32 == place_after(best, count - 1)
+        packed16.place_in(entry.packed) == place_after(best, count - 1)
           and any earlier in 0..at { is_step_of(entries[earlier], best, count - 1) }
       }
     }
@@ -142,7 +147,7 @@ proof fn arrives_exactly(
   spec from = place_after(best, count)
   spec to = place_next(best, count)
   spec arrives = time_after(limits.opens, best, count) + limits.trips[from][to]
-  claim earliest(limits, layer, left_after(best, count), to) == 32 * arrives + from
+  claim earliest(limits, layer, left_after(best, count), to) == packed16.of(arrives, from)
   claim if count == best.visits.size { arrives == best.returns }
 
   prove limits.has_times_of(limits.day)
@@ -174,7 +179,8 @@ proof fn next_is_promising(
   spec left = left_after(best, count)
   spec packed = packed_finish(limits, visit.site, earliest(limits, layer, left, visit.site))
   claim is_promising(limits, layer, legs, deadline, left, visit.site)
-  claim packed / 32 <= visit.finishes and packed % 32 == place_after(best, count)
+  claim packed16.time_in(packed) <= visit.finishes
+    and packed16.place_in(packed) == place_after(best, count)
 
   arrives_exactly(limits, sites, deadline, best, layer, count)
   starts = start_of(limits, visit.site, earliest(limits, layer, left, visit.site))
@@ -201,7 +207,7 @@ proof fn starts_on_track(router: Router, sites: SiteSet, deadline: TimeOfDay, be
 }
 
 spec fn first_entry(limits: Limits, sites: SiteSet) -> Entry {
-  Entry { left: sites, last: office, packed: 32 * limits.opens + office, source: -1 }
+  Entry { left: sites, last: office, packed: packed16.of(limits.opens, office), source: -1 }
 }
 
 proof fn starts_sound(limits: Limits, sites: SiteSet) {
@@ -310,7 +316,7 @@ proof fn steps_back(
   claim is_step_of(entry, best, count)
     == (with_site(entry.left, entry.last) == left | (1 << stop) and entry.last == stop)
   claim if is_step_of(entry, best, count) {
-    entry.packed % 32 == place_after(best, count - 1)
+    packed16.place_in(entry.packed) == place_after(best, count - 1)
       and any earlier in 0..at { is_step_of(entries[earlier], best, count - 1) }
   }
 

@@ -85,10 +85,11 @@ proof fn is_least_cutoff(limits: Limits, left: SiteSet, site: SiteId, starts: In
 }
 
 spec fn start_of(limits: Limits, site: SiteId, arrival: Int) -> Int {
-  min(max(arrival / 32, limits.earliest[site]), too_long)
+  min(max(packed16.time_in(arrival), limits.earliest[site]), too_long)
 }
 
 // A state's finishing time, above the stop that the arrival is from.
 spec fn packed_finish(limits: Limits, site: SiteId, arrival: Int) -> Int {
-  32 * min(start_of(limits, site, arrival) + limits.durations[site], too_long) + arrival % 32
+  finishes = min(start_of(limits, site, arrival) + limits.durations[site], too_long)
+  packed16.of(finishes, packed16.place_in(arrival))
 }
