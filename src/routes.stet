@@ -14,6 +14,7 @@ import ./limits { Limits, Span, Spans, span_lanes, too_long }
 import ./merit { done_by, place_after, place_next, time_after }
 import ./packed16 { Packed16 }
 import ./recurrence { back_at }
+import ./routes/cutoffs { Cutoffs, beats_cutoffs }
 import ./sets { SiteSet, below, each_site, has, is_subset, only, with_site, without_site }
 import ./spanning { is_path, ticks_of }
 import ./tolls {
@@ -82,14 +83,11 @@ type Scratch {
   slacks: [Slacks; batch_size] = [[0; span_lanes]; batch_size],
 }
 
-// A set's cutoffs are looked up four sites at a time.
-const nibbles = max_sites / 4
-
 // It's reused from one set of sites to the next, for its tables and its lists' memory.
 pub type Router {
   pub readonly limits: read Limits,
   trips: [Arrivals; max_sites + 1],
-  cutoffs: [[Spans; 16]; nibbles],
+  cutoffs: Cutoffs,
 
   // Every state so far, and for each run of them, the sites that were left before its visits.
   states: List<State> = [],
@@ -111,35 +109,17 @@ pub type Router {
   claim every from in 0..=max_sites {
     every to in 0..span_lanes { @trips[from][to] == packed16.delay(@limits.trips[from][to]) }
   }
-  claim every nibble in 0..nibbles { is_nibble_table(@cutoffs[nibble], @limits, nibble, 16) }
+  claim @cutoffs.limits == @limits
 
 pub simd fn Router.new(limits: Limits) -> Router {
   claim result.limits == limits
 
   var trips = [[u16(0); span_lanes]; max_sites + 1]
-  var cutoffs = [[[Span(too_long); span_lanes]; 16]; nibbles]
   for from in 0..max_sites + 1 {
     for to in 0..span_lanes { trips[from][to] = packed16.pack(limits.trips[from][to], 0) }
   }
 
-  for nibble in 0..nibbles { cutoffs[nibble] = nibble_table(limits, nibble) }
-
-  Router { limits, trips, cutoffs }
-}
-
-inline fn nibble_table(limits: Limits, nibble: Int) -> [Spans; 16] {
-  require 0 <= nibble < nibbles
-  claim is_nibble_table(result, limits, nibble, 16)
-
-  var table = [[Span(too_long); span_lanes]; 16]
-  for subset in 1..16 {
-    proof one_more_subset(limits, nibble, subset)
-    rest = copy table[subset & (subset - 1)]
-    lowest = limits.cutoffs[4 * nibble + subset.trailing_zeros()]
-    for k in 0..span_lanes { table[subset][k] = min(rest[k], lowest[k]) }
-  }
-
-  table
+  Router { limits, trips, cutoffs: Cutoffs.new(limits) }
 }
 
 // Looks for the quickest route through all of these sites that's back by the deadline. `trees` has
@@ -446,17 +426,11 @@ inline fn Router.try_visits(
     }
   }
 
-  cutoffs = @cutoffs_with(left)
+  cutoffs = @cutoffs.least(left)
 
   // Beyond this range, the test below has the same answer for every site.
   room = i16(latest.clamp(-2 * max_toll, 1 << 14))
   starts = @make_visits(room, entering, edit times, edit slacks)
-  prove every site in 0..max_sites {
-    (starts[site] < cutoffs[site]) == beats_cutoffs(@limits, left, site, starts[site])
-  } by {
-    is_least_cutoff(@limits, left, site, starts[site], nibbles)
-  }
-
   allowed = masks.bitmask_x32(k => (starts[k] < cutoffs[k]) & (slacks[k] >= 0))
 
   u32(left) & allowed
@@ -525,19 +499,6 @@ inline fn Router.add_states(
     is_first = false
     if @effort is :hasty { @slacks.push(slacks[next]) }
   })
-}
-
-// Each visit has to start before its cutoff, or else one of the sites that are left is missed.
-inline fn Router.cutoffs_with(self, left: SiteSet) -> Spans {
-  claim every site in 0..span_lanes { result[site] == least_cutoff(@limits, left, site, nibbles) }
-
-  var cutoffs = copy @cutoffs[0][left & 15]
-  for nibble in 1..nibbles {
-    more = @cutoffs[nibble][(left >> (4 * nibble)) & 15]
-    for k in 0..span_lanes { cutoffs[k] = min(cutoffs[k], more[k]) }
-  }
-
-  cutoffs
 }
 
 // Drops all but the `narrow_layer` newest states that have the most slack.
