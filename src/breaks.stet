@@ -94,29 +94,35 @@ pub fn first_misfit(day: Day) -> Size? {
 
 // What has to be done between two stops, once she's `free`: a trip, and the breaks from `had` up to
 // `count`. Her only choice is how many she has had when she sets off, which is `before_drive`.
-pub spec data Leg { had: Int, count: Int, free: Int, trip: Minutes }
+pub spec data Transfer { had: Int, count: Int, free: Int, trip: Minutes }
 
-pub spec fn Leg.arrives(self, day: Day, before_drive: Int) -> Int {
+pub spec fn Transfer.arrives(self, day: Day, before_drive: Int) -> Int {
   after_breaks(day, @had, before_drive, @free) + @trip
 }
 
-pub spec fn Leg.ends(self, day: Day, before_drive: Int) -> Int {
+pub spec fn Transfer.ends(self, day: Day, before_drive: Int) -> Int {
   after_breaks(day, before_drive, @count, @arrives(day, before_drive))
 }
 
-pub spec fn Leg.allows(self, day: Day, before_drive: Int) -> Bool {
+pub spec fn Transfer.allows(self, day: Day, before_drive: Int) -> Bool {
   can_take(day, @had, before_drive, @free)
     and can_take(day, before_drive, @count, @arrives(day, before_drive))
 }
 
-pub spec fn Leg.can_keep_to(self, day: Day, before_drive: Int, arrives: Int, ends: Int) -> Bool {
+pub spec fn Transfer.can_keep_to(
+  self,
+  day: Day,
+  before_drive: Int,
+  arrives: Int,
+  ends: Int,
+) -> Bool {
   @had <= before_drive <= @count
     and @arrives(day, before_drive) <= arrives
     and after_breaks(day, before_drive, @count, arrives) <= ends
 }
 
 // The soonest that it can end, if she has had at most this many breaks when she sets off.
-pub spec fn Leg.soonest_end(self, day: Day, most: Int) -> Int {
+pub spec fn Transfer.soonest_end(self, day: Day, most: Int) -> Int {
   opaque
 
   decreases max(most - @had + 1, 0)
@@ -130,44 +136,44 @@ pub spec fn Leg.soonest_end(self, day: Day, most: Int) -> Int {
 // When she reaches a stop, and when the breaks that she takes on arriving are over.
 pub data Journey { arrives: Int, ends: Int }
 
-// It has the leg's trip, and the breaks that `taken_breaks` adds to `before`. None of those
+// It has the transfer's trip, and the breaks that `taken_breaks` adds to `before`. None of those
 // overlap, and she only waits for a window.
 pub spec fn Journey.is_made(
   self,
   day: Day,
-  leg: Leg,
+  transfer: Transfer,
   before: [TakenBreak],
   taken_breaks: [TakenBreak],
 ) -> Bool {
-  leaves = @arrives - leg.trip
+  leaves = @arrives - transfer.trip
   before.is_prefix_of(taken_breaks)
-    and taken_breaks.size == leg.count
+    and taken_breaks.size == transfer.count
     and are_taken(day, taken_breaks)
     and are_over(taken_breaks, @ends)
-    and leg.free <= leaves
+    and transfer.free <= leaves
     and @arrives <= @ends
     and is_clear(taken_breaks, leaves, @arrives)
-    and (leaves == leg.free or one_ends_at(taken_breaks, leaves))
+    and (leaves == transfer.free or one_ends_at(taken_breaks, leaves))
     and (@ends == @arrives or one_ends_at(taken_breaks, @ends))
     and every id in before.size..taken_breaks.size {
       starts = taken_breaks[id].starts
-      leg.free <= starts
-        and (starts == leg.free or starts == @arrives or is_held_up(day, taken_breaks, id))
+      transfer.free <= starts
+        and (starts == transfer.free or starts == @arrives or is_held_up(day, taken_breaks, id))
     }
 }
 
 // No choice that the windows allow has fewer breaks before the drive, or gets her on any sooner.
 pub spec fn drives_first(
   day: Day,
-  leg: Leg,
+  transfer: Transfer,
   journey: Journey?,
   taken_breaks: [TakenBreak],
 ) -> Bool {
-  every before_drive in leg.had..=leg.count {
-    if leg.allows(day, before_drive) {
+  every before_drive in transfer.had..=transfer.count {
+    if transfer.allows(day, before_drive) {
       journey is some(made)
-        and made.arrives <= leg.arrives(day, before_drive)
-        and made.ends <= leg.ends(day, before_drive)
+        and made.arrives <= transfer.arrives(day, before_drive)
+        and made.ends <= transfer.ends(day, before_drive)
         and every id in max(before_drive, 0)..taken_breaks.size {
           made.arrives <= taken_breaks[id].starts
         }
@@ -184,27 +190,27 @@ pub fn journey(
   trip: Minutes,
   edit taken_breaks: List<TakenBreak>,
 ) -> Journey? {
-  spec leg = Leg { had: old taken_breaks.size, count, free, trip }
+  spec transfer = Transfer { had: old taken_breaks.size, count, free, trip }
   proved require are_taken(day, taken_breaks)
     and are_over(taken_breaks, free)
     and day.hours.opens <= free
-  claim if result is some(made) { made.is_made(day, leg, old taken_breaks, taken_breaks) }
-  claim drives_first(day, leg, result, taken_breaks)
-  claim if result is some(made) { leg.soonest_end(day, count) <= made.ends }
+  claim if result is some(made) { made.is_made(day, transfer, old taken_breaks, taken_breaks) }
+  claim drives_first(day, transfer, result, taken_breaks)
+  claim if result is some(made) { transfer.soonest_end(day, count) <= made.ends }
 
   had = taken_breaks.size
   for before_drive in had..count + 1 {
     invariant (old taken_breaks).is_prefix_of(taken_breaks)
-    invariant every fewer in had..before_drive { not leg.allows(day, fewer) }
+    invariant every fewer in had..before_drive { not transfer.allows(day, fewer) }
 
     taken_breaks.truncate(had)
     leaves = take_until(day, before_drive, free, edit taken_breaks) else continue
     arrives = leaves + trip
     if take_until(day, count, arrives, edit taken_breaks) is some(ends) {
       prove every more in before_drive..=count {
-        arrives <= leg.arrives(day, more) and ends <= leg.ends(day, more)
+        arrives <= transfer.arrives(day, more) and ends <= transfer.ends(day, more)
       } by {
-        driving_first_is_no_worse(day, leg, before_drive, more)
+        driving_first_is_no_worse(day, transfer, before_drive, more)
       }
 
       return Journey { arrives, ends }
@@ -226,27 +232,27 @@ pub spec fn one_opens_at(day: Day, taken_breaks: [TakenBreak], time: Int) -> Boo
 // have been ready for sooner.
 pub spec fn is_just_in_time(
   day: Day,
-  leg: Leg,
+  transfer: Transfer,
   due: Int,
   taken_breaks: [TakenBreak],
   arrives: Int,
 ) -> Bool {
-  leaves = arrives - leg.trip
-  has_slack = any at_office in 0..=leg.count { leg.ends(day, at_office) < due }
-  taken_breaks.size == leg.count
+  leaves = arrives - transfer.trip
+  has_slack = any at_office in 0..=transfer.count { transfer.ends(day, at_office) < due }
+  taken_breaks.size == transfer.count
     and are_taken(day, taken_breaks)
     and are_over(taken_breaks, due)
-    and leg.free <= leaves
+    and transfer.free <= leaves
     and arrives <= due
     and is_clear(taken_breaks, leaves, arrives)
     and (arrives == due or any taken in taken_breaks { taken.starts == arrives })
-    and (leaves == leg.free
+    and (leaves == transfer.free
       or one_ends_at(taken_breaks, leaves)
       or one_opens_at(day, taken_breaks, arrives)
       or (arrives == due and has_slack))
     and (arrives == due or one_ends_at(taken_breaks, due) or has_slack)
     and every id, taken in taken_breaks {
-      taken.starts == leg.free or taken.starts == arrives or is_held_up(day, taken_breaks, id)
+      taken.starts == transfer.free or taken.starts == arrives or is_held_up(day, taken_breaks, id)
     }
 }
 
@@ -259,13 +265,13 @@ pub fn leave_just_in_time(
   due: TimeOfDay,
   edit taken_breaks: List<TakenBreak>,
 ) -> TimeOfDay? {
-  spec leg = Leg { had: 0, count: old taken_breaks.size, free: day.hours.opens, trip }
+  spec transfer = Transfer { had: 0, count: old taken_breaks.size, free: day.hours.opens, trip }
   proved require taken_breaks.size <= day.breaks.size
-  claim if result is some(arrives) { is_just_in_time(day, leg, due, taken_breaks, arrives) }
+  claim if result is some(arrives) { is_just_in_time(day, transfer, due, taken_breaks, arrives) }
 
   // No choice that has her ready in time has more breaks at the office.
-  claim every at_office in 0..=leg.count {
-    if leg.ends(day, at_office) <= due {
+  claim every at_office in 0..=transfer.count {
+    if transfer.ends(day, at_office) <= due {
       result is some(arrives)
         and every id in 0..at_office { taken_breaks[id].finishes <= arrives - trip }
     }

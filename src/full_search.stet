@@ -20,8 +20,8 @@ import ./sets { SiteSet, below, each_site, has, only, set_of, total, with_site, 
 import ./states { States, is_state }
 
 // There's a lane for each place, rounded up to a whole number of vectors.
-const lanes = 24
-type ByPlace = [Packed32; lanes]
+const place_lanes = 24
+type ByPlace = [Packed32; place_lanes]
 
 // Fields are compared in order, and more is better. Mandatory visits are counted, and not required,
 // so that a day that can't hold them all still shows how many it can.
@@ -117,7 +117,7 @@ fn unskipped_sites(day: Day) -> SiteSet {
 fn packed_trips(day: Day) -> [ByPlace; max_sites + 1] {
   claim has_trips(result, day)
 
-  var trips = [[Packed32(0); lanes]; max_sites + 1]
+  var trips = [[Packed32(0); place_lanes]; max_sites + 1]
   for from, row in day.travel {
     for to, minutes in row {
       // All trips of more than a day are equally impossible, and the longest wouldn't fit.
@@ -174,7 +174,7 @@ inline fn Search.go_on_from(
   claim @day == old @day and are_filled(@tables, @day, visited + 1, 0)
   claim result == homecoming(@day, visited)
 
-  var ready = [unreached; lanes], back = unreached, has_route = false
+  var ready = [unreached; place_lanes], back = unreached, has_route = false
   for taken in 0..break_count + 1 {
     invariant @day == old @day and are_filled(@tables, @day, visited, taken)
     invariant back == recurrence.homecoming_among(@day, visited, taken)
@@ -209,7 +209,7 @@ inline fn Search.arrivals_after(self, visited: SiteSet, taken: BreakCount) -> By
   proved require @knows(visited, taken)
   claim every place in 0..=max_sites { result[place] == arrival(@day, visited, taken, place) }
 
-  var arrivals = [unreached; lanes]
+  var arrivals = [unreached; place_lanes]
   if visited == 0 {
     leaves = @after_breaks(0, taken, packed32.pack(@day.hours.opens, office))
     proof leaving_the_office(@day, taken)
@@ -279,11 +279,11 @@ inline fn Search.after_breaks(self, first: Int, end: Int, free: Packed32) -> Pac
 // She either takes this break at the place that she has come to, or arrives there having had it. If
 // those tie, she drives first.
 inline fn Search.rest_on_arriving(self, edit ready: ByPlace, id: Int, arrivals: ByPlace) {
-  claim every place in 0..lanes {
+  claim every place in 0..place_lanes {
     ready[place] == sooner(rested(@day, id, (old ready)[place]), arrivals[place])
   }
 
-  for place in 0..lanes {
+  for place in 0..place_lanes {
     after = @after_break(id, ready[place])
     ready[place] = if packed32.time_of(after) <= packed32.time_of(arrivals[place]) {
       after
@@ -294,12 +294,12 @@ inline fn Search.rest_on_arriving(self, edit ready: ByPlace, id: Int, arrivals: 
 }
 
 inline fn keep_earlier(edit arrivals: ByPlace, leaves: Packed32, trips: ByPlace) {
-  claim every place in 0..lanes {
+  claim every place in 0..place_lanes {
     arrivals[place] == min((old arrivals)[place], leaves +% trips[place])
   }
 
   // Both terms are below 2^21, so this never wraps. A checked sum wouldn't be vectorized.
-  for place in 0..lanes {
+  for place in 0..place_lanes {
     arrivals[place] = min(arrivals[place], leaves +% trips[place])
   }
 }

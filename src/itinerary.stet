@@ -3,8 +3,8 @@
 part proofs/itinerary
 
 import ./breaks {
-  Journey, Leg, TakenBreak, are_over, are_taken, drives_first, is_clear, is_held_up, one_ends_at,
-  taken_by, too_late,
+  Journey, Transfer, TakenBreak, are_over, are_taken, drives_first, is_clear, is_held_up,
+  one_ends_at, taken_by, too_late,
 }
 import ./day { BreakCount, Day, Minutes, Place, SiteId, TimeOfDay, office }
 import ./timing { breaks_had, can_be_back, finish_of }
@@ -203,12 +203,12 @@ fn journey_to(
   count: BreakCount,
   edit taken_breaks: List<TakenBreak>,
 ) -> Journey? {
-  spec leg = leg_to(day, earlier, old taken_breaks, place, count)
+  spec transfer = transfer_to(day, earlier, old taken_breaks, place, count)
   proved require is_under_way(day, earlier, taken_breaks)
-  claim if result is some(made) { made.is_made(day, leg, old taken_breaks, taken_breaks) }
-  claim drives_first(day, leg, result, taken_breaks)
-  claim if leg.soonest_end(day, count) <= day.hours.closes {
-    result?.ends == leg.soonest_end(day, count)
+  claim if result is some(made) { made.is_made(day, transfer, old taken_breaks, taken_breaks) }
+  claim drives_first(day, transfer, result, taken_breaks)
+  claim if transfer.soonest_end(day, count) <= day.hours.closes {
+    result?.ends == transfer.soonest_end(day, count)
   }
 
   (free, trip) = match earlier.last() {

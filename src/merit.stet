@@ -1,5 +1,5 @@
 // How itineraries are compared, and their rules in terms of sets. None of this is compiled.
-import ./breaks { Leg, breaks_between, none_between, taken_by }
+import ./breaks { Transfer, breaks_between, none_between, taken_by }
 import ./day { Day, Place, SiteId, max_sites, office }
 import ./itinerary { Itinerary, Visit, drive_time, is_feasible }
 import ./sets { SiteSet, has, total, with_site }
@@ -81,16 +81,18 @@ pub proof fn feasible_journey(day: Day, rival: Itinerary, count: Int) {
   spec arrives = next_arrival(rival, count)
   spec ends = rival.visits.get(count)?.starts else day.hours.closes
   spec trip = drive_time(day, place_after(rival, count), place_next(rival, count))
-  spec leg = Leg {
+  spec transfer = Transfer {
     had: taken_by(taken_breaks, free),
     count: taken_by(taken_breaks, ends),
     free,
     trip,
   }
 
-  claim leg.can_keep_to(day, taken_by(taken_breaks, arrives), arrives, ends)
-  claim 0 <= leg.had and leg.count <= day.breaks.size and if count == 0 { leg.had == 0 }
-  claim leg.count
+  claim transfer.can_keep_to(day, taken_by(taken_breaks, arrives), arrives, ends)
+  claim 0 <= transfer.had
+    and transfer.count <= day.breaks.size
+    and if count == 0 { transfer.had == 0 }
+  claim transfer.count
     == if rival.visits.get(count) is some(visit) {
       taken_by(taken_breaks, visit.finishes)
     } else {

@@ -41,10 +41,10 @@ pub fn leaving_in_time(day: Day, route: Route) -> Route {
   at = route.steps.find_where(step => step.activity is :visit) else return route
   visit = route.steps[at]
   var chosen = List<Step>()
-  for leaving in with_random_breaks(day, [], office) {
+  for leaving in break_choices(day, [], office) {
     trip = day.travel[office][visit.place]
     drive = next_step(day, leaving, :drive, office, trip)
-    for ready in with_random_breaks(day, leaving + [drive], visit.place) {
+    for ready in break_choices(day, leaving + [drive], visit.place) {
       last = ready[ready.size - 1]
       if last.taken != visit.taken or last.ends > visit.starts { continue }
       chosen = ready + route.steps[at..]
@@ -58,7 +58,7 @@ pub fn leaving_in_time(day: Day, route: Route) -> Route {
 
 fn add_routes(day: Day, course: [Int]?, done: [Int], steps: [Step], edit routes: List<Route>) {
   here = done.last() else office
-  for leaving in with_random_breaks(day, steps, here) {
+  for leaving in break_choices(day, steps, here) {
     if here != office {
       add_return(day, done, leaving, day.travel[here][office], edit routes)
     }
@@ -70,7 +70,7 @@ fn add_routes(day: Day, course: [Int]?, done: [Int], steps: [Step], edit routes:
       drive = next_step(day, leaving, :drive, here, day.travel[here][id])
       if drive.ends > site.window.closes { continue }
 
-      for ready in with_random_breaks(day, leaving + [drive], id) {
+      for ready in break_choices(day, leaving + [drive], id) {
         visit = next_step(day, ready, :visit, id, site.duration, site.window.opens)
         if visit.starts <= site.window.closes {
           add_routes(day, course, done + [id], ready + [visit], edit routes)
@@ -84,7 +84,7 @@ fn add_return(day: Day, order: [Int], earlier: [Step], trip: Int, edit routes: L
   drive = next_step(day, earlier, :drive, order.last() else office, trip)
   mandatory_count = order.count(id => day.sites[id].is_mandatory)
   priority = order.sum(id => Int(day.sites[id].priority))
-  for steps in with_random_breaks(day, earlier + [drive], office) {
+  for steps in break_choices(day, earlier + [drive], office) {
     if drive.ends <= day.hours.closes and steps.last()?.taken == day.breaks.size {
       routes.push(Route { order, steps, mandatory_count, priority, returns: drive.ends })
     }
@@ -92,12 +92,12 @@ fn add_return(day: Day, order: [Int], earlier: [Step], trip: Int, edit routes: L
 }
 
 // Returns these steps alone, and then with each further break that she could take at this place.
-fn with_random_breaks(day: Day, steps: [Step], place: Int) -> List<List<Step>> {
+fn break_choices(day: Day, steps: [Step], place: Int) -> List<List<Step>> {
   alone: List<List<Step>> = [steps]
   wanted = day.breaks.get(steps.last()?.taken else 0) else return alone
   rest = next_step(day, steps, :rest, place, wanted.duration, wanted.window.opens)
   if rest.starts > wanted.window.closes or rest.ends > day.hours.closes { return alone }
-  alone + with_random_breaks(day, steps + [rest], place)
+  alone + break_choices(day, steps + [rest], place)
 }
 
 fn next_step(

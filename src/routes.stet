@@ -57,8 +57,8 @@ const narrow_layer = 64
 
 // It takes four bytes. `packed` is the finishing time above the previous stop. The states that
 // extend one set are stored together, and the first of them is marked.
-type State { packed: Packed16, last: Stop, is_first: Bool }
-type Stop = u8 where it <= office
+type State { packed: Packed16, last: ShortPlace, is_first: Bool }
+type ShortPlace = u8 where it <= office
 
 // The states of the current layer that have the same sites left. They're chained through `links`.
 type Group { left: u32, head: u32 }

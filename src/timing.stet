@@ -1,6 +1,6 @@
 // The soonest that she can get through a given order, as a formula. `schedule` claims to keep to
 // it, and no itinerary in that order beats it. None of this is compiled.
-import ./breaks { Leg, taken_by, too_late }
+import ./breaks { Transfer, taken_by, too_late }
 import ./day { BreakCount, Day, Place, TimeOfDay, office }
 import ./itinerary { Itinerary, Stop, drive_time, keeps_order }
 import ./merit { place_after, time_after }
@@ -19,8 +19,14 @@ pub spec fn may_follow(day: Day, order: [Stop], id: Int) -> Bool {
     and every first in site.prerequisites { has_stop(order, first) }
 }
 
-pub spec fn leg_after(day: Day, order: [Stop], free: Int, place: Place, count: Int) -> Leg {
-  Leg { had: breaks_had(order), count, free, trip: drive_time(day, last_place(order), place) }
+pub spec fn transfer_after(
+  day: Day,
+  order: [Stop],
+  free: Int,
+  place: Place,
+  count: Int,
+) -> Transfer {
+  Transfer { had: breaks_had(order), count, free, trip: drive_time(day, last_place(order), place) }
 }
 
 // When its last visit finishes, or `too_late` if it breaks a rule.
@@ -35,17 +41,18 @@ pub spec fn finish_of(day: Day, order: [Stop]) -> Int {
   if free == too_late or not may_follow(day, earlier, stop.site) { return too_late }
 
   site = day.sites[stop.site]
-  leg = leg_after(day, earlier, free, stop.site, stop.breaks_before)
-  starts = max(leg.soonest_end(day, leg.count), site.window.opens)
+  transfer = transfer_after(day, earlier, free, stop.site, stop.breaks_before)
+  starts = max(transfer.soonest_end(day, transfer.count), site.window.opens)
   finishes = starts + site.duration
   if starts <= site.window.closes and finishes <= day.hours.closes { finishes } else { too_late }
 }
 
 // She can then be at the office by this time, and take the rest of her breaks.
 pub spec fn can_be_back(day: Day, order: [Stop], back: Int) -> Bool {
-  leg = leg_after(day, order, finish_of(day, order), office, day.breaks.size)
-  leg.free != too_late and any before_drive in leg.had..=leg.count {
-    leg.arrives(day, before_drive) <= back and leg.ends(day, before_drive) <= day.hours.closes
+  transfer = transfer_after(day, order, finish_of(day, order), office, day.breaks.size)
+  transfer.free != too_late and any before_drive in transfer.had..=transfer.count {
+    transfer.arrives(day, before_drive) <= back
+      and transfer.ends(day, before_drive) <= day.hours.closes
   }
 }
 
@@ -62,38 +69,39 @@ pub proof fn one_more_stop(
   require finish_of(day, order) <= free, may_follow(day, order, stop.site)
 
   spec site = day.sites[stop.site]
-  spec leg = leg_after(day, order, free, stop.site, stop.breaks_before)
+  spec transfer = transfer_after(day, order, free, stop.site, stop.breaks_before)
 
-  require leg.can_keep_to(day, before_drive, arrives, starts)
+  require transfer.can_keep_to(day, before_drive, arrives, starts)
   require site.window.opens <= starts <= site.window.closes,
     starts + site.duration <= day.hours.closes
 
   claim finish_of(day, order + [stop]) <= starts + site.duration
 
-  setting_off_sooner(day, leg, finish_of(day, order), before_drive, arrives, starts)
+  setting_off_sooner(day, transfer, finish_of(day, order), before_drive, arrives, starts)
 }
 
 pub proof fn going_back(day: Day, order: [Stop], free: TimeOfDay, before_drive: Int, back: Int) {
-  spec leg = leg_after(day, order, free, office, day.breaks.size)
+  spec transfer = transfer_after(day, order, free, office, day.breaks.size)
 
-  require finish_of(day, order) <= free, leg.can_keep_to(day, before_drive, back, day.hours.closes)
+  require finish_of(day, order) <= free,
+    transfer.can_keep_to(day, before_drive, back, day.hours.closes)
 
   claim can_be_back(day, order, back)
 
-  setting_off_sooner(day, leg, finish_of(day, order), before_drive, back, day.hours.closes)
+  setting_off_sooner(day, transfer, finish_of(day, order), before_drive, back, day.hours.closes)
 }
 
 proof fn setting_off_sooner(
   day: Day,
-  leg: Leg,
+  transfer: Transfer,
   free: Int,
   before_drive: Int,
   arrives: Int,
   ends: Int,
 ) {
-  require free <= leg.free, leg.can_keep_to(day, before_drive, arrives, ends)
+  require free <= transfer.free, transfer.can_keep_to(day, before_drive, arrives, ends)
 
-  spec sooner = Leg { ..leg, free }
+  spec sooner = Transfer { ..transfer, free }
   claim sooner.arrives(day, before_drive) <= arrives and sooner.ends(day, before_drive) <= ends
 }
 

@@ -45,19 +45,21 @@ proof fn putting_off(day: Day, first: Int, end: Int, free: Int, delay: Int) {
   if end > first { putting_off(day, first, end - 1, free, delay) }
 }
 
-proof fn driving_first_is_no_worse(day: Day, leg: Leg, fewer: Int, more: Int) {
-  require leg.had <= fewer <= more <= leg.count, leg.allows(day, fewer), leg.free < too_late
-  claim leg.arrives(day, fewer) <= leg.arrives(day, more)
-  claim leg.ends(day, fewer) <= leg.ends(day, more)
+proof fn driving_first_is_no_worse(day: Day, transfer: Transfer, fewer: Int, more: Int) {
+  require transfer.had <= fewer <= more <= transfer.count,
+    transfer.allows(day, fewer),
+    transfer.free < too_late
+  claim transfer.arrives(day, fewer) <= transfer.arrives(day, more)
+  claim transfer.ends(day, fewer) <= transfer.ends(day, more)
 
   // The breaks that move to after the drive end at most a trip later, which is no later than she
   // would otherwise have arrived.
-  leaves = after_breaks(day, leg.had, fewer, leg.free)
-  rested = after_breaks(day, fewer, more, leaves + leg.trip)
-  in_two_runs(day, leg.had, fewer, more, leg.free)
-  in_two_runs(day, fewer, more, leg.count, leaves + leg.trip)
-  putting_off(day, fewer, more, leaves, leg.trip)
-  sooner_is_no_worse(day, more, leg.count, rested, leg.arrives(day, more))
+  leaves = after_breaks(day, transfer.had, fewer, transfer.free)
+  rested = after_breaks(day, fewer, more, leaves + transfer.trip)
+  in_two_runs(day, transfer.had, fewer, more, transfer.free)
+  in_two_runs(day, fewer, more, transfer.count, leaves + transfer.trip)
+  putting_off(day, fewer, more, leaves, transfer.trip)
+  sooner_is_no_worse(day, more, transfer.count, rested, transfer.arrives(day, more))
 }
 
 // The breaks that are over by some time are the first ones.

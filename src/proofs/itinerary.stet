@@ -13,14 +13,14 @@ spec fn is_under_way(day: Day, visits: [Visit], taken_breaks: [TakenBreak]) -> B
     and every id in 0..taken_breaks.size { is_break_prompt(day, visits, taken_breaks, id) }
 }
 
-spec fn leg_to(
+spec fn transfer_to(
   day: Day,
   earlier: [Visit],
   taken_breaks: [TakenBreak],
   place: Place,
   count: Int,
-) -> Leg {
-  Leg {
+) -> Transfer {
+  Transfer {
     had: taken_breaks.size,
     count,
     free: free_after(day, earlier),
@@ -40,7 +40,7 @@ proof fn one_more_journey(
   require is_under_way(day, visits, before)
   require journey.is_made(
     day,
-    leg_to(day, visits, before, place, taken_breaks.size),
+    transfer_to(day, visits, before, place, taken_breaks.size),
     before,
     taken_breaks,
   )
@@ -61,7 +61,7 @@ proof fn one_more_visit(
   require is_under_way(day, visits, before), ends_journey(day, journey, visit)
   require journey.is_made(
     day,
-    leg_to(day, visits, before, visit.site, taken_breaks.size),
+    transfer_to(day, visits, before, visit.site, taken_breaks.size),
     before,
     taken_breaks,
   )
@@ -96,7 +96,7 @@ proof fn next_is_open(day: Day, order: [Stop], visits: [Visit], taken_breaks: [T
     taken_breaks.size == breaks_had(order[..at])
 
   spec stop = order[at]
-  spec ends = leg_to(day, visits, taken_breaks, stop.site, stop.breaks_before)
+  spec ends = transfer_to(day, visits, taken_breaks, stop.site, stop.breaks_before)
     .soonest_end(day, stop.breaks_before)
   claim is_open_after(day, visits, stop.site, ends)
   claim day.sites.get(stop.site) is some(site)
