@@ -3,7 +3,7 @@
 // The states are those of full_search.stet, but only the ones that might meet a deadline are made,
 // a layer at a time. No state on a route that does meet it is dropped, so the two find the same
 // route, even among ties. Here a state's set is kept as the sites that are left to visit.
-part proofs/entries, proofs/groups, proofs/layers, proofs/routes, proofs/visits
+part proofs/groups, proofs/layers, proofs/routes, proofs/visits
 
 import masks
 import ./best_route { is_on_course, is_quickest, itinerary_through, order_of, quickest_is_feasible }
@@ -15,7 +15,11 @@ import ./merit { done_by, place_after, place_next, time_after }
 import ./packed16 { Packed16 }
 import ./recurrence { back_at }
 import ./routes/cutoffs { Cutoffs, beats_cutoffs }
-import ./sets { SiteSet, below, each_site, has, is_subset, only, with_site, without_site }
+import ./routes/narrowing { Effort, Narrowing, Slacks }
+import ./routes/store {
+  Entry, Mark, State, Store, Times, entries_stay, entry_of, first_entry, has_entry, stored_entry,
+}
+import ./sets { SiteSet, has, is_subset, only, with_site, without_site }
 import ./spanning { is_path, ticks_of }
 import ./tolls {
   Legs, Tolls, is_a_path_in_time, max_toll, site_lanes, sites_between, ticks_per_minute,
@@ -29,10 +33,6 @@ pub data Route { order: List<SiteId>, returns: TimeOfDay }
 pub spec fn Route.is_through(self, day: Day, sites: SiteSet) -> Bool {
   @order == without_breaks.route(day, sites, office) and @returns == back_at(day, sites)
 }
-
-// A hasty search keeps only the most promising states once a layer gets wide. It may then miss the
-// quickest route, or every route, but one that it finds gives a thorough search a close deadline.
-pub type Effort = hasty | thorough
 
 pub data Outcome { route: Route?, is_certain: Bool }
 
@@ -51,15 +51,6 @@ pub spec fn Outcome.is_right(
   }
 }
 
-// A layer is wide if it has more states than this. It and those after it are cut to `narrow_layer`.
-const wide_layer = 500
-const narrow_layer = 64
-
-// It takes four bytes. `packed` is the finishing time above the previous stop. The states that
-// extend one set are stored together, and the first of them is marked.
-type State { packed: Packed16, last: ShortPlace, is_first: Bool }
-type ShortPlace = u8 where it <= office
-
 // The states of the current layer that have the same sites left. They're chained through `links`.
 type Group { left: u32, head: u32 }
 
@@ -69,30 +60,22 @@ const end_of_chain = 1 << 24
 const max_slot_bits = 18
 const hash_factor: u32 = 0x9e37_79b1
 
-// A packed time and stop for each place.
-type Arrivals = [Packed16; span_lanes]
-
-// The ticks that a visit to each site has to spare, going by its bound.
-type Slacks = [i16; span_lanes]
-
 type ShortToll = i16 where -max_toll <= it <= max_toll
 
 // A row for each group in a batch. It's large, so one is used for all of a search's layers.
 type Scratch {
-  times: [Arrivals; batch_size] = [[0; span_lanes]; batch_size],
+  times: [Times; batch_size] = [[0; span_lanes]; batch_size],
   slacks: [Slacks; batch_size] = [[0; span_lanes]; batch_size],
 }
 
 // It's reused from one set of sites to the next, for its tables and its lists' memory.
 pub type Router {
   pub readonly limits: read Limits,
-  trips: [Arrivals; max_sites + 1],
+  trips: [Times; max_sites + 1],
   cutoffs: Cutoffs,
 
-  // Every state so far, and for each run of them, the sites that were left before its visits.
-  states: List<State> = [],
-  sources: List<u32> = [],
-  entries: ProofOnly<List<Entry>> = proof_only([]),
+  store: Store,
+  narrowing: Narrowing,
 
   // These describe the current layer, whose states begin at `layer_start`.
   layer: ProofOnly<List<Entry>> = proof_only([]),
@@ -101,10 +84,6 @@ pub type Router {
   groups: List<Group> = [],
   links: List<u32> = [],
   slots: List<u16> = [],  // This is a hash table of positions in `groups`.
-
-  // In a hasty search, this has each new state's slack.
-  effort: Effort = :thorough,
-  slacks: List<i16> = [],
 }
   claim every from in 0..=max_sites {
     every to in 0..span_lanes { @trips[from][to] == packed16.delay(@limits.trips[from][to]) }
@@ -119,7 +98,13 @@ pub simd fn Router.new(limits: Limits) -> Router {
     for to in 0..span_lanes { trips[from][to] = packed16.pack(limits.trips[from][to], 0) }
   }
 
-  Router { limits, trips, cutoffs: Cutoffs.new(limits) }
+  Router {
+    limits,
+    trips,
+    cutoffs: Cutoffs.new(limits),
+    store: Store.new(),
+    narrowing: Narrowing.new(),
+  }
 }
 
 // Looks for the quickest route through all of these sites that's back by the deadline. `trees` has
@@ -147,7 +132,6 @@ pub fn Router.quickest(
 
   spec best = itinerary_through(limits.day, sites)
   @start(sites)
-  @effort = effort
   proof starts_sound(limits, sites)
   proof without_breaks.back_is_arrival(limits.day, sites)
   proof if back <= deadline {
@@ -161,26 +145,26 @@ pub fn Router.quickest(
     invariant is_certain or effort is :hasty
 
     size = sites.count_ones() - step
-    (first_state, first_source) = (@states.size, @sources.size)
-    @slacks.clear()
+    mark = @store.mark()
+    @narrowing.start_layer(effort)
     spec before = self
     @extend_layer(size, deadline, tolls, trees, edit scratch)
     proof {
-      next_level(self, first_state, size, sites)
-      stays_sound(self, first_state, size, sites)
+      next_level(self, mark.state, size, sites)
+      stays_sound(self, mark.state, size, sites)
       if is_certain and back <= deadline {
         stays_on_track(self, before, trees.graph.legs, sites, deadline, best, step)
       }
     }
 
-    budget.spend(2 * @group_count + @states.size - first_state)
-    if @states.size == first_state { return Outcome { route: none, is_certain } }
-    if @slacks.size > (if is_certain { wide_layer } else { narrow_layer }) {
-      @narrow(first_state, first_source)
+    budget.spend(2 * @group_count + @store.states.size - mark.state)
+    if @store.states.size == mark.state { return Outcome { route: none, is_certain } }
+    if effort is :hasty and @narrowing.is_due(has_narrowed: not is_certain) {
+      @narrowing.narrow(edit @store, mark)
       is_certain = false
     }
 
-    @group_layer(first_state, first_source)
+    @group_layer(mark)
   }
 
   arrives = @earliest_return()
@@ -198,24 +182,17 @@ pub fn Router.quickest(
 
 // The first layer has one state, at the office. Group 0 is never used, so that 0 is an empty slot.
 fn Router.start(edit self, sites: SiteSet) {
-  claim @is_stored() and @entries == [first_entry(@limits, sites)]
-  claim @has_layer() and @layer == @entries and identical(@limits, old @limits)
+  claim @store.is_consistent() and @store.entries == [first_entry(@limits.opens, sites)]
+  claim @has_layer() and @layer == @store.entries and identical(@limits, old @limits)
 
-  @states.clear()
-  @sources.clear()
+  @store.start(@limits.opens, sites)
   @groups.clear()
   @links.clear()
   (@layer_start, @group_count) = (0, 2)
-  @states.push(State {
-    packed: packed16.pack(u16(@limits.opens), office),
-    last: office,
-    is_first: false,
-  })
 
   @groups.grow_by(2, Group { left: u32(sites), head: 0 })
   @links.push(end_of_chain)
-  @entries = proof_only([entry_of(@states[0], sites, -1)])
-  @layer = proof_only(@entries)
+  @layer = proof_only(@store.entries)
 }
 
 // Adds a state for each visit that can follow the current layer and might still meet the deadline.
@@ -228,9 +205,9 @@ simd fn Router.extend_layer(
   trees: Trees,
   edit scratch: Scratch,
 ) {
-  spec first_new = old @entries.size
+  spec first_new = old @store.entries.size
   spec legs = trees.graph.legs
-  proved require @is_stored() and @has_layer() and trees.graph.tolls == tolls
+  proved require @store.is_consistent() and @has_layer() and trees.graph.tolls == tolls
   proved require is_level(@layer, size, trees.sites)
   claim @only_adds_to(old self) and @are_all_next(first_new)
   claim every entry in @layer { @has_promising(first_new, legs, deadline, u32(entry.left)) }
@@ -253,10 +230,10 @@ simd fn Router.extend_layer(
 
     (nexts, live_lanes) =
       @try_batch(batch, count, size, deadline, entering, trees, extras, edit scratch)
-    spec entries = @entries
+    spec entries = @store.entries
     @add_batch(batch, nexts, live_lanes, scratch)
     proof runs_are_next(self, entries.size, batch, count, nexts, scratch, legs, deadline)
-    proof entries_stay(entries, @entries, first_new, entries.size)
+    proof entries_stay(entries, @store.entries, first_new, entries.size)
   }
 
   proof unfold are_grouped(@layer, @groups[..@group_count])
@@ -336,29 +313,32 @@ inline fn Router.add_batch(
   live_lanes: u32,
   scratch: Scratch,
 ) {
-  spec first = old @entries.size
-  proved require @is_stored() and are_live(live_lanes, batch, nexts)
-  claim @only_adds_to(old self) and are_runs(@entries, first, batch, nexts, scratch, 0)
+  spec first = old @store.entries.size
+  proved require @store.is_consistent() and are_live(live_lanes, batch, nexts)
+  claim @only_adds_to(old self) and are_runs(@store.entries, first, batch, nexts, scratch, 0)
 
   var lanes_left = live_lanes
   while lanes_left != 0 {
     invariant @only_adds_to(old self)
-      and are_runs(@entries, first, batch, nexts, scratch, lanes_left)
+      and are_runs(@store.entries, first, batch, nexts, scratch, lanes_left)
 
     proof lowest_lane(lanes_left)
     lane = lanes_left.trailing_zeros()
-    spec entries = @entries
-    @add_states(batch[lane], nexts[lane], scratch.times[lane], scratch.slacks[lane])
-    proof entries_stay(entries, @entries, first, entries.size)
+    spec entries = @store.entries
+    @store.add_run(batch[lane], nexts[lane], scratch.times[lane])
+    @narrowing.add_run(nexts[lane], scratch.slacks[lane])
+    proof entries_stay(entries, @store.entries, first, entries.size)
     lanes_left &= lanes_left - 1
   }
 }
 
 // Finds each group's earliest arrival at each place, and where it's from. The groups' chains take
 // turns in a ring, since a loop for each would end at a different point every time.
-inline fn Router.find_arrivals(self, groups: [Group], edit arrivals: [Arrivals; batch_size]) {
+inline fn Router.find_arrivals(self, groups: [Group], edit arrivals: [Times; batch_size]) {
   require groups.size <= batch_size
-  proved require @is_stored() and @has_layer() and every group in groups { has_head(group, @layer) }
+  proved require @store.is_consistent()
+    and @has_layer()
+    and every group in groups { has_head(group, @layer) }
   claim every lane, group in groups { are_earliest(arrivals[lane], @limits, @layer, group.left) }
 
   var ring = [u32(0); batch_size], taken: Size = 0, added: Size = groups.size
@@ -369,7 +349,7 @@ inline fn Router.find_arrivals(self, groups: [Group], edit arrivals: [Arrivals; 
 
   spec var turns = range_list(0, groups.size)
 
-  layer = @states[@layer_start..]
+  layer = @store.states[@layer_start..]
   while taken < added {
     invariant @is_turning(groups, arrivals, ring, taken, added, turns)
 
@@ -377,7 +357,7 @@ inline fn Router.find_arrivals(self, groups: [Group], edit arrivals: [Arrivals; 
     (at, lane) = (entry / batch_size, entry % batch_size)
     spec (before, was_ring) = (arrivals, ring)
     prove lane < groups.size and turns[lane] == taken and at < @layer.size
-    proof stored_entry(@entries, @states, @sources, @layer_start + at)
+    proof stored_entry(@store.entries, @store.states, @store.sources, @layer_start + at)
     @keep_earlier(edit arrivals[lane], layer[at])
     proof chain_goes_on(arrivals[lane], before[lane], @limits, @layer, @links[..@layer.size], at)
 
@@ -390,7 +370,7 @@ inline fn Router.find_arrivals(self, groups: [Group], edit arrivals: [Arrivals; 
   }
 }
 
-inline fn Router.keep_earlier(self, edit arrivals: Arrivals, state: State) {
+inline fn Router.keep_earlier(self, edit arrivals: Times, state: State) {
   claim every place in 0..=max_sites {
     arrivals[place] == min((old arrivals)[place], arrival_by(@limits, entry_of(state, 0, 0), place))
   }
@@ -408,7 +388,7 @@ inline fn Router.try_visits(
   left: SiteSet,
   latest: Int,
   entering: [ShortToll; span_lanes],
-  edit times: Arrivals,
+  edit times: Times,
   edit slacks: Slacks,
 ) -> u32 {
   claim result < 1 << max_sites
@@ -441,7 +421,7 @@ inline fn Router.make_visits(
   self,
   room: i16,
   entering: [ShortToll; span_lanes],
-  edit times: Arrivals,
+  edit times: Times,
   edit slacks: Slacks,
 ) -> Spans {
   claim every site in 0..max_sites {
@@ -461,147 +441,31 @@ inline fn Router.make_visits(
   starts
 }
 
-inline fn Router.add_states(
-  edit self,
-  left: SiteSet,
-  nexts: SiteSet,
-  finishes: Arrivals,
-  slacks: Slacks,
-) {
-  proved require @is_stored() and nexts != 0 and is_subset(nexts, left)
-  spec first = old @entries.size
-  claim @only_adds_to(old self) and are_run(@entries, first, left, nexts, finishes)
-
-  @sources.push(u32(left))
-  var is_first = true
-  each_site(nexts, next => {
-    invariant is_first == (below(nexts, next) == 0) and (old @entries).is_prefix_of(@entries)
-    invariant are_stored(@entries, @states, if is_first { old @sources } else { @sources })
-    invariant are_run(@entries, first, left, below(nexts, next), finishes)
-    invariant @effort is :hasty or @slacks == old @slacks
-
-    state = State { packed: finishes[next], last: u8(next), is_first }
-    spec entry = entry_of(state, left, @sources.size - 1)
-    proof {
-      sets.removing(left, next)
-      one_more_entry(
-        @entries,
-        @states,
-        if is_first { old @sources } else { @sources },
-        entry,
-        state,
-        u32(left),
-      )
-    }
-
-    @states.push(state)
-    @entries = with_entry(@entries, state, left, @sources.size - 1)
-    is_first = false
-    if @effort is :hasty { @slacks.push(slacks[next]) }
-  })
-}
-
-// Drops all but the `narrow_layer` newest states that have the most slack.
-fn Router.narrow(edit self, first_state: Size, first_source: Size) {
-  spec all = old @entries
-  proved require @is_stored()
-    and 1 <= first_state <= all.size
-    and all[first_state - 1].source == first_source - 1
-  claim @is_stored()
-    and all[..first_state].is_prefix_of(@entries)
-    and identical(@limits, old @limits)
-  claim @groups == old @groups and @effort == old @effort
-  claim every at in first_state..@entries.size { is_among(@entries[at], all[first_state..]) }
-
-  (least_slack, above) = slack_to_keep(@slacks)
-  var ties = narrow_layer - above, source = first_source - 1
-  var state_count = first_state, source_count = first_source, kept_source = source
-  spec var kept = all[..first_state]
-  for at, slack in @slacks {
-    invariant first_state <= state_count <= first_state + at <= all.size
-      and source == all[first_state + at - 1].source
-    invariant 0 <= source_count <= kept_source + 1 <= source + 1 <= @sources.size
-    invariant are_stored(kept, @states[..state_count], @sources[..source_count])
-      and all[..first_state].is_prefix_of(kept)
-    invariant every i in state_count..all.size { @states[i] == (old @states)[i] }
-    invariant every i in source_count..@sources.size { @sources[i] == (old @sources)[i] }
-    invariant if kept_source >= 0 {
-      source_count > 0 and @sources[source_count - 1] == (old @sources)[kept_source]
-    }
-
-    state = copy @states[first_state + at]
-    proof stored_entry(all, old @states, old @sources, first_state + at)
-    source += Int(state.is_first)
-    if slack < least_slack { continue }
-    if slack == least_slack {
-      if ties == 0 { continue }
-      ties -= 1
-    }
-
-    is_first = source != kept_source
-    spec entry = Entry { ..all[first_state + at], source: source_count - 1 + Int(is_first) }
-    spec (were_states, were_sources) = (@states[..state_count], @sources[..source_count])
-    proof one_more_entry(
-      kept,
-      were_states,
-      were_sources,
-      entry,
-      State { ..state, is_first },
-      @sources[source],
-    )
-
-    spec kept = kept + [entry]
-    @states[state_count] = State { ..state, is_first }
-    state_count += 1
-    source_count += Int(is_first)
-    @sources[source_count - 1] = @sources[source]
-    kept_source = source
-  }
-
-  @states.truncate(state_count)
-  @sources.truncate(source_count)
-  @entries = proof_only(kept)
-}
-
-// Returns the greatest slack that `narrow_layer` states reach, and the number that are above it.
-simd fn slack_to_keep(slacks: [i16]) -> (i16, Int) {
-  greatest = slacks.max() else panic("only a wide layer is narrowed")
-  var reached: i16 = 0, not_reached = greatest + 1, above = 0
-  while not_reached - reached > 1 {
-    middle = reached + (not_reached - reached) / 2
-    count = slacks.count(slack => slack >= middle)
-    if count >= narrow_layer { reached = middle } else { (not_reached, above) = (middle, count) }
-  }
-
-  (reached, above)
-}
-
 // Makes the newest states the current layer.
-fn Router.group_layer(edit self, first_state: Size, first_source: Size) {
-  proved require @is_stored() and @groups.size > 0 and 1 <= first_state <= @entries.size
-  proved require @entries[first_state - 1].source == first_source - 1
+fn Router.group_layer(edit self, mark: Mark) {
+  proved require @store.is_consistent() and @groups.size > 0 and @store.has_mark(mark)
   claim if succeeds {
-    @is_stored() and @has_layer() and @layer == @entries[first_state..]
+    @store.is_consistent() and @has_layer() and @layer == @store.entries[mark.state..]
   }
 
-  claim @entries == old @entries and @effort == old @effort and identical(@limits, old @limits)
+  claim @store.entries == old @store.entries and identical(@limits, old @limits)
 
-  layer = @states[first_state..]
+  layer = @store.states[mark.state..]
   if layer.size >= end_of_chain { panic("each group leads to at most one state for each site") }
-  @layer = proof_only(@entries[first_state..])
-  @layer_start = first_state
+  @layer = proof_only(@store.entries[mark.state..])
+  @layer_start = mark.state
   @slots.clear()
   @slots.grow_by(slot_count(layer.size), 0)
   @links.grow_to(layer.size, 0)
   @group_count = 1
 
   // Room for groups is made a piece at a time, since there are far fewer of them than states.
-  var source = first_source - 1
+  var source = mark.source - 1
   for start in 0..layer.size by 128 {
     spec done = min(start, layer.size)
 
     invariant is_grouped_up_to(done, @layer, @slots, @groups, @group_count, @links)
-    invariant source == @entries[first_state + done - 1].source
+    invariant source == @store.entries[mark.state + done - 1].source
 
     end = min(start + 128, layer.size)
 
@@ -610,12 +474,12 @@ fn Router.group_layer(edit self, first_state: Size, first_source: Size) {
     @groups.grow_to(@group_count + 128, Group { left: 0, head: 0 })
     var count = @group_count
     for at in start..end {
-      invariant source == @entries[first_state + at - 1].source
+      invariant source == @store.entries[mark.state + at - 1].source
 
-      proof stored_entry(@entries, @states, @sources, first_state + at)
+      proof stored_entry(@store.entries, @store.states, @store.sources, mark.state + at)
       proof flipping(@layer[at].left, @layer[at].last)
       source += Int(layer[at].is_first)
-      left = @sources[source] ^ (u32(1) << layer[at].last)
+      left = @store.sources[source] ^ (u32(1) << layer[at].last)
       join_group(edit @slots, edit @groups, edit count, edit @links, left, at, @layer)
     }
 
@@ -681,7 +545,9 @@ inline fn slot_for(slots: [u16], groups: [Group], count: Size, left: u32) -> Siz
 // The last layer has one group, with no sites left.
 simd fn Router.earliest_return(self) -> Packed16 {
   require @group_count > 1
-  proved require @is_stored() and @has_layer() and every entry in @layer { entry.left == 0 }
+  proved require @store.is_consistent()
+    and @has_layer()
+    and every entry in @layer { entry.left == 0 }
   claim result == earliest(@limits, @layer, 0, office)
 
   var arrivals = [[u16(0); span_lanes]; batch_size]
@@ -693,33 +559,33 @@ simd fn Router.earliest_return(self) -> Packed16 {
 fn Router.order_ending_at(self, last: Place, goal: ProofOnly<Goal>) -> List<SiteId> {
   spec best = goal.best
   spec is_exact = @leads_back(last, goal.sites, goal.deadline, best)
-  proved require @is_stored()
+  proved require @store.is_consistent()
   claim if is_exact { result == order_of(best) }
 
-  var order = List<SiteId>(), left: SiteSet = 0, stop = last, source = @sources.size - 1
-  for at in reverse 1..@states.size {
+  var order = List<SiteId>(), left: SiteSet = 0, stop = last, source = @store.sources.size - 1
+  for at in reverse 1..@store.states.size {
     spec count = best.visits.size - order.size
 
-    invariant source == @entries[at - 1].source
+    invariant source == @store.entries[at - 1].source
     invariant if is_exact {
       count >= 0
         and order.reversed() == order_of(best)[count..]
         and left == left_after(best, count)
         and stop == place_after(best, count)
-        and any earlier in 0..at { is_step_of(@entries[earlier], best, count) }
+        and any earlier in 0..at { is_step_of(@store.entries[earlier], best, count) }
     }
 
     if stop == office { break }
-    state = @states[at]
+    state = @store.states[at]
     proof {
-      stored_entry(@entries, @states, @sources, at)
+      stored_entry(@store.entries, @store.states, @store.sources, at)
       if is_exact {
         steps_back(
           @limits,
           goal.sites,
           goal.deadline,
           best,
-          @entries,
+          @store.entries,
           at,
           best.visits.size - order.size,
           left,
@@ -727,7 +593,7 @@ fn Router.order_ending_at(self, last: Place, goal: ProofOnly<Goal>) -> List<Site
       }
     }
 
-    if (@sources[source] == left | only(stop)) & (state.last == stop) {
+    if (@store.sources[source] == left | only(stop)) & (state.last == stop) {
       order.push(stop)
       (left, stop) = (left | only(stop), packed16.place_of(state.packed))
     }

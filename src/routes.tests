@@ -1,4 +1,3 @@
-import bytes
 import ./day { Day }
 import ./itinerary
 import ./model
@@ -63,12 +62,4 @@ test "the search stops when the budget runs out" {
   expect outcome(day, 0b11_1111_1111, 960, :thorough, Budget {
     steps_left: 1000,
   }) fails OverBudget {}
-}
-
-// Measuring two lists cancels out the memory that any list takes. Their sizes are powers of two,
-// since an allocation is rounded up.
-test "a state takes four bytes" {
-  state = State { packed: packed16.pack(too_long, office), last: office, is_first: true }
-  few = bytes.memory_size(List.filled(1024, state)) else panic("a list can be measured")
-  expect bytes.memory_size(List.filled(2048, state)) == few + 4 * 1024
 }

@@ -16,7 +16,8 @@ import ./itinerary { Stop, stops_at }
 import ./limits { Limits, sites_are_possible }
 import ./merit { mandatory_marks, priorities, sites_of }
 import ./recurrence { back_at, is_in_time, is_the_answer, merit_of_set }
-import ./routes { Effort, Outcome, Route, Router }
+import ./routes { Outcome, Route, Router }
+import ./routes/narrowing { Effort }
 import ./sets { SiteSet, is_subset, total, without_site }
 import ./spanning { is_path, ticks_of }
 import ./tolls { Legs, Step, Tolls, is_a_path_in_time, no_tolls, ticks_per_minute }

@@ -37,8 +37,8 @@ spec fn are_grouped(layer: [Entry], groups: [Group]) -> Bool {
 }
 
 spec fn Router.has_layer(self) -> Bool {
-  @layer_start + @layer.size <= @entries.size
-    and @entries[@layer_start..@layer_start + @layer.size] == @layer
+  @layer_start + @layer.size <= @store.entries.size
+    and @store.entries[@layer_start..@layer_start + @layer.size] == @layer
     and 1 <= @group_count <= @groups.size
     and are_grouped(@layer, @groups[..@group_count])
     and @layer.size <= @links.size

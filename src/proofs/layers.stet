@@ -25,18 +25,12 @@ spec fn earliest(limits: Limits, layer: [Entry], left: Int, place: Place) -> Int
   if entry.left == left { min(others, arrival_by(limits, entry, place)) } else { others }
 }
 
-spec fn are_earliest(arrivals: Arrivals, limits: Limits, layer: [Entry], left: Int) -> Bool {
+spec fn are_earliest(arrivals: Times, limits: Limits, layer: [Entry], left: Int) -> Bool {
   every place in 0..=max_sites { arrivals[place] == earliest(limits, layer, left, place) }
 }
 
 // The arrivals take in the group's states that come after `cursor`, and no others'.
-spec fn takes_in(
-  arrivals: Arrivals,
-  limits: Limits,
-  layer: [Entry],
-  left: Int,
-  cursor: Int,
-) -> Bool {
+spec fn takes_in(arrivals: Times, limits: Limits, layer: [Entry], left: Int, cursor: Int) -> Bool {
   opaque
   every place in 0..=max_sites {
     earliest(limits, layer, left, place) <= arrivals[place] and every at, entry in layer {
@@ -46,8 +40,8 @@ spec fn takes_in(
 }
 
 proof fn chain_goes_on(
-  after: Arrivals,
-  before: Arrivals,
+  after: Times,
+  before: Times,
   limits: Limits,
   layer: [Entry],
   links: [u32],
@@ -75,7 +69,7 @@ proof fn chain_goes_on(
 spec fn Router.is_turning(
   self,
   groups: [Group],
-  arrivals: [Arrivals; batch_size],
+  arrivals: [Times; batch_size],
   ring: Batch,
   taken: Int,
   added: Int,
@@ -131,7 +125,7 @@ spec fn is_promising(
 // `nexts` has every promising visit, and each is a visit that can follow the layer.
 spec fn are_nexts(
   nexts: u32,
-  finishes: Arrivals,
+  finishes: Times,
   limits: Limits,
   layer: [Entry],
   legs: Legs,
@@ -188,8 +182,8 @@ proof fn visit_is_next(limits: Limits, layer: [Entry], left: SiteSet, next: Site
 
 // Each entry from `first` on can follow the layer.
 spec fn Router.are_all_next(self, first: Size) -> Bool {
-  every at in first..@entries.size {
-    is_next(@limits, @layer, Entry { ..@entries[at], source: 0 })
+  every at in first..@store.entries.size {
+    is_next(@limits, @layer, Entry { ..@store.entries[at], source: 0 })
   }
 }
 
@@ -197,18 +191,7 @@ spec fn Router.are_all_next(self, first: Size) -> Bool {
 spec fn Router.has_promising(self, first: Size, legs: Legs, deadline: Int, left: u32) -> Bool {
   left < 1 << max_sites and every next in 0..max_sites {
     if is_promising(@limits, @layer, legs, deadline, left, next) {
-      has_entry(@entries, first, left, next)
-    }
-  }
-}
-
-proof fn entries_stay(entries: [Entry], more: [Entry], first: Size, later: Size) {
-  require entries.is_prefix_of(more), first <= later
-  claim every before: SiteSet {
-    every next: SiteId {
-      if has_entry(entries, first, before, next) or has_entry(more, later, before, next) {
-        has_entry(more, first, before, next)
-      }
+      has_entry(@store.entries, first, left, next)
     }
   }
 }
@@ -250,7 +233,7 @@ proof fn runs_are_next(
   legs: Legs,
   deadline: Int,
 ) {
-  require 0 <= count <= batch_size, are_runs(router.entries, first, batch, nexts, scratch, 0)
+  require 0 <= count <= batch_size, are_runs(router.store.entries, first, batch, nexts, scratch, 0)
   require every lane in count..batch_size { nexts[lane] == 0 }
   require every lane in 0..count {
     are_nexts(
@@ -292,16 +275,49 @@ spec fn is_level(layer: [Entry], size: Int, sites: SiteSet) -> Bool {
 }
 
 proof fn next_level(router: Router, first: Size, size: Int, sites: SiteSet) {
-  require first <= router.entries.size,
+  require first <= router.store.entries.size,
     router.are_all_next(first),
     is_level(router.layer, size, sites)
-  claim is_level(router.entries[first..], size - 1, sites)
+  claim is_level(router.store.entries[first..], size - 1, sites)
 
-  prove every at in first..router.entries.size {
-    router.entries[at].left.count_ones() == size - 1 and is_subset(router.entries[at].left, sites)
+  prove every at in first..router.store.entries.size {
+    router.store.entries[at].left.count_ones() == size - 1
+      and is_subset(router.store.entries[at].left, sites)
   } by {
-    entry = router.entries[at]
+    entry = router.store.entries[at]
     unfold is_next(router.limits, router.layer, Entry { ..entry, source: 0 })
     sets.adding(entry.left, entry.last)
+  }
+}
+
+spec fn Router.only_adds_to(self, before: Router) -> Bool {
+  @store.only_adds_to(before.store)
+    and identical(@limits, before.limits)
+    and @layer == before.layer
+    and @layer_start == before.layer_start
+    and @group_count == before.group_count
+    and @groups == before.groups
+    and @links == before.links
+}
+
+// Each lane that's marked live has some visits to make.
+spec fn are_live(live_lanes: u32, batch: Batch, nexts: Batch) -> Bool {
+  every lane in 0..batch_size {
+    has_bit32(live_lanes, lane) == (nexts[lane] != 0)
+      and if nexts[lane] != 0 {
+        batch[lane] < 1 << max_sites
+          and nexts[lane] < 1 << max_sites
+          and is_subset(nexts[lane], batch[lane])
+      }
+  }
+}
+
+proof fn lowest_lane(lanes_left: u32) {
+  require lanes_left != 0
+  claim lanes_left.trailing_zeros() < batch_size
+    and has_bit32(lanes_left, lanes_left.trailing_zeros())
+  claim every lane in 0..batch_size {
+    has_bit32(lanes_left & (lanes_left - 1), lane)
+      == (has_bit32(lanes_left, lane) and lane != lanes_left.trailing_zeros())
   }
 }

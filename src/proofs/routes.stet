@@ -197,35 +197,36 @@ proof fn next_is_promising(
 spec fn Router.is_on_track(self, best: Itinerary, count: Int) -> Bool {
   0 <= count <= best.visits.size
     and keeps_up(@layer, @limits.opens, best, count)
-    and are_traced(@entries, best)
+    and are_traced(@store.entries, best)
 }
 
 proof fn starts_on_track(router: Router, sites: SiteSet, deadline: TimeOfDay, best: Itinerary) {
-  require is_goal(router.limits, sites, deadline, best), router.layer == router.entries
-  require router.entries == [first_entry(router.limits, sites)]
+  require is_goal(router.limits, sites, deadline, best), router.layer == router.store.entries
+  require router.store.entries == [first_entry(router.limits.opens, sites)]
   claim router.is_on_track(best, 0)
-}
-
-spec fn first_entry(limits: Limits, sites: SiteSet) -> Entry {
-  Entry { left: sites, last: office, packed: packed16.of(limits.opens, office), source: -1 }
 }
 
 proof fn starts_sound(limits: Limits, sites: SiteSet) {
   require limits.are_right()
-  claim are_sound(limits.day, sites, [first_entry(limits, sites)])
+  claim are_sound(limits.day, sites, [first_entry(limits.opens, sites)])
 }
 
 proof fn stays_sound(router: Router, first: Size, size: Int, sites: SiteSet) {
-  require router.limits.are_right(), router.limits.are_met_by(sites), first <= router.entries.size
+  require router.limits.are_right(),
+    router.limits.are_met_by(sites),
+    first <= router.store.entries.size
   require are_sound(router.limits.day, sites, router.layer),
     is_level(router.layer, size, sites),
     router.are_all_next(first)
-  claim are_sound(router.limits.day, sites, router.entries[first..])
+  claim are_sound(router.limits.day, sites, router.store.entries[first..])
 
-  prove every at in first..router.entries.size {
-    is_sound(router.limits.day, sites, Entry { ..router.entries[at], source: 0 })
+  prove every at in first..router.store.entries.size {
+    is_sound(router.limits.day, sites, Entry { ..router.store.entries[at], source: 0 })
   } by {
-    next_is_sound(router.limits, sites, router.layer, Entry { ..router.entries[at], source: 0 })
+    next_is_sound(router.limits, sites, router.layer, Entry {
+      ..router.store.entries[at],
+      source: 0,
+    })
   }
 }
 
@@ -238,7 +239,7 @@ proof fn stays_on_track(
   best: Itinerary,
   count: Int,
 ) {
-  spec first = before.entries.size
+  spec first = before.store.entries.size
   spec limits = router.limits
 
   require is_goal(limits, sites, deadline, best),
@@ -254,16 +255,16 @@ proof fn stays_on_track(
     router.has_promising(first, legs, deadline, u32(entry.left))
   }
 
-  claim router.entries.size > first
-    and keeps_up(router.entries[first..], limits.opens, best, count + 1)
-  claim are_traced(router.entries, best)
+  claim router.store.entries.size > first
+    and keeps_up(router.store.entries[first..], limits.opens, best, count + 1)
+  claim are_traced(router.store.entries, best)
 
-  (entries, site, left) = (router.entries, best.visits[count].site, left_after(best, count))
+  (entries, site, left) = (router.store.entries, best.visits[count].site, left_after(best, count))
   next_is_promising(limits, legs, sites, deadline, best, router.layer, count)
   sets_at_step(limits, sites, deadline, best, count + 1)
   next_level(router, first, best.visits.size - count, sites)
   unfold keeps_up(router.layer, limits.opens, best, count)
-  prove every at in 0..first { entries[at] == before.entries[at] }
+  prove every at in 0..first { entries[at] == before.store.entries[at] }
   prove every i in 0..router.layer.size { entries[router.layer_start + i] == router.layer[i] }
   prove any at in 0..first { is_step_of(entries[at], best, count) }
   prove has_entry(entries, first, left, site)
@@ -287,9 +288,9 @@ spec data Goal { sites: SiteSet, deadline: Int, best: Itinerary }
 spec fn Router.leads_back(self, last: Int, sites: SiteSet, deadline: Int, best: Itinerary) -> Bool {
   count = best.visits.size
   is_goal(@limits, sites, deadline, best)
-    and are_traced(@entries, best)
+    and are_traced(@store.entries, best)
     and last == place_after(best, count)
-    and any at in 0..@entries.size { is_step_of(@entries[at], best, count) }
+    and any at in 0..@store.entries.size { is_step_of(@store.entries[at], best, count) }
 }
 
 proof fn steps_back(

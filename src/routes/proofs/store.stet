@@ -1,11 +1,11 @@
-// What the stored states mean. A state doesn't hold its set of sites, so each has an entry that
-// does.
-part of routes
+// Why each stored state has the set of sites that its entry says.
+part of store
 
-// `left` has the sites that are left after the visit, and `source` is the position of its run.
-spec data Entry { left: SiteSet, last: Place, packed: Int, source: Int }
+pub spec fn first_entry(opens: TimeOfDay, sites: SiteSet) -> Entry {
+  Entry { left: sites, last: office, packed: packed16.of(opens, office), source: -1 }
+}
 
-spec fn entry_of(state: State, before: SiteSet, source: Int) -> Entry {
+pub spec fn entry_of(state: State, before: SiteSet, source: Int) -> Entry {
   left = if state.last == office { before } else { without_site(before, state.last) }
   Entry { left, last: state.last, packed: state.packed, source }
 }
@@ -43,8 +43,6 @@ spec fn are_stored(entries: [Entry], states: [State], sources: [u32]) -> Bool {
     }
 }
 
-spec fn Router.is_stored(self) -> Bool { are_stored(@entries, @states, @sources) }
-
 proof fn stored_sizes(entries: [Entry], states: [State], sources: [u32]) {
   about are_stored(entries, states, sources)
   claim if are_stored(entries, states, sources) {
@@ -55,7 +53,7 @@ proof fn stored_sizes(entries: [Entry], states: [State], sources: [u32]) {
   }
 }
 
-proof fn stored_entry(entries: [Entry], states: [State], sources: [u32], at: Int) {
+pub proof fn stored_entry(entries: [Entry], states: [State], sources: [u32], at: Int) {
   require are_stored(entries, states, sources), 0 <= at < entries.size
   claim entries[at].packed == states[at].packed and entries[at].last == states[at].last
   claim if at > 0 {
@@ -86,7 +84,7 @@ spec fn is_among(entry: Entry, entries: [Entry]) -> Bool {
 }
 
 // The entries from `first` on have one for this visit.
-spec fn has_entry(entries: [Entry], first: Size, before: SiteSet, next: SiteId) -> Bool {
+pub spec fn has_entry(entries: [Entry], first: Size, before: SiteSet, next: SiteId) -> Bool {
   any at in first..entries.size {
     entries[at].last == next and entries[at].left == without_site(before, next)
   }
@@ -98,7 +96,7 @@ spec fn are_run(
   first: Size,
   before: SiteSet,
   nexts: SiteSet,
-  finishes: Arrivals,
+  finishes: Times,
 ) -> Bool {
   (every next in 0..max_sites {
     if has(nexts, next) { has_entry(entries, first, before, next) }
@@ -111,37 +109,13 @@ spec fn are_run(
     }
 }
 
-spec fn Router.only_adds_to(self, before: Router) -> Bool {
-  @is_stored()
-    and before.entries.is_prefix_of(@entries)
-    and identical(@limits, before.limits)
-    and @effort == before.effort
-    and (@effort is :hasty or @slacks == before.slacks)
-    and @layer == before.layer
-    and @layer_start == before.layer_start
-    and @group_count == before.group_count
-    and @groups == before.groups
-    and @links == before.links
-}
-
-// Each lane that's marked live has some visits to make.
-spec fn are_live(live_lanes: u32, batch: Batch, nexts: Batch) -> Bool {
-  every lane in 0..batch_size {
-    has_bit32(live_lanes, lane) == (nexts[lane] != 0)
-      and if nexts[lane] != 0 {
-        batch[lane] < 1 << max_sites
-          and nexts[lane] < 1 << max_sites
-          and is_subset(nexts[lane], batch[lane])
+pub proof fn entries_stay(entries: [Entry], more: [Entry], first: Size, later: Size) {
+  require entries.is_prefix_of(more), first <= later
+  claim every before: SiteSet {
+    every next: SiteId {
+      if has_entry(entries, first, before, next) or has_entry(more, later, before, next) {
+        has_entry(more, first, before, next)
       }
-  }
-}
-
-proof fn lowest_lane(lanes_left: u32) {
-  require lanes_left != 0
-  claim lanes_left.trailing_zeros() < batch_size
-    and has_bit32(lanes_left, lanes_left.trailing_zeros())
-  claim every lane in 0..batch_size {
-    has_bit32(lanes_left & (lanes_left - 1), lane)
-      == (has_bit32(lanes_left, lane) and lane != lanes_left.trailing_zeros())
+    }
   }
 }
