@@ -3,11 +3,11 @@
 // The states are those of full_search.stet, but only the ones that might meet a deadline are made,
 // a layer at a time. No state on a route that does meet it is dropped, so the two find the same
 // route, even among ties. Here a state's set is kept as the sites that are left to visit.
-part proofs/groups, proofs/layers, proofs/routes, proofs/visits
+part proofs/layers, proofs/routes, proofs/visits
 
 import masks
 import ./best_route { is_on_course, is_quickest, itinerary_through, order_of, quickest_is_feasible }
-import ./budget { Budget, OverBudget }
+import ./budget { Budget }
 import ./day { Day, Place, SiteId, TimeOfDay, max_sites, office }
 import ./itinerary { Itinerary }
 import ./limits { Limits, Span, Spans, span_lanes, too_long }
@@ -15,9 +15,10 @@ import ./merit { done_by, place_after, place_next, time_after }
 import ./packed16 { Packed16 }
 import ./recurrence { back_at }
 import ./routes/cutoffs { Cutoffs, beats_cutoffs }
+import ./routes/layer { Group, Layer, are_grouped, are_linked, end_of_chain, has_head }
 import ./routes/narrowing { Effort, Narrowing, Slacks }
 import ./routes/store {
-  Entry, Mark, State, Store, Times, entries_stay, entry_of, first_entry, has_entry, stored_entry,
+  Entry, State, Store, Times, entries_stay, entry_of, first_entry, has_entry, stored_entry,
 }
 import ./sets { SiteSet, has, is_subset, only, with_site, without_site }
 import ./spanning { is_path, ticks_of }
@@ -51,15 +52,6 @@ pub spec fn Outcome.is_right(
   }
 }
 
-// The states of the current layer that have the same sites left. They're chained through `links`.
-type Group { left: u32, head: u32 }
-
-// No layer has this many states.
-const end_of_chain = 1 << 24
-
-const max_slot_bits = 18
-const hash_factor: u32 = 0x9e37_79b1
-
 type ShortToll = i16 where -max_toll <= it <= max_toll
 
 // A row for each group in a batch. It's large, so one is used for all of a search's layers.
@@ -75,15 +67,8 @@ pub type Router {
   cutoffs: Cutoffs,
 
   store: Store,
+  layer: Layer,
   narrowing: Narrowing,
-
-  // These describe the current layer, whose states begin at `layer_start`.
-  layer: ProofOnly<List<Entry>> = proof_only([]),
-  layer_start: Size = 0,
-  group_count: Size = 0,
-  groups: List<Group> = [],
-  links: List<u32> = [],
-  slots: List<u16> = [],  // This is a hash table of positions in `groups`.
 }
   claim every from in 0..=max_sites {
     every to in 0..span_lanes { @trips[from][to] == packed16.delay(@limits.trips[from][to]) }
@@ -103,6 +88,7 @@ pub simd fn Router.new(limits: Limits) -> Router {
     trips,
     cutoffs: Cutoffs.new(limits),
     store: Store.new(),
+    layer: Layer.new(),
     narrowing: Narrowing.new(),
   }
 }
@@ -131,7 +117,8 @@ pub fn Router.quickest(
   claim if succeeds { result.is_right(limits.day, sites, deadline, effort) }
 
   spec best = itinerary_through(limits.day, sites)
-  @start(sites)
+  @store.start(@limits.opens, sites)
+  @layer.start(@store, sites)
   proof starts_sound(limits, sites)
   proof without_breaks.back_is_arrival(limits.day, sites)
   proof if back <= deadline {
@@ -157,42 +144,27 @@ pub fn Router.quickest(
       }
     }
 
-    budget.spend(2 * @group_count + @store.states.size - mark.state)
+    budget.spend(2 * @layer.group_count + @store.states.size - mark.state)
     if @store.states.size == mark.state { return Outcome { route: none, is_certain } }
     if effort is :hasty and @narrowing.is_due(has_narrowed: not is_certain) {
       @narrowing.narrow(edit @store, mark)
       is_certain = false
     }
 
-    @group_layer(mark)
+    @layer.advance(@store, mark)
   }
 
   arrives = @earliest_return()
   proof {
-    never_early(limits, sites, @layer, 0, office)
+    never_early(limits, sites, @layer.entries, 0, office)
     if is_certain and back <= deadline {
-      arrives_exactly(limits, sites, deadline, best, @layer, best.visits.size)
+      arrives_exactly(limits, sites, deadline, best, @layer.entries, best.visits.size)
     }
   }
 
   if packed16.time_of(arrives) > deadline { return Outcome { route: none, is_certain } }
   order = @order_ending_at(packed16.place_of(arrives), proof_only(Goal { sites, deadline, best }))
   Outcome { route: Route { order, returns: packed16.time_of(arrives) }, is_certain }
-}
-
-// The first layer has one state, at the office. Group 0 is never used, so that 0 is an empty slot.
-fn Router.start(edit self, sites: SiteSet) {
-  claim @store.is_consistent() and @store.entries == [first_entry(@limits.opens, sites)]
-  claim @has_layer() and @layer == @store.entries and identical(@limits, old @limits)
-
-  @store.start(@limits.opens, sites)
-  @groups.clear()
-  @links.clear()
-  (@layer_start, @group_count) = (0, 2)
-
-  @groups.grow_by(2, Group { left: u32(sites), head: 0 })
-  @links.push(end_of_chain)
-  @layer = proof_only(@store.entries)
 }
 
 // Adds a state for each visit that can follow the current layer and might still meet the deadline.
@@ -207,20 +179,20 @@ simd fn Router.extend_layer(
 ) {
   spec first_new = old @store.entries.size
   spec legs = trees.graph.legs
-  proved require @store.is_consistent() and @has_layer() and trees.graph.tolls == tolls
-  proved require is_level(@layer, size, trees.sites)
+  proved require @store.is_consistent() and @layer.is_in(@store) and trees.graph.tolls == tolls
+  proved require is_level(@layer.entries, size, trees.sites)
   claim @only_adds_to(old self) and @are_all_next(first_new)
-  claim every entry in @layer { @has_promising(first_new, legs, deadline, u32(entry.left)) }
+  claim every entry in @layer.entries { @has_promising(first_new, legs, deadline, u32(entry.left)) }
 
   var entering = [ShortToll(0); span_lanes]
   for k in 0..site_lanes { entering[k] = i16(tolls.entering[k]) }
 
-  for first in 1..@group_count by batch_size {
-    invariant every id in 1..min(first, @group_count) {
-      @has_promising(first_new, legs, deadline, @groups[id].left)
+  for first in 1..@layer.group_count by batch_size {
+    invariant every id in 1..min(first, @layer.group_count) {
+      @has_promising(first_new, legs, deadline, @layer.groups[id].left)
     }
 
-    groups = @groups[first..min(first + batch_size, @group_count)]
+    groups = @layer.groups[first..min(first + batch_size, @layer.group_count)]
     var batch = [u32(0); batch_size]
     for lane, group in groups { batch[lane] = group.left }
 
@@ -236,7 +208,7 @@ simd fn Router.extend_layer(
     proof entries_stay(entries, @store.entries, first_new, entries.size)
   }
 
-  proof unfold are_grouped(@layer, @groups[..@group_count])
+  proof unfold are_grouped(@layer.entries, @layer.groups[..@layer.group_count])
 }
 
 // Returns the sites that each of `count` groups can visit next, and a bit for each that has any.
@@ -252,18 +224,26 @@ inline fn Router.try_batch(
   edit scratch: Scratch,
 ) -> (Batch, u32) {
   spec legs = trees.graph.legs
-  proved require count <= batch_size and is_level(@layer, size, trees.sites)
+  proved require count <= batch_size and is_level(@layer.entries, size, trees.sites)
   proved require every site in 0..max_sites { entering[site] == trees.graph.tolls.entering[site] }
   proved require every lane in 0..count {
-    (any entry in @layer { entry.left == batch[lane] })
+    (any entry in @layer.entries { entry.left == batch[lane] })
       and trees.are_bounds(extras, lane, set_in_lane(batch, lane))
-      and are_earliest(scratch.times[lane], @limits, @layer, batch[lane])
+      and are_earliest(scratch.times[lane], @limits, @layer.entries, batch[lane])
   }
 
   claim are_live(result.1, batch, result.0)
     and every lane in count..batch_size { result.0[lane] == 0 }
   claim every lane in 0..count {
-    are_nexts(result.0[lane], scratch.times[lane], @limits, @layer, legs, deadline, batch[lane])
+    are_nexts(
+      result.0[lane],
+      scratch.times[lane],
+      @limits,
+      @layer.entries,
+      legs,
+      deadline,
+      batch[lane],
+    )
   }
 
   // Nothing in this loop branches, so the processor can work on several groups at once.
@@ -282,7 +262,7 @@ inline fn Router.try_batch(
       prove left == batch[lane] and left.count_ones() == size and is_subset(left, trees.sites)
       prove every next in 0..max_sites {
         if has(nexts[lane], next) {
-          is_next(@limits, @layer, Entry {
+          is_next(@limits, @layer.entries, Entry {
             left: without_site(left, next),
             last: next,
             packed: scratch.times[lane][next],
@@ -290,13 +270,15 @@ inline fn Router.try_batch(
           })
         }
       } by {
-        visit_is_next(@limits, @layer, left, next, scratch.times[lane][next])
+        visit_is_next(@limits, @layer.entries, left, next, scratch.times[lane][next])
       }
 
       prove every next in 0..max_sites {
-        if is_promising(@limits, @layer, legs, deadline, left, next) { has(nexts[lane], next) }
+        if is_promising(@limits, @layer.entries, legs, deadline, left, next) {
+          has(nexts[lane], next)
+        }
       } by {
-        promising_is_in_time(@limits, @layer, trees, extras, lane, deadline, left, next)
+        promising_is_in_time(@limits, @layer.entries, trees, extras, lane, deadline, left, next)
       }
     }
 
@@ -337,9 +319,11 @@ inline fn Router.add_batch(
 inline fn Router.find_arrivals(self, groups: [Group], edit arrivals: [Times; batch_size]) {
   require groups.size <= batch_size
   proved require @store.is_consistent()
-    and @has_layer()
-    and every group in groups { has_head(group, @layer) }
-  claim every lane, group in groups { are_earliest(arrivals[lane], @limits, @layer, group.left) }
+    and @layer.is_in(@store)
+    and every group in groups { has_head(group, @layer.entries) }
+  claim every lane, group in groups {
+    are_earliest(arrivals[lane], @limits, @layer.entries, group.left)
+  }
 
   var ring = [u32(0); batch_size], taken: Size = 0, added: Size = groups.size
   for lane, group in groups {
@@ -349,19 +333,26 @@ inline fn Router.find_arrivals(self, groups: [Group], edit arrivals: [Times; bat
 
   spec var turns = range_list(0, groups.size)
 
-  layer = @store.states[@layer_start..]
+  layer = @store.states[@layer.first_state..]
   while taken < added {
     invariant @is_turning(groups, arrivals, ring, taken, added, turns)
 
     entry: Int = ring[taken % batch_size]
     (at, lane) = (entry / batch_size, entry % batch_size)
     spec (before, was_ring) = (arrivals, ring)
-    prove lane < groups.size and turns[lane] == taken and at < @layer.size
-    proof stored_entry(@store.entries, @store.states, @store.sources, @layer_start + at)
+    prove lane < groups.size and turns[lane] == taken and at < @layer.entries.size
+    proof stored_entry(@store.entries, @store.states, @store.sources, @layer.first_state + at)
     @keep_earlier(edit arrivals[lane], layer[at])
-    proof chain_goes_on(arrivals[lane], before[lane], @limits, @layer, @links[..@layer.size], at)
+    proof chain_goes_on(
+      arrivals[lane],
+      before[lane],
+      @limits,
+      @layer.entries,
+      @layer.links[..@layer.entries.size],
+      at,
+    )
 
-    next: Int = @links[at]
+    next: Int = @layer.links[at]
     ring[added % batch_size] = u32(next * batch_size + lane)
     prove every turn in taken + 1..added { ring[turn % batch_size] == was_ring[turn % batch_size] }
     spec turns = if next != end_of_chain { turns.with_item_at(lane, added) } else { turns }
@@ -441,117 +432,16 @@ inline fn Router.make_visits(
   starts
 }
 
-// Makes the newest states the current layer.
-fn Router.group_layer(edit self, mark: Mark) {
-  proved require @store.is_consistent() and @groups.size > 0 and @store.has_mark(mark)
-  claim if succeeds {
-    @store.is_consistent() and @has_layer() and @layer == @store.entries[mark.state..]
-  }
-
-  claim @store.entries == old @store.entries and identical(@limits, old @limits)
-
-  layer = @store.states[mark.state..]
-  if layer.size >= end_of_chain { panic("each group leads to at most one state for each site") }
-  @layer = proof_only(@store.entries[mark.state..])
-  @layer_start = mark.state
-  @slots.clear()
-  @slots.grow_by(slot_count(layer.size), 0)
-  @links.grow_to(layer.size, 0)
-  @group_count = 1
-
-  // Room for groups is made a piece at a time, since there are far fewer of them than states.
-  var source = mark.source - 1
-  for start in 0..layer.size by 128 {
-    spec done = min(start, layer.size)
-
-    invariant is_grouped_up_to(done, @layer, @slots, @groups, @group_count, @links)
-    invariant source == @store.entries[mark.state + done - 1].source
-
-    end = min(start + 128, layer.size)
-
-    // A layer that outgrows the slots is better left to the full search.
-    if @group_count + 128 > u16.max_value() { fail OverBudget {} }
-    @groups.grow_to(@group_count + 128, Group { left: 0, head: 0 })
-    var count = @group_count
-    for at in start..end {
-      invariant source == @store.entries[mark.state + at - 1].source
-
-      proof stored_entry(@store.entries, @store.states, @store.sources, mark.state + at)
-      proof flipping(@layer[at].left, @layer[at].last)
-      source += Int(layer[at].is_first)
-      left = @store.sources[source] ^ (u32(1) << layer[at].last)
-      join_group(edit @slots, edit @groups, edit count, edit @links, left, at, @layer)
-    }
-
-    @group_count = count
-  }
-}
-
-inline fn slot_count(state_count: Size) -> Size {
-  claim is_table_size(result)
-
-  1 << min((2 * state_count).bit_width(), max_slot_bits)
-}
-
-// Puts a state at the head of its group's chain. Whether the group is new can't be predicted, so
-// one is always written after the others, and only counted if it's needed.
-inline fn join_group(
-  edit slots: [u16],
-  edit groups: [Group],
-  edit count: Size,
-  edit links: [u32],
-  left: u32,
-  at: Size,
-  layer: ProofOnly<List<Entry>>,
-) {
-  proved require is_grouped_up_to(at, layer, slots, groups, count, links)
-  proved require at < layer.size <= end_of_chain and layer[at].left == left
-  claim is_grouped_up_to(at + 1, layer, slots, groups, count, links)
-
-  slot = slot_for(slots, groups, count, left)
-  is_new = Int(slots[slot] == 0)
-  id = slots[slot] + is_new * count
-  groups[count] = Group { left, head: end_of_chain }
-  count += is_new
-  slots[slot] = u16(id)
-  links[at] = replace(edit groups[id].head, u32(at))
-}
-
-inline fn slot_for(slots: [u16], groups: [Group], count: Size, left: u32) -> Size {
-  proved require is_table_size(slots.size)
-    and count <= groups.size
-    and are_indexed(slots, groups[..count])
-  claim is_slot_for(slots, groups[..count], left, result)
-
-  hash: Int = (left *% hash_factor) >> (32 - max_slot_bits)
-  var slot = (hash * slots.size) >> max_slot_bits
-  spec home = home_of(left, slots.size)
-  prove slot == home and 0 <= home < slots.size
-  while (slots[slot] != 0) & (groups[slots[slot]].left != left) {
-    invariant 0 <= slot < slots.size and is_in_reach(slots, left, slot)
-    invariant every other, id in slots {
-      if id != 0 and groups[id].left == left {
-        distance(home, slot, slots.size) <= distance(home, other, slots.size)
-      }
-    }
-
-    proof next_slot(slot, slots.size)
-    slot = (slot + 1) & (slots.size - 1)
-  }
-
-  slot
-}
-
 // The last layer has one group, with no sites left.
 simd fn Router.earliest_return(self) -> Packed16 {
-  require @group_count > 1
+  require @layer.group_count > 1
   proved require @store.is_consistent()
-    and @has_layer()
-    and every entry in @layer { entry.left == 0 }
-  claim result == earliest(@limits, @layer, 0, office)
+    and @layer.is_in(@store)
+    and every entry in @layer.entries { entry.left == 0 }
+  claim result == earliest(@limits, @layer.entries, 0, office)
 
   var arrivals = [[u16(0); span_lanes]; batch_size]
-  @find_arrivals(@groups[1..2], edit arrivals)
+  @find_arrivals(@layer.groups[1..2], edit arrivals)
   arrivals[0][office]
 }
 

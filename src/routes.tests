@@ -1,3 +1,4 @@
+import ./budget { OverBudget }
 import ./day { Day }
 import ./itinerary
 import ./model

@@ -81,14 +81,14 @@ spec fn Router.is_turning(
     and (every turn in taken..added { turns.get(ring[turn % batch_size] % batch_size) == turn })
     and every lane, turn in turns {
       if turn < taken {
-        are_earliest(arrivals[lane], @limits, @layer, groups[lane].left)
+        are_earliest(arrivals[lane], @limits, @layer.entries, groups[lane].left)
       } else {
         at = ring[turn % batch_size] / batch_size
         turn < added
           and ring[turn % batch_size] % batch_size == lane
-          and at < @layer.size
-          and @layer[at].left == groups[lane].left
-          and takes_in(arrivals[lane], @limits, @layer, groups[lane].left, at)
+          and at < @layer.entries.size
+          and @layer.entries[at].left == groups[lane].left
+          and takes_in(arrivals[lane], @limits, @layer.entries, groups[lane].left, at)
       }
     }
 }
@@ -183,14 +183,14 @@ proof fn visit_is_next(limits: Limits, layer: [Entry], left: SiteSet, next: Site
 // Each entry from `first` on can follow the layer.
 spec fn Router.are_all_next(self, first: Size) -> Bool {
   every at in first..@store.entries.size {
-    is_next(@limits, @layer, Entry { ..@store.entries[at], source: 0 })
+    is_next(@limits, @layer.entries, Entry { ..@store.entries[at], source: 0 })
   }
 }
 
 // The entries from `first` on have each promising visit that comes after these sites are left.
 spec fn Router.has_promising(self, first: Size, legs: Legs, deadline: Int, left: u32) -> Bool {
   left < 1 << max_sites and every next in 0..max_sites {
-    if is_promising(@limits, @layer, legs, deadline, left, next) {
+    if is_promising(@limits, @layer.entries, legs, deadline, left, next) {
       has_entry(@store.entries, first, left, next)
     }
   }
@@ -240,7 +240,7 @@ proof fn runs_are_next(
       nexts[lane],
       scratch.times[lane],
       router.limits,
-      router.layer,
+      router.layer.entries,
       legs,
       deadline,
       batch[lane],
@@ -254,7 +254,7 @@ proof fn runs_are_next(
     router.has_promising(first, legs, deadline, batch[lane]) and every next in 0..max_sites {
       if has(set_in_lane(nexts, lane), next) {
         left = without_site(set_in_lane(batch, lane), next)
-        is_next(router.limits, router.layer, Entry {
+        is_next(router.limits, router.layer.entries, Entry {
           left,
           last: next,
           packed: scratch.times[lane][next],
@@ -277,7 +277,7 @@ spec fn is_level(layer: [Entry], size: Int, sites: SiteSet) -> Bool {
 proof fn next_level(router: Router, first: Size, size: Int, sites: SiteSet) {
   require first <= router.store.entries.size,
     router.are_all_next(first),
-    is_level(router.layer, size, sites)
+    is_level(router.layer.entries, size, sites)
   claim is_level(router.store.entries[first..], size - 1, sites)
 
   prove every at in first..router.store.entries.size {
@@ -285,7 +285,7 @@ proof fn next_level(router: Router, first: Size, size: Int, sites: SiteSet) {
       and is_subset(router.store.entries[at].left, sites)
   } by {
     entry = router.store.entries[at]
-    unfold is_next(router.limits, router.layer, Entry { ..entry, source: 0 })
+    unfold is_next(router.limits, router.layer.entries, Entry { ..entry, source: 0 })
     sets.adding(entry.left, entry.last)
   }
 }
@@ -293,11 +293,7 @@ proof fn next_level(router: Router, first: Size, size: Int, sites: SiteSet) {
 spec fn Router.only_adds_to(self, before: Router) -> Bool {
   @store.only_adds_to(before.store)
     and identical(@limits, before.limits)
-    and @layer == before.layer
-    and @layer_start == before.layer_start
-    and @group_count == before.group_count
-    and @groups == before.groups
-    and @links == before.links
+    and identical(@layer, before.layer)
 }
 
 // Each lane that's marked live has some visits to make.

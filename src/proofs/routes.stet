@@ -196,12 +196,13 @@ proof fn next_is_promising(
 // The search has made `count` layers, and has dropped nothing that it needs.
 spec fn Router.is_on_track(self, best: Itinerary, count: Int) -> Bool {
   0 <= count <= best.visits.size
-    and keeps_up(@layer, @limits.opens, best, count)
+    and keeps_up(@layer.entries, @limits.opens, best, count)
     and are_traced(@store.entries, best)
 }
 
 proof fn starts_on_track(router: Router, sites: SiteSet, deadline: TimeOfDay, best: Itinerary) {
-  require is_goal(router.limits, sites, deadline, best), router.layer == router.store.entries
+  require is_goal(router.limits, sites, deadline, best),
+    router.layer.entries == router.store.entries
   require router.store.entries == [first_entry(router.limits.opens, sites)]
   claim router.is_on_track(best, 0)
 }
@@ -215,15 +216,15 @@ proof fn stays_sound(router: Router, first: Size, size: Int, sites: SiteSet) {
   require router.limits.are_right(),
     router.limits.are_met_by(sites),
     first <= router.store.entries.size
-  require are_sound(router.limits.day, sites, router.layer),
-    is_level(router.layer, size, sites),
+  require are_sound(router.limits.day, sites, router.layer.entries),
+    is_level(router.layer.entries, size, sites),
     router.are_all_next(first)
   claim are_sound(router.limits.day, sites, router.store.entries[first..])
 
   prove every at in first..router.store.entries.size {
     is_sound(router.limits.day, sites, Entry { ..router.store.entries[at], source: 0 })
   } by {
-    next_is_sound(router.limits, sites, router.layer, Entry {
+    next_is_sound(router.limits, sites, router.layer.entries, Entry {
       ..router.store.entries[at],
       source: 0,
     })
@@ -246,12 +247,12 @@ proof fn stays_on_track(
     0 <= count < best.visits.size,
     legs.are_for(limits, deadline)
   require router.only_adds_to(before),
-    before.has_layer(),
+    before.layer.is_in(before.store),
     before.is_on_track(best, count),
     router.are_all_next(first)
-  require are_sound(limits.day, sites, router.layer),
-    is_level(router.layer, best.visits.size - count, sites)
-  require every entry in router.layer {
+  require are_sound(limits.day, sites, router.layer.entries),
+    is_level(router.layer.entries, best.visits.size - count, sites)
+  require every entry in router.layer.entries {
     router.has_promising(first, legs, deadline, u32(entry.left))
   }
 
@@ -260,12 +261,15 @@ proof fn stays_on_track(
   claim are_traced(router.store.entries, best)
 
   (entries, site, left) = (router.store.entries, best.visits[count].site, left_after(best, count))
-  next_is_promising(limits, legs, sites, deadline, best, router.layer, count)
+  next_is_promising(limits, legs, sites, deadline, best, router.layer.entries, count)
   sets_at_step(limits, sites, deadline, best, count + 1)
   next_level(router, first, best.visits.size - count, sites)
-  unfold keeps_up(router.layer, limits.opens, best, count)
+  unfold keeps_up(router.layer.entries, limits.opens, best, count)
   prove every at in 0..first { entries[at] == before.store.entries[at] }
-  prove every i in 0..router.layer.size { entries[router.layer_start + i] == router.layer[i] }
+  prove every i in 0..router.layer.entries.size {
+    entries[router.layer.first_state + i] == router.layer.entries[i]
+  }
+
   prove any at in 0..first { is_step_of(entries[at], best, count) }
   prove has_entry(entries, first, left, site)
   prove every at in first..entries.size {
@@ -273,12 +277,12 @@ proof fn stays_on_track(
       if is_step_of(entries[at], best, step) {
         step == count + 1
           and entries[at].packed
-            == packed_finish(limits, site, earliest(limits, router.layer, left, site))
+            == packed_finish(limits, site, earliest(limits, router.layer.entries, left, site))
       }
     }
   } by {
     sets_at_step(limits, sites, deadline, best, step)
-    unfold is_next(limits, router.layer, Entry { ..entries[at], source: 0 })
+    unfold is_next(limits, router.layer.entries, Entry { ..entries[at], source: 0 })
   }
 }
 

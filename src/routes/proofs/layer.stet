@@ -1,15 +1,15 @@
 // Why the hash table puts all of the states that have the same sites left in one chain.
-part of routes
+part of layer
 
 // No later state of the layer belongs to this group.
-spec fn has_head(group: Group, layer: [Entry]) -> Bool {
+pub spec fn has_head(group: Group, layer: [Entry]) -> Bool {
   group.head < layer.size
     and layer[group.head].left == group.left
     and every at in group.head + 1..layer.size { layer[at].left != group.left }
 }
 
 // Each state links to the one before it in its group.
-spec fn are_linked(layer: [Entry], links: [u32]) -> Bool {
+pub spec fn are_linked(layer: [Entry], links: [u32]) -> Bool {
   opaque
   layer.size == links.size
     and layer.size <= end_of_chain
@@ -25,7 +25,7 @@ spec fn is_link(layer: [Entry], at: Int, link: Int) -> Bool {
     }
 }
 
-spec fn are_grouped(layer: [Entry], groups: [Group]) -> Bool {
+pub spec fn are_grouped(layer: [Entry], groups: [Group]) -> Bool {
   opaque
   (every id in 1..groups.size { has_head(groups[id], layer) })
     and (every entry in layer {
@@ -34,15 +34,6 @@ spec fn are_grouped(layer: [Entry], groups: [Group]) -> Bool {
     and every id in 1..groups.size {
       every other in 1..id { groups[other].left != groups[id].left }
     }
-}
-
-spec fn Router.has_layer(self) -> Bool {
-  @layer_start + @layer.size <= @store.entries.size
-    and @store.entries[@layer_start..@layer_start + @layer.size] == @layer
-    and 1 <= @group_count <= @groups.size
-    and are_grouped(@layer, @groups[..@group_count])
-    and @layer.size <= @links.size
-    and are_linked(@layer, @links[..@layer.size])
 }
 
 // The number of probes from one slot to another.
