@@ -3,28 +3,30 @@
 // The states are those of full_search.stet, but only the ones that might meet a deadline are made,
 // a layer at a time. No state on a route that does meet it is dropped, so the two find the same
 // route, even among ties. Here a state's set is kept as the sites that are left to visit.
-part proofs/layers, proofs/routes, proofs/visits
+//
+// This file is the search itself. The modules in routes/ keep its states and do each step's work.
+part proofs/layers, proofs/routes
 
-import masks
 import ./best_route { is_on_course, is_quickest, itinerary_through, order_of, quickest_is_feasible }
 import ./budget { Budget }
 import ./day { Day, Place, SiteId, TimeOfDay, max_sites, office }
 import ./itinerary { Itinerary }
-import ./limits { Limits, Span, Spans, span_lanes, too_long }
+import ./limits { Limits, span_lanes }
 import ./merit { done_by, place_after, place_next, time_after }
 import ./packed16 { Packed16 }
 import ./recurrence { back_at }
+import ./routes/arrivals { Trips, arrival_by, earliest }
 import ./routes/cutoffs { Cutoffs, beats_cutoffs }
-import ./routes/layer { Group, Layer, are_grouped, are_linked, end_of_chain, has_head }
-import ./routes/narrowing { Effort, Narrowing, Slacks }
-import ./routes/store {
-  Entry, State, Store, Times, entries_stay, entry_of, first_entry, has_entry, stored_entry,
+import ./routes/layer { Layer, are_grouped }
+import ./routes/narrowing { Effort, Narrowing }
+import ./routes/store { Entry, Store, entries_stay, first_entry, has_entry, stored_entry }
+import ./routes/visits {
+  Scratch, ShortToll, are_live, are_nexts, is_level, is_next, is_promising, packed_finish, start_of,
+  try_batch,
 }
 import ./sets { SiteSet, has, is_subset, only, with_site, without_site }
 import ./spanning { is_path, ticks_of }
-import ./tolls {
-  Legs, Tolls, is_a_path_in_time, max_toll, site_lanes, sites_between, ticks_per_minute,
-}
+import ./tolls { Legs, Tolls, is_a_path_in_time, site_lanes, sites_between, ticks_per_minute }
 import ./trees { Batch, Extras, Trees, batch_size, set_in_lane }
 import ./without_breaks { arrival16, cell16 }
 
@@ -52,40 +54,23 @@ pub spec fn Outcome.is_right(
   }
 }
 
-type ShortToll = i16 where -max_toll <= it <= max_toll
-
-// A row for each group in a batch. It's large, so one is used for all of a search's layers.
-type Scratch {
-  times: [Times; batch_size] = [[0; span_lanes]; batch_size],
-  slacks: [Slacks; batch_size] = [[0; span_lanes]; batch_size],
-}
-
 // It's reused from one set of sites to the next, for its tables and its lists' memory.
 pub type Router {
   pub readonly limits: read Limits,
-  trips: [Times; max_sites + 1],
+  trips: Trips,
   cutoffs: Cutoffs,
-
   store: Store,
   layer: Layer,
   narrowing: Narrowing,
 }
-  claim every from in 0..=max_sites {
-    every to in 0..span_lanes { @trips[from][to] == packed16.delay(@limits.trips[from][to]) }
-  }
-  claim @cutoffs.limits == @limits
+  claim @trips.limits == @limits and @cutoffs.limits == @limits
 
 pub simd fn Router.new(limits: Limits) -> Router {
   claim result.limits == limits
 
-  var trips = [[u16(0); span_lanes]; max_sites + 1]
-  for from in 0..max_sites + 1 {
-    for to in 0..span_lanes { trips[from][to] = packed16.pack(limits.trips[from][to], 0) }
-  }
-
   Router {
     limits,
-    trips,
+    trips: Trips.new(limits),
     cutoffs: Cutoffs.new(limits),
     store: Store.new(),
     layer: Layer.new(),
@@ -197,11 +182,22 @@ simd fn Router.extend_layer(
     for lane, group in groups { batch[lane] = group.left }
 
     extras = trees.extras(batch, size)
-    @find_arrivals(groups, edit scratch.times)
+    @trips.find_arrivals(@store, @layer, groups, edit scratch.times)
     count = groups.size
 
-    (nexts, live_lanes) =
-      @try_batch(batch, count, size, deadline, entering, trees, extras, edit scratch)
+    (nexts, live_lanes) = try_batch(
+      @limits,
+      @cutoffs,
+      @layer.entries,
+      batch,
+      count,
+      size,
+      deadline,
+      entering,
+      trees,
+      extras,
+      edit scratch,
+    )
     spec entries = @store.entries
     @add_batch(batch, nexts, live_lanes, scratch)
     proof runs_are_next(self, entries.size, batch, count, nexts, scratch, legs, deadline)
@@ -209,83 +205,6 @@ simd fn Router.extend_layer(
   }
 
   proof unfold are_grouped(@layer.entries, @layer.groups[..@layer.group_count])
-}
-
-// Returns the sites that each of `count` groups can visit next, and a bit for each that has any.
-inline fn Router.try_batch(
-  self,
-  batch: Batch,
-  count: Size,
-  size: Int,
-  deadline: TimeOfDay,
-  entering: [ShortToll; span_lanes],
-  trees: Trees,
-  extras: Extras,
-  edit scratch: Scratch,
-) -> (Batch, u32) {
-  spec legs = trees.graph.legs
-  proved require count <= batch_size and is_level(@layer.entries, size, trees.sites)
-  proved require every site in 0..max_sites { entering[site] == trees.graph.tolls.entering[site] }
-  proved require every lane in 0..count {
-    (any entry in @layer.entries { entry.left == batch[lane] })
-      and trees.are_bounds(extras, lane, set_in_lane(batch, lane))
-      and are_earliest(scratch.times[lane], @limits, @layer.entries, batch[lane])
-  }
-
-  claim are_live(result.1, batch, result.0)
-    and every lane in count..batch_size { result.0[lane] == 0 }
-  claim every lane in 0..count {
-    are_nexts(
-      result.0[lane],
-      scratch.times[lane],
-      @limits,
-      @layer.entries,
-      legs,
-      deadline,
-      batch[lane],
-    )
-  }
-
-  // Nothing in this loop branches, so the processor can work on several groups at once.
-  var nexts = [u32(0); batch_size], live_lanes: u32 = 0
-  for lane in 0..count {
-    latest = deadline * ticks_per_minute - trees.bound_from_first_visit(extras, lane, size)
-    nexts[lane] = @try_visits(
-      batch[lane],
-      latest,
-      entering,
-      edit scratch.times[lane],
-      edit scratch.slacks[lane],
-    )
-    proof {
-      left = set_in_lane(batch, lane)
-      prove left == batch[lane] and left.count_ones() == size and is_subset(left, trees.sites)
-      prove every next in 0..max_sites {
-        if has(nexts[lane], next) {
-          is_next(@limits, @layer.entries, Entry {
-            left: without_site(left, next),
-            last: next,
-            packed: scratch.times[lane][next],
-            source: 0,
-          })
-        }
-      } by {
-        visit_is_next(@limits, @layer.entries, left, next, scratch.times[lane][next])
-      }
-
-      prove every next in 0..max_sites {
-        if is_promising(@limits, @layer.entries, legs, deadline, left, next) {
-          has(nexts[lane], next)
-        }
-      } by {
-        promising_is_in_time(@limits, @layer.entries, trees, extras, lane, deadline, left, next)
-      }
-    }
-
-    live_lanes |= u32(nexts[lane] != 0) << lane
-  }
-
-  (nexts, live_lanes)
 }
 
 inline fn Router.add_batch(
@@ -314,124 +233,6 @@ inline fn Router.add_batch(
   }
 }
 
-// Finds each group's earliest arrival at each place, and where it's from. The groups' chains take
-// turns in a ring, since a loop for each would end at a different point every time.
-inline fn Router.find_arrivals(self, groups: [Group], edit arrivals: [Times; batch_size]) {
-  require groups.size <= batch_size
-  proved require @store.is_consistent()
-    and @layer.is_in(@store)
-    and every group in groups { has_head(group, @layer.entries) }
-  claim every lane, group in groups {
-    are_earliest(arrivals[lane], @limits, @layer.entries, group.left)
-  }
-
-  var ring = [u32(0); batch_size], taken: Size = 0, added: Size = groups.size
-  for lane, group in groups {
-    arrivals[lane] = [u16.max_value(); span_lanes]
-    ring[lane] = group.head * batch_size + u32(lane)
-  }
-
-  spec var turns = range_list(0, groups.size)
-
-  layer = @store.states[@layer.first_state..]
-  while taken < added {
-    invariant @is_turning(groups, arrivals, ring, taken, added, turns)
-
-    entry: Int = ring[taken % batch_size]
-    (at, lane) = (entry / batch_size, entry % batch_size)
-    spec (before, was_ring) = (arrivals, ring)
-    prove lane < groups.size and turns[lane] == taken and at < @layer.entries.size
-    proof stored_entry(@store.entries, @store.states, @store.sources, @layer.first_state + at)
-    @keep_earlier(edit arrivals[lane], layer[at])
-    proof chain_goes_on(
-      arrivals[lane],
-      before[lane],
-      @limits,
-      @layer.entries,
-      @layer.links[..@layer.entries.size],
-      at,
-    )
-
-    next: Int = @layer.links[at]
-    ring[added % batch_size] = u32(next * batch_size + lane)
-    prove every turn in taken + 1..added { ring[turn % batch_size] == was_ring[turn % batch_size] }
-    spec turns = if next != end_of_chain { turns.with_item_at(lane, added) } else { turns }
-    added += Int(next != end_of_chain)
-    taken += 1
-  }
-}
-
-inline fn Router.keep_earlier(self, edit arrivals: Times, state: State) {
-  claim every place in 0..=max_sites {
-    arrivals[place] == min((old arrivals)[place], arrival_by(@limits, entry_of(state, 0, 0), place))
-  }
-
-  departure = packed16.with_place(state.packed, state.last)
-  for k in 0..span_lanes {
-    arrivals[k] = min(arrivals[k], packed16.after_trip(departure, @trips[state.last][k]))
-  }
-}
-
-// Returns the sites that can be visited next, and turns each arrival into that visit's finish. A
-// visit's start, in ticks, and its toll for entering can't add up to more than `latest`.
-inline fn Router.try_visits(
-  self,
-  left: SiteSet,
-  latest: Int,
-  entering: [ShortToll; span_lanes],
-  edit times: Times,
-  edit slacks: Slacks,
-) -> u32 {
-  claim result < 1 << max_sites
-  claim every site in 0..max_sites {
-    times[site] == packed_finish(@limits, site, (old times)[site])
-  }
-
-  claim every site in 0..max_sites {
-    starts = start_of(@limits, site, (old times)[site])
-    is_allowed = has(left, site) and beats_cutoffs(@limits, left, site, starts)
-    if has(result, site) {
-      is_allowed
-    } else {
-      not is_allowed or starts * ticks_per_minute + entering[site] > latest
-    }
-  }
-
-  cutoffs = @cutoffs.least(left)
-
-  // Beyond this range, the test below has the same answer for every site.
-  room = i16(latest.clamp(-2 * max_toll, 1 << 14))
-  starts = @make_visits(room, entering, edit times, edit slacks)
-  allowed = masks.bitmask_x32(k => (starts[k] < cutoffs[k]) & (slacks[k] >= 0))
-
-  u32(left) & allowed
-}
-
-// Returns when each visit starts.
-inline fn Router.make_visits(
-  self,
-  room: i16,
-  entering: [ShortToll; span_lanes],
-  edit times: Times,
-  edit slacks: Slacks,
-) -> Spans {
-  claim every site in 0..max_sites {
-    result[site] == start_of(@limits, site, (old times)[site])
-      and slacks[site] == room - result[site] * ticks_per_minute - entering[site]
-      and times[site] == packed_finish(@limits, site, (old times)[site])
-  }
-
-  var starts = [Span(0); span_lanes]
-  for k in 0..span_lanes {
-    starts[k] = min(max(packed16.time_of(times[k]), @limits.earliest[k]), too_long)
-    slacks[k] = room - i16(starts[k]) * ticks_per_minute - entering[k]
-    finishes = min(starts[k] + @limits.durations[k], too_long)
-    times[k] = packed16.pack(finishes, packed16.place_of(times[k]))
-  }
-
-  starts
-}
-
 // The last layer has one group, with no sites left.
 simd fn Router.earliest_return(self) -> Packed16 {
   require @layer.group_count > 1
@@ -441,7 +242,7 @@ simd fn Router.earliest_return(self) -> Packed16 {
   claim result == earliest(@limits, @layer.entries, 0, office)
 
   var arrivals = [[u16(0); span_lanes]; batch_size]
-  @find_arrivals(@layer.groups[1..2], edit arrivals)
+  @trips.find_arrivals(@store, @layer, @layer.groups[1..2], edit arrivals)
   arrivals[0][office]
 }
 
