@@ -226,8 +226,10 @@ inline fn Router.add_batch(
     proof lowest_lane(lanes_left)
     lane = lanes_left.trailing_zeros()
     spec entries = @store.entries
-    @store.add_run(batch[lane], nexts[lane], scratch.times[lane])
-    @narrowing.add_run(nexts[lane], scratch.slacks[lane])
+    @store.add_run(batch[lane], nexts[lane], scratch.times[lane], next => {
+      @narrowing.add(scratch.slacks[lane], next)
+    })
+
     proof entries_stay(entries, @store.entries, first, entries.size)
     lanes_left &= lanes_left - 1
   }

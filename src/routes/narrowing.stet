@@ -1,6 +1,5 @@
 // Keeps a hasty search quick, by dropping the states that have the least time to spare.
 import /src/limits { span_lanes }
-import /src/sets { SiteSet, each_site }
 import ./store { Mark, Store }
 
 // A hasty search keeps only the most promising states once a layer gets wide. It may then miss the
@@ -24,9 +23,9 @@ pub inline fn Narrowing.start_layer(edit self, effort: Effort) {
   @slacks.clear()
 }
 
-// This goes with each call of `Store.add_run`.
-pub inline fn Narrowing.add_run(edit self, nexts: SiteSet, slacks: Slacks) {
-  if @effort is :hasty { each_site(nexts, next => @slacks.push(slacks[next])) }
+// It has to be told of each state that's stored, in order.
+pub inline fn Narrowing.add(edit self, slacks: Slacks, site: Int) {
+  if @effort is :hasty { @slacks.push(slacks[site]) }
 }
 
 pub inline fn Narrowing.is_due(self, has_narrowed: Bool) -> Bool {

@@ -64,8 +64,15 @@ pub fn Store.start(edit self, opens: TimeOfDay, sites: SiteSet) {
 
 pub inline fn Store.mark(self) -> Mark { Mark { state: @states.size, source: @sources.size } }
 
-// Adds a state for a visit to each of `nexts`, which comes when these sites are left.
-pub inline fn Store.add_run(edit self, left: SiteSet, nexts: SiteSet, finishes: Times) {
+// Adds a state for a visit to each of `nexts`, which comes when these sites are left. Each one's
+// site is passed to `on_add`, which saves the caller a loop of its own.
+pub inline fn Store.add_run(
+  edit self,
+  left: SiteSet,
+  nexts: SiteSet,
+  finishes: Times,
+  on_add: fn(Int),
+) {
   proved require @is_consistent() and nexts != 0 and is_subset(nexts, left)
   spec first = old @entries.size
   claim @only_adds_to(old self) and are_run(@entries, first, left, nexts, finishes)
@@ -97,6 +104,7 @@ pub inline fn Store.add_run(edit self, left: SiteSet, nexts: SiteSet, finishes: 
     @states.push(state)
     @entries = with_entry(@entries, state, left, @sources.size - 1)
     is_first = false
+    on_add(next)
   })
 }
 
