@@ -133,11 +133,10 @@ pub spec fn Transfer.soonest_end(self, day: Day, most: Int) -> Int {
   if most < @had { too_late } else { min(@soonest_end(day, most - 1), @ends(day, most)) }
 }
 
-// When she reaches a stop, and when the breaks that she takes on arriving are over.
+// When she reaches a stop, and when she's ready there, after any breaks that she takes on arriving.
 pub data Journey { arrives: Int, ends: Int }
 
-// It has the transfer's trip, and the breaks that `taken_breaks` adds to `before`. None of those
-// overlap, and she only waits for a window.
+// It has the transfer's drive, and the breaks that `taken_breaks` adds to `before`.
 pub spec fn Journey.is_made(
   self,
   day: Day,
@@ -145,21 +144,46 @@ pub spec fn Journey.is_made(
   before: [TakenBreak],
   taken_breaks: [TakenBreak],
 ) -> Bool {
-  leaves = @arrives - transfer.trip
   before.is_prefix_of(taken_breaks)
-    and taken_breaks.size == transfer.count
+    and @has_drive(transfer, taken_breaks)
+    and @has_breaks(day, transfer, taken_breaks)
+    and every id in before.size..taken_breaks.size {
+      @starts_break_at_once(day, transfer, taken_breaks, id)
+    }
+}
+
+spec fn Journey.has_drive(self, transfer: Transfer, taken_breaks: [TakenBreak]) -> Bool {
+  leaves = @arrives - transfer.trip
+  transfer.free <= leaves <= @arrives <= @ends and is_clear(taken_breaks, leaves, @arrives)
+}
+
+spec fn Journey.has_breaks(self, day: Day, transfer: Transfer, taken_breaks: [TakenBreak]) -> Bool {
+  taken_breaks.size == transfer.count
     and are_taken(day, taken_breaks)
     and are_over(taken_breaks, @ends)
-    and transfer.free <= leaves
-    and @arrives <= @ends
-    and is_clear(taken_breaks, leaves, @arrives)
-    and (leaves == transfer.free or one_ends_at(taken_breaks, leaves))
-    and (@ends == @arrives or one_ends_at(taken_breaks, @ends))
-    and every id in before.size..taken_breaks.size {
-      starts = taken_breaks[id].starts
-      transfer.free <= starts
-        and (starts == transfer.free or starts == @arrives or is_held_up(day, taken_breaks, id))
-    }
+}
+
+spec fn Journey.starts_break_at_once(
+  self,
+  day: Day,
+  transfer: Transfer,
+  taken_breaks: [TakenBreak],
+  id: Int,
+) -> Bool {
+  starts = taken_breaks.get(id)?.starts else return false
+  transfer.free <= starts
+    and (starts == transfer.free or starts == @arrives or is_held_up(day, taken_breaks, id))
+}
+
+// She sets off as soon as the breaks before the drive are over.
+pub spec fn Journey.leaves_at_once(self, transfer: Transfer, taken_breaks: [TakenBreak]) -> Bool {
+  leaves = @arrives - transfer.trip
+  leaves == transfer.free or one_ends_at(taken_breaks, leaves)
+}
+
+// She's ready as soon as the breaks after the drive are over.
+pub spec fn Journey.ends_at_once(self, taken_breaks: [TakenBreak]) -> Bool {
+  @ends == @arrives or one_ends_at(taken_breaks, @ends)
 }
 
 // No choice that the windows allow has fewer breaks before the drive, or gets her on any sooner.
@@ -183,7 +207,7 @@ pub spec fn drives_first(
 
 // Makes a trip once she's `free`, and takes breaks around it until she has had `count`. As few as
 // their windows allow come before the drive. Returns none if they can't all be taken.
-pub fn journey(
+pub fn drive_first(
   day: Day,
   count: BreakCount,
   free: TimeOfDay,
@@ -195,6 +219,8 @@ pub fn journey(
     and are_over(taken_breaks, free)
     and day.hours.opens <= free
   claim if result is some(made) { made.is_made(day, transfer, old taken_breaks, taken_breaks) }
+  claim if result is some(made) { made.leaves_at_once(transfer, taken_breaks) }
+  claim if result is some(made) { made.ends_at_once(taken_breaks) }
   claim drives_first(day, transfer, result, taken_breaks)
   claim if result is some(made) { transfer.soonest_end(day, count) <= made.ends }
 
@@ -227,67 +253,88 @@ pub spec fn one_opens_at(day: Day, taken_breaks: [TakenBreak], time: Int) -> Boo
   }
 }
 
-// The day's first trip and its breaks are over by `due`, and none of them overlap. A break or the
-// visit starts as she arrives. She only waits for a break's window, or for a visit that she could
-// have been ready for sooner.
-pub spec fn is_just_in_time(
+// Something starts as she arrives, and she only waits for a window. The visit's is from `opens`.
+pub spec fn Journey.is_just_in_time(
+  self,
   day: Day,
   transfer: Transfer,
-  due: Int,
+  opens: Int,
   taken_breaks: [TakenBreak],
-  arrives: Int,
 ) -> Bool {
-  leaves = arrives - transfer.trip
-  has_slack = any at_office in 0..=transfer.count { transfer.ends(day, at_office) < due }
-  taken_breaks.size == transfer.count
-    and are_taken(day, taken_breaks)
-    and are_over(taken_breaks, due)
-    and transfer.free <= leaves
-    and arrives <= due
-    and is_clear(taken_breaks, leaves, arrives)
-    and (arrives == due or any taken in taken_breaks { taken.starts == arrives })
-    and (leaves == transfer.free
-      or one_ends_at(taken_breaks, leaves)
-      or one_opens_at(day, taken_breaks, arrives)
-      or (arrives == due and has_slack))
-    and (arrives == due or one_ends_at(taken_breaks, due) or has_slack)
-    and every id, taken in taken_breaks {
-      taken.starts == transfer.free or taken.starts == arrives or is_held_up(day, taken_breaks, id)
-    }
+  starts_on_arrival = @arrives == @ends or any taken in taken_breaks { taken.starts == @arrives }
+  arrives_as_window_opens = @arrives == @ends == opens or one_opens_at(day, taken_breaks, @arrives)
+  starts_on_arrival
+    and (@leaves_at_once(transfer, taken_breaks) or arrives_as_window_opens)
+    and (@ends_at_once(taken_breaks) or @ends == opens)
 }
 
-// Makes the day's first trip as late as it can be, for a visit that starts at `due` after the
-// breaks in `taken_breaks`. As many of those as possible move to the office. Returns when she
-// arrives, which is as the next break or the visit starts, or none if she can't be ready by then.
+// Makes the day's first trip and takes its first `count` breaks, for a visit whose window is from
+// `opens`. She arrives as the next break or the visit starts, and the journey lasts until the
+// visit.
 pub fn leave_just_in_time(
   day: Day,
+  count: BreakCount,
   trip: Minutes,
-  due: TimeOfDay,
+  opens: TimeOfDay,
   edit taken_breaks: List<TakenBreak>,
-) -> TimeOfDay? {
-  spec transfer = Transfer { had: 0, count: old taken_breaks.size, free: day.hours.opens, trip }
-  proved require taken_breaks.size <= day.breaks.size
-  claim if result is some(arrives) { is_just_in_time(day, transfer, due, taken_breaks, arrives) }
+) -> Journey? {
+  spec transfer = Transfer { had: 0, count, free: day.hours.opens, trip }
+  proved require taken_breaks.is_empty()
+  claim if result is some(made) { made.is_made(day, transfer, [], taken_breaks) }
+  claim if result is some(made) { made.is_just_in_time(day, transfer, opens, taken_breaks) }
+  claim if result is some(made) { max(transfer.soonest_end(day, count), opens) <= made.ends }
 
-  // No choice that has her ready in time has more breaks at the office.
-  claim every at_office in 0..=transfer.count {
-    if transfer.ends(day, at_office) <= due {
-      result is some(arrives)
-        and every id in 0..at_office { taken_breaks[id].finishes <= arrives - trip }
+  // No other choice starts the visit sooner, or as soon with more breaks at the office.
+  claim every other in 0..=count {
+    if transfer.allows(day, other) {
+      starts = max(transfer.ends(day, other), opens)
+      result is some(made)
+        and made.ends <= starts
+        and if made.ends == starts {
+          every id in 0..other { taken_breaks[id].finishes <= made.arrives - trip }
+        }
     }
   }
 
-  count = taken_breaks.size
+  at_office = try breaks_at_office(day, count, trip, opens)
+  free = try take_until(day, at_office, day.hours.opens, edit taken_breaks)
+  ready = try take_until(day, count, free + trip, edit taken_breaks)
+  ends = max(ready, opens)
+  arrives: Int = taken_breaks.get(at_office)?.starts else ends
+  Journey { arrives, ends }
+}
 
-  // One more break at the office may not fit when two more do, so this starts from the most.
-  for at_office in reverse 0..count + 1 {
-    taken_breaks.clear()
-    free = take_until(day, at_office, day.hours.opens, edit taken_breaks) else continue
-    ready = take_until(day, count, free + trip, edit taken_breaks) else continue
-    if ready <= due { return taken_breaks.get(at_office)?.starts else due }
+// Returns the most of those breaks that she can take at the office without delaying the visit.
+fn breaks_at_office(day: Day, count: BreakCount, trip: Minutes, opens: TimeOfDay) -> BreakCount? {
+  spec transfer = Transfer { had: 0, count, free: day.hours.opens, trip }
+  claim is_best_start(day, transfer, opens, result, count + 1)
+
+  var best: BreakCount? = none, soonest = 0
+
+  // One more break at the office may not fit when two more do, so this tries every number.
+  for at_office in 0..count + 1 {
+    invariant is_best_start(day, transfer, opens, best, at_office)
+    invariant if best is some(chosen) { soonest == max(transfer.ends(day, chosen), opens) }
+
+    free = end_of_breaks(day, 0, at_office, day.hours.opens) else continue
+    ready = end_of_breaks(day, at_office, count, free + trip) else continue
+    starts = max(ready, opens)
+    if best is none or starts <= soonest { (best, soonest) = (at_office, starts) }
   }
 
-  none
+  best
+}
+
+// Returns when she'd be free again after the breaks from `first` up to `end`, if they'd all fit.
+fn end_of_breaks(day: Day, first: BreakCount, end: BreakCount, free: Int) -> Int? {
+  proved require first <= end
+  claim (result is not none) == can_take(day, first, end, free)
+  claim if result is some(ends) { ends == after_breaks(day, first, end, free) }
+
+  var now = free
+  for id in first..end { now = try next_break(day, id, now)?.finishes }
+
+  now
 }
 
 // Takes breaks in a row until she has had `count`, and returns when she's free again. Stops with

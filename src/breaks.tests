@@ -6,7 +6,7 @@ fn day_with(take breaks: Breaks) -> Day { Day { ..day_of([]), breaks } }
 // She's free at 10:00, with half an hour to drive. Returns her arrival, and each break's start.
 fn times_around_trip(take breaks: Breaks) -> (Int, List<Int>)? {
   var taken_breaks = List<TakenBreak>()
-  made = try journey(day_with(breaks), breaks.size, 600, 30, edit taken_breaks)
+  made = try drive_first(day_with(breaks), breaks.size, 600, 30, edit taken_breaks)
   (made.arrives, taken_breaks.map(taken => Int(taken.starts)))
 }
 
@@ -50,12 +50,12 @@ test "a break has to fit in her hours, after those before it" {
 }
 
 // Her day starts at 08:00, with half an hour to drive. Returns her arrival, and each break's start.
-fn times_before_visit(take breaks: Breaks, due: TimeOfDay) -> (Int, List<Int>)? {
+fn times_before_visit(take breaks: Breaks, opens: TimeOfDay) -> (Int, List<Int>)? {
   day = day_with(breaks)
   var taken_breaks = List<TakenBreak>()
-  _ = try journey(day, day.breaks.size, day.hours.opens, 30, edit taken_breaks)
-  arrives = try leave_just_in_time(day, 30, due, edit taken_breaks)
-  (arrives, taken_breaks.map(taken => Int(taken.starts)))
+  made = try leave_just_in_time(day, day.breaks.size, 30, opens, edit taken_breaks)
+  expect made.ends == opens
+  (made.arrives, taken_breaks.map(taken => Int(taken.starts)))
 }
 
 test "a break is at the office unless that would delay her first visit by a minute" {

@@ -178,13 +178,8 @@ pub fn schedule(day: Day, order: [Stop]) -> Itinerary? {
     spec before = taken_breaks
     proof if is_kept { next_is_open(day, order, visits, taken_breaks) }
     journey = try journey_to(day, visits, stop.site, stop.breaks_before, edit taken_breaks)
-    var visit = try next_visit(day, visits, stop.site, journey)
+    visit = try next_visit(day, visits, stop.site, journey)
     proof one_more_visit(day, visits, before, taken_breaks, journey, visit)
-    if at == 0 {
-      trip = day.travel[office][stop.site]
-      visit.arrives = try breaks.leave_just_in_time(day, trip, visit.starts, edit taken_breaks)
-    }
-
     visits.push(visit)
   }
 
@@ -195,7 +190,8 @@ pub fn schedule(day: Day, order: [Stop]) -> Itinerary? {
   Itinerary { visits, returns: home.arrives, breaks: taken_breaks }
 }
 
-// She has had `count` breaks by the journey's end.
+// She has had `count` breaks by the journey's end. She would rather wait at the office than at her
+// first site, so that trip is made just in time. On any other, she drives first.
 fn journey_to(
   day: Day,
   earlier: [Visit],
@@ -204,19 +200,27 @@ fn journey_to(
   edit taken_breaks: List<TakenBreak>,
 ) -> Journey? {
   spec transfer = transfer_to(day, earlier, old taken_breaks, place, count)
+  spec soonest = transfer.soonest_end(day, count)
   proved require is_under_way(day, earlier, taken_breaks)
   claim if result is some(made) { made.is_made(day, transfer, old taken_breaks, taken_breaks) }
-  claim drives_first(day, transfer, result, taken_breaks)
-  claim if transfer.soonest_end(day, count) <= day.hours.closes {
-    result?.ends == transfer.soonest_end(day, count)
+  claim if result is some(made) {
+    is_journey_prompt(day, earlier, place, transfer, made, taken_breaks)
   }
 
-  (free, trip) = match earlier.last() {
-    some(last) => (last.finishes, day.travel[last.site][place])
-    none => (day.hours.opens, if place == office { 0 } else { day.travel[office][place] })
+  claim is_first_trip(earlier, place) or drives_first(day, transfer, result, taken_breaks)
+  claim if day.sites.get(place) is some(site) and soonest <= day.hours.closes {
+    result is some(made) and soonest <= made.ends <= max(soonest, site.window.opens)
   }
 
-  breaks.journey(day, count, free, trip, edit taken_breaks)
+  match earlier.last() {
+    some(last) =>
+      breaks.drive_first(day, count, last.finishes, day.travel[last.site][place], edit taken_breaks)
+    none if place == office => breaks.drive_first(day, count, day.hours.opens, 0, edit taken_breaks)
+    none => {
+      opens = try day.sites.get(place)?.window.opens
+      breaks.leave_just_in_time(day, count, day.travel[office][place], opens, edit taken_breaks)
+    }
+  }
 }
 
 fn next_visit(day: Day, earlier: [Visit], id: SiteId, journey: Journey) -> Visit? {

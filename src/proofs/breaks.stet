@@ -19,6 +19,24 @@ spec fn adds_run(
     }
 }
 
+// Of the numbers of breaks at the office that are less than `end`, `best` is the highest that
+// starts the first visit soonest.
+spec fn is_best_start(
+  day: Day,
+  transfer: Transfer,
+  opens: Int,
+  best: BreakCount?,
+  end: Int,
+) -> Bool {
+  chosen = best else return every other in 0..end { not transfer.allows(day, other) }
+  soonest = max(transfer.ends(day, chosen), opens)
+  chosen < end and transfer.allows(day, chosen) and every other in 0..end {
+    if transfer.allows(day, other) {
+      (soonest, other) <= (max(transfer.ends(day, other), opens), chosen)
+    }
+  }
+}
+
 pub proof fn sooner_is_no_worse(day: Day, first: Int, end: Int, sooner: Int, later: Int) {
   require sooner <= later
   decreases max(end - first, 0)

@@ -28,6 +28,26 @@ spec fn transfer_to(
   }
 }
 
+spec fn is_first_trip(earlier: [Visit], place: Place) -> Bool {
+  earlier.is_empty() and place != office
+}
+
+spec fn is_journey_prompt(
+  day: Day,
+  earlier: [Visit],
+  place: Place,
+  transfer: Transfer,
+  journey: Journey,
+  taken_breaks: [TakenBreak],
+) -> Bool {
+  if not is_first_trip(earlier, place) {
+    return journey.leaves_at_once(transfer, taken_breaks) and journey.ends_at_once(taken_breaks)
+  }
+
+  site = day.sites.get(place) else return false
+  journey.is_just_in_time(day, transfer, site.window.opens, taken_breaks)
+}
+
 // A journey's breaks disturb nothing that came before it.
 proof fn one_more_journey(
   day: Day,
@@ -58,13 +78,12 @@ proof fn one_more_visit(
   journey: Journey,
   visit: Visit,
 ) {
+  spec transfer = transfer_to(day, visits, before, visit.site, taken_breaks.size)
+
   require is_under_way(day, visits, before), ends_journey(day, journey, visit)
-  require journey.is_made(
-    day,
-    transfer_to(day, visits, before, visit.site, taken_breaks.size),
-    before,
-    taken_breaks,
-  )
+  require journey.is_made(day, transfer, before, taken_breaks)
+  require is_journey_prompt(day, visits, visit.site, transfer, journey, taken_breaks)
+
   claim is_under_way(day, visits + [visit], taken_breaks)
 }
 
