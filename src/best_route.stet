@@ -52,14 +52,14 @@ spec fn rewound(day: Day, sites: SiteSet, steps: Int) -> (SiteSet, Place) {
   if has(visited, last) { (without_site(visited, last), last) } else { (0, office) }
 }
 
-// The limits here make no difference on a route that's reached.
+// The limits here make no difference on a route that's reached. No rule reads `leaves`.
 spec fn visit_at(day: Day, point: (SiteSet, Place)) -> Visit {
   opaque
   site = min(point.1, max_sites - 1)
   finishes = min(packed16.time_in(cell16(day, point.0, site)), minutes_per_day)
   duration = day.sites.get(site)?.duration else 0
   arrives = min(packed16.time_in(arrival16(day, point.0, site)), minutes_per_day)
-  Visit { site, arrives, starts: max(finishes - duration, 0), finishes }
+  Visit { site, leaves: 0, arrives, starts: max(finishes - duration, 0), finishes }
 }
 
 proof fn rewinding(day: Day, sites: SiteSet, steps: Int) {

@@ -1,10 +1,15 @@
 // When the inspector takes her breaks, given which of them fall between two stops.
 part proofs/breaks
 
-import ./day { BreakCount, Day, Minutes, TimeOfDay }
+import ./day { BreakCount, Day, Minutes, Place, TimeOfDay }
 
 // A break as she takes it. A list of them is in the order of the day's breaks, from the first.
-pub data TakenBreak { starts: TimeOfDay, finishes: TimeOfDay }
+pub data TakenBreak { starts: TimeOfDay, finishes: TimeOfDay, spot: Spot }
+
+// Every break is at one end of a drive. A day at the office begins with a drive of no length.
+pub type Spot = before_leaving(Place) | on_reaching(Place)
+
+pub data Drive { from: Place, to: Place, minutes: Minutes }
 
 // These are the day's first breaks: whole, in order, in their windows and within her hours.
 pub spec fn are_taken(day: Day, taken_breaks: [TakenBreak]) -> Bool {
@@ -84,12 +89,11 @@ pub fn first_misfit(day: Day) -> Size? {
       and not can_take(day, 0, id + 1, day.hours.opens)
   }
 
-  var taken_breaks = List<TakenBreak>()
-  if take_until(day, day.breaks.size, day.hours.opens, edit taken_breaks) is none {
-    taken_breaks.size
-  } else {
-    none
+  for id in 0..day.breaks.size {
+    if end_of_breaks(day, 0, id + 1, day.hours.opens) is none { return id }
   }
+
+  none
 }
 
 // What has to be done between two stops, once she's `free`: a trip, and the breaks from `had` up to
@@ -133,8 +137,8 @@ pub spec fn Transfer.soonest_end(self, day: Day, most: Int) -> Int {
   if most < @had { too_late } else { min(@soonest_end(day, most - 1), @ends(day, most)) }
 }
 
-// When she reaches a stop, and when she's ready there, after any breaks that she takes on arriving.
-pub data Journey { arrives: Int, ends: Int }
+// When she sets off for a stop, when she reaches it, and when she's ready there after any breaks.
+pub data Journey { leaves: Int, arrives: Int, ends: Int }
 
 // It has the transfer's drive, and the breaks that `taken_breaks` adds to `before`.
 pub spec fn Journey.is_made(
@@ -153,8 +157,9 @@ pub spec fn Journey.is_made(
 }
 
 spec fn Journey.has_drive(self, transfer: Transfer, taken_breaks: [TakenBreak]) -> Bool {
-  leaves = @arrives - transfer.trip
-  transfer.free <= leaves <= @arrives <= @ends and is_clear(taken_breaks, leaves, @arrives)
+  @arrives == @leaves + transfer.trip
+    and transfer.free <= @leaves <= @arrives <= @ends
+    and is_clear(taken_breaks, @leaves, @arrives)
 }
 
 spec fn Journey.has_breaks(self, day: Day, transfer: Transfer, taken_breaks: [TakenBreak]) -> Bool {
@@ -175,10 +180,19 @@ spec fn Journey.starts_break_at_once(
     and (starts == transfer.free or starts == @arrives or is_held_up(day, taken_breaks, id))
 }
 
+// Each break from `first` on says which end of the drive it's at.
+pub spec fn Journey.has_spots(self, drive: Drive, first: Int, taken_breaks: [TakenBreak]) -> Bool {
+  every id, taken in taken_breaks {
+    id < first or match taken.spot {
+      :before_leaving(place) => place == drive.from and taken.finishes <= @leaves
+      :on_reaching(place) => place == drive.to and @arrives <= taken.starts
+    }
+  }
+}
+
 // She sets off as soon as the breaks before the drive are over.
 pub spec fn Journey.leaves_at_once(self, transfer: Transfer, taken_breaks: [TakenBreak]) -> Bool {
-  leaves = @arrives - transfer.trip
-  leaves == transfer.free or one_ends_at(taken_breaks, leaves)
+  @leaves == transfer.free or one_ends_at(taken_breaks, @leaves)
 }
 
 // She's ready as soon as the breaks after the drive are over.
@@ -211,14 +225,15 @@ pub fn drive_first(
   day: Day,
   count: BreakCount,
   free: TimeOfDay,
-  trip: Minutes,
+  drive: Drive,
   edit taken_breaks: List<TakenBreak>,
 ) -> Journey? {
-  spec transfer = Transfer { had: old taken_breaks.size, count, free, trip }
+  spec transfer = Transfer { had: old taken_breaks.size, count, free, trip: drive.minutes }
   proved require are_taken(day, taken_breaks)
     and are_over(taken_breaks, free)
     and day.hours.opens <= free
   claim if result is some(made) { made.is_made(day, transfer, old taken_breaks, taken_breaks) }
+  claim if result is some(made) { made.has_spots(drive, transfer.had, taken_breaks) }
   claim if result is some(made) { made.leaves_at_once(transfer, taken_breaks) }
   claim if result is some(made) { made.ends_at_once(taken_breaks) }
   claim drives_first(day, transfer, result, taken_breaks)
@@ -230,16 +245,17 @@ pub fn drive_first(
     invariant every fewer in had..before_drive { not transfer.allows(day, fewer) }
 
     taken_breaks.truncate(had)
-    leaves = take_until(day, before_drive, free, edit taken_breaks) else continue
-    arrives = leaves + trip
-    if take_until(day, count, arrives, edit taken_breaks) is some(ends) {
+    leaves = take_until(day, before_drive, free, :before_leaving(drive.from), edit taken_breaks)
+      else continue
+    arrives = leaves + drive.minutes
+    if take_until(day, count, arrives, :on_reaching(drive.to), edit taken_breaks) is some(ends) {
       prove every more in before_drive..=count {
         arrives <= transfer.arrives(day, more) and ends <= transfer.ends(day, more)
       } by {
         driving_first_is_no_worse(day, transfer, before_drive, more)
       }
 
-      return Journey { arrives, ends }
+      return Journey { leaves, arrives, ends }
     }
   }
 
@@ -274,13 +290,14 @@ pub spec fn Journey.is_just_in_time(
 pub fn leave_just_in_time(
   day: Day,
   count: BreakCount,
-  trip: Minutes,
+  drive: Drive,
   opens: TimeOfDay,
   edit taken_breaks: List<TakenBreak>,
 ) -> Journey? {
-  spec transfer = Transfer { had: 0, count, free: day.hours.opens, trip }
+  spec transfer = Transfer { had: 0, count, free: day.hours.opens, trip: drive.minutes }
   proved require taken_breaks.is_empty()
   claim if result is some(made) { made.is_made(day, transfer, [], taken_breaks) }
+  claim if result is some(made) { made.has_spots(drive, 0, taken_breaks) }
   claim if result is some(made) { made.is_just_in_time(day, transfer, opens, taken_breaks) }
   claim if result is some(made) { max(transfer.soonest_end(day, count), opens) <= made.ends }
 
@@ -291,17 +308,19 @@ pub fn leave_just_in_time(
       result is some(made)
         and made.ends <= starts
         and if made.ends == starts {
-          every id in 0..other { taken_breaks[id].finishes <= made.arrives - trip }
+          every id in 0..other { taken_breaks[id].finishes <= made.leaves }
         }
     }
   }
 
-  at_office = try breaks_at_office(day, count, trip, opens)
-  free = try take_until(day, at_office, day.hours.opens, edit taken_breaks)
-  ready = try take_until(day, count, free + trip, edit taken_breaks)
+  at_office = try breaks_at_office(day, count, drive.minutes, opens)
+  free =
+    try take_until(day, at_office, day.hours.opens, :before_leaving(drive.from), edit taken_breaks)
+  ready =
+    try take_until(day, count, free + drive.minutes, :on_reaching(drive.to), edit taken_breaks)
   ends = max(ready, opens)
   arrives: Int = taken_breaks.get(at_office)?.starts else ends
-  Journey { arrives, ends }
+  Journey { leaves: arrives - drive.minutes, arrives, ends }
 }
 
 // Returns the most of those breaks that she can take at the office without delaying the visit.
@@ -332,14 +351,20 @@ fn end_of_breaks(day: Day, first: BreakCount, end: BreakCount, free: Int) -> Int
   claim if result is some(ends) { ends == after_breaks(day, first, end, free) }
 
   var now = free
-  for id in first..end { now = try next_break(day, id, now)?.finishes }
+  for id in first..end { now = (try times_of_break(day, id, now)).1 }
 
   now
 }
 
 // Takes breaks in a row until she has had `count`, and returns when she's free again. Stops with
 // none at one that doesn't fit.
-fn take_until(day: Day, count: BreakCount, free: Int, edit taken_breaks: List<TakenBreak>) -> Int? {
+fn take_until(
+  day: Day,
+  count: BreakCount,
+  free: Int,
+  spot: Spot,
+  edit taken_breaks: List<TakenBreak>,
+) -> Int? {
   spec had = old taken_breaks.size
   proved require are_taken(day, taken_breaks)
     and are_over(taken_breaks, free)
@@ -359,17 +384,18 @@ fn take_until(day: Day, count: BreakCount, free: Int, edit taken_breaks: List<Ta
 
   var now = free
   for id in taken_breaks.size..count {
-    taken = try next_break(day, id, now)
-    now = taken.finishes
-    taken_breaks.push(taken)
+    (starts, finishes) = try times_of_break(day, id, now)
+    taken_breaks.push(TakenBreak { starts, finishes, spot })
+    now = finishes
   }
 
   now
 }
 
-fn next_break(day: Day, id: Int, free: Int) -> TakenBreak? {
+// Returns when it starts and finishes, if she takes it as soon as she can once she's `free`.
+fn times_of_break(day: Day, id: Int, free: Int) -> (TimeOfDay, TimeOfDay)? {
   wanted = try day.breaks.get(id)
   starts = max(free, wanted.window.opens)
   if starts > wanted.window.closes or starts + wanted.duration > day.hours.closes { return none }
-  TakenBreak { starts, finishes: starts + wanted.duration }
+  (starts, starts + wanted.duration)
 }

@@ -1,12 +1,23 @@
-import ./day { Breaks }
+import ./day { Breaks, office }
 import ./samples { break_of, day_of }
+
+const half_an_hour = Drive { from: office, to: 0, minutes: 30 }
 
 fn day_with(take breaks: Breaks) -> Day { Day { ..day_of([]), breaks } }
 
 // She's free at 10:00, with half an hour to drive. Returns her arrival, and each break's start.
 fn times_around_trip(take breaks: Breaks) -> (Int, List<Int>)? {
   var taken_breaks = List<TakenBreak>()
-  made = try drive_first(day_with(breaks), breaks.size, 600, 30, edit taken_breaks)
+  made = try drive_first(day_with(breaks), breaks.size, 600, half_an_hour, edit taken_breaks)
+  (made.arrives, taken_breaks.map(taken => Int(taken.starts)))
+}
+
+// Her day starts at 08:00, with half an hour to drive. Returns her arrival, and each break's start.
+fn times_before_visit(take breaks: Breaks, opens: TimeOfDay) -> (Int, List<Int>)? {
+  day = day_with(breaks)
+  var taken_breaks = List<TakenBreak>()
+  made = try leave_just_in_time(day, day.breaks.size, half_an_hour, opens, edit taken_breaks)
+  expect made.ends == opens
   (made.arrives, taken_breaks.map(taken => Int(taken.starts)))
 }
 
@@ -47,15 +58,6 @@ test "a break has to fit in her hours, after those before it" {
 
   late = break_of(15, 600, 779)
   expect first_misfit(day_with([break_of(60, 720, 780), late, late])) == 1
-}
-
-// Her day starts at 08:00, with half an hour to drive. Returns her arrival, and each break's start.
-fn times_before_visit(take breaks: Breaks, opens: TimeOfDay) -> (Int, List<Int>)? {
-  day = day_with(breaks)
-  var taken_breaks = List<TakenBreak>()
-  made = try leave_just_in_time(day, day.breaks.size, 30, opens, edit taken_breaks)
-  expect made.ends == opens
-  (made.arrives, taken_breaks.map(taken => Int(taken.starts)))
 }
 
 test "a break is at the office unless that would delay her first visit by a minute" {

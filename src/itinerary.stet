@@ -3,7 +3,7 @@
 part proofs/itinerary
 
 import ./breaks {
-  Journey, Transfer, TakenBreak, are_over, are_taken, drives_first, is_clear, is_held_up,
+  Drive, Journey, Transfer, TakenBreak, are_over, are_taken, drives_first, is_clear, is_held_up,
   one_ends_at, taken_by, too_late,
 }
 import ./day { BreakCount, Day, Minutes, Place, SiteId, TimeOfDay, office }
@@ -12,7 +12,14 @@ import ./timing { breaks_had, can_be_back, finish_of }
 // A visit in an order, and how many of the day's breaks have been taken when it starts.
 pub data Stop { site: SiteId, breaks_before: BreakCount = 0 }
 
-pub data Visit { site: SiteId, arrives: TimeOfDay, starts: TimeOfDay, finishes: TimeOfDay }
+// She `leaves` the place before it, to drive there.
+pub data Visit {
+  site: SiteId,
+  leaves: TimeOfDay,
+  arrives: TimeOfDay,
+  starts: TimeOfDay,
+  finishes: TimeOfDay,
+}
 
 // The inspector is at the office as her hours begin, and gets back to it at `returns`.
 pub data Itinerary { visits: List<Visit>, returns: TimeOfDay, breaks: List<TakenBreak> = [] }
@@ -127,6 +134,13 @@ pub spec fn starts_on_arrival(visits: [Visit], taken_breaks: [TakenBreak]) -> Bo
   first.starts == first.arrives or any taken in taken_breaks { taken.starts == first.arrives }
 }
 
+// The rules above go by each arrival. This says that the time for leaving agrees with it.
+pub spec fn has_leaving_times(day: Day, visits: [Visit]) -> Bool {
+  every i, visit in visits {
+    visit.leaves == visit.arrives - trip_after(day, visits[..i], visit.site)
+  }
+}
+
 pub spec fn keeps_order(day: Day, itinerary: Itinerary, order: [Stop]) -> Bool {
   is_feasible(day, itinerary)
     and itinerary.visits.size == order.size
@@ -144,6 +158,7 @@ pub fn schedule(day: Day, order: [Stop]) -> Itinerary? {
       and itinerary.visits.map(visit => visit.site) == order.map(stop => stop.site)
   }
 
+  claim if result is some(itinerary) { has_leaving_times(day, itinerary.visits) }
   claim if result is some(itinerary) { is_prompt(day, itinerary) }
   claim if result is some(itinerary) { starts_on_arrival(itinerary.visits, itinerary.breaks) }
 
@@ -212,15 +227,19 @@ fn journey_to(
     result is some(made) and soonest <= made.ends <= max(soonest, site.window.opens)
   }
 
-  match earlier.last() {
-    some(last) =>
-      breaks.drive_first(day, count, last.finishes, day.travel[last.site][place], edit taken_breaks)
-    none if place == office => breaks.drive_first(day, count, day.hours.opens, 0, edit taken_breaks)
-    none => {
-      opens = try day.sites.get(place)?.window.opens
-      breaks.leave_just_in_time(day, count, day.travel[office][place], opens, edit taken_breaks)
-    }
+  (from, free) = match earlier.last() {
+    some(last) => (Place(last.site), last.finishes)
+    none => (Place(office), day.hours.opens)
   }
+
+  stays_in = from == office and place == office
+  drive = Drive { from, to: place, minutes: if stays_in { 0 } else { day.travel[from][place] } }
+  if from != office or stays_in {
+    return breaks.drive_first(day, count, free, drive, edit taken_breaks)
+  }
+
+  first_site = try day.sites.get(place)
+  breaks.leave_just_in_time(day, count, drive, first_site.window.opens, edit taken_breaks)
 }
 
 fn next_visit(day: Day, earlier: [Visit], id: SiteId, journey: Journey) -> Visit? {
@@ -236,7 +255,7 @@ fn next_visit(day: Day, earlier: [Visit], id: SiteId, journey: Journey) -> Visit
   starts = max(journey.ends, site.window.opens)
   finishes = starts + site.duration
   if starts > site.window.closes or finishes > day.hours.closes { return none }
-  Visit { site: id, arrives: journey.arrives, starts, finishes }
+  Visit { site: id, leaves: journey.leaves, arrives: journey.arrives, starts, finishes }
 }
 
 // The order that visits these sites before any break.

@@ -9,8 +9,8 @@ test "she travels, waits for a window to open, and goes back to the office" {
   day.travel[1][office] = 5
   expect schedule(day, stops_at([0, 1])) == Itinerary {
     visits: [
-      Visit { site: 0, arrives: 490, starts: 490, finishes: 520 },
-      Visit { site: 1, arrives: 545, starts: 600, finishes: 645 },
+      Visit { site: 0, leaves: 480, arrives: 490, starts: 490, finishes: 520 },
+      Visit { site: 1, leaves: 520, arrives: 545, starts: 600, finishes: 645 },
     ],
     returns: 650,
   }
@@ -52,12 +52,12 @@ test "breaks are taken before leaving, in a wait and after returning" {
   var day = day_of([Site { ..site(1, 30), window: Window { opens: 600, closes: 600 } }])
   day.breaks = [break_of(20, 480, 480), break_of(30, 540, 600), break_of(45, 0, 900)]
   expect schedule(day, [Stop { site: 0, breaks_before: 2 }]) == Itinerary {
-    visits: [Visit { site: 0, arrives: 600, starts: 600, finishes: 630 }],
+    visits: [Visit { site: 0, leaves: 590, arrives: 600, starts: 600, finishes: 630 }],
     returns: 640,
     breaks: [
-      TakenBreak { starts: 480, finishes: 500 },
-      TakenBreak { starts: 540, finishes: 570 },
-      TakenBreak { starts: 640, finishes: 685 },
+      TakenBreak { starts: 480, finishes: 500, spot: :before_leaving(office) },
+      TakenBreak { starts: 540, finishes: 570, spot: :before_leaving(office) },
+      TakenBreak { starts: 640, finishes: 685, spot: :on_reaching(office) },
     ],
   }
 }
@@ -98,8 +98,8 @@ test "she leaves just in time, and from then on keeps an order by driving first"
       expect arrivals == expected.steps_of(:drive).map(step => step.ends)
       expect found.visits.map(visit => Int(visit.starts))
         == expected.steps_of(:visit).map(step => step.starts)
-      expect found.breaks == expected.steps_of(:rest)
-        .map(step => TakenBreak { starts: step.starts, finishes: step.ends })
+      expect found.breaks.map(taken => (Int(taken.starts), Int(taken.finishes)))
+        == expected.steps_of(:rest).map(step => (step.starts, step.ends))
     }
   }
 }

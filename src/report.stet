@@ -1,7 +1,7 @@
 // Words a plan for the inspector. Names are only shown through format_table, which makes control
 // characters harmless.
 import unicode
-import ./breaks { TakenBreak }
+import ./breaks { Spot, TakenBreak }
 import ./clock { format_time, format_window }
 import ./day { WantedBreak, Day, Site, SiteId, Window, all_day, office }
 import ./itinerary { Itinerary, Visit }
@@ -16,40 +16,22 @@ pub fn planned(day: Day, best: Itinerary, postponed: [SiteId]) -> Text {
 }
 
 fn timetable(day: Day, best: Itinerary) -> Text {
-  last_breaks = office_breaks(day, best.breaks, best.returns, day.hours.closes)
+  last_breaks = office_breaks(day, best, :on_reaching(office))
   first = best.visits.first() else return "Stay at the office.\n" + last_breaks
-  leaves = first.arrives - day.travel[office][first.site]
 
   var rows: List<List<Text>> = [["arrive", "start", "finish", "site", "priority", "window"]]
-  for at, visit in best.visits {
-    next_arrival = best.visits.get(at + 1)?.arrives else best.returns
-    rows.append(rows_at_site(day, best.breaks, visit, next_arrival))
+  for visit in best.visits {
+    site = day.sites[visit.site]
+    rows.append(break_rows(day, best, :on_reaching(visit.site), site))
+    rows.push(visit_row(site, visit))
+    rows.append(break_rows(day, best, :before_leaving(visit.site), site))
   }
 
-  office_breaks(day, best.breaks, day.hours.opens, leaves)
-    + "Leave the office at {format_time(leaves)}.\n"
+  office_breaks(day, best, :before_leaving(office))
+    + "Leave the office at {format_time(first.leaves)}.\n"
     + indented_table(rows, [:left, :left, :left, :left, :right])
     + "Back at the office at {format_time(best.returns)}.\n"
     + last_breaks
-}
-
-// No break interrupts a trip, so one that starts between two arrivals is at the first of them.
-fn rows_at_site(
-  day: Day,
-  taken_breaks: [TakenBreak],
-  visit: Visit,
-  next_arrival: Int,
-) -> List<List<Text>> {
-  site = day.sites[visit.site]
-  var before = List<List<Text>>(), after = List<List<Text>>()
-  for id, taken in taken_breaks {
-    if visit.arrives <= taken.starts < next_arrival {
-      edit side = if taken.starts < visit.starts { before } else { after }
-      side.push(break_row(day.breaks[id], taken, site))
-    }
-  }
-
-  before + [visit_row(site, visit)] + after
 }
 
 fn visit_row(site: Site, visit: Visit) -> List<Text> {
@@ -63,6 +45,15 @@ fn visit_row(site: Site, visit: Visit) -> List<Text> {
   ]
   if site.is_mandatory { row.push("mandatory") }
   row
+}
+
+fn break_rows(day: Day, best: Itinerary, spot: Spot, site: Site) -> List<List<Text>> {
+  var rows = List<List<Text>>()
+  for id, taken in best.breaks {
+    if taken.spot == spot { rows.push(break_row(day.breaks[id], taken, site)) }
+  }
+
+  rows
 }
 
 fn break_row(wanted: WantedBreak, taken: TakenBreak, site: Site) -> List<Text> {
@@ -81,11 +72,10 @@ fn window_text(window: Window) -> Text {
   if window == all_day { "any" } else { format_window(window) }
 }
 
-// Returns a line for each break that starts at `from` or later, and before `until`.
-fn office_breaks(day: Day, taken_breaks: [TakenBreak], from: Int, until: Int) -> Text {
+fn office_breaks(day: Day, best: Itinerary, spot: Spot) -> Text {
   var lines = List<List<Text>>()
-  for id, taken in taken_breaks {
-    if from <= taken.starts < until {
+  for id, taken in best.breaks {
+    if taken.spot == spot {
       times = "{format_time(taken.starts)}-{format_time(taken.finishes)}"
       lines.push(["Take {day.breaks[id].name} at the office, {times}."])
     }

@@ -6,6 +6,7 @@ spec fn is_under_way(day: Day, visits: [Visit], taken_breaks: [TakenBreak]) -> B
   free = free_after(day, visits)
   day.hours.opens <= free
     and (every visit in visits { visit.arrives <= visit.finishes <= free })
+    and has_leaving_times(day, visits)
     and are_taken(day, taken_breaks)
     and are_over(taken_breaks, free)
     and are_undisturbed(day, visits, taken_breaks)
@@ -89,7 +90,8 @@ proof fn one_more_visit(
 
 spec fn ends_journey(day: Day, journey: Journey, visit: Visit) -> Bool {
   site = day.sites.get(visit.site) else return false
-  visit.arrives == journey.arrives
+  visit.leaves == journey.leaves
+    and visit.arrives == journey.arrives
     and visit.starts == max(journey.ends, site.window.opens)
     and visit.finishes == visit.starts + site.duration
 }
