@@ -38,10 +38,14 @@ spec fn worth_of(day: Day, itinerary: Itinerary) -> (Int, Int, Int, Int) {
   )
 }
 
-spec fn is_best(day: Day, best: Itinerary) -> Bool {
-  is_feasible(day, best) and every rival: Itinerary {
+spec fn has_no_better(day: Day, best: Itinerary) -> Bool {
+  every rival: Itinerary {
     if is_feasible(day, rival) { worth_of(day, rival) <= worth_of(day, best) }
   }
+}
+
+spec fn is_best(day: Day, best: Itinerary) -> Bool {
+  is_feasible(day, best) and has_no_better(day, best)
 }
 
 spec fn can_be_done(day: Day) -> Bool {
@@ -63,19 +67,32 @@ spec fn avoids_skipped(day: Day, itinerary: Itinerary) -> Bool {
 pub fn plan_day(day: Day) -> Plan {
   require breaks.first_misfit(day) is none
 
-  // That includes getting every break, whole and in its window, and none during a trip or a visit.
+  // Every visit starts within its window and follows its prerequisites, and the day ends on time.
+  // She gets every break, whole and in its window.
   claim if result is :planned(itinerary, _) { is_feasible(day, itinerary) }
+
+  // No feasible itinerary has a higher total priority, unless it misses a mandatory visit. A tie
+  // goes to the most visits, and then to the earliest return.
+  claim if result is :planned(itinerary, _) { has_no_better(day, itinerary) }
+
+  // No mandatory visit is dropped silently.
   claim if result is :planned(itinerary, _) {
     every id, site in day.sites {
       if site.is_mandatory { is_visited(itinerary.visits, id) }
     }
   }
 
-  claim if result is :planned(itinerary, postponed) {
-    every id in 0..day.sites.size { postponed.has(id) != is_visited(itinerary.visits, id) }
+  // If it says that the mandatory visits cannot all fit, that's so. It names the fewest to give up,
+  // choosing those that leave the best day.
+  claim if result is :overbooked(left_out, _) {
+    left_out.size > 0
+      and any best: Itinerary { is_best(day, best) and missed_by(day, best) == left_out }
   }
 
-  // Only her own sites are postponed, and none is listed twice.
+  // The breaks are blamed exactly when the day could be done without them.
+  claim if result is :overbooked(_, fits) { fits == can_be_done(Day { ..day, breaks: [] }) }
+
+  // The postponed visits are just those that aren't made, each listed once.
   claim if result is :planned(itinerary, postponed) {
     postponed == range_list(0, day.sites.size).filter(id => not is_visited(itinerary.visits, id))
   }
@@ -88,53 +105,8 @@ pub fn plan_day(day: Day) -> Plan {
     starts_on_arrival(itinerary.visits, itinerary.breaks)
   }
 
-  claim if result is :overbooked(left_out, _) {
-    left_out.size > 0
-      and every id in left_out { id < day.sites.size and day.sites[id].is_mandatory }
-  }
-
-  // No feasible itinerary that makes the mandatory visits has a higher total priority.
-  claim if result is :planned(itinerary, _) {
-    every rival: Itinerary {
-      if is_feasible(day, rival) and missed_by(day, rival).is_empty() {
-        priority_of(day, rival) <= priority_of(day, itinerary)
-      }
-    }
-  }
-
-  // She's never refused a day that can be done, or told to give up more visits than she has to.
-  claim if result is :overbooked(left_out, _) {
-    every rival: Itinerary {
-      if is_feasible(day, rival) { missed_by(day, rival).size >= left_out.size }
-    }
-  }
-
-  // A tie goes to the most visits, and then the earliest return. Giving up just the visits that are
-  // named is enough.
-  claim match result {
-    :planned(itinerary, _) => is_best(day, itinerary)
-    :overbooked(left_out, _) => any best: Itinerary {
-      is_best(day, best) and missed_by(day, best) == left_out
-    }
-  }
-
-  // The breaks are blamed exactly when the day could be done without them.
-  claim if result is :overbooked(_, fits) { fits == can_be_done(Day { ..day, breaks: [] }) }
-
   // She's never sent to a site that she skipped.
   claim if result is :planned(itinerary, _) { avoids_skipped(day, itinerary) }
-
-  // Skipping costs her nothing else. If the day as it was had an itinerary that made the mandatory
-  // visits and left the skipped sites alone, she gets one that's at least as good.
-  claim every rival: Itinerary {
-    if is_feasible(without_skips(day), rival)
-        and avoids_skipped(day, rival)
-        and missed_by(day, rival).is_empty() {
-      result is :planned(itinerary, _) and worth_of(day, rival) <= worth_of(day, itinerary)
-    }
-  } by {
-    stays_feasible(day, rival)
-  }
 
   best = best_itinerary(day)
   left_out = missed(day, best)
@@ -143,6 +115,12 @@ pub fn plan_day(day: Day) -> Plan {
     left_out,
     not day.breaks.is_empty() and mandatory_visits_fit(Day { ..day, breaks: [] }),
   )
+}
+
+// A skip rules out only the itineraries that visit that site, so she gets the best day that's left.
+pub proof fn skips_rule_out_no_more(day: Day, rival: Itinerary) {
+  claim is_feasible(day, rival)
+    == (is_feasible(without_skips(day), rival) and avoids_skipped(day, rival))
 }
 
 fn best_itinerary(day: Day) -> Itinerary {
@@ -175,8 +153,6 @@ fn missed(day: Day, best: Itinerary) -> List<SiteId> {
 }
 
 fn unvisited(day: Day, visits: [Visit]) -> List<SiteId> {
-  claim every id in result { id < day.sites.size }
-  claim every id in 0..day.sites.size { result.has(id) != is_visited(visits, id) }
   claim result == range_list(0, day.sites.size).filter(id => not is_visited(visits, id))
 
   var sites = List<SiteId>()

@@ -49,8 +49,3 @@ proof fn missed_are_postponed(day: Day, best: Itinerary, postponed: [SiteId], en
     }
   }
 }
-
-proof fn stays_feasible(day: Day, rival: Itinerary) {
-  require is_feasible(without_skips(day), rival), avoids_skipped(day, rival)
-  claim is_feasible(day, rival)
-}
