@@ -18,6 +18,10 @@ pub type Value = Int where 0 <= it < 1 << 48
 const count_bits = 5
 const priority_bits = 37
 
+pub spec fn value_from(mandatory: Int, priority: Int, count: Int) -> Int {
+  (mandatory << (priority_bits + count_bits)) + (priority << count_bits) + count
+}
+
 fn optional_value(site: Site) -> Value { (Int(site.priority) << count_bits) + 1 }
 
 pub fn value_of(site: Site) -> Value {

@@ -97,7 +97,7 @@ proof fn value_has_merit(day: Day, sites: SiteSet) {
   spec count = sites.count_ones()
   spec mandatory = total(sites, mandatory_marks(day))
   spec priority = total(sites, priorities(day))
-  claim value_of_set(day, sites) == (mandatory << 42) + (priority << 5) + count
+  claim value_of_set(day, sites) == candidates.value_from(mandatory, priority, count)
   claim 0 <= mandatory and 0 <= priority <= count * u32.max_value() and count <= max_sites
 
   sets.first_sites(sites, day.sites.size)
