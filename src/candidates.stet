@@ -6,8 +6,8 @@ part proofs/candidates, proofs/knapsack
 
 import ./budget { Budget }
 import ./day { Day, Site, SiteId, max_sites }
-import ./limits { Limits, Span, legs_are_least, sites_are_possible, sites_go_together, too_long }
-import ./itinerary { Itinerary, is_feasible }
+import ./limits { Limits, Span, legs_are_least, sites_go_together, too_long }
+import ./itinerary { Itinerary }
 import ./merit { done_by, sites_of }
 import ./sets { SiteSet, each_site, has, is_subset, only, total, with_site }
 

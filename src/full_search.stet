@@ -8,7 +8,7 @@
 part proofs/full_search
 
 import ./breaks { after_breaks, breaks_fit }
-import ./day { BreakCount, Day, Site, SiteId, max_breaks, max_sites, minutes_per_day, office }
+import ./day { BreakCount, Day, SiteId, max_breaks, max_sites, minutes_per_day, office }
 import ./itinerary { Stop }
 import ./merit { mandatory_marks, priorities }
 import ./packed32 { Packed32, unreached }

@@ -1,7 +1,7 @@
 // How itineraries are compared, and their rules in terms of sets. None of this is compiled.
 import ./breaks { Transfer, breaks_between, none_between, taken_by }
-import ./day { Day, Place, SiteId, max_sites, office }
-import ./itinerary { Itinerary, Visit, drive_time, is_feasible }
+import ./day { Day, Place, max_sites, office }
+import ./itinerary { Itinerary, drive_time, is_feasible }
 import ./sets { SiteSet, has, total, with_site }
 
 // The parts are compared in order, and more is better.

@@ -25,9 +25,8 @@ import ./routes/visits {
   try_batch,
 }
 import ./sets { SiteSet, has, is_subset, only, with_site, without_site }
-import ./spanning { is_path, ticks_of }
-import ./tolls { Legs, Tolls, is_a_path_in_time, site_lanes, sites_between, ticks_per_minute }
-import ./trees { Batch, Extras, Trees, batch_size, set_in_lane }
+import ./tolls { Legs, Tolls, is_a_path_in_time, site_lanes, sites_between }
+import ./trees { Batch, Trees, batch_size, set_in_lane }
 import ./without_breaks { arrival16, cell16 }
 
 pub data Route { order: List<SiteId>, returns: TimeOfDay }

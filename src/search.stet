@@ -9,7 +9,7 @@ part proofs/search
 import ./best_route
 import ./breaks
 import ./budget { Budget, OverBudget }
-import ./candidates { Candidate, Candidates, are_valued, is_listed, values_of }
+import ./candidates { Candidate, Candidates, are_valued, values_of }
 import ./day { Day, SiteId, TimeOfDay, max_sites, office }
 import ./full_search
 import ./itinerary { Stop, stops_at }
@@ -21,7 +21,7 @@ import ./routes/narrowing { Effort }
 import ./sets { SiteSet, is_subset, total, without_site }
 import ./spanning { is_path, ticks_of }
 import ./tolls { Legs, Step, Tolls, is_a_path_in_time, no_tolls, ticks_per_minute }
-import ./trees { Extras, Trees, batch_size, set_in_lane }
+import ./trees { Extras, Trees, batch_size }
 import ./without_breaks
 
 // Up to this many sites, filling the whole table is quicker than setting up the bounds.
