@@ -223,6 +223,7 @@ fn journey_to(
   }
 
   claim is_first_trip(earlier, place) or drives_first(day, transfer, result, taken_breaks)
+  claim is_first_trip(earlier, place) or if soonest <= day.hours.closes { result?.ends == soonest }
   claim if day.sites.get(place) is some(site) and soonest <= day.hours.closes {
     result is some(made) and soonest <= made.ends <= max(soonest, site.window.opens)
   }
