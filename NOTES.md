@@ -40,9 +40,4 @@
 - A window of 00:00-24:00 prints as `any`, for a break as for a site.
 - A line ends at LF, CR LF, CR or any of Unicode's other line ends: VT, FF, NEL, LS and PS.
 - A comment runs from a word that begins with `#` to the end of its line, so `unit#4` is a name.
-- The day ends at the office, where it began. To end at the last site, give 0 for each trip to the
-  office.
-- A postponed prerequisite postpones what follows it. So a mandatory visit needs its prerequisites
-  that day, even those that aren't marked mandatory.
-- A site with priority 0 is visited if it costs no other its place.
-- A visit or a break has to start within its window, but may finish after it.
+- To end the day at the last site and not at the office, give 0 for each trip to the office.

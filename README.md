@@ -1,11 +1,33 @@
 # best-day
-Chooses and orders an inspector's site visits for one day, around her breaks, for the highest total
-priority, and lists those that have to be postponed. An ordinary day of twenty sites and no breaks
-takes about a millisecond and 1 to 3 MB. The hardest, such as one on which every order ties, take
-about a tenth of a second and 42 MB. With breaks, twenty sites take 42 MB and as much again for each
-break, so up to 170 MB, and up to about a second.
+This command plans a plumbing inspector's day when she has more visits to make than time for them.
+She lists up to twenty sites in a text file. It chooses the visits that have the highest total
+priority, puts them in order around her breaks, and tells her which ones have to be postponed.
 
-    $ stet build
+## Planning a day
+Run `stet build` once, to make the program `tmp/main`. Then give it a file that has her hours, the
+sites and the minutes that it takes to drive between them.
+
+    $ cat examples/tuesday.txt
+    day 08:00-13:00
+
+    site school    priority 8  takes 60  window 08:00-09:00  mandatory
+    site bakery    priority 5  takes 30  window 10:30-11:30
+    site sewer     priority 2  takes 30
+    site duplex    priority 9  takes 45  after sewer  # The line has to pass before the rough-in.
+    site hotel     priority 7  takes 120 window 09:00-12:00
+    site hotel-spa priority 3  takes 20  after hotel
+
+    to             office school bakery sewer duplex hotel hotel-spa
+    from office         0     15     10    25     25    30        30
+    from school        15      0     20    15     15    35        35
+    from bakery        10     20      0    20     20    25        25
+    from sewer         25     15     20     0      5    40        40
+    from duplex        25     15     15     5      0    40        40
+    from hotel         35     35     25    40     40     0         0
+    from hotel-spa     35     35     25    40     40     0         0
+
+This command plans that day:
+
     $ tmp/main examples/tuesday.txt
     Visits 4 of 6 sites, for a priority of 24 out of 34.
 
@@ -21,94 +43,60 @@ break, so up to 170 MB, and up to about a second.
       hotel      priority 7
       hotel-spa  priority 3  has to follow hotel
 
-With no file, or `-`, it reads standard input. It exits with 0 if it prints an itinerary, 1 if the
-mandatory visits can't all fit, 2 for bad input and 3 if the output couldn't be written.
+With no file, or with `-`, it reads standard input. It exits with 0 if it prints an itinerary, 1 if
+it refuses because the mandatory visits can't all fit, 2 for bad input and 3 if the output couldn't
+be written.
 
-## Skipping a site
-If a site isn't ready, name it with `--skip NAME`, before or after the file. Repeat that for several.
-The day is planned afresh without them, and the first line's totals still count every site.
+If several itineraries have the same total priority, she gets the one with the most visits, and then
+the one that's back at the office first. NOTES.md says how any other tie is settled.
 
-    $ tmp/main examples/tuesday.txt --skip duplex
-    Visits 3 of 6 sites, for a priority of 18 out of 34.
-    ...
-    Postponed:
-      bakery  priority 5
-      sewer   priority 2
-      duplex  priority 9  skipped
+## Writing the file
+The `day` line says when she starts at the office, and when she has to be back. Times are on the
+24-hour clock, so `1:00` is at night.
 
-- NAME has to be a site in the file, spelled exactly. Anything else is bad input. A skipped site is
-  still one of the twenty, and still needs its travel times.
-- If NAME differs from a site's name only by invisible characters (Unicode's default ignorable ones),
-  the message spells out both, as in `deli<U+200E>`. Of several such sites, it gives the first. So
-  does the message for an unknown site after `after`, `to` or `from` in the file.
-- A site that has to follow a skipped one is postponed too.
-- Skipping doesn't excuse a mandatory visit. If one is skipped, or has to follow a site that is, the
-  mandatory visits can't all fit, and the refusal names it and the skip. To plan the rest of the
-  day, take `mandatory` off its line.
+Each `site` line gives a one-word name, and then these in any order:
 
-## Remarks
-A site that's postponed, or left out in a refusal, has the first of these remarks that applies, or
-none.
-
-| Remark | When |
+| Words | Meaning |
 |-|-|
-| `skipped` | She skipped it. |
-| `window 01:00-03:00 is outside the day` | Its window closes before the day starts, or opens after it ends. One that touches either end doesn't count. Times are on the 24-hour clock, so `1:00` is at night. |
-| `has to follow hotel` | Under `Postponed:`, it names each of the site's own `after` sites that's postponed too. |
-| `has to follow trench (skipped), meter (skipped)` | In a refusal, it names each skipped site that this one has to follow, directly or through others, once and in the order of the `site` lines. |
+| `priority N` | This is what the visit is worth, and higher is better. Every site needs it. |
+| `takes N` | The visit lasts this many minutes. Every site needs it. |
+| `window HH:MM-HH:MM` | The visit has to start between these times, including both. It may finish later. |
+| `after NAME` | That site has to be visited earlier the same day, even if this one is mandatory and that one isn't. Repeat it for several. |
+| `mandatory` | The visit can't be postponed. |
 
-## Describing a day
+She leaves the office just in time for her first site. If she's early at a later one, she waits there.
 
+The `to` line names the columns of the travel times, and each `from` line below it gives the minutes
+from one place to each of them. Every trip is needed, in both directions. Another `to` line starts
+more columns, so a wide table can be split.
+
+Travel times are used as given. She's never routed by way of another place, so each time has to be
+for the quickest way round, even if that goes past the office or another site. Give more than a day,
+such as 9999, only for a trip with no way at all.
+
+## Adding breaks
+A day can have up to three `break` lines, anywhere in the file.
+
+    $ cat examples/wednesday.txt
     day 08:00-16:00
-    break lunch takes 30 window 11:30-13:00
-    site school priority 5 takes 45 window 09:00-11:00 mandatory
-    site bakery priority 3 takes 30 after school  # This is a comment.
+
+    break briefing takes 20 window 08:00-08:00
+    break lunch    takes 30 window 11:30-12:30
+    break reports  takes 45 window 15:15-15:30
+
+    site school priority 8  takes 120 window 08:00-09:00
+    site bakery priority 5  takes 60  window 12:15-13:00
 
     to          office school bakery
     from office      0     15     10
     from school     15      0     20
     from bakery     10     25      0
 
-- `day` says when the inspector starts at the office, and when she has to be back.
-- `site` gives a one-word name, and then these in any order. There can be up to twenty sites.
-
-  | Words | Meaning |
-  |-|-|
-  | `priority N` | What the visit is worth. Higher is better. Required. |
-  | `takes N` | Its length in minutes. Required. |
-  | `window HH:MM-HH:MM` | When it may start, including both ends. She leaves the office just in time for her first site, and waits at a later one if she's early. |
-  | `after NAME` | A visit that has to come earlier the same day. Repeat it for several. |
-  | `mandatory` | It can't be postponed. |
-
-- `to` names columns, and each `from` line below it gives the minutes from one place to each of
-  them. Every trip is needed, in both directions. Another `to` line starts more columns, so a wide
-  table can be split.
-- Travel times are used as given. She's never routed by way of another place, so each time has to be
-  for the quickest way round, even if that goes past the office or another site. Give more than a
-  day, such as 9999, only for a trip with no way at all.
-
-### Breaks
-A day can have up to three `break` lines, anywhere in the file. Each gives a one-word name, and then
-both `takes N` and `window HH:MM-HH:MM`, in either order. A break takes at least a minute. Its name
-can't be `office`, a site's or another break's, and `after`, `to` and `from` can't name it. Breaks
-that don't fit even with no visits are bad input.
-
-- She takes every break once, whole, in the order of their lines. Each starts within its window,
-  including both ends, and finishes by the day's end.
-- She takes it where she is: at the office before leaving or after returning, or at a site before or
-  after its visit. It never interrupts a trip or a visit, but may fill a wait.
-- Of the breaks before her first visit, she takes as many at the office as she can without delaying
-  that visit, and the rest at its site. Each starts as soon as it can. She leaves just in time for
-  what comes first at the site, a break or the visit.
-- On every later trip she drives first if she can: of the breaks between two stops, as few as their
-  windows allow come before the drive.
-- The best day is judged as it is without breaks, among the itineraries that take them all. She's
-  back when she reaches the office, even if a break follows. NOTES.md says how ties are settled.
-- A break is never given up for a visit. If the mandatory visits would only fit with no breaks, the
-  refusal ends with `They would all fit without the breaks.`
-
 A break at a site is a row in the timetable, and one at the office has a line of its own. A visit's
 `arrive` is when she reaches the site, even if she takes a break there first.
+
+    $ tmp/main examples/wednesday.txt
+    Visits 2 of 2 sites, for a priority of 13 out of 13.
 
     Take briefing at the office, 08:00-08:20.
     Leave the office at 08:20.
@@ -119,95 +107,185 @@ A break at a site is a row in the timetable, and one at the office has a line of
     Back at the office at 13:25.
     Take reports at the office, 15:15-16:00.
 
-## How it works
-A state is a set of visited sites, kept as a mask, along with the last of them. Its four bytes hold
-the earliest finishing time above five bits for the previous stop, so one minimum picks the best
-time and records the way to it. src/full_search.stet fills in all ten million states, in the table
-of src/states.stet. src/search.stet gets the same answer, usually from a few thousand of them:
+    Nothing is postponed.
 
-1. src/limits.stet works out when each visit can start, and the least time between two.
-2. src/candidates.stet lists the sets of sites that might fit, from the most valuable down.
-3. src/tolls.stet bounds the time that a set takes, which rules most of them out.
-4. src/routes.stet runs the dynamic program over the subsets of each set that's left. It drops the
-   states that can't be back in time, going by the same bound, which src/trees.stet computes for 32
-   sets at once. Beside the states, it keeps a mask for each set, and an index of the newest layer.
+Each `break` line gives a one-word name, and then both `takes N` and `window HH:MM-HH:MM`, in either
+order. A break takes at least a minute. Its name can't be `office`, a site's or another break's, and
+`after`, `to` and `from` can't name it. Breaks that don't fit even with no visits are bad input.
 
-The most valuable set that has a route wins. If that takes too much work (src/budget.stet), or there
-are only a few sites, the full search is used instead.
+- She takes every break once, whole, in the order of their lines. Each starts within its window,
+  including both ends. It may finish after the window, but not after the day's end.
+- She takes it where she is: at the office before leaving or after returning, or at a site before or
+  after its visit. It never interrupts a trip or a visit, but may fill a wait.
+- Of the breaks before her first visit, she takes as many at the office as she can without delaying
+  that visit, and the rest at its site. Each starts as soon as it can. She leaves just in time for
+  what comes first at the site, a break or the visit.
+- On every later trip she drives first if she can. Of the breaks between two stops, as few as their
+  windows allow come before the drive.
+- The best day is chosen from the itineraries that take every break. She counts as back when she
+  reaches the office, even if a break follows.
 
-The full search also plans every day that has breaks. It fills a table for each count of breaks taken,
-and two more of a state's bits say which table its previous stop is in.
+## Skipping a site
+If a site isn't ready, name it with `--skip NAME`, before or after the file. Repeat that for several.
+The day is planned afresh without them, and the first line's totals still count every site.
 
-src/itinerary.stet and src/breaks.stet state the rules without masks, and src/plan.stet holds either
-search to them.
-bench/days.awk writes the days that the program was tuned on, and bench/extreme.awk writes odd ones.
+    $ tmp/main examples/tuesday.txt --skip duplex
+    Visits 3 of 6 sites, for a priority of 18 out of 34.
 
-## What's proved, checked and tested
-**Proved,** for every day that has been read, and whichever search plans it (src/plan.stet):
+    Leave the office at 08:00.
+      arrive  start  finish  site       priority  window
+      08:15   08:15  09:15   school            8  08:00-09:00  mandatory
+      09:50   09:50  11:50   hotel             7  09:00-12:00
+      11:50   11:50  12:10   hotel-spa         3  any
+    Back at the office at 12:45.
+
+    Postponed:
+      bakery  priority 5
+      sewer   priority 2
+      duplex  priority 9  skipped
+
+A site that has to follow a skipped one is postponed too. A skipped site is still one of the twenty,
+and still needs its travel times.
+
+NAME has to be a site in the file, spelled exactly, and anything else is bad input. If it differs from
+a site's name only by invisible characters (Unicode's default ignorable ones), the message spells out
+both, as in `deli<U+200E>`. Of several such sites, it gives the first. An unknown name after `after`,
+`to` or `from` in the file gets the same hint.
+
+## When the mandatory visits don't fit
+A mandatory visit is never dropped silently. If they can't all fit, the command refuses to give an
+itinerary, and names the fewest that she would have to give up.
+
+    $ tmp/main examples/tuesday.txt --skip school; echo "exit code $?"
+    The mandatory visits cannot all fit, so there is no itinerary.
+    At best, the day holds 0 of 1, leaving out:
+      school  skipped
+    exit code 1
+
+As that shows, skipping doesn't excuse a mandatory visit, and nor does skipping a site that it has to
+follow. To plan the rest of the day, take `mandatory` off its line.
+
+A break is never given up for a visit. If the mandatory visits would only fit with no breaks, the
+refusal ends with `They would all fit without the breaks.`
+
+## Why a site isn't visited
+A site that's postponed, or left out in a refusal, has the first of these remarks that applies. If
+none applies, it has no remark.
+
+| Remark | When it's printed |
+|-|-|
+| `skipped` | She skipped it. |
+| `window 01:00-03:00 is outside the day` | Its window closes before the day starts, or opens after it ends. One that touches either end doesn't count. |
+| `has to follow hotel` | Under `Postponed:`, it names each of the site's own `after` sites that's postponed too. |
+| `has to follow trench (skipped), meter (skipped)` | In a refusal, it names each skipped site that this one has to follow, directly or through others, once and in the order of the `site` lines. |
+
+A refusal lists only mandatory sites. So it has no remark for a prerequisite whose window is outside
+the day, unless that site is itself mandatory. If a visit is left out for no reason that you can see,
+check the windows of the sites that it has to follow.
+
+## How long it takes
+An ordinary day of twenty sites and no breaks takes about a millisecond and 1 to 3 MB. The hardest,
+such as one on which every order ties, take about a tenth of a second and 42 MB. With breaks, twenty
+sites take up to about a second. They need 42 MB and as much again for each break, so up to 170 MB.
+
+## What's proved, and what's only tested
+Stet's prover checks a claim for every possible input, where a test tries only some. `stet prove`
+checks the proofs, and `stet test --scripts` runs the tests.
+
+### What's proved
+These hold for every day that has been read (src/plan.stet):
 - Each visit starts within its window, with time to travel to it and do it. No site is visited twice
-  or before its prerequisites, and the day ends on time. She only ever waits for a window to open.
-- When she reaches her first site, a visit or a break starts at once.
+  or before its prerequisites, and the day ends on time.
 - She gets every break, whole, in order, starting within its window and within her hours, and never
   during a trip or a visit.
 - She's never sent to a site that she skipped.
-- An itinerary has every mandatory visit, and each site is either visited or postponed, never both.
-  Only the day's own sites are postponed, and none is listed twice.
+- An itinerary has every mandatory visit.
 - No itinerary that keeps the rules above has a higher total priority. None with the same priority
   has more visits, and none with as many gets back sooner. So after a skip, she gets the best day
   that's left.
+- The postponed sites are just those of the day that aren't visited, and none is listed twice.
+- She only ever waits for a window to open. When she reaches her first site, a visit or a break starts
+  at once.
 - She's refused an itinerary only when the mandatory visits can't all fit. One that she skipped, or
   that has to follow a skipped site, counts as not fitting, however much time there is.
 - A refusal names the fewest mandatory visits to give up, choosing those that leave the best day. It
   says that they would all fit without the breaks exactly when that's so.
-- Just the sites that she names are skipped, and nothing else about the day changes. The names are
-  refused exactly when one isn't a site's (`skip_sites` in src/main.stet).
-- The quicker search in src/search.stet gives the same answer as the full one, even among ties. That
-  covers the limits, the candidates, both bounds, and the hash table that groups the states.
+
+These are proved of other parts of the program:
+- The time that she's given for leaving is her arrival less the drive (src/itinerary.stet).
+- Just the sites that she names are skipped, and nothing else about the day changes. The names are bad
+  input exactly when one isn't a site's (src/main.stet).
+- The remark that's chosen for a site is the first that applies, with just the sites that it should
+  name. There's none only when none applies (src/remarks.stet).
+- The two searches that are described below give the same answer, even among ties (src/search.stet).
 - In both searches, a time and a stop come back unchanged from packing, and a minimum chooses the
   earliest time with the stop that goes with it. In the full search's table, a state reads back as it
   was set, and setting it changes no other.
 
-**Proved** of the remark that's chosen for a site (src/remarks.stet): it's the first under "Remarks"
-that applies, with just the sites that it should name, and there's none only when none applies.
+Every run also puts the chosen order through the plain rules, as it works out the times. If the order
+broke one, the program would panic and print no itinerary. That's proved never to happen.
 
-**Where the proofs stop:**
-- They're about runs that give an answer. They don't say how long one takes, or that it ends, or that
-  it doesn't stop with a panic at an index or an overflow.
-- They begin with the day and the names that were read, and end with the plan and its remarks,
-  before they're put into words.
-- That she takes as many breaks at the office as she can before her first visit, and drives first on
-  later trips, is proved of the functions that time one trip, `leave_just_in_time` and `journey` in
-  src/breaks.stet. For a whole itinerary, it's tested against the model below. So is the rule that
-  leaving later moves no visit, and no later trip or break.
-- The rules for visits, breaks and skips are those of `is_feasible` in src/itinerary.stet. The tests
-  hold that to a separate model, which is written from the spec and tries every order, with the
-  breaks in every place.
+### What's only tested
+The proofs begin with the day and the names that were read, and end with the plan and its remarks,
+before they're put into words. They're also only about runs that give an answer. So these are left to
+tests:
+- The file is read faithfully, and the plan is printed faithfully, with each remark in its own row.
+  Random days are written in random layouts, and every word that's printed is compared with the day.
+- The rules that the proofs use, which are `is_feasible` in src/itinerary.stet, are the ones that she
+  means. They're compared with a slow model, which is written from the spec and tries every order,
+  with the breaks in every place. On days with breaks, that goes up to six sites.
+- Over a whole day, each break is taken and shown where "Adding breaks" says, and leaving just in time
+  moves nothing later in the day. Where the breaks go is proved for one trip at a time
+  (src/breaks.stet).
+- The last ties go by the order of the sites, as NOTES.md says.
+- The names after `--skip` reach the planner, and one that only looks like a site's is spelled out.
+- Skipping sites gives the same order, even among ties, as cutting them and what follows them out of
+  the file, unless one of those is mandatory.
+- Neither search panics or runs forever. They're run on random days of up to twenty sites, some with
+  the largest priorities, impossible trips, many mandatory visits or chains of prerequisites.
+- Twenty sites take seconds at most, even with three breaks, and a state takes four bytes in both
+  searches. The total memory that's given above was measured by hand.
+- The examples on this page run as shown.
 
-**Checked on every run:** the order that a search chooses goes through the plain rules, which work
-out its times. If it broke one, the program would panic and print no itinerary. That's proved never
-to happen.
+## For programmers
+### How it works
+A state is a set of visited sites, kept as a mask, along with the last of them. Its four bytes hold
+the earliest finishing time above the previous stop, so one minimum picks the best time and records
+the way to it.
 
-**Only tested:**
-- That the file is read, and the plan is printed, faithfully. Random days are written in random
-  layouts and read back, and every word that the command prints for one is compared with the day.
-  That includes the place where each break is said to be, which is worked out from its time.
-- That the names after `--skip` get from the command line to the planner, and that each row is
-  printed with its own remark.
-- That a name which only looks like a site's is spelled out, along with that site's.
-- That skipping sites gives the same order, even among ties, as cutting them and what follows them
-  out of the file, unless one of those is mandatory.
-- That the last ties, which both searches settle alike, go by the order of the sites as NOTES.md says.
-  That includes its rule for ties on a day with breaks.
-- That neither search panics or runs forever. The two are compared on random days of up to twenty
-  sites, some with the largest priorities, impossible trips, many mandatory visits or chains of
-  prerequisites. Days with breaks are compared with the model, up to six sites.
-- That twenty sites take seconds at most, even with three breaks, by the scripts in test/, and that a
-  state takes four bytes in both searches. The total memory that's given above was measured by hand.
+The full search, in src/full_search.stet, fills in all ten million states. It has a table of them
+(src/states.stet) for each count of breaks taken, and packs them as src/packed32.stet says.
 
-### Finding your way in the proofs
+On a day without breaks, src/search.stet gets the same answer, usually from a few thousand states,
+which it packs as src/packed16.stet says:
+
+1. src/limits.stet works out when each visit can start, and the least time between two.
+2. src/candidates.stet lists the sets of sites that might fit, from the most valuable down.
+3. src/tolls.stet bounds the time that a set takes, which rules most of them out.
+4. src/routes.stet runs the dynamic program over the subsets of each set that's left, with the modules
+   in src/routes/. It drops the states that can't be back in time, going by the same bound, which
+   src/trees.stet computes for 32 sets at once. Beside the states, it keeps a mask for each set, and
+   an index of the newest layer.
+
+The most valuable set that has a route wins. If that takes too much work (src/budget.stet), or there
+are only a few sites, the full search is used instead.
+
+src/itinerary.stet and src/breaks.stet state the rules without masks, and work out the times for an
+order. src/plan.stet holds either search to those rules, and src/report.stet prints the plan.
+
+### Where the proofs are
 src/recurrence.stet is the dynamic program as a formula, with the proof that no itinerary beats its
 answer, and src/timing.stet links that answer to its schedule. Each search claims to give it. For the
 one that skips states, src/without_breaks.stet and src/best_route.stet show that the answer is a
 feasible itinerary, and each stage claims to rule none of those out.
+
 src/spanning.stet has the argument for the bounds, and src/sets.stet and src/merit.stet define terms.
-A module's own lemmas are in src/proofs/. The top-level proofs/ folder is written by `stet prove`.
+A module's own lemmas are in the proofs/ folder beside it. The top-level proofs/ folder is written by
+`stet prove`.
+
+### Where the tests are
+A module's tests are in the .tests file beside it. src/main.tests and src/command/ run the whole
+command, and the scripts in test/ run the built program. src/model.tests is the slow model,
+src/printed.tests is a model of the output, src/samples.tests draws random days and src/written.tests
+writes their files. bench/days.awk writes the days that the program was tuned on, and
+bench/extreme.awk writes odd ones.
