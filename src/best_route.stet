@@ -138,7 +138,6 @@ pub proof fn quickest_is_feasible(day: Day, sites: SiteSet) {
   without_breaks.back_is_arrival(day, sites)
   so_far(day, sites, count)
   unfold rewound(day, sites, 0)
-  prove best.returns == back_at(day, sites) by { unfold itinerary_through(day, sites) }
   prove every i in 0..=count { is_on_course(day, best, i) } by { so_far(day, sites, i) }
   prove every i in 0..count {
     visit = best.visits[i]
@@ -156,6 +155,5 @@ pub proof fn quickest_is_feasible(day: Day, sites: SiteSet) {
     }
   }
 
-  unfold itinerary.takes_breaks(day, best)
   prove is_feasible(day, best)
 }

@@ -242,6 +242,8 @@ pub fn drive_first(
   had = taken_breaks.size
   for before_drive in had..count + 1 {
     invariant (old taken_breaks).is_prefix_of(taken_breaks)
+
+    // The first choice that works has the fewest breaks before the drive.
     invariant every fewer in had..before_drive { not transfer.allows(day, fewer) }
 
     taken_breaks.truncate(had)
@@ -252,6 +254,7 @@ pub fn drive_first(
       prove every more in before_drive..=count {
         arrives <= transfer.arrives(day, more) and ends <= transfer.ends(day, more)
       } by {
+        // Taking more of them before the drive never gets her on any sooner.
         driving_first_is_no_worse(day, transfer, before_drive, more)
       }
 
@@ -332,6 +335,7 @@ fn breaks_at_office(day: Day, count: BreakCount, trip: Minutes, opens: TimeOfDay
 
   // One more break at the office may not fit when two more do, so this tries every number.
   for at_office in 0..count + 1 {
+    // `best` is the answer for the numbers that have been tried.
     invariant is_best_start(day, transfer, opens, best, at_office)
     invariant if best is some(chosen) { soonest == max(transfer.ends(day, chosen), opens) }
 

@@ -186,8 +186,6 @@ fn Limits.add_if_possible(edit self, day: Day, gaps: Gaps, id: SiteId) {
           and every first in site.prerequisites { has(done_by(rival, i), first) }
       }
     }
-  } by {
-    merit.feasible_visit(day, rival, i)
   }
 
   for at, first in site.prerequisites {

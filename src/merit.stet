@@ -99,16 +99,13 @@ pub proof fn feasible_journey(day: Day, rival: Itinerary, count: Int) {
       day.breaks.size
     }
 
-  prove every taken in taken_breaks {
-    day.hours.opens <= taken.starts < taken.finishes <= day.hours.closes
-  }
-
   // No break is during either visit or the trip, so each falls just before the trip or just after.
   if count > 0 {
     feasible_visit(day, rival, count - 1)
     none_between(day, taken_breaks, rival.visits[count - 1].starts, free)
   }
 
+  // This is the visit after the trip, unless she's going home.
   if rival.visits.get(count) is some(visit) {
     feasible_visit(day, rival, count)
     none_between(day, taken_breaks, visit.starts, visit.finishes)
@@ -116,7 +113,7 @@ pub proof fn feasible_journey(day: Day, rival: Itinerary, count: Int) {
 
   breaks_between(day, taken_breaks, free, arrives - trip)
   none_between(day, taken_breaks, arrives - trip, arrives)
-  breaks_between(day, taken_breaks, arrives, ends)
+  breaks_between(day, taken_breaks, arrives, ends)  // These are the breaks after the trip.
 }
 
 pub proof fn feasible_sites(day: Day, rival: Itinerary, count: Int) {

@@ -49,6 +49,7 @@ pub proof fn searches_agree(day: Day) {
     order == plain
   }
 
+  // Each search claims to give the answer, and there is only one.
   recurrence.there_is_one_answer(day)
 }
 

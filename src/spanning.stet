@@ -138,11 +138,9 @@ proof fn splits_a_stretch(
 
   if path.size > 0 {
     (earlier, last) = (path[..path.size - 1], path[path.size - 1])
-    prove set_of(path) == with_site(set_of(earlier), last)
     splits_a_stretch(graph, sites, inside, next, cost, earlier)
     if earlier.size > 0 {
       previous = earlier[earlier.size - 1]
-      prove has(set_of(earlier), previous) and has(sites, previous) and has(sites, last)
 
       // This is a link that Prim could have taken, and so it's no cheaper than the one that was.
       prove if has(inside, previous) != has(inside, last) { cost <= graph.cost(previous, last) }

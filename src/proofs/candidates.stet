@@ -134,7 +134,6 @@ proof fn one_item(sack: Knapsack, sites: SiteSet, position: Int) {
   claim sack.weight_from(sites, position)
     == sack.weight_from(sites, position + 1) + if is_in { item.weight } else { 0 }
 
-  unfold sack.is_arranged()
   sets.same_members(sack.part_of(sites, position + 1), part)
   sets.same_members(sack.part_of(sites, position + 1), with_site(part, item.id()))
   sets.total_with(part, item.id(), sack.values)

@@ -251,7 +251,6 @@ pub proof fn staying_at_the_office(day: Day) {
   claim homecoming(day, 0) == packed32.of(day.hours.opens, office, 0)
 
   homecoming_is_least(day, 0, day.breaks.size + 1)
-  arrival_is_least(day, 0, 0, office)
   prove every taken in 0..=day.breaks.size {
     if arrival(day, 0, taken, office) < unreached {
       arrival(day, 0, taken, office) >= packed32.of(day.hours.opens, office, 0)

@@ -156,9 +156,7 @@ proof fn arrives_exactly(
   if count < best.visits.size { merit.feasible_visit(limits.day, best, count) }
   without_breaks.back_is_arrival(limits.day, sites)
   prove is_on_course(limits.day, best, count)
-  unfold is_on_course(limits.day, best, count)
   prove arrives <= 1440 and limits.trips[from][to] == limits.day.travel[from][to]
-  unfold keeps_up(layer, limits.opens, best, count)
 }
 
 proof fn next_is_promising(
@@ -266,11 +264,7 @@ proof fn stays_on_track(
   next_level(router, first, best.visits.size - count, sites)
   unfold keeps_up(router.layer.entries, limits.opens, best, count)
   prove every at in 0..first { entries[at] == before.store.entries[at] }
-  prove every i in 0..router.layer.entries.size {
-    entries[router.layer.first_state + i] == router.layer.entries[i]
-  }
 
-  prove any at in 0..first { is_step_of(entries[at], best, count) }
   prove has_entry(entries, first, left, site)
   prove every at in first..entries.size {
     every step in 1..=best.visits.size {
@@ -282,7 +276,6 @@ proof fn stays_on_track(
     }
   } by {
     sets_at_step(limits, sites, deadline, best, step)
-    unfold is_next(limits, router.layer.entries, Entry { ..entries[at], source: 0 })
   }
 }
 

@@ -6,7 +6,7 @@ import /src/limits { Limits, span_lanes }
 import /src/packed16
 import /src/trees { Batch, batch_size }
 import ./layer { Group, Layer, are_linked, end_of_chain, has_head }
-import ./store { Entry, State, Store, Times, entry_of, stored_entry }
+import ./store { Entry, State, Store, Times, entry_of }
 
 // The travel times, packed so that they can be added to a departure.
 pub type Trips { pub readonly limits: ProofOnly<Limits>, rows: [Times; max_sites + 1] }
@@ -84,8 +84,6 @@ pub inline fn Trips.find_arrivals(
     entry: Int = ring[taken % batch_size]
     (at, lane) = (entry / batch_size, entry % batch_size)
     spec (before, was_ring) = (arrivals, ring)
-    prove lane < groups.size and turns[lane] == taken and at < layer.entries.size
-    proof stored_entry(store.entries, store.states, store.sources, layer.first_state + at)
     @keep_earlier(edit arrivals[lane], states[at])
     proof chain_goes_on(
       arrivals[lane],
@@ -98,7 +96,6 @@ pub inline fn Trips.find_arrivals(
 
     next: Int = layer.links[at]
     ring[added % batch_size] = u32(next * batch_size + lane)
-    prove every turn in taken + 1..added { ring[turn % batch_size] == was_ring[turn % batch_size] }
     spec turns = if next != end_of_chain { turns.with_item_at(lane, added) } else { turns }
     added += Int(next != end_of_chain)
     taken += 1

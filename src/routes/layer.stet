@@ -74,6 +74,7 @@ pub fn Layer.advance(edit self, store: Store, mark: Mark) {
   for start in 0..states.size by group_room {
     spec done = min(start, states.size)
 
+    // The states so far are in their groups, and the hash table can find each of those.
     invariant is_grouped_up_to(done, @entries, @slots, @groups, @group_count, @links)
     invariant source == store.entries[mark.state + done - 1].source
 

@@ -81,7 +81,6 @@ pub inline fn Store.add_run(
   var is_first = true
   each_site(nexts, next => {
     invariant is_first == (below(nexts, next) == 0) and (old @entries).is_prefix_of(@entries)
-    invariant are_stored(@entries, @states, if is_first { old @sources } else { @sources })
     invariant are_run(@entries, first, left, below(nexts, next), finishes)
 
     state = State { packed: finishes[next], last: u8(next), is_first }
@@ -89,7 +88,6 @@ pub inline fn Store.add_run(
     proof {
       sets.removing(left, next)
       prove entry.last == next and entry.left == without_site(left, next)
-      prove @sources == old @sources + [u32(left)]
       prove with_site(entry.left, entry.last) == left and not has(entry.left, entry.last)
       one_more_entry(
         @entries,
@@ -135,15 +133,6 @@ pub inline fn Store.retain_since(edit self, mark: Mark, keep: fn(Int) -> Bool) {
 
     is_first = source != kept_source
     spec entry = Entry { ..all[at], source: source_count - 1 + Int(is_first) }
-    spec (were_states, were_sources) = (@states[..state_count], @sources[..source_count])
-    proof one_more_entry(
-      kept,
-      were_states,
-      were_sources,
-      entry,
-      State { ..state, is_first },
-      @sources[source],
-    )
 
     spec kept = kept + [entry]
     @states[state_count] = State { ..state, is_first }

@@ -152,7 +152,6 @@ pub inline fn try_batch(
     )
     proof {
       left = set_in_lane(batch, lane)
-      prove left == batch[lane] and left.count_ones() == size and is_subset(left, trees.sites)
       prove every next in 0..max_sites {
         if has(nexts[lane], next) {
           is_next(limits, layer, Entry {
